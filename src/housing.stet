@@ -1,0 +1,92 @@
+// Gives each group a hotel at each of its stops, out of the blocks.
+import ./rooms { HotelId, Night, RoomCounts }
+
+// One group's time at one stop. It needs `rooms` on each night from `check_in` until, but not
+// including, `check_out`. `ranking` has the town's hotels, the best first.
+pub data Stay { check_in: Night, check_out: Night, rooms: Size, ranking: List<HotelId> }
+
+// `rank` is the position of the group's hotel in the stay's ranking, or none if no hotel has space.
+pub data Booking { stay: Stay, rank: Size? }
+
+pub fn Booking.hotel(self) -> HotelId? { @stay.ranking.get(try @rank) }
+
+// The rooms that these bookings take in a hotel on a night.
+pub spec fn taken(bookings: [Booking], hotel: HotelId, night: Night) -> Int {
+  bookings.sum(booking => taken_by(booking, hotel, night))
+}
+
+pub spec fn taken_by(booking: Booking, hotel: HotelId, night: Night) -> Int {
+  stay = booking.stay
+  is_there = booking.rank is some(rank) and stay.ranking.get(rank) == hotel
+  if is_there and stay.check_in <= night < stay.check_out { stay.rooms } else { 0 }
+}
+
+// Whether the earlier bookings leave enough of a hotel's block on every night of a stay.
+pub spec fn fits(stay: Stay, hotel: HotelId, earlier: [Booking], blocks: RoomCounts) -> Bool {
+  every night in stay.check_in..stay.check_out {
+    taken(earlier, hotel, night) + stay.rooms <= blocks.at(hotel, night)
+  }
+}
+
+// Whether a booking is for the highest ranked hotel that fits, or for none because none does.
+pub spec fn is_best_left(booking: Booking, earlier: [Booking], blocks: RoomCounts) -> Bool {
+  stay = booking.stay
+  passed_over = booking.rank else stay.ranking.size
+  has_fit = if booking.rank is some(rank) {
+    rank < stay.ranking.size and fits(stay, stay.ranking[rank], earlier, blocks)
+  } else {
+    true
+  }
+
+  has_fit and every rank in 0..passed_over { not fits(stay, stay.ranking[rank], earlier, blocks) }
+}
+
+// Whether each group got the best that the groups before it had left.
+pub spec fn is_in_turn(bookings: [Booking], blocks: RoomCounts) -> Bool {
+  every turn in 0..bookings.size { is_best_left(bookings[turn], bookings[..turn], blocks) }
+}
+
+// The bookings so far, in the order that they were made, and the rooms that they use.
+pub type Housing { pub readonly bookings: List<Booking>, pub readonly used: RoomCounts }
+  claim every hotel: HotelId, night: Night {
+    @used.at(hotel, night) == taken(@bookings, hotel, night)
+  }
+
+pub fn Housing.new() -> Housing { Housing { bookings: [], used: RoomCounts.new() } }
+
+// Houses the stays in the order that they're given.
+pub fn house(stays: [Stay], blocks: RoomCounts) -> Housing {
+  claim result.bookings.size == stays.size
+  claim every turn, stay in stays { result.bookings[turn].stay == stay }
+  claim is_in_turn(result.bookings, blocks)
+
+  // No hotel is ever overbooked.
+  claim every hotel: HotelId, night: Night {
+    taken(result.bookings, hotel, night) <= blocks.at(hotel, night)
+  }
+
+  var housing = Housing.new()
+  for stay in stays { housing.book(stay, blocks) }
+  housing
+}
+
+pub fn Housing.book(edit self, stay: Stay, blocks: RoomCounts) {
+  booking = Booking {
+    stay,
+    rank: stay.ranking.find_where(hotel => @has_space(stay, hotel, blocks)),
+  }
+
+  if booking.hotel() is some(hotel) { @used.add(hotel, stay.check_in, stay.check_out, stay.rooms) }
+
+  @bookings.push(booking)
+}
+
+pub fn Housing.has_space(self, stay: Stay, hotel: HotelId, blocks: RoomCounts) -> Bool {
+  claim result == fits(stay, hotel, @bookings, blocks)
+
+  for night in stay.check_in..stay.check_out {
+    if @used.at(hotel, night) + stay.rooms > blocks.at(hotel, night) { return false }
+  }
+
+  true
+}

@@ -1,0 +1,46 @@
+// Counts of rooms, by hotel and night.
+
+// A hotel's number, which stays the same however the hotels are ranked.
+pub type HotelId = Size
+
+// A night is known by the day number of its evening.
+pub type Night = Int
+
+// The blocks, the rooms in use, and the lists to request and to give back are each one of these.
+pub type RoomCounts { counts: Map<(HotelId, Night), Size> = Map() }
+
+pub fn RoomCounts.new() -> RoomCounts {
+  claim every hotel: HotelId, night: Night { result.at(hotel, night) == 0 }
+
+  RoomCounts {}
+}
+
+// A night that was never set has no rooms.
+pub fn RoomCounts.at(self, hotel: HotelId, night: Night) -> Size {
+  @counts.get((hotel, night)) else 0
+}
+
+// Adds rooms on each night from `first` until, but not including, `end`.
+pub fn RoomCounts.add(edit self, hotel: HotelId, first: Night, end: Night, rooms: Size) {
+  claim every other: HotelId, night: Night {
+    added = if other == hotel and first <= night < end { rooms } else { 0 }
+    @at(other, night) == (old self).at(other, night) + added
+  }
+
+  for next in first..end {
+    invariant every other: HotelId, night: Night {
+      added = if other == hotel and first <= night < next { rooms } else { 0 }
+      @at(other, night) == (old self).at(other, night) + added
+    }
+
+    @counts[(hotel, next)] = @at(hotel, next) + rooms
+  }
+}
+
+test "rooms add up for one hotel and night, and leave the others alone" {
+  var counts = RoomCounts.new()
+  counts.add(1, 100, 102, 5)
+  counts.add(1, 101, 103, 7)
+  expect [99, 100, 101, 102, 103].map(night => counts.at(1, night)) == [0, 5, 12, 7, 0]
+  expect counts.at(0, 101) == 0
+}

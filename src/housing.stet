@@ -90,3 +90,20 @@ pub fn Housing.has_space(self, stay: Stay, hotel: HotelId, blocks: RoomCounts) -
 
   true
 }
+
+// How many more rooms a hotel would need on a night, if this stay were booked next.
+pub fn Housing.rooms_lacking(
+  self,
+  stay: Stay,
+  hotel: HotelId,
+  night: Night,
+  blocks: RoomCounts,
+) -> Size {
+  max(@used.at(hotel, night) + stay.rooms - blocks.at(hotel, night), 0)
+}
+
+pub fn Housing.room_nights_lacking(self, stay: Stay, hotel: HotelId, blocks: RoomCounts) -> Int {
+  var total = 0
+  for night in stay.check_in..stay.check_out { total += @rooms_lacking(stay, hotel, night, blocks) }
+  total
+}

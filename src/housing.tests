@@ -1,18 +1,4 @@
-import ./rooms { HotelId, RoomCounts }
-
-// Each row is a hotel's block, from night 0 on.
-fn blocks_of(rows: [List<Size>]) -> RoomCounts {
-  var blocks = RoomCounts.new()
-  for hotel, row in rows {
-    for night, count in row { blocks.add(hotel, night, night + 1, count) }
-  }
-
-  blocks
-}
-
-fn stay_of(check_in: Int, check_out: Int, count: Size) -> Stay {
-  Stay { check_in, check_out, rooms: count, ranking: [0, 1] }
-}
+import ./fixtures { blocks_of, stay_of }
 
 fn hotels_for(stays: [Stay], rows: [List<Size>]) -> List<HotelId?> {
   house(stays, blocks_of(rows)).bookings.map(booking => booking.hotel())

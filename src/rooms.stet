@@ -37,6 +37,29 @@ pub fn RoomCounts.add(edit self, hotel: HotelId, first: Night, end: Night, rooms
   }
 }
 
+// The rooms that this has beyond what `other` has, for each hotel and night.
+pub fn RoomCounts.beyond(self, other: RoomCounts) -> RoomCounts {
+  claim every hotel: HotelId, night: Night {
+    result.at(hotel, night) == max(@at(hotel, night) - other.at(hotel, night), 0)
+  }
+
+  var counts = Map<(HotelId, Night), Size>()
+  for (hotel, night), rooms in @counts {
+    invariant every key: (HotelId, Night) {
+      done = if _rest.has(key) { 0 } else { max(@at(key.0, key.1) - other.at(key.0, key.1), 0) }
+      (counts.get(key) else 0) == done
+    }
+
+    extra = rooms - other.at(hotel, night)
+    if extra > 0 { counts[(hotel, night)] = extra }
+  }
+
+  RoomCounts { counts }
+}
+
+// One room for one night is a room-night.
+pub fn RoomCounts.room_nights(self) -> Int { @counts.values().sum() }
+
 test "rooms add up for one hotel and night, and leave the others alone" {
   var counts = RoomCounts.new()
   counts.add(1, 100, 102, 5)

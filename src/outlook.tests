@@ -1,0 +1,65 @@
+import ./fixtures { blocks_of, stay_of }
+
+// The counts for hotels 0 and 1 on the first few nights.
+fn rows_of(counts: RoomCounts, nights: Size) -> List<List<Size>> {
+  [0, 1].map(hotel => List.filled_by(nights, night => counts.at(hotel, night)))
+}
+
+test "rooms that nobody uses are given back, and nothing is requested" {
+  outlook = Outlook.new([stay_of(0, 1, 10)], blocks_of([[12, 12], [5, 0]]))
+  expect outlook.request.room_nights() == 0
+  expect rows_of(outlook.give_back, 2) == [[2, 12], [5, 0]]
+}
+
+test "a short group asks the hotel that lacks fewest rooms, and keeps what's there" {
+  outlook = Outlook.new([stay_of(0, 2, 10)], blocks_of([[10, 4], [8, 9]]))
+  expect rows_of(outlook.request, 2) == [[0, 0], [2, 1]]
+  expect rows_of(outlook.give_back, 2) == [[10, 4], [0, 0]]
+}
+
+test "of two hotels that lack as many, the higher ranked one is asked" {
+  outlook = Outlook.new([stay_of(0, 1, 10)], blocks_of([[7], [7]]))
+  expect rows_of(outlook.request, 1) == [[3], [0]]
+}
+
+test "two short groups don't count on the same leftover rooms" {
+  outlook = Outlook.new([stay_of(0, 1, 10), stay_of(0, 1, 10)], blocks_of([[8], [0]]))
+  expect rows_of(outlook.request, 1) == [[12], [0]]
+}
+
+test "the request covers a later group that a short one would push out" {
+  outlook = Outlook.new([stay_of(0, 1, 10), stay_of(0, 1, 8)], blocks_of([[8], [0]]))
+  expect outlook.now.bookings.map(booking => booking.rank) == [none, 0]
+  expect rows_of(outlook.request, 1) == [[10], [0]]
+}
+
+test "the request allows for an earlier group that moves into the new rooms" {
+  // Two more rooms in hotel 0 on night 0 would do for the second group, but the first would take
+  // them.
+  outlook = Outlook.new([stay_of(0, 1, 10), stay_of(0, 3, 10)], blocks_of([[8, 10, 10], [10]]))
+  expect outlook.granted.bookings.map(booking => booking.rank) == [0, 0]
+  expect rows_of(outlook.request, 3) == [[12, 0, 0], [0, 0, 0]]
+
+  // The first group still needs hotel 1 until the request is granted.
+  expect outlook.give_back.room_nights() == 0
+}
+
+type Few = Size where it <= 4
+data SmallStay { check_in: Few, extra_nights: Few, rooms: Few, is_reversed: Bool }
+
+test "any stays can be housed, and rooms are requested only if one is short" (
+  drawn: List<SmallStay>,
+  first: List<Few>,
+  second: List<Few>,
+) {
+  stays = drawn.map(small => Stay {
+    check_in: small.check_in,
+    check_out: small.check_in + 1 + small.extra_nights,
+    rooms: small.rooms + 1,
+    ranking: if small.is_reversed { [1, 0] } else { [0, 1] },
+  })
+
+  outlook = Outlook.new(stays, blocks_of([first.map(n => 2 * n), second.map(n => 3 * n)]))
+  is_short = outlook.now.bookings.any(booking => booking.rank is none)
+  expect (outlook.request.room_nights() > 0) == is_short
+}

@@ -4,7 +4,14 @@ import ./rooms { HotelId, Night, RoomCounts }
 
 // `now` is who sleeps where with the blocks as they are, and `granted` is who would if the hotels
 // granted the whole request.
-pub data Outlook { now: Housing, granted: Housing, request: RoomCounts, give_back: RoomCounts }
+pub data Outlook {
+  now: Housing,
+  granted: Housing,
+  request: RoomCounts,
+  give_back: RoomCounts,
+  // The blocks that `granted` was worked out with.
+  enlarged: ProofOnly<RoomCounts>,
+}
 
 pub fn Outlook.new(stays: [Stay], blocks: RoomCounts) -> Outlook {
   require every stay in stays { not stay.ranking.is_empty() }
@@ -24,13 +31,23 @@ pub fn Outlook.new(stays: [Stay], blocks: RoomCounts) -> Outlook {
       and result.give_back.at(hotel, night) == max(block - max(needed_now, needed_if_granted), 0)
   }
 
+  // `granted` follows the usual rules, for blocks that are no smaller than the real ones.
+  claim is_in_turn(result.granted.bookings, result.enlarged)
+  claim result.enlarged.covers(blocks) and result.enlarged.covers(result.granted.used)
+
   now = house(stays, blocks)
-  (_, granted) = enlarge_until_housed(stays, blocks)
+  (enlarged, granted) = enlarge_until_housed(stays, blocks)
 
   // A hotel may turn a request down, so a room stays if it's needed in either case.
   spare_now = blocks.beyond(now.used)
   give_back = spare_now.beyond(granted.used.beyond(now.used))
-  Outlook { now, granted, request: granted.used.beyond(blocks), give_back }
+  Outlook {
+    now,
+    granted,
+    request: granted.used.beyond(blocks),
+    give_back,
+    enlarged: proof_only(enlarged),
+  }
 }
 
 // Returns blocks that are large enough for every stay, and who sleeps where with them.
@@ -43,6 +60,8 @@ fn enlarge_until_housed(stays: [Stay], blocks: RoomCounts) -> (RoomCounts, Housi
 
   var enlarged = blocks
   loop {
+    invariant enlarged.covers(blocks)
+
     housed = house(stays, enlarged)
     if housed.bookings.all(booking => booking.rank is not none) { return (enlarged, housed) }
     enlarge_in_turn(stays, edit enlarged)
@@ -51,11 +70,17 @@ fn enlarge_until_housed(stays: [Stay], blocks: RoomCounts) -> (RoomCounts, Housi
 
 // Houses the stays in turn, and adds whatever rooms each one lacks in the hotel that lacks fewest.
 fn enlarge_in_turn(stays: [Stay], edit blocks: RoomCounts) {
+  claim blocks.covers(old blocks)
+
   var housed = Housing.new()
   for stay in stays {
+    invariant blocks.covers(old blocks)
+
     hotel = stay.ranking.min_by(candidate => housed.room_nights_lacking(stay, candidate, blocks))
       else panic("a town has a hotel")
     for night in stay.check_in..stay.check_out {
+      invariant blocks.covers(old blocks)
+
       blocks.add(hotel, night, night + 1, housed.rooms_lacking(stay, hotel, night, blocks))
     }
 

@@ -20,6 +20,10 @@ pub fn RoomCounts.at(self, hotel: HotelId, night: Night) -> Size {
   @counts.get((hotel, night)) else 0
 }
 
+pub spec fn RoomCounts.covers(self, other: RoomCounts) -> Bool {
+  every hotel: HotelId, night: Night { @at(hotel, night) >= other.at(hotel, night) }
+}
+
 // Adds rooms on each night from `first` until, but not including, `end`.
 pub fn RoomCounts.add(edit self, hotel: HotelId, first: Night, end: Night, rooms: Size) {
   claim every other: HotelId, night: Night {

@@ -1,0 +1,87 @@
+// What the planner can count on when the season or the blocks change. Each promise compares two
+// runs of `house`. There's no code here, only proofs.
+import ./housing { Booking, Stay, fits, house, is_best_left, is_in_turn, taken, taken_by }
+import ./outlook { Outlook }
+import ./rooms { HotelId, Night, RoomCounts }
+
+// A group's hotel doesn't depend on any stay that comes after it.
+pub proof fn later_stays_take_nothing(stays: [Stay], count: Size, blocks: RoomCounts) {
+  require count <= stays.size
+  claim house(stays, blocks).bookings[..count] == house(stays[..count], blocks).bookings
+
+  only_one_way(house(stays, blocks).bookings, house(stays[..count], blocks).bookings, blocks, count)
+}
+
+// If the hotels take the rooms back and refuse every request, every group stays where it is.
+pub proof fn giving_back_moves_nobody(
+  stays: [Stay],
+  blocks: RoomCounts,
+  lists: Outlook,
+  amended: RoomCounts,
+) {
+  require every stay in stays { not stay.ranking.is_empty() }
+  require identical(lists, Outlook.new(stays, blocks))
+  require every hotel: HotelId, night: Night {
+    amended.at(hotel, night) == blocks.at(hotel, night) - lists.give_back.at(hotel, night)
+  }
+
+  claim house(stays, amended).bookings == lists.now.bookings
+
+  unused_rooms_change_nothing(lists.now.bookings, blocks, amended)
+  only_one_way(lists.now.bookings, house(stays, amended).bookings, amended, stays.size)
+}
+
+// If the hotels act on both lists, every group has a hotel.
+pub proof fn both_lists_house_everyone(
+  stays: [Stay],
+  blocks: RoomCounts,
+  lists: Outlook,
+  amended: RoomCounts,
+) {
+  require every stay in stays { not stay.ranking.is_empty() }
+  require identical(lists, Outlook.new(stays, blocks))
+  require every hotel: HotelId, night: Night {
+    amended.at(hotel, night)
+      == blocks.at(hotel, night) + lists.request.at(hotel, night) - lists.give_back.at(hotel, night)
+  }
+
+  claim every booking in house(stays, amended).bookings { booking.rank is not none }
+
+  unused_rooms_change_nothing(lists.granted.bookings, lists.enlarged, amended)
+  only_one_way(lists.granted.bookings, house(stays, amended).bookings, amended, stays.size)
+}
+
+// The rules leave no choice, so two lists of bookings that follow them for the same stays agree.
+proof fn only_one_way(a: [Booking], b: [Booking], blocks: RoomCounts, count: Size) {
+  require count <= a.size and count <= b.size
+  require is_in_turn(a, blocks) and is_in_turn(b, blocks)
+  require every turn in 0..count { a[turn].stay == b[turn].stay }
+  claim a[..count] == b[..count]
+
+  if count > 0 {
+    last = count - 1
+    only_one_way(a, b, blocks, last)
+    prove is_best_left(a[last], a[..last], blocks) and is_best_left(b[last], a[..last], blocks)
+    prove a[last].rank == b[last].rank
+  }
+}
+
+// Without rooms that nobody took, each chosen hotel still fits and the others still don't.
+proof fn unused_rooms_change_nothing(bookings: [Booking], blocks: RoomCounts, fewer: RoomCounts) {
+  require is_in_turn(bookings, blocks) and blocks.covers(fewer)
+  require every hotel: HotelId, night: Night {
+    taken(bookings, hotel, night) <= fewer.at(hotel, night)
+  }
+
+  claim is_in_turn(bookings, fewer)
+
+  prove every turn in 0..bookings.size {
+    is_best_left(bookings[turn], bookings[..turn], fewer)
+  } by {
+    prove is_best_left(bookings[turn], bookings[..turn], blocks)
+    prove every hotel: HotelId, night: Night {
+      taken(bookings[..turn], hotel, night) + taken_by(bookings[turn], hotel, night)
+        <= taken(bookings, hotel, night)
+    }
+  }
+}

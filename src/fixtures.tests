@@ -1,6 +1,9 @@
-// Small blocks and stays for the tests to share.
+// Small blocks, stays and tours for the tests to share.
+import time { Date }
 import ./housing { Stay }
 import ./rooms { RoomCounts }
+import ./tour { Hotel, Stop, Tour, Town }
+import ./visits { Visit }
 
 // Each row is a hotel's block, from night 0 on.
 pub fn blocks_of(rows: [List<Size>]) -> RoomCounts {
@@ -15,4 +18,32 @@ pub fn blocks_of(rows: [List<Size>]) -> RoomCounts {
 // A stay in a town that ranks hotel 0 above hotel 1.
 pub fn stay_of(check_in: Int, check_out: Int, count: Size) -> Stay {
   Stay { check_in, check_out, rooms: count, ranking: [0, 1] }
+}
+
+pub fn may(day: Int) -> Date { Date.of(2027, 5, day) else panic("that's a day in May") }
+
+// Two nights in Rome, one in Siena and two in Florence, where the Uffizi is closed on Mondays.
+pub fn small_tour() -> Tour {
+  uffizi = Visit { name: "Uffizi", day: 3, closed_on: [:monday] }
+  Tour.new(
+    "Tuscany",
+    [
+      Town {
+        name: "Rome",
+        hotels: [Hotel { id: 0, name: "Aurora" }, Hotel { id: 1, name: "Borgo" }],
+      },
+      Town { name: "Siena", hotels: [Hotel { id: 2, name: "Campo" }] },
+      Town { name: "Florence", hotels: [Hotel { id: 3, name: "Duomo" }] },
+    ],
+    [
+      Stop { town: 0, nights: 2 },
+      Stop { town: 1, nights: 1 },
+      Stop { town: 2, nights: 2, visits: [uffizi] },
+    ],
+  )
+}
+
+// The stops in a few words, such as "Rome 2, Siena 1".
+pub fn route_of(tour: Tour) -> Text {
+  tour.stops.map(stop => "{tour.towns[stop.town].name} {stop.nights}").join(", ")
 }

@@ -1,0 +1,72 @@
+// The tour as the planner arranges it: its stops in order, and each town's hotels by rank.
+import ./rooms { HotelId }
+import ./visits { Visit }
+
+pub type Name = Text where not it.is_blank(), "can't be blank"
+pub type Nights = Size where it >= 1
+
+pub data Hotel { id: HotelId, name: Name }
+
+// The best hotel comes first. A tour that comes back to a town uses the same ranking both times.
+pub data Town { name: Name, hotels: List<Hotel> } where not hotels.is_empty()
+
+// `town` is a position in the tour's towns.
+pub data Stop { town: Size, nights: Nights, visits: List<Visit> = [] }
+
+pub type Tour {
+  pub readonly name: Name,
+  pub readonly towns: List<Town>,
+  pub readonly stops: List<Stop>,
+}
+  claim not @stops.is_empty() and every stop in @stops { stop.town < @towns.size }
+
+pub fn Tour.new(take name: Name, take towns: List<Town>, take stops: List<Stop>) -> Tour {
+  require not stops.is_empty() and every stop in stops { stop.town < towns.size }
+
+  Tour { name, towns, stops }
+}
+
+pub fn Tour.town_at(self, stop: Size) -> read Town { @towns[@stops[stop].town] }
+
+pub fn Tour.nights(self) -> Int { @stops.sum(stop => stop.nights) }
+
+// Each stop takes its nights and its visits with it.
+pub fn Tour.swap_stops(edit self, a: Size, b: Size) {
+  require a < @stops.size and b < @stops.size
+  claim @stops[a] == (old @stops)[b] and @stops[b] == (old @stops)[a]
+  claim is_permutation(@stops, old @stops) and @towns == old @towns
+
+  @stops.swap(a, b)
+}
+
+// Returns false, and changes nothing, if that would leave a stop without a night.
+pub fn Tour.move_night(edit self, from: Size, to: Size) -> Bool {
+  require from < @stops.size and to < @stops.size and from != to
+  claim result == ((old @stops)[from].nights > 1)
+  claim @stops.size == (old @stops).size and @towns == old @towns
+  claim every at, stop in @stops {
+    before = (old @stops)[at]
+    moved = if result and at == from { -1 } else if result and at == to { 1 } else { 0 }
+    stop.nights == before.nights + moved
+      and stop.town == before.town
+      and stop.visits == before.visits
+  }
+
+  // The tour stays as long as it was sold.
+  claim @stops.sum(stop => stop.nights) == (old @stops).sum(stop => stop.nights)
+
+  if @stops[from].nights == 1 { return false }
+  @stops[from].nights -= 1
+  @stops[to].nights += 1
+  true
+}
+
+pub fn Tour.swap_hotels(edit self, town: Size, a: Size, b: Size) {
+  require town < @towns.size and a < @towns[town].hotels.size and b < @towns[town].hotels.size
+  claim @stops == old @stops and @towns.size == (old @towns).size
+  claim every at, other in @towns { at == town or other == (old @towns)[at] }
+  claim @towns[town].hotels[a] == (old @towns)[town].hotels[b]
+  claim is_permutation(@towns[town].hotels, (old @towns)[town].hotels)
+
+  @towns[town].hotels.swap(a, b)
+}

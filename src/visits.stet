@@ -1,0 +1,38 @@
+// Museums and other sights, and whether a group gets to see them.
+import time { Date }
+
+pub table Weekday | short: Str {
+  monday          | "Mon"
+  tuesday         | "Tue"
+  wednesday       | "Wed"
+  thursday        | "Thu"
+  friday          | "Fri"
+  saturday        | "Sat"
+  sunday          | "Sun"
+}
+
+pub fn weekday_of(date: Date) -> Weekday { Weekday.all[date.weekday() - 1] }
+
+// Day 1 of a stop is the day that the group arrives.
+pub type DayOfStop = Size where it >= 1
+
+pub data Visit {
+  name: Text,
+  day: DayOfStop,
+  closed_on: List<Weekday> = [],
+  closed_dates: List<Date> = [],
+}
+
+// A visit is `left_already` when its stop has been cut so short that the group has gone by its day.
+pub type Outcome = open(Date) | closed(Date) | left_already
+
+// A group can still make a visit on the morning that it leaves.
+pub fn Visit.outcome(self, arrival: Date, leaving: Date) -> Outcome {
+  if @day - 1 > time.days_between(arrival, leaving) { return :left_already }
+  date = arrival.plus_days(@day - 1) else panic("the visit is no later than the day of leaving")
+  if @closed_on.has(weekday_of(date)) or @closed_dates.has(date) {
+    :closed(date)
+  } else {
+    :open(date)
+  }
+}

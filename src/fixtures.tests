@@ -2,6 +2,7 @@
 import time { Date }
 import ./housing { Stay }
 import ./rooms { RoomCounts }
+import ./season { Departure, Season }
 import ./tour { Hotel, Stop, Tour, Town }
 import ./visits { Visit }
 
@@ -46,4 +47,15 @@ pub fn small_tour() -> Tour {
 // The stops in a few words, such as "Rome 2, Siena 1".
 pub fn route_of(tour: Tour) -> Text {
   tour.stops.map(stop => "{tour.towns[stop.town].name} {stop.nights}").join(", ")
+}
+
+// Groups of 10 rooms that leave on these days of May. `small_tour`'s hotels each have a block of 10
+// all month.
+pub fn season_of(days: [Int]) -> Season {
+  var blocks = RoomCounts.new()
+  for hotel in 0..4 {
+    blocks.add(hotel, may(1).day_number(), may(31).day_number() + 1, 10)
+  }
+
+  Season.new(days.map(day => Departure { date: may(day), rooms: 10 }), blocks)
 }

@@ -1,10 +1,13 @@
 // Counts of rooms, by hotel and night.
+import time { Date }
 
 // A hotel's number, which stays the same however the hotels are ranked.
 pub type HotelId = Size
 
 // A night is known by the day number of its evening.
 pub type Night = Int
+
+pub fn date_of(night: Night) -> Date { Date.from_day_number(night) }
 
 // The blocks, the rooms in use, and the lists to request and to give back are each one of these.
 pub type RoomCounts { counts: Map<(HotelId, Night), Size> = Map() }

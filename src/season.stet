@@ -1,0 +1,65 @@
+// The season's departures and blocks, and the stays that a tour makes of them.
+import time { Date }
+import ./housing { Stay }
+import ./rooms { RoomCounts }
+import ./tour { Tour }
+
+pub type GroupRooms = u32 where it >= 1, "has to be at least 1"
+
+// `date` is the first night of the tour.
+pub data Departure { date: Date, rooms: GroupRooms }
+
+pub type Season { pub readonly departures: List<Departure>, pub readonly blocks: RoomCounts }
+  // This is the order in which groups are housed.
+  claim every later in 0..@departures.size, earlier in 0..later {
+    @departures[earlier].date.day_number() <= @departures[later].date.day_number()
+  }
+
+// Departures that share a date keep the order that they're given in.
+pub fn Season.new(departures: [Departure], take blocks: RoomCounts) -> Season {
+  claim is_permutation(result.departures, departures)
+
+  Season { departures: departures.sorted_by(departure => departure.date.day_number()), blocks }
+}
+
+// Whether this is a departure's stay at a stop, for all of its rooms, from the day that it leaves
+// the stop before.
+spec fn is_stay_of(stay: Stay, departure: Departure, tour: Tour, at: Int) -> Bool {
+  stop = tour.stops[at]
+  stay.check_in == departure.date.day_number() + tour.stops[..at].sum(earlier => earlier.nights)
+    and stay.check_out == stay.check_in + stop.nights
+    and stay.rooms == departure.rooms
+    and stay.ranking == tour.towns[stop.town].hotels.map(hotel => hotel.id)
+}
+
+// Every stay of the season, in the order that they're housed: the whole of the first departure's
+// trip, then the whole of the second's, and so on.
+pub fn Season.stays(self, tour: Tour) -> List<Stay> {
+  claim result.size == @departures.size * tour.stops.size
+  claim every number, departure in @departures, at in 0..tour.stops.size {
+    is_stay_of(result[number * tour.stops.size + at], departure, tour, at)
+  }
+
+  var stays = List<Stay>()
+  for departure in @departures { stays.append(trip_of(departure, tour)) }
+  stays
+}
+
+fn trip_of(departure: Departure, tour: Tour) -> List<Stay> {
+  claim result.size == tour.stops.size
+  claim every at, stay in result { is_stay_of(stay, departure, tour, at) }
+
+  var stays = List<Stay>(), check_in: Int = departure.date.day_number()
+  for at, stop in tour.stops {
+    invariant check_in == departure.date.day_number() + tour.stops[..at].sum(done => done.nights)
+    invariant stays.size == at
+      and every done, stay in stays { is_stay_of(stay, departure, tour, done) }
+
+    check_out = check_in + stop.nights
+    ranking = tour.town_at(at).hotels.map(hotel => hotel.id)
+    stays.push(Stay { check_in, check_out, rooms: departure.rooms, ranking })
+    check_in = check_out
+  }
+
+  stays
+}

@@ -1,4 +1,5 @@
 // Museums and other sights, and whether a group gets to see them.
+import json { Json }
 import time { Date }
 
 pub table Weekday | short: Str {
@@ -16,7 +17,7 @@ pub fn weekday_of(date: Date) -> Weekday { Weekday.all[date.weekday() - 1] }
 // Day 1 of a stop is the day that the group arrives.
 pub type DayOfStop = Size where it >= 1
 
-pub data Visit {
+pub data Visit is Json {
   name: Text,
   day: DayOfStop,
   closed_on: List<Weekday> = [],

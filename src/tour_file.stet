@@ -1,0 +1,82 @@
+// Reads and writes tour.json, where stops and hotels go by name.
+import json { Json }
+import unicode
+import ./tour { Hotel, Name, Nights, Stop, Tour, Town }
+import ./visits { Visit }
+
+data TourEntry { name: Name, stops: List<StopEntry>, towns: List<TownEntry> }
+data StopEntry { town: Name, nights: Nights, visits: List<Visit> = [] }
+data TownEntry { name: Name, hotels: List<Name> }
+
+TourEntry is Json { is_saved = true }
+
+// What's wrong with a file's contents, in words for the planner.
+pub data Mistake { message: Text }
+
+// Names match whatever their case and spacing, since people type them in more than one file.
+pub fn is_same_name(a: Str, b: Str) -> Bool { unicode.name_key(a) == unicode.name_key(b) }
+
+pub fn read(source: [u8]) -> Tour {
+  entry = json.decode_strict<TourEntry>(source) catch e { fail Mistake { message: "{e}" } }
+  towns = towns_of(entry.towns)
+  if entry.stops.is_empty() { fail Mistake { message: "the tour has no stops" } }
+
+  var stops = List<Stop>()
+  for stop in entry.stops {
+    town = towns.find_where(listed => is_same_name(listed.name, stop.town))
+      else fail Mistake { message: "{stop.town} is a stop, but isn't among the towns" }
+    stops.push(Stop { town, nights: stop.nights, visits: stop.visits })
+  }
+
+  Tour.new(entry.name, towns, stops)
+}
+
+// Gives each hotel an id of its own.
+fn towns_of(entries: [TownEntry]) -> List<Town> {
+  if first_repeat(entries.map(entry => entry.name)) is some(name) {
+    fail Mistake { message: "{name} is among the towns twice" }
+  }
+
+  var towns = List<Town>(), next_id = 0
+  for entry in entries {
+    if entry.hotels.is_empty() { fail Mistake { message: "{entry.name} has no hotels" } }
+    if first_repeat(entry.hotels) is some(name) {
+      fail Mistake { message: "{entry.name} has the hotel {name} twice" }
+    }
+
+    hotels =
+      List.filled_by(entry.hotels.size, at => Hotel { id: next_id + at, name: entry.hotels[at] })
+    next_id += hotels.size
+    towns.push(Town { name: entry.name, hotels })
+  }
+
+  towns
+}
+
+fn first_repeat(names: [Name]) -> Text? {
+  var seen = Set<Text>()
+  for name in names {
+    key = unicode.name_key(name)
+    if seen.has(key) { return name }
+    seen.add(key)
+  }
+
+  none
+}
+
+pub fn write(tour: Tour) -> Text {
+  entry = TourEntry {
+    name: tour.name,
+    stops: tour.stops.map(stop => StopEntry {
+      town: tour.towns[stop.town].name,
+      nights: stop.nights,
+      visits: stop.visits,
+    }),
+    towns: tour.towns.map(town => TownEntry {
+      name: town.name,
+      hotels: town.hotels.map(hotel => hotel.name),
+    }),
+  }
+
+  "{json.pretty(json.encode(entry))}\n"
+}

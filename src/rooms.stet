@@ -67,6 +67,26 @@ pub fn RoomCounts.beyond(self, other: RoomCounts) -> RoomCounts {
 // One room for one night is a room-night.
 pub fn RoomCounts.room_nights(self) -> Int { @counts.values().sum() }
 
+// The same number of rooms on several nights in a row.
+pub data Run { hotel: HotelId, first: Night, nights: Size, rooms: Size }
+
+// The nights that have any rooms, by hotel and then by date.
+pub fn RoomCounts.runs(self) -> List<Run> {
+  var runs = List<Run>()
+  for (hotel, night) in @counts.keys().sorted() {
+    rooms = @at(hotel, night)
+    if rooms == 0 { continue }
+    if runs.last() is some(last)
+        and (last.hotel, last.first + last.nights, last.rooms) == (hotel, night, rooms) {
+      runs[runs.size - 1].nights += 1
+    } else {
+      runs.push(Run { hotel, first: night, nights: 1, rooms })
+    }
+  }
+
+  runs
+}
+
 test "rooms add up for one hotel and night, and leave the others alone" {
   var counts = RoomCounts.new()
   counts.add(1, 100, 102, 5)

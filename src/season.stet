@@ -1,4 +1,5 @@
 // The season's departures and blocks, and the stays that a tour makes of them.
+import csv
 import time { Date }
 import ./housing { Stay }
 import ./rooms { RoomCounts }
@@ -7,7 +8,7 @@ import ./tour { Tour }
 pub type GroupRooms = u32 where it >= 1, "has to be at least 1"
 
 // `date` is the first night of the tour.
-pub data Departure { date: Date, rooms: GroupRooms }
+pub data Departure is csv.Csv { date: Date, rooms: GroupRooms }
 
 pub type Season { pub readonly departures: List<Departure>, pub readonly blocks: RoomCounts }
   // This is the order in which groups are housed.

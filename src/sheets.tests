@@ -1,0 +1,79 @@
+import ./fixtures { blocks_of, may, small_tour }
+import ./tour { Hotel, Stop, Town }
+
+const header = "town,hotel,first_night,nights,rooms"
+
+fn blocks_from(lines: Str) -> RoomCounts { read_blocks("{header}\n{lines}", small_tour()) }
+
+fn mistake_in_blocks(lines: Str) -> Text {
+  _ = blocks_from(lines) catch e { return e.message }
+  "none"
+}
+
+fn mistake_in_departures(source: [u8]) -> Text {
+  _ = read_departures(source, small_tour()) catch e { return e.message }
+  "none"
+}
+
+test "departures are read as spreadsheets save them" {
+  expected: List<Departure> = [Departure { date: may(8), rooms: 20 }]
+  expect read_departures("date, rooms\n2027-05-08, 20\n", small_tour()) == expected
+  expect read_departures("\u{feff}rooms;date;note\r\n20;2027-05-08;full\r\n;;\r\n", small_tour())
+    == expected
+}
+
+test "bad departures are refused" {
+  expect mistake_in_departures("") == "it has no column called date"
+  expect mistake_in_departures("date,rooms\n") == "it has no departures"
+  expect mistake_in_departures([0xff]) == "it isn't UTF-8 text"
+  expect mistake_in_departures("date,rooms\n9999-12-26,1") == "none"
+  expect mistake_in_departures("date,rooms\n9999-12-27,1")
+    == "line 2: the tour would end after the year 9999"
+  expect mistake_in_departures("date,rooms\n2027-05-01,0").contains("at least 1")
+  expect mistake_in_departures("date,rooms\n2027-02-30,9").contains("line 2")
+}
+
+test "block lines add up, and a negative one takes rooms away" {
+  blocks =
+    blocks_from("Rome,Borgo,2027-05-02,1,-3\nrome,BORGO,2027-05-01,3,10\nRome,Borgo,2027-05-03,2,5")
+  expect [1, 2, 3, 4, 5].map(day => blocks.at(1, may(day).day_number())) == [10, 7, 15, 5, 0]
+}
+
+test "bad blocks are refused" {
+  expect mistake_in_blocks("Siena,Borgo,2027-05-01,1,5")
+    == "line 2: the tour has no hotel Borgo in Siena"
+  expect mistake_in_blocks("Rome,Borgo,2027-05-01,1,5\nRome,Borgo,2027-05-01,2,-5")
+    == "Borgo in Rome has fewer than no rooms on 2027-05-02"
+  expect mistake_in_blocks("Rome,Borgo,2027-05-01,72057594037927936,5")
+    == "line 2: the block would end after the year 9999"
+  expect mistake_in_blocks("Rome,Borgo,2027-05-01,1,-9223372036854775808")
+    == "line 2: that's too many rooms"
+  expect mistake_in_blocks("Rome,Borgo,2027-05-01,0,5").contains("nights")
+}
+
+test "a list joins nights in a row that have the same count, within one hotel" {
+  list = write_list(blocks_of([[4, 4, 0, 4, 5], [0, 0, 0, 0, 0, 5]]), small_tour())
+  expect list.starts_with("\u{feff}")
+  expect list.lines() == [
+    header,
+    "Rome,Aurora,1970-01-01,2,4",
+    "Rome,Aurora,1970-01-04,1,4",
+    "Rome,Aurora,1970-01-05,1,5",
+    "Rome,Borgo,1970-01-06,1,5",
+  ]
+}
+
+test "a hotel's name can't run as a formula, and still reads back" {
+  town = Town { name: "Aix, \"old\" town", hotels: [Hotel { id: 0, name: "=1+1" }] }
+  tour = Tour.new("Odd", [town], [Stop { town: 0, nights: 1 }])
+  list = write_list(blocks_of([[3]]), tour)
+  expect list.contains("'=1+1") and read_blocks(list, tour).at(0, 0) == 3
+}
+
+type Few = Size where it <= 2
+
+test "a list reads back as the same rooms" (a: List<Few>, b: List<Few>, c: List<Few>) {
+  counts = blocks_of([a.map(n => Size(n)), b.map(n => Size(n)), [], c.map(n => Size(n))])
+  again = read_blocks(write_list(counts, small_tour()), small_tour())
+  expect again.beyond(counts).room_nights() == 0 and counts.beyond(again).room_nights() == 0
+}

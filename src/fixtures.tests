@@ -1,9 +1,11 @@
 // Small blocks, stays and tours for the tests to share.
+import system { FakeDisk }
 import time { Date }
 import ./housing { Stay }
 import ./rooms { RoomCounts }
 import ./season { Departure, Season }
 import ./tour { Hotel, Stop, Tour, Town }
+import ./tour_file
 import ./visits { Visit }
 
 // Each row is a hotel's block, from night 0 on.
@@ -58,4 +60,18 @@ pub fn season_of(days: [Int]) -> Season {
   }
 
   Season.new(days.map(day => Departure { date: may(day), rooms: 10 }), blocks)
+}
+
+// The folder "trip" has `small_tour`, and the same season as `season_of([4, 5])`.
+pub fn disk_with_trip() -> FakeDisk {
+  var blocks = "town,hotel,first_night,nights,rooms\n"
+  for hotel in ["Rome,Aurora", "Rome,Borgo", "Siena,Campo", "Florence,Duomo"] {
+    blocks.add("{hotel},2027-05-01,31,10\n")
+  }
+
+  var disk = FakeDisk.new()
+  disk.files["trip/tour.json"] = tour_file.write(small_tour()).into_bytes()
+  disk.files["trip/departures.csv"] = copy "date,rooms\n2027-05-04,10\n2027-05-05,10\n".bytes
+  disk.files["trip/blocks.csv"] = blocks.into_bytes()
+  disk
 }

@@ -1,0 +1,67 @@
+// The folder that holds one tour's season: three files to read, and two lists that a save writes.
+import file_changes { Snapshot }
+import io
+import ./outlook { Outlook }
+import ./season { Season }
+import ./sheets
+import ./tour { Tour }
+import ./tour_file
+
+// What the three files held when they were last read or saved.
+pub data Sources { tour: List<u8>, departures: List<u8>, blocks: List<u8> }
+
+pub data Contents { tour: Tour, season: Season, sources: Sources }
+
+// A mistake in one of the files.
+pub data BadFile { name: Text, message: Text }
+
+// One of the files has been edited since it was read, so nothing was saved.
+pub data Outdated {}
+
+const time_to_wait_for_lock = 2s
+
+pub fn read_sources(folder: Path) -> Sources {
+  Sources {
+    tour: io.read("{folder}/tour.json"),
+    departures: io.read("{folder}/departures.csv"),
+    blocks: io.read("{folder}/blocks.csv"),
+  }
+}
+
+pub fn parse(take sources: Sources) -> Contents {
+  tour = tour_file.read(sources.tour) catch e {
+    fail BadFile { name: "tour.json", message: e.message }
+  }
+
+  parse_for(tour, sources)
+}
+
+// Reads the departures and the blocks for a tour that's already in hand.
+pub fn parse_for(take tour: Tour, take sources: Sources) -> Contents {
+  departures = sheets.read_departures(sources.departures, tour) catch e {
+    fail BadFile { name: "departures.csv", message: e.message }
+  }
+
+  blocks = sheets.read_blocks(sources.blocks, tour) catch e {
+    fail BadFile { name: "blocks.csv", message: e.message }
+  }
+
+  Contents { tour, season: Season.new(departures, blocks), sources }
+}
+
+// The old lists go before the tour is replaced, and the new ones come after. So if a save is cut
+// short, a list may be missing, but none is left over from another arrangement.
+pub fn save(folder: Path, tour: Tour, outlook: Outlook, edit sources: Sources) {
+  _lock = io.lock("{folder}/", wait: time_to_wait_for_lock)
+  if read_sources(folder) != sources { fail Outdated {} }
+
+  io.remove("{folder}/give-back.csv")
+  io.remove("{folder}/request.csv")
+
+  written = tour_file.write(tour).into_bytes()
+  Snapshot { bytes: sources.tour }.replace_if_unchanged("{folder}/tour.json", written)
+  sources.tour = written
+
+  io.save("{folder}/request.csv", sheets.write_list(outlook.request, tour))
+  io.save("{folder}/give-back.csv", sheets.write_list(outlook.give_back, tour))
+}

@@ -1,0 +1,83 @@
+import tasks
+import ./fixtures { disk_with_trip, route_of }
+
+with Fs, Disk, FileInfo, FileControl = disk_with_trip()
+
+fn load() -> Contents { parse(read_sources("trip")) }
+
+fn outlook_of(contents: Contents) -> Outlook {
+  Outlook.new(contents.season.stays(contents.tour), contents.season.blocks)
+}
+
+fn save_contents(edit contents: Contents) {
+  outlook = outlook_of(contents)
+  save("trip", contents.tour, outlook, edit contents.sources)
+}
+
+// Whether each list that's there is the one for the tour that's there.
+fn lists_match_tour() -> Bool {
+  contents = load()
+  outlook = outlook_of(contents)
+  [("trip/request.csv", outlook.request), ("trip/give-back.csv", outlook.give_back)].all(
+    ((name, counts)) => {
+      list = Fs.files.get(name) else return true
+      list == sheets.write_list(counts, contents.tour).bytes
+    }
+  )
+}
+
+test "a save writes the tour and both lists, and can be repeated" {
+  var contents = load()
+  save_contents(edit contents)
+  expect io.read_text("trip/request.csv").lines()[1..] == ["Florence,Duomo,2027-05-08,1,10"]
+  expect io.read_text("trip/give-back.csv").contains("Siena,Campo,2027-05-08,24,10")
+
+  contents.tour.swap_stops(0, 1)
+  save_contents(edit contents)
+  expect route_of(load().tour) == "Siena 1, Rome 2, Florence 2" and lists_match_tour()
+}
+
+test "a mistake names its file" {
+  name = each("tour.json", "departures.csv", "blocks.csv")
+  io.save("trip/{name}", "oops")
+  expect load() fails BadFile { name: bad_file, .. } and bad_file == name
+}
+
+test "nothing is saved or removed once someone has edited a file" {
+  var contents = load()
+  save_contents(edit contents)
+  io.append_lines("trip/{each("tour.json", "departures.csv", "blocks.csv")}", " \n")
+  before = copy Fs.files
+
+  contents.tour.swap_stops(0, 1)
+  expect save_contents(edit contents) fails Outdated {}
+  expect Fs.files == before
+}
+
+test "a power cut never leaves one arrangement's list beside another" {
+  var contents = load()
+  save_contents(edit contents)
+  contents.tour.swap_stops(0, 2)
+
+  Disk.power_loss_after = each(0..24)
+  var is_saved = true
+  save_contents(edit contents) catch _ { is_saved = false }
+  Disk.restart(each(0..6))
+
+  expect lists_match_tour()
+  if is_saved {
+    expect load().tour == contents.tour and Fs.files.has("trip/give-back.csv")
+  }
+}
+
+test "of two planners who save at once, one succeeds and the other is told" {
+  loaded = load()
+  saved = simulate(only: [], () => tasks.map_index(2, planner => {
+    var contents = copy loaded
+    contents.tour.swap_stops(planner, 2)
+    save_contents(edit contents) catch Outdated {} { return none }
+    some(contents.tour)
+  }))
+
+  expect saved.filter_map(tour => tour) == [load().tour] and lists_match_tour()
+}

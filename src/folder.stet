@@ -15,6 +15,8 @@ pub data Contents { tour: Tour, season: Season, sources: Sources }
 // A mistake in one of the files.
 pub data BadFile { name: Text, message: Text }
 
+pub fn BadFile.text(self) -> Text { "{@name}: {@message}" }
+
 // One of the files has been edited since it was read, so nothing was saved.
 pub data Outdated {}
 
@@ -59,7 +61,7 @@ pub fn save(folder: Path, tour: Tour, outlook: Outlook, edit sources: Sources) {
   io.remove("{folder}/request.csv")
 
   written = tour_file.write(tour).into_bytes()
-  Snapshot { bytes: sources.tour }.replace_if_unchanged("{folder}/tour.json", written)
+  Snapshot { bytes: copy sources.tour }.replace_if_unchanged("{folder}/tour.json", written)
   sources.tour = written
 
   io.save("{folder}/request.csv", sheets.write_list(outlook.request, tour))

@@ -1,16 +1,20 @@
-// tourstops
+// tourstops FOLDER
 //
-// Shows a screen on the terminal until the user quits.
+// Lets a planner rearrange a tour, and shows what that does to every departure's hotel rooms.
 import cli
 import io
 import screen_io { ScreenIo }
+import system
 import terminal
 import extra/term_ui as ui
 import ./app { App }
+import ./folder
 import ./view
 
-// Counts key presses.
-data Options is cli.Cli {}
+// Tests a tour against its hotel blocks. FOLDER has tour.json, departures.csv and blocks.csv.
+data Options { folder: cli.File }
+
+Options is cli.Cli { folder as "FOLDER" }
 
 // How long the program has to finish after a signal such as SIGTERM.
 const time_to_stop = 5s
@@ -18,9 +22,11 @@ const time_to_stop = 5s
 // Takes over the terminal, runs the view until it ends, and then puts the terminal back.
 fn run_on_screen(edit app: App) -> ui.Ending {
   (ending, received) = terminal.full_screen(time_to_stop, screen => with ScreenIo = screen.io() {
-    ui.run(edit app, (edit draft, edit provider) => with ui.View = edit provider {
-      view.show(edit draft)
-    })
+    ui.run(
+      edit app,
+      ui.Options { uses_mouse: false },
+      (edit draft, edit provider) => with ui.View = edit provider { view.show(edit draft) },
+    )
   })
 
   // If a signal stopped the program, it exits by that signal once main has returned.
@@ -29,13 +35,21 @@ fn run_on_screen(edit app: App) -> ui.Ending {
 }
 
 fn main() -> u8 {
-  _ = cli.read<Options>("tourstops") catch e { return cli.report(e) }
-  var app = App.new()
+  options = cli.read<Options>("tourstops") catch e { return cli.report(e) }
+  contents = folder.parse(folder.read_sources(options.folder.path())) catch e {
+    message = match e {
+      io.Error(error) => error.unquoted()
+      folder.BadFile(bad) => bad.text()
+    }
+
+    return io.report(1, "tourstops: {system.unquoted_line(message)}")
+  }
+
+  var app = App.new(contents)
   ending = run_on_screen(edit app) catch e {
     return io.report(1, "tourstops: can't use the terminal: {e}")
   }
 
-  // Save the user's work however it ended, but act on what they chose only after a quit.
   match ending {
     :quit => 0
     :interrupted => 130  // as a shell reports Ctrl-C

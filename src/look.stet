@@ -1,0 +1,38 @@
+// Colors, dates and columns, as every part of the screen shows them.
+import time { Date }
+import extra/term_ui as ui
+import extra/tui { Run, Style }
+import ./visits { weekday_of }
+
+pub const plain = Style {}
+pub const muted = Style { dim: true }
+pub const good = Style { color: :green }
+pub const second_best = Style { color: :yellow }
+pub const short = Style { color: :red, bold: true }
+pub const missed = Style { color: :magenta, bold: true }
+
+pub fn month_of(date: Date) -> Text { time.month_names[date.month - 1].first_bytes(3) }
+
+// Such as "Sat 8 May".
+pub fn day_text(date: Date) -> Text { "{weekday_of(date).short} {date.day} {month_of(date)}" }
+
+// Pads or cuts the text to this many columns, of which the last is left blank.
+pub fn column(text: Str, width: Size, style: Style = plain) -> Run {
+  require width >= 1
+
+  shown = tui.truncate(text, width - 1)
+  Run { text: shown + " ".repeat(width - tui.display_width(shown)), style }
+}
+
+pub fn line(take runs: List<Run>) { ui.styled_text(runs, wraps: false) }
+
+// Which of `count` items to show if there's room for `room`, with the selected one in the middle.
+// The end isn't included.
+pub fn window(count: Size, selected: Size, room: Int) -> (Size, Size) {
+  require selected < count
+  claim result.0 <= selected < result.1 <= count
+
+  shown = room.clamp(1, count)
+  first = (selected - shown / 2).clamp(0, count - shown)
+  (first, first + shown)
+}

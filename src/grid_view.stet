@@ -20,17 +20,14 @@ pub fn show(app: App, width: Size, height: Size) {
   room = (width - 2 - town_width - nights_width) / cell_width
   (first, end) = look.window(departures, app.cursor.departure, room)
   (top, bottom) = look.window(app.tour.stops.size, app.cursor.stop, height - 2 - header_rows)
-  title = "Stops {part_text(top, bottom, app.tour.stops.size)} × departures {part_text(first, end, departures)}"
+  stops_shown = look.part_text(top, bottom, app.tour.stops.size)
+  departures_shown = look.part_text(first, end, departures)
 
-  ui.panel(title, height: :fixed(height), () => {
+  ui.panel("Stops {stops_shown} × departures {departures_shown}", height: :fixed(height), () => {
     look.line(month_row(app, first, end))
     look.line(day_row(app, first, end))
     for stop in top..bottom { look.line(stop_row(app, stop, first, end)) }
   })
-}
-
-fn part_text(first: Size, end: Size, count: Size) -> Text {
-  if end - first == count { "1–{count}" } else { "{first + 1}–{end} of {count}" }
 }
 
 fn month_row(app: App, first: Size, end: Size) -> List<Run> {

@@ -2,7 +2,7 @@
 import time { Date }
 import extra/term_ui as ui
 import extra/tui { Run, Style }
-import ./visits { weekday_of }
+import ./visits { Outcome, Visit, weekday_of }
 
 pub const plain = Style {}
 pub const muted = Style { dim: true }
@@ -13,8 +13,18 @@ pub const missed = Style { color: :magenta, bold: true }
 
 pub fn month_of(date: Date) -> Text { time.month_names[date.month - 1].first_bytes(3) }
 
+pub fn weekday_text(date: Date) -> Text { weekday_of(date).short }
+
 // Such as "Sat 8 May".
-pub fn day_text(date: Date) -> Text { "{weekday_of(date).short} {date.day} {month_of(date)}" }
+pub fn day_text(date: Date) -> Text { "{weekday_text(date)} {date.day} {month_of(date)}" }
+
+pub fn visit_text(visit: Visit, outcome: Outcome) -> Text {
+  match outcome {
+    :open(date) => "{visit.name} is open on {day_text(date)}."
+    :closed(date) => "{visit.name} is closed on {day_text(date)}."
+    :left_already => "{visit.name} is on day {visit.day}, after the group has left."
+  }
+}
 
 // Pads or cuts the text to this many columns, of which the last is left blank.
 pub fn column(text: Str, width: Size, style: Style = plain) -> Run {
@@ -35,4 +45,9 @@ pub fn window(count: Size, selected: Size, room: Int) -> (Size, Size) {
   shown = room.clamp(1, count)
   first = (selected - shown / 2).clamp(0, count - shown)
   (first, first + shown)
+}
+
+// Names a window, such as "3–7 of 12".
+pub fn part_text(first: Size, end: Size, count: Size) -> Text {
+  if end - first == count { "1–{count}" } else { "{first + 1}–{end} of {count}" }
 }

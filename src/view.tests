@@ -51,6 +51,31 @@ test "a grid that doesn't fit scrolls, and says which part it shows" {
   expect screen_after(end).contains("departures 6–25 of 25")
 }
 
+test "the stay under the cursor shows what each hotel had left, and who took the rest" {
+  text = screen_after("l")
+  expect text.contains("Rome, Wed 5 May · departure of Wed 5 May 2027 · 10 rooms")
+  expect text.contains("Hotels 1–2 free/block Wed 5 Thu 6")
+  expect text.contains("▸1 Aurora 10 short Wed 5 May 0/10 10/10")
+  expect text.contains(" 2 Borgo stays here 10/10 10/10")
+  expect text.contains("The departure of Tue 4 May has 10 rooms at Aurora.")
+}
+
+test "a later departure's rooms count as free for an earlier one" {
+  expect screen_after("").contains("2 Borgo has space 10/10 10/10")
+}
+
+test "a short stay says where the request would put it, and what's closed" {
+  text = screen_after("ljj")
+  expect text.contains("If the request is granted, this group stays at Duomo.")
+  expect text.contains("Uffizi is closed on Mon 10 May.")
+  expect screen_after("jj").contains("Uffizi is open on Sun 9 May.")
+}
+
+test "Tab picks each of the town's hotels in turn" {
+  expect screen_after("\t").contains("▸2 Borgo") and screen_after("\x1b[Z").contains("▸2 Borgo")
+  expect screen_after("\t\t").contains("▸1 Aurora") and screen_after("\tj").contains("▸1 Campo")
+}
+
 test "a screen of any size can be drawn" (columns: u8, rows: u8) {
   var screen = Screen.new((Int(columns), Int(rows)))
   _ = screen.press("jjl")

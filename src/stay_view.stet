@@ -1,0 +1,123 @@
+// The stay under the cursor: what each hotel has left for the group, and who took the rest.
+import extra/term_ui as ui
+import extra/tui { Run, Style }
+import ./app { App }
+import ./housing { Booking }
+import ./look
+import ./report { Rival, visit_outcomes }
+import ./rooms { HotelId, Night, date_of }
+
+const hotel_width = 23
+const verdict_width = 20
+const night_width = 8
+
+pub fn show(app: App, width: Size, height: Size) {
+  booking = app.report.booking(app.cursor)
+  stay = booking.stay
+  town = app.tour.town_at(app.cursor.stop)
+  departure = app.season.departures[app.cursor.departure].date
+  rivals = app.report.rivals(app.cursor)
+  notes = request_note(app) + visit_notes(app) + rival_notes(app, rivals)
+  (top, bottom) = look.window(town.hotels.size, app.hotel, height - 3 - min(notes.size, height / 2))
+
+  // One night more than fits is drawn, so that the line ends in an ellipsis.
+  room = max(width - hotel_width - verdict_width, 0) / night_width + 1
+  nights = List.filled_by(min(stay.check_out - stay.check_in, room), at => stay.check_in + at)
+
+  place = "{town.name}, {look.day_text(date_of(stay.check_in))}"
+  group = "departure of {look.day_text(departure)} {departure.year}"
+  ui.panel(
+    "{place} · {group} · {stay.rooms.with_noun("room", "rooms")}",
+    height: :fixed(height),
+    () => {
+      look.line(heading(town.hotels.size, top, bottom, nights))
+      for rank in top..bottom { look.line(hotel_row(app, rank, rivals, nights)) }
+      for note in notes { look.line([note]) }
+    },
+  )
+}
+
+fn heading(hotels: Size, top: Size, bottom: Size, nights: [Night]) -> List<Run> {
+  var runs: List<Run> = [
+    look.column("Hotels {look.part_text(top, bottom, hotels)}", hotel_width, look.muted),
+    look.column("free/block".pad_start(verdict_width - 2), verdict_width, look.muted),
+  ]
+  for night in nights {
+    date = date_of(night)
+    runs.push(look.column("{look.weekday_text(date)} {date.day}", night_width, look.muted))
+  }
+
+  runs
+}
+
+fn hotel_row(app: App, rank: Size, rivals: [Rival], nights: [Night]) -> List<Run> {
+  booking = app.report.booking(app.cursor)
+  hotel = app.tour.town_at(app.cursor.stop).hotels[rank]
+  (verdict, style) = verdict_on(app, booking, rank, rivals)
+  marker = if rank == app.hotel { "▸" } else { " " }
+  var runs: List<Run> = [
+    look.column("{marker}{rank + 1} {hotel.name}", hotel_width, Style { bold: rank == app.hotel }),
+    look.column(verdict, verdict_width, style),
+  ]
+  for night in nights {
+    free = free_rooms(app, rivals, hotel.id, night)
+    text = "{free}/{app.season.blocks.at(hotel.id, night)}".pad_end(night_width - 1)
+    runs.push(Run {
+      text: "{text} ",
+      style: if free < booking.stay.rooms { look.short } else { look.plain },
+    })
+  }
+
+  runs
+}
+
+// What's left of a block when it's this group's turn.
+fn free_rooms(app: App, rivals: [Rival], hotel: HotelId, night: Night) -> Int {
+  app.season.blocks.at(hotel, night) - rivals.sum(rival => rival.rooms_in(hotel, night))
+}
+
+fn verdict_on(app: App, booking: Booking, rank: Size, rivals: [Rival]) -> (Text, Style) {
+  if booking.rank == rank { return ("stays here", look.good) }
+
+  stay = booking.stay
+  var most_lacking = 0, worst_night = stay.check_in
+  for night in stay.check_in..stay.check_out {
+    lacking = stay.rooms - free_rooms(app, rivals, stay.ranking[rank], night)
+    if lacking > most_lacking { (most_lacking, worst_night) = (lacking, night) }
+  }
+
+  if most_lacking == 0 { return ("has space", look.muted) }
+  style = if booking.rank is none { look.short } else { look.second_best }
+  ("{most_lacking} short {look.day_text(date_of(worst_night))}", style)
+}
+
+fn request_note(app: App) -> List<Run> {
+  granted = app.report.outlook.granted.bookings[app.report.turn(app.cursor)]
+  if granted.rank == app.report.booking(app.cursor).rank { return [] }
+  [Run { text: "If the request is granted, this group stays at {hotel_name(app, granted)}." }]
+}
+
+fn rival_notes(app: App, rivals: [Rival]) -> List<Run> {
+  rivals.map(rival => {
+    departure = look.day_text(app.season.departures[rival.departure].date)
+    rooms = rival.booking.stay.rooms.with_noun("room", "rooms")
+    Run {
+      text: "The departure of {departure} has {rooms} at {hotel_name(app, rival.booking)}.",
+      style: look.muted,
+    }
+  })
+}
+
+// For a booking that has a hotel in the cursor's town.
+fn hotel_name(app: App, booking: Booking) -> Text {
+  app.tour.town_at(app.cursor.stop).hotels[booking.rank else panic("it has a hotel")].name
+}
+
+fn visit_notes(app: App) -> List<Run> {
+  visits = app.tour.stops[app.cursor.stop].visits
+  outcomes = visit_outcomes(app.tour, app.cursor, app.report.booking(app.cursor))
+  List.filled_by(visits.size, at => Run {
+    text: look.visit_text(visits[at], outcomes[at]),
+    style: if outcomes[at] is :open(_) { look.plain } else { look.missed },
+  })
+}

@@ -1,28 +1,41 @@
 // The state of the interface, and what the planner can do to it. It knows nothing of the screen.
 import ./folder { Contents }
-import ./report { Cell, Report }
-import ./season { Season }
+import ./report { Cell, Totals }
 import ./tour { Tour }
+import ./trial { Trial }
 
 pub data App {
-  tour: Tour,
-  season: Frozen<Season>,
-  report: Frozen<Report>,
+  trial: Frozen<Trial>,
   cursor: Cell = Cell { departure: 0, stop: 0 },
   // The rank of the hotel that's picked in the cursor's town.
   hotel: Size = 0,
+  // The totals from before the last change, to show whether it helped.
+  previous: Totals? = none,
+  undo_steps: List<Step> = [],
+  redo_steps: List<Step> = [],
+  notice: Notice? = none,
+}
+
+// An arrangement to go back to, and where the planner was in it.
+pub data Step { tour: Frozen<Tour>, stop: Size, hotel: Size }
+
+pub type Notice = done(Text) | refused(Text)
+
+// Up or down a list.
+pub table Direction | offset: Int {
+  up                | -1
+  down              | 1
 }
 
 pub fn App.new(take contents: Contents) -> App {
-  report = Frozen.of(Report.new(contents.tour, contents.season))
-  App { tour: contents.tour, season: Frozen.of(contents.season), report }
+  App { trial: Frozen.of(Trial.new(contents.tour, Frozen.of(contents.season))) }
 }
 
 // The cursor stops at the edges of the grid.
 pub fn App.move_cursor(edit self, departures: Int, stops: Int) {
   @go_to(Cell {
-    departure: (@cursor.departure + departures).clamp(0, @season.departures.size - 1),
-    stop: (@cursor.stop + stops).clamp(0, @tour.stops.size - 1),
+    departure: (@cursor.departure + departures).clamp(0, @trial.season.departures.size - 1),
+    stop: (@cursor.stop + stops).clamp(0, @trial.tour.stops.size - 1),
   })
 }
 
@@ -33,5 +46,71 @@ pub fn App.go_to(edit self, cell: Cell) {
 }
 
 pub fn App.pick_next_hotel(edit self, step: Int) {
-  @hotel = (@hotel + step).floor_mod(@tour.town_at(@cursor.stop).hotels.size)
+  @hotel = (@hotel + step).floor_mod(@trial.tour.town_at(@cursor.stop).hotels.size)
 }
+
+// In each of these three moves, the cursor follows what moved, so a repeated key carries it
+// further.
+pub fn App.move_stop(edit self, direction: Direction) {
+  to = neighbor(@cursor.stop, direction, @trial.tour.stops.size)
+    else return @refuse("That stop is already {end_name(direction)}.")
+  var tour = @trial.tour
+  tour.swap_stops(@cursor.stop, to)
+  @change_to(Step { tour: Frozen.of(tour), stop: to, hotel: @hotel })
+}
+
+pub fn App.move_night(edit self, direction: Direction) {
+  to = neighbor(@cursor.stop, direction, @trial.tour.stops.size)
+    else return @refuse("That's the {end_name(direction)} stop, so the night has nowhere to go.")
+  var tour = @trial.tour
+  if not tour.move_night(@cursor.stop, to) { return @refuse("A stop has to keep one night.") }
+  @change_to(Step { tour: Frozen.of(tour), stop: to, hotel: 0 })
+}
+
+pub fn App.move_hotel(edit self, direction: Direction) {
+  to = neighbor(@hotel, direction, @trial.tour.town_at(@cursor.stop).hotels.size)
+    else return @refuse("That hotel is already ranked {end_name(direction)}.")
+  var tour = @trial.tour
+  tour.swap_hotels(tour.stops[@cursor.stop].town, @hotel, to)
+  @change_to(Step { tour: Frozen.of(tour), stop: @cursor.stop, hotel: to })
+}
+
+fn neighbor(at: Size, direction: Direction, count: Size) -> Size? {
+  next = at + direction.offset
+  if 0 <= next < count { next } else { none }
+}
+
+fn end_name(direction: Direction) -> Str {
+  if direction is :up { "first" } else { "last" }
+}
+
+pub fn App.undo(edit self) {
+  step = @undo_steps.pop() else return @refuse("There's nothing to undo.")
+  @redo_steps.push(@current_step())
+  @show_step(step)
+}
+
+pub fn App.redo(edit self) {
+  step = @redo_steps.pop() else return @refuse("There's nothing to redo.")
+  @undo_steps.push(@current_step())
+  @show_step(step)
+}
+
+fn App.change_to(edit self, step: Step) {
+  @undo_steps.push(@current_step())
+  @redo_steps.clear()
+  @show_step(step)
+}
+
+fn App.current_step(self) -> Step {
+  Step { tour: Frozen.of(@trial.tour), stop: @cursor.stop, hotel: @hotel }
+}
+
+fn App.show_step(edit self, step: Step) {
+  @previous = @trial.report.totals()
+  @trial = Frozen.of(Trial.new(step.tour.value, @trial.season))
+  @cursor.stop = step.stop
+  @hotel = step.hotel
+}
+
+pub fn App.refuse(edit self, reason: Str) { @notice = :refused(reason) }

@@ -12,11 +12,11 @@ const verdict_width = 20
 const night_width = 8
 
 pub fn show(app: App, width: Size, height: Size) {
-  booking = app.report.booking(app.cursor)
+  booking = app.trial.report.booking(app.cursor)
   stay = booking.stay
-  town = app.tour.town_at(app.cursor.stop)
-  departure = app.season.departures[app.cursor.departure].date
-  rivals = app.report.rivals(app.cursor)
+  town = app.trial.tour.town_at(app.cursor.stop)
+  departure = app.trial.season.departures[app.cursor.departure].date
+  rivals = app.trial.report.rivals(app.cursor)
   notes = request_note(app) + visit_notes(app) + rival_notes(app, rivals)
   (top, bottom) = look.window(town.hotels.size, app.hotel, height - 3 - min(notes.size, height / 2))
 
@@ -51,8 +51,8 @@ fn heading(hotels: Size, top: Size, bottom: Size, nights: [Night]) -> List<Run> 
 }
 
 fn hotel_row(app: App, rank: Size, rivals: [Rival], nights: [Night]) -> List<Run> {
-  booking = app.report.booking(app.cursor)
-  hotel = app.tour.town_at(app.cursor.stop).hotels[rank]
+  booking = app.trial.report.booking(app.cursor)
+  hotel = app.trial.tour.town_at(app.cursor.stop).hotels[rank]
   (verdict, style) = verdict_on(app, booking, rank, rivals)
   marker = if rank == app.hotel { "▸" } else { " " }
   var runs: List<Run> = [
@@ -61,7 +61,7 @@ fn hotel_row(app: App, rank: Size, rivals: [Rival], nights: [Night]) -> List<Run
   ]
   for night in nights {
     free = free_rooms(app, rivals, hotel.id, night)
-    text = "{free}/{app.season.blocks.at(hotel.id, night)}".pad_end(night_width - 1)
+    text = "{free}/{app.trial.season.blocks.at(hotel.id, night)}".pad_end(night_width - 1)
     runs.push(Run {
       text: "{text} ",
       style: if free < booking.stay.rooms { look.short } else { look.plain },
@@ -73,7 +73,7 @@ fn hotel_row(app: App, rank: Size, rivals: [Rival], nights: [Night]) -> List<Run
 
 // What's left of a block when it's this group's turn.
 fn free_rooms(app: App, rivals: [Rival], hotel: HotelId, night: Night) -> Int {
-  app.season.blocks.at(hotel, night) - rivals.sum(rival => rival.rooms_in(hotel, night))
+  app.trial.season.blocks.at(hotel, night) - rivals.sum(rival => rival.rooms_in(hotel, night))
 }
 
 fn verdict_on(app: App, booking: Booking, rank: Size, rivals: [Rival]) -> (Text, Style) {
@@ -92,14 +92,14 @@ fn verdict_on(app: App, booking: Booking, rank: Size, rivals: [Rival]) -> (Text,
 }
 
 fn request_note(app: App) -> List<Run> {
-  granted = app.report.outlook.granted.bookings[app.report.turn(app.cursor)]
-  if granted.rank == app.report.booking(app.cursor).rank { return [] }
+  granted = app.trial.report.outlook.granted.bookings[app.trial.report.turn(app.cursor)]
+  if granted.rank == app.trial.report.booking(app.cursor).rank { return [] }
   [Run { text: "If the request is granted, this group stays at {hotel_name(app, granted)}." }]
 }
 
 fn rival_notes(app: App, rivals: [Rival]) -> List<Run> {
   rivals.map(rival => {
-    departure = look.day_text(app.season.departures[rival.departure].date)
+    departure = look.day_text(app.trial.season.departures[rival.departure].date)
     rooms = rival.booking.stay.rooms.with_noun("room", "rooms")
     Run {
       text: "The departure of {departure} has {rooms} at {hotel_name(app, rival.booking)}.",
@@ -110,12 +110,12 @@ fn rival_notes(app: App, rivals: [Rival]) -> List<Run> {
 
 // For a booking that has a hotel in the cursor's town.
 fn hotel_name(app: App, booking: Booking) -> Text {
-  app.tour.town_at(app.cursor.stop).hotels[booking.rank else panic("it has a hotel")].name
+  app.trial.tour.town_at(app.cursor.stop).hotels[booking.rank else panic("it has a hotel")].name
 }
 
 fn visit_notes(app: App) -> List<Run> {
-  visits = app.tour.stops[app.cursor.stop].visits
-  outcomes = visit_outcomes(app.tour, app.cursor, app.report.booking(app.cursor))
+  visits = app.trial.tour.stops[app.cursor.stop].visits
+  outcomes = visit_outcomes(app.trial.tour, app.cursor, app.trial.report.booking(app.cursor))
   List.filled_by(visits.size, at => Run {
     text: look.visit_text(visits[at], outcomes[at]),
     style: if outcomes[at] is :open(_) { look.plain } else { look.missed },

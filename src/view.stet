@@ -11,23 +11,55 @@ const min_stay_height = 9
 
 // This runs again after every key, so change the state only inside a handler.
 pub fn show(edit app: App) {
-  ui.label(" {app.tour.name}", style: Style { bold: true })
+  ui.label(" {app.trial.tour.name}", style: Style { bold: true })
   totals_line(app)
   plan_page(edit app)
+  status_line(edit app)
   if ui.is_pressed(:char('q')) { ui.quit() }
 }
 
 fn totals_line(app: App) {
-  totals = app.report.totals()
+  now = app.trial.report.totals()
+  before = app.previous else now
   look.line([
-    problem_count(" X {totals.short_stays} short", totals.short_stays, look.short),
-    problem_count("  ! {totals.missed_visits} missed", totals.missed_visits, look.missed),
-    Run { text: "  room-nights: request {totals.to_request}, give back {totals.to_give_back}" },
+    problem_count(" X {now.short_stays} short", now.short_stays, look.short),
+    difference(now.short_stays - before.short_stays),
+    problem_count("  ! {now.missed_visits} missed", now.missed_visits, look.missed),
+    difference(now.missed_visits - before.missed_visits),
+    Run { text: "  room-nights: request {now.to_request}" },
+    difference(now.to_request - before.to_request),
+    Run { text: ", give back {now.to_give_back}" },
   ])
 }
 
 fn problem_count(text: Str, count: Int, style: Style) -> Run {
   Run { text, style: if count == 0 { look.good } else { style } }
+}
+
+// Fewer is better.
+fn difference(change: Int) -> Run {
+  match change.sign() {
+    0 => Run { text: "" }
+    1 => Run { text: " (+{change})", style: look.short }
+    else => Run { text: " ({change})", style: look.good }
+  }
+}
+
+// A notice takes the place of the hints until the next key.
+fn status_line(edit app: App) {
+  match app.notice {
+    none => ui.label(
+      " J K move stop  [ ] move night  Tab + - rank hotels  u undo  q quit",
+      style: look.muted,
+    )
+    some(:done(text)) => ui.text(" {text}", style: look.good)
+    some(:refused(text)) => ui.text(" {text}", style: look.short)
+  }
+
+  ui.intercept_keys(_ => {
+    app.notice = none
+    false
+  })
 }
 
 fn plan_page(edit app: App) {
@@ -37,14 +69,30 @@ fn plan_page(edit app: App) {
     stay_view.show(app, columns, rows - grid_height)
   })
 
+  cursor_keys(edit app)
+  change_keys(edit app)
+}
+
+fn cursor_keys(edit app: App) {
   if is_either_pressed(:up, 'k') { app.move_cursor(0, -1) }
   if is_either_pressed(:down, 'j') { app.move_cursor(0, 1) }
   if is_either_pressed(:left, 'h') { app.move_cursor(-1, 0) }
   if is_either_pressed(:right, 'l') { app.move_cursor(1, 0) }
-  if ui.is_pressed(:home) { app.move_cursor(-app.season.departures.size, 0) }
-  if ui.is_pressed(:end) { app.move_cursor(app.season.departures.size, 0) }
+  if ui.is_pressed(:home) { app.move_cursor(-app.trial.season.departures.size, 0) }
+  if ui.is_pressed(:end) { app.move_cursor(app.trial.season.departures.size, 0) }
   if ui.is_pressed(:tab) { app.pick_next_hotel(1) }
   if ui.is_pressed(:tab, mods: :shift) { app.pick_next_hotel(-1) }
+}
+
+fn change_keys(edit app: App) {
+  if ui.is_pressed(:char('K')) or ui.is_pressed(:up, mods: :shift) { app.move_stop(:up) }
+  if ui.is_pressed(:char('J')) or ui.is_pressed(:down, mods: :shift) { app.move_stop(:down) }
+  if ui.is_pressed(:char('[')) { app.move_night(:up) }
+  if ui.is_pressed(:char(']')) { app.move_night(:down) }
+  if ui.is_pressed(:char('+')) or ui.is_pressed(:char('=')) { app.move_hotel(:up) }
+  if ui.is_pressed(:char('-')) { app.move_hotel(:down) }
+  if ui.is_pressed(:char('u')) { app.undo() }
+  if ui.is_pressed(:char('U')) { app.redo() }
 }
 
 fn is_either_pressed(arrow: Key, letter: Char) -> Bool {

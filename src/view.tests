@@ -1,5 +1,5 @@
 // A Session runs the view with no terminal.
-import ./fixtures { disk_with_trip }
+import ./fixtures { disk_with_trip, route_of }
 import ./folder
 import ./report { Cell }
 
@@ -74,6 +74,43 @@ test "a short stay says where the request would put it, and what's closed" {
 test "Tab picks each of the town's hotels in turn" {
   expect screen_after("\t").contains("▸2 Borgo") and screen_after("\x1b[Z").contains("▸2 Borgo")
   expect screen_after("\t\t").contains("▸1 Aurora") and screen_after("\tj").contains("▸1 Campo")
+}
+
+fn route_after(keys: Str) -> Text {
+  var screen = Screen.new()
+  _ = screen.press(keys)
+  route_of(screen.app.trial.tour)
+}
+
+test "a repeated key carries a stop or a night along" {
+  expect route_after("JJ") == "Siena 1, Florence 2, Rome 2"
+  expect route_after("jj\x1b[1;2A") == "Rome 2, Florence 2, Siena 1"
+  expect route_after("]]") == "Rome 1, Siena 1, Florence 3"
+  expect route_after("jj[") == "Rome 2, Siena 2, Florence 1"
+}
+
+test "ranking a hotel higher moves the first group into it" {
+  for keys in ["\t+", "-"] { expect screen_after(keys).contains("1 Borgo stays here") }
+}
+
+test "the totals show what the last change did" {
+  expect screen_after("]").contains("X 2 short (+1) ! 1 missed room-nights: request 20 (+10),")
+  expect screen_after("]]").contains("X 1 short (-1) ! 0 missed (-1) room-nights: request 20,")
+}
+
+test "a move that can't be made says why, until the next key" {
+  expect screen_after("K").contains("That stop is already first.")
+  expect screen_after("jj]").contains("That's the last stop, so the night has nowhere to go.")
+  expect screen_after("j]").contains("A stop has to keep one night.")
+  expect screen_after("\t-").contains("That hotel is already ranked last.")
+  expect screen_after("Ku").contains("There's nothing to undo.")
+  expect not screen_after("Kj").contains("already")
+}
+
+test "undo and redo go through the changes, and a new change ends the redo" {
+  expect route_after("]Ju") == route_after("]") and route_after("]Juu") == route_after("")
+  expect route_after("]JuuUU") == route_after("]J")
+  expect screen_after("]uJU").contains("There's nothing to redo.")
 }
 
 test "a screen of any size can be drawn" (columns: u8, rows: u8) {

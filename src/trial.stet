@@ -1,0 +1,15 @@
+// A tour and a season, with a report that can't fall behind them.
+import ./report { Report }
+import ./season { Season }
+import ./tour { Tour }
+
+pub type Trial {
+  pub readonly tour: Tour,
+  pub readonly season: Frozen<Season>,
+  pub readonly report: Report,
+}
+  claim @report == Report.new(@tour, @season)
+
+pub fn Trial.new(take tour: Tour, take season: Frozen<Season>) -> Trial {
+  Trial { report: Report.new(tour, season), tour, season }
+}

@@ -1,11 +1,21 @@
 // The state of the interface, and what the planner can do to it. It knows nothing of the screen.
 import ./folder { Contents }
-import ./report { Cell, Totals }
+import ./report { Cell, Problem, Totals }
 import ./tour { Tour }
 import ./trial { Trial }
 
+pub table Page | key: Char | title: Str {
+  plan         | '1'       | "Plan"
+  problems     | '2'       | "Problems"
+  request      | '3'       | "Request"
+  give_back    | '4'       | "Give back"
+}
+
 pub data App {
   trial: Frozen<Trial>,
+  page: Page = :plan,
+  // The selected row, on a page that's a list.
+  row: Size = 0,
   cursor: Cell = Cell { departure: 0, stop: 0 },
   // The rank of the hotel that's picked in the cursor's town.
   hotel: Size = 0,
@@ -43,6 +53,24 @@ pub fn App.move_cursor(edit self, departures: Int, stops: Int) {
 pub fn App.go_to(edit self, cell: Cell) {
   if cell.stop != @cursor.stop { @hotel = 0 }
   @cursor = cell
+}
+
+pub fn App.open_page(edit self, page: Page) {
+  @page = page
+  @row = 0
+}
+
+pub fn App.show_problem(edit self, problem: Problem) {
+  @open_page(:plan)
+  @go_to(problem.cell)
+}
+
+// Goes down the departure's column, then on to later departures, and then starts again.
+pub fn App.show_next_problem(edit self) {
+  report = @trial.report
+  first = report.problems.first() else return @confirm("There are no problems.")
+  next = report.problems.first_where(problem => report.turn(problem.cell) > report.turn(@cursor))
+  @show_problem(next else first)
 }
 
 pub fn App.pick_next_hotel(edit self, step: Int) {
@@ -114,3 +142,5 @@ fn App.show_step(edit self, step: Step) {
 }
 
 pub fn App.refuse(edit self, reason: Str) { @notice = :refused(reason) }
+
+pub fn App.confirm(edit self, text: Str) { @notice = :done(text) }

@@ -1,8 +1,9 @@
 // What the screen shows, and what each key does.
 import extra/term_ui as ui
 import extra/tui { Key, Run, Style }
-import ./app { App }
+import ./app { App, Page }
 import ./grid_view
+import ./list_views
 import ./look
 import ./stay_view
 
@@ -11,11 +12,41 @@ const min_stay_height = 9
 
 // This runs again after every key, so change the state only inside a handler.
 pub fn show(edit app: App) {
-  ui.label(" {app.trial.tour.name}", style: Style { bold: true })
+  title_line(edit app)
   totals_line(app)
-  plan_page(edit app)
+  page(edit app)
   status_line(edit app)
   if ui.is_pressed(:char('q')) { ui.quit() }
+}
+
+fn title_line(edit app: App) {
+  ui.row(gap: 1, padding: (1, 0), () => {
+    ui.label(app.trial.tour.name, style: Style { bold: true }, width: :fill)
+    for listed in Page.all {
+      ui.label(" {listed.key} {listed.title} ", style: Style { reverse: listed == app.page })
+      if ui.is_pressed(:char(listed.key)) { app.open_page(listed) }
+    }
+  })
+}
+
+fn page(edit app: App) {
+  trial = app.trial
+  outlook = trial.report.outlook
+  match app.page {
+    :plan => plan_page(edit app)
+    :problems => list_views.problems_page(edit app)
+    :request => app.row = list_views.rooms_page("Rooms to request", outlook.request, trial, app.row)
+    :give_back =>
+      app.row = list_views.rooms_page("Rooms to give back", outlook.give_back, trial, app.row)
+  }
+
+  if ui.is_pressed(:escape) { app.open_page(:plan) }
+}
+
+table hints(shown: Page) -> Str {
+  :plan                  => "J K move stop  [ ] move night  Tab + - rank hotels  u undo"
+  :problems              => "↑ ↓ choose  Enter show in the plan"
+  :request or :give_back => "↑ ↓ PgUp PgDn scroll"
 }
 
 fn totals_line(app: App) {
@@ -26,9 +57,9 @@ fn totals_line(app: App) {
     difference(now.short_stays - before.short_stays),
     problem_count("  ! {now.missed_visits} missed", now.missed_visits, look.missed),
     difference(now.missed_visits - before.missed_visits),
-    Run { text: "  room-nights: request {now.to_request}" },
+    Run { text: "  request {now.to_request}" },
     difference(now.to_request - before.to_request),
-    Run { text: ", give back {now.to_give_back}" },
+    Run { text: "  give back {now.to_give_back}" },
   ])
 }
 
@@ -48,10 +79,7 @@ fn difference(change: Int) -> Run {
 // A notice takes the place of the hints until the next key.
 fn status_line(edit app: App) {
   match app.notice {
-    none => ui.label(
-      " J K move stop  [ ] move night  Tab + - rank hotels  u undo  q quit",
-      style: look.muted,
-    )
+    none => ui.label(" {hints(app.page)}  q quit", style: look.muted)
     some(:done(text)) => ui.text(" {text}", style: look.good)
     some(:refused(text)) => ui.text(" {text}", style: look.short)
   }
@@ -80,6 +108,7 @@ fn cursor_keys(edit app: App) {
   if is_either_pressed(:right, 'l') { app.move_cursor(1, 0) }
   if ui.is_pressed(:home) { app.move_cursor(-app.trial.season.departures.size, 0) }
   if ui.is_pressed(:end) { app.move_cursor(app.trial.season.departures.size, 0) }
+  if ui.is_pressed(:char('n')) { app.show_next_problem() }
   if ui.is_pressed(:tab) { app.pick_next_hotel(1) }
   if ui.is_pressed(:tab, mods: :shift) { app.pick_next_hotel(-1) }
 }

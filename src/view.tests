@@ -30,7 +30,7 @@ fn screen_after(keys: Str) -> Text {
 
 test "the grid shows each group's hotel, the shortages and the closed days" {
   text = screen_after("")
-  expect text.contains("X 1 short ! 1 missed room-nights: request 10, give back 1150")
+  expect text.contains("X 1 short ! 1 missed request 10 give back 1150")
   expect text.contains("│Town Nights 4 5 │\n│Rome 2 1 2 │\n│Siena 1 1 1 │\n│Florence 2 1 X! │")
 }
 
@@ -94,8 +94,8 @@ test "ranking a hotel higher moves the first group into it" {
 }
 
 test "the totals show what the last change did" {
-  expect screen_after("]").contains("X 2 short (+1) ! 1 missed room-nights: request 20 (+10),")
-  expect screen_after("]]").contains("X 1 short (-1) ! 0 missed (-1) room-nights: request 20,")
+  expect screen_after("]").contains("X 2 short (+1) ! 1 missed request 20 (+10)")
+  expect screen_after("]]").contains("X 1 short (-1) ! 0 missed (-1) request 20 give back")
 }
 
 test "a move that can't be made says why, until the next key" {
@@ -113,7 +113,35 @@ test "undo and redo go through the changes, and a new change ends the redo" {
   expect screen_after("]uJU").contains("There's nothing to redo.")
 }
 
+test "the problems are listed, and Enter shows one in the plan" {
+  text = screen_after("2")
+  expect text.contains("Wed 5 May Florence No hotel for 10 rooms, 2 nights from Sat 8 May.")
+  expect text.contains("Wed 5 May Florence Uffizi is closed on Mon 10 May.")
+  expect screen_after("]2\r").contains("Siena, Thu 6 May · departure of Wed 5 May")
+  expect screen_after("]2{down}\r").contains("Florence, Sat 8 May · departure of Wed 5 May")
+}
+
+test "n goes to each problem in turn, and round again" {
+  expect screen_after("]n").contains("╭ Siena, Thu 6 May")
+  expect screen_after("]nn").contains("╭ Florence, Sat 8 May")
+  expect screen_after("]nnn").contains("╭ Siena, Thu 6 May")
+}
+
+test "both lists can be read before they're saved" {
+  expect screen_after("3").contains("Florence Duomo Sat 8 May 2027 1 10")
+  expect screen_after("4").contains("Rome Aurora Sat 1 May 2027 3 10")
+  expect screen_after("4{end}").contains("Florence Duomo Mon 10 May 2027 22 10")
+}
+
+test "a season with no problems says so" {
+  Fs.files["trip/departures.csv"] = copy "date,rooms\n2027-05-04,10\n".bytes
+  expect screen_after("2\r").contains("Every group has a hotel")
+  expect screen_after("3").contains("There are none.")
+  expect screen_after("n").contains("There are no problems.")
+}
+
 test "a screen of any size can be drawn" (columns: u8, rows: u8) {
   var screen = Screen.new((Int(columns), Int(rows)))
   _ = screen.press("jjl")
+  for key in ["2", "3", "4"] { _ = screen.press(key) }
 }

@@ -1,5 +1,5 @@
 // The state of the interface, and what the planner can do to it. It knows nothing of the screen.
-import ./folder { Contents }
+import ./folder { Contents, Sources }
 import ./report { Cell, Problem, Totals }
 import ./tour { Tour }
 import ./trial { Trial }
@@ -13,6 +13,9 @@ pub table Page | key: Char | title: Str {
 
 pub data App {
   trial: Frozen<Trial>,
+  sources: Sources,
+  // The arrangement that tour.json has, or none if a failed save leaves that in doubt.
+  saved_tour: Frozen<Tour>?,
   page: Page = :plan,
   // The selected row, on a page that's a list.
   row: Size = 0,
@@ -24,11 +27,13 @@ pub data App {
   undo_steps: List<Step> = [],
   redo_steps: List<Step> = [],
   notice: Notice? = none,
+  dialog: Dialog? = none,
 }
 
 // An arrangement to go back to, and where the planner was in it.
 pub data Step { tour: Frozen<Tour>, stop: Size, hotel: Size }
 
+pub type Dialog = help | quit_unsaved | discard_changes
 pub type Notice = done(Text) | refused(Text)
 
 // Up or down a list.
@@ -38,7 +43,24 @@ pub table Direction | offset: Int {
 }
 
 pub fn App.new(take contents: Contents) -> App {
-  App { trial: Frozen.of(Trial.new(contents.tour, Frozen.of(contents.season))) }
+  App {
+    trial: Frozen.of(Trial.new(contents.tour, Frozen.of(contents.season))),
+    sources: contents.sources,
+    saved_tour: Frozen.of(contents.tour),
+  }
+}
+
+pub fn App.has_unsaved_changes(self) -> Bool {
+  saved = @saved_tour else return true
+  saved.value != @trial.tour
+}
+
+// `contents` has the arrangement that's on the screen, with other departures or blocks.
+pub fn App.change_season(edit self, take contents: Contents) {
+  @previous = @trial.report.totals()
+  @trial = Frozen.of(Trial.new(contents.tour, Frozen.of(contents.season)))
+  @sources = contents.sources
+  @cursor.departure = min(@cursor.departure, @trial.season.departures.size - 1)
 }
 
 // The cursor stops at the edges of the grid.

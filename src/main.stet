@@ -20,12 +20,12 @@ Options is cli.Cli { folder as "FOLDER" }
 const time_to_stop = 5s
 
 // Takes over the terminal, runs the view until it ends, and then puts the terminal back.
-fn run_on_screen(edit app: App) -> ui.Ending {
+fn run_on_screen(edit app: App, path: Path) -> ui.Ending {
   (ending, received) = terminal.full_screen(time_to_stop, screen => with ScreenIo = screen.io() {
     ui.run(
       edit app,
       ui.Options { uses_mouse: false },
-      (edit draft, edit provider) => with ui.View = edit provider { view.show(edit draft) },
+      (edit draft, edit provider) => with ui.View = edit provider { view.show(edit draft, path) },
     )
   })
 
@@ -36,7 +36,8 @@ fn run_on_screen(edit app: App) -> ui.Ending {
 
 fn main() -> u8 {
   options = cli.read<Options>("tourstops") catch e { return cli.report(e) }
-  contents = folder.parse(folder.read_sources(options.folder.path())) catch e {
+  path = options.folder.path()
+  contents = folder.parse(folder.read_sources(path)) catch e {
     message = match e {
       io.Error(error) => error.unquoted()
       folder.BadFile(bad) => bad.text()
@@ -46,7 +47,7 @@ fn main() -> u8 {
   }
 
   var app = App.new(contents)
-  ending = run_on_screen(edit app) catch e {
+  ending = run_on_screen(edit app, path) catch e {
     return io.report(1, "tourstops: can't use the terminal: {e}")
   }
 

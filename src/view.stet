@@ -2,26 +2,43 @@
 import extra/term_ui as ui
 import extra/tui { Key, Run, Style }
 import ./app { App, Page }
+import ./dialogs
 import ./grid_view
 import ./list_views
 import ./look
 import ./stay_view
+import ./storage
 
 // The rows that a long tour's grid leaves for the stay below it.
 const min_stay_height = 9
 
 // This runs again after every key, so change the state only inside a handler.
-pub fn show(edit app: App) {
+pub fn show(edit app: App, path: Path) {
   title_line(edit app)
   totals_line(app)
   page(edit app)
   status_line(edit app)
-  if ui.is_pressed(:char('q')) { ui.quit() }
+  general_keys(edit app, path)
+  dialogs.show(edit app, path)
+}
+
+fn general_keys(edit app: App, path: Path) {
+  if ui.is_pressed(:char('s')) { _ = storage.save(edit app, path) }
+  if ui.is_pressed(:char('r')) { storage.reread(edit app, path, may_discard: false) }
+  if ui.is_pressed(:char('?')) { app.dialog = :help }
+  if app.has_unsaved_changes() {
+    if ui.is_pressed(:char('q')) or ui.is_pressed(:char('c'), mods: :ctrl) {
+      app.dialog = :quit_unsaved
+    }
+  } else if ui.is_pressed(:char('q')) {
+    ui.quit()
+  }
 }
 
 fn title_line(edit app: App) {
   ui.row(gap: 1, padding: (1, 0), () => {
-    ui.label(app.trial.tour.name, style: Style { bold: true }, width: :fill)
+    unsaved = if app.has_unsaved_changes() { "* " } else { "" }
+    ui.label("{unsaved}{app.trial.tour.name}", style: Style { bold: true }, width: :fill)
     for listed in Page.all {
       ui.label(" {listed.key} {listed.title} ", style: Style { reverse: listed == app.page })
       if ui.is_pressed(:char(listed.key)) { app.open_page(listed) }
@@ -79,7 +96,7 @@ fn difference(change: Int) -> Run {
 // A notice takes the place of the hints until the next key.
 fn status_line(edit app: App) {
   match app.notice {
-    none => ui.label(" {hints(app.page)}  q quit", style: look.muted)
+    none => ui.label(" {hints(app.page)}  s save  ? help", style: look.muted)
     some(:done(text)) => ui.text(" {text}", style: look.good)
     some(:refused(text)) => ui.text(" {text}", style: look.short)
   }

@@ -1,4 +1,5 @@
 // A Session runs the view with no terminal.
+import io
 import ./fixtures { disk_with_trip, route_of }
 import ./folder
 import ./report { Cell }
@@ -19,7 +20,8 @@ fn Screen.new(size: (Int, Int) = (80, 24)) -> Screen {
 // Returns the text on the screen after these keys, with each run of spaces made into one.
 fn Screen.press(edit self, keys: Str) -> Text {
   @session.send_keys(keys)
-  frame = @session.render((edit provider) => with ui.View = edit provider { show(edit @app) })
+  frame =
+    @session.render((edit provider) => with ui.View = edit provider { show(edit @app, "trip") })
   frame.text().lines().map(line => line.words().list().join(" ")).join("\n")
 }
 
@@ -140,8 +142,73 @@ test "a season with no problems says so" {
   expect screen_after("n").contains("There are no problems.")
 }
 
+fn saved_route() -> Text { route_of(folder.parse(folder.read_sources("trip")).tour) }
+
+test "s saves the arrangement and its lists, and clears the mark" {
+  var screen = Screen.new()
+  expect screen.press("]").starts_with("* Tuscany") and not Fs.files.has("trip/request.csv")
+  expect screen.press("s").starts_with("Tuscany")
+  expect saved_route() == "Rome 1, Siena 2, Florence 2"
+  expect io.read_text("trip/request.csv").lines()[1..]
+    == ["Siena,Campo,2027-05-06,1,10", "Florence,Duomo,2027-05-08,1,10"]
+  expect screen.press("u").starts_with("* Tuscany")
+}
+
+fn quits_after(keys: Str) -> Bool {
+  var screen = Screen.new()
+  _ = screen.press(keys)
+  screen.session.has_quit()
+}
+
+test "quitting asks first if there are unsaved changes" {
+  expect quits_after("q") and quits_after("Juq")
+  expect not quits_after("Jq") and screen_after("J\x03").contains("Save your changes")
+  expect quits_after("Jqn") and saved_route() == "Rome 2, Siena 1, Florence 2"
+  expect quits_after("Jqy") and saved_route() == "Siena 1, Rome 2, Florence 2"
+}
+
+test "a save that fails says why, and doesn't quit" {
+  Fs.free_bytes = 0
+  var screen = Screen.new()
+  expect screen.press("Jqy").contains("Not saved: ") and not screen.session.has_quit()
+  expect screen.press("u").starts_with("* Tuscany")
+}
+
+test "new blocks have to be read before a save, and the arrangement is kept" {
+  var screen = Screen.new()
+  _ = screen.press("J")
+  io.append_lines("trip/blocks.csv", "Florence,Duomo,2027-05-08,1,10\n")
+  expect screen.press("s").contains("Not saved: a file has been edited.")
+  expect screen.press("r").contains("X 0 short (-1)")
+  expect screen.press("s").contains("Saved") and saved_route() == "Siena 1, Rome 2, Florence 2"
+}
+
+test "rereading keeps the cursor on a departure, and a bad file changes nothing" {
+  var screen = Screen.new()
+  _ = screen.press("l")
+  io.save("trip/departures.csv", "date,rooms\n")
+  expect screen.press("r").contains("Not read: departures.csv: it has no departures")
+  expect screen.app.cursor.departure == 1
+  io.save("trip/departures.csv", "date,rooms\n2027-05-01,3\n")
+  expect screen.press("r").contains("departure of Sat 1 May")
+}
+
+test "an edited tour replaces unsaved changes only after y" {
+  var screen = Screen.new()
+  _ = screen.press("J")
+  io.save("trip/tour.json", io.read_text("trip/tour.json").replace("Tuscany", "Umbria"))
+  expect screen.press("r").contains("discard your unsaved changes")
+  expect screen.press("\x1b").starts_with("* Tuscany")
+  expect screen.press("ry").starts_with("Umbria") and screen.press("u").contains("nothing to undo")
+}
+
+test "? opens the help, and closes it" {
+  expect screen_after("?").contains("go to the next problem")
+  expect screen_after("??") == screen_after("")
+}
+
 test "a screen of any size can be drawn" (columns: u8, rows: u8) {
   var screen = Screen.new((Int(columns), Int(rows)))
   _ = screen.press("jjl")
-  for key in ["2", "3", "4"] { _ = screen.press(key) }
+  for key in ["2", "3", "4", "?"] { _ = screen.press(key) }
 }

@@ -1,0 +1,47 @@
+// Saving and rereading while the screen is up. A failure becomes a notice, and loses nothing.
+import io
+import ./app { App }
+import ./folder { BadFile, Outdated }
+
+// Returns whether the tour and both lists were saved.
+pub fn save(edit app: App, path: Path) -> Bool {
+  trial = app.trial
+  folder.save(path, trial.tour, trial.report.outlook, edit app.sources) catch e {
+    match e {
+      Outdated(_) => app.refuse("Not saved: a file has been edited. Press r to read it, then s.")
+      io.Error(error) => {
+        // Some of the save may have been done.
+        app.saved_tour = none
+        app.refuse("Not saved: {error.unquoted()}")
+      }
+    }
+
+    return false
+  }
+
+  app.saved_tour = Frozen.of(trial.tour)
+  app.confirm("Saved tour.json, request.csv and give-back.csv.")
+  true
+}
+
+// Takes in new departures and blocks, and keeps the planner's arrangement. If tour.json has been
+// edited too, that replaces the arrangement, but unsaved changes go only if `may_discard`.
+pub fn reread(edit app: App, path: Path, may_discard: Bool) {
+  {
+    sources = folder.read_sources(path)
+    if sources.tour == app.sources.tour {
+      app.change_season(folder.parse_for(app.trial.tour, sources))
+      app.confirm("Read the departures and the blocks again.")
+    } else if app.has_unsaved_changes() and not may_discard {
+      app.dialog = :discard_changes
+    } else {
+      app = App.new(folder.parse(sources))
+      app.confirm("Read the tour, the departures and the blocks again.")
+    }
+  } catch e {
+    match e {
+      io.Error(error) => app.refuse("Not read: {error.unquoted()}")
+      BadFile(bad) => app.refuse("Not read: {bad.text()}")
+    }
+  }
+}

@@ -1,5 +1,5 @@
 // One arrangement of the tour, tried on every departure of the season.
-import ./housing { Booking, house }
+import ./housing { Booking }
 import ./outlook { Outlook }
 import ./rooms { HotelId, Night, date_of }
 import ./season { Season }
@@ -21,7 +21,7 @@ pub type Report {
 }
 
 pub fn Report.new(tour: Tour, season: Season) -> Report {
-  claim result.outlook.now == house(season.stays(tour), season.blocks)
+  claim identical(result.outlook, Outlook.new(season.stays(tour), season.blocks))
 
   outlook = Outlook.new(season.stays(tour), season.blocks)
   var problems = List<Problem>()

@@ -212,3 +212,17 @@ test "a screen of any size can be drawn" (columns: u8, rows: u8) {
   _ = screen.press("jjl")
   for key in ["2", "3", "4", "?"] { _ = screen.press(key) }
 }
+
+test "no keys take the cursor off the grid, or change the tour's length" (choices: List<u8>) {
+  var screen = Screen.new()
+  _ = screen.press("")
+  for choice in choices {
+    events = screen.session.active_events()
+    screen.session.send_event(events[choice % events.size])
+    _ = screen.press("")
+
+    app = screen.app
+    expect app.cursor.departure < 2 and app.cursor.stop < 3 and app.trial.tour.nights() == 5
+    expect app.hotel < app.trial.tour.town_at(app.cursor.stop).hotels.size
+  }
+}

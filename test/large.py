@@ -1,0 +1,67 @@
+#!/usr/bin/env python3
+"""Rearranges and saves a season far larger than the spec's twenty departures: one every day for a
+year, with 40 stops and 8 hotels in each town. Then it acts on the lists, and reads the blocks again.
+"""
+import datetime
+import json
+import pathlib
+import random
+import time
+
+from driver import Planner
+
+STOPS, HOTELS, DEPARTURES = 40, 8, 365
+
+rng = random.Random(1)
+folder = pathlib.Path("large")
+folder.mkdir()
+
+
+def date(day):
+    return datetime.date(2027, 1, 1) + datetime.timedelta(day)
+
+
+def lines_of(name):
+    return (folder / name).read_text(encoding="utf-8").splitlines()[1:]
+
+
+towns = [f"Town {n}" for n in range(STOPS)]
+hotels = [f"Hotel {n}" for n in range(HOTELS)]
+tour = {
+    "name": "Marathon",
+    "stops": [{"town": town, "nights": rng.randint(2, 4)} for town in towns],
+    "towns": [{"name": town, "hotels": hotels} for town in towns],
+}
+departures = [f"{date(day)},{rng.randint(10, 25)}" for day in range(DEPARTURES)]
+blocks = ["town,hotel,first_night,nights,rooms"] + [
+    f"{town},{hotel},{date(day)},7,{rng.randint(0, 22)}"
+    for town in towns
+    for hotel in hotels
+    for day in range(0, DEPARTURES + 4 * STOPS, 7)
+]
+(folder / "tour.json").write_text(json.dumps(tour))
+(folder / "departures.csv").write_text("\n".join(["date,rooms"] + departures))
+(folder / "blocks.csv").write_text("\n".join(blocks))
+
+
+def timed(planner, keys, expected):
+    start = time.monotonic()
+    planner.press(keys, expected)
+    print(f"{keys!r} took {time.monotonic() - start:.2f} s")
+
+
+with Planner("large") as planner:
+    timed(planner, "", "Marathon")
+    timed(planner, "J", "*")
+    timed(planner, "4", "Rooms to give back")
+    timed(planner, "s", "Saved")
+    assert lines_of("request.csv")
+
+    blocks += lines_of("request.csv")
+    blocks += [",-".join(line.rsplit(",", 1)) for line in lines_of("give-back.csv")]
+    (folder / "blocks.csv").write_text("\n".join(blocks))
+    timed(planner, "r", "Read the departures")
+    timed(planner, "2", "Every group has a hotel")
+    timed(planner, "s", "Saved")
+    assert not lines_of("request.csv")
+    planner.quit()

@@ -10,6 +10,9 @@ data TownEntry { name: Name, hotels: List<Name> }
 
 TourEntry is Json { is_saved = true }
 
+// Dates run from the year 0 to 9999.
+const days_in_calendar = 3_652_425
+
 // What's wrong with a file's contents, in words for the planner.
 pub data Mistake { message: Text }
 
@@ -25,6 +28,10 @@ pub fn read(source: [u8]) -> Tour {
   for stop in entry.stops {
     town = towns.find_where(listed => is_same_name(listed.name, stop.town))
       else fail Mistake { message: "{stop.town} is a stop, but isn't among the towns" }
+    if stop.nights > days_in_calendar {
+      fail Mistake { message: "the stop in {stop.town} is longer than the calendar" }
+    }
+
     stops.push(Stop { town, nights: stop.nights, visits: stop.visits })
   }
 

@@ -46,3 +46,8 @@ test "a misspelled field is refused, so that a closed day isn't overlooked" {
     `{"town": "Rome", "nights": 1, "visits": [{"name": "Forum", "day": 1, "closed": ["monday"]}]}`
   expect mistake_in(file_with(stop, rome)).contains("closed")
 }
+
+test "stops whose nights are too many to add up are refused" {
+  stops = List.filled(200, Text(`{"town": "Rome", "nights": 72057594037927936}`)).join(",")
+  expect mistake_in(file_with(stops, rome)) == "the stop in Rome is longer than the calendar"
+}

@@ -10,10 +10,30 @@
 - **Can the tour get longer or shorter?** Not on the screen, where nights only move between stops.
 
 ## Rules that must always hold
-1. No hotel is given more guests' rooms on a night than its block has.
+1. No hotel is given more rooms on a night than its block has.
 2. A group sleeps in one hotel for its whole stop: the highest ranked one that has space.
 3. A group never loses a room to a later departure.
-4. A room that a group is counting on is never listed to give back.
+4. Giving back the listed rooms never costs a group its hotel.
 5. If the hotels grant the request list and take the give-back list, every group has a hotel.
 6. Rearranging the tour never loses or adds a stop, a night or a hotel.
-7. A saved list always belongs to the saved tour, and a save never overwrites someone else's edit.
+7. A save never leaves one arrangement's list beside another, or overwrites someone else's edit.
+
+## Other rules
+- A group without a hotel holds no rooms at that stop, and still goes on to its later stops.
+- The request also covers a later group that a short one would push out once it's housed.
+- Rooms that a group uses now stay off the give-back list, even if the request would move it. They
+  are listed once the granted rooms are in blocks.csv.
+- If only part of the request is granted, groups may change hotels. Enter the answer, and press `r`
+  before giving rooms back.
+- A town can be a stop more than once, with one ranking. An earlier departure's last stop is housed
+  before a later departure's first.
+- A visit can be as late as the day that the group leaves. If its stop is too short, it's missed.
+- A stop keeps at least one night.
+- Names of towns and hotels match whatever their case and spacing.
+- These are refused: a tour with no stops, a town with no hotels, a season with no departures, a
+  block for an unknown hotel or that adds up to less than zero, and an unknown field in tour.json.
+- A save is refused if any of the three files has changed since it was read. `r` keeps the
+  arrangement and its undo steps, unless tour.json is what changed.
+- A save that's cut short may leave a list missing. Saving again writes it.
+- Only `s`, or `y` on quitting, saves. `q` and Ctrl-C ask about unsaved changes, and a second Ctrl-C
+  or a signal discards them.

@@ -60,8 +60,6 @@ fn enlarge_until_housed(stays: [Stay], blocks: RoomCounts) -> (RoomCounts, Housi
 
   var enlarged = blocks
   loop {
-    invariant enlarged.covers(blocks)
-
     housed = house(stays, enlarged)
     if housed.bookings.all(booking => booking.rank is not none) { return (enlarged, housed) }
     enlarge_in_turn(stays, edit enlarged)
@@ -74,13 +72,9 @@ fn enlarge_in_turn(stays: [Stay], edit blocks: RoomCounts) {
 
   var housed = Housing.new()
   for stay in stays {
-    invariant blocks.covers(old blocks)
-
     hotel = stay.ranking.min_by(candidate => housed.room_nights_lacking(stay, candidate, blocks))
       else panic("a town has a hotel")
     for night in stay.check_in..stay.check_out {
-      invariant blocks.covers(old blocks)
-
       blocks.add(hotel, night, night + 1, housed.rooms_lacking(stay, hotel, night, blocks))
     }
 

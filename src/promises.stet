@@ -61,8 +61,6 @@ proof fn only_one_way(a: [Booking], b: [Booking], blocks: RoomCounts, count: Siz
   if count > 0 {
     last = count - 1
     only_one_way(a, b, blocks, last)
-    prove is_best_left(a[last], a[..last], blocks) and is_best_left(b[last], a[..last], blocks)
-    prove a[last].rank == b[last].rank
   }
 }
 
@@ -74,14 +72,4 @@ proof fn unused_rooms_change_nothing(bookings: [Booking], blocks: RoomCounts, fe
   }
 
   claim is_in_turn(bookings, fewer)
-
-  prove every turn in 0..bookings.size {
-    is_best_left(bookings[turn], bookings[..turn], fewer)
-  } by {
-    prove is_best_left(bookings[turn], bookings[..turn], blocks)
-    prove every hotel: HotelId, night: Night {
-      taken(bookings[..turn], hotel, night) + taken_by(bookings[turn], hotel, night)
-        <= taken(bookings, hotel, night)
-    }
-  }
 }

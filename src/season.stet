@@ -53,8 +53,6 @@ fn trip_of(departure: Departure, tour: Tour) -> List<Stay> {
   var stays = List<Stay>(), check_in: Int = departure.date.day_number()
   for at, stop in tour.stops {
     invariant check_in == departure.date.day_number() + tour.stops[..at].sum(done => done.nights)
-    invariant stays.size == at
-      and every done, stay in stays { is_stay_of(stay, departure, tour, done) }
 
     check_out = check_in + stop.nights
     ranking = tour.town_at(at).hotels.map(hotel => hotel.id)

@@ -13,8 +13,9 @@
 1. No hotel is given more rooms on a night than its block has.
 2. A group sleeps in one hotel for its whole stop: the highest ranked one that has space.
 3. A group never loses a room to a later departure.
-4. Giving back the listed rooms never costs a group its hotel.
-5. If the hotels grant the request list and take the give-back list, every group has a hotel.
+4. Giving back the listed rooms, or some of them, never costs a group its hotel.
+5. If the hotels grant the whole request, every group has a hotel, whether or not any of the listed
+   rooms have gone back.
 6. Rearranging the tour never loses or adds a stop, a night or a hotel.
 7. A save never leaves one arrangement's list beside another, or overwrites someone else's edit.
 

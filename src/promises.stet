@@ -12,7 +12,8 @@ pub proof fn later_stays_take_nothing(stays: [Stay], count: Size, blocks: RoomCo
   only_one_way(house(stays, blocks).bookings, house(stays[..count], blocks).bookings, blocks, count)
 }
 
-// If the hotels take the rooms back and refuse every request, every group stays where it is.
+// If the hotels refuse every request, every group stays where it is, whether they take back all of
+// the listed rooms or only some.
 pub proof fn giving_back_moves_nobody(
   stays: [Stay],
   blocks: RoomCounts,
@@ -22,7 +23,8 @@ pub proof fn giving_back_moves_nobody(
   require every stay in stays { not stay.ranking.is_empty() }
   require identical(lists, Outlook.new(stays, blocks))
   require every hotel: HotelId, night: Night {
-    amended.at(hotel, night) == blocks.at(hotel, night) - lists.give_back.at(hotel, night)
+    given_back = blocks.at(hotel, night) - amended.at(hotel, night)
+    0 <= given_back <= lists.give_back.at(hotel, night)
   }
 
   claim house(stays, amended).bookings == lists.now.bookings
@@ -31,8 +33,9 @@ pub proof fn giving_back_moves_nobody(
   only_one_way(lists.now.bookings, house(stays, amended).bookings, amended, stays.size)
 }
 
-// If the hotels act on both lists, every group has a hotel.
-pub proof fn both_lists_house_everyone(
+// If the hotels grant the whole request, every group has a hotel, and it's the one that the planner
+// was told. They may have taken back none of the listed rooms, some of them or all.
+pub proof fn granting_houses_everyone(
   stays: [Stay],
   blocks: RoomCounts,
   lists: Outlook,
@@ -41,10 +44,11 @@ pub proof fn both_lists_house_everyone(
   require every stay in stays { not stay.ranking.is_empty() }
   require identical(lists, Outlook.new(stays, blocks))
   require every hotel: HotelId, night: Night {
-    amended.at(hotel, night)
-      == blocks.at(hotel, night) + lists.request.at(hotel, night) - lists.give_back.at(hotel, night)
+    given_back = blocks.at(hotel, night) + lists.request.at(hotel, night) - amended.at(hotel, night)
+    0 <= given_back <= lists.give_back.at(hotel, night)
   }
 
+  claim house(stays, amended).bookings == lists.granted.bookings
   claim every booking in house(stays, amended).bookings { booking.rank is not none }
 
   unused_rooms_change_nothing(lists.granted.bookings, lists.enlarged, amended)

@@ -46,6 +46,25 @@ pub spec fn is_in_turn(bookings: [Booking], blocks: RoomCounts) -> Bool {
   every turn in 0..bookings.size { is_best_left(bookings[turn], bookings[..turn], blocks) }
 }
 
+// The rooms that a stay needs on a night, beyond those that the earlier groups left in the block.
+pub spec fn lacking_on(
+  night: Int,
+  stay: Stay,
+  hotel: HotelId,
+  earlier: [Booking],
+  blocks: RoomCounts,
+) -> Int {
+  at = Night.of(night) else return 0
+  left = max(blocks.at(hotel, at) - taken(earlier, hotel, at), 0)
+  max(stay.rooms - left, 0)
+}
+
+// The room-nights that a hotel would have to add for a stay.
+pub spec fn lacking(stay: Stay, hotel: HotelId, earlier: [Booking], blocks: RoomCounts) -> Int {
+  range_list(stay.check_in, stay.check_out)
+    .sum(night => lacking_on(night, stay, hotel, earlier, blocks))
+}
+
 // The bookings so far, in the order that they were made, and the rooms that they use.
 pub type Housing { pub readonly bookings: List<Booking>, pub readonly used: RoomCounts }
   claim every hotel: HotelId, night: Night {
@@ -81,6 +100,12 @@ pub fn Housing.book(edit self, stay: Stay, blocks: RoomCounts) {
   @bookings.push(booking)
 }
 
+pub fn Housing.has_everyone(self) -> Bool {
+  claim result == every booking in @bookings { booking.rank is not none }
+
+  @bookings.all(booking => booking.rank is not none)
+}
+
 pub fn Housing.has_space(self, stay: Stay, hotel: HotelId, blocks: RoomCounts) -> Bool {
   claim result == fits(stay, hotel, @bookings, blocks)
 
@@ -103,7 +128,16 @@ pub fn Housing.rooms_lacking(
 }
 
 pub fn Housing.room_nights_lacking(self, stay: Stay, hotel: HotelId, blocks: RoomCounts) -> Int {
+  proved require blocks.covers(@used)
+  claim result == lacking(stay, hotel, @bookings, blocks)
+
   var total = 0
-  for night in stay.check_in..stay.check_out { total += @rooms_lacking(stay, hotel, night, blocks) }
+  for night in stay.check_in..stay.check_out {
+    invariant total == range_list(stay.check_in, night)
+      .sum(done => lacking_on(done, stay, hotel, @bookings, blocks))
+
+    total += @rooms_lacking(stay, hotel, night, blocks)
+  }
+
   total
 }

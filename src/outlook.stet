@@ -1,6 +1,7 @@
 // What to ask of the hotels: the rooms to request, and the rooms to give back.
-import ./housing { Booking, Housing, Stay, house, is_in_turn, taken }
+import ./housing { Housing, Stay, house, is_in_turn, taken }
 import ./rooms { HotelId, Night, RoomCounts }
+import ./search { Round, enlarge_until_housed, is_search }
 
 // `now` is who sleeps where with the blocks as they are, and `granted` is who would if the hotels
 // granted the whole request.
@@ -9,8 +10,9 @@ pub data Outlook {
   granted: Housing,
   request: RoomCounts,
   give_back: RoomCounts,
-  // The blocks that `granted` was worked out with.
+  // The blocks that `granted` was worked out with, and the rounds that led to them.
   enlarged: ProofOnly<RoomCounts>,
+  rounds: ProofOnly<List<Round>>,
 }
 
 pub fn Outlook.new(stays: [Stay], blocks: RoomCounts) -> Outlook {
@@ -35,49 +37,33 @@ pub fn Outlook.new(stays: [Stay], blocks: RoomCounts) -> Outlook {
   claim is_in_turn(result.granted.bookings, result.enlarged)
   claim result.enlarged.covers(blocks) and result.enlarged.covers(result.granted.used)
 
+  // Those blocks only have the rooms that groups asked for, each at the hotel that lacked fewest.
+  claim is_search(result.rounds, stays, blocks, result.enlarged)
+
+  // If no group is short, no hotel is asked for anything, and no group is moved.
+  claim if result.now.has_everyone() {
+    result.granted.bookings == result.now.bookings
+      and every hotel: HotelId, night: Night { result.request.at(hotel, night) == 0 }
+  }
+
   now = house(stays, blocks)
-  (enlarged, granted) = enlarge_until_housed(stays, blocks)
-
-  // A hotel may turn a request down, so a room stays if it's needed in either case.
-  spare_now = blocks.beyond(now.used)
-  give_back = spare_now.beyond(granted.used.beyond(now.used))
+  found = enlarge_until_housed(stays, blocks)
   Outlook {
+    request: found.housed.used.beyond(blocks),
+    give_back: unneeded(blocks, now.used, found.housed.used),
     now,
-    granted,
-    request: granted.used.beyond(blocks),
-    give_back,
-    enlarged: proof_only(enlarged),
+    granted: found.housed,
+    enlarged: proof_only(found.blocks),
+    rounds: found.rounds,
   }
 }
 
-// Returns blocks that are large enough for every stay, and who sleeps where with them.
-//
-// One round isn't always enough, since rooms that were added for a late group can draw an earlier
-// one away from a hotel that it ranks lower. The rounds do end: each adds rooms, and no block is
-// raised above what all of the groups together could use.
-fn enlarge_until_housed(stays: [Stay], blocks: RoomCounts) -> (RoomCounts, Housing) {
-  require every stay in stays { not stay.ranking.is_empty() }
-
-  var enlarged = blocks
-  loop {
-    housed = house(stays, enlarged)
-    if housed.bookings.all(booking => booking.rank is not none) { return (enlarged, housed) }
-    enlarge_in_turn(stays, edit enlarged)
+// A hotel may turn a request down, so a room stays if it's needed in either case.
+fn unneeded(blocks: RoomCounts, now: RoomCounts, if_granted: RoomCounts) -> RoomCounts {
+  claim every hotel: HotelId, night: Night {
+    needed = max(now.at(hotel, night), if_granted.at(hotel, night))
+    result.at(hotel, night) == max(blocks.at(hotel, night) - needed, 0)
   }
-}
 
-// Houses the stays in turn, and adds whatever rooms each one lacks in the hotel that lacks fewest.
-fn enlarge_in_turn(stays: [Stay], edit blocks: RoomCounts) {
-  claim blocks.covers(old blocks)
-
-  var housed = Housing.new()
-  for stay in stays {
-    hotel = stay.ranking.min_by(candidate => housed.room_nights_lacking(stay, candidate, blocks))
-      else panic("a town has a hotel")
-    for night in stay.check_in..stay.check_out {
-      blocks.add(hotel, night, night + 1, housed.rooms_lacking(stay, hotel, night, blocks))
-    }
-
-    housed.book(stay, blocks)
-  }
+  blocks.beyond(now).beyond(if_granted.beyond(now))
 }

@@ -22,6 +22,19 @@ test "of two hotels that lack as many, the higher ranked one is asked" {
   expect rows_of(outlook.request, 1) == [[3], [0]]
 }
 
+test "the hotel that lacks fewest is asked, however low it's ranked" {
+  cheapest = each(0..5)
+  rows = List.filled_by(5, hotel => List.filled(2, Size(if hotel == cheapest { 9 } else { 8 })))
+  outlook = Outlook.new([Stay { ..stay_of(0, 2, 10), ranking: [4, 3, 2, 1, 0] }], blocks_of(rows))
+  expect outlook.granted.bookings[0].hotel() == cheapest and outlook.request.room_nights() == 2
+}
+
+test "a group that has a hotel isn't moved up at the cost of a request" {
+  outlook = Outlook.new([stay_of(0, 1, 10), stay_of(1, 2, 10)], blocks_of([[9, 9], [10, 0]]))
+  expect outlook.granted.bookings.map(booking => booking.rank) == [1, 0]
+  expect rows_of(outlook.request, 2) == [[0, 1], [0, 0]]
+}
+
 test "two short groups don't count on the same leftover rooms" {
   outlook = Outlook.new([stay_of(0, 1, 10), stay_of(0, 1, 10)], blocks_of([[8], [0]]))
   expect rows_of(outlook.request, 1) == [[12], [0]]

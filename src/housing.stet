@@ -46,6 +46,19 @@ pub spec fn is_in_turn(bookings: [Booking], blocks: RoomCounts) -> Bool {
   every turn in 0..bookings.size { is_best_left(bookings[turn], bookings[..turn], blocks) }
 }
 
+// The rules leave no choice, so two lists of bookings that follow them for the same stays agree.
+pub proof fn only_one_way(a: [Booking], b: [Booking], blocks: RoomCounts, count: Size) {
+  require count <= a.size and count <= b.size
+  require is_in_turn(a, blocks) and is_in_turn(b, blocks)
+  require every turn in 0..count { a[turn].stay == b[turn].stay }
+  claim a[..count] == b[..count]
+
+  if count > 0 {
+    last = count - 1
+    only_one_way(a, b, blocks, last)
+  }
+}
+
 // The rooms that a stay needs on a night, beyond those that the earlier groups left in the block.
 pub spec fn lacking_on(
   night: Int,

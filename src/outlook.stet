@@ -18,6 +18,7 @@ pub data Outlook {
 pub fn Outlook.new(stays: [Stay], blocks: RoomCounts) -> Outlook {
   require every stay in stays { not stay.ranking.is_empty() }
 
+  claim terminates
   claim result.now == house(stays, blocks)
   claim result.granted.bookings.size == stays.size
   claim every turn, booking in result.granted.bookings {

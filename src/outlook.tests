@@ -57,6 +57,14 @@ test "the request allows for an earlier group that moves into the new rooms" {
   expect outlook.give_back.room_nights() == 0
 }
 
+// The proof that the search ends would allow one more room in each round.
+test "the search is as quick for groups of a billion rooms" {
+  rooms = 1_000_000_000
+  blocks = blocks_of([[rooms - 1, rooms, rooms], [rooms]])
+  outlook = Outlook.new([stay_of(0, 1, rooms), stay_of(0, 3, rooms)], blocks)
+  expect rows_of(outlook.request, 3) == [[rooms + 1, 0, 0], [0, 0, 0]]
+}
+
 type Few = Size where it <= 4
 data SmallStay { check_in: Few, extra_nights: Few, rooms: Few, is_reversed: Bool }
 

@@ -1,6 +1,6 @@
 // What the planner can count on when the season or the blocks change. Each promise compares two
 // runs of `house`. There's no code here, only proofs.
-import ./housing { Booking, Stay, fits, house, is_best_left, is_in_turn, taken, taken_by }
+import ./housing { Booking, Stay, house, is_in_turn, only_one_way, taken }
 import ./outlook { Outlook }
 import ./rooms { HotelId, Night, RoomCounts }
 
@@ -53,19 +53,6 @@ pub proof fn granting_houses_everyone(
 
   unused_rooms_change_nothing(lists.granted.bookings, lists.enlarged, amended)
   only_one_way(lists.granted.bookings, house(stays, amended).bookings, amended, stays.size)
-}
-
-// The rules leave no choice, so two lists of bookings that follow them for the same stays agree.
-proof fn only_one_way(a: [Booking], b: [Booking], blocks: RoomCounts, count: Size) {
-  require count <= a.size and count <= b.size
-  require is_in_turn(a, blocks) and is_in_turn(b, blocks)
-  require every turn in 0..count { a[turn].stay == b[turn].stay }
-  claim a[..count] == b[..count]
-
-  if count > 0 {
-    last = count - 1
-    only_one_way(a, b, blocks, last)
-  }
 }
 
 // Without rooms that nobody took, each chosen hotel still fits and the others still don't.

@@ -1,5 +1,9 @@
 // The search for blocks that are large enough for every group. It decides which hotels are asked.
-import ./housing { Booking, Housing, Stay, fits, house, is_in_turn, lacking, taken }
+part search_ends
+
+import ./housing {
+  Booking, Housing, Stay, fits, house, is_best_left, is_in_turn, lacking, only_one_way, taken,
+}
 import ./rooms { HotelId, Night, RoomCounts }
 
 // Whether a booking is for the hotel that lacks the fewest room-nights, and the highest ranked of
@@ -56,10 +60,10 @@ pub spec fn is_search(
 pub data Enlargement { blocks: RoomCounts, housed: Housing, rounds: ProofOnly<List<Round>> }
 
 // One round isn't always enough, since rooms that were added for a late group can draw an earlier
-// one away from a hotel that it ranks lower. The rounds do end: each adds rooms, and no block is
-// raised above what all of the groups together could use.
+// one away from a hotel that it ranks lower. search_ends.stet shows that the rounds end.
 pub fn enlarge_until_housed(stays: [Stay], blocks: RoomCounts) -> Enlargement {
   require every stay in stays { not stay.ranking.is_empty() }
+  claim terminates
   claim is_search(result.rounds, stays, blocks, result.blocks)
   claim result.blocks.covers(blocks) and result.blocks.covers(result.housed.used)
   claim is_in_turn(result.housed.bookings, result.blocks)
@@ -72,6 +76,7 @@ pub fn enlarge_until_housed(stays: [Stay], blocks: RoomCounts) -> Enlargement {
 
   var enlarged = blocks, rounds: ProofOnly<List<Round>> = proof_only([])
   loop {
+    decreases headroom(stays, enlarged)
     invariant is_search(rounds, stays, blocks, enlarged) and enlarged.covers(blocks)
     invariant if house(stays, blocks).has_everyone() { identical(enlarged, blocks) }
 
@@ -80,6 +85,7 @@ pub fn enlarge_until_housed(stays: [Stay], blocks: RoomCounts) -> Enlargement {
 
     spec before = enlarged
     asked = enlarge_in_turn(stays, edit enlarged)
+    proof a_round_uses_headroom(stays, housed.bookings, asked.bookings, before, enlarged)
     rounds = proof_only(rounds + [Round { before, bookings: asked.bookings }])
   }
 }
@@ -113,7 +119,6 @@ fn book_where_fewest_lack(
     and lacks_fewest(booking, old housed.bookings, start)
 
   spec earlier = housed.bookings
-  spec before = blocks
   prove every hotel in stay.ranking {
     lacking(stay, hotel, earlier, blocks) == lacking(stay, hotel, earlier, start)
   } by {

@@ -1,0 +1,155 @@
+// Why the search ends. No block is raised above what all of the groups together could use, and a
+// round that begins with a short group raises some block. There's no code here, only proofs.
+part of search
+
+spec fn all_rooms(stays: [Stay]) -> Int { stays.sum(stay => stay.rooms) }
+
+// How far the blocks could still grow, over every hotel and night that a stay could ask for.
+spec fn headroom(stays: [Stay], blocks: RoomCounts) -> Int {
+  opaque
+
+  claim result >= 0
+
+  stays.sum(stay => stay_headroom(stay, blocks, all_rooms(stays)))
+}
+
+spec fn stay_headroom(stay: Stay, blocks: RoomCounts, ceiling: Int) -> Int {
+  claim result >= 0
+
+  stay.ranking.sum(hotel => hotel_headroom(stay, hotel, blocks, ceiling))
+}
+
+spec fn hotel_headroom(stay: Stay, hotel: HotelId, blocks: RoomCounts, ceiling: Int) -> Int {
+  claim result >= 0
+
+  range_list(stay.check_in, stay.check_out)
+    .sum(night => night_headroom(night, hotel, blocks, ceiling))
+}
+
+spec fn night_headroom(night: Int, hotel: HotelId, blocks: RoomCounts, ceiling: Int) -> Int {
+  at = Night.of(night) else return 0
+  max(ceiling - blocks.at(hotel, at), 0)
+}
+
+// `housed` is who sleeps where before the round, and `asked` is where the round puts them.
+proof fn a_round_uses_headroom(
+  stays: [Stay],
+  housed: [Booking],
+  asked: [Booking],
+  before: RoomCounts,
+  after: RoomCounts,
+) {
+  require is_round(asked, stays, before, after)
+  require housed.size == stays.size and every turn, stay in stays { housed[turn].stay == stay }
+  require is_in_turn(housed, before) and any booking in housed { booking.rank is none }
+  claim headroom(stays, after) < headroom(stays, before)
+
+  if headroom(stays, after) >= headroom(stays, before) {
+    // Then every group had space without more rooms, so none was short.
+    prove every turn in 0..asked.size { is_best_left(asked[turn], asked[..turn], before) } by {
+      had_space(stays, asked, turn, asked[turn].rank else 0, before, after)
+      space_lacks_fewest(asked[turn], asked[..turn], before)
+    }
+
+    only_one_way(housed, asked, before, stays.size)
+  }
+}
+
+proof fn had_space(
+  stays: [Stay],
+  asked: [Booking],
+  turn: Size,
+  rank: Size,
+  before: RoomCounts,
+  after: RoomCounts,
+) {
+  require is_round(asked, stays, before, after) and turn < stays.size
+  require asked[turn].rank == rank and rank < stays[turn].ranking.size
+  require headroom(stays, after) >= headroom(stays, before)
+  claim fits(stays[turn], stays[turn].ranking[rank], asked[..turn], before)
+
+  stay = stays[turn]
+  hotel = stay.ranking[rank]
+  prove every night in stay.check_in..stay.check_out {
+    taken(asked[..turn], hotel, night) + stay.rooms <= before.at(hotel, night)
+  } by {
+    at_most_all_rooms(stays, asked, hotel, night)
+    prove taken(asked[..turn], hotel, night) + stay.rooms <= taken(asked, hotel, night)
+    if before.at(hotel, night) < taken(asked, hotel, night) {
+      growth_uses_headroom(stays, turn, rank, night, before, after)
+    }
+  }
+}
+
+proof fn at_most_all_rooms(stays: [Stay], bookings: [Booking], hotel: HotelId, night: Night) {
+  require bookings.size == stays.size and every turn, stay in stays { bookings[turn].stay == stay }
+  claim taken(bookings, hotel, night) <= all_rooms(stays)
+
+  if stays.size > 0 {
+    last = stays.size - 1
+    at_most_all_rooms(stays[..last], bookings[..last], hotel, night)
+  }
+}
+
+proof fn growth_uses_headroom(
+  stays: [Stay],
+  turn: Size,
+  rank: Size,
+  night: Night,
+  before: RoomCounts,
+  after: RoomCounts,
+) {
+  require after.covers(before) and turn < stays.size and rank < stays[turn].ranking.size
+  require stays[turn].check_in <= night < stays[turn].check_out
+  require before.at(stays[turn].ranking[rank], night)
+    < after.at(stays[turn].ranking[rank], night)
+    <= all_rooms(stays)
+  claim headroom(stays, after) < headroom(stays, before)
+
+  stay = stays[turn]
+  hotel = stay.ranking[rank]
+  ceiling = all_rooms(stays)
+  sum_is_less(
+    range_list(stay.check_in, stay.check_out),
+    night - stay.check_in,
+    other => night_headroom(other, hotel, after, ceiling),
+    other => night_headroom(other, hotel, before, ceiling),
+  )
+  sum_is_less(
+    stay.ranking,
+    rank,
+    other => hotel_headroom(stay, other, after, ceiling),
+    other => hotel_headroom(stay, other, before, ceiling),
+  )
+  sum_is_less(
+    stays,
+    turn,
+    other => stay_headroom(other, after, ceiling),
+    other => stay_headroom(other, before, ceiling),
+  )
+}
+
+proof fn sum_is_less<T: Exact>(items: [T], at: Int, less: fn(T) -> Int, more: fn(T) -> Int) {
+  require every item in items { less(item) <= more(item) }
+  require 0 <= at < items.size and less(items[at]) < more(items[at])
+  claim items.sum(less) < items.sum(more)
+
+  sum_without(items, at, less)
+  sum_without(items, at, more)
+  sum_le(items.without(at), less, more)
+}
+
+// If the hotel that lacks fewest has space, it's the one that the usual rules give.
+proof fn space_lacks_fewest(booking: Booking, earlier: [Booking], blocks: RoomCounts) {
+  require lacks_fewest(booking, earlier, blocks)
+  require booking.rank is some(rank)
+    and rank < booking.stay.ranking.size
+    and fits(booking.stay, booking.stay.ranking[rank], earlier, blocks)
+  claim is_best_left(booking, earlier, blocks)
+
+  prove every hotel in booking.stay.ranking {
+    if fits(booking.stay, hotel, earlier, blocks) {
+      lacking(booking.stay, hotel, earlier, blocks) == 0
+    }
+  }
+}

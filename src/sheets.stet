@@ -3,8 +3,8 @@ import csv
 import time { Date }
 import ./rooms { HotelId, RoomCounts, date_of }
 import ./season { Departure }
-import ./tour { Nights, Tour }
-import ./tour_file { Mistake, is_same_name }
+import ./tour { Nights, Tour, is_same_name }
+import ./tour_file { Mistake }
 
 // A line of the blocks, or of a list. They have the same columns, so that a hotel's answer can be
 // copied from a list into the blocks.

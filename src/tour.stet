@@ -1,9 +1,13 @@
 // The tour as the planner arranges it: its stops in order, and each town's hotels by rank.
+import unicode
 import ./rooms { HotelId }
 import ./visits { Visit }
 
 pub type Name = Text where not it.is_blank(), "can't be blank"
 pub type Nights = Size where it >= 1
+
+// Names match whatever their case and spacing, since people type them in more than one file.
+pub fn is_same_name(a: Str, b: Str) -> Bool { unicode.name_key(a) == unicode.name_key(b) }
 
 pub data Hotel { id: HotelId, name: Name }
 
@@ -13,15 +17,37 @@ pub data Town { name: Name, hotels: List<Hotel> } where not hotels.is_empty()
 // `town` is a position in the tour's towns.
 pub data Stop { town: Size, nights: Nights, visits: List<Visit> = [] }
 
+// Whether each hotel has a number of its own. Two that shared one would share a block.
+pub spec fn has_distinct_ids(towns: [Town]) -> Bool {
+  every a in 0..towns.size, b in 0..towns.size {
+    every i in 0..towns[a].hotels.size, j in 0..towns[b].hotels.size {
+      if towns[a].hotels[i].id == towns[b].hotels[j].id { a == b and i == j }
+    }
+  }
+}
+
+// Whether a town's name and a hotel's can only mean one hotel.
+pub spec fn has_distinct_names(towns: [Town]) -> Bool {
+  every a in 0..towns.size, b in 0..towns.size {
+    a == b or not is_same_name(towns[a].name, towns[b].name)
+  }
+    and every town in towns, i in 0..town.hotels.size, j in 0..town.hotels.size {
+      i == j or not is_same_name(town.hotels[i].name, town.hotels[j].name)
+    }
+}
+
 pub type Tour {
   pub readonly name: Name,
   pub readonly towns: List<Town>,
   pub readonly stops: List<Stop>,
 }
   claim not @stops.is_empty() and every stop in @stops { stop.town < @towns.size }
+  claim has_distinct_ids(@towns)
+  claim has_distinct_names(@towns)
 
 pub fn Tour.new(take name: Name, take towns: List<Town>, take stops: List<Stop>) -> Tour {
   require not stops.is_empty() and every stop in stops { stop.town < towns.size }
+  proved require has_distinct_ids(towns) and has_distinct_names(towns)
 
   Tour { name, towns, stops }
 }
@@ -65,6 +91,7 @@ pub fn Tour.swap_hotels(edit self, town: Size, a: Size, b: Size) {
   require town < @towns.size and a < @towns[town].hotels.size and b < @towns[town].hotels.size
   claim @stops == old @stops and @towns.size == (old @towns).size
   claim every at, other in @towns { at == town or other == (old @towns)[at] }
+  claim @towns[town].name == (old @towns)[town].name
   claim @towns[town].hotels[a] == (old @towns)[town].hotels[b]
   claim is_permutation(@towns[town].hotels, (old @towns)[town].hotels)
 

@@ -1,7 +1,9 @@
 // Reads and writes tour.json, where stops and hotels go by name.
 import json { Json }
 import unicode
-import ./tour { Hotel, Name, Nights, Stop, Tour, Town }
+import ./tour {
+  Hotel, Name, Nights, Stop, Tour, Town, has_distinct_ids, has_distinct_names, is_same_name,
+}
 import ./visits { Visit }
 
 data TourEntry { name: Name, stops: List<StopEntry>, towns: List<TownEntry> }
@@ -15,9 +17,6 @@ const days_in_calendar = 3_652_425
 
 // What's wrong with a file's contents, in words for the planner.
 pub data Mistake { message: Text }
-
-// Names match whatever their case and spacing, since people type them in more than one file.
-pub fn is_same_name(a: Str, b: Str) -> Bool { unicode.name_key(a) == unicode.name_key(b) }
 
 pub fn read(source: [u8]) -> Tour {
   entry = json.decode_strict<TourEntry>(source) catch e { fail Mistake { message: "{e}" } }
@@ -40,12 +39,19 @@ pub fn read(source: [u8]) -> Tour {
 
 // Gives each hotel an id of its own.
 fn towns_of(entries: [TownEntry]) -> List<Town> {
+  claim if succeeds { has_distinct_ids(result) and has_distinct_names(result) }
+
   if first_repeat(entries.map(entry => entry.name)) is some(name) {
     fail Mistake { message: "{name} is among the towns twice" }
   }
 
   var towns = List<Town>(), next_id = 0
-  for entry in entries {
+  for done, entry in entries {
+    invariant towns.size == done and every at, town in towns { town.name == entries[at].name }
+    invariant next_id >= 0 and every town in towns, hotel in town.hotels { hotel.id < next_id }
+    invariant has_distinct_ids(towns)
+    invariant has_distinct_names(towns)
+
     if entry.hotels.is_empty() { fail Mistake { message: "{entry.name} has no hotels" } }
     if first_repeat(entry.hotels) is some(name) {
       fail Mistake { message: "{entry.name} has the hotel {name} twice" }
@@ -61,8 +67,15 @@ fn towns_of(entries: [TownEntry]) -> List<Town> {
 }
 
 fn first_repeat(names: [Name]) -> Text? {
+  claim if result is none {
+    every a in 0..names.size, b in 0..names.size { a == b or not is_same_name(names[a], names[b]) }
+  }
+
   var seen = Set<Text>()
-  for name in names {
+  for done, name in names {
+    invariant every at in 0..done { seen.has(unicode.name_key(names[at])) }
+    invariant every a in 0..done, b in 0..done { a == b or not is_same_name(names[a], names[b]) }
+
     key = unicode.name_key(name)
     if seen.has(key) { return name }
     seen.add(key)

@@ -2,10 +2,10 @@
 import extra/term_ui as ui { TableColumn }
 import extra/tui { Run }
 import ./app { App }
+import ./list_lines { Line, lines_of }
 import ./look
 import ./report { Problem, visit_outcomes }
 import ./rooms { RoomCounts, date_of }
-import ./sheets { Line }
 import ./trial { Trial }
 
 const problem_columns = [
@@ -66,7 +66,7 @@ fn description(trial: Trial, problem: Problem) -> Run {
 
 // Returns the selected row.
 pub fn rooms_page(title: Str, counts: RoomCounts, trial: Trial, selected: Size) -> Size {
-  lines = sheets.lines_of(counts, trial.tour)
+  lines = lines_of(counts, trial.tour)
   var next = selected
   total = counts.room_nights().with_noun("room-night", "room-nights")
   ui.panel("{title} · {total}", height: :fill, () => {

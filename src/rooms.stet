@@ -70,10 +70,27 @@ pub fn RoomCounts.room_nights(self) -> Int { @counts.values().sum() }
 // The same number of rooms on several nights in a row.
 pub data Run { hotel: HotelId, first: Night, nights: Size, rooms: Size }
 
+pub spec fn Run.rooms_on(self, hotel: HotelId, night: Night) -> Int {
+  if @hotel == hotel and @first <= night < @first + @nights { @rooms } else { 0 }
+}
+
 // The nights that have any rooms, by hotel and then by date.
 pub fn RoomCounts.runs(self) -> List<Run> {
+  claim every hotel: HotelId, night: Night {
+    result.sum(run => run.rooms_on(hotel, night)) == @at(hotel, night)
+  }
+
+  claim every run in result { run.nights >= 1 and run.rooms >= 1 }
+
   var runs = List<Run>()
-  for (hotel, night) in @counts.keys().sorted() {
+  keys = @counts.keys().sorted()
+  for done, (hotel, night) in keys {
+    invariant every key: (HotelId, Night) {
+      listed = if keys[..done].has(key) { @at(key.0, key.1) } else { 0 }
+      runs.sum(run => run.rooms_on(key.0, key.1)) == listed
+    }
+
+    prove not keys[..done].has((hotel, night))
     rooms = @at(hotel, night)
     if rooms == 0 { continue }
     if runs.last() is some(last)

@@ -1,15 +1,10 @@
 // The files that people open in a spreadsheet: the departures, the blocks, and the two lists.
 import csv
-import time { Date }
-import ./rooms { HotelId, RoomCounts, date_of }
+import ./list_lines { Line, lines_of }
+import ./rooms { HotelId, RoomCounts }
 import ./season { Departure }
-import ./tour { Nights, Tour, is_same_name }
+import ./tour { Tour, key_of }
 import ./tour_file { Mistake }
-
-// A line of the blocks, or of a list. They have the same columns, so that a hotel's answer can be
-// copied from a list into the blocks.
-pub data Line { town: Text, hotel: Text, first_night: Date, nights: Nights, rooms: Int }
-Line is csv.Csv
 
 const cell_options = csv.RecordOptions { trim_cells: true, unescape_formulas: true }
 
@@ -81,30 +76,8 @@ pub fn read_blocks(source: [u8], tour: Tour) -> RoomCounts {
 }
 
 fn find_hotel(tour: Tour, town_name: Str, hotel_name: Str) -> HotelId? {
-  town = try tour.towns.first_where(listed => is_same_name(listed.name, town_name))
-  town.hotels.first_where(hotel => is_same_name(hotel.name, hotel_name))?.id
-}
-
-// Each hotel's lines are together and in order of date, ready to be sent to it.
-pub fn lines_of(counts: RoomCounts, tour: Tour) -> List<Line> {
-  by_hotel = counts.runs().group_by(run => run.hotel)
-  var lines = List<Line>()
-  for town in tour.towns {
-    for hotel in town.hotels {
-      runs = by_hotel.get(hotel.id) else continue
-      for run in runs {
-        lines.push(Line {
-          town: town.name,
-          hotel: hotel.name,
-          first_night: date_of(run.first),
-          nights: run.nights,
-          rooms: run.rooms,
-        })
-      }
-    }
-  }
-
-  lines
+  town = try tour.towns.first_where(listed => key_of(listed.name) == key_of(town_name))
+  town.hotels.first_where(hotel => key_of(hotel.name) == key_of(hotel_name))?.id
 }
 
 pub fn write_list(counts: RoomCounts, tour: Tour) -> Text {

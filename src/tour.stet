@@ -7,7 +7,9 @@ pub type Name = Text where not it.is_blank(), "can't be blank"
 pub type Nights = Size where it >= 1
 
 // Names match whatever their case and spacing, since people type them in more than one file.
-pub fn is_same_name(a: Str, b: Str) -> Bool { unicode.name_key(a) == unicode.name_key(b) }
+// The result is never none. Being optional lets a proof use it without showing that there's memory
+// for it.
+pub fn key_of(name: Str) -> Text? { unicode.name_key(name) }
 
 pub data Hotel { id: HotelId, name: Name }
 
@@ -29,10 +31,10 @@ pub spec fn has_distinct_ids(towns: [Town]) -> Bool {
 // Whether a town's name and a hotel's can only mean one hotel.
 pub spec fn has_distinct_names(towns: [Town]) -> Bool {
   every a in 0..towns.size, b in 0..towns.size {
-    a == b or not is_same_name(towns[a].name, towns[b].name)
+    a == b or key_of(towns[a].name) != key_of(towns[b].name)
   }
     and every town in towns, i in 0..town.hotels.size, j in 0..town.hotels.size {
-      i == j or not is_same_name(town.hotels[i].name, town.hotels[j].name)
+      i == j or key_of(town.hotels[i].name) != key_of(town.hotels[j].name)
     }
 }
 
@@ -96,4 +98,13 @@ pub fn Tour.swap_hotels(edit self, town: Size, a: Size, b: Size) {
   claim is_permutation(@towns[town].hotels, (old @towns)[town].hotels)
 
   @towns[town].hotels.swap(a, b)
+}
+
+// Each hotel is given by its town's position and its rank.
+pub proof fn names_mean_one_hotel(tour: Tour, a: Size, i: Size, b: Size, j: Size) {
+  require a < tour.towns.size and i < tour.towns[a].hotels.size
+  require b < tour.towns.size and j < tour.towns[b].hotels.size
+  claim (key_of(tour.towns[a].name) == key_of(tour.towns[b].name)
+      and key_of(tour.towns[a].hotels[i].name) == key_of(tour.towns[b].hotels[j].name))
+    == (a == b and i == j)
 }

@@ -1,8 +1,7 @@
 // Reads and writes tour.json, where stops and hotels go by name.
 import json { Json }
-import unicode
 import ./tour {
-  Hotel, Name, Nights, Stop, Tour, Town, has_distinct_ids, has_distinct_names, is_same_name,
+  Hotel, Name, Nights, Stop, Tour, Town, has_distinct_ids, has_distinct_names, key_of,
 }
 import ./visits { Visit }
 
@@ -25,7 +24,7 @@ pub fn read(source: [u8]) -> Tour {
 
   var stops = List<Stop>()
   for stop in entry.stops {
-    town = towns.find_where(listed => is_same_name(listed.name, stop.town))
+    town = towns.find_where(listed => key_of(listed.name) == key_of(stop.town))
       else fail Mistake { message: "{stop.town} is a stop, but isn't among the towns" }
     if stop.nights > days_in_calendar {
       fail Mistake { message: "the stop in {stop.town} is longer than the calendar" }
@@ -68,15 +67,15 @@ fn towns_of(entries: [TownEntry]) -> List<Town> {
 
 fn first_repeat(names: [Name]) -> Text? {
   claim if result is none {
-    every a in 0..names.size, b in 0..names.size { a == b or not is_same_name(names[a], names[b]) }
+    every a in 0..names.size, b in 0..names.size { a == b or key_of(names[a]) != key_of(names[b]) }
   }
 
-  var seen = Set<Text>()
+  var seen = Set<Text?>()
   for done, name in names {
-    invariant every at in 0..done { seen.has(unicode.name_key(names[at])) }
-    invariant every a in 0..done, b in 0..done { a == b or not is_same_name(names[a], names[b]) }
+    invariant every at in 0..done { seen.has(key_of(names[at])) }
+    invariant every a in 0..done, b in 0..done { a == b or key_of(names[a]) != key_of(names[b]) }
 
-    key = unicode.name_key(name)
+    key = key_of(name)
     if seen.has(key) { return name }
     seen.add(key)
   }

@@ -1,7 +1,7 @@
 // Rooms as a hotel knows them: in lines, by name and date.
 import csv
 import time { Date }
-import ./rooms { Night, RoomCounts, Run, date_of }
+import ./rooms { HotelId, Night, RoomCounts, Run, date_of }
 import ./tour { Hotel, Name, Nights, Tour, Town, key_of, names_mean_one_hotel }
 
 // A line of the blocks, or of a list. They have the same columns, so that a hotel's answer can be
@@ -84,6 +84,54 @@ fn lines_for(town: Town, hotel: Hotel, runs: [Run]) -> List<Line> {
   }
 
   lines
+}
+
+// `at` is the position of the line that's at fault, if one line is.
+pub data BadLines { at: Size?, message: Text }
+
+// Lines for the same hotel and night add up, and a negative one stands for rooms that went back.
+pub fn counts_of(lines: [Line], tour: Tour) -> RoomCounts {
+  claim if succeeds { add_up_to(lines, result, tour) }
+
+  var added = RoomCounts.new(), removed = RoomCounts.new()
+  for at, line in lines {
+    invariant every town in tour.towns, hotel in town.hotels, night: Night {
+      listed(lines[..at], town.name, hotel.name, night)
+        == added.at(hotel.id, night) - removed.at(hotel.id, night)
+    }
+
+    id = find_hotel(tour, line)
+      else fail BadLines { at, message: "the tour has no hotel {line.hotel} in {line.town}" }
+    end = line.first_night.plus_days(line.nights)
+      else fail BadLines { at, message: "the block would end after the year 9999" }
+    count = Int(i32.of(line.rooms) else fail BadLines { at, message: "that's too many rooms" })
+    edit counts = if count < 0 { removed } else { added }
+    counts.add(id, line.first_night.day_number(), end.day_number(), count.abs())
+  }
+
+  overdrawn = lines_of(removed.beyond(added), tour)
+  if overdrawn.first() is some(line) {
+    fail BadLines {
+      at: none,
+      message: "{line.hotel} in {line.town} has fewer than no rooms on {line.first_night}",
+    }
+  }
+
+  prove every town in tour.towns, hotel in town.hotels, night: Night {
+    listed(overdrawn, town.name, hotel.name, night) == 0
+      and removed.at(hotel.id, night) <= added.at(hotel.id, night)
+  }
+
+  added.beyond(removed)
+}
+
+fn find_hotel(tour: Tour, line: Line) -> HotelId? {
+  claim every town in tour.towns, hotel in town.hotels {
+    (result == hotel.id) == line.is_for(town.name, hotel.name)
+  }
+
+  town = try tour.towns.first_where(named => key_of(named.name) == key_of(line.town))
+  town.hotels.first_where(hotel => key_of(hotel.name) == key_of(line.hotel))?.id
 }
 
 // Whether the lines have the rooms of the hotels before this rank in this town, and no others.

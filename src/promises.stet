@@ -1,8 +1,11 @@
 // What the planner can count on when the season or the blocks change. Each promise compares two
 // runs of `house`. There's no code here, only proofs.
 import ./housing { Booking, Stay, house, is_in_turn, only_one_way, taken }
+import ./list_lines { Line, add_up_to, lines_of, listed }
 import ./outlook { Outlook }
-import ./rooms { HotelId, Night, RoomCounts }
+import ./rooms { Night, RoomCounts }
+import ./season { Season }
+import ./tour { Tour }
 
 // A group's hotel doesn't depend on any stay that comes after it.
 pub proof fn later_stays_take_nothing(stays: [Stay], count: Size, blocks: RoomCounts) {
@@ -22,7 +25,7 @@ pub proof fn giving_back_moves_nobody(
 ) {
   require every stay in stays { not stay.ranking.is_empty() }
   require identical(lists, Outlook.new(stays, blocks))
-  require every hotel: HotelId, night: Night {
+  require every stay in stays, hotel in stay.ranking, night: Night {
     given_back = blocks.at(hotel, night) - amended.at(hotel, night)
     0 <= given_back <= lists.give_back.at(hotel, night)
   }
@@ -43,7 +46,7 @@ pub proof fn granting_houses_everyone(
 ) {
   require every stay in stays { not stay.ranking.is_empty() }
   require identical(lists, Outlook.new(stays, blocks))
-  require every hotel: HotelId, night: Night {
+  require every stay in stays, hotel in stay.ranking, night: Night {
     given_back = blocks.at(hotel, night) + lists.request.at(hotel, night) - amended.at(hotel, night)
     0 <= given_back <= lists.give_back.at(hotel, night)
   }
@@ -55,11 +58,52 @@ pub proof fn granting_houses_everyone(
   only_one_way(lists.granted.bookings, house(stays, amended).bookings, amended, stays.size)
 }
 
+// The same two promises, of the lines that the hotels are sent. blocks.csv had the lines `entered`.
+// Then the planner adds all of the request's lines or none, and the negative lines `returned`, and
+// the file is read as `amended`.
+pub proof fn the_lines_keep_both_promises(
+  tour: Tour,
+  season: Season,
+  lists: Outlook,
+  entered: [Line],
+  is_granted: Bool,
+  returned: [Line],
+  amended: RoomCounts,
+) {
+  require identical(lists, Outlook.new(season.stays(tour), season.blocks))
+  require add_up_to(entered, season.blocks, tour)
+  require add_up_to(
+    entered + (if is_granted { lines_of(lists.request, tour) } else { [] }) + returned,
+    amended,
+    tour,
+  )
+  require every town in tour.towns, hotel in town.hotels, night: Night {
+    offered = listed(lines_of(lists.give_back, tour), town.name, hotel.name, night)
+    0 <= -listed(returned, town.name, hotel.name, night) <= offered
+  }
+
+  claim house(season.stays(tour), amended).bookings
+    == if is_granted { lists.granted.bookings } else { lists.now.bookings }
+
+  stays = season.stays(tour)
+  prove every town in tour.towns, hotel in town.hotels, night: Night {
+    granted = if is_granted { lists.request.at(hotel.id, night) } else { 0 }
+    given_back = season.blocks.at(hotel.id, night) + granted - amended.at(hotel.id, night)
+    0 <= given_back <= lists.give_back.at(hotel.id, night)
+  }
+
+  if is_granted {
+    granting_houses_everyone(stays, season.blocks, lists, amended)
+  } else {
+    giving_back_moves_nobody(stays, season.blocks, lists, amended)
+  }
+}
+
 // Without rooms that nobody took, each chosen hotel still fits and the others still don't.
 proof fn unused_rooms_change_nothing(bookings: [Booking], blocks: RoomCounts, fewer: RoomCounts) {
-  require is_in_turn(bookings, blocks) and blocks.covers(fewer)
-  require every hotel: HotelId, night: Night {
-    taken(bookings, hotel, night) <= fewer.at(hotel, night)
+  require is_in_turn(bookings, blocks)
+  require every booking in bookings, hotel in booking.stay.ranking, night: Night {
+    taken(bookings, hotel, night) <= fewer.at(hotel, night) <= blocks.at(hotel, night)
   }
 
   claim is_in_turn(bookings, fewer)

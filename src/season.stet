@@ -33,6 +33,10 @@ spec fn is_stay_of(stay: Stay, departure: Departure, tour: Tour, at: Int) -> Boo
     and stay.ranking == tour.towns[stop.town].hotels.map(hotel => hotel.id)
 }
 
+pub spec fn is_in_a_town(stay: Stay, tour: Tour) -> Bool {
+  any town in tour.towns { stay.ranking == town.hotels.map(hotel => hotel.id) }
+}
+
 // Every stay of the season, in the order that they're housed: the whole of the first departure's
 // trip, then the whole of the second's, and so on.
 pub fn Season.stays(self, tour: Tour) -> List<Stay> {
@@ -40,6 +44,8 @@ pub fn Season.stays(self, tour: Tour) -> List<Stay> {
   claim every number, departure in @departures, at in 0..tour.stops.size {
     is_stay_of(result[number * tour.stops.size + at], departure, tour, at)
   }
+
+  claim every stay in result { is_in_a_town(stay, tour) }
 
   var stays = List<Stay>()
   for departure in @departures { stays.append(trip_of(departure, tour)) }

@@ -1,9 +1,9 @@
 // The files that people open in a spreadsheet: the departures, the blocks, and the two lists.
 import csv
-import ./list_lines { Line, lines_of }
-import ./rooms { HotelId, RoomCounts }
+import ./list_lines { Line, counts_of, lines_of }
+import ./rooms { RoomCounts }
 import ./season { Departure }
-import ./tour { Tour, key_of }
+import ./tour { Tour }
 import ./tour_file { Mistake }
 
 const cell_options = csv.RecordOptions { trim_cells: true, unescape_formulas: true }
@@ -53,31 +53,15 @@ pub fn read_departures(source: [u8], tour: Tour) -> List<Departure> {
   departures
 }
 
-// Lines for the same hotel and night add up, and a negative one stands for rooms that went back.
 pub fn read_blocks(source: [u8], tour: Tour) -> RoomCounts {
-  var added = RoomCounts.new(), removed = RoomCounts.new()
-  for (number, line) in records_in<Line>(source) {
-    hotel = find_hotel(tour, line.town, line.hotel)
-      else fail mistake_on(number, "the tour has no hotel {line.hotel} in {line.town}")
-    end = line.first_night.plus_days(line.nights)
-      else fail mistake_on(number, "the block would end after the year 9999")
-    count = Int(i32.of(line.rooms) else fail mistake_on(number, "that's too many rooms"))
-    edit counts = if count < 0 { removed } else { added }
-    counts.add(hotel, line.first_night.day_number(), end.day_number(), count.abs())
-  }
-
-  if lines_of(removed.beyond(added), tour).first() is some(line) {
-    fail Mistake {
-      message: "{line.hotel} in {line.town} has fewer than no rooms on {line.first_night}",
+  records = records_in<Line>(source)
+  counts_of(records.map(((_, line)) => line), tour) catch e {
+    fail if e.at is some(at) {
+      mistake_on(records[at].0, e.message)
+    } else {
+      Mistake { message: e.message }
     }
   }
-
-  added.beyond(removed)
-}
-
-fn find_hotel(tour: Tour, town_name: Str, hotel_name: Str) -> HotelId? {
-  town = try tour.towns.first_where(listed => key_of(listed.name) == key_of(town_name))
-  town.hotels.first_where(hotel => key_of(hotel.name) == key_of(hotel_name))?.id
 }
 
 pub fn write_list(counts: RoomCounts, tour: Tour) -> Text {

@@ -14,11 +14,9 @@ fn records_in<T: csv.Csv + Owned>(source: [u8]) -> List<(Size, T)> {
 
   var records = List<(Size, T)>()
   {
-    var reader = csv.named_reader(text, csv.guess_separator(text))
-    for column in csv.column_names<T>() {
-      if not reader.names.any(name => name.trim() == column) {
-        fail Mistake { message: "it has no column called {column}" }
-      }
+    var reader = csv.named_reader(text, separator_in<T>(text))
+    if missing_column<T>(reader) is some(column) {
+      fail Mistake { message: "it has no column called {column}" }
     }
 
     while reader.next() {
@@ -34,6 +32,27 @@ fn records_in<T: csv.Csv + Owned>(source: [u8]) -> List<(Size, T)> {
   }
 
   records
+}
+
+const separators: [csv.Separator] = [',', ';', '\t', '|']
+
+// The header decides, since a guess from the rows can be misled by what's in a hotel's name.
+fn separator_in<T: csv.Csv>(text: Str) -> csv.Separator {
+  for separator in separators {
+    reader = csv.named_reader(text, separator) catch _ { continue }
+    if missing_column<T>(reader) is none { return separator }
+  }
+
+  // The file will be refused, and the likeliest separator gives the best reason.
+  csv.guess_separator(text)
+}
+
+fn missing_column<T: csv.Csv>(reader: csv.Reader) -> Text? {
+  for column in csv.column_names<T>() {
+    if not reader.names.any(name => name.trim() == column) { return column }
+  }
+
+  none
 }
 
 fn mistake_on(line: Size, message: Str) -> Mistake { Mistake { message: "line {line}: {message}" } }
@@ -68,7 +87,10 @@ pub fn write_list(counts: RoomCounts, tour: Tour) -> Text {
   var writer = csv.Writer.for_people(',', [:words, :words])
   writer.write_header<Line>()
   for line in lines_of(counts, tour) {
-    writer.write_record(line) catch e { panic("a line fits its own header: {e}") }
+    // Cells are trimmed when they're read, so a ' after a space would be taken for a formula's
+    // mark.
+    trimmed = Line { ..line, town: line.town.trim(), hotel: line.hotel.trim() }
+    writer.write_record(trimmed) catch e { panic("a line fits its own header: {e}") }
   }
 
   // Excel needs this mark to read accents.

@@ -20,10 +20,15 @@ test "departures are read as spreadsheets save them" {
   expect read_departures("date, rooms\n2027-05-08, 20\n", small_tour()) == expected
   expect read_departures("\u{feff}rooms;date;note\r\n20;2027-05-08;full\r\n;;\r\n", small_tour())
     == expected
+  for mark in ["\t", "|"] {
+    expect read_departures("date{mark}rooms\n2027-05-08{mark}20\n", small_tour()) == expected
+  }
 }
 
 test "bad departures are refused" {
   expect mistake_in_departures("") == "it has no column called date"
+  expect mistake_in_departures("date;beds\n2027-05-01;1") == "it has no column called rooms"
+  expect mistake_in_departures("date,rooms\n2027-05-01,\"1").contains("line 2")
   expect mistake_in_departures("date,rooms\n") == "it has no departures"
   expect mistake_in_departures([0xff]) == "it isn't UTF-8 text"
   expect mistake_in_departures("date,rooms\n9999-12-26,1") == "none"
@@ -76,4 +81,54 @@ test "a list reads back as the same rooms" (a: List<Few>, b: List<Few>, c: List<
   counts = blocks_of([a.map(n => Size(n)), b.map(n => Size(n)), [], c.map(n => Size(n))])
   again = read_blocks(write_list(counts, small_tour()), small_tour())
   expect again.beyond(counts).room_nights() == 0 and counts.beyond(again).room_nights() == 0
+}
+
+// What a spreadsheet, or a reader of CSV, treats specially.
+table Piece       | text: Str {
+  letter          | "é"
+  space           | " "
+  wide_space      | "\u{a0}"
+  tab             | "\t"
+  comma           | ","
+  semicolon       | ";"
+  quote           | "\""
+  apostrophe      | "'"
+  equals          | "="
+  minus           | "-"
+  line_feed       | "\n"
+  carriage_return | "\r"
+  order_mark      | "\u{feff}"
+}
+
+data OddName { start: List<Piece>, middle: Middle, end: List<Piece> }
+
+table Middle | text: Str {
+  word       | "x"
+  digits     | "007"
+  truth      | "true"
+}
+
+fn OddName.text(self) -> Text {
+  @start.map(piece => piece.text).join("") + @middle.text + @end.map(piece => piece.text).join("")
+}
+
+fn reads_back(town: Str, hotel: Str) -> Bool {
+  hotels: List<Hotel> = [Hotel { id: 0, name: hotel }]
+  tour = Tour.new("Odd", [Town { name: town, hotels }], [Stop { town: 0, nights: 1 }])
+  read_blocks(write_list(blocks_of([[3]]), tour), tour).at(0, 0) == 3
+}
+
+test "a list reads back, whatever its town and its hotel are called" (
+  town: OddName,
+  hotel: OddName,
+) {
+  expect reads_back(town.text(), hotel.text())
+}
+
+test "a name that begins with a space and an apostrophe reads back" {
+  expect reads_back("x", " '\rx") and reads_back(" '007", " '=x")
+}
+
+test "tabs in a name aren't taken for the separator" {
+  expect reads_back("x", "\u{a0}\t\n\t\n\t007")
 }

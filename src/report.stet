@@ -2,8 +2,8 @@
 import ./housing { Booking }
 import ./outlook { Outlook }
 import ./rooms { HotelId, Night, date_of }
-import ./season { Season }
-import ./tour { Tour }
+import ./season { Season, is_stay_of }
+import ./tour { Stop, Tour }
 import ./visits { Outcome }
 
 // One departure at one stop, by their positions.
@@ -23,19 +23,137 @@ pub type Report {
 pub fn Report.new(tour: Tour, season: Season) -> Report {
   claim identical(result.outlook, Outlook.new(season.stays(tour), season.blocks))
 
-  outlook = Outlook.new(season.stays(tour), season.blocks)
-  var problems = List<Problem>()
-  for turn, booking in outlook.now.bookings {
-    cell = Cell { departure: turn / tour.stops.size, stop: turn % tour.stops.size }
-    if booking.rank is none { problems.push(Problem { cell, trouble: :no_hotel }) }
-    for visit, outcome in visit_outcomes(tour, cell, booking) {
-      if outcome is not :open(_) {
-        problems.push(Problem { cell, trouble: :missed_visit(visit) })
-      }
+  // A cell of the grid is that departure's stay at that stop.
+  claim every cell: Cell {
+    if is_in_grid(cell, tour, season) {
+      turn = cell.departure * tour.stops.size + cell.stop
+      booking = result.booking(cell)
+      result.turn(cell) == turn
+        and result.outlook.now.bookings.get(turn) == booking
+        and is_stay_of(booking.stay, season.departures[cell.departure], tour, cell.stop)
     }
   }
 
+  // The problems are the stays with no hotel and the missed visits, each once and in order.
+  claim every problem: Problem {
+    result.problems.has(problem)
+      == (is_in_grid(problem.cell, tour, season)
+        and has_trouble(
+          result.booking(problem.cell),
+          tour.stops[problem.cell.stop],
+          problem.trouble,
+        ))
+  }
+
+  claim is_in_order(result.problems)
+
+  outlook = Outlook.new(season.stays(tour), season.blocks)
+  problems = problems_in(outlook.now.bookings, tour, season)
   Report { outlook, problems, stop_count: tour.stops.size }
+}
+
+pub spec fn is_in_grid(cell: Cell, tour: Tour, season: Season) -> Bool {
+  cell.departure < season.departures.size and cell.stop < tour.stops.size
+}
+
+pub spec fn has_trouble(booking: Booking, stop: Stop, trouble: Trouble) -> Bool {
+  match trouble {
+    :no_hotel => booking.rank is none
+    :missed_visit(at) => at < stop.visits.size
+      and stop.visits[at].is_missed(booking.stay.check_in, booking.stay.check_out)
+  }
+}
+
+// By departure, then by stop, and then with the hotel before the visits. No two are the same.
+pub spec fn is_in_order(problems: [Problem]) -> Bool {
+  every later in 0..problems.size, earlier in 0..later {
+    comes_before(problems[earlier], problems[later])
+  }
+}
+
+spec fn comes_before(a: Problem, b: Problem) -> Bool {
+  if a.cell.departure != b.cell.departure { return a.cell.departure < b.cell.departure }
+  if a.cell.stop != b.cell.stop { return a.cell.stop < b.cell.stop }
+  position_of(a.trouble) < position_of(b.trouble)
+}
+
+spec fn position_of(trouble: Trouble) -> Int {
+  if trouble is :missed_visit(at) { at } else { -1 }
+}
+
+fn problems_in(bookings: [Booking], tour: Tour, season: Season) -> List<Problem> {
+  proved require bookings.size == season.departures.size * tour.stops.size
+  claim every problem: Problem {
+    result.has(problem) == is_found(problem, bookings, tour, season.departures.size, 0)
+  }
+
+  claim is_in_order(result)
+
+  var problems = List<Problem>()
+  for departure in 0..season.departures.size {
+    invariant every problem: Problem {
+      problems.has(problem) == is_found(problem, bookings, tour, departure, 0)
+    }
+
+    invariant is_in_order(problems)
+
+    for stop in 0..tour.stops.size {
+      invariant every problem: Problem {
+        problems.has(problem) == is_found(problem, bookings, tour, departure, stop)
+      }
+
+      invariant is_in_order(problems)
+
+      booking = bookings[departure * tour.stops.size + stop]
+      problems.append(problems_at(Cell { departure, stop }, booking, tour))
+    }
+  }
+
+  problems
+}
+
+// Whether this is a problem of one of the cells that come before this departure's stop.
+spec fn is_found(
+  problem: Problem,
+  bookings: [Booking],
+  tour: Tour,
+  departure: Int,
+  stop: Int,
+) -> Bool {
+  cell = problem.cell
+  booking = bookings.get(cell.departure * tour.stops.size + cell.stop) else return false
+  cell.stop < tour.stops.size
+    and (cell.departure < departure or (cell.departure == departure and cell.stop < stop))
+    and has_trouble(booking, tour.stops[cell.stop], problem.trouble)
+}
+
+fn problems_at(cell: Cell, booking: Booking, tour: Tour) -> List<Problem> {
+  require cell.stop < tour.stops.size
+  claim every problem: Problem {
+    result.has(problem)
+      == (problem.cell == cell and has_trouble(booking, tour.stops[cell.stop], problem.trouble))
+  }
+
+  claim is_in_order(result)
+
+  var problems = List<Problem>()
+  if booking.rank is none { problems.push(Problem { cell, trouble: :no_hotel }) }
+  for visit, outcome in visit_outcomes(tour, cell, booking) {
+    invariant every problem: Problem {
+      problems.has(problem)
+        == (problem.cell == cell
+          and position_of(problem.trouble) < visit
+          and has_trouble(booking, tour.stops[cell.stop], problem.trouble))
+    }
+
+    invariant is_in_order(problems)
+
+    if outcome is not :open(_) {
+      problems.push(Problem { cell, trouble: :missed_visit(visit) })
+    }
+  }
+
+  problems
 }
 
 // A cell's position among the bookings.
@@ -65,6 +183,11 @@ pub fn Rival.rooms_in(self, hotel: HotelId, night: Night) -> Size {
 }
 
 pub fn visit_outcomes(tour: Tour, cell: Cell, booking: Booking) -> List<Outcome> {
+  claim result.size == tour.stops[cell.stop].visits.size
+  claim every at, outcome in result {
+    (outcome is not :open(_)) == has_trouble(booking, tour.stops[cell.stop], :missed_visit(at))
+  }
+
   arrival = date_of(booking.stay.check_in)
   leaving = date_of(booking.stay.check_out)
   tour.stops[cell.stop].visits.map(visit => visit.outcome(arrival, leaving))

@@ -18,14 +18,19 @@ pub type Season { pub readonly departures: List<Departure>, pub readonly blocks:
 
 // Departures that share a date keep the order that they're given in.
 pub fn Season.new(departures: [Departure], take blocks: RoomCounts) -> Season {
-  claim is_permutation(result.departures, departures)
+  claim is_permutation(result.departures, departures) and identical(result.blocks, blocks)
+  claim keeps_ties(
+    result.departures,
+    departures,
+    (a, b) => a.date.day_number() < b.date.day_number(),
+  )
 
   Season { departures: departures.sorted_by(departure => departure.date.day_number()), blocks }
 }
 
 // Whether this is a departure's stay at a stop, for all of its rooms, from the day that it leaves
 // the stop before.
-spec fn is_stay_of(stay: Stay, departure: Departure, tour: Tour, at: Int) -> Bool {
+pub spec fn is_stay_of(stay: Stay, departure: Departure, tour: Tour, at: Int) -> Bool {
   stop = tour.stops[at]
   stay.check_in == departure.date.day_number() + tour.stops[..at].sum(earlier => earlier.nights)
     and stay.check_out == stay.check_in + stop.nights

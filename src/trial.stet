@@ -11,5 +11,7 @@ pub type Trial {
   claim @report == Report.new(@tour, @season)
 
 pub fn Trial.new(take tour: Tour, take season: Frozen<Season>) -> Trial {
+  claim result.tour == tour and identical(result.season, season)
+
   Trial { report: Report.new(tour, season), tour, season }
 }

@@ -1,7 +1,7 @@
 // One arrangement of the tour, tried on every departure of the season.
 import ./housing { Booking }
 import ./outlook { Outlook }
-import ./rooms { HotelId, Night, date_of }
+import ./rooms { date_of }
 import ./season { Season, is_stay_of }
 import ./tour { Stop, Tour }
 import ./visits { Outcome }
@@ -160,27 +160,6 @@ fn problems_at(cell: Cell, booking: Booking, tour: Tour) -> List<Problem> {
 pub fn Report.turn(self, cell: Cell) -> Size { cell.departure * @stop_count + cell.stop }
 
 pub fn Report.booking(self, cell: Cell) -> read Booking { @outlook.now.bookings[@turn(cell)] }
-
-// A group that was housed before another, in the same town and on some of the same nights.
-pub data Rival { departure: Size, booking: Booking }
-
-pub fn Report.rivals(self, cell: Cell) -> List<Rival> {
-  stay = @booking(cell).stay
-  var rivals = List<Rival>()
-  for turn, booking in @outlook.now.bookings[..@turn(cell)] {
-    overlaps = booking.stay.check_in < stay.check_out and stay.check_in < booking.stay.check_out
-    if overlaps and booking.hotel() is some(hotel) and stay.ranking.has(hotel) {
-      rivals.push(Rival { departure: turn / @stop_count, booking })
-    }
-  }
-
-  rivals
-}
-
-pub fn Rival.rooms_in(self, hotel: HotelId, night: Night) -> Size {
-  stay = @booking.stay
-  if @booking.hotel() == hotel and stay.check_in <= night < stay.check_out { stay.rooms } else { 0 }
-}
 
 pub fn visit_outcomes(tour: Tour, cell: Cell, booking: Booking) -> List<Outcome> {
   claim result.size == tour.stops[cell.stop].visits.size

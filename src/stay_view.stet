@@ -2,22 +2,22 @@
 import extra/term_ui as ui
 import extra/tui { Run, Style }
 import ./app { App }
+import ./choice { Choice, Rival }
 import ./housing { Booking }
 import ./look
-import ./report { Rival, visit_outcomes }
-import ./rooms { HotelId, Night, date_of }
+import ./report { visit_outcomes }
+import ./rooms { Night, date_of }
 
 const hotel_width = 23
 const verdict_width = 20
 const night_width = 8
 
 pub fn show(app: App, width: Size, height: Size) {
-  booking = app.trial.report.booking(app.cursor)
-  stay = booking.stay
+  choice = Choice.new(app.trial, app.cursor)
+  stay = choice.booking.stay
   town = app.trial.tour.town_at(app.cursor.stop)
   departure = app.trial.season.departures[app.cursor.departure].date
-  rivals = app.trial.report.rivals(app.cursor)
-  notes = request_note(app) + visit_notes(app) + rival_notes(app, rivals)
+  notes = request_note(app) + visit_notes(app) + rival_notes(app, choice.rivals)
   (top, bottom) = look.window(town.hotels.size, app.hotel, height - 3 - min(notes.size, height / 2))
 
   // One night more than fits is drawn, so that the line ends in an ellipsis.
@@ -31,7 +31,7 @@ pub fn show(app: App, width: Size, height: Size) {
     height: :fixed(height),
     () => {
       look.line(heading(town.hotels.size, top, bottom, nights))
-      for rank in top..bottom { look.line(hotel_row(app, rank, rivals, nights)) }
+      for rank in top..bottom { look.line(hotel_row(app, choice, rank, nights)) }
       for note in notes { look.line([note]) }
     },
   )
@@ -50,45 +50,35 @@ fn heading(hotels: Size, top: Size, bottom: Size, nights: [Night]) -> List<Run> 
   runs
 }
 
-fn hotel_row(app: App, rank: Size, rivals: [Rival], nights: [Night]) -> List<Run> {
-  booking = app.trial.report.booking(app.cursor)
+fn hotel_row(app: App, choice: Choice, rank: Size, nights: [Night]) -> List<Run> {
   hotel = app.trial.tour.town_at(app.cursor.stop).hotels[rank]
-  (verdict, style) = verdict_on(app, booking, rank, rivals)
+  (verdict, style) = verdict_text(choice, rank)
   marker = if rank == app.hotel { "▸" } else { " " }
   var runs: List<Run> = [
     look.column("{marker}{rank + 1} {hotel.name}", hotel_width, Style { bold: rank == app.hotel }),
     look.column(verdict, verdict_width, style),
   ]
   for night in nights {
-    free = free_rooms(app, rivals, hotel.id, night)
+    free = choice.free_rooms(rank, night)
     text = "{free}/{app.trial.season.blocks.at(hotel.id, night)}".pad_end(night_width - 1)
     runs.push(Run {
       text: "{text} ",
-      style: if free < booking.stay.rooms { look.short } else { look.plain },
+      style: if free < choice.booking.stay.rooms { look.short } else { look.plain },
     })
   }
 
   runs
 }
 
-// What's left of a block when it's this group's turn.
-fn free_rooms(app: App, rivals: [Rival], hotel: HotelId, night: Night) -> Int {
-  app.trial.season.blocks.at(hotel, night) - rivals.sum(rival => rival.rooms_in(hotel, night))
-}
-
-fn verdict_on(app: App, booking: Booking, rank: Size, rivals: [Rival]) -> (Text, Style) {
-  if booking.rank == rank { return ("stays here", look.good) }
-
-  stay = booking.stay
-  var most_lacking = 0, worst_night = stay.check_in
-  for night in stay.check_in..stay.check_out {
-    lacking = stay.rooms - free_rooms(app, rivals, stay.ranking[rank], night)
-    if lacking > most_lacking { (most_lacking, worst_night) = (lacking, night) }
+fn verdict_text(choice: Choice, rank: Size) -> (Text, Style) {
+  match choice.verdict_on(rank) {
+    :stays_here => ("stays here", look.good)
+    :has_space => ("has space", look.muted)
+    :short(rooms, night) => (
+      "{rooms} short {look.day_text(date_of(night))}",
+      if choice.booking.rank is none { look.short } else { look.second_best },
+    )
   }
-
-  if most_lacking == 0 { return ("has space", look.muted) }
-  style = if booking.rank is none { look.short } else { look.second_best }
-  ("{most_lacking} short {look.day_text(date_of(worst_night))}", style)
 }
 
 fn request_note(app: App) -> List<Run> {

@@ -62,6 +62,11 @@ test "the stay under the cursor shows what each hotel had left, and who took the
   expect text.contains("The departure of Tue 4 May has 10 rooms at Aurora.")
 }
 
+test "a hotel that's short only on a later night isn't said to have space" {
+  io.append_lines("trip/blocks.csv", "Rome,Aurora,2027-05-05,1,-3\n")
+  expect screen_after("").contains("▸1 Aurora 3 short Wed 5 May 10/10 7/7")
+}
+
 test "a later departure's rooms count as free for an earlier one" {
   expect screen_after("").contains("2 Borgo has space 10/10 10/10")
 }

@@ -1,0 +1,219 @@
+// A slow model that follows the words of the spec and the notes, and shares none of the program's
+// code. Days count from the end of April 2027, so Mondays are 3, 10, ….
+import ./app { Direction }
+import ./fixtures { may }
+
+// So few days and rooms that groups are always in each other's way.
+pub type Day = Int where 1 <= it <= 14
+pub type Few = Int where 1 <= it <= 4
+pub type FewOrNone = Int where 0 <= it <= 4
+
+pub table Inn | town: Str {
+  aurora      | "Rome"
+  borgo       | "Rome"
+  corso       | "Rome"
+  duomo       | "Pisa"
+  elba        | "Pisa"
+}
+
+pub data Group { day: Day, rooms: Few }
+pub data Block { inn: Inn, day: Day, nights: Day, rooms: Few }
+
+// Each inn has its `usual` rooms for three weeks, and then those of the `blocks`.
+pub data Sheets { first: Group, others: List<Group>, usual: [FewOrNone; 5], blocks: List<Block> }
+
+pub fn Sheets.departures_csv(self) -> Text {
+  "date,rooms\n" + ([@first] + @others).map(group => "{may(group.day)},{group.rooms}\n").join("")
+}
+
+pub fn Sheets.blocks_csv(self) -> Text {
+  usual = Inn.all.map(inn => "{inn.town},{inn.name},{may(1)},21,{@usual[Int(inn)]}\n")
+  more = @blocks.map(b => "{b.inn.town},{b.inn.name},{may(b.day)},{b.nights},{b.rooms}\n")
+  "town,hotel,first_night,nights,rooms\n{usual.join("")}{more.join("")}"
+}
+
+// Rooms by inn, and then by day.
+type Rooms = [[Int; 32]; 5]
+
+const no_rooms: Rooms = [[0; 32]; 5]
+
+fn Sheets.rooms(self) -> Rooms {
+  var rooms = no_rooms
+  for inn, count in @usual {
+    for day in 1..=21 { rooms[inn][day] = count }
+  }
+
+  for block in @blocks {
+    for day in block.day..block.day + block.nights { rooms[Int(block.inn)][day] += block.rooms }
+  }
+
+  rooms
+}
+
+pub type Move =
+  | stop(at: Few, Direction)
+  | night(at: Few, Direction)
+  | hotel(at: Few, rank: Few, Direction)
+
+pub data PlanStop { town: Text, nights: Int, has_tower: Bool = false }
+
+pub data Plan {
+  stops: List<PlanStop> = [
+    PlanStop { town: "Rome", nights: 3 },
+    PlanStop { town: "Pisa", nights: 1 },
+    PlanStop { town: "Rome", nights: 1 },
+    PlanStop { town: "Pisa", nights: 2, has_tower: true },
+  ],
+  ranked: Map<Text, List<Inn>> =
+    Map.of_pairs([("Rome", [:aurora, :borgo, :corso]), ("Pisa", [:duomo, :elba])]),
+}
+
+pub fn Plan.tour_json(self) -> Text {
+  tower = `{"name": "Tower", "day": 3, "closed_on": ["monday"]}`
+  stops = @stops.map(stop => {
+    visits = if stop.has_tower { tower } else { "" }
+    "\{\"town\": \"{stop.town}\", \"nights\": {stop.nights}, \"visits\": [{visits}]}"
+  })
+
+  towns = @ranked.map((town, inns) => {
+    names = inns.map(inn => "\"{inn.name}\"")
+    "\{\"name\": \"{town}\", \"hotels\": [{names.join(", ")}]}"
+  })
+
+  "\{\"name\": \"Loop\", \"stops\": [{stops.join(", ")}], \"towns\": [{towns.join(", ")}]}"
+}
+
+fn step_of(direction: Direction) -> Int {
+  if direction is :up { -1 } else { 1 }
+}
+
+// Returns false if the move can't be made.
+pub fn Plan.apply(edit self, move: Move) -> Bool {
+  match move {
+    :stop(at, direction) => {
+      to = at - 1 + step_of(direction)
+      if not (0 <= to < 4) { return false }
+      @stops.swap(at - 1, to)
+    }
+    :night(at, direction) => {
+      to = at - 1 + step_of(direction)
+      if not (0 <= to < 4) or @stops[at - 1].nights == 1 { return false }
+      @stops[at - 1].nights -= 1
+      @stops[to].nights += 1
+    }
+    :hotel(at, rank, direction) => {
+      edit inns = @ranked[@stops[at - 1].town]
+      from = (rank - 1) % inns.size
+      to = from + step_of(direction)
+      if not (0 <= to < inns.size) { return false }
+      inns.swap(from, to)
+    }
+  }
+
+  true
+}
+
+pub data Lodging { group: Group, town: Text, days: List<Int>, inn: Inn?, misses: Bool }
+
+// Every stay, by departure.
+pub fn Plan.lodgings(self, sheets: Sheets) -> List<Lodging> { @lodgings_in(sheets.rooms(), sheets) }
+
+fn Plan.lodgings_in(self, rooms: Rooms, sheets: Sheets) -> List<Lodging> {
+  var free = copy rooms, lodgings = List<Lodging>()
+  for start in 1..=14 {
+    for group in ([sheets.first] + sheets.others).filter(listed => listed.day == start) {
+      var arrival = start
+      for stop in @stops {
+        days = List.filled_by(stop.nights, at => arrival + at)
+        inn = @ranked[stop.town]
+          .filter(candidate => days.all(day => free[Int(candidate)][day] >= group.rooms))
+          .first()
+        if inn is some(chosen) {
+          for day in days { free[Int(chosen)][day] -= group.rooms }
+        }
+
+        misses = stop.has_tower and (stop.nights < 2 or (arrival + 2) % 7 == 3)
+        lodgings.push(Lodging { group, town: stop.town, days, inn, misses })
+        arrival += stop.nights
+      }
+    }
+  }
+
+  lodgings
+}
+
+// Who sleeps where once each group that's short has asked the inn that lacks fewest, again and
+// again until none is short.
+pub fn Plan.lodgings_if_granted(self, sheets: Sheets) -> List<Lodging> {
+  var rooms = sheets.rooms()
+  loop {
+    lodgings = @lodgings_in(rooms, sheets)
+    if lodgings.all(lodging => lodging.inn is not none) { return lodgings }
+
+    var free = copy rooms
+    for lodging in lodgings {
+      needed = lodging.group.rooms
+      by_cost = @ranked[lodging.town].sorted_by(
+        inn => lodging.days.sum(day => max(needed - free[Int(inn)][day], 0))
+      )
+      asked = Int(by_cost[0])
+      for day in lodging.days {
+        rooms[asked][day] += max(needed - free[asked][day], 0)
+        free[asked][day] = max(free[asked][day] - needed, 0)
+      }
+    }
+  }
+}
+
+fn rooms_used(lodgings: [Lodging]) -> Rooms {
+  var used = no_rooms
+  for lodging in lodgings {
+    inn = lodging.inn else continue
+    for day in lodging.days { used[Int(inn)][day] += lodging.group.rooms }
+  }
+
+  used
+}
+
+// Each has an item such as "Rome aurora 2027-05-03 2" for each night that has rooms, sorted.
+pub data Lists { request: List<Text> = [], give_back: List<Text> = [] }
+
+pub fn Plan.lists(self, sheets: Sheets) -> Lists {
+  rooms = sheets.rooms()
+  now = rooms_used(@lodgings(sheets))
+  granted = rooms_used(@lodgings_if_granted(sheets))
+  var lists = Lists {}
+  for at, inn in Inn.all {
+    for day in 1..=31 {
+      missing = granted[at][day] - rooms[at][day]
+      spare = rooms[at][day] - max(now[at][day], granted[at][day])
+      if missing > 0 {
+        lists.request.push("{inn.town} {inn.name} {may(day)} {missing}")
+      }
+
+      if spare > 0 {
+        lists.give_back.push("{inn.town} {inn.name} {may(day)} {spare}")
+      }
+    }
+  }
+
+  Lists { request: lists.request.sorted(), give_back: lists.give_back.sorted() }
+}
+
+// Reads the text of the two lists, as a hotel would.
+pub fn Lists.read(request: Str, give_back: Str) -> Lists {
+  Lists { request: nights_in(request), give_back: nights_in(give_back) }
+}
+
+fn nights_in(list: Str) -> List<Text> {
+  var nights = List<Text>()
+  for line in list.lines()[1..] {
+    [town, inn, date, count, rooms] = line.split(',').list() else panic("a line has five cells")
+    first = date.trim_prefix("2027-05-").to_int() else panic("it's in May")
+    for at in 0..(count.to_int() else panic("that's a number")) {
+      nights.push("{town} {inn} {may(first + at)} {rooms}")
+    }
+  }
+
+  nights.sorted()
+}

@@ -1,9 +1,14 @@
 // Compares the program with the model, from the text of its files to the text of its lists.
+import io
+import system { FakeDisk }
 import time { Date }
 import ./fixtures { may }
 import ./folder
-import ./model { Lists, Move, Plan, Sheets }
+import ./model { Block, Group, Lists, Move, Plan, Sheets }
 import ./sheets { write_list }
+import ./storage
+
+with Fs, Disk, FileInfo, FileControl = FakeDisk.new()
 
 fn App.apply(edit self, move: Move) {
   (:stop(at, _) | :night(at, _) | :hotel(at, _, _)) = move
@@ -103,4 +108,154 @@ test "the lists, as they're written, do what they promise" (sheets: Sheets, move
   expect app.with_lines(removed).stays() == app.stays()
   expect app.with_lines(added).trial.report.totals().short_stays == 0
   expect app.with_lines(added + removed).trial.report.totals().short_stays == 0
+}
+
+// What a planner can do in the program, and to its files while it runs.
+type Action =
+  | move(Move)
+  | undo
+  | redo
+  | save
+  | reread(may_discard: Bool)
+  | restart
+  | edit_tour(Move)
+  | add_block(Block)
+  | add_group(Group)
+  | drop_group
+
+// The model of the folder. `edits` counts those that were made to tour.json by hand.
+data Files { plan: Plan = Plan {}, edits: Int = 0, sheets: Sheets, lists: Lists? = none }
+
+// The model of the program. `seen` has the files as it last read or saved them.
+data Desk { plan: Plan, past: List<Plan> = [], future: List<Plan> = [], seen: Files }
+
+fn Desk.new(files: Files) -> Desk { Desk { plan: files.plan, seen: files } }
+
+fn Desk.act(edit self, action: Action, edit files: Files) {
+  match action {
+    :move(move) => {
+      before = @plan
+      if @plan.apply(move) {
+        @past.push(before)
+        @future.clear()
+      }
+    }
+    :undo => if @past.pop() is some(plan) { @future.push(replace(edit @plan, plan)) }
+    :redo => if @future.pop() is some(plan) { @past.push(replace(edit @plan, plan)) }
+    :save => if files.edits == @seen.edits and files.sheets == @seen.sheets {
+      files.plan = @plan
+      files.lists = @plan.lists(files.sheets)
+      @seen = files
+    }
+    :reread(may_discard) => if files.edits == @seen.edits {
+      @seen = files
+    } else if may_discard or @plan == @seen.plan {
+      self = Desk.new(files)
+    }
+    :restart => self = Desk.new(files)
+    :edit_tour(move) => {
+      _ = files.plan.apply(move)
+      files.edits += 1
+    }
+    :add_block(block) => files.sheets.blocks.push(block)
+    :add_group(group) => files.sheets.others.push(group)
+    :drop_group => _ = files.sheets.others.pop()
+  }
+}
+
+// The spaces make each edit differ from the last, even if the arrangement is the same.
+fn write_tour(files: Files) {
+  io.save("trip/tour.json", files.plan.tour_json() + " ".repeat(files.edits))
+}
+
+fn write_sheets(files: Files) {
+  io.save("trip/departures.csv", files.sheets.departures_csv())
+  io.save("trip/blocks.csv", files.sheets.blocks_csv())
+}
+
+fn start() -> App { App.new(folder.parse(folder.read_sources("trip"))) }
+
+// `files` has what the planner's edit leaves in them.
+fn App.act(edit self, action: Action, files: Files) {
+  match action {
+    :move(move) => @apply(move)
+    :undo => @undo()
+    :redo => @redo()
+    :save => _ = storage.save(edit self, "trip")
+    :reread(may_discard) => storage.reread(edit self, "trip", may_discard)
+    :restart => self = start()
+    :edit_tour(_) => write_tour(files)
+    :add_block(_) | :add_group(_) | :drop_group => write_sheets(files)
+  }
+}
+
+// The stops, each with its nights, its visits and its town's ranking.
+fn arrangement_of(tour: Tour) -> List<Text> {
+  tour.stops.map(stop => {
+    town = tour.towns[stop.town]
+    "{town.name} {stop.nights} {stop.visits.size} {town.hotels.map(hotel => hotel.name).join(" ")}"
+  })
+}
+
+fn Plan.arrangement(self) -> List<Text> {
+  @stops.map(stop => {
+    inns = @ranked[stop.town].map(inn => inn.name).join(" ")
+    "{stop.town} {stop.nights} {if stop.has_tower { 1 } else { 0 }} {inns}"
+  })
+}
+
+fn saved_lists() -> Lists? {
+  if not Fs.files.has("trip/request.csv") and not Fs.files.has("trip/give-back.csv") { return none }
+  Lists.read(io.read_text("trip/request.csv"), io.read_text("trip/give-back.csv"))
+}
+
+fn check_session(sheets: Sheets, actions: [Action]) {
+  var files = Files { sheets }
+  io.make_folders("trip")
+  write_tour(files)
+  write_sheets(files)
+
+  var app = start(), desk = Desk.new(files)
+  for action in actions {
+    desk.act(action, edit files)
+    app.act(action, files)
+
+    expect arrangement_of(app.trial.tour) == desk.plan.arrangement()
+    expect app.stays() == stays_of(desk.plan, desk.seen.sheets)
+    expect app.lists() == desk.plan.lists(desk.seen.sheets)
+    expect app.has_unsaved_changes() == (desk.plan != desk.seen.plan)
+    expect (app.undo_steps.size, app.redo_steps.size) == (desk.past.size, desk.future.size)
+    expect app.cursor.departure < app.trial.season.departures.size
+    expect app.hotel < app.trial.tour.town_at(app.cursor.stop).hotels.size
+
+    on_disk = folder.parse(folder.read_sources("trip")).tour
+    expect arrangement_of(on_disk) == files.plan.arrangement() and saved_lists() == files.lists
+  }
+}
+
+test "the program and its files agree with the model through undo, saving and edits" (
+  sheets: Sheets,
+  actions: List<Action>,
+) {
+  check_session(sheets, actions)
+}
+
+// Drawn actions seldom go this deep. A saved ranking gives the hotels other numbers when it's read.
+test "a ranking can be saved, read again, undone and redone in any order" {
+  sheets = Sheets {
+    first: Group { day: 1, rooms: 3 },
+    others: [Group { day: 2, rooms: 2 }],
+    usual: [1, 3, 2, 4, 2],
+    blocks: [],
+  }
+
+  steps: List<Action> = [
+    :move(:hotel(1, 1, :down)),
+    :undo,
+    :redo,
+    :save,
+    :reread(false),
+    :add_block(Block { inn: :aurora, day: 1, nights: 9, rooms: 2 }),
+  ]
+  check_session(sheets, [steps[0], each(steps), each(steps), each(steps), :save, :restart])
 }

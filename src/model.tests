@@ -33,11 +33,11 @@ pub fn Sheets.blocks_csv(self) -> Text {
 }
 
 // Rooms by inn, and then by day.
-type Rooms = [[Int; 32]; 5]
+pub type Rooms = [[Int; 32]; 5]
 
 const no_rooms: Rooms = [[0; 32]; 5]
 
-fn Sheets.rooms(self) -> Rooms {
+pub fn Sheets.rooms(self) -> Rooms {
   var rooms = no_rooms
   for inn, count in @usual {
     for day in 1..=21 { rooms[inn][day] = count }
@@ -165,7 +165,7 @@ pub fn Plan.lodgings_if_granted(self, sheets: Sheets) -> List<Lodging> {
   }
 }
 
-fn rooms_used(lodgings: [Lodging]) -> Rooms {
+pub fn rooms_used(lodgings: [Lodging]) -> Rooms {
   var used = no_rooms
   for lodging in lodgings {
     inn = lodging.inn else continue

@@ -1,7 +1,8 @@
 // A Session runs the view with no terminal.
 import io
-import ./fixtures { disk_with_trip, route_of }
+import ./fixtures { disk_with_trip, may, route_of }
 import ./folder
+import ./model { Lodging, Move, Plan, Sheets, rooms_used }
 import ./report { Cell }
 
 with Fs, Disk, FileInfo, FileControl = disk_with_trip()
@@ -76,6 +77,10 @@ test "a short stay says where the request would put it, and what's closed" {
   expect text.contains("If the request is granted, this group stays at Duomo.")
   expect text.contains("Uffizi is closed on Mon 10 May.")
   expect screen_after("jj").contains("Uffizi is open on Sun 9 May.")
+}
+
+test "a stop that's too short for a visit says so" {
+  expect screen_after("jj[j").contains("Uffizi is on day 3, after the group has left.")
 }
 
 test "Tab picks each of the town's hotels in turn" {
@@ -168,6 +173,7 @@ fn quits_after(keys: Str) -> Bool {
 test "quitting asks first if there are unsaved changes" {
   expect quits_after("q") and quits_after("Juq")
   expect not quits_after("Jq") and screen_after("J\x03").contains("Save your changes")
+  expect screen_after("Jq\x1b") == screen_after("J")
   expect quits_after("Jqn") and saved_route() == "Rome 2, Siena 1, Florence 2"
   expect quits_after("Jqy") and saved_route() == "Siena 1, Rome 2, Florence 2"
 }
@@ -198,6 +204,20 @@ test "rereading keeps the cursor on a departure, and a bad file changes nothing"
   expect screen.press("r").contains("departure of Sat 1 May")
 }
 
+test "a file that has gone is named, and the season is kept" {
+  var screen = Screen.new()
+  io.remove("trip/blocks.csv")
+  text = screen.press("r")
+  expect text.contains("Not read: trip/blocks.csv") and text.contains("X 1 short")
+}
+
+test "the selected problem stays in the list when reading the files shortens it" {
+  var screen = Screen.new()
+  _ = screen.press("2{down}")
+  io.append_lines("trip/blocks.csv", "Florence,Duomo,2027-05-08,1,10\n")
+  expect screen.press("r\r").contains("╭ Florence, Sat 8 May · departure of Wed 5 May")
+}
+
 test "an edited tour replaces unsaved changes only after y" {
   var screen = Screen.new()
   _ = screen.press("J")
@@ -210,6 +230,118 @@ test "an edited tour replaces unsaved changes only after y" {
 test "? opens the help, and closes it" {
   expect screen_after("?").contains("go to the next problem")
   expect screen_after("??") == screen_after("")
+}
+
+// Such as "Sat 1 May".
+fn day_name(day: Int) -> Text {
+  "{["Fri", "Sat", "Sun", "Mon", "Tue", "Wed", "Thu"][day % 7]} {day} May"
+}
+
+// The keys that make a move, from wherever the cursor is.
+fn keys_for(move: Move) -> Text {
+  (:stop(at, direction) | :night(at, direction) | :hotel(at, _, direction)) = move
+  is_up = direction is :up
+
+  // Leaving a row picks the first hotel again.
+  "kjkkk{"j".repeat(at - 1)}" + match move {
+    :stop(_, _) => if is_up { "K" } else { "J" }
+    :night(_, _) => if is_up { "[" } else { "]" }
+    :hotel(_, rank, _) => "\t".repeat(rank - 1) + if is_up { "+" } else { "-" }
+  }
+}
+
+fn grid_rows(plan: Plan, lodgings: [Lodging]) -> List<Text> {
+  List.filled_by(4, at => {
+    marks = lodgings.chunks(4).map(trip => {
+      stay = trip[at]
+      rank = plan.ranked[stay.town].find_where(inn => stay.inn == inn)
+      "{rank.map(found => "{found + 1}") else "X"}{if stay.misses { "!" } else { "" }}"
+    })
+
+    "│{plan.stops[at].town} {plan.stops[at].nights} {marks.join(" ")} │"
+  })
+}
+
+// The panel's line for each hotel, at the stay that's housed in this turn.
+fn hotel_rows(plan: Plan, sheets: Sheets, turn: Size) -> List<Text> {
+  lodgings = plan.lodgings(sheets)
+  stay = lodgings[turn]
+  blocks = sheets.rooms()
+  used = rooms_used(lodgings[..turn])
+  plan.ranked[stay.town].map(inn => {
+    free = stay.days.map(day => (blocks[Int(inn)][day] - used[Int(inn)][day], day))
+    (least, worst_day) = free.sorted()[0]
+    verdict = if stay.inn == inn {
+      "stays here"
+    } else if least >= stay.group.rooms {
+      "has space"
+    } else {
+      "{stay.group.rooms - least} short {day_name(worst_day)}"
+    }
+
+    nights = free.map(((rooms, day)) => "{rooms}/{blocks[Int(inn)][day]}")
+    "{inn.name} {verdict} {nights.join(" ")} │"
+  })
+}
+
+// The panel's lines about the request, and about the groups that came first.
+fn note_rows(plan: Plan, sheets: Sheets, turn: Size) -> List<Text> {
+  lodgings = plan.lodgings(sheets)
+  stay = lodgings[turn]
+  var notes = List<Text>()
+  granted = plan.lodgings_if_granted(sheets)[turn].inn else panic("everyone has an inn")
+  if stay.inn != granted {
+    notes.push("│If the request is granted, this group stays at {granted.name}. │")
+  }
+
+  for other in lodgings[..turn] {
+    inn = other.inn else continue
+    if other.town == stay.town and other.days.any(day => stay.days.has(day)) {
+      rooms = other.group.rooms.with_noun("room", "rooms")
+      notes.push("│The departure of {day_name(other.group.day)} has {rooms} at {inn.name}. │")
+    }
+  }
+
+  notes
+}
+
+// The screen is drawn after each key, which is slow in a test.
+type FewSheets = Sheets where it.others.size <= 7
+type FewMoves = List<Move> where it.size <= 4
+
+test "the totals, the grid and the panel show what the model says" (
+  sheets: FewSheets,
+  moves: FewMoves,
+  chosen: u8,
+) {
+  set_time_limit(120s)
+  var plan = Plan {}
+  io.save("trip/tour.json", plan.tour_json())
+  io.save("trip/departures.csv", sheets.departures_csv())
+  io.save("trip/blocks.csv", sheets.blocks_csv())
+
+  // This has room for every departure, and for a note on each of their stays.
+  groups = sheets.others.size + 1
+  var screen = Screen.new((100 + 3 * groups, 24 + 4 * groups))
+  for move in moves {
+    _ = screen.press(keys_for(move))
+    _ = plan.apply(move)
+  }
+
+  turn = Int(chosen) % (4 * groups)
+  lines =
+    screen.press("kkk{"j".repeat(turn % 4)}{"l".repeat(turn / 4)}").lines().map(line => Text(line))
+  lodgings = plan.lodgings(sheets)
+  expect lines[1].starts_with("X {lodgings.count(stay => stay.inn is none)} short")
+  expect lines[1].contains("! {lodgings.count(stay => stay.misses)} missed")
+  expect lines[5..9] == grid_rows(plan, lodgings)
+  expect lines[10].contains("{lodgings[turn].town}, {day_name(lodgings[turn].days[0])} · ")
+  for rank, row in hotel_rows(plan, sheets, turn) {
+    expect lines[12 + rank].ends_with("{rank + 1} {row}")
+  }
+
+  expect lines.filter(line => line.starts_with("│If the") or line.starts_with("│The departure"))
+    == note_rows(plan, sheets, turn)
 }
 
 test "a screen of any size can be drawn" (columns: u8, rows: u8) {

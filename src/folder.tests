@@ -70,6 +70,24 @@ test "a power cut never leaves one arrangement's list beside another" {
   }
 }
 
+test "a failing disk never leaves another arrangement's list, and a later save mends it" {
+  var contents = load()
+  save_contents(edit contents)
+  old_tour = contents.tour
+  contents.tour.swap_stops(0, 2)
+
+  var is_saved = true
+  simulate(() => save_contents(edit contents) catch _ { is_saved = false })
+  expect lists_match_tour()
+  expect load().tour == contents.tour or (not is_saved and load().tour == old_tour)
+
+  // If the failure came once tour.json was replaced, it counts as edited until it's read again.
+  contents.sources = read_sources("trip")
+  save_contents(edit contents)
+  expect load().tour == contents.tour and lists_match_tour()
+  expect Fs.files.has("trip/request.csv") and Fs.files.has("trip/give-back.csv")
+}
+
 test "of two planners who save at once, one succeeds and the other is told" {
   loaded = load()
   saved = simulate(only: [], () => tasks.map_index(2, planner => {

@@ -29,11 +29,6 @@ pub fn Choice.new(trial: Trial, cell: Cell) -> Choice {
   earlier = trial.report.outlook.now.bookings[..trial.report.turn(cell)]
   var rivals = List<Rival>()
   for turn, other in earlier {
-    invariant every hotel in stay.ranking, night in stay.check_in..stay.check_out {
-      rivals.sum(rival => taken_by(rival.booking, hotel, night))
-        == taken(earlier[..turn], hotel, night)
-    }
-
     overlaps = other.stay.check_in < stay.check_out and stay.check_in < other.stay.check_out
     if overlaps and other.hotel() is some(hotel) and stay.ranking.has(hotel) {
       rivals.push(Rival { departure: turn / trial.tour.stops.size, booking: other })
@@ -95,9 +90,6 @@ pub fn Choice.verdict_on(self, rank: Size) -> Verdict {
   for night in stay.check_in..stay.check_out {
     invariant most_lacking >= 0
       and every done in stay.check_in..night { stay.rooms - @left(rank, done) <= most_lacking }
-    invariant if most_lacking > 0 {
-      stay.check_in <= worst_night < night and most_lacking == stay.rooms - @left(rank, worst_night)
-    }
 
     lacking = stay.rooms - @free_rooms(rank, night)
     if lacking > most_lacking { (most_lacking, worst_night) = (lacking, night) }

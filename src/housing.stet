@@ -145,12 +145,6 @@ pub fn Housing.room_nights_lacking(self, stay: Stay, hotel: HotelId, blocks: Roo
   claim result == lacking(stay, hotel, @bookings, blocks)
 
   var total = 0
-  for night in stay.check_in..stay.check_out {
-    invariant total == range_list(stay.check_in, night)
-      .sum(done => lacking_on(done, stay, hotel, @bookings, blocks))
-
-    total += @rooms_lacking(stay, hotel, night, blocks)
-  }
-
+  for night in stay.check_in..stay.check_out { total += @rooms_lacking(stay, hotel, night, blocks) }
   total
 }

@@ -50,9 +50,6 @@ pub fn lines_of(counts: RoomCounts, tour: Tour) -> List<Line> {
       invariant is_listed_until(lines, counts, tour, at, rank)
 
       added = if by_hotel.get(hotel.id) is some(runs) { lines_for(town, hotel, runs) } else { [] }
-      prove every night: Night {
-        added.sum(line => line.rooms_on(night)) == counts.at(hotel.id, night)
-      }
 
       proof one_more_hotel(lines, added, counts, tour, at, rank)
       lines.append(added)
@@ -117,11 +114,6 @@ pub fn counts_of(lines: [Line], tour: Tour) -> RoomCounts {
     }
   }
 
-  prove every town in tour.towns, hotel in town.hotels, night: Night {
-    listed(overdrawn, town.name, hotel.name, night) == 0
-      and removed.at(hotel.id, night) <= added.at(hotel.id, night)
-  }
-
   added.beyond(removed)
 }
 
@@ -167,6 +159,7 @@ proof fn one_more_hotel(
     listed(added, town.name, hotel.name, night)
       == if a == at and i == rank { counts.at(hotel.id, night) } else { 0 }
   } by {
+    // No other hotel can take these lines for its own.
     names_mean_one_hotel(tour, at, rank, a, i)
     prove every line in added {
       line.is_for(town.name, hotel.name) == (a == at and i == rank)

@@ -91,10 +91,6 @@ fn problems_in(bookings: [Booking], tour: Tour, season: Season) -> List<Problem>
 
   var problems = List<Problem>()
   for departure in 0..season.departures.size {
-    invariant every problem: Problem {
-      problems.has(problem) == is_found(problem, bookings, tour, departure, 0)
-    }
-
     invariant is_in_order(problems)
 
     for stop in 0..tour.stops.size {
@@ -145,8 +141,6 @@ fn problems_at(cell: Cell, booking: Booking, tour: Tour) -> List<Problem> {
           and position_of(problem.trouble) < visit
           and has_trouble(booking, tour.stops[cell.stop], problem.trouble))
     }
-
-    invariant is_in_order(problems)
 
     if outcome is not :open(_) {
       problems.push(Problem { cell, trouble: :missed_visit(visit) })

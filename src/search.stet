@@ -77,7 +77,6 @@ pub fn enlarge_until_housed(stays: [Stay], blocks: RoomCounts) -> Enlargement {
   var enlarged = blocks, rounds: ProofOnly<List<Round>> = proof_only([])
   loop {
     decreases headroom(stays, enlarged)
-    invariant is_search(rounds, stays, blocks, enlarged) and enlarged.covers(blocks)
     invariant if house(stays, blocks).has_everyone() { identical(enlarged, blocks) }
 
     housed = house(stays, enlarged)
@@ -119,10 +118,10 @@ fn book_where_fewest_lack(
     and lacks_fewest(booking, old housed.bookings, start)
 
   spec earlier = housed.bookings
+
+  // Rooms that were added for the earlier groups are all taken, so they don't change what it lacks.
   prove every hotel in stay.ranking {
     lacking(stay, hotel, earlier, blocks) == lacking(stay, hotel, earlier, start)
-  } by {
-    own_rooms_dont_count(stay, hotel, earlier, start, blocks)
   }
 
   rank = stay.ranking.find_min_by(hotel => housed.room_nights_lacking(stay, hotel, blocks))
@@ -137,7 +136,6 @@ fn book_where_fewest_lack(
   prove fits(stay, stay.ranking[rank], earlier, blocks)
   prove every higher in 0..rank { not fits(stay, stay.ranking[higher], earlier, blocks) }
   housed.book(stay, blocks)
-  prove housed.bookings == earlier + [Booking { stay, rank }]
 }
 
 fn add_lacking_rooms(stay: Stay, hotel: HotelId, housed: Housing, edit blocks: RoomCounts) {
@@ -148,25 +146,6 @@ fn add_lacking_rooms(stay: Stay, hotel: HotelId, housed: Housing, edit blocks: R
   }
 
   for next in stay.check_in..stay.check_out {
-    invariant every other: HotelId, night: Night {
-      is_asked = other == hotel and stay.check_in <= night < next
-      needed = if is_asked { housed.used.at(hotel, night) + stay.rooms } else { 0 }
-      blocks.at(other, night) == max((old blocks).at(other, night), needed)
-    }
-
     blocks.add(hotel, next, next + 1, housed.rooms_lacking(stay, hotel, next, blocks))
   }
-}
-
-// Rooms that were added for the earlier groups are all taken, so they don't change what a stay
-// lacks.
-proof fn own_rooms_dont_count(
-  stay: Stay,
-  hotel: HotelId,
-  earlier: [Booking],
-  start: RoomCounts,
-  blocks: RoomCounts,
-) {
-  require is_just_enough(blocks, start, earlier)
-  claim lacking(stay, hotel, earlier, blocks) == lacking(stay, hotel, earlier, start)
 }

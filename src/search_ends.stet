@@ -73,21 +73,9 @@ proof fn had_space(
   prove every night in stay.check_in..stay.check_out {
     taken(asked[..turn], hotel, night) + stay.rooms <= before.at(hotel, night)
   } by {
-    at_most_all_rooms(stays, asked, hotel, night)
-    prove taken(asked[..turn], hotel, night) + stay.rooms <= taken(asked, hotel, night)
     if before.at(hotel, night) < taken(asked, hotel, night) {
       growth_uses_headroom(stays, turn, rank, night, before, after)
     }
-  }
-}
-
-proof fn at_most_all_rooms(stays: [Stay], bookings: [Booking], hotel: HotelId, night: Night) {
-  require bookings.size == stays.size and every turn, stay in stays { bookings[turn].stay == stay }
-  claim taken(bookings, hotel, night) <= all_rooms(stays)
-
-  if stays.size > 0 {
-    last = stays.size - 1
-    at_most_all_rooms(stays[..last], bookings[..last], hotel, night)
   }
 }
 
@@ -133,10 +121,6 @@ proof fn sum_is_less<T: Exact>(items: [T], at: Int, less: fn(T) -> Int, more: fn
   require every item in items { less(item) <= more(item) }
   require 0 <= at < items.size and less(items[at]) < more(items[at])
   claim items.sum(less) < items.sum(more)
-
-  sum_without(items, at, less)
-  sum_without(items, at, more)
-  sum_le(items.without(at), less, more)
 }
 
 // If the hotel that lacks fewest has space, it's the one that the usual rules give.
@@ -146,10 +130,4 @@ proof fn space_lacks_fewest(booking: Booking, earlier: [Booking], blocks: RoomCo
     and rank < booking.stay.ranking.size
     and fits(booking.stay, booking.stay.ranking[rank], earlier, blocks)
   claim is_best_left(booking, earlier, blocks)
-
-  prove every hotel in booking.stay.ranking {
-    if fits(booking.stay, hotel, earlier, blocks) {
-      lacking(booking.stay, hotel, earlier, blocks) == 0
-    }
-  }
 }

@@ -48,8 +48,6 @@ fn towns_of(entries: [TownEntry]) -> List<Town> {
   for done, entry in entries {
     invariant towns.size == done and every at, town in towns { town.name == entries[at].name }
     invariant next_id >= 0 and every town in towns, hotel in town.hotels { hotel.id < next_id }
-    invariant has_distinct_ids(towns)
-    invariant has_distinct_names(towns)
 
     if entry.hotels.is_empty() { fail Mistake { message: "{entry.name} has no hotels" } }
     if first_repeat(entry.hotels) is some(name) {

@@ -7,6 +7,8 @@
   or needs other nights. "Housed first" is taken to mean that the earlier group chooses first.
 - **Who is first when two departures share a date?** The one that's listed first.
 - **Is a visit on a fixed day of its stop?** Yes. The program doesn't move it to an open day.
+- **Should reading new blocks or departures count as an unsaved change?** It doesn't. The saved lists
+  stay as they were until the next save, and `q` doesn't ask about them.
 - **Can the tour get longer or shorter?** Not on the screen, where nights only move between stops.
 
 ## Rules that must always hold
@@ -18,6 +20,9 @@
    rooms have gone back.
 6. Rearranging the tour never loses or adds a stop, a night or a hotel.
 7. A save never leaves one arrangement's list beside another, or overwrites someone else's edit.
+8. Nothing is requested unless a group is short, and the search for the request ends.
+9. A list's lines add up to its rooms, by name and date, and can be copied into blocks.csv.
+10. The grid, the problems and the panel agree with how the groups were housed.
 
 ## Other rules
 - A group without a hotel holds no rooms at that stop, and still goes on to its later stops.
@@ -25,14 +30,16 @@
 - Rooms that a group uses now stay off the give-back list, even if the request would move it. They
   are listed once the granted rooms are in blocks.csv.
 - If only part of the request is granted, groups may change hotels. Enter the answer, and press `r`
-  before giving rooms back.
+  and `s` before giving rooms back.
 - A town can be a stop more than once, with one ranking. An earlier departure's last stop is housed
   before a later departure's first.
 - A visit can be as late as the day that the group leaves. If its stop is too short, it's missed.
 - A stop keeps at least one night.
 - Names of towns and hotels match whatever their case and spacing.
 - These are refused: a tour with no stops, a town with no hotels, a season with no departures, a
-  block for an unknown hotel or that adds up to less than zero, and an unknown field in tour.json.
+  block for an unknown hotel or that adds up to less than zero, a block's line with more than
+  2,147,483,647 rooms, and an unknown field in tour.json.
+- A sheet's cells may be separated by commas, semicolons, tabs or bars. Its header decides which.
 - A save is refused if any of the three files has changed since it was read. `r` keeps the
   arrangement and its undo steps, unless tour.json is what changed.
 - A save that's cut short may leave a list missing. Saving again writes it.

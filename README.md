@@ -50,21 +50,48 @@ When a hotel grants a line, copy it into blocks.csv. When it takes rooms back, c
 minus before its rooms.
 
 ## What's proved
-These hold for any tour and season, whenever the program comes to an answer.
-- No hotel is given more rooms on a night than its block has.
+These hold for any tour and season, whenever the program comes to an answer. The proofs begin once
+the files' text has been read, and stop before anything is drawn or written as text.
+
+**Hotels**
+- No hotel is given more rooms on a night than its block has. No two hotels share a block or a town
+  and a name.
 - A group has one hotel for its whole stop: the highest ranked one in which the groups before it
   left space on every night. It has none only if no hotel has that space.
-- Departures are housed in order of date, and nothing that's housed later changes an earlier
-  group's hotel. Each stop begins on the day that the one before it ends.
-- If the hotels take the rooms back and refuse the whole request, no group's hotel changes.
-- If they act on both lists in full, every group has a hotel. The search for the request goes on
-  until that's so. That it ends is only tested, and the request may not be the smallest possible.
+- Departures are housed in order of date, and then in the order that they're listed. Nothing that's
+  housed later changes an earlier group's hotel. Each stop begins on the day that the one before it
+  ends.
 - Moving a stop, a night or a hotel loses none and adds none.
-- The results that the screen draws from are those for the current tour and season.
+
+**The two lists**
+- If no group is short, nothing is requested.
+- Otherwise the request is found in rounds. In each, a group with no space asks the hotel that lacks
+  the fewest room-nights, or the higher ranked of two that tie, for just what it lacks. The rounds
+  end, though there's no proof of how soon, and the request may not be the smallest possible.
+- If the whole request is granted, every group has a hotel. If all of it is refused, no group's
+  hotel changes. Both hold whether none, some or all of the listed rooms have gone back. Nothing is
+  proved of a request that's granted in part.
+- The lines with a hotel's name add up to just its rooms on each date, in both lists and in the
+  blocks. So those two promises hold of lines that are copied into blocks.csv, if they're accepted.
+
+**What the screen draws from**
+- The results are those for the current tour and season.
+- Each cell of the grid is that departure's stay at that stop.
+- The problems are exactly the stays with no hotel and the visits that are missed, because they fall
+  on a closed day or after the group has left. Each is listed once.
+- The panel's free rooms are what the earlier groups left. A hotel is short just when they're too
+  few on some night, and the night that's named is its worst. So a hotel that turned a group away is
+  never said to have space.
 
 ## What's only tested
-Reading the files, turning the room counts into the lists' lines, closed days, the list of problems,
-the choice of which hotel to ask, the order of departures on one date, the keys, undo and all that's
-drawn. Hotels, shortages and closed days are compared with a plain model on generated seasons.
-Saving is tested with power cuts, a full disk and two planners at once. A year of daily departures
-with 40 stops takes about a tenth of a second for each change.
+- Reading and writing the files' text, which spellings count as one name, and that good lines are
+  accepted. Lists are read back with generated names.
+- The keys, undo, the totals, the panel's notes on other groups and the request, and all that's
+  drawn.
+- A plain model is compared with the program on generated seasons: every stay and both lists,
+  through moves, undo, redo, saving, edits to the files, reading them again and restarting. So are
+  the grid and the panel as they're drawn.
+- Saving, with power cuts, a full or failing disk, and two planners at once.
+- Speed. A year of daily departures with 40 stops takes about a tenth of a second for each change.
+
+Indexes and arithmetic that aren't proved safe are checked as the program runs.

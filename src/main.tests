@@ -33,6 +33,13 @@ test "the terminal is put back after SIGTERM" {
   expect Terminal.mode is :normal and Signals.exit_signal == :term
 }
 
+test "it says at the start if a saved list gives back rooms that a group needs" {
+  run_as_written()
+  Fs.files["trip/give-back.csv"] = Fs.files["trip/blocks.csv"]
+  Stdin.after(1s, "qn")
+  expect main() == 0 and Stdout.out.contains("The saved lists are out of date")
+}
+
 test "it says so if there's no terminal" {
   Terminal.attached = false
   expect main() == 1 and Log.lines.any(line => line.contains("can't use the terminal"))

@@ -194,6 +194,19 @@ test "new blocks have to be read before a save, and the arrangement is kept" {
   expect screen.press("s").contains("Saved") and saved_route() == "Siena 1, Rome 2, Florence 2"
 }
 
+test "quitting asks first if the saved list gives back a new departure's rooms" {
+  var screen = Screen.new()
+  _ = screen.press("s")
+  expect io.read_text("trip/give-back.csv").contains("Siena,Campo,2027-05-08,24,10")
+
+  io.append_lines("trip/departures.csv", "2027-05-20,10\n")
+  expect screen.press("rq").contains("The saved lists are out of date")
+  expect not screen.session.has_quit()
+
+  expect not screen.press("y").contains("out of date") and screen.session.has_quit()
+  expect io.read_text("trip/give-back.csv").contains("Siena,Campo,2027-05-08,14,10")
+}
+
 test "rereading keeps the cursor on a departure, and a bad file changes nothing" {
   var screen = Screen.new()
   _ = screen.press("l")

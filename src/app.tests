@@ -126,6 +126,9 @@ type Action =
 // The model of the folder. `edits` counts those that were made to tour.json by hand.
 data Files { plan: Plan = Plan {}, edits: Int = 0, sheets: Sheets, lists: Lists? = none }
 
+// Whether the lists in the folder, if there are any, are the ones that its other files call for.
+fn Files.has_right_lists(self) -> Bool { @lists is none or @lists == @plan.lists(@sheets) }
+
 // The model of the program. `seen` has the files as it last read or saved them.
 data Desk { plan: Plan, past: List<Plan> = [], future: List<Plan> = [], seen: Files }
 
@@ -223,7 +226,8 @@ fn check_session(sheets: Sheets, actions: [Action]) {
     expect arrangement_of(app.trial.tour) == desk.plan.arrangement()
     expect app.stays() == stays_of(desk.plan, desk.seen.sheets)
     expect app.lists() == desk.plan.lists(desk.seen.sheets)
-    expect app.has_unsaved_changes() == (desk.plan != desk.seen.plan)
+    expect app.has_unsaved_changes()
+      == (desk.plan != desk.seen.plan or not desk.seen.has_right_lists())
     expect (app.undo_steps.size, app.redo_steps.size) == (desk.past.size, desk.future.size)
     expect app.cursor.departure < app.trial.season.departures.size
     expect app.hotel < app.trial.tour.town_at(app.cursor.stop).hotels.size
@@ -258,4 +262,23 @@ test "a ranking can be saved, read again, undone and redone in any order" {
     :add_block(Block { inn: :aurora, day: 1, nights: 9, rooms: 2 }),
   ]
   check_session(sheets, [steps[0], each(steps), each(steps), each(steps), :save, :restart])
+}
+
+test "saved lists count as unsaved whenever an edit to any file has left them behind" {
+  sheets = Sheets {
+    first: Group { day: 1, rooms: 3 },
+    others: [],
+    usual: [3, 3, 0, 2, 0],
+    blocks: [],
+  }
+
+  steps: List<Action> = [
+    :add_group(Group { day: 9, rooms: 2 }),
+    :drop_group,
+    :add_block(Block { inn: :duomo, day: 1, nights: 9, rooms: 1 }),
+    :edit_tour(:night(1, :down)),
+    :move(:hotel(1, 1, :down)),
+  ]
+  read = each(Action.reread(false), Action.reread(true), Action.restart)
+  check_session(sheets, [:save, each(steps), each(steps), read, :undo, :save])
 }

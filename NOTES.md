@@ -7,8 +7,6 @@
   or needs other nights. "Housed first" is taken to mean that the earlier group chooses first.
 - **Who is first when two departures share a date?** The one that's listed first.
 - **Is a visit on a fixed day of its stop?** Yes. The program doesn't move it to an open day.
-- **Should reading new blocks or departures count as an unsaved change?** It doesn't. The saved lists
-  stay as they were until the next save, and `q` doesn't ask about them.
 - **Can the tour get longer or shorter?** Not on the screen, where nights only move between stops.
 
 ## Rules that must always hold
@@ -42,6 +40,8 @@
 - A sheet's cells may be separated by commas, semicolons, tabs or bars. Its header decides which.
 - A save is refused if any of the three files has changed since it was read. `r` keeps the
   arrangement and its undo steps, unless tour.json is what changed.
+- At the start and after `r`, a saved list that has other rooms than the files call for, or that
+  can't be read, counts as an unsaved change, and the screen says so. A missing list doesn't.
 - A save that's cut short may leave a list missing. Saving again writes it.
 - Only `s`, or `y` on quitting, saves. `q` and Ctrl-C ask about unsaved changes, and a second Ctrl-C
   or a signal discards them.

@@ -176,8 +176,6 @@ fn write_sheets(files: Files) {
   io.save("trip/blocks.csv", files.sheets.blocks_csv())
 }
 
-fn start() -> App { App.new(folder.parse(folder.read_sources("trip"))) }
-
 // `files` has what the planner's edit leaves in them.
 fn App.act(edit self, action: Action, files: Files) {
   match action {
@@ -186,7 +184,7 @@ fn App.act(edit self, action: Action, files: Files) {
     :redo => @redo()
     :save => _ = storage.save(edit self, "trip")
     :reread(may_discard) => storage.reread(edit self, "trip", may_discard)
-    :restart => self = start()
+    :restart => self = storage.open("trip")
     :edit_tour(_) => write_tour(files)
     :add_block(_) | :add_group(_) | :drop_group => write_sheets(files)
   }
@@ -218,7 +216,7 @@ fn check_session(sheets: Sheets, actions: [Action]) {
   write_tour(files)
   write_sheets(files)
 
-  var app = start(), desk = Desk.new(files)
+  var app = storage.open("trip"), desk = Desk.new(files)
   for action in actions {
     desk.act(action, edit files)
     app.act(action, files)

@@ -2,6 +2,7 @@
 import file_changes { Snapshot }
 import io
 import ./outlook { Outlook }
+import ./rooms { RoomCounts }
 import ./season { Season }
 import ./sheets
 import ./tour { Tour }
@@ -49,6 +50,25 @@ pub fn parse_for(take tour: Tour, take sources: Sources) -> Contents {
   }
 
   Contents { tour, season: Season.new(departures, blocks), sources }
+}
+
+// Whether a list in the folder has other rooms than this tour and season call for. One that's
+// missing can't mislead anyone, but one that can't be read might.
+pub fn has_stale_lists(folder: Path, tour: Tour, season: Season) -> Bool {
+  {
+    request = read_list("{folder}/request.csv", tour)
+    give_back = read_list("{folder}/give-back.csv", tour)
+    outlook = Outlook.new(season.stays(tour), season.blocks)
+    (request is some(listed) and not listed.has_same_rooms(outlook.request))
+      or (give_back is some(listed) and not listed.has_same_rooms(outlook.give_back))
+  } catch _ {
+    true
+  }
+}
+
+fn read_list(path: Path, tour: Tour) -> RoomCounts? {
+  source = io.read(path) catch io.Error { reason: :missing, .. } { return none }
+  sheets.read_blocks(source, tour)
 }
 
 // The old lists go before the tour is replaced, and the new ones come after. So if a save is cut

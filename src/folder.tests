@@ -54,6 +54,25 @@ test "nothing is saved or removed once someone has edited a file" {
   expect Fs.files == before
 }
 
+test "a list is stale if it has other rooms or can't be read, but not if it's missing or has notes" {
+  var contents = load()
+  save_contents(edit contents)
+  path: Path = "trip/{each("request.csv", "give-back.csv")}"
+  lines = io.read_text(path).lines().map(line => Text(line))
+  for (text, is_stale) in [
+    (lines.map(line => "{line},note\n").join(""), false),
+    (lines[..lines.size - 1].join("\n"), true),
+    ((lines + [lines[1]]).join("\n"), true),
+    (Text("oops"), true),
+  ] {
+    io.save(path, text)
+    expect has_stale_lists("trip", contents.tour, contents.season) == is_stale
+  }
+
+  io.remove(path)
+  expect not has_stale_lists("trip", contents.tour, contents.season)
+}
+
 test "a power cut never leaves one arrangement's list beside another" {
   var contents = load()
   save_contents(edit contents)

@@ -9,6 +9,7 @@ import terminal
 import extra/term_ui as ui
 import ./app { App }
 import ./folder
+import ./storage
 import ./view
 
 // Tests a tour against its hotel blocks. FOLDER has tour.json, departures.csv and blocks.csv.
@@ -37,7 +38,7 @@ fn run_on_screen(edit app: App, path: Path) -> ui.Ending {
 fn main() -> u8 {
   options = cli.read<Options>("tourstops") catch e { return cli.report(e) }
   path = options.folder.path()
-  contents = folder.parse(folder.read_sources(path)) catch e {
+  var app = storage.open(path) catch e {
     message = match e {
       io.Error(error) => error.unquoted()
       folder.BadFile(bad) => bad.text()
@@ -46,7 +47,6 @@ fn main() -> u8 {
     return io.report(1, "tourstops: {system.unquoted_line(message)}")
   }
 
-  var app = App.new(contents)
   ending = run_on_screen(edit app, path) catch e {
     return io.report(1, "tourstops: can't use the terminal: {e}")
   }

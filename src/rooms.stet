@@ -64,6 +64,10 @@ pub fn RoomCounts.beyond(self, other: RoomCounts) -> RoomCounts {
   RoomCounts { counts }
 }
 
+pub fn RoomCounts.has_same_rooms(self, other: RoomCounts) -> Bool {
+  @beyond(other).room_nights() == 0 and other.beyond(self).room_nights() == 0
+}
+
 // One room for one night is a room-night.
 pub fn RoomCounts.room_nights(self) -> Int { @counts.values().sum() }
 

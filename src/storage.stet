@@ -1,7 +1,20 @@
-// Saving and rereading while the screen is up. A failure becomes a notice, and loses nothing.
+// Opening the folder, and then saving and rereading it. While the screen is up, a failure becomes a
+// notice, and the planner's arrangement is kept.
 import io
 import ./app { App }
 import ./folder { BadFile, Outdated }
+
+pub fn open(path: Path) -> App {
+  var app = App.new(folder.parse(folder.read_sources(path)))
+  check_lists(edit app, path)
+  app
+}
+
+// If the saved tour is in doubt, everything counts as unsaved already.
+fn check_lists(edit app: App, path: Path) {
+  saved = app.saved_tour else return
+  app.has_stale_lists = folder.has_stale_lists(path, saved, app.trial.season)
+}
 
 // Returns whether the tour and both lists were saved.
 pub fn save(edit app: App, path: Path) -> Bool {
@@ -20,6 +33,7 @@ pub fn save(edit app: App, path: Path) -> Bool {
   }
 
   app.saved_tour = Frozen.of(trial.tour)
+  app.has_stale_lists = false
   app.confirm("Saved tour.json, request.csv and give-back.csv.")
   true
 }
@@ -31,11 +45,12 @@ pub fn reread(edit app: App, path: Path, may_discard: Bool) {
     sources = folder.read_sources(path)
     if sources.tour == app.sources.tour {
       app.change_season(folder.parse_for(app.trial.tour, sources))
+      check_lists(edit app, path)
       app.confirm("Read the departures and the blocks again.")
-    } else if app.has_unsaved_changes() and not may_discard {
+    } else if app.has_unsaved_tour() and not may_discard {
       app.dialog = :discard_changes
     } else {
-      app = App.new(folder.parse(sources))
+      app = open(path)
       app.confirm("Read the tour, the departures and the blocks again.")
     }
   } catch e {

@@ -17,6 +17,10 @@ pub fn show(edit app: App, path: Path) {
   title_line(edit app)
   totals_line(app)
   page(edit app)
+  if app.has_stale_lists {
+    ui.text(" The saved lists are out of date. Press s before you send them.", style: look.short)
+  }
+
   status_line(edit app)
   general_keys(edit app, path)
   dialogs.show(edit app, path)

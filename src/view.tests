@@ -15,7 +15,7 @@ const end = "\x1b[F"
 type Screen { app: App, session: ui.Session }
 
 fn Screen.new(size: (Int, Int) = (80, 24)) -> Screen {
-  Screen { app: App.new(folder.parse(folder.read_sources("trip"))), session: ui.Session.new(size) }
+  Screen { app: storage.open("trip"), session: ui.Session.new(size) }
 }
 
 // Returns the text on the screen after these keys, with each run of spaces made into one.

@@ -37,6 +37,19 @@ test "a save writes the tour and both lists, and can be repeated" {
   expect route_of(load().tour) == "Siena 1, Rome 2, Florence 2" and lists_match_tour()
 }
 
+test "a granted line means the same in blocks that have rooms before nights" {
+  io.save(
+    "trip/blocks.csv",
+    "town,hotel,first_night,rooms,nights\nRome,Aurora,2027-05-01,20,31\n"
+      + "Siena,Campo,2027-05-01,10,31\nFlorence,Duomo,2027-05-01,10,31\n",
+  )
+
+  var contents = load()
+  save_contents(edit contents)
+  io.append_lines("trip/blocks.csv", io.read_text("trip/request.csv").lines()[1])
+  expect outlook_of(load()).now.has_everyone()
+}
+
 test "a mistake names its file" {
   name = each("tour.json", "departures.csv", "blocks.csv")
   io.save("trip/{name}", "oops")

@@ -1,5 +1,5 @@
 import tasks
-import ./fixtures { disk_with_trip, route_of }
+import ./fixtures { disk_with_trip, may, route_of }
 
 with Fs, Disk, FileInfo, FileControl = disk_with_trip()
 
@@ -48,6 +48,55 @@ test "a granted line means the same in blocks that have rooms before nights" {
   save_contents(edit contents)
   io.append_lines("trip/blocks.csv", io.read_text("trip/request.csv").lines()[1])
   expect outlook_of(load()).now.has_everyone()
+}
+
+table Mark  | text: Str {
+  comma     | ","
+  semicolon | ";"
+  tab       | "\t"
+  bar       | "|"
+}
+
+// A way to write a sheet. Its five columns, and any others, are sorted by their `places`.
+data Habit { mark: Mark, is_spaced: Bool, places: [u8; 5], others: List<u8> }
+
+fn Habit.rewrite(self, sheet: Str) -> Text {
+  var text = ""
+  for row, line in sheet.lines() {
+    var cells = List<(u8, Text)>()
+    for at, cell in line.split(',').list() { cells.push((@places[at], cell)) }
+    for at, place in @others {
+      cells.push((place, if at % 2 == 0 { "{row} {at}" } else { "" }))
+    }
+
+    written = cells.sorted_by(cell => cell.0).map(((_, cell)) => {
+      if @is_spaced and not cell.is_empty() { " {cell} " } else { cell }
+    })
+
+    text.add("{written.join(@mark.text)}\n")
+  }
+
+  text
+}
+
+test "a list's lines add just their rooms to the blocks, however those are written" (habit: Habit) {
+  io.save("trip/blocks.csv", habit.rewrite(io.read_text("trip/blocks.csv")))
+  var contents = load()
+  save_contents(edit contents)
+  expect not has_stale_lists("trip", contents.tour, contents.season)
+
+  for name in ["request.csv", "give-back.csv"] {
+    io.append_lines("trip/blocks.csv", io.read_text("trip/{name}").lines()[1..].join("\n"))
+  }
+
+  outlook = outlook_of(contents)
+  blocks = load().season.blocks
+  for hotel in 0..4 {
+    for night in may(1).day_number()..=may(31).day_number() {
+      expect blocks.at(hotel, night)
+        == 10 + outlook.request.at(hotel, night) + outlook.give_back.at(hotel, night)
+    }
+  }
 }
 
 test "a mistake names its file" {

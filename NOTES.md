@@ -38,6 +38,8 @@
   block for an unknown hotel or that adds up to less than zero, a block's line with more than
   2,147,483,647 rooms, and an unknown field in tour.json.
 - A sheet's cells may be separated by commas, semicolons, tabs or bars. Its header decides which.
+  Its columns may be in any order, and others are ignored. Two can't have the same name.
+- The lists have the separator and the columns that blocks.csv had at the save.
 - A save is refused if any of the three files has changed since it was read. `r` keeps the
   arrangement and its undo steps, unless tour.json is what changed.
 - At the start and after `r`, a saved list that has other rooms than the files call for, or that

@@ -5,6 +5,7 @@ import time { Date }
 import ./fixtures { may }
 import ./folder
 import ./model { Block, Group, Lists, Move, Plan, Sheets }
+import ./rooms { RoomCounts }
 import ./sheets { write_list }
 import ./storage
 
@@ -53,9 +54,13 @@ fn stays_of(plan: Plan, sheets: Sheets) -> List<Text> {
   })
 }
 
+fn App.list_of(self, counts: RoomCounts) -> Text {
+  write_list(counts, @trial.tour, @sources.blocks)
+}
+
 fn App.lists(self) -> Lists {
   outlook = @trial.report.outlook
-  Lists.read(write_list(outlook.request, @trial.tour), write_list(outlook.give_back, @trial.tour))
+  Lists.read(@list_of(outlook.request), @list_of(outlook.give_back))
 }
 
 fn open(sheets: Sheets) -> App {
@@ -99,8 +104,8 @@ test "the lists, as they're written, do what they promise" (sheets: Sheets, move
   for move in moves { app.apply(move) }
 
   outlook = app.trial.report.outlook
-  added = write_list(outlook.request, app.trial.tour).lines()[1..].map(line => Text(line))
-  removed = write_list(outlook.give_back, app.trial.tour).lines()[1..].map(line => {
+  added = app.list_of(outlook.request).lines()[1..].map(line => Text(line))
+  removed = app.list_of(outlook.give_back).lines()[1..].map(line => {
     (start, rooms) = line.cut_last(',')
     "{start},-{rooms else panic("a line has cells")}"
   })

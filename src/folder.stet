@@ -84,6 +84,6 @@ pub fn save(folder: Path, tour: Tour, outlook: Outlook, edit sources: Sources) {
   Snapshot { bytes: copy sources.tour }.replace_if_unchanged("{folder}/tour.json", written)
   sources.tour = written
 
-  io.save("{folder}/request.csv", sheets.write_list(outlook.request, tour))
-  io.save("{folder}/give-back.csv", sheets.write_list(outlook.give_back, tour))
+  io.save("{folder}/request.csv", sheets.write_list(outlook.request, tour, sources.blocks))
+  io.save("{folder}/give-back.csv", sheets.write_list(outlook.give_back, tour, sources.blocks))
 }

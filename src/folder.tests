@@ -21,7 +21,7 @@ fn lists_match_tour() -> Bool {
   [("trip/request.csv", outlook.request), ("trip/give-back.csv", outlook.give_back)].all(
     ((name, counts)) => {
       list = Fs.files.get(name) else return true
-      list == sheets.write_list(counts, contents.tour).bytes
+      list == sheets.write_list(counts, contents.tour, contents.sources.blocks).bytes
     }
   )
 }

@@ -83,9 +83,25 @@ pub fn read_blocks(source: [u8], tour: Tour) -> RoomCounts {
   }
 }
 
-pub fn write_list(counts: RoomCounts, tour: Tour) -> Text {
-  var writer = csv.Writer.for_people(',', [:words, :words])
-  writer.write_header<Line>()
+// Returns a writer that has written the same header as `blocks`, and has the same separator.
+fn writer_like(blocks: [u8]) -> csv.Writer {
+  text = blocks.utf8() else panic("the blocks have been read")
+  separator = separator_in<Line>(text)
+  reader = csv.named_reader(text, separator) catch e { panic("the blocks have been read: {e}") }
+  names = reader.names.map(name => {
+    if csv.column_names<Line>().has(name.trim()) { Text(name.trim()) } else { name }
+  })
+
+  var writer = csv.Writer.for_people(separator)
+  writer.write_row(names)
+  writer.use_header(names)
+  writer
+}
+
+// `blocks` is the text of blocks.csv. The list gets its columns, so that a line means the same once
+// it's copied there.
+pub fn write_list(counts: RoomCounts, tour: Tour, blocks: [u8]) -> Text {
+  var writer = writer_like(blocks)
   for line in lines_of(counts, tour) {
     // Cells are trimmed when they're read, so a ' after a space would be taken for a formula's
     // mark.

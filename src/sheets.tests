@@ -57,7 +57,7 @@ test "bad blocks are refused" {
 }
 
 test "a list joins nights in a row that have the same count, within one hotel" {
-  list = write_list(blocks_of([[4, 4, 0, 4, 5], [0, 0, 0, 0, 0, 5]]), small_tour())
+  list = write_list(blocks_of([[4, 4, 0, 4, 5], [0, 0, 0, 0, 0, 5]]), small_tour(), header)
   expect list.starts_with("\u{feff}")
   expect list.lines() == [
     header,
@@ -71,7 +71,7 @@ test "a list joins nights in a row that have the same count, within one hotel" {
 test "a hotel's name can't run as a formula, and still reads back" {
   town = Town { name: "Aix, \"old\" town", hotels: [Hotel { id: 0, name: "=1+1" }] }
   tour = Tour.new("Odd", [town], [Stop { town: 0, nights: 1 }])
-  list = write_list(blocks_of([[3]]), tour)
+  list = write_list(blocks_of([[3]]), tour, header)
   expect list.contains("'=1+1") and read_blocks(list, tour).at(0, 0) == 3
 }
 
@@ -79,7 +79,7 @@ type Few = Size where it <= 2
 
 test "a list reads back as the same rooms" (a: List<Few>, b: List<Few>, c: List<Few>) {
   counts = blocks_of([a.map(n => Size(n)), b.map(n => Size(n)), [], c.map(n => Size(n))])
-  again = read_blocks(write_list(counts, small_tour()), small_tour())
+  again = read_blocks(write_list(counts, small_tour(), header), small_tour())
   expect again.beyond(counts).room_nights() == 0 and counts.beyond(again).room_nights() == 0
 }
 
@@ -91,6 +91,7 @@ table Piece       | text: Str {
   tab             | "\t"
   comma           | ","
   semicolon       | ";"
+  bar             | "|"
   quote           | "\""
   apostrophe      | "'"
   equals          | "="
@@ -115,7 +116,12 @@ fn OddName.text(self) -> Text {
 fn reads_back(town: Str, hotel: Str) -> Bool {
   hotels: List<Hotel> = [Hotel { id: 0, name: hotel }]
   tour = Tour.new("Odd", [Town { name: town, hotels }], [Stop { town: 0, nights: 1 }])
-  read_blocks(write_list(blocks_of([[3]]), tour), tour).at(0, 0) == 3
+  [
+    header,
+    "rooms;nights;first_night;hotel;town;",
+    header.replace(",", "\t"),
+    header.replace(",", "|"),
+  ].all(blocks => read_blocks(write_list(blocks_of([[3]]), tour, blocks), tour).at(0, 0) == 3)
 }
 
 test "a list reads back, whatever its town and its hotel are called" (

@@ -185,6 +185,22 @@ test "a save that fails says why, and doesn't quit" {
   expect screen.press("u").starts_with("* Tuscany")
 }
 
+test "a save that replaces tour.json and then fails doesn't say that nothing was saved" {
+  var screen = Screen.new()
+  _ = screen.press("J")
+
+  // There's space for a new tour.json, but not for the list of rooms to give back.
+  for day in 1..=28 {
+    io.append_lines("trip/blocks.csv", "Siena,Campo,2027-06-{day.zero_pad(2)},1,{day}")
+  }
+
+  _ = screen.press("r")
+  Fs.free_bytes = Fs.files["trip/tour.json"].size
+  text = screen.press("s")
+  expect saved_route() == "Siena 1, Rome 2, Florence 2" and not Fs.files.has("trip/give-back.csv")
+  expect text.contains("The save didn't finish") and not text.contains("Not saved")
+}
+
 test "new blocks have to be read before a save, and the arrangement is kept" {
   var screen = Screen.new()
   _ = screen.press("J")

@@ -44,6 +44,7 @@
   arrangement and its undo steps, unless tour.json is what changed.
 - At the start and after `r`, a saved list that has other rooms than the files call for, or that
   can't be read, counts as an unsaved change, and the screen says so. A missing list doesn't.
-- A save that's cut short may leave a list missing. Saving again writes it.
+- A save that's cut short may have replaced tour.json, and may leave the lists missing. Saving again
+  writes them. "Not saved" means that no file has changed.
 - Only `s`, or `y` on quitting, saves. `q` and Ctrl-C ask about unsaved changes, and a second Ctrl-C
   or a signal discards them.

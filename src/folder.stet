@@ -21,6 +21,9 @@ pub fn BadFile.text(self) -> Text { "{@name}: {@message}" }
 // One of the files has been edited since it was read, so nothing was saved.
 pub data Outdated {}
 
+// A save failed once it had begun to change the files.
+pub data Unfinished { error: io.Error }
+
 const time_to_wait_for_lock = 2s
 
 pub fn read_sources(folder: Path) -> Sources {
@@ -71,12 +74,15 @@ fn read_list(path: Path, tour: Tour) -> RoomCounts? {
   sheets.read_blocks(source, tour)
 }
 
-// The old lists go before the tour is replaced, and the new ones come after. So if a save is cut
-// short, a list may be missing, but none is left over from another arrangement.
 pub fn save(folder: Path, tour: Tour, outlook: Outlook, edit sources: Sources) {
   _lock = io.lock("{folder}/", wait: time_to_wait_for_lock)
   if read_sources(folder) != sources { fail Outdated {} }
+  replace_files(folder, tour, outlook, edit sources) catch error { fail Unfinished { error } }
+}
 
+// The old lists go before the tour is replaced, and the new ones come after. So if a save is cut
+// short, a list may be missing, but none is left over from another arrangement.
+fn replace_files(folder: Path, tour: Tour, outlook: Outlook, edit sources: Sources) {
   io.remove("{folder}/give-back.csv")
   io.remove("{folder}/request.csv")
 

@@ -2,7 +2,7 @@
 // notice, and the planner's arrangement is kept.
 import io
 import ./app { App }
-import ./folder { BadFile, Outdated }
+import ./folder { BadFile, Outdated, Unfinished }
 
 pub fn open(path: Path) -> App {
   var app = App.new(folder.parse(folder.read_sources(path)))
@@ -22,10 +22,13 @@ pub fn save(edit app: App, path: Path) -> Bool {
   folder.save(path, trial.tour, trial.report.outlook, edit app.sources) catch e {
     match e {
       Outdated(_) => app.refuse("Not saved: a file has been edited. Press r to read it, then s.")
-      io.Error(error) => {
-        // Some of the save may have been done.
+      io.Error(error) => app.refuse("Not saved: {error.unquoted()}")
+      Unfinished(save) => {
         app.saved_tour = none
-        app.refuse("Not saved: {error.unquoted()}")
+        app.refuse(
+          "The save didn't finish: {save.error.unquoted()}. "
+            + "tour.json may have changed, and the lists may be missing."
+        )
       }
     }
 

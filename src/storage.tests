@@ -27,3 +27,10 @@ test "whatever fails in a save, what the planner is told is true of the files" {
     expect app.has_unsaved_changes()
   }
 }
+
+test "a save that can't begin says so, and leaves nothing in doubt" {
+  var app = open("trip")
+  _ = Fs.files.swap_remove("trip/blocks.csv")
+  expect not save(edit app, "trip") and not app.has_unsaved_changes()
+  expect app.notice == :refused("Not saved: trip/blocks.csv: no such file or folder")
+}

@@ -181,7 +181,7 @@ test "quitting asks first if there are unsaved changes" {
 test "a save that fails says why, and doesn't quit" {
   Fs.free_bytes = 0
   var screen = Screen.new()
-  expect screen.press("Jqy").contains("Not saved: ") and not screen.session.has_quit()
+  expect screen.press("Jqy").contains("The save didn't finish: ") and not screen.session.has_quit()
   expect screen.press("u").starts_with("* Tuscany")
 }
 

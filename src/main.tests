@@ -26,6 +26,15 @@ test "Ctrl-C isn't a success" {
   expect main() == 130
 }
 
+test "a second Ctrl-C discards unsaved changes" {
+  run_as_written()
+  before = copy Fs.files
+  Stdin.after(1s, "J\x03")
+  Stdin.after(2s, "\x03")
+  Stdin.after(3s, "y")  // This would save them, if the program were still asking.
+  expect main() == 130 and Fs.files == before
+}
+
 test "the terminal is put back after SIGTERM" {
   run_as_written()  // If the signal were lost, the program would rightly keep running.
   Signals.after(1s, :term)

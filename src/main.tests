@@ -1,6 +1,7 @@
 // These tests run the real main on a fake terminal. Time is simulated, so waiting takes no time.
 import sockets { FakeSignals }
 import system { FakeEnv, FakeLog, FakeStdin, FakeStdout }
+import tasks
 import unix { FakeTerminal }
 import ./fixtures { disk_with_trip }
 
@@ -33,6 +34,30 @@ test "a second Ctrl-C discards unsaved changes" {
   Stdin.after(2s, "\x03")
   Stdin.after(3s, "y")  // This would save them, if the program were still asking.
   expect main() == 130 and Fs.files == before
+}
+
+// Runs main while someone edits tour.json, so that r opens a dialog too.
+fn main_beside_an_editor() -> u8 {
+  codes = tasks.map_index(2, task => {
+    if task == 0 { return main() }
+    _ = tasks.sleep(1s)
+    Fs.files["trip/tour.json"].push(' ')
+    0
+  })
+
+  codes[0]
+}
+
+test "on any page and in any dialog, Ctrl-C asks about unsaved changes and a second one ends it" {
+  run_as_written()
+  Stdin.after(2s, "J{each("1", "2", "3", "4", "?", "r")}\x03")
+  answer = each("n", "\x03")
+  Stdin.after(3s, answer)
+
+  // Only a program that's still running gets this.
+  Signals.after(4s, :term)
+  expect main_beside_an_editor() == if answer == "n" { 0 } else { 130 }
+  expect Stdout.out.contains("Save your changes") and Signals.exit_signal is none
 }
 
 test "the terminal is put back after SIGTERM" {

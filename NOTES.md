@@ -46,5 +46,5 @@
   can't be read, counts as an unsaved change, and the screen says so. A missing list doesn't.
 - A save that's cut short may have replaced tour.json, and may leave the lists missing. Saving again
   writes them. "Not saved" means that no file has changed.
-- Only `s`, or `y` on quitting, saves. `q` and Ctrl-C ask about unsaved changes, and a second Ctrl-C
-  or a signal discards them.
+- Only `s`, or `y` on quitting, saves. `q` and Ctrl-C ask about unsaved changes, and Ctrl-C at that
+  question, or a signal, discards them.

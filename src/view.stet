@@ -30,13 +30,17 @@ fn general_keys(edit app: App, path: Path) {
   if ui.is_pressed(:char('s')) { _ = storage.save(edit app, path) }
   if ui.is_pressed(:char('r')) { storage.reread(edit app, path, may_discard: false) }
   if ui.is_pressed(:char('?')) { app.dialog = :help }
-  if app.has_unsaved_changes() {
-    if ui.is_pressed(:char('q')) or ui.is_pressed(:char('c'), mods: :ctrl) {
-      app.dialog = :quit_unsaved
-    }
-  } else if ui.is_pressed(:char('q')) {
-    ui.quit()
+  if ui.is_pressed(:char('q')) {
+    if app.has_unsaved_changes() { app.dialog = :quit_unsaved } else { ui.quit() }
   }
+
+  // This works in a dialog too. A Ctrl-C that it passes on ends the program.
+  ui.intercept_keys(event => {
+    should_ask =
+      event is :key(:char('c'), :ctrl) and app.has_unsaved_changes() and app.dialog != :quit_unsaved
+    if should_ask { app.dialog = :quit_unsaved }
+    should_ask
+  })
 }
 
 fn title_line(edit app: App) {

@@ -44,6 +44,16 @@ test "block lines add up, and a negative one takes rooms away" {
   expect [1, 2, 3, 4, 5].map(day => blocks.at(1, may(day).day_number())) == [10, 7, 15, 5, 0]
 }
 
+fn tour_with(town: Str, hotel: Str) -> Tour {
+  hotels: List<Hotel> = [Hotel { id: 0, name: hotel }]
+  Tour.new("Odd", [Town { name: town, hotels }], [Stop { town: 0, nights: 1 }])
+}
+
+test "a block is found with two spaces in its hotel's name, or a space that doesn't break" {
+  line = "Rome,Hotel{each("  ", "\u{a0}")}Aurora,1970-01-01,1,3"
+  expect read_blocks("{header}\n{line}", tour_with("Rome", "Hotel Aurora")).at(0, 0) == 3
+}
+
 test "bad blocks are refused" {
   expect mistake_in_blocks("Siena,Borgo,2027-05-01,1,5")
     == "line 2: the tour has no hotel Borgo in Siena"
@@ -114,8 +124,7 @@ fn OddName.text(self) -> Text {
 }
 
 fn reads_back(town: Str, hotel: Str) -> Bool {
-  hotels: List<Hotel> = [Hotel { id: 0, name: hotel }]
-  tour = Tour.new("Odd", [Town { name: town, hotels }], [Stop { town: 0, nights: 1 }])
+  tour = tour_with(town, hotel)
   [
     header,
     "rooms;nights;first_night;hotel;town;",

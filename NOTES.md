@@ -33,7 +33,8 @@
   before a later departure's first.
 - A visit can be as late as the day that the group leaves. If its stop is too short, it's missed.
 - A stop keeps at least one night.
-- Names of towns and hotels match whatever their case and spacing.
+- Names of towns and hotels match if they have the same words, whatever their case and the spaces
+  between them. Accents and punctuation count, and Turkish ı and İ don't match I and i.
 - These are refused: a tour with no stops, a town with no hotels, a season with no departures, a
   block for an unknown hotel or that adds up to less than zero, a block's line with more than
   2,147,483,647 rooms, and an unknown field in tour.json.

@@ -9,7 +9,7 @@ pub type Nights = Size where it >= 1
 // Names match whatever their case and spacing, since people type them in more than one file.
 // The result is never none. Being optional lets a proof use it without showing that there's memory
 // for it.
-pub fn key_of(name: Str) -> Text? { unicode.name_key(name) }
+pub fn key_of(name: Str) -> Text? { unicode.name_key(unicode.words(name).join(" ")) }
 
 pub data Hotel { id: HotelId, name: Name }
 

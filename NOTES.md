@@ -1,6 +1,20 @@
 # Notes
 
 ## Open questions about the spec
+- **Should the lists allow for a request that's granted in part?** They don't, and a group that has
+  a hotel can then lose it. Groups of 15, 10 and 20 rooms share a night, and hotels A, B and C have
+  10, 5 and 10. The lists ask A and B for more, and give back C's. If only A agrees, the first group
+  takes it and the second needs C. The alternative is to give nothing back in a town until its
+  requests have been answered.
+- **Should the request be the smallest possible?** It isn't. Groups of 10 and 20 rooms share a night,
+  and hotels A and B have 9 and 20. It asks B for 10 rooms, though 1 more at A would house both. The
+  alternative is a search that may also move groups that have a hotel.
+- **Should a save keep what a planner has written in the two lists?** It doesn't. It replaces them
+  without asking, along with any notes, permissions or link. The alternative is to ask first.
+- **Should a line that's in blocks.csv twice be questioned?** It isn't, since lines add up. So a grant
+  that's pasted twice counts twice.
+- **Should unsaved changes survive an edit to tour.json?** They don't, even if the edit only adds a
+  hotel. The save is refused, and `r` asks before it discards them. The alternative is to merge.
 - **Where should a group without a hotel ask for rooms?** The spec doesn't say. It asks the hotel
   that lacks the fewest room-nights for it, and the higher ranked one if two tie.
 - **May a later group keep a hotel while an earlier one has none?** Yes, if the later one is smaller
@@ -13,26 +27,29 @@
 1. No hotel is given more rooms on a night than its block has.
 2. A group sleeps in one hotel for its whole stop: the highest ranked one that has space.
 3. A group never loses a room to a later departure.
-4. Giving back the listed rooms, or some of them, never costs a group its hotel.
+4. Giving back the listed rooms, or some of them, never costs a group its hotel, whether all of the
+   request is granted or none of it.
 5. If the hotels grant the whole request, every group has a hotel, whether or not any of the listed
    rooms have gone back.
 6. Rearranging the tour never loses or adds a stop, a night or a hotel.
-7. A save never leaves one arrangement's list beside another, or overwrites someone else's edit.
+7. A save never leaves one arrangement's list beside another, or overwrites someone else's edit to
+   tour.json.
 8. Nothing is requested unless a group is short, and the search for the request ends.
 9. A list's lines add up to its rooms, by name and date, and can be copied into blocks.csv.
 10. The grid, the problems and the panel agree with how the groups were housed.
+11. The program never calls everything saved beside a list that's wrong for the files it has read.
 
 ## Other rules
 - A group without a hotel holds no rooms at that stop, and still goes on to its later stops.
 - The request also covers a later group that a short one would push out once it's housed.
 - Rooms that a group uses now stay off the give-back list, even if the request would move it. They
   are listed once the granted rooms are in blocks.csv.
-- If only part of the request is granted, groups may change hotels. Enter the answer, and press `r`
-  and `s` before giving rooms back.
+- If only part of the request is granted, groups may change hotels or lose them.
 - A town can be a stop more than once, with one ranking. An earlier departure's last stop is housed
   before a later departure's first.
 - A visit can be as late as the day that the group leaves. If its stop is too short, it's missed.
 - A stop keeps at least one night.
+- A file that's a link has to lead to another in the same folder, or below it.
 - Names of towns and hotels match if they have the same words, whatever their case and the spaces
   between them. Accents and punctuation count, and Turkish ı and İ don't match I and i.
 - These are refused: a tour with no stops, a town with no hotels, a season with no departures, a

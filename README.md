@@ -43,11 +43,15 @@ You write the first three files, as in example/. A save rewrites the first, and 
 | tour.json | The `stops` in order, and the `towns` with their `hotels`, best first. A stop's `visits` each have a `day` (1 is the day of arrival), and may have `closed_on` weekdays and `closed_dates` |
 | departures.csv | `date,rooms`, where the date is the first night |
 | blocks.csv | `town,hotel,first_night,nights,rooms`. Lines for the same night add up |
-| request.csv | The rooms that would give every group a hotel, in the same columns |
+| request.csv | The rooms that would give every group a hotel, in the same columns as your blocks.csv |
 | give-back.csv | The rooms that nobody needs, whether all of the request is granted or none of it |
 
 When a hotel grants a line, copy it into blocks.csv. When it takes rooms back, copy that line with a
-minus before its rooms.
+minus before its rooms. Then press `r` and `s`. The screen says when the saved lists are out of date.
+
+If the hotels grant only part of the request, enter their answer and save again before you give any
+rooms back. An earlier group may now take a later one's hotel, and the later one may need rooms that
+the old list gives away.
 
 ## What's proved
 These hold for any tour and season, whenever the program comes to an answer. The proofs begin once
@@ -68,6 +72,7 @@ the files' text has been read, and stop before anything is drawn or written as t
 - Otherwise the request is found in rounds. In each, a group with no space asks the hotel that lacks
   the fewest room-nights, or the higher ranked of two that tie, for just what it lacks. The rounds
   end, though there's no proof of how soon, and the request may not be the smallest possible.
+- A room is listed to give back just when no group has it, either now or with the whole request.
 - If the whole request is granted, every group has a hotel. If all of it is refused, no group's
   hotel changes. Both hold whether none, some or all of the listed rooms have gone back. Nothing is
   proved of a request that's granted in part.
@@ -84,14 +89,17 @@ the files' text has been read, and stop before anything is drawn or written as t
   never said to have space.
 
 ## What's only tested
-- Reading and writing the files' text, which spellings count as one name, and that good lines are
-  accepted. Lists are read back with generated names.
+- Reading and writing the files' text, that the stops and ranks are the ones in tour.json, which
+  spellings count as one name, and that good lines are accepted. Lists are read back with generated
+  names, and copied into blocks with generated columns and separators.
 - The keys, undo, the totals, the panel's notes on other groups and the request, and all that's
   drawn.
 - A plain model is compared with the program on generated seasons: every stay and both lists,
   through moves, undo, redo, saving, edits to the files, reading them again and restarting. So are
   the grid and the panel as they're drawn.
-- Saving, with power cuts, a full or failing disk, and two planners at once.
-- Speed. A year of daily departures with 40 stops takes about a tenth of a second for each change.
+- Saving, with power cuts, a full or failing disk, and two planners at once. So is what the screen
+  says of a save, and its warning that the saved lists are out of date.
+- Speed. A year of daily departures with 40 stops takes about a fifth of a second for each change,
+  and a second to read again.
 
 Indexes and arithmetic that aren't proved safe are checked as the program runs.

@@ -2,7 +2,7 @@
 import io
 import system { FakeDisk }
 import time { Date }
-import ./fixtures { may }
+import ./fixtures { may, negated }
 import ./folder
 import ./model { Block, Group, Lists, Move, Plan, Sheets }
 import ./rooms { RoomCounts }
@@ -105,10 +105,7 @@ test "the lists, as they're written, do what they promise" (sheets: Sheets, move
 
   outlook = app.trial.report.outlook
   added = app.list_of(outlook.request).lines()[1..].map(line => Text(line))
-  removed = app.list_of(outlook.give_back).lines()[1..].map(line => {
-    (start, rooms) = line.cut_last(',')
-    "{start},-{rooms else panic("a line has cells")}"
-  })
+  removed = app.list_of(outlook.give_back).lines()[1..].map(line => negated(line))
 
   expect app.with_lines(removed).stays() == app.stays()
   expect app.with_lines(added).trial.report.totals().short_stays == 0

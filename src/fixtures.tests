@@ -1,4 +1,5 @@
 // Small blocks, stays and tours for the tests to share.
+import io
 import system { FakeDisk }
 import time { Date }
 import ./housing { Stay }
@@ -74,4 +75,25 @@ pub fn disk_with_trip() -> FakeDisk {
   disk.files["trip/departures.csv"] = copy "date,rooms\n2027-05-04,10\n2027-05-05,10\n".bytes
   disk.files["trip/blocks.csv"] = blocks.into_bytes()
   disk
+}
+
+// Replaces the files in "trip" with a tour that has one stop, in Rome. `blocks` has each hotel's
+// name and its rooms for `block_nights` from 1 May, and `departures` each one's day of May and its
+// rooms.
+pub fn write_rome(nights: Int, block_nights: Int, blocks: [(Str, Int)], departures: [(Int, Int)]) {
+  stop = `{"town": "Rome", "nights": ` + "{nights}}"
+  town = `{"name": "Rome", "hotels": ` + "[{blocks.map(((name, _)) => "\"{name}\"").join(", ")}]}"
+  io.save("trip/tour.json", "\{\"name\": \"Rome\", \"stops\": [{stop}], \"towns\": [{town}]}")
+
+  lines = blocks.map(((name, rooms)) => "Rome,{name},{may(1)},{block_nights},{rooms}\n")
+  io.save("trip/blocks.csv", "town,hotel,first_night,nights,rooms\n{lines.join("")}")
+
+  groups = departures.map(((day, rooms)) => "{may(day)},{rooms}\n")
+  io.save("trip/departures.csv", "date,rooms\n{groups.join("")}")
+}
+
+// A list's line, with a minus before its rooms.
+pub fn negated(line: Str) -> Text {
+  (start, rooms) = line.cut_last(',')
+  "{start},-{rooms else panic("a line has cells")}"
 }

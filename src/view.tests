@@ -1,6 +1,6 @@
 // A Session runs the view with no terminal.
 import io
-import ./fixtures { disk_with_trip, may, route_of }
+import ./fixtures { disk_with_trip, may, negated, route_of, write_rome }
 import ./folder
 import ./model { Lodging, Move, Plan, Sheets, rooms_used }
 import ./report { Cell }
@@ -221,6 +221,21 @@ test "quitting asks first if the saved list gives back a new departure's rooms" 
 
   expect not screen.press("y").contains("out of date") and screen.session.has_quit()
   expect io.read_text("trip/give-back.csv").contains("Siena,Campo,2027-05-08,14,10")
+}
+
+fn saved_lines(name: Str) -> List<Text> {
+  io.read_text("trip/{name}").lines()[1..].map(line => Text(line))
+}
+
+test "giving back the listed rooms costs no group its hotel if one hotel agrees and one refuses" {
+  write_rome(1, 1, [("A", 10), ("B", 5), ("C", 10)], [(1, 15), (1, 10), (1, 20)])
+  var screen = Screen.new()
+  _ = screen.press("s")
+  expect saved_lines("request.csv") == ["Rome,A,2027-05-01,1,5", "Rome,B,2027-05-01,1,25"]
+
+  for line in saved_lines("give-back.csv") { io.append_lines("trip/blocks.csv", negated(line)) }
+  io.append_lines("trip/blocks.csv", "Rome,A,2027-05-01,1,5")
+  expect screen.press("r").contains("│Rome 1 1 3 X │")
 }
 
 test "rereading keeps the cursor on a departure, and a bad file changes nothing" {

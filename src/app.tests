@@ -112,6 +112,34 @@ test "the lists, as they're written, do what they promise" (sheets: Sheets, move
   expect app.with_lines(added + removed).trial.report.totals().short_stays == 0
 }
 
+// Some of the rooms of each night in one of the model's `Lists`, as lines for blocks.csv. The
+// `shares` say how many, and are used again if they run out.
+fn part_of(nights: [Text], shares: [u8; 16]) -> List<Text> {
+  List.filled_by(nights.size, at => {
+    [town, inn, date, listed] = nights[at].split(' ').list() else panic("a night has four words")
+    rooms = listed.to_int() else panic("that's a number")
+    "{town},{inn},{date},1,{Int(shares[at % 16]) % (rooms + 1)}"
+  })
+}
+
+test "giving back changes no group's hotel, whichever part of the request is granted" (
+  sheets: Sheets,
+  moves: List<Move>,
+  granted_shares: [u8; 16],
+  returned_shares: [u8; 16],
+) {
+  var app = open(sheets)
+  for move in moves { app.apply(move) }
+
+  lists = app.lists()
+  granted = part_of(lists.request, granted_shares)
+  all_listed = app.list_of(app.trial.report.outlook.give_back).lines()[1..].map(line => Text(line))
+  for returned in [all_listed, part_of(lists.give_back, returned_shares)] {
+    expect app.with_lines(granted + returned.map(line => negated(line))).stays()
+      == app.with_lines(granted).stays()
+  }
+}
+
 // What a planner can do in the program, and to its files while it runs.
 type Action =
   | move(Move)

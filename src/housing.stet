@@ -5,6 +5,13 @@ import ./rooms { HotelId, Night, RoomCounts }
 // including, `check_out`. `ranking` has the town's hotels, the best first.
 pub data Stay { check_in: Night, check_out: Night, rooms: Size, ranking: List<HotelId> }
 
+// Whether stays that could use the same hotel have the same ranking, as those in one town do.
+pub spec fn is_ranked_by_town(stays: [Stay]) -> Bool {
+  every a in stays, b in stays, hotel in a.ranking {
+    if b.ranking.has(hotel) { a.ranking == b.ranking }
+  }
+}
+
 // `rank` is the position of the group's hotel in the stay's ranking, or none if no hotel has space.
 pub data Booking { stay: Stay, rank: Size? }
 

@@ -1,6 +1,6 @@
 // What the planner can count on when the season or the blocks change. Each promise compares two
 // runs of `house`. There's no code here, only proofs.
-import ./housing { Booking, Stay, house, is_in_turn, only_one_way, taken }
+import ./housing { Booking, Stay, house, is_in_turn, is_ranked_by_town, only_one_way, taken }
 import ./list_lines { Line, add_up_to, lines_of, listed }
 import ./outlook { Outlook }
 import ./rooms { Night, RoomCounts }
@@ -97,6 +97,31 @@ pub proof fn the_lines_keep_both_promises(
   } else {
     giving_back_moves_nobody(stays, season.blocks, lists, amended)
   }
+}
+
+// The hotels grant any part of the request, which makes the blocks `answered`. Every group has the
+// same hotel whether or not they also take back any of the listed rooms.
+pub proof fn giving_back_is_safe_with_any_answer(
+  stays: [Stay],
+  blocks: RoomCounts,
+  lists: Outlook,
+  answered: RoomCounts,
+  amended: RoomCounts,
+) {
+  require is_ranked_by_town(stays) and every stay in stays { not stay.ranking.is_empty() }
+  require identical(lists, Outlook.new(stays, blocks))
+  require every stay in stays, hotel in stay.ranking, night: Night {
+    granted = answered.at(hotel, night) - blocks.at(hotel, night)
+    given_back = answered.at(hotel, night) - amended.at(hotel, night)
+    0 <= granted <= lists.request.at(hotel, night)
+      and 0 <= given_back <= lists.give_back.at(hotel, night)
+  }
+
+  claim house(stays, amended).bookings == house(stays, answered).bookings
+
+  bookings = house(stays, answered).bookings
+  unused_rooms_change_nothing(bookings, answered, amended)
+  only_one_way(bookings, house(stays, amended).bookings, amended, stays.size)
 }
 
 // Without rooms that nobody took, each chosen hotel still fits and the others still don't.

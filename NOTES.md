@@ -1,11 +1,6 @@
 # Notes
 
 ## Open questions about the spec
-- **Should the lists allow for a request that's granted in part?** They don't, and a group that has
-  a hotel can then lose it. Groups of 15, 10 and 20 rooms share a night, and hotels A, B and C have
-  10, 5 and 10. The lists ask A and B for more, and give back C's. If only A agrees, the first group
-  takes it and the second needs C. The alternative is to give nothing back in a town until its
-  requests have been answered.
 - **Should the request be the smallest possible?** It isn't. Groups of 10 and 20 rooms share a night,
   and hotels A and B have 9 and 20. It asks B for 10 rooms, though 1 more at A would house both. The
   alternative is a search that may also move groups that have a hotel.
@@ -27,8 +22,8 @@
 1. No hotel is given more rooms on a night than its block has.
 2. A group sleeps in one hotel for its whole stop: the highest ranked one that has space.
 3. A group never loses a room to a later departure.
-4. Giving back the listed rooms, or some of them, never costs a group its hotel, whether all of the
-   request is granted or none of it.
+4. Giving back the listed rooms, or some of them, never changes any group's hotel, whichever part of
+   the request is granted, down to single rooms on single nights.
 5. If the hotels grant the whole request, every group has a hotel, whether or not any of the listed
    rooms have gone back.
 6. Rearranging the tour never loses or adds a stop, a night or a hotel.
@@ -43,8 +38,8 @@
 - A group without a hotel holds no rooms at that stop, and still goes on to its later stops.
 - The request also covers a later group that a short one would push out once it's housed.
 - Rooms that a group uses now stay off the give-back list, even if the request would move it. They
-  are listed once the granted rooms are in blocks.csv.
-- If only part of the request is granted, groups may change hotels or lose them.
+  are listed once the granted rooms are in blocks.csv, unless another shortage holds their night.
+- If only part of the request is granted, groups on held nights may change hotels or lose them.
 - A town can be a stop more than once, with one ranking. An earlier departure's last stop is housed
   before a later departure's first.
 - A visit can be as late as the day that the group leaves. If its stop is too short, it's missed.

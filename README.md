@@ -10,7 +10,7 @@ and to give back.
 
 ```
  Classic Italy                   1 Plan   2 Problems   3 Request   4 Give back
- X 3 short  ! 14 missed  request 38  give back 10028
+ X 3 short  ! 14 missed  request 38  give back 9924
 ╭ Stops 1–7 × departures 1–20 ─────────────────────────────────────────────────╮
 │                  May                        Jun                        Jul   │
 │Town      Nights   1  3  8 12 15 16 22 24 29  2  5  6 12 14 19 23 26 27  3  5 │
@@ -44,14 +44,16 @@ You write the first three files, as in example/. A save rewrites the first, and 
 | departures.csv | `date,rooms`, where the date is the first night |
 | blocks.csv | `town,hotel,first_night,nights,rooms`. Lines for the same night add up |
 | request.csv | The rooms that would give every group a hotel, in the same columns as your blocks.csv |
-| give-back.csv | The rooms that nobody needs, whether all of the request is granted or none of it |
+| give-back.csv | The rooms that nobody needs, whichever part of the request is granted |
 
 When a hotel grants a line, copy it into blocks.csv. When it takes rooms back, copy that line with a
 minus before its rooms. Then press `r` and `s`. The screen says when the saved lists are out of date.
 
-If the hotels grant only part of the request, enter their answer and save again before you give any
-rooms back. An earlier group may now take a later one's hotel, and the later one may need rooms that
-the old list gives away.
+A hotel's answer can move other groups, so the nights that a shortage can reach are **held** in its
+town. They're the nights of a stay that has no hotel, then all the nights of any stay in that town
+that includes one of them, and so on, earlier and later. The day that a group leaves isn't one of its
+nights. No room in the town is listed to give back on a held night. The give-back page says how many
+room-nights are held: those in the blocks on held nights that no group has now.
 
 ## What's proved
 These hold for any tour and season, whenever the program comes to an answer. The proofs begin once
@@ -72,10 +74,13 @@ the files' text has been read, and stop before anything is drawn or written as t
 - Otherwise the request is found in rounds. In each, a group with no space asks the hotel that lacks
   the fewest room-nights, or the higher ranked of two that tie, for just what it lacks. The rounds
   end, though there's no proof of how soon, and the request may not be the smallest possible.
-- A room is listed to give back just when no group has it, either now or with the whole request.
-- If the whole request is granted, every group has a hotel. If all of it is refused, no group's
-  hotel changes. Both hold whether none, some or all of the listed rooms have gone back. Nothing is
-  proved of a request that's granted in part.
+- A night is held just when overlapping stays in its town lead to it from a stay with no hotel.
+- A room is listed to give back just when its night isn't held and no group has it, either now or
+  with the whole request. It counts as held just when its night is held and no group has it now.
+- Giving back the listed rooms, or some of them, changes no group's hotel, whichever part of the
+  request is granted, down to single rooms on single nights.
+- If the whole request is granted, every group has a hotel, whether none, some or all of the listed
+  rooms have gone back.
 - The lines with a hotel's name add up to just its rooms on each date, in both lists and in the
   blocks. So those two promises hold of lines that are copied into blocks.csv, if they're accepted.
 

@@ -254,6 +254,8 @@ fn check_session(sheets: Sheets, actions: [Action]) {
     expect arrangement_of(app.trial.tour) == desk.plan.arrangement()
     expect app.stays() == stays_of(desk.plan, desk.seen.sheets)
     expect app.lists() == desk.plan.lists(desk.seen.sheets)
+    expect app.trial.report.outlook.held.room_nights()
+      == desk.plan.held_room_nights(desk.seen.sheets)
     expect app.has_unsaved_changes()
       == (desk.plan != desk.seen.plan or not desk.seen.has_right_lists())
     expect (app.undo_steps.size, app.redo_steps.size) == (desk.past.size, desk.future.size)

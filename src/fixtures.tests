@@ -92,6 +92,13 @@ pub fn write_rome(nights: Int, block_nights: Int, blocks: [(Str, Int)], departur
   io.save("trip/departures.csv", "date,rooms\n{groups.join("")}")
 }
 
+const example_files = embed "../example/"
+
+// Replaces the files in "trip" with those of example/.
+pub fn write_example() {
+  for (name, bytes) in example_files { io.save("trip/{name}", bytes) }
+}
+
 // A list's line, with a minus before its rooms.
 pub fn negated(line: Str) -> Text {
   (start, rooms) = line.cut_last(',')

@@ -65,6 +65,19 @@ fn description(trial: Trial, problem: Problem) -> Run {
 }
 
 // Returns the selected row.
+pub fn give_back_page(trial: Trial, selected: Size) -> Size {
+  outlook = trial.report.outlook
+  next = rooms_page("Rooms to give back", outlook.give_back, trial, selected)
+  held = outlook.held.room_nights()
+  if held > 0 {
+    subject = held.with_noun("room-night is", "room-nights are")
+    ui.text(" {subject} held until the shortages are settled.", style: look.second_best)
+  }
+
+  next
+}
+
+// Returns the selected row.
 pub fn rooms_page(title: Str, counts: RoomCounts, trial: Trial, selected: Size) -> Size {
   lines = lines_of(counts, trial.tour)
   var next = selected

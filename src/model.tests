@@ -175,6 +175,34 @@ pub fn rooms_used(lodgings: [Lodging]) -> Rooms {
   used
 }
 
+// The towns and days that are held: those of a stay that has no inn, then those of any stay that
+// includes one of them, and so on.
+fn held_days(lodgings: [Lodging]) -> Set<(Text, Int)> {
+  var held = Set<(Text, Int)>()
+  loop {
+    before = held.size
+    for stay in lodgings {
+      if stay.inn is none or stay.days.any(day => held.has((stay.town, day))) {
+        for day in stay.days { held.add((stay.town, day)) }
+      }
+    }
+
+    if held.size == before { return held }
+  }
+}
+
+// The room-nights in the blocks on held days that no group has now.
+pub fn Plan.held_room_nights(self, sheets: Sheets) -> Int {
+  rooms = sheets.rooms()
+  now = rooms_used(@lodgings(sheets))
+  var total = 0
+  for (town, day) in held_days(@lodgings(sheets)) {
+    total += @ranked[town].sum(inn => rooms[Int(inn)][day] - now[Int(inn)][day])
+  }
+
+  total
+}
+
 // Each has an item such as "Rome aurora 2027-05-03 2" for each night that has rooms, sorted.
 pub data Lists { request: List<Text> = [], give_back: List<Text> = [] }
 
@@ -182,6 +210,7 @@ pub fn Plan.lists(self, sheets: Sheets) -> Lists {
   rooms = sheets.rooms()
   now = rooms_used(@lodgings(sheets))
   granted = rooms_used(@lodgings_if_granted(sheets))
+  held = held_days(@lodgings(sheets))
   var lists = Lists {}
   for at, inn in Inn.all {
     for day in 1..=31 {
@@ -191,7 +220,7 @@ pub fn Plan.lists(self, sheets: Sheets) -> Lists {
         lists.request.push("{inn.town} {inn.name} {may(day)} {missing}")
       }
 
-      if spare > 0 {
+      if spare > 0 and not held.has((Text(inn.town), day)) {
         lists.give_back.push("{inn.town} {inn.name} {may(day)} {spare}")
       }
     }

@@ -1,4 +1,5 @@
 // What to ask of the hotels: the rooms to request, and the rooms to give back.
+import ./held { held_rooms, is_held }
 import ./housing { Housing, Stay, house, is_in_turn, taken }
 import ./rooms { HotelId, Night, RoomCounts }
 import ./search { Round, enlarge_until_housed, is_search }
@@ -10,6 +11,8 @@ pub data Outlook {
   granted: Housing,
   request: RoomCounts,
   give_back: RoomCounts,
+  // The rooms that no group has now, but that stay in the blocks until the shortages are settled.
+  held: RoomCounts,
   // The blocks that `granted` was worked out with, and the rounds that led to them.
   enlarged: ProofOnly<RoomCounts>,
   rounds: ProofOnly<List<Round>>,
@@ -25,13 +28,17 @@ pub fn Outlook.new(stays: [Stay], blocks: RoomCounts) -> Outlook {
     booking.stay == stays[turn] and booking.rank is not none
   }
 
-  // Just the rooms that are missing are requested, and just those that nobody needs go back.
+  // Just the rooms that are missing are requested, and just those that nobody needs go back. On a
+  // held night none goes back, and those that no group has now count as held.
   claim every hotel: HotelId, night: Night {
     block = blocks.at(hotel, night)
     needed_now = taken(result.now.bookings, hotel, night)
     needed_if_granted = taken(result.granted.bookings, hotel, night)
+    is_kept = is_held(result.now.bookings, hotel, night)
     result.request.at(hotel, night) == max(needed_if_granted - block, 0)
-      and result.give_back.at(hotel, night) == max(block - max(needed_now, needed_if_granted), 0)
+      and result.give_back.at(hotel, night)
+        == (if is_kept { 0 } else { max(block - max(needed_now, needed_if_granted), 0) })
+      and result.held.at(hotel, night) == if is_kept { block - needed_now } else { 0 }
   }
 
   // `granted` follows the usual rules, for blocks that are no smaller than the real ones.
@@ -49,9 +56,11 @@ pub fn Outlook.new(stays: [Stay], blocks: RoomCounts) -> Outlook {
 
   now = house(stays, blocks)
   found = enlarge_until_housed(stays, blocks)
+  held = held_rooms(now.bookings, blocks, now.used)
   Outlook {
     request: found.housed.used.beyond(blocks),
-    give_back: unneeded(blocks, now.used, found.housed.used),
+    give_back: unneeded(blocks, now.used, found.housed.used).beyond(held),
+    held,
     now,
     granted: found.housed,
     enlarged: proof_only(found.blocks),

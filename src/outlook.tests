@@ -11,10 +11,11 @@ test "rooms that nobody uses are given back, and nothing is requested" {
   expect rows_of(outlook.give_back, 2) == [[2, 12], [5, 0]]
 }
 
-test "a short group asks the hotel that lacks fewest rooms, and keeps what's there" {
+test "a short group asks the hotel that lacks fewest rooms, and all of the town's are held" {
   outlook = Outlook.new([stay_of(0, 2, 10)], blocks_of([[10, 4], [8, 9]]))
   expect rows_of(outlook.request, 2) == [[0, 0], [2, 1]]
-  expect rows_of(outlook.give_back, 2) == [[10, 4], [0, 0]]
+  expect rows_of(outlook.give_back, 2) == [[0, 0], [0, 0]]
+  expect rows_of(outlook.held, 2) == [[10, 4], [8, 9]]
 }
 
 test "of two hotels that lack as many, the higher ranked one is asked" {

@@ -3,8 +3,9 @@
 import ./housing { Booking, Stay, house, is_in_turn, is_ranked_by_town, only_one_way, taken }
 import ./list_lines { Line, add_up_to, lines_of, listed }
 import ./outlook { Outlook }
+import ./reach { clear_nights_keep_their_groups, the_search_keeps_to_held_nights }
 import ./rooms { Night, RoomCounts }
-import ./season { Season }
+import ./season { Season, is_in_a_town }
 import ./tour { Tour }
 
 // A group's hotel doesn't depend on any stay that comes after it.
@@ -119,9 +120,55 @@ pub proof fn giving_back_is_safe_with_any_answer(
 
   claim house(stays, amended).bookings == house(stays, answered).bookings
 
+  now = lists.now.bookings
   bookings = house(stays, answered).bookings
+  the_search_keeps_to_held_nights(stays, now, blocks, lists.rounds, lists.enlarged)
+  clear_nights_keep_their_groups(stays, now, blocks, bookings, answered, stays.size)
   unused_rooms_change_nothing(bookings, answered, amended)
   only_one_way(bookings, house(stays, amended).bookings, amended, stays.size)
+}
+
+// The same promise, of the lines. blocks.csv had the lines `entered`. With the lines `granted`,
+// which have any part of the request, it's read as `answered`, and with `returned` too, as
+// `amended`.
+pub proof fn the_lines_are_safe_with_any_answer(
+  tour: Tour,
+  season: Season,
+  lists: Outlook,
+  entered: [Line],
+  granted: [Line],
+  returned: [Line],
+  answered: RoomCounts,
+  amended: RoomCounts,
+) {
+  require identical(lists, Outlook.new(season.stays(tour), season.blocks))
+  require add_up_to(entered, season.blocks, tour)
+  require add_up_to(entered + granted, answered, tour)
+  require add_up_to(entered + granted + returned, amended, tour)
+  require every town in tour.towns, hotel in town.hotels, night: Night {
+    asked = listed(lines_of(lists.request, tour), town.name, hotel.name, night)
+    offered = listed(lines_of(lists.give_back, tour), town.name, hotel.name, night)
+    0 <= listed(granted, town.name, hotel.name, night) <= asked
+      and 0 <= -listed(returned, town.name, hotel.name, night) <= offered
+  }
+
+  claim house(season.stays(tour), amended).bookings == house(season.stays(tour), answered).bookings
+
+  stays = season.stays(tour)
+  prove every town in tour.towns, hotel in town.hotels, night: Night {
+    added = answered.at(hotel.id, night) - season.blocks.at(hotel.id, night)
+    given_back = answered.at(hotel.id, night) - amended.at(hotel.id, night)
+    0 <= added <= lists.request.at(hotel.id, night)
+      and 0 <= given_back <= lists.give_back.at(hotel.id, night)
+  }
+
+  towns_share_no_hotel(stays, tour)
+  giving_back_is_safe_with_any_answer(stays, season.blocks, lists, answered, amended)
+}
+
+proof fn towns_share_no_hotel(stays: [Stay], tour: Tour) {
+  require every stay in stays { is_in_a_town(stay, tour) }
+  claim is_ranked_by_town(stays)
 }
 
 // Without rooms that nobody took, each chosen hotel still fits and the others still don't.

@@ -61,8 +61,7 @@ fn page(edit app: App) {
     :plan => plan_page(edit app)
     :problems => list_views.problems_page(edit app)
     :request => app.row = list_views.rooms_page("Rooms to request", outlook.request, trial, app.row)
-    :give_back =>
-      app.row = list_views.rooms_page("Rooms to give back", outlook.give_back, trial, app.row)
+    :give_back => app.row = list_views.give_back_page(trial, app.row)
   }
 
   if ui.is_pressed(:escape) { app.open_page(:plan) }

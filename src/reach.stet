@@ -1,0 +1,174 @@
+// Why a shortage reaches no further than the held nights. Each stay is wholly held or wholly clear
+// of them, so the clear stays only compete with each other, and they all have a hotel. There's no
+// code here, only proofs.
+import ./held { is_held, is_in_town, is_joined, is_short }
+import ./housing {
+  Booking, Stay, fits, is_best_left, is_in_turn, is_ranked_by_town, lacking, lacking_on, taken,
+  taken_by,
+}
+import ./rooms { HotelId, Night, RoomCounts }
+import ./search { Round, is_search, lacks_fewest }
+
+pub spec fn is_for(bookings: [Booking], stays: [Stay]) -> Bool {
+  bookings.size == stays.size and every turn, stay in stays { bookings[turn].stay == stay }
+}
+
+// Whether a stay's nights are all held, in every hotel of its town.
+pub spec fn is_all_held(stay: Stay, now: [Booking]) -> Bool {
+  every hotel in stay.ranking, night in stay.check_in..stay.check_out { is_held(now, hotel, night) }
+}
+
+pub spec fn is_clear(stay: Stay, now: [Booking]) -> Bool {
+  every hotel in stay.ranking, night in stay.check_in..stay.check_out {
+    not is_held(now, hotel, night)
+  }
+}
+
+// A stay that has no hotel is held, and so is all of any stay that includes a held night.
+pub proof fn stays_are_held_whole(stays: [Stay], now: [Booking], turn: Int) {
+  require is_ranked_by_town(stays) and is_for(now, stays) and 0 <= turn < stays.size
+  claim if now[turn].rank is none or not is_clear(stays[turn], now) {
+    is_all_held(stays[turn], now)
+  }
+
+  stay = stays[turn]
+  prove every hotel in stay.ranking, night in stay.check_in..stay.check_out {
+    if now[turn].rank is none { is_short(now, hotel, night) and is_held(now, hotel, night) }
+  }
+
+  prove every a in stay.ranking, b in stay.ranking, from in stay.check_in..stay.check_out, to in stay.check_in..stay.check_out {
+    if is_held(now, a, from) { is_held(now, b, to) }
+  } by {
+    spreads_through_a_stay(stays, now, turn, a, b, from, to)
+  }
+}
+
+proof fn spreads_through_a_stay(
+  stays: [Stay],
+  now: [Booking],
+  turn: Int,
+  a: HotelId,
+  b: HotelId,
+  from: Night,
+  to: Night,
+) {
+  require is_ranked_by_town(stays) and is_for(now, stays) and 0 <= turn < stays.size
+  require is_in_town(stays[turn], a, from) and is_in_town(stays[turn], b, to)
+  claim if is_held(now, a, from) { is_held(now, b, to) }
+
+  prove every booking in now { booking.stay.ranking.has(a) == booking.stay.ranking.has(b) }
+  prove every night: Night { is_short(now, a, night) == is_short(now, b, night) }
+  prove every night: Night { is_joined(now, a, night) == is_joined(now, b, night) }
+  prove every night in min(from, to)..max(from, to) { is_joined(now, b, night) }
+}
+
+// Whether the blocks of these stays' hotels differ only on held nights.
+pub spec fn differs_only_if_held(changed: RoomCounts, blocks: RoomCounts, now: [Booking]) -> Bool {
+  every booking in now, hotel in booking.stay.ranking, night: Night {
+    is_held(now, hotel, night) or changed.at(hotel, night) == blocks.at(hotel, night)
+  }
+}
+
+// `other` is who sleeps where with the `changed` blocks, or where a round of the search puts them.
+pub proof fn clear_nights_keep_their_groups(
+  stays: [Stay],
+  now: [Booking],
+  blocks: RoomCounts,
+  other: [Booking],
+  changed: RoomCounts,
+  count: Int,
+) {
+  require is_ranked_by_town(stays) and is_for(now, stays) and is_for(other, stays)
+  require 0 <= count <= stays.size
+  require is_in_turn(now, blocks) and differs_only_if_held(changed, blocks, now)
+  require every turn, booking in other {
+    is_best_left(booking, other[..turn], changed) or lacks_fewest(booking, other[..turn], changed)
+  }
+
+  claim every hotel: HotelId, night: Night {
+    is_held(now, hotel, night)
+      or taken(other[..count], hotel, night) == taken(now[..count], hotel, night)
+  }
+
+  if count > 0 {
+    last = count - 1
+    stay = stays[last]
+    clear_nights_keep_their_groups(stays, now, blocks, other, changed, last)
+    stays_are_held_whole(stays, now, last)
+    if not is_all_held(stay, now) and stay.rooms > 0 {
+      same_space_same_hotel(now[last], now[..last], blocks, other[last], other[..last], changed)
+    }
+
+    prove every hotel: HotelId, night: Night {
+      is_held(now, hotel, night)
+        or taken_by(other[last], hotel, night) == taken_by(now[last], hotel, night)
+    }
+  }
+}
+
+// A group that had a hotel gets the same one, if the town has just the same rooms left for it.
+proof fn same_space_same_hotel(
+  had: Booking,
+  earlier: [Booking],
+  blocks: RoomCounts,
+  gets: Booking,
+  others: [Booking],
+  changed: RoomCounts,
+) {
+  require had.stay == gets.stay and had.stay.rooms > 0
+  require had.rank is not none and is_best_left(had, earlier, blocks)
+  require is_best_left(gets, others, changed) or lacks_fewest(gets, others, changed)
+  require every hotel in had.stay.ranking, night in had.stay.check_in..had.stay.check_out {
+    changed.at(hotel, night) == blocks.at(hotel, night)
+      and taken(others, hotel, night) == taken(earlier, hotel, night)
+  }
+
+  claim gets.rank == had.rank
+
+  stay = had.stay
+  prove every hotel in stay.ranking {
+    fits(stay, hotel, others, changed) == fits(stay, hotel, earlier, blocks)
+  }
+
+  prove every hotel in stay.ranking {
+    lacking(stay, hotel, others, changed) >= 0
+      and (lacking(stay, hotel, others, changed) == 0) == fits(stay, hotel, others, changed)
+  } by {
+    fits_if_none_lack(stay, hotel, others, changed)
+  }
+}
+
+proof fn fits_if_none_lack(stay: Stay, hotel: HotelId, earlier: [Booking], blocks: RoomCounts) {
+  require stay.rooms > 0
+  claim lacking(stay, hotel, earlier, blocks) >= 0
+  claim (lacking(stay, hotel, earlier, blocks) == 0) == fits(stay, hotel, earlier, blocks)
+
+  nights = range_list(stay.check_in, stay.check_out)
+  prove every night in stay.check_in..stay.check_out {
+    lacking_on(night, stay, hotel, earlier, blocks) <= lacking(stay, hotel, earlier, blocks)
+  } by {
+    prove nights[night - stay.check_in] == night
+  }
+}
+
+// The search only adds rooms on held nights.
+pub proof fn the_search_keeps_to_held_nights(
+  stays: [Stay],
+  now: [Booking],
+  blocks: RoomCounts,
+  rounds: [Round],
+  enlarged: RoomCounts,
+) {
+  require is_ranked_by_town(stays) and is_for(now, stays) and is_in_turn(now, blocks)
+  require every hotel: HotelId, night: Night { taken(now, hotel, night) <= blocks.at(hotel, night) }
+  require is_search(rounds, stays, blocks, enlarged)
+  claim every hotel: HotelId, night: Night {
+    is_held(now, hotel, night) or enlarged.at(hotel, night) == blocks.at(hotel, night)
+  }
+
+  unfold is_search(rounds, stays, blocks, enlarged)
+  if rounds.last() is some(last) {
+    the_search_keeps_to_held_nights(stays, now, blocks, rounds[..rounds.size - 1], last.before)
+    clear_nights_keep_their_groups(stays, now, blocks, last.bookings, last.before, stays.size)
+  }
+}

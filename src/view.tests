@@ -294,6 +294,25 @@ test "the example gives back all but the rooms around its shortages" {
   expect moved.contains("\n92 room-nights are {still_held}")
 }
 
+// Adds a column to a saved list, with this note on its first line.
+fn add_note(name: Str, note: Str) {
+  var text = ""
+  for row, line in io.read_text("trip/{name}").lines() {
+    text.add("{line},{["notes", note].get(row) else ""}\n")
+  }
+
+  io.save("trip/{name}", text)
+}
+
+test "s doesn't wipe out a note in a list" {
+  write_example()
+  var screen = Screen.new()
+  _ = screen.press("s")
+  add_note("request.csv", "asked 8 Jan")
+  _ = screen.press("s")
+  expect io.read_text("trip/request.csv").contains("asked 8 Jan")
+}
+
 test "rereading keeps the cursor on a departure, and a bad file changes nothing" {
   var screen = Screen.new()
   _ = screen.press("l")

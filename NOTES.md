@@ -4,8 +4,6 @@
 - **Should the request be the smallest possible?** It isn't. Groups of 10 and 20 rooms share a night,
   and hotels A and B have 9 and 20. It asks B for 10 rooms, though 1 more at A would house both. The
   alternative is a search that may also move groups that have a hotel.
-- **Should a save keep what a planner has written in the two lists?** It doesn't. It replaces them
-  without asking, along with any notes, permissions or link. The alternative is to ask first.
 - **Should a line that's in blocks.csv twice be questioned?** It isn't, since lines add up. So a grant
   that's pasted twice counts twice.
 - **Should unsaved changes survive an edit to tour.json?** They don't, even if the edit only adds a
@@ -28,7 +26,8 @@
    rooms have gone back.
 6. Rearranging the tour never loses or adds a stop, a night or a hotel.
 7. A save never leaves one arrangement's list beside another, or overwrites someone else's edit to
-   tour.json.
+   tour.json. It never overwrites the notes in a list unless the planner has agreed to it at that
+   save.
 8. Nothing is requested unless a group is short, and the search for the request ends.
 9. A list's lines add up to its rooms, by name and date, and can be copied into blocks.csv.
 10. The grid, the problems and the panel agree with how the groups were housed.
@@ -55,9 +54,16 @@
 - The lists have the separator and the columns that blocks.csv had at the save.
 - A save is refused if any of the three files has changed since it was read. `r` keeps the
   arrangement and its undo steps, unless tour.json is what changed.
+- That refusal comes before the question about notes. Both checks are made again at `y`, which only
+  covers the lists that the question named. `n` or Escape says "Not saved", and doesn't quit.
+- A list can't be read if it couldn't be read as blocks.csv, as when a line has a cell too many or a
+  hotel that the tour doesn't have. So a save also asks about a list that still has a hotel which has
+  been renamed or removed, since that can't be told from a note beside a name.
+- A save replaces a list's link or permissions without asking, if the list can be read.
 - At the start and after `r`, a saved list that has other rooms than the files call for, or that
   can't be read, counts as an unsaved change, and the screen says so. A missing list doesn't.
 - A save that's cut short may have replaced tour.json, and may leave the lists missing. Saving again
-  writes them. "Not saved" means that no file has changed.
-- Only `s`, or `y` on quitting, saves. `q` and Ctrl-C ask about unsaved changes, and Ctrl-C at that
-  question, or a signal, discards them.
+  writes them. A list that someone writes after the save has removed the old one cuts it short too.
+  "Not saved" means that no file has changed.
+- Only `s`, or `y` on quitting, starts a save. `q`, and Ctrl-C on any page or in any other dialog, ask
+  about unsaved changes. Ctrl-C at that question, or a signal, discards them.

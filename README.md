@@ -55,6 +55,13 @@ that includes one of them, and so on, earlier and later. The day that a group le
 nights. No room in the town is listed to give back on a held night. The give-back page says how many
 room-nights are held: those in the blocks on held nights that no group has now.
 
+You can keep notes in a list, in any column other than the five that the program fills. If a list has
+notes, or can't be read as a list, a save names it and asks before it changes any file. `y` saves, and
+the notes are then gone. Empty cells and headings aren't notes. A list that's missing or only out of
+date is replaced without asking. **A date or a number that you changed by hand can't be told from
+that, so it's replaced too.** The lists are looked at as the save begins, so an edit that reaches the
+disk in the moment before they're removed isn't seen.
+
 ## What's proved
 These hold for any tour and season, whenever the program comes to an answer. The proofs begin once
 the files' text has been read, and stop before anything is drawn or written as text.
@@ -104,6 +111,8 @@ the files' text has been read, and stop before anything is drawn or written as t
   the grid and the panel as they're drawn.
 - Saving, with power cuts, a full or failing disk, and two planners at once. So is what the screen
   says of a save, and its warning that the saved lists are out of date.
+- Finding the notes in a list, and asking before they're overwritten. A model of the questions is
+  compared with the screen and the files, through generated keys and edits.
 - Speed. A year of daily departures with 40 stops takes about a fifth of a second for each change,
   and a second to read again.
 

@@ -1,5 +1,5 @@
 // The state of the interface, and what the planner can do to it. It knows nothing of the screen.
-import ./folder { Contents, Sources }
+import ./folder { Contents, ListFile, Sources }
 import ./report { Cell, Problem, Totals }
 import ./tour { Tour }
 import ./trial { Trial }
@@ -35,7 +35,11 @@ pub data App {
 // An arrangement to go back to, and where the planner was in it.
 pub data Step { tour: Frozen<Tour>, stop: Size, hotel: Size }
 
-pub type Dialog = help | quit_unsaved | discard_changes
+pub type Dialog = help | quit_unsaved | discard_changes | overwrite_notes(SaveOrder)
+
+// `overwriting` has the lists whose notes may be lost in this save.
+pub data SaveOrder { overwriting: List<ListFile> = [], then_quit: Bool = false }
+
 pub type Notice = done(Text) | refused(Text)
 
 // Up or down a list.

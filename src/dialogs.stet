@@ -1,7 +1,7 @@
-// The boxes that open over a page: two questions, and the help.
+// The boxes that open over a page: three questions, and the help.
 import extra/term_ui as ui
 import extra/tui { Run }
-import ./app { App }
+import ./app { App, SaveOrder }
 import ./look
 import ./storage
 
@@ -34,6 +34,7 @@ pub fn show(edit app: App, path: Path) {
     :help => help(edit app)
     :quit_unsaved => ask_before_quitting(edit app, path)
     :discard_changes => ask_before_discarding(edit app, path)
+    :overwrite_notes(order) => ask_before_overwriting(edit app, path, order)
   }
 }
 
@@ -62,14 +63,37 @@ fn help(edit app: App) {
 fn ask_before_quitting(edit app: App, path: Path) {
   ui.dialog("quit", "Save your changes before quitting?", () => {
     if ui.is_pressed(:char('y'), help: "save") {
-      app.dialog = none
-      if storage.save(edit app, path) { ui.quit() }
+      close_and_save(edit app, path, SaveOrder { then_quit: true })
     }
 
     if ui.is_pressed(:char('n'), help: "discard") { ui.quit() }
     if ui.is_pressed(:escape, help: "go back") { app.dialog = none }
     ui.key_help()
   })
+}
+
+fn ask_before_overwriting(edit app: App, path: Path, order: SaveOrder) {
+  ui.dialog("overwrite", "Overwrite your notes?", width: :fixed(60), () => {
+    for list in order.overwriting {
+      ui.text("{list.file_name} has notes, or can't be read as a list.")
+    }
+
+    if ui.is_pressed(:char('y'), help: "overwrite and save") {
+      close_and_save(edit app, path, order)
+    }
+
+    if ui.is_pressed(:char('n'), help: "don't save") or ui.is_pressed(:escape) {
+      app.dialog = none
+      app.refuse("Not saved: your notes have been kept.")
+    }
+
+    ui.key_help()
+  })
+}
+
+fn close_and_save(edit app: App, path: Path, order: SaveOrder) {
+  app.dialog = none
+  if storage.save(edit app, path, order) and order.then_quit { ui.quit() }
 }
 
 fn ask_before_discarding(edit app: App, path: Path) {

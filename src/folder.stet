@@ -21,6 +21,14 @@ pub fn BadFile.text(self) -> Text { "{@name}: {@message}" }
 // One of the files has been edited since it was read, so nothing was saved.
 pub data Outdated {}
 
+pub table ListFile | file_name: Str {
+  request          | "request.csv"
+  give_back        | "give-back.csv"
+}
+
+// These lists have notes, and the planner hasn't agreed to lose them all, so nothing was saved.
+pub data HasNotes { lists: List<ListFile> }
+
 // A save failed once it had begun to change the files.
 pub data Unfinished { error: io.Error }
 
@@ -74,14 +82,30 @@ fn read_list(path: Path, tour: Tour) -> RoomCounts? {
   sheets.read_blocks(source, tour)
 }
 
-pub fn save(folder: Path, tour: Tour, outlook: Outlook, edit sources: Sources) {
+// A file that can't be read may have notes, for all that anyone can tell.
+fn has_notes(path: Path, tour: Tour) -> Bool {
+  source = io.read(path) catch e { return e.reason is not :missing }
+  sheets.has_notes(source, tour)
+}
+
+// `agreed` has the lists whose notes the planner has agreed to lose in this save.
+pub fn save(
+  folder: Path,
+  tour: Tour,
+  outlook: Outlook,
+  edit sources: Sources,
+  agreed: [ListFile] = [],
+) {
   _lock = io.lock("{folder}/", wait: time_to_wait_for_lock)
   if read_sources(folder) != sources { fail Outdated {} }
+  lists = ListFile.all.filter(list => has_notes("{folder}/{list.file_name}", tour))
+  if lists.any(list => not agreed.has(list)) { fail HasNotes { lists } }
   replace_files(folder, tour, outlook, edit sources) catch error { fail Unfinished { error } }
 }
 
 // The old lists go before the tour is replaced, and the new ones come after. So if a save is cut
-// short, a list may be missing, but none is left over from another arrangement.
+// short, a list may be missing, but none is left over from another arrangement. A list that appears
+// in between hasn't been looked at for notes, so it isn't replaced.
 fn replace_files(folder: Path, tour: Tour, outlook: Outlook, edit sources: Sources) {
   io.remove("{folder}/give-back.csv")
   io.remove("{folder}/request.csv")
@@ -90,6 +114,6 @@ fn replace_files(folder: Path, tour: Tour, outlook: Outlook, edit sources: Sourc
   Snapshot { bytes: copy sources.tour }.replace_if_unchanged("{folder}/tour.json", written)
   sources.tour = written
 
-  io.save("{folder}/request.csv", sheets.write_list(outlook.request, tour, sources.blocks))
-  io.save("{folder}/give-back.csv", sheets.write_list(outlook.give_back, tour, sources.blocks))
+  io.save_new("{folder}/request.csv", sheets.write_list(outlook.request, tour, sources.blocks))
+  io.save_new("{folder}/give-back.csv", sheets.write_list(outlook.give_back, tour, sources.blocks))
 }

@@ -84,6 +84,7 @@ test "a list's lines add just their rooms to the blocks, however those are writt
   var contents = load()
   save_contents(edit contents)
   expect not has_stale_lists("trip", contents.tour, contents.season)
+  save_contents(edit contents)  // This fails if it takes the other columns for notes.
 
   for name in ["request.csv", "give-back.csv"] {
     io.append_lines("trip/blocks.csv", io.read_text("trip/{name}").lines()[1..].join("\n"))
@@ -167,6 +168,45 @@ test "a failing disk never leaves another arrangement's list, and a later save m
   save_contents(edit contents)
   expect load().tour == contents.tour and lists_match_tour()
   expect Fs.files.has("trip/request.csv") and Fs.files.has("trip/give-back.csv")
+}
+
+test "a note that's written while a save waits for its turn is found" {
+  var contents = load()
+  save_contents(edit contents)
+  is_stopped = tasks.map_index(2, task => {
+    if task == 0 {
+      _lock = io.lock("trip/")
+      _ = tasks.sleep(1s)
+      io.save("trip/request.csv", "asked 8 Jan")
+      return false
+    }
+
+    _ = tasks.sleep(500ms)
+    var mine = copy contents
+    save_contents(edit mine) catch HasNotes(found) { return found.lists == [:request] }
+    false
+  })
+
+  expect is_stopped[1] and io.read_text("trip/request.csv") == "asked 8 Jan"
+}
+
+test "a list that's written once the old ones have gone isn't replaced" {
+  var contents = load()
+  name = "trip/{each("request.csv", "give-back.csv")}"
+  save_contents(edit contents)
+  _ = simulate(only: [], () => tasks.map_index(2, task => {
+    if task == 0 {
+      var mine = copy contents
+      expect save_contents(edit mine) fails Unfinished { .. }
+    } else {
+      while Fs.files.has(name) { _ = tasks.sleep(100us) }
+      Fs.files[name] = copy "asked 8 Jan".bytes
+    }
+
+    task
+  }))
+
+  expect Fs.files[name] == "asked 8 Jan".bytes
 }
 
 test "of two planners who save at once, one succeeds and the other is told" {

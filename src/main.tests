@@ -60,6 +60,29 @@ test "on any page and in any dialog, Ctrl-C asks about unsaved changes and a sec
   expect Stdout.out.contains("Save your changes") and Signals.exit_signal is none
 }
 
+test "Ctrl-C at the question about notes asks about unsaved changes, and a second one ends it" {
+  run_as_written()
+  Fs.files["trip/request.csv"] = copy "asked 8 Jan".bytes
+  before = copy Fs.files
+  Stdin.after(1s, each("Js", "Jqy"))
+  Stdin.after(2s, "\x03")
+  answer = each("n", "\x03")
+  Stdin.after(3s, answer)
+  Signals.after(4s, :term)
+  expect main() == if answer == "n" { 0 } else { 130 }
+  expect Stdout.out.contains("request.csv") and Signals.exit_signal is none and Fs.files == before
+}
+
+test "with nothing unsaved, Ctrl-C at the question about notes ends the program" {
+  run_as_written()
+  Fs.files["trip/request.csv"] =
+    copy "town,hotel,first_night,nights,rooms,notes\nFlorence,Duomo,2027-05-08,1,10,asked".bytes
+  before = copy Fs.files
+  Stdin.after(1s, "s")
+  Stdin.after(2s, "\x03")
+  expect main() == 130 and Stdout.out.contains("request.csv") and Fs.files == before
+}
+
 test "the terminal is put back after SIGTERM" {
   run_as_written()  // If the signal were lost, the program would rightly keep running.
   Signals.after(1s, :term)

@@ -83,14 +83,28 @@ pub fn read_blocks(source: [u8], tour: Tour) -> RoomCounts {
   }
 }
 
+// Whether a saved list has text outside the columns that a save fills, or can't be read as a list.
+// That includes a name that isn't the tour's, since a note may have been typed beside it.
+pub fn has_notes(list: [u8], tour: Tour) -> Bool {
+  _ = read_blocks(list, tour) catch _ { return true }
+
+  text = list.utf8() else panic("the list has been read")
+  rows = csv.rows(text, separator_in<Line>(text)) catch e { panic("the list has been read: {e}") }
+  for column, name in rows[0] {
+    if not is_line_column(name) and rows[1..].any(row => not row[column].is_blank()) { return true }
+  }
+
+  false
+}
+
+fn is_line_column(name: Str) -> Bool { csv.column_names<Line>().has(name.trim()) }
+
 // Returns a writer that has written the same header as `blocks`, and has the same separator.
 fn writer_like(blocks: [u8]) -> csv.Writer {
   text = blocks.utf8() else panic("the blocks have been read")
   separator = separator_in<Line>(text)
   reader = csv.named_reader(text, separator) catch e { panic("the blocks have been read: {e}") }
-  names = reader.names.map(name => {
-    if csv.column_names<Line>().has(name.trim()) { Text(name.trim()) } else { name }
-  })
+  names = reader.names.map(name => if is_line_column(name) { Text(name.trim()) } else { name })
 
   var writer = csv.Writer.for_people(separator)
   writer.write_row(names)

@@ -130,7 +130,10 @@ fn reads_back(town: Str, hotel: Str) -> Bool {
     "rooms;nights;first_night;hotel;town;",
     header.replace(",", "\t"),
     header.replace(",", "|"),
-  ].all(blocks => read_blocks(write_list(blocks_of([[3]]), tour, blocks), tour).at(0, 0) == 3)
+  ].all(blocks => {
+    list = write_list(blocks_of([[3]]), tour, blocks)
+    read_blocks(list, tour).at(0, 0) == 3 and not has_notes(list, tour)
+  })
 }
 
 test "a list reads back, whatever its town and its hotel are called" (

@@ -1,8 +1,8 @@
 // Opening the folder, and then saving and rereading it. While the screen is up, a failure becomes a
 // notice, and the planner's arrangement is kept.
 import io
-import ./app { App }
-import ./folder { BadFile, Outdated, Unfinished }
+import ./app { App, SaveOrder }
+import ./folder { BadFile, HasNotes, Outdated, Unfinished }
 
 pub fn open(path: Path) -> App {
   var app = App.new(folder.parse(folder.read_sources(path)))
@@ -16,12 +16,15 @@ fn check_lists(edit app: App, path: Path) {
   app.has_stale_lists = folder.has_stale_lists(path, saved, app.trial.season)
 }
 
-// Returns whether the tour and both lists were saved.
-pub fn save(edit app: App, path: Path) -> Bool {
+// Returns whether the tour and both lists were saved. If a list has notes that the order doesn't
+// cover, it asks about them instead.
+pub fn save(edit app: App, path: Path, order: SaveOrder = SaveOrder {}) -> Bool {
   trial = app.trial
-  folder.save(path, trial.tour, trial.report.outlook, edit app.sources) catch e {
+  folder.save(path, trial.tour, trial.report.outlook, edit app.sources, order.overwriting) catch e {
     match e {
       Outdated(_) => app.refuse("Not saved: a file has been edited. Press r to read it, then s.")
+      HasNotes(found) =>
+        app.dialog = :overwrite_notes(SaveOrder { ..order, overwriting: found.lists })
       io.Error(error) => app.refuse("Not saved: {error.unquoted()}")
       Unfinished(save) => {
         app.saved_tour = none

@@ -13,6 +13,13 @@ test "whatever fails in a save, what the planner is told is true of the files" {
   app.move_stop(:down)
 
   is_saved = simulate(() => save(edit app, "trip"))
+  if app.dialog is some(:overwrite_notes(order)) {
+    // A list that the disk failed to read may have notes.
+    expect not is_saved and saved_files() == before and app.has_unsaved_changes()
+    expect save(edit app, "trip", order) and saved_files() != before
+    return
+  }
+
   (:done(told) | :refused(told)) = app.notice else panic("a save says how it went")
   expect told.starts_with("Saved") == is_saved and app.has_unsaved_changes() != is_saved
   if is_saved {

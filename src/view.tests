@@ -313,6 +313,55 @@ test "s doesn't wipe out a note in a list" {
   expect io.read_text("trip/request.csv").contains("asked 8 Jan")
 }
 
+const about_notes = "Overwrite your notes?"
+
+test "a save asks about the list that has notes, and goes ahead only after y" {
+  write_example()
+  var screen = Screen.new()
+  _ = screen.press("s")
+  add_note("request.csv", "asked 8 Jan")
+  before = copy Fs.files
+
+  asked = screen.press("Js")
+  expect asked.contains("request.csv has notes") and not asked.contains("give-back.csv")
+  declined = screen.press(each("n", "\x1b"))
+  expect declined.contains("Not saved") and Fs.files == before
+  expect declined.lines()[5].starts_with("│Assisi") and declined.starts_with("* Classic Italy")
+
+  expect screen.press("sy").contains("Saved") and saved_route().starts_with("Assisi 1, Rome 3")
+  expect not io.read_text("trip/request.csv").contains("asked")
+  expect not storage.open("trip").has_unsaved_changes() and Fs.files.size == before.size
+  expect screen.press("s").contains("Saved")
+}
+
+test "saving on the way out asks about notes too, and stays open if that's declined" {
+  write_example()
+  expect quits_after("sq")
+  var lines = io.read_text("trip/give-back.csv").lines().map(line => Text(line))
+  lines[3].add(",phone first")
+  io.save("trip/give-back.csv", lines.join("\r\n"))
+  before = copy Fs.files
+
+  var screen = Screen.new()
+  asked = screen.press("Jqy")
+  expect asked.contains("give-back.csv has notes") and not asked.contains("request.csv")
+  expect screen.press("\x1b").contains("Not saved")
+  expect not screen.session.has_quit() and Fs.files == before
+
+  _ = screen.press("qyy")
+  expect screen.session.has_quit() and saved_route().starts_with("Assisi 1, Rome 3")
+  expect not io.read_text("trip/give-back.csv").contains("phone first")
+}
+
+test "the empty column that the lists get from the blocks' notes isn't asked about" {
+  add_note("blocks.csv", "signed in June")
+  var screen = Screen.new()
+  _ = screen.press("s")
+  expect saved_lines("request.csv") == ["Florence,Duomo,2027-05-08,1,10,"]
+  io.append_lines("trip/departures.csv", "2027-05-20,10")
+  expect screen.press("rs").contains("Saved")
+}
+
 test "rereading keeps the cursor on a departure, and a bad file changes nothing" {
   var screen = Screen.new()
   _ = screen.press("l")
@@ -572,7 +621,7 @@ fn keys_after_edit(deed: Deed) -> Str {
     :reread => return "r"
     :write(list, draft) => io.save("trip/{list.file}", draft.text)
     :remove(list) => io.remove("trip/{list.file}")
-    :edit_blocks => io.append_lines("trip/blocks.csv", " ")
+    :edit_blocks => io.append_lines("trip/blocks.csv", "Rome,Aurora,2027-05-01,1,0")
   }
 
   ""
@@ -597,7 +646,7 @@ fn check_saves(deeds: [Deed]) {
     expect screen.session.has_quit() == saver.has_quit
     if saver.has_quit { return }
 
-    expect text.contains("Overwrite your notes?") == (saver.question is some(:overwriting(_, _)))
+    expect text.contains(about_notes) == (saver.question is some(:overwriting(_, _)))
     if saver.question is some(:overwriting(named, _)) {
       expect SavedList.all.filter(list => text.contains(list.file)) == named
     }

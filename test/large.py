@@ -64,4 +64,12 @@ with Planner("large") as planner:
     timed(planner, "2", "Every group has a hotel")
     timed(planner, "s", "Saved")
     assert not lines_of("request.csv")
+
+    # Nothing is held now, so this is the longest list that a save has to look through for notes.
+    timed(planner, "4", "Rooms to give back")
+    timed(planner, "s", "Saved")
+    with (folder / "give-back.csv").open("a") as give_back:
+        give_back.write("phone first")
+    timed(planner, "s", "Overwrite")
+    timed(planner, "y", "Saved")
     planner.quit()

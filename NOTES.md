@@ -1,20 +1,7 @@
 # Notes
 
 ## Open questions about the spec
-- **Should the request be the smallest possible?** It isn't. Groups of 10 and 20 rooms share a night,
-  and hotels A and B have 9 and 20. It asks B for 10 rooms, though 1 more at A would house both. The
-  alternative is a search that may also move groups that have a hotel.
-- **Should a line that's in blocks.csv twice be questioned?** It isn't, since lines add up. So a grant
-  that's pasted twice counts twice.
-- **Should unsaved changes survive an edit to tour.json?** They don't, even if the edit only adds a
-  hotel. The save is refused, and `r` asks before it discards them. The alternative is to merge.
-- **Where should a group without a hotel ask for rooms?** The spec doesn't say. It asks the hotel
-  that lacks the fewest room-nights for it, and the higher ranked one if two tie.
-- **May a later group keep a hotel while an earlier one has none?** Yes, if the later one is smaller
-  or needs other nights. "Housed first" is taken to mean that the earlier group chooses first.
-- **Who is first when two departures share a date?** The one that's listed first.
-- **Is a visit on a fixed day of its stop?** Yes. The program doesn't move it to an open day.
-- **Can the tour get longer or shorter?** Not on the screen, where nights only move between stops.
+None.
 
 ## Rules that must always hold
 1. No hotel is given more rooms on a night than its block has.
@@ -34,36 +21,48 @@
 11. The program never calls everything saved beside a list that's wrong for the files it has read.
 
 ## Other rules
+- "Housed first" means that the earlier group chooses first. A later one may keep a hotel while an
+  earlier one has none, if it's smaller or needs other nights.
+- Of two departures that share a date, the one that's listed first is housed first.
 - A group without a hotel holds no rooms at that stop, and still goes on to its later stops.
+- A group without a hotel asks the one that lacks the fewest room-nights for it, and the higher
+  ranked one if two tie.
+- The request needn't be the smallest possible. If groups of 10 and 20 rooms share a night, and
+  hotels A and B have 9 and 20, it asks B for 10 rooms, though 1 more at A would house both.
 - The request also covers a later group that a short one would push out once it's housed.
 - Rooms that a group uses now stay off the give-back list, even if the request would move it. They
   are listed once the granted rooms are in blocks.csv, unless another shortage holds their night.
 - If only part of the request is granted, groups on held nights may change hotels or lose them.
 - A town can be a stop more than once, with one ranking. An earlier departure's last stop is housed
   before a later departure's first.
+- A visit is on a fixed day of its stop, and the program doesn't move it to an open day.
 - A visit can be as late as the day that the group leaves. If its stop is too short, it's missed.
-- A stop keeps at least one night.
+- On the screen, nights only move between stops, so the tour gets no longer or shorter. A stop keeps
+  at least one night.
 - A file that's a link has to lead to another in the same folder, or below it.
 - Names of towns and hotels match if they have the same words, whatever their case and the spaces
   between them. Accents and punctuation count, and Turkish ı and İ don't match I and i.
 - These are refused: a tour with no stops, a town with no hotels, a season with no departures, a
   block for an unknown hotel or that adds up to less than zero, a block's line with more than
   2,147,483,647 rooms, and an unknown field in tour.json.
+- A line that's in blocks.csv twice counts twice, and isn't questioned.
 - A sheet's cells may be separated by commas, semicolons, tabs or bars. Its header decides which.
   Its columns may be in any order, and others are ignored. Two can't have the same name.
 - The lists have the separator and the columns that blocks.csv had at the save.
 - A save is refused if any of the three files has changed since it was read. `r` keeps the
-  arrangement and its undo steps, unless tour.json is what changed.
-- That refusal comes before the question about notes. Both checks are made again at `y`, which only
-  covers the lists that the question named. `n` or Escape says "Not saved", and doesn't quit.
+  arrangement and its undo steps, unless tour.json is what changed. Then unsaved changes don't
+  survive, even if the edit only adds a hotel, and `r` asks before it discards them.
+- A changed file refuses a save before the question about notes. Both checks are made again at `y`,
+  which only covers the lists that the question named. `n` or Escape says "Not saved", and doesn't
+  quit.
 - A list can't be read if it couldn't be read as blocks.csv, as when a line has a cell too many or a
-  hotel that the tour doesn't have. So a save also asks about a list that still has a hotel which has
-  been renamed or removed, since that can't be told from a note beside a name.
+  hotel that the tour doesn't have. So a save also asks about a list that still has a hotel which
+  has been renamed or removed, since that can't be told from a note beside a name.
 - A save replaces a list's link or permissions without asking, if the list can be read.
 - At the start and after `r`, a saved list that has other rooms than the files call for, or that
   can't be read, counts as an unsaved change, and the screen says so. A missing list doesn't.
 - A save that's cut short may have replaced tour.json, and may leave the lists missing. Saving again
   writes them. A list that someone writes after the save has removed the old one cuts it short too.
   "Not saved" means that no file has changed.
-- Only `s`, or `y` on quitting, starts a save. `q`, and Ctrl-C on any page or in any other dialog, ask
-  about unsaved changes. Ctrl-C at that question, or a signal, discards them.
+- Only `s`, or `y` on quitting, starts a save. `q`, and Ctrl-C on any page or in any other dialog,
+  ask about unsaved changes. Ctrl-C at that question, or a signal, discards them.

@@ -51,16 +51,16 @@ minus before its rooms. Then press `r` and `s`. The screen says when the saved l
 
 A hotel's answer can move other groups, so the nights that a shortage can reach are **held** in its
 town. They're the nights of a stay that has no hotel, then all the nights of any stay in that town
-that includes one of them, and so on, earlier and later. The day that a group leaves isn't one of its
-nights. No room in the town is listed to give back on a held night. The give-back page says how many
-room-nights are held: those in the blocks on held nights that no group has now.
+that includes one of them, and so on, earlier and later. The day that a group leaves isn't one of
+its nights. No room in the town is listed to give back on a held night. The give-back page says how
+many room-nights are held: those in the blocks on held nights that no group has now.
 
-You can keep notes in a list, in any column other than the five that the program fills. If a list has
-notes, or can't be read as a list, a save names it and asks before it changes any file. `y` saves, and
-the notes are then gone. Empty cells and headings aren't notes. A list that's missing or only out of
-date is replaced without asking. **A date or a number that you changed by hand can't be told from
-that, so it's replaced too.** The lists are looked at as the save begins, so an edit that reaches the
-disk in the moment before they're removed isn't seen.
+You can keep notes in a list, in any column other than the five that the program fills. If a list
+has notes, or can't be read as a list, a save names it and asks before it changes any file. `y`
+saves, and the notes are then gone. Empty cells and headings aren't notes. A list that's missing or
+only out of date is replaced without asking. **A date or a number that you changed by hand can't be
+told from that, so it's replaced too.** The lists are looked at as the save begins, so an edit that
+reaches the disk in the moment before they're removed isn't seen.
 
 ## What's proved
 These hold for any tour and season, whenever the program comes to an answer. The proofs begin once

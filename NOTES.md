@@ -52,9 +52,8 @@ None.
 - A save is refused if any of the three files has changed since it was read. `r` keeps the
   arrangement and its undo steps, unless tour.json is what changed. Then unsaved changes don't
   survive, even if the edit only adds a hotel, and `r` asks before it discards them.
-- A changed file refuses a save before the question about notes. Both checks are made again at `y`,
-  which only covers the lists that the question named. `n` or Escape says "Not saved", and doesn't
-  quit.
+- A save that's refused doesn't ask about notes. The files are looked at again at `y`, which only
+  covers the lists that the question named. `n` or Escape says "Not saved", and doesn't quit.
 - A list can't be read if it couldn't be read as blocks.csv, as when a line has a cell too many or a
   hotel that the tour doesn't have. So a save also asks about a list that still has a hotel which
   has been renamed or removed, since that can't be told from a note beside a name.

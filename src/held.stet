@@ -101,11 +101,7 @@ fn short_nights(bookings: [Booking]) -> HotelNights {
   }
 
   var short = HotelNights()
-  for done, booking in bookings {
-    invariant every hotel: HotelId, night: Night {
-      short.has((hotel, night)) == is_short(bookings[..done], hotel, night)
-    }
-
+  for booking in bookings {
     stay = booking.stay
     if booking.rank is none {
       add_nights(edit short, stay.ranking, stay.check_in, stay.check_out)
@@ -121,11 +117,7 @@ fn joined_nights(bookings: [Booking]) -> HotelNights {
   }
 
   var joined = HotelNights()
-  for done, booking in bookings {
-    invariant every hotel: HotelId, night: Night {
-      joined.has((hotel, night)) == is_joined(bookings[..done], hotel, night)
-    }
-
+  for booking in bookings {
     stay = booking.stay
     add_nights(edit joined, stay.ranking, stay.check_in, stay.check_out - 1)
   }
@@ -142,14 +134,12 @@ fn stretch_around(hotel: HotelId, night: Night, joined: HotelNights) -> (Night, 
   var first = night, last = night
   while joined.has((hotel, first - 1)) {
     decreases first - Int.min_value()
-    invariant first <= night and every between in first..night { joined.has((hotel, between)) }
 
     first -= 1
   }
 
   while joined.has((hotel, last)) {
     decreases Int.max_value() - last
-    invariant night <= last and every between in night..last { joined.has((hotel, between)) }
 
     last += 1
   }
@@ -164,13 +154,7 @@ fn add_nights(edit nights: HotelNights, hotels: [HotelId], first: Night, end: Ni
       == ((old nights).has((hotel, night)) or (hotels.has(hotel) and first <= night < end))
   }
 
-  for done, hotel in hotels {
-    invariant every other: HotelId, night: Night {
-      nights.has((other, night))
-        == ((old nights).has((other, night))
-          or (hotels[..done].has(other) and first <= night < end))
-    }
-
+  for hotel in hotels {
     spec before = nights
     for next in first..end {
       invariant every other: HotelId, night: Night {

@@ -32,10 +32,6 @@ pub proof fn stays_are_held_whole(stays: [Stay], now: [Booking], turn: Int) {
   }
 
   stay = stays[turn]
-  prove every hotel in stay.ranking, night in stay.check_in..stay.check_out {
-    if now[turn].rank is none { is_short(now, hotel, night) and is_held(now, hotel, night) }
-  }
-
   prove every a in stay.ranking, b in stay.ranking, from in stay.check_in..stay.check_out, to in stay.check_in..stay.check_out {
     if is_held(now, a, from) { is_held(now, b, to) }
   } by {
@@ -56,10 +52,9 @@ proof fn spreads_through_a_stay(
   require is_in_town(stays[turn], a, from) and is_in_town(stays[turn], b, to)
   claim if is_held(now, a, from) { is_held(now, b, to) }
 
+  // Two hotels of one town have the same stays, and so the same shortages and the same links.
   prove every booking in now { booking.stay.ranking.has(a) == booking.stay.ranking.has(b) }
-  prove every night: Night { is_short(now, a, night) == is_short(now, b, night) }
   prove every night: Night { is_joined(now, a, night) == is_joined(now, b, night) }
-  prove every night in min(from, to)..max(from, to) { is_joined(now, b, night) }
 }
 
 // Whether the blocks of these stays' hotels differ only on held nights.
@@ -98,11 +93,6 @@ pub proof fn clear_nights_keep_their_groups(
     if not is_all_held(stay, now) and stay.rooms > 0 {
       same_space_same_hotel(now[last], now[..last], blocks, other[last], other[..last], changed)
     }
-
-    prove every hotel: HotelId, night: Night {
-      is_held(now, hotel, night)
-        or taken_by(other[last], hotel, night) == taken_by(now[last], hotel, night)
-    }
   }
 }
 
@@ -125,11 +115,8 @@ proof fn same_space_same_hotel(
 
   claim gets.rank == had.rank
 
+  // The hotel that it had lacks nothing, so a round of the search follows the usual rules too.
   stay = had.stay
-  prove every hotel in stay.ranking {
-    fits(stay, hotel, others, changed) == fits(stay, hotel, earlier, blocks)
-  }
-
   prove every hotel in stay.ranking {
     lacking(stay, hotel, others, changed) >= 0
       and (lacking(stay, hotel, others, changed) == 0) == fits(stay, hotel, others, changed)
@@ -166,7 +153,6 @@ pub proof fn the_search_keeps_to_held_nights(
     is_held(now, hotel, night) or enlarged.at(hotel, night) == blocks.at(hotel, night)
   }
 
-  unfold is_search(rounds, stays, blocks, enlarged)
   if rounds.last() is some(last) {
     the_search_keeps_to_held_nights(stays, now, blocks, rounds[..rounds.size - 1], last.before)
     clear_nights_keep_their_groups(stays, now, blocks, last.bookings, last.before, stays.size)

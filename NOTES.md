@@ -1,7 +1,10 @@
 # Notes
 
 ## Open questions about the spec
-None.
+- Without terms.csv, should a new day stop a save? No answer depends on the date then, so it doesn't,
+  and the screen shows neither today nor a cost.
+- Is `r` a "move", for the cost's change? It counts as one, as it does for the other totals, so the
+  screen shows what a new price or a new day did. If `r` reads a new tour.json, no change is shown.
 
 ## Rules that must always hold
 1. No hotel is given more rooms on a night than its block has.
@@ -16,9 +19,16 @@ None.
    tour.json. It never overwrites the notes in a list unless the planner has agreed to it at that
    save.
 8. Nothing is requested unless a group is short, and the search for the request ends.
-9. A list's lines add up to its rooms, by name and date, and can be copied into blocks.csv.
+9. A list's lines add up to its rooms, by name and date. Those of request.csv and give-back.csv can
+   be copied into blocks.csv.
 10. The grid, the problems and the panel agree with how the groups were housed.
 11. The program never calls everything saved beside a list that's wrong for the files it has read.
+12. Every room in the blocks is exactly one of used now, listed to give back, held or wasted, and
+    none is listed after its deadline.
+13. The deadlines list has just the rooms to give back and the held ones, and acting on a line's
+    deadline is in time for all of its nights.
+14. The cost is exact to the cent. On any one day, entering the whole request, or giving back any
+    listed rooms, doesn't change it.
 
 ## Other rules
 - "Housed first" means that the earlier group chooses first. A later one may keep a hotel while an
@@ -31,7 +41,8 @@ None.
   hotels A and B have 9 and 20, it asks B for 10 rooms, though 1 more at A would house both.
 - The request also covers a later group that a short one would push out once it's housed.
 - Rooms that a group uses now stay off the give-back list, even if the request would move it. They
-  are listed once the granted rooms are in blocks.csv, unless another shortage holds their night.
+  are listed once the granted rooms are in blocks.csv, unless another shortage holds their night or
+  they're late.
 - If only part of the request is granted, groups on held nights may change hotels or lose them.
 - A town can be a stop more than once, with one ranking. An earlier departure's last stop is housed
   before a later departure's first.
@@ -45,21 +56,33 @@ None.
 - These are refused: a tour with no stops, a town with no hotels, a season with no departures, a
   block for an unknown hotel or that adds up to less than zero, a block's line with more than
   2,147,483,647 rooms, and an unknown field in tour.json.
+- These are refused in terms.csv: a negative number, a price with more than two decimals or a mark
+  between its thousands, a price of more than 92,233,720,368,547,758.07, release days that aren't
+  whole, an unknown hotel, two lines with the same hotel and date, and a hotel with no line, even if
+  it has no block or its town isn't a stop.
+- If there are terms and no `--today`, a time zone that the computer doesn't know is refused.
 - A line that's in blocks.csv twice counts twice, and isn't questioned.
 - A sheet's cells may be separated by commas, semicolons, tabs or bars. Its header decides which.
   Its columns may be in any order, and others are ignored. Two can't have the same name.
-- The lists have the separator and the columns that blocks.csv had at the save.
-- A save is refused if any of the three files has changed since it was read. `r` keeps the
-  arrangement and its undo steps, unless tour.json is what changed. Then unsaved changes don't
-  survive, even if the edit only adds a hotel, and `r` asks before it discards them.
+- Capitals don't matter in a heading, or in a weekday in tour.json, which a save writes in small
+  letters. If a sheet has both `rooms` and `Rooms`, the one in small letters is read.
+- The lists have the separator that blocks.csv had at the save. request.csv and give-back.csv have
+  its headings too.
+- A save is refused if tour.json, departures.csv, blocks.csv or terms.csv has changed since it was
+  read, if terms.csv has come or gone, or if there are terms and today has changed.
+- `r` keeps the arrangement and its undo steps, unless tour.json is what changed. Then unsaved
+  changes don't survive, even if the edit only adds a hotel, and `r` asks before it discards them.
 - A save that's refused doesn't ask about notes. The files are looked at again at `y`, which only
   covers the lists that the question named. `n` or Escape says "Not saved", and doesn't quit.
 - A list can't be read if it couldn't be read as blocks.csv, as when a line has a cell too many or a
   hotel that the tour doesn't have. So a save also asks about a list that still has a hotel which
-  has been renamed or removed, since that can't be told from a note beside a name.
+  has been renamed or removed, since that can't be told from a note beside a name. In
+  deadlines.csv, the same goes for a deadline, a value or a status that isn't one.
 - A save replaces a list's link or permissions without asking, if the list can be read.
 - At the start and after `r`, a saved list that has other rooms than the files call for, or that
   can't be read, counts as an unsaved change, and the screen says so. A missing list doesn't.
+- deadlines.csv is also out of date if any of its lines differs, though not if they're only in
+  another order, and whenever it's there without terms.csv.
 - A save that's cut short may have replaced tour.json, and may leave the lists missing. Saving again
   writes them. A list that someone writes after the save has removed the old one cuts it short too.
   "Not saved" means that no file has changed.

@@ -15,6 +15,8 @@ fn records_in<T: csv.Csv + Owned>(source: [u8]) -> List<(Size, T)> {
   var records = List<(Size, T)>()
   {
     var reader = csv.named_reader(text, separator_in<T>(text))
+    headings = copy reader.names
+    reader.rename_columns(heading => column_under<T>(heading, headings) else heading)
     if missing_column<T>(reader) is some(column) {
       fail Mistake { message: "it has no column called {column}" }
     }
@@ -49,10 +51,18 @@ fn separator_in<T: csv.Csv>(text: Str) -> csv.Separator {
 
 fn missing_column<T: csv.Csv>(reader: csv.Reader) -> Text? {
   for column in csv.column_names<T>() {
-    if not reader.names.any(name => name.trim() == column) { return column }
+    if not reader.names.any(name => name.trim().lower_ascii() == column) { return column }
   }
 
   none
+}
+
+// Which of T's columns a heading names. Its capitals only matter if another heading names the same
+// column without them.
+fn column_under<T: csv.Csv>(heading: Str, headings: [Text]) -> Text? {
+  column = heading.trim().lower_ascii()
+  is_passed_over = heading.trim() != column and headings.any(other => other.trim() == column)
+  if csv.column_names<T>().has(column) and not is_passed_over { column } else { none }
 }
 
 fn mistake_on(line: Size, message: Str) -> Mistake { Mistake { message: "line {line}: {message}" } }
@@ -91,24 +101,26 @@ pub fn has_notes(list: [u8], tour: Tour) -> Bool {
   text = list.utf8() else panic("the list has been read")
   rows = csv.rows(text, separator_in<Line>(text)) catch e { panic("the list has been read: {e}") }
   for column, name in rows[0] {
-    if not is_line_column(name) and rows[1..].any(row => not row[column].is_blank()) { return true }
+    is_filled_by_save = column_under<Line>(name, rows[0]) is not none
+    if not is_filled_by_save and rows[1..].any(row => not row[column].is_blank()) { return true }
   }
 
   false
 }
-
-fn is_line_column(name: Str) -> Bool { csv.column_names<Line>().has(name.trim()) }
 
 // Returns a writer that has written the same header as `blocks`, and has the same separator.
 fn writer_like(blocks: [u8]) -> csv.Writer {
   text = blocks.utf8() else panic("the blocks have been read")
   separator = separator_in<Line>(text)
   reader = csv.named_reader(text, separator) catch e { panic("the blocks have been read: {e}") }
-  names = reader.names.map(name => if is_line_column(name) { Text(name.trim()) } else { name })
+  headings = reader.names
 
   var writer = csv.Writer.for_people(separator)
-  writer.write_row(names)
-  writer.use_header(names)
+  writer.write_row(headings.map(heading => {
+    if column_under<Line>(heading, headings) is none { heading } else { Text(heading.trim()) }
+  }))
+
+  writer.use_header(headings.map(heading => column_under<Line>(heading, headings) else heading))
   writer
 }
 

@@ -25,6 +25,25 @@ test "departures are read as spreadsheets save them" {
   }
 }
 
+test "a heading may have capitals" {
+  expect read_departures("Date; ROOMS\n2027-05-08;20\n", small_tour())
+    == [Departure { date: may(8), rooms: 20 }]
+  expect mistake_in_departures("Date,Rooms,ROOMS\n2027-05-08,20,30").contains("line 1")
+}
+
+test "of two headings that differ in their capitals, the one without any is read" {
+  expect read_departures("Rooms,date,rooms,Note,note\n30,2027-05-08,20,a,b\n", small_tour())
+    == [Departure { date: may(8), rooms: 20 }]
+  expect has_notes("{header},Rooms\nRome,Borgo,2027-05-01,1,5,asked", small_tour())
+}
+
+test "a list has the capitals of the blocks' headings, and they aren't notes" {
+  capitals = "Rooms,Town,HOTEL,First_Night,nights,Notes"
+  list = write_list(blocks_of([[4]]), small_tour(), capitals)
+  expect list.lines() == [capitals, "4,Rome,Aurora,1970-01-01,1,"]
+  expect not has_notes(list, small_tour())
+}
+
 test "bad departures are refused" {
   expect mistake_in_departures("") == "it has no column called date"
   expect mistake_in_departures("date;beds\n2027-05-01;1") == "it has no column called rooms"

@@ -51,3 +51,22 @@ test "stops whose nights are too many to add up are refused" {
   stops = List.filled(200, Text(`{"town": "Rome", "nights": 72057594037927936}`)).join(",")
   expect mistake_in(file_with(stops, rome)) == "the stop in Rome is longer than the calendar"
 }
+
+fn closed_on(weekday: Str) -> Text {
+  visit = `{"name": "Forum", "day": 1, "closed_on": ["` + weekday + `"]}`
+  file_with(`{"town": "Rome", "nights": 1, "visits": [` + visit + "]}", rome)
+}
+
+test "a weekday may have capitals, and is written without them" {
+  tour = read(closed_on(each("Monday", "MONDAY", "monday")))
+  expect tour.stops[0].visits[0].closed_on == [:monday] and write(tour).contains(`"monday"`)
+  expect mistake_in(closed_on("Mon")).contains("closed_on[0]")
+}
+
+test "every weekday is read and written as it always was" {
+  names = ["monday", "tuesday", "wednesday", "thursday", "friday", "saturday", "sunday"]
+  day = each(0..7)
+  tour = read(closed_on(names[day]))
+  expect Int(tour.stops[0].visits[0].closed_on[0]) == day
+  expect write(tour).contains("\"{names[day]}\"")
+}

@@ -12,6 +12,12 @@ pub table Weekday | short: Str {
   sunday          | "Sun"
 }
 
+pub Weekday is Shown, FromText {
+  misfit = "must be a weekday, such as monday"
+  fn text(self) -> Text { @name }
+  fn read(text: Str) -> Weekday? { Weekday.from_name(text.lower_ascii()) }
+}
+
 pub fn weekday_of(date: Date) -> Weekday { Weekday.all[date.weekday() - 1] }
 
 // Day 1 of a stop is the day that the group arrives.

@@ -77,13 +77,13 @@ fn totals_line(app: App) {
   now = app.trial.report.totals()
   before = app.previous else now
   look.line([
-    problem_count(" X {now.short_stays} short", now.short_stays, look.short),
+    problem_count(" X {now.short_stays.with_commas()} short", now.short_stays, look.short),
     difference(now.short_stays - before.short_stays),
-    problem_count("  ! {now.missed_visits} missed", now.missed_visits, look.missed),
+    problem_count("  ! {now.missed_visits.with_commas()} missed", now.missed_visits, look.missed),
     difference(now.missed_visits - before.missed_visits),
-    Run { text: "  request {now.to_request}" },
+    Run { text: "  request {now.to_request.with_commas()}" },
     difference(now.to_request - before.to_request),
-    Run { text: "  give back {now.to_give_back}" },
+    Run { text: "  give back {now.to_give_back.with_commas()}" },
   ])
 }
 
@@ -95,8 +95,8 @@ fn problem_count(text: Str, count: Int, style: Style) -> Run {
 fn difference(change: Int) -> Run {
   match change.sign() {
     0 => Run { text: "" }
-    1 => Run { text: " (+{change})", style: look.short }
-    else => Run { text: " ({change})", style: look.good }
+    1 => Run { text: " (+{change.with_commas()})", style: look.short }
+    else => Run { text: " ({change.with_commas()})", style: look.good }
   }
 }
 

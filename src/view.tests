@@ -33,7 +33,7 @@ fn screen_after(keys: Str) -> Text {
 
 test "the grid shows each group's hotel, the shortages and the closed days" {
   text = screen_after("")
-  expect text.contains("X 1 short ! 1 missed request 10 give back 1150")
+  expect text.contains("X 1 short ! 1 missed request 10 give back 1,150")
   expect text.contains("│Town Nights 4 5 │\n│Rome 2 1 2 │\n│Siena 1 1 1 │\n│Florence 2 1 X! │")
 }
 
@@ -108,6 +108,15 @@ test "ranking a hotel higher moves the first group into it" {
 test "the totals show what the last change did" {
   expect screen_after("]").contains("X 2 short (+1) ! 1 missed request 20 (+10)")
   expect screen_after("]]").contains("X 1 short (-1) ! 0 missed (-1) request 20 give back")
+}
+
+test "the totals and their changes have commas in their thousands" {
+  write_rome(1, 1, [("A", 10)], [(1, 10)])
+  var screen = Screen.new()
+  write_rome(1, 1, [("A", 10)], List.filled(1201, (1, 10)))
+  expect screen.press("r").contains("X 1,200 short (+1,200) ! 0 missed request 12,000 (+12,000)")
+  write_rome(1, 1, [("A", 10)], [(1, 10)])
+  expect screen.press("r").contains("X 0 short (-1,200) ! 0 missed request 0 (-12,000)")
 }
 
 test "a move that can't be made says why, until the next key" {
@@ -286,11 +295,11 @@ test "the example gives back all but the rooms around its shortages" {
   write_example()
   var screen = Screen.new()
   text = screen.press("4")
-  expect text.contains("X 3 short ! 14 missed request 38 give back 9924\n")
+  expect text.contains("X 3 short ! 14 missed request 38 give back 9,924\n")
   expect text.contains("\n176 room-nights are {still_held}")
 
   moved = screen.press("1jjJ4")
-  expect moved.contains("X 1 short") and moved.contains("request 10 (-28) give back 9940\n")
+  expect moved.contains("X 1 short") and moved.contains("request 10 (-28) give back 9,940\n")
   expect moved.contains("\n92 room-nights are {still_held}")
 }
 

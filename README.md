@@ -12,7 +12,7 @@ and to give back.
  Classic Italy                   1 Plan   2 Problems   3 Request   4 Give back
  X 3 short  ! 14 missed  request 38  give back 9,924
 ╭ Stops 1–7 × departures 1–20 ─────────────────────────────────────────────────╮
-│                  May                        Jun                        Jul   │
+│             2027 May                        Jun                        Jul   │
 │Town      Nights   1  3  8 12 15 16 22 24 29  2  5  6 12 14 19 23 26 27  3  5 │
 │Rome           3   1  2  1  1  1  2  1  3  1  1  1  3  1  3  1  1  1  3! 1  X │
 │Assisi         1   1  1  1  1  2  1  1  1  2  1  1  1  2  1  1  1  2  1  1  1 │

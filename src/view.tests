@@ -20,10 +20,14 @@ fn Screen.new(size: (Int, Int) = (80, 24)) -> Screen {
 
 // Returns the text on the screen after these keys, with each run of spaces made into one.
 fn Screen.press(edit self, keys: Str) -> Text {
+  @draw_after(keys).lines().map(line => line.words().list().join(" ")).join("\n")
+}
+
+fn Screen.draw_after(edit self, keys: Str) -> Text {
   @session.send_keys(keys)
   frame =
     @session.render((edit provider) => with ui.View = edit provider { show(edit @app, "trip") })
-  frame.text().lines().map(line => line.words().list().join(" ")).join("\n")
+  frame.text()
 }
 
 fn screen_after(keys: Str) -> Text {
@@ -52,6 +56,47 @@ test "a grid that doesn't fit scrolls, and says which part it shows" {
 
   expect screen_after("").contains("departures 1–20 of 25")
   expect screen_after(end).contains("departures 6–25 of 25")
+}
+
+// A stop of seven nights, where the first departure is short on its last night.
+fn write_long_stay() {
+  write_rome(7, 1, [("A", 10)], [])
+  io.save(
+    "trip/departures.csv",
+    "Date,Rooms\n2027-02-01,10\n2027-05-01,10\n2027-06-01,10\n2028-01-03,10\n",
+  )
+  io.save("trip/blocks.csv", "town,hotel,first_night,nights,rooms\nRome,A,2027-02-01,6,10\n")
+}
+
+test "months with one departure each are kept apart, and have their years" {
+  write_long_stay()
+  var screen = Screen.new()
+  lines = screen.draw_after("").lines().map(line => Text(line))
+  expect lines[3].starts_with("│             2027 Feb May Jun Jan 2028  ")
+  expect lines[4].starts_with("│Town      Nights   1   1   1   3        ")
+  expect lines[5].starts_with("│Rome           7   X   X   X   X        ")
+}
+
+test "twenty departures still fit if a few have a month to themselves" {
+  write_example()
+  days = io.read_text("trip/departures.csv").lines()[..19].join("\n")
+  io.save("trip/departures.csv", "{days}\n2027-04-30,10\n2027-08-01,10\n")
+  text = screen_after("")
+  expect text.contains("departures 1–20 ─") and text.contains("│ 2027 Apr May Jun Aug │")
+  expect text.contains("│Florence 2 ") and not text.lines()[..12].any(line => line.contains("…"))
+}
+
+test "a departure in each month can be reached, under its month and after its year" {
+  var departures = "date,rooms\n"
+  for month in 0..24 {
+    departures.add("{2027 + month / 12}-{(month % 12 + 1).zero_pad(2)}-09,1\n")
+  }
+
+  io.save("trip/departures.csv", departures)
+  expect screen_after("")
+    .contains("│ 2027 Jan Feb Mar Apr May Jun Jul Aug Sep Oct Nov Dec Jan 2028 Feb Mar │")
+  expect screen_after(end)
+    .contains("│ 2027 Oct Nov Dec Jan 2028 Feb Mar Apr May Jun Jul Aug Sep Oct Nov Dec │")
 }
 
 test "the stay under the cursor shows what each hotel had left, and who took the rest" {

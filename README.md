@@ -30,6 +30,7 @@ room-nights. Try `j` `j` `J`, which puts Siena before Florence and leaves one sh
 | `J` `K` | Move the stop later or earlier |
 | `[` `]` | Give one of its nights to the stop above or below. Repeat to carry it further |
 | Tab, `+` `-` | Pick one of the town's hotels, and rank it higher or lower |
+| `<` `>` | Scroll the panel through the nights of a long stay |
 | `u` `U` | Undo and redo |
 | `1` to `4` | Show the plan, the problems, the rooms to request or the rooms to give back |
 | `s` `r` | Save, and read the files again after you've edited them |

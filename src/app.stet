@@ -24,6 +24,8 @@ pub data App {
   cursor: Cell = Cell { departure: 0, stop: 0 },
   // The rank of the hotel that's picked in the cursor's town.
   hotel: Size = 0,
+  // How many of the stay's nights have been scrolled off the left of the panel.
+  nights_scrolled: Size = 0,
   // The totals from before the last change, to show whether it helped.
   previous: Totals? = none,
   undo_steps: List<Step> = [],
@@ -79,10 +81,14 @@ pub fn App.move_cursor(edit self, departures: Int, stops: Int) {
   })
 }
 
-// The hotel stays picked while the cursor moves along a stop's row.
+// The hotel stays picked, and the nights scrolled, while the cursor moves along a stop's row.
 pub fn App.go_to(edit self, cell: Cell) {
-  if cell.stop != @cursor.stop { @hotel = 0 }
+  if cell.stop != @cursor.stop { (@hotel, @nights_scrolled) = (0, 0) }
   @cursor = cell
+}
+
+pub fn App.scroll_nights(edit self, step: Int) {
+  @nights_scrolled = (@nights_scrolled + step).clamp(0, @trial.tour.stops[@cursor.stop].nights - 1)
 }
 
 pub fn App.open_page(edit self, page: Page) {
@@ -169,6 +175,7 @@ fn App.show_step(edit self, step: Step) {
   @trial = Frozen.of(Trial.new(step.tour.value, @trial.season))
   @cursor.stop = step.stop
   @hotel = step.hotel
+  @nights_scrolled = 0
 }
 
 pub fn App.refuse(edit self, reason: Str) { @notice = :refused(reason) }

@@ -11,6 +11,7 @@ const keys = [
   ("[ ]", "give a night to the stop above or below"),
   ("Tab", "pick one of the town's hotels"),
   ("+ -", "rank that hotel higher or lower"),
+  ("< >", "scroll through the nights of a long stay"),
   ("n", "go to the next problem"),
   ("u U", "undo or redo"),
   ("1 2 3 4", "change the page"),

@@ -18,11 +18,11 @@ pub fn show(app: App, width: Size, height: Size) {
   town = app.trial.tour.town_at(app.cursor.stop)
   departure = app.trial.season.departures[app.cursor.departure].date
   notes = request_note(app) + visit_notes(app) + rival_notes(app, choice.rivals)
-  (top, bottom) = look.window(town.hotels.size, app.hotel, height - 3 - min(notes.size, height / 2))
+  (top, bottom) = look.window(town.hotels.size, app.hotel, height - 4 - min(notes.size, height / 2))
 
-  // One night more than fits is drawn, so that the line ends in an ellipsis.
-  room = max(width - hotel_width - verdict_width, 0) / night_width + 1
-  nights = List.filled_by(min(stay.check_out - stay.check_in, room), at => stay.check_in + at)
+  room = max((width - 2 - hotel_width - verdict_width) / night_width, 1)
+  first = stay.check_in + app.nights_scrolled
+  nights = List.filled_by(min(stay.check_out - first, room), at => first + at)
 
   place = "{town.name}, {look.day_text(date_of(stay.check_in))}"
   group = "departure of {look.day_text(departure)} {departure.year}"
@@ -30,6 +30,7 @@ pub fn show(app: App, width: Size, height: Size) {
     "{place} · {group} · {stay.rooms.with_noun("room", "rooms")}",
     height: :fixed(height),
     () => {
+      look.line(legend(app.nights_scrolled, nights.size, stay.check_out - stay.check_in))
       look.line(heading(town.hotels.size, top, bottom, nights))
       for rank in top..bottom { look.line(hotel_row(app, choice, rank, nights)) }
       for note in notes { look.line([note]) }
@@ -37,10 +38,24 @@ pub fn show(app: App, width: Size, height: Size) {
   )
 }
 
+// This stands over the nights. If some are out of sight, it has the keys that scroll them.
+fn legend(first: Size, shown: Size, nights: Size) -> List<Run> {
+  part = if shown == nights {
+    ""
+  } else {
+    "  < nights {look.part_text(first, first + shown, nights)} >"
+  }
+
+  [Run { text: "{" ".repeat(hotel_width + verdict_width)}free/block{part}", style: look.muted }]
+}
+
 fn heading(hotels: Size, top: Size, bottom: Size, nights: [Night]) -> List<Run> {
   var runs: List<Run> = [
-    look.column("Hotels {look.part_text(top, bottom, hotels)}", hotel_width, look.muted),
-    look.column("free/block".pad_start(verdict_width - 2), verdict_width, look.muted),
+    look.column(
+      "Hotels {look.part_text(top, bottom, hotels)}",
+      hotel_width + verdict_width,
+      look.muted,
+    ),
   ]
   for night in nights {
     date = date_of(night)

@@ -135,6 +135,8 @@ fn cursor_keys(edit app: App) {
   if ui.is_pressed(:char('n')) { app.show_next_problem() }
   if ui.is_pressed(:tab) { app.pick_next_hotel(1) }
   if ui.is_pressed(:tab, mods: :shift) { app.pick_next_hotel(-1) }
+  if ui.is_pressed(:char('<')) { app.scroll_nights(-1) }
+  if ui.is_pressed(:char('>')) { app.scroll_nights(1) }
 }
 
 fn change_keys(edit app: App) {

@@ -102,10 +102,34 @@ test "a departure in each month can be reached, under its month and after its ye
 test "the stay under the cursor shows what each hotel had left, and who took the rest" {
   text = screen_after("l")
   expect text.contains("Rome, Wed 5 May · departure of Wed 5 May 2027 · 10 rooms")
-  expect text.contains("Hotels 1–2 free/block Wed 5 Thu 6")
+  expect text.contains("│ free/block │\n│Hotels 1–2 Wed 5 Thu 6 │")
   expect text.contains("▸1 Aurora 10 short Wed 5 May 0/10 10/10")
   expect text.contains(" 2 Borgo stays here 10/10 10/10")
   expect text.contains("The departure of Tue 4 May has 10 rooms at Aurora.")
+}
+
+test "free/block stands over the free rooms" {
+  var screen = Screen.new()
+  lines = screen.draw_after("").lines().map(line => Text(line))
+  expect lines[10].starts_with("│                                           free/block")
+  expect lines[11].starts_with("│Hotels 1–2                                 Tue 4   Wed 5")
+  expect lines[12].starts_with("│▸1 Aurora              stays here          10/10   10/10")
+}
+
+test "< and > reach every night of a long stay at 80 columns" {
+  write_long_stay()
+  expect screen_after("<").contains("< nights 1–4 of 7 > │\n│Hotels 1–1 Mon 1 Tue 2 Wed 3 Thu 4 │")
+  expect screen_after(">>>").contains(
+    "< nights 4–7 of 7 > │\n│Hotels 1–1 Thu 4 Fri 5 Sat 6 Sun 7 │\n"
+      + "│▸1 A 10 short Sun 7 Feb 10/10 10/10 10/10 0/0 │"
+  )
+  expect screen_after("{">".repeat(9)}<").contains("│Hotels 1–1 Sat 6 Sun 7 │")
+}
+
+test "the panel goes back to the first night after a change, and at another stop" {
+  expect screen_after(">l").contains("│Hotels 1–2 Thu 6 │")
+  expect screen_after(">-").contains("│Hotels 1–2 Tue 4 Wed 5 │")
+  expect screen_after(">jj").contains("│Hotels 1–1 Fri 7 Sat 8 │")
 }
 
 test "a hotel that's short only on a later night isn't said to have space" {
@@ -559,7 +583,7 @@ test "the totals, the grid and the panel show what the model says" (
   expect lines[5..9] == grid_rows(plan, lodgings)
   expect lines[10].contains("{lodgings[turn].town}, {day_name(lodgings[turn].days[0])} · ")
   for rank, row in hotel_rows(plan, sheets, turn) {
-    expect lines[12 + rank].ends_with("{rank + 1} {row}")
+    expect lines[13 + rank].ends_with("{rank + 1} {row}")
   }
 
   expect lines.filter(line => line.starts_with("│If the") or line.starts_with("│The departure"))
@@ -583,6 +607,7 @@ test "no keys take the cursor off the grid, or change the tour's length" (choice
     app = screen.app
     expect app.cursor.departure < 2 and app.cursor.stop < 3 and app.trial.tour.nights() == 5
     expect app.hotel < app.trial.tour.town_at(app.cursor.stop).hotels.size
+    expect app.nights_scrolled < app.trial.tour.stops[app.cursor.stop].nights
   }
 }
 

@@ -25,6 +25,9 @@ fn Month.gap(self) -> Size { max(@label.size + 1 - (@end - @first) * cell_width,
 // What's shown across the grid.
 data Columns { town_width: Size, first: Size, end: Size, months: List<Month> }
 
+// How tall the grid has to be to show one stop, with its border.
+pub const min_height = 1 + header_rows + 2
+
 // How tall the grid is if every stop is shown, with its border.
 pub fn full_height(app: App) -> Size { app.trial.tour.stops.size + header_rows + 2 }
 

@@ -30,8 +30,12 @@ pub fn show(app: App, width: Size, height: Size) {
     "{place} · {group} · {stay.rooms.with_noun("room", "rooms")}",
     height: :fixed(height),
     () => {
-      look.line(legend(app.nights_scrolled, nights.size, stay.check_out - stay.check_in))
-      look.line(heading(town.hotels.size, top, bottom, nights))
+      // On a low screen, the headings make way for a hotel.
+      if height >= 5 {
+        look.line(legend(app.nights_scrolled, nights.size, stay.check_out - stay.check_in))
+      }
+
+      if height >= 4 { look.line(heading(town.hotels.size, top, bottom, nights)) }
       for rank in top..bottom { look.line(hotel_row(app, choice, rank, nights)) }
       for note in notes { look.line([note]) }
     },

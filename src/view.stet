@@ -116,7 +116,8 @@ fn status_line(edit app: App) {
 
 fn plan_page(edit app: App) {
   ui.with_size((columns, rows) => {
-    grid_height = min(grid_view.full_height(app), max(rows - min_stay_height, rows / 2))
+    share = max(max(rows - min_stay_height, rows / 2), grid_view.min_height)
+    grid_height = min(min(grid_view.full_height(app), share), rows)
     grid_view.show(app, columns, grid_height)
     stay_view.show(app, columns, rows - grid_height)
   })

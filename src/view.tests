@@ -99,6 +99,17 @@ test "a departure in each month can be reached, under its month and after its ye
     .contains("│ 2027 Oct Nov Dec Jan 2028 Feb Mar Apr May Jun Jul Aug Sep Oct Nov Dec │")
 }
 
+test "at 12 rows the grid shows the cursor's stop, and the panel its hotel" {
+  write_long_stay()
+  var screen = Screen.new((80, 12))
+  text = screen.press("")
+  expect text.contains("│Rome 7 X X X X │") and text.contains("│▸1 A 10 short Sun 7 Feb")
+
+  write_example()
+  io.save("trip/request.csv", "out of date")
+  expect screen.press("rjjj").contains("│Siena 2 1 1")
+}
+
 test "the stay under the cursor shows what each hotel had left, and who took the rest" {
   text = screen_after("l")
   expect text.contains("Rome, Wed 5 May · departure of Wed 5 May 2027 · 10 rooms")

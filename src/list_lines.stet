@@ -97,7 +97,7 @@ pub fn counts_of(lines: [Line], tour: Tour) -> RoomCounts {
         == added.at(hotel.id, night) - removed.at(hotel.id, night)
     }
 
-    id = find_hotel(tour, line)
+    id = find_hotel(tour, line.town, line.hotel)
       else fail BadLines { at, message: "the tour has no hotel {line.hotel} in {line.town}" }
     end = line.first_night.plus_days(line.nights)
       else fail BadLines { at, message: "the block would end after the year 9999" }
@@ -117,13 +117,14 @@ pub fn counts_of(lines: [Line], tour: Tour) -> RoomCounts {
   added.beyond(removed)
 }
 
-fn find_hotel(tour: Tour, line: Line) -> HotelId? {
+pub fn find_hotel(tour: Tour, town_name: Str, hotel_name: Str) -> HotelId? {
   claim every town in tour.towns, hotel in town.hotels {
-    (result == hotel.id) == line.is_for(town.name, hotel.name)
+    (result == hotel.id)
+      == (key_of(town_name) == key_of(town.name) and key_of(hotel_name) == key_of(hotel.name))
   }
 
-  town = try tour.towns.first_where(named => key_of(named.name) == key_of(line.town))
-  town.hotels.first_where(hotel => key_of(hotel.name) == key_of(line.hotel))?.id
+  town = try tour.towns.first_where(named => key_of(named.name) == key_of(town_name))
+  town.hotels.first_where(hotel => key_of(hotel.name) == key_of(hotel_name))?.id
 }
 
 // Whether the lines have the rooms of the hotels before this rank in this town, and no others.

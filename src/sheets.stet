@@ -1,8 +1,11 @@
-// The files that people open in a spreadsheet: the departures, the blocks, and the two lists.
+// The files that people open in a spreadsheet: the departures, the blocks, the terms and the lists.
 import csv
-import ./list_lines { Line, counts_of, lines_of }
-import ./rooms { RoomCounts }
+import time { Date }
+import ./list_lines { Line, counts_of, find_hotel, lines_of }
+import ./money { Money }
+import ./rooms { HotelId, RoomCounts }
 import ./season { Departure }
+import ./terms { Price, Rate, ReleaseDays, Term, Terms }
 import ./tour { Tour }
 import ./tour_file { Mistake }
 
@@ -91,6 +94,37 @@ pub fn read_blocks(source: [u8], tour: Tour) -> RoomCounts {
       Mistake { message: e.message }
     }
   }
+}
+
+data TermsLine { town: Text, hotel: Text, from: Date, price: Money, release_days: ReleaseDays }
+TermsLine is csv.Csv
+
+pub fn read_terms(source: [u8], tour: Tour, today: Date) -> Terms {
+  var terms = List<Term>(), seen = Set<(HotelId, Date)>()
+  for (at, line) in records_in<TermsLine>(source) {
+    hotel = hotel_on(at, line.town, line.hotel, tour)
+    price = Price.of(line.price.cents) else fail mistake_on(at, "that price is too high")
+    if not seen.add((hotel, line.from)) {
+      fail mistake_on(at, "{line.hotel} in {line.town} already has a line from {line.from}")
+    }
+
+    rate = Rate { price, release_days: line.release_days }
+    terms.push(Term { hotel, from: line.from.day_number(), rate })
+  }
+
+  covered = Set.of(terms.map(term => term.hotel))
+  for town in tour.towns {
+    if town.hotels.first_where(hotel => not covered.has(hotel.id)) is some(hotel) {
+      fail Mistake { message: "it has no line for {hotel.name} in {town.name}" }
+    }
+  }
+
+  Terms.new(terms, today)
+}
+
+fn hotel_on(line: Size, town: Str, hotel: Str, tour: Tour) -> HotelId {
+  find_hotel(tour, town, hotel)
+    else fail mistake_on(line, "the tour has no hotel {hotel} in {town}")
 }
 
 // Whether a saved list has text outside the columns that a save fills, or can't be read as a list.

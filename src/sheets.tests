@@ -85,6 +85,52 @@ test "bad blocks are refused" {
   expect mistake_in_blocks("Rome,Borgo,2027-05-01,0,5").contains("nights")
 }
 
+const usual_terms =
+  "Rome,Aurora,2027-05-01,60,14\nSiena,Campo,2027-05-01,0,0\nFlorence,Duomo,2027-05-01,70,7"
+
+// These lines are the fifth and later, after one for each hotel but Borgo.
+fn terms_from(lines: Str) -> Terms {
+  read_terms("town,hotel,from,price,release_days\n{usual_terms}\n{lines}", small_tour(), may(1))
+}
+
+fn mistake_in_terms(lines: Str) -> Text {
+  _ = terms_from(lines) catch e { return e.message }
+  "none"
+}
+
+test "a line of the terms applies until the next by date, and the earliest covers earlier nights" {
+  terms = terms_from("Rome,Borgo,2027-05-10,120,45\nrome,BORGO,2027-05-03,\"89,5\",30")
+  early = Rate { price: 8950, release_days: 30 }
+  late = Rate { price: 12000, release_days: 45 }
+  expect [1, 3, 9, 10, 31].map(day => terms.rate_on(1, may(day).day_number()))
+    == [early, early, early, late, late]
+  expect terms.rate_on(0, may(31).day_number()) == Rate { price: 6000, release_days: 14 }
+  expect terms.rate_on(2, 0) == Rate { price: 0, release_days: 0 }
+}
+
+test "bad terms are refused, with the line or the hotel" {
+  expect mistake_in_terms("") == "it has no line for Borgo in Rome"
+  expect mistake_in_terms("Rome,aurora,2027-05-01,60,14")
+    == "line 5: aurora in Rome already has a line from 2027-05-01"
+  expect mistake_in_terms("Rome,C,2027-05-01,60,14") == "line 5: the tour has no hotel C in Rome"
+  expect mistake_in_terms("Rome,Borgo,2027-05-01,92233720368547758.07,0") == "none"
+  expect mistake_in_terms("Rome,Borgo,2027-05-01,92233720368547758.08,0")
+    == "line 5: that price is too high"
+  for (cells, column) in [
+    ("1.250,14", "price"),
+    ("-5,14", "price"),
+    (",14", "price"),
+    ("60,1.5", "release_days"),
+    ("60,-1", "release_days"),
+    ("60,", "release_days"),
+  ] {
+    mistake = mistake_in_terms("Rome,Borgo,2027-05-01,{cells}")
+    expect mistake.contains("line 5") and mistake.contains(column)
+  }
+
+  expect mistake_in_terms("Rome,Borgo,2027-05-01,89,50,14").contains("line 5")
+}
+
 test "a list joins nights in a row that have the same count, within one hotel" {
   list = write_list(blocks_of([[4, 4, 0, 4, 5], [0, 0, 0, 0, 0, 5]]), small_tour(), header)
   expect list.starts_with("\u{feff}")

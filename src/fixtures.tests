@@ -60,7 +60,7 @@ pub fn season_of(days: [Int]) -> Season {
     blocks.add(hotel, may(1).day_number(), may(31).day_number() + 1, 10)
   }
 
-  Season.new(days.map(day => Departure { date: may(day), rooms: 10 }), blocks)
+  Season.new(days.map(day => Departure { date: may(day), rooms: 10 }), blocks, none)
 }
 
 // The folder "trip" has `small_tour`, and the same season as `season_of([4, 5])`.
@@ -90,6 +90,25 @@ pub fn write_rome(nights: Int, block_nights: Int, blocks: [(Str, Int)], departur
 
   groups = departures.map(((day, rooms)) => "{may(day)},{rooms}\n")
   io.save("trip/departures.csv", "date,rooms\n{groups.join("")}")
+}
+
+pub fn date(text: Str) -> Date { Date.parse(text) else panic("that's a date") }
+
+pub fn write_terms(lines: [Text]) {
+  io.save("trip/terms.csv", "town,hotel,from,price,release_days\n{lines.join("\n")}\n")
+}
+
+// Two nights in Rome, where the second of three groups is short. Hotel A has two prices.
+pub fn write_rome_with_terms() {
+  write_rome(2, 10, [("A", 10), ("B", 6)], [(1, 10), (2, 8), (6, 4)])
+  replace_in("blocks.csv", "B,2027-05-01,10", "B,2027-05-01,4")
+  write_terms(["Rome,A,2027-05-10,120,45", "Rome,A,2027-05-03,89.50,30", "Rome,B,2027-05-01,60,14"])
+}
+
+pub fn replace_in(name: Str, before: Str, after: Str) {
+  text = io.read_text("trip/{name}")
+  if not text.contains(before) { panic("{name} has no {before}") }
+  io.save("trip/{name}", text.replace(before, after))
 }
 
 const example_files = embed "../example/"

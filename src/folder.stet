@@ -1,6 +1,9 @@
-// The folder that holds one tour's season: three files to read, and two lists that a save writes.
+// The folder that holds one tour's season: the files to read, and the lists that a save writes.
 import file_changes { Snapshot }
 import io
+import system
+import time { Date }
+import zone
 import ./outlook { Outlook }
 import ./rooms { RoomCounts }
 import ./season { Season }
@@ -8,8 +11,18 @@ import ./sheets
 import ./tour { Tour }
 import ./tour_file
 
-// What the three files held when they were last read or saved.
-pub data Sources { tour: List<u8>, departures: List<u8>, blocks: List<u8> }
+// What the files held when they were last read or saved.
+pub data Sources {
+  tour: List<u8>,
+  departures: List<u8>,
+  blocks: List<u8>,
+  terms: DatedTerms? = none,
+  // The date that the planner gave in place of the computer's.
+  fixed_today: Date? = none,
+}
+
+// terms.csv, and the day on which it was read. Without that file, nothing depends on the date.
+pub data DatedTerms { text: List<u8>, today: Date }
 
 pub data Contents { tour: Tour, season: Season, sources: Sources }
 
@@ -20,6 +33,14 @@ pub fn BadFile.text(self) -> Text { "{@name}: {@message}" }
 
 // One of the files has been edited since it was read, so nothing was saved.
 pub data Outdated {}
+
+// The date has changed since the files were read, so nothing was saved.
+pub data NewDay {}
+
+// The computer's time zone can't be found, and so neither can its date.
+pub data NoDate {}
+
+pub fn NoDate.text(self) -> Text { "this computer's time zone is unknown, so give --today DATE" }
 
 pub table ListFile | file_name: Str {
   request          | "request.csv"
@@ -34,12 +55,29 @@ pub data Unfinished { error: io.Error }
 
 const time_to_wait_for_lock = 2s
 
-pub fn read_sources(folder: Path) -> Sources {
+pub fn read_sources(folder: Path, fixed_today: Date? = none) -> Sources {
   Sources {
     tour: io.read("{folder}/tour.json"),
     departures: io.read("{folder}/departures.csv"),
     blocks: io.read("{folder}/blocks.csv"),
+    terms: read_terms(folder, fixed_today),
+    fixed_today,
   }
+}
+
+fn read_terms(folder: Path, fixed_today: Date?) -> DatedTerms? {
+  text = try read_if_there("{folder}/terms.csv")
+  DatedTerms { text, today: fixed_today else local_date() }
+}
+
+fn local_date() -> Date {
+  here = zone.local(system.time_zone()) catch _ { fail NoDate {} }
+  here.to_local(Clock.now()).date
+}
+
+fn read_if_there(path: Path) -> List<u8>? {
+  source = io.read(path) catch io.Error { reason: :missing, .. } { return none }
+  source
 }
 
 pub fn parse(take sources: Sources) -> Contents {
@@ -50,7 +88,7 @@ pub fn parse(take sources: Sources) -> Contents {
   parse_for(tour, sources)
 }
 
-// Reads the departures and the blocks for a tour that's already in hand.
+// Reads the departures, the blocks and the terms for a tour that's already in hand.
 pub fn parse_for(take tour: Tour, take sources: Sources) -> Contents {
   departures = sheets.read_departures(sources.departures, tour) catch e {
     fail BadFile { name: "departures.csv", message: e.message }
@@ -60,7 +98,11 @@ pub fn parse_for(take tour: Tour, take sources: Sources) -> Contents {
     fail BadFile { name: "blocks.csv", message: e.message }
   }
 
-  Contents { tour, season: Season.new(departures, blocks), sources }
+  terms = sources.terms.map(dated => sheets.read_terms(dated.text, tour, dated.today)) catch e {
+    fail BadFile { name: "terms.csv", message: e.message }
+  }
+
+  Contents { tour, season: Season.new(departures, blocks, terms), sources }
 }
 
 // Whether a list in the folder has other rooms than this tour and season call for. One that's
@@ -78,8 +120,7 @@ pub fn has_stale_lists(folder: Path, tour: Tour, season: Season) -> Bool {
 }
 
 fn read_list(path: Path, tour: Tour) -> RoomCounts? {
-  source = io.read(path) catch io.Error { reason: :missing, .. } { return none }
-  sheets.read_blocks(source, tour)
+  sheets.read_blocks(try read_if_there(path), tour)
 }
 
 // A file that can't be read may have notes, for all that anyone can tell.
@@ -97,7 +138,12 @@ pub fn save(
   agreed: [ListFile] = [],
 ) {
   _lock = io.lock("{folder}/", wait: time_to_wait_for_lock)
-  if read_sources(folder) != sources { fail Outdated {} }
+  now = read_sources(folder, sources.fixed_today)
+  if now.terms is some(dated) and sources.terms is some(seen) and dated.today != seen.today {
+    fail NewDay {}
+  }
+
+  if now != sources { fail Outdated {} }
   lists = ListFile.all.filter(list => has_notes("{folder}/{list.file_name}", tour))
   if lists.any(list => not agreed.has(list)) { fail HasNotes { lists } }
   replace_files(folder, tour, outlook, edit sources) catch error { fail Unfinished { error } }

@@ -1,4 +1,4 @@
-// tourstops FOLDER
+// tourstops FOLDER [--today DATE]
 //
 // Lets a planner rearrange a tour, and shows what that does to every departure's hotel rooms.
 import cli
@@ -6,16 +6,21 @@ import io
 import screen_io { ScreenIo }
 import system
 import terminal
+import time { Date }
 import extra/term_ui as ui
 import ./app { App }
 import ./folder
 import ./storage
 import ./view
 
-// Tests a tour against its hotel blocks. FOLDER has tour.json, departures.csv and blocks.csv.
-data Options { folder: cli.File }
+// Tests a tour against its hotel blocks. FOLDER has tour.json, departures.csv and blocks.csv, and
+// may have terms.csv.
+data Options {
+  folder: cli.File,
+  today: Date?,  // judge the deadlines on this day, and not by the computer's date
+}
 
-Options is cli.Cli { folder as "FOLDER" }
+Options is cli.Cli { folder as "FOLDER", today as "--today DATE" }
 
 // How long the program has to finish after a signal such as SIGTERM.
 const time_to_stop = 5s
@@ -38,9 +43,10 @@ fn run_on_screen(edit app: App, path: Path) -> ui.Ending {
 fn main() -> u8 {
   options = cli.read<Options>("tourstops") catch e { return cli.report(e) }
   path = options.folder.path()
-  var app = storage.open(path) catch e {
+  var app = storage.open(path, options.today) catch e {
     message = match e {
       io.Error(error) => error.unquoted()
+      folder.NoDate(reason) => reason.text()
       folder.BadFile(bad) => bad.text()
     }
 

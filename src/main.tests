@@ -3,7 +3,7 @@ import sockets { FakeSignals }
 import system { FakeEnv, FakeLog, FakeStdin, FakeStdout }
 import tasks
 import unix { FakeTerminal }
-import ./fixtures { disk_with_trip }
+import ./fixtures { disk_with_trip, replace_in, write_rome_with_terms }
 
 with Env = FakeEnv { vars: Map(), arguments: ["trip"] },
   Fs, Disk, FileInfo, FileControl = disk_with_trip(),
@@ -111,4 +111,24 @@ test "a mistake in a file is reported before the screen is taken over" {
 test "a missing file is named" {
   _ = Fs.files.swap_remove("trip/departures.csv")
   expect main() == 1 and Log.lines == ["tourstops: trip/departures.csv: no such file or folder"]
+}
+
+test "a mistake in the terms is reported with the file's name, and the line or the hotel" {
+  write_rome_with_terms()
+  (before, after, fault) = each(
+    ("Rome,B,2027-05-01,60,14", "", "no line for B in Rome"),
+    (",14", ",14\nRome,B,2027-05-01,70,7", "line 5"),
+    (",14", ",14\nRome,C,2027-05-01,70,7", "line 5"),
+    (",60,", ",1.250,", "line 4"),
+    (",60,", ",-5,", "line 4"),
+    (",14", ",1.5", "line 4"),
+  )
+  replace_in("terms.csv", before, after)
+  expect main() == 1 and Stdout.out.is_empty()
+  expect Log.lines[0].starts_with("tourstops: terms.csv: ") and Log.lines[0].contains(fault)
+}
+
+test "--today has to be a date" {
+  Env.arguments = ["trip", "--today", "2027-02-30"]
+  expect main() == 2 and Stdout.out.is_empty() and Log.lines[0].contains("--today")
 }

@@ -23,7 +23,7 @@ test "the earlier departure is housed first, whatever order they're listed in" {
 
 test "departures on one date keep their order" {
   departures = [30, 10, 20].map(count => Departure { date: may(1), rooms: u32(count) })
-  expect Season.new(departures, RoomCounts.new()).departures == departures
+  expect Season.new(departures, RoomCounts.new(), none).departures == departures
 }
 
 test "an earlier departure's last stop comes before a later one's first" {

@@ -1,8 +1,9 @@
-// The season's departures and blocks, and the stays that a tour makes of them.
+// The season's departures, blocks and terms, and the stays that a tour makes of them.
 import csv
 import time { Date }
 import ./housing { Stay }
 import ./rooms { RoomCounts }
+import ./terms { Terms }
 import ./tour { Tour }
 
 pub type GroupRooms = u32 where it >= 1, "has to be at least 1"
@@ -10,22 +11,31 @@ pub type GroupRooms = u32 where it >= 1, "has to be at least 1"
 // `date` is the first night of the tour.
 pub data Departure is csv.Csv { date: Date, rooms: GroupRooms }
 
-pub type Season { pub readonly departures: List<Departure>, pub readonly blocks: RoomCounts }
+pub type Season {
+  pub readonly departures: List<Departure>,
+  pub readonly blocks: RoomCounts,
+  pub readonly terms: Terms?,
+}
   // This is the order in which groups are housed.
   claim every later in 0..@departures.size, earlier in 0..later {
     @departures[earlier].date.day_number() <= @departures[later].date.day_number()
   }
 
 // Departures that share a date keep the order that they're given in.
-pub fn Season.new(departures: [Departure], take blocks: RoomCounts) -> Season {
+pub fn Season.new(departures: [Departure], take blocks: RoomCounts, take terms: Terms?) -> Season {
   claim is_permutation(result.departures, departures) and identical(result.blocks, blocks)
+  claim result.terms == terms
   claim keeps_ties(
     result.departures,
     departures,
     (a, b) => a.date.day_number() < b.date.day_number(),
   )
 
-  Season { departures: departures.sorted_by(departure => departure.date.day_number()), blocks }
+  Season {
+    departures: departures.sorted_by(departure => departure.date.day_number()),
+    blocks,
+    terms,
+  }
 }
 
 // Whether this is a departure's stay at a stop, for all of its rooms, from the day that it leaves

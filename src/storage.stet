@@ -1,11 +1,12 @@
 // Opening the folder, and then saving and rereading it. While the screen is up, a failure becomes a
 // notice, and the planner's arrangement is kept.
 import io
+import time { Date }
 import ./app { App, SaveOrder }
-import ./folder { BadFile, HasNotes, Outdated, Unfinished }
+import ./folder { BadFile, HasNotes, NewDay, NoDate, Outdated, Unfinished }
 
-pub fn open(path: Path) -> App {
-  var app = App.new(folder.parse(folder.read_sources(path)))
+pub fn open(path: Path, fixed_today: Date? = none) -> App {
+  var app = App.new(folder.parse(folder.read_sources(path, fixed_today)))
   check_lists(edit app, path)
   app
 }
@@ -23,6 +24,8 @@ pub fn save(edit app: App, path: Path, order: SaveOrder = SaveOrder {}) -> Bool 
   folder.save(path, trial.tour, trial.report.outlook, edit app.sources, order.overwriting) catch e {
     match e {
       Outdated(_) => app.refuse("Not saved: a file has been edited. Press r to read it, then s.")
+      NewDay(_) => app.refuse("Not saved: the date has changed. Press r, then s.")
+      NoDate(reason) => app.refuse("Not saved: {reason.text()}")
       HasNotes(found) =>
         app.dialog = :overwrite_notes(SaveOrder { ..order, overwriting: found.lists })
       io.Error(error) => app.refuse("Not saved: {error.unquoted()}")
@@ -44,24 +47,32 @@ pub fn save(edit app: App, path: Path, order: SaveOrder = SaveOrder {}) -> Bool 
   true
 }
 
-// Takes in new departures and blocks, and keeps the planner's arrangement. If tour.json has been
-// edited too, that replaces the arrangement, but unsaved changes go only if `may_discard`.
+// Takes in new departures, blocks and terms, and today's date, and keeps the planner's arrangement.
+// If tour.json has been edited too, that replaces the arrangement, but unsaved changes go only if
+// `may_discard`.
 pub fn reread(edit app: App, path: Path, may_discard: Bool) {
   {
-    sources = folder.read_sources(path)
+    sources = folder.read_sources(path, app.sources.fixed_today)
+    sheets = if sources.terms is none {
+      "the departures and the blocks"
+    } else {
+      "the departures, the blocks and the terms"
+    }
+
     if sources.tour == app.sources.tour {
       app.change_season(folder.parse_for(app.trial.tour, sources))
       check_lists(edit app, path)
-      app.confirm("Read the departures and the blocks again.")
+      app.confirm("Read {sheets} again.")
     } else if app.has_unsaved_tour() and not may_discard {
       app.dialog = :discard_changes
     } else {
-      app = open(path)
-      app.confirm("Read the tour, the departures and the blocks again.")
+      app = open(path, sources.fixed_today)
+      app.confirm("Read the tour, {sheets} again.")
     }
   } catch e {
     match e {
       io.Error(error) => app.refuse("Not read: {error.unquoted()}")
+      NoDate(reason) => app.refuse("Not read: {reason.text()}")
       BadFile(bad) => app.refuse("Not read: {bad.text()}")
     }
   }

@@ -1,4 +1,8 @@
-import ./fixtures { disk_with_trip }
+import clock { FakeClock }
+import system { FakeEnv }
+import tasks
+import ./app { Notice }
+import ./fixtures { date, disk_with_trip, replace_in, write_rome_with_terms }
 
 with Fs, Disk, FileInfo, FileControl = disk_with_trip()
 
@@ -40,4 +44,74 @@ test "a save that can't begin says so, and leaves nothing in doubt" {
   _ = Fs.files.swap_remove("trip/blocks.csv")
   expect not save(edit app, "trip") and not app.has_unsaved_changes()
   expect app.notice == :refused("Not saved: trip/blocks.csv: no such file or folder")
+}
+
+const edited = Notice.refused("Not saved: a file has been edited. Press r to read it, then s.")
+
+test "a save is refused until the terms are read, if they've been edited, added or removed" {
+  write_rome_with_terms()
+  change = each("edit", "add", "remove")
+  if change == "add" { io.remove("trip/terms.csv") }
+  var app = open("trip")
+  match change {
+    "edit" => replace_in("terms.csv", ",60,", ",65,")
+    "add" => write_rome_with_terms()
+    else => io.remove("trip/terms.csv")
+  }
+
+  before = copy Fs.files
+  expect not save(edit app, "trip") and app.notice == edited and Fs.files == before
+  reread(edit app, "trip", may_discard: false)
+  expect save(edit app, "trip")
+}
+
+fn App.today(self) -> Date? { @trial.season.terms?.today }
+
+// It's 23:30 on 1 March 2027 in a zone that's nine hours ahead, where the day ends before UTC's.
+fn late_evening() -> FakeClock {
+  FakeClock { ms: (date("2027-03-01").start_of_day() + 870m).ms() }
+}
+
+fn in_zone(name: Str) -> FakeEnv {
+  FakeEnv { vars: Map.of_pairs([("TZ", Text(name))]), arguments: [] }
+}
+
+test "after local midnight, a save is refused until the files are read again"
+    with Clock = late_evening(), Env = in_zone("JST-9") {
+  write_rome_with_terms()
+  var app = open("trip")
+  expect app.today() == date("2027-03-01") and save(edit app, "trip")
+
+  _ = tasks.sleep(1h)
+  before = copy Fs.files
+  app.move_hotel(:down)
+  expect not save(edit app, "trip") and Fs.files == before and app.today() == date("2027-03-01")
+  expect app.notice == :refused("Not saved: the date has changed. Press r, then s.")
+
+  reread(edit app, "trip", may_discard: false)
+  expect app.today() == date("2027-03-02") and app.has_unsaved_tour() and save(edit app, "trip")
+}
+
+test "a date that the planner gave lasts through midnight, and through a new tour"
+    with Clock = late_evening(), Env = in_zone("JST-9") {
+  write_rome_with_terms()
+  var app = open("trip", date("2027-04-07"))
+  _ = tasks.sleep(1h)
+  expect save(edit app, "trip")
+  if each(true, false) { io.append_lines("trip/tour.json", " ") }
+  reread(edit app, "trip", may_discard: false)
+  expect app.today() == date("2027-04-07") and save(edit app, "trip")
+}
+
+test "without terms, neither midnight nor the time zone matters"
+    with Clock = late_evening(), Env = in_zone("Nowhere/Land") {
+  var app = open("trip")
+  _ = tasks.sleep(24h)
+  expect save(edit app, "trip")
+
+  write_rome_with_terms()
+  reread(edit app, "trip", may_discard: false)
+  expect app.notice
+    == :refused("Not read: this computer's time zone is unknown, so give --today DATE")
+  expect open("trip", date("2027-04-07")).today() == date("2027-04-07")
 }

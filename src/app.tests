@@ -1,15 +1,18 @@
 // Compares the program with the model, from the text of its files to the text of its lists.
+import clock { FakeClock }
 import io
-import system { FakeDisk }
+import system { FakeDisk, FakeEnv }
 import time { Date }
 import ./fixtures { may, negated }
-import ./folder
-import ./model { Block, Group, Lists, Move, Plan, Sheets }
+import ./folder { DatedTerms }
+import ./model { Block, Deals, Group, Lists, Move, Plan, Sheets }
 import ./rooms { RoomCounts }
 import ./sheets { write_list }
 import ./storage
 
-with Fs, Disk, FileInfo, FileControl = FakeDisk.new()
+with Fs, Disk, FileInfo, FileControl = FakeDisk.new(),
+  Clock = FakeClock.new(),
+  Env = FakeEnv { vars: Map.of_pairs([("TZ", "UTC")]), arguments: [] }
 
 fn App.apply(edit self, move: Move) {
   (:stop(at, _) | :night(at, _) | :hotel(at, _, _)) = move
@@ -68,6 +71,9 @@ fn open(sheets: Sheets) -> App {
     tour: Plan {}.tour_json().into_bytes(),
     departures: sheets.departures_csv().into_bytes(),
     blocks: sheets.blocks_csv().into_bytes(),
+    terms: sheets.deals.map(deals => {
+      DatedTerms { text: deals.terms_csv().into_bytes(), today: may(deals.today) }
+    }),
   }))
 }
 
@@ -152,6 +158,7 @@ type Action =
   | add_block(Block)
   | add_group(Group)
   | drop_group
+  | set_deals(Deals?)
 
 // The model of the folder. `edits` counts those that were made to tour.json by hand.
 data Files { plan: Plan = Plan {}, edits: Int = 0, sheets: Sheets, lists: Lists? = none }
@@ -175,7 +182,7 @@ fn Desk.act(edit self, action: Action, edit files: Files) {
     }
     :undo => if @past.pop() is some(plan) { @future.push(replace(edit @plan, plan)) }
     :redo => if @future.pop() is some(plan) { @past.push(replace(edit @plan, plan)) }
-    :save => if files.edits == @seen.edits and files.sheets == @seen.sheets {
+    :save => if files.edits == @seen.edits and files.sheets.texts() == @seen.sheets.texts() {
       files.plan = @plan
       files.lists = @plan.lists(files.sheets)
       @seen = files
@@ -193,6 +200,7 @@ fn Desk.act(edit self, action: Action, edit files: Files) {
     :add_block(block) => files.sheets.blocks.push(block)
     :add_group(group) => files.sheets.others.push(group)
     :drop_group => _ = files.sheets.others.pop()
+    :set_deals(deals) => files.sheets.deals = deals
   }
 }
 
@@ -204,6 +212,9 @@ fn write_tour(files: Files) {
 fn write_sheets(files: Files) {
   io.save("trip/departures.csv", files.sheets.departures_csv())
   io.save("trip/blocks.csv", files.sheets.blocks_csv())
+  deals = files.sheets.deals else return io.remove("trip/terms.csv")
+  io.save("trip/terms.csv", deals.terms_csv())
+  Clock.ms = may(deals.today).start_of_day().ms()
 }
 
 // `files` has what the planner's edit leaves in them.
@@ -216,7 +227,7 @@ fn App.act(edit self, action: Action, files: Files) {
     :reread(may_discard) => storage.reread(edit self, "trip", may_discard)
     :restart => self = storage.open("trip")
     :edit_tour(_) => write_tour(files)
-    :add_block(_) | :add_group(_) | :drop_group => write_sheets(files)
+    :add_block(_) | :add_group(_) | :drop_group | :set_deals(_) => write_sheets(files)
   }
 }
 
@@ -256,6 +267,8 @@ fn check_session(sheets: Sheets, actions: [Action]) {
     expect app.lists() == desk.plan.lists(desk.seen.sheets)
     expect app.trial.report.outlook.held.room_nights()
       == desk.plan.held_room_nights(desk.seen.sheets)
+    expect app.trial.report.outlook.wasted.room_nights()
+      == desk.plan.wasted_room_nights(desk.seen.sheets)
     expect app.has_unsaved_changes()
       == (desk.plan != desk.seen.plan or not desk.seen.has_right_lists())
     expect (app.undo_steps.size, app.redo_steps.size) == (desk.past.size, desk.future.size)

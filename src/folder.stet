@@ -111,7 +111,7 @@ pub fn has_stale_lists(folder: Path, tour: Tour, season: Season) -> Bool {
   {
     request = read_list("{folder}/request.csv", tour)
     give_back = read_list("{folder}/give-back.csv", tour)
-    outlook = Outlook.new(season.stays(tour), season.blocks)
+    outlook = Outlook.new(season.stays(tour), season.blocks, season.terms)
     (request is some(listed) and not listed.has_same_rooms(outlook.request))
       or (give_back is some(listed) and not listed.has_same_rooms(outlook.give_back))
   } catch _ {

@@ -6,7 +6,7 @@ with Fs, Disk, FileInfo, FileControl = disk_with_trip()
 fn load() -> Contents { parse(read_sources("trip")) }
 
 fn outlook_of(contents: Contents) -> Outlook {
-  Outlook.new(contents.season.stays(contents.tour), contents.season.blocks)
+  Outlook.new(contents.season.stays(contents.tour), contents.season.blocks, contents.season.terms)
 }
 
 fn save_contents(edit contents: Contents) {

@@ -19,8 +19,59 @@ pub table Inn | town: Str {
 pub data Group { day: Day, rooms: Few }
 pub data Block { inn: Inn, day: Day, nights: Day, rooms: Few }
 
+// A `price` counts steps of 89.55.
+pub data Offer { price: FewOrNone, release_days: FewOrNone }
+pub data Deal { inn: Inn, from: Day, offer: Offer }
+
+// Each inn has its `usual` offer from 8 May, and then the `others`.
+pub data Deals { today: Day, usual: [Offer; 5], others: List<Deal> }
+
 // Each inn has its `usual` rooms for three weeks, and then those of the `blocks`.
-pub data Sheets { first: Group, others: List<Group>, usual: [FewOrNone; 5], blocks: List<Block> }
+pub data Sheets {
+  first: Group,
+  others: List<Group>,
+  usual: [FewOrNone; 5],
+  blocks: List<Block>,
+  deals: Deals? = none,
+}
+
+// A second line for the same inn and date is left out.
+fn Deals.lines(self) -> List<Deal> {
+  var lines = Inn.all.map(inn => Deal { inn, from: 8, offer: @usual[Int(inn)] })
+  for deal in @others {
+    if not lines.any(line => (line.inn, line.from) == (deal.inn, deal.from)) { lines.push(deal) }
+  }
+
+  lines
+}
+
+fn Offer.cents(self) -> Int { @price * 8955 }
+
+fn amount_of(cents: Int) -> Text { "{cents / 100}.{(cents % 100).zero_pad(2)}" }
+
+pub fn Deals.terms_csv(self) -> Text {
+  "town,hotel,from,price,release_days\n"
+    + @lines()
+      .map(line => {
+        offer = line.offer
+        "{line.inn.town},{line.inn.name},{may(line.from)},{amount_of(offer.cents())},{offer.release_days}\n"
+      })
+      .join("")
+}
+
+fn Deals.offer_on(self, inn: Inn, day: Int) -> Offer {
+  lines = @lines().filter(line => line.inn == inn).sorted_by(line => line.from)
+  var offer = lines[0].offer
+  for line in lines {
+    if line.from <= day { offer = line.offer }
+  }
+
+  offer
+}
+
+fn Sheets.is_late(self, inn: Inn, day: Int) -> Bool {
+  @deals is some(deals) and deals.today > day - deals.offer_on(inn, day).release_days
+}
 
 pub fn Sheets.departures_csv(self) -> Text {
   "date,rooms\n" + ([@first] + @others).map(group => "{may(group.day)},{group.rooms}\n").join("")
@@ -30,6 +81,15 @@ pub fn Sheets.blocks_csv(self) -> Text {
   usual = Inn.all.map(inn => "{inn.town},{inn.name},{may(1)},21,{@usual[Int(inn)]}\n")
   more = @blocks.map(b => "{b.inn.town},{b.inn.name},{may(b.day)},{b.nights},{b.rooms}\n")
   "town,hotel,first_night,nights,rooms\n{usual.join("")}{more.join("")}"
+}
+
+// All that the program can see of the sheets and the date.
+pub fn Sheets.texts(self) -> List<Text> {
+  [
+    @departures_csv(),
+    @blocks_csv(),
+    @deals.map(deals => "{deals.today} {deals.terms_csv()}") else "",
+  ]
 }
 
 // Rooms by inn, and then by day.
@@ -191,13 +251,29 @@ fn held_days(lodgings: [Lodging]) -> Set<(Text, Int)> {
   }
 }
 
-// The room-nights in the blocks on held days that no group has now.
+// The room-nights in the blocks on held days that no group has now, and that aren't late.
 pub fn Plan.held_room_nights(self, sheets: Sheets) -> Int {
   rooms = sheets.rooms()
   now = rooms_used(@lodgings(sheets))
   var total = 0
   for (town, day) in held_days(@lodgings(sheets)) {
-    total += @ranked[town].sum(inn => rooms[Int(inn)][day] - now[Int(inn)][day])
+    total += @ranked[town]
+      .filter(inn => not sheets.is_late(inn, day))
+      .sum(inn => rooms[Int(inn)][day] - now[Int(inn)][day])
+  }
+
+  total
+}
+
+// The late room-nights in the blocks that no group has now.
+pub fn Plan.wasted_room_nights(self, sheets: Sheets) -> Int {
+  rooms = sheets.rooms()
+  now = rooms_used(@lodgings(sheets))
+  var total = 0
+  for at, inn in Inn.all {
+    for day in 1..=31 {
+      if sheets.is_late(inn, day) { total += rooms[at][day] - now[at][day] }
+    }
   }
 
   total
@@ -220,7 +296,7 @@ pub fn Plan.lists(self, sheets: Sheets) -> Lists {
         lists.request.push("{inn.town} {inn.name} {may(day)} {missing}")
       }
 
-      if spare > 0 and not held.has((Text(inn.town), day)) {
+      if spare > 0 and not held.has((Text(inn.town), day)) and not sheets.is_late(inn, day) {
         lists.give_back.push("{inn.town} {inn.name} {may(day)} {spare}")
       }
     }

@@ -3,6 +3,7 @@ import ./held { held_rooms, is_held }
 import ./housing { Housing, Stay, house, is_in_turn, taken }
 import ./rooms { HotelId, Night, RoomCounts }
 import ./search { Round, enlarge_until_housed, is_search }
+import ./terms { Terms, is_late, late_rooms }
 
 // `now` is who sleeps where with the blocks as they are, and `granted` is who would if the hotels
 // granted the whole request.
@@ -13,12 +14,14 @@ pub data Outlook {
   give_back: RoomCounts,
   // The rooms that no group has now, but that stay in the blocks until the shortages are settled.
   held: RoomCounts,
+  // The rooms that no group has now, and that it's too late to give back.
+  wasted: RoomCounts,
   // The blocks that `granted` was worked out with, and the rounds that led to them.
   enlarged: ProofOnly<RoomCounts>,
   rounds: ProofOnly<List<Round>>,
 }
 
-pub fn Outlook.new(stays: [Stay], blocks: RoomCounts) -> Outlook {
+pub fn Outlook.new(stays: [Stay], blocks: RoomCounts, terms: Terms?) -> Outlook {
   require every stay in stays { not stay.ranking.is_empty() }
 
   claim terminates
@@ -29,16 +32,20 @@ pub fn Outlook.new(stays: [Stay], blocks: RoomCounts) -> Outlook {
   }
 
   // Just the rooms that are missing are requested, and just those that nobody needs go back. On a
-  // held night none goes back, and those that no group has now count as held.
+  // held night none goes back, and those that no group has now count as held. On a late night they
+  // count as wasted instead.
   claim every hotel: HotelId, night: Night {
     block = blocks.at(hotel, night)
     needed_now = taken(result.now.bookings, hotel, night)
     needed_if_granted = taken(result.granted.bookings, hotel, night)
     is_kept = is_held(result.now.bookings, hotel, night)
+    is_past = is_late(terms, hotel, night)
     result.request.at(hotel, night) == max(needed_if_granted - block, 0)
       and result.give_back.at(hotel, night)
-        == (if is_kept { 0 } else { max(block - max(needed_now, needed_if_granted), 0) })
-      and result.held.at(hotel, night) == if is_kept { block - needed_now } else { 0 }
+        == (if is_kept or is_past { 0 } else { max(block - max(needed_now, needed_if_granted), 0) })
+      and result.held.at(hotel, night)
+        == (if is_kept and not is_past { block - needed_now } else { 0 })
+      and result.wasted.at(hotel, night) == if is_past { block - needed_now } else { 0 }
   }
 
   // `granted` follows the usual rules, for blocks that are no smaller than the real ones.
@@ -56,11 +63,14 @@ pub fn Outlook.new(stays: [Stay], blocks: RoomCounts) -> Outlook {
 
   now = house(stays, blocks)
   found = enlarge_until_housed(stays, blocks)
-  held = held_rooms(now.bookings, blocks, now.used)
+  late = late_rooms(blocks, terms)
+  in_time = if terms is none { blocks } else { blocks.beyond(late) }
+  held = held_rooms(now.bookings, in_time, now.used)
   Outlook {
     request: found.housed.used.beyond(blocks),
-    give_back: unneeded(blocks, now.used, found.housed.used).beyond(held),
+    give_back: unneeded(in_time, now.used, found.housed.used).beyond(held),
     held,
+    wasted: late.beyond(now.used),
     now,
     granted: found.housed,
     enlarged: proof_only(found.blocks),

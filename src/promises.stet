@@ -6,6 +6,7 @@ import ./outlook { Outlook }
 import ./reach { clear_nights_keep_their_groups, the_search_keeps_to_held_nights }
 import ./rooms { Night, RoomCounts }
 import ./season { Season, is_in_a_town }
+import ./terms { Terms }
 import ./tour { Tour }
 
 // A group's hotel doesn't depend on any stay that comes after it.
@@ -21,11 +22,12 @@ pub proof fn later_stays_take_nothing(stays: [Stay], count: Size, blocks: RoomCo
 pub proof fn giving_back_moves_nobody(
   stays: [Stay],
   blocks: RoomCounts,
+  terms: Terms?,
   lists: Outlook,
   amended: RoomCounts,
 ) {
   require every stay in stays { not stay.ranking.is_empty() }
-  require identical(lists, Outlook.new(stays, blocks))
+  require identical(lists, Outlook.new(stays, blocks, terms))
   require every stay in stays, hotel in stay.ranking, night: Night {
     given_back = blocks.at(hotel, night) - amended.at(hotel, night)
     0 <= given_back <= lists.give_back.at(hotel, night)
@@ -42,11 +44,12 @@ pub proof fn giving_back_moves_nobody(
 pub proof fn granting_houses_everyone(
   stays: [Stay],
   blocks: RoomCounts,
+  terms: Terms?,
   lists: Outlook,
   amended: RoomCounts,
 ) {
   require every stay in stays { not stay.ranking.is_empty() }
-  require identical(lists, Outlook.new(stays, blocks))
+  require identical(lists, Outlook.new(stays, blocks, terms))
   require every stay in stays, hotel in stay.ranking, night: Night {
     given_back = blocks.at(hotel, night) + lists.request.at(hotel, night) - amended.at(hotel, night)
     0 <= given_back <= lists.give_back.at(hotel, night)
@@ -71,7 +74,7 @@ pub proof fn the_lines_keep_both_promises(
   returned: [Line],
   amended: RoomCounts,
 ) {
-  require identical(lists, Outlook.new(season.stays(tour), season.blocks))
+  require identical(lists, Outlook.new(season.stays(tour), season.blocks, season.terms))
   require add_up_to(entered, season.blocks, tour)
   require add_up_to(
     entered + (if is_granted { lines_of(lists.request, tour) } else { [] }) + returned,
@@ -94,9 +97,9 @@ pub proof fn the_lines_keep_both_promises(
   }
 
   if is_granted {
-    granting_houses_everyone(stays, season.blocks, lists, amended)
+    granting_houses_everyone(stays, season.blocks, season.terms, lists, amended)
   } else {
-    giving_back_moves_nobody(stays, season.blocks, lists, amended)
+    giving_back_moves_nobody(stays, season.blocks, season.terms, lists, amended)
   }
 }
 
@@ -105,12 +108,13 @@ pub proof fn the_lines_keep_both_promises(
 pub proof fn giving_back_is_safe_with_any_answer(
   stays: [Stay],
   blocks: RoomCounts,
+  terms: Terms?,
   lists: Outlook,
   answered: RoomCounts,
   amended: RoomCounts,
 ) {
   require is_ranked_by_town(stays) and every stay in stays { not stay.ranking.is_empty() }
-  require identical(lists, Outlook.new(stays, blocks))
+  require identical(lists, Outlook.new(stays, blocks, terms))
   require every stay in stays, hotel in stay.ranking, night: Night {
     granted = answered.at(hotel, night) - blocks.at(hotel, night)
     given_back = answered.at(hotel, night) - amended.at(hotel, night)
@@ -141,7 +145,7 @@ pub proof fn the_lines_are_safe_with_any_answer(
   answered: RoomCounts,
   amended: RoomCounts,
 ) {
-  require identical(lists, Outlook.new(season.stays(tour), season.blocks))
+  require identical(lists, Outlook.new(season.stays(tour), season.blocks, season.terms))
   require add_up_to(entered, season.blocks, tour)
   require add_up_to(entered + granted, answered, tour)
   require add_up_to(entered + granted + returned, amended, tour)
@@ -163,7 +167,7 @@ pub proof fn the_lines_are_safe_with_any_answer(
   }
 
   towns_share_no_hotel(stays, tour)
-  giving_back_is_safe_with_any_answer(stays, season.blocks, lists, answered, amended)
+  giving_back_is_safe_with_any_answer(stays, season.blocks, season.terms, lists, answered, amended)
 }
 
 proof fn towns_share_no_hotel(stays: [Stay], tour: Tour) {

@@ -21,7 +21,7 @@ pub type Report {
 }
 
 pub fn Report.new(tour: Tour, season: Season) -> Report {
-  claim identical(result.outlook, Outlook.new(season.stays(tour), season.blocks))
+  claim identical(result.outlook, Outlook.new(season.stays(tour), season.blocks, season.terms))
 
   // A cell of the grid is that departure's stay at that stop.
   claim every cell: Cell {
@@ -47,7 +47,7 @@ pub fn Report.new(tour: Tour, season: Season) -> Report {
 
   claim is_in_order(result.problems)
 
-  outlook = Outlook.new(season.stays(tour), season.blocks)
+  outlook = Outlook.new(season.stays(tour), season.blocks, season.terms)
   problems = problems_in(outlook.now.bookings, tour, season)
   Report { outlook, problems, stop_count: tour.stops.size }
 }

@@ -10,7 +10,7 @@ pub type Night = Int
 pub fn date_of(night: Night) -> Date { Date.from_day_number(night) }
 
 // The blocks, the rooms in use, and the lists to request and to give back are each one of these.
-pub type RoomCounts { counts: Map<(HotelId, Night), Size> = Map() }
+pub type RoomCounts { pub readonly counts: Map<(HotelId, Night), Size> = Map() }
 
 pub fn RoomCounts.new() -> RoomCounts {
   claim every hotel: HotelId, night: Night { result.at(hotel, night) == 0 }

@@ -1,6 +1,6 @@
 // What each hotel charges for a night, and until when it takes that night's rooms back.
 import time { Date }
-import ./rooms { HotelId, Night }
+import ./rooms { HotelId, Night, RoomCounts }
 
 // In cents, for one room-night.
 pub type Price = Int where it >= 0
@@ -25,4 +25,28 @@ pub fn Terms.rate_on(self, hotel: HotelId, night: Night) -> Rate? {
   next = terms.partition_point(term => (term.hotel, term.from) <= (hotel, night))
   if next > 0 and terms[next - 1].hotel == hotel { return terms[next - 1].rate }
   if next < terms.size and terms[next].hotel == hotel { terms[next].rate } else { none }
+}
+
+// A night's deadline is its date less its release days. Once today is after that, it's late.
+pub spec fn is_late(terms: Terms?, hotel: HotelId, night: Night) -> Bool {
+  known = terms else return false
+  rate = known.rate_on(hotel, night) else return false
+  known.today.day_number() > night - rate.release_days
+}
+
+// Those of the rooms that can no longer go back. Without terms, none is late.
+pub fn late_rooms(rooms: RoomCounts, terms: Terms?) -> RoomCounts {
+  claim every hotel: HotelId, night: Night {
+    result.at(hotel, night) == if is_late(terms, hotel, night) { rooms.at(hotel, night) } else { 0 }
+  }
+
+  var late = RoomCounts.new()
+  known = terms else return late
+  today = known.today.day_number()
+  for (hotel, night), count in rooms.counts {
+    rate = known.rate_on(hotel, night) else panic("every hotel has terms")
+    if night - today < rate.release_days { late.add(hotel, night, night + 1, count) }
+  }
+
+  late
 }

@@ -66,6 +66,8 @@ fn App.lists(self) -> Lists {
   Lists.read(@list_of(outlook.request), @list_of(outlook.give_back))
 }
 
+fn App.cost(self) -> Int? { @trial.report.totals().cost.map(cost => Int(cost.cents)) }
+
 fn open(sheets: Sheets) -> App {
   App.new(folder.parse(Sources {
     tour: Plan {}.tour_json().into_bytes(),
@@ -143,6 +145,26 @@ test "giving back changes no group's hotel, whichever part of the request is gra
   for returned in [all_listed, part_of(lists.give_back, returned_shares)] {
     expect app.with_lines(granted + returned.map(line => negated(line))).stays()
       == app.with_lines(granted).stays()
+  }
+}
+
+test "entering the request, or giving back any listed rooms, doesn't change the cost" (
+  drawn: Sheets,
+  deals: Deals,
+  moves: List<Move>,
+  shares: [u8; 16],
+) {
+  sheets = Sheets { ..drawn, deals }
+  var app = open(sheets), plan = Plan {}
+  for move in moves {
+    app.apply(move)
+    _ = plan.apply(move)
+  }
+
+  added = app.list_of(app.trial.report.outlook.request).lines()[1..].map(line => Text(line))
+  removed = part_of(app.lists().give_back, shares).map(line => negated(line))
+  for lines in [[], added, removed, added + removed] {
+    expect app.with_lines(lines).cost() == plan.cost(sheets)
   }
 }
 
@@ -269,6 +291,7 @@ fn check_session(sheets: Sheets, actions: [Action]) {
       == desk.plan.held_room_nights(desk.seen.sheets)
     expect app.trial.report.outlook.wasted.room_nights()
       == desk.plan.wasted_room_nights(desk.seen.sheets)
+    expect app.cost() == desk.plan.cost(desk.seen.sheets)
     expect app.has_unsaved_changes()
       == (desk.plan != desk.seen.plan or not desk.seen.has_right_lists())
     expect (app.undo_steps.size, app.redo_steps.size) == (desk.past.size, desk.future.size)

@@ -96,7 +96,7 @@ fn line_cell(line: Line, column: Size) -> Text {
   match column {
     0 => line.town
     1 => line.hotel
-    2 => "{look.day_text(line.first_night)} {line.first_night.year}"
+    2 => look.date_text(line.first_night)
     3 => "{line.nights}"
     else => "{line.rooms}"
   }

@@ -2,6 +2,7 @@
 import time { Date }
 import extra/term_ui as ui
 import extra/tui { Run, Style }
+import ./money { Money }
 import ./visits { Outcome, Visit, weekday_of }
 
 pub const plain = Style {}
@@ -17,6 +18,12 @@ pub fn weekday_text(date: Date) -> Text { weekday_of(date).short }
 
 // Such as "Sat 8 May".
 pub fn day_text(date: Date) -> Text { "{weekday_text(date)} {date.day} {month_of(date)}" }
+
+// Such as "Sat 8 May 2027".
+pub fn date_text(date: Date) -> Text { "{day_text(date)} {date.year}" }
+
+// Such as "1,200.50".
+pub fn money_text(amount: Money) -> Text { amount.text().with_commas() }
 
 pub fn visit_text(visit: Visit, outcome: Outcome) -> Text {
   match outcome {

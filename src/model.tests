@@ -279,6 +279,30 @@ pub fn Plan.wasted_room_nights(self, sheets: Sheets) -> Int {
   total
 }
 
+// In cents: every room that a group would have if the request were granted, and every other late
+// room in the blocks.
+pub fn Plan.cost(self, sheets: Sheets) -> Int? {
+  deals = try sheets.deals
+  var cents = 0, others = sheets.rooms()
+  for stay in @lodgings_if_granted(sheets) {
+    inn = stay.inn else panic("everyone has an inn")
+    for day in stay.days {
+      cents += stay.group.rooms * deals.offer_on(inn, day).cents()
+      others[Int(inn)][day] -= stay.group.rooms
+    }
+  }
+
+  for at, inn in Inn.all {
+    for day in 1..=31 {
+      if others[at][day] > 0 and sheets.is_late(inn, day) {
+        cents += others[at][day] * deals.offer_on(inn, day).cents()
+      }
+    }
+  }
+
+  cents
+}
+
 // Each has an item such as "Rome aurora 2027-05-03 2" for each night that has rooms, sorted.
 pub data Lists { request: List<Text> = [], give_back: List<Text> = [] }
 

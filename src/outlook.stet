@@ -1,6 +1,7 @@
-// What to ask of the hotels: the rooms to request, and the rooms to give back.
+// What to ask of the hotels: the rooms to request, and the rooms to give back. And what it costs.
 import ./held { held_rooms, is_held }
 import ./housing { Housing, Stay, house, is_in_turn, taken }
+import ./money { Money }
 import ./rooms { HotelId, Night, RoomCounts }
 import ./search { Round, enlarge_until_housed, is_search }
 import ./terms { Terms, is_late, late_rooms }
@@ -16,6 +17,8 @@ pub data Outlook {
   held: RoomCounts,
   // The rooms that no group has now, and that it's too late to give back.
   wasted: RoomCounts,
+  // This is none if there are no terms.
+  cost: Money?,
   // The blocks that `granted` was worked out with, and the rounds that led to them.
   enlarged: ProofOnly<RoomCounts>,
   rounds: ProofOnly<List<Round>>,
@@ -71,11 +74,18 @@ pub fn Outlook.new(stays: [Stay], blocks: RoomCounts, terms: Terms?) -> Outlook 
     give_back: unneeded(in_time, now.used, found.housed.used).beyond(held),
     held,
     wasted: late.beyond(now.used),
+    cost: terms.map(known => cost_of(found.housed.used, late, known)),
     now,
     granted: found.housed,
     enlarged: proof_only(found.blocks),
     rounds: found.rounds,
   }
+}
+
+// It counts the rooms that the groups would have with the whole request, so that a shortage never
+// looks like a saving. Any other late room has to be paid for too.
+fn cost_of(if_granted: RoomCounts, late: RoomCounts, terms: Terms) -> Money {
+  Money { cents: terms.value_of(if_granted).cents + terms.value_of(late.beyond(if_granted)).cents }
 }
 
 // A hotel may turn a request down, so a room stays if it's needed in either case.

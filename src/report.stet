@@ -1,5 +1,6 @@
 // One arrangement of the tour, tried on every departure of the season.
 import ./housing { Booking }
+import ./money { Money }
 import ./outlook { Outlook }
 import ./rooms { date_of }
 import ./season { Season, is_stay_of }
@@ -166,8 +167,14 @@ pub fn visit_outcomes(tour: Tour, cell: Cell, booking: Booking) -> List<Outcome>
   tour.stops[cell.stop].visits.map(visit => visit.outcome(arrival, leaving))
 }
 
-// The numbers by which the planner compares two arrangements. The last two count room-nights.
-pub data Totals { short_stays: Int, missed_visits: Int, to_request: Int, to_give_back: Int }
+// The numbers by which the planner compares two arrangements. The lists count room-nights.
+pub data Totals {
+  short_stays: Int,
+  missed_visits: Int,
+  to_request: Int,
+  to_give_back: Int,
+  cost: Money? = none,
+}
 
 pub fn Report.totals(self) -> Totals {
   Totals {
@@ -175,5 +182,6 @@ pub fn Report.totals(self) -> Totals {
     missed_visits: @problems.count(problem => problem.trouble is :missed_visit(_)),
     to_request: @outlook.request.room_nights(),
     to_give_back: @outlook.give_back.room_nights(),
+    cost: @outlook.cost,
   }
 }

@@ -25,7 +25,7 @@ pub fn show(app: App, width: Size, height: Size) {
   nights = List.filled_by(min(stay.check_out - first, room), at => first + at)
 
   place = "{town.name}, {look.day_text(date_of(stay.check_in))}"
-  group = "departure of {look.day_text(departure)} {departure.year}"
+  group = "departure of {look.date_text(departure)}"
   ui.panel(
     "{place} · {group} · {stay.rooms.with_noun("room", "rooms")}",
     height: :fixed(height),

@@ -1,5 +1,6 @@
 // What each hotel charges for a night, and until when it takes that night's rooms back.
 import time { Date }
+import ./money { Money }
 import ./rooms { HotelId, Night, RoomCounts }
 
 // In cents, for one room-night.
@@ -49,4 +50,15 @@ pub fn late_rooms(rooms: RoomCounts, terms: Terms?) -> RoomCounts {
   }
 
   late
+}
+
+// What these rooms come to, each at its night's price.
+pub fn Terms.value_of(self, rooms: RoomCounts) -> Money {
+  var cents: i128 = 0
+  for (hotel, night), count in rooms.counts {
+    rate = @rate_on(hotel, night) else panic("every hotel has terms")
+    cents += i128(rate.price) * count
+  }
+
+  Money { cents }
 }

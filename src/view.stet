@@ -6,6 +6,7 @@ import ./dialogs
 import ./grid_view
 import ./list_views
 import ./look
+import ./money { Money }
 import ./stay_view
 import ./storage
 
@@ -16,6 +17,7 @@ const min_stay_height = 9
 pub fn show(edit app: App, path: Path) {
   title_line(edit app)
   totals_line(app)
+  cost_line(app)
   page(edit app)
   if app.has_stale_lists {
     ui.text(" The saved lists are out of date. Press s before you send them.", style: look.short)
@@ -87,16 +89,29 @@ fn totals_line(app: App) {
   ])
 }
 
+fn cost_line(app: App) {
+  terms = app.trial.season.terms else return
+  cost = app.trial.report.outlook.cost else panic("terms give a cost")
+  before = app.previous?.cost else cost
+  change = Money { cents: cost.cents - before.cents }
+  ui.styled_text([
+    Run { text: " today {look.date_text(terms.today)}  cost {look.money_text(cost)}" },
+    change_run(look.money_text(change), Int(change.cents.sign())),
+  ])
+}
+
 fn problem_count(text: Str, count: Int, style: Style) -> Run {
   Run { text, style: if count == 0 { look.good } else { style } }
 }
 
-// Fewer is better.
-fn difference(change: Int) -> Run {
-  match change.sign() {
+fn difference(change: Int) -> Run { change_run(change.with_commas(), change.sign()) }
+
+// Less is better. A negative `amount` has its own sign.
+fn change_run(amount: Str, sign: Int) -> Run {
+  match sign {
     0 => Run { text: "" }
-    1 => Run { text: " (+{change.with_commas()})", style: look.short }
-    else => Run { text: " ({change.with_commas()})", style: look.good }
+    1 => Run { text: " (+{amount})", style: look.short }
+    else => Run { text: " ({amount})", style: look.good }
   }
 }
 

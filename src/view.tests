@@ -1,6 +1,9 @@
 // A Session runs the view with no terminal.
 import io
-import ./fixtures { disk_with_trip, may, negated, route_of, write_example, write_rome }
+import ./fixtures {
+  date, disk_with_trip, may, negated, replace_in, route_of, write_example, write_rome,
+  write_rome_with_terms, write_terms,
+}
 import ./folder
 import ./model { Lodging, Move, Plan, Sheets, rooms_used }
 import ./report { Cell }
@@ -16,6 +19,11 @@ type Screen { app: App, session: ui.Session }
 
 fn Screen.new(size: (Int, Int) = (80, 24)) -> Screen {
   Screen { app: storage.open("trip"), session: ui.Session.new(size) }
+}
+
+// As with --today.
+fn Screen.on(today: Str, size: (Int, Int) = (80, 24)) -> Screen {
+  Screen { app: storage.open("trip", date(today)), session: ui.Session.new(size) }
 }
 
 // Returns the text on the screen after these keys, with each run of spaces made into one.
@@ -577,20 +585,28 @@ test "the totals, the grid and the panel show what the model says" (
   io.save("trip/departures.csv", sheets.departures_csv())
   io.save("trip/blocks.csv", sheets.blocks_csv())
 
+  if sheets.deals is some(deals) { io.save("trip/terms.csv", deals.terms_csv()) }
+  today = may(sheets.deals?.today else 1)
+
   // This has room for every departure, and for a note on each of their stays.
   groups = sheets.others.size + 1
-  var screen = Screen.new((100 + 3 * groups, 24 + 4 * groups))
+  var screen = Screen.on("{today}", (100 + 3 * groups, 25 + 4 * groups))
   for move in moves {
     _ = screen.press(keys_for(move))
     _ = plan.apply(move)
   }
 
   turn = Int(chosen) % (4 * groups)
-  lines =
+  var lines =
     screen.press("kkk{"j".repeat(turn % 4)}{"l".repeat(turn / 4)}").lines().map(line => Text(line))
   lodgings = plan.lodgings(sheets)
   expect lines[1].starts_with("X {lodgings.count(stay => stay.inn is none)} short")
   expect lines[1].contains("! {lodgings.count(stay => stay.misses)} missed")
+  if plan.cost(sheets) is some(cents) {
+    cost = "{(cents / 100).with_commas()}.{(cents % 100).zero_pad(2)}"
+    expect lines.remove(2).starts_with("today {day_name(today.day)} 2027 cost {cost}")
+  }
+
   expect lines[5..9] == grid_rows(plan, lodgings)
   expect lines[10].contains("{lodgings[turn].town}, {day_name(lodgings[turn].days[0])} · ")
   for rank, row in hotel_rows(plan, sheets, turn) {
@@ -778,4 +794,49 @@ test "the files are looked at again when the question is answered" {
     :save,
     :yes,
   ])
+}
+
+fn screen_on(today: Str, keys: Str) -> Text {
+  var screen = Screen.on(today)
+  screen.press(keys)
+}
+
+test "every page shows today and the cost, if there are terms" {
+  key = "{each(Page.all).key}"
+  expect not screen_after(key).contains("today") and not screen_after(key).contains("cost ")
+
+  write_rome_with_terms()
+  expect screen_on("2027-03-01", key).contains("\ntoday Mon 1 Mar 2027 cost 3,466.00\n")
+  expect screen_on("2027-03-26", key).contains("cost 3,466.00\n")
+  expect screen_on("2027-03-27", key).contains("cost 4,666.00\n")
+  expect screen_on("2027-04-07", key).contains("cost 7,888.00\n")
+}
+
+test "a move to a cheaper hotel saves money, until it leaves late rooms empty" {
+  write_rome(1, 1, [("A", 10), ("B", 10)], [(1, 10)])
+  write_terms(["Rome,A,2027-05-01,100,30", "Rome,B,2027-05-01,80,7"])
+  expect screen_on("2027-03-01", "").contains("cost 1,000.00\n")
+  early = screen_on("2027-03-01", "-")
+  expect early.contains("1 B stays here") and early.contains("cost 800.00 (-200.00)\n")
+
+  var screen = Screen.on("2027-04-10")
+  expect screen.press("").contains("cost 1,000.00\n")
+  late = screen.press("-")
+  expect late.contains("1 B stays here") and late.contains("cost 1,800.00 (+800.00)\n")
+  expect screen.app.trial.report.outlook.wasted.room_nights() == 10
+  expect screen.press("u").contains("cost 1,000.00 (-800.00)\n")
+}
+
+test "the cost is exact and in sight at the highest price" {
+  write_rome(1, 1, [("A", 2_000_000_001), ("B", 2_000_000_001)], [(1, 2_000_000_001)])
+  write_terms(["Rome,A,2027-05-01,92233720368547758.07,0", "Rome,B,2027-05-01,0.01,0"])
+  expect screen_on("2027-03-01", "").contains("cost 184,467,440,829,329,236,508,547,758.07\n")
+  expect screen_on("2027-03-01", "-").contains("(-184,467,440,829,329,236,488,547,758.06)")
+}
+
+test "at 12 rows the grid still shows a stop below the cost" {
+  write_rome_with_terms()
+  io.save("trip/request.csv", "out of date")
+  var screen = Screen.on("2027-03-01", (80, 12))
+  expect screen.press("").contains("│Rome 2 1 X 1 │")
 }

@@ -9,6 +9,7 @@ pub table Page | key: Char | title: Str {
   problems     | '2'       | "Problems"
   request      | '3'       | "Request"
   give_back    | '4'       | "Give back"
+  deadlines    | '5'       | "Deadlines"
 }
 
 pub data App {

@@ -3,10 +3,11 @@ import clock { FakeClock }
 import io
 import system { FakeDisk, FakeEnv }
 import time { Date }
+import ./deadlines { deadlines_of }
 import ./fixtures { may, negated }
 import ./folder { DatedTerms }
 import ./model { Block, Deals, Group, Lists, Move, Plan, Sheets }
-import ./rooms { RoomCounts }
+import ./rooms { RoomCounts, date_of }
 import ./sheets { write_list }
 import ./storage
 
@@ -67,6 +68,15 @@ fn App.lists(self) -> Lists {
 }
 
 fn App.cost(self) -> Int? { @trial.report.totals().cost.map(cost => Int(cost.cents)) }
+
+fn App.deadlines(self) -> List<Text>? {
+  tour = @trial.tour
+  deadlines_of(@trial.report.outlook, try @trial.season.terms, tour).map(line => {
+    run = line.run
+    (town, hotel) = tour.names_at(tour.places()[run.hotel])
+    "{line.date},{town},{hotel},{date_of(run.first)},{run.nights},{run.rooms},{line.value},{line.status.words}"
+  })
+}
 
 fn open(sheets: Sheets) -> App {
   App.new(folder.parse(Sources {
@@ -145,6 +155,29 @@ test "giving back changes no group's hotel, whichever part of the request is gra
   for returned in [all_listed, part_of(lists.give_back, returned_shares)] {
     expect app.with_lines(granted + returned.map(line => negated(line))).stays()
       == app.with_lines(granted).stays()
+  }
+}
+
+test "the deadlines agree with the model, and every room is counted once" (
+  drawn: Sheets,
+  deals: Deals,
+  moves: List<Move>,
+) {
+  sheets = Sheets { ..drawn, deals }
+  var app = open(sheets), plan = Plan {}
+  for move in moves {
+    app.apply(move)
+    _ = plan.apply(move)
+  }
+
+  expect app.deadlines() == plan.deadlines(sheets)
+
+  outlook = app.trial.report.outlook
+  parts = [outlook.now.used, outlook.give_back, outlook.held, outlook.wasted]
+  for hotel in 0..5 {
+    for night in may(1).day_number()..=may(31).day_number() {
+      expect parts.sum(part => part.at(hotel, night)) == app.trial.season.blocks.at(hotel, night)
+    }
   }
 }
 

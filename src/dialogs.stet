@@ -14,7 +14,7 @@ const keys = [
   ("< >", "scroll through the nights of a long stay"),
   ("n", "go to the next problem"),
   ("u U", "undo or redo"),
-  ("1 2 3 4", "change the page"),
+  ("1 2 3 4 5", "change the page"),
   ("s", "save the tour and both lists"),
   ("r", "read the files again"),
   ("q", "quit"),

@@ -1,7 +1,8 @@
-// The pages that are lists: the problems, the rooms to request and the rooms to give back.
+// The pages that are lists: the problems, the rooms to request and to give back, and the deadlines.
 import extra/term_ui as ui { TableColumn }
 import extra/tui { Run }
 import ./app { App }
+import ./deadlines { Deadline, deadlines_of }
 import ./list_lines { Line, lines_of }
 import ./look
 import ./report { Problem, visit_outcomes }
@@ -21,6 +22,26 @@ const line_columns = [
   TableColumn { title: "Nights", width: :fixed(6), align: :right },
   TableColumn { title: "Rooms", width: :fixed(6), align: :right },
 ]
+
+const deadline_columns = [
+  TableColumn { title: "Deadline", width: :fixed(10) },
+  TableColumn { title: "Town", width: :weighted(2) },
+  TableColumn { title: "Hotel", width: :weighted(3) },
+  TableColumn { title: "From", width: :fixed(10) },
+  TableColumn { title: "Nights", width: :fit, align: :right },
+  TableColumn { title: "Rooms", width: :fit, align: :right },
+  TableColumn { title: "Value", width: :fit, align: :right },
+  TableColumn { title: "Status", width: :fixed(9) },
+]
+
+const how_to_add_terms = """
+  To see deadlines and costs, add terms.csv to the tour's folder, and press r. Give each hotel a line, and another from each night on which its terms change:
+
+  town,hotel,from,price,release_days
+  Rome,Hotel Aurora,2027-05-01,89.50,30
+
+  The price is for one room-night. The release days say how long before a night its rooms have to go back.
+  """
 
 pub fn problems_page(edit app: App) {
   trial = app.trial
@@ -99,5 +120,48 @@ fn line_cell(line: Line, column: Size) -> Text {
     2 => look.date_text(line.first_night)
     3 => "{line.nights}"
     else => "{line.rooms}"
+  }
+}
+
+// Returns the selected row.
+pub fn deadlines_page(trial: Trial, selected: Size) -> Size {
+  terms = trial.season.terms else {
+    ui.panel("Deadlines", height: :fill, () => ui.text(how_to_add_terms))
+    return selected
+  }
+
+  outlook = trial.report.outlook
+  lines = deadlines_of(outlook, terms, trial.tour)
+  places = trial.tour.places()
+  var next = selected
+  to_give_back = outlook.give_back.room_nights().with_noun("room-night", "room-nights")
+  held = outlook.held.room_nights().with_commas()
+  ui.panel("Deadlines · {to_give_back} to give back · {held} held", height: :fill, () => {
+    if lines.is_empty() { return ui.text("There are none.") }
+    next = ui.table_list("deadlines", deadline_columns, lines.size, selected, (row, column) => {
+      line = lines[row]
+      ui.label(
+        deadline_cell(line, trial.tour.names_at(places[line.run.hotel]), column),
+        style: if line.status is :held { look.second_best } else { look.plain },
+        align: deadline_columns[column].align,
+      )
+    })
+  })
+
+  wasted = outlook.wasted.room_nights().with_noun("room-night is", "room-nights are")
+  ui.text(" {wasted} wasted, with a value of {look.money_text(terms.value_of(outlook.wasted))}.")
+  next
+}
+
+fn deadline_cell(line: Deadline, names: (Text, Text), column: Size) -> Text {
+  match column {
+    0 => "{line.date}"
+    1 => names.0
+    2 => names.1
+    3 => "{date_of(line.run.first)}"
+    4 => "{line.run.nights}"
+    5 => "{line.run.rooms}"
+    6 => look.money_text(line.value)
+    else => line.status.words
   }
 }

@@ -50,7 +50,7 @@ fn main_beside_an_editor() -> u8 {
 
 test "on any page and in any dialog, Ctrl-C asks about unsaved changes and a second one ends it" {
   run_as_written()
-  Stdin.after(2s, "J{each("1", "2", "3", "4", "?", "r")}\x03")
+  Stdin.after(2s, "J{each("1", "2", "3", "4", "5", "?", "r")}\x03")
   answer = each("n", "\x03")
   Stdin.after(3s, answer)
 

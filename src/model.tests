@@ -303,6 +303,43 @@ pub fn Plan.cost(self, sheets: Sheets) -> Int? {
   cents
 }
 
+// The rooms in the blocks that can still go back, and whether they're held.
+fn Plan.spare_rooms(self, sheets: Sheets) -> Map<(Inn, Int), (Int, Text)> {
+  rooms = sheets.rooms()
+  now = rooms_used(@lodgings(sheets))
+  held = held_days(@lodgings(sheets))
+  var spare = Map<(Inn, Int), (Int, Text)>()
+  for at, inn in Inn.all {
+    for day in 1..=31 {
+      if rooms[at][day] == now[at][day] or sheets.is_late(inn, day) { continue }
+      status = if held.has((Text(inn.town), day)) { "held" } else { "give back" }
+      spare[(inn, day)] = (rooms[at][day] - now[at][day], Text(status))
+    }
+  }
+
+  spare
+}
+
+// The lines of deadlines.csv, or none if there are no terms.
+pub fn Plan.deadlines(self, sheets: Sheets) -> List<Text>? {
+  deals = try sheets.deals
+  spare = @spare_rooms(sheets)
+  var lines = List<(Int, Text)>()
+  for inn in @ranked["Rome"] + @ranked["Pisa"] {
+    days = List.filled_by(31, at => at + 1)
+    for alike in days.chunks_by(day => (copy spare.get((inn, day)), deals.offer_on(inn, day))) {
+      (rooms, status) = spare.get((inn, alike[0])) else continue
+      offer = deals.offer_on(inn, alike[0])
+      deadline = alike[0] - offer.release_days
+      value = amount_of(alike.size * rooms * offer.cents())
+      run = "{inn.town},{inn.name},{may(alike[0])},{alike.size},{rooms}"
+      lines.push((deadline, "{may(deadline)},{run},{value},{status}"))
+    }
+  }
+
+  lines.sorted_by(line => line.0).map(line => line.1)
+}
+
 // Each has an item such as "Rome aurora 2027-05-03 2" for each night that has rooms, sorted.
 pub data Lists { request: List<Text> = [], give_back: List<Text> = [] }
 

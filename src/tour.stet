@@ -56,6 +56,25 @@ pub fn Tour.new(take name: Name, take towns: List<Town>, take stops: List<Stop>)
 
 pub fn Tour.town_at(self, stop: Size) -> read Town { @towns[@stops[stop].town] }
 
+// A hotel's place is its town's position and then its rank. The lists have the hotels in that
+// order.
+pub type Place = (Size, Size)
+
+pub fn Tour.places(self) -> Map<HotelId, Place> {
+  var places = Map<HotelId, Place>()
+  for at, town in @towns {
+    for rank, hotel in town.hotels { places[hotel.id] = (at, rank) }
+  }
+
+  places
+}
+
+// The town's name and the hotel's.
+pub fn Tour.names_at(self, place: Place) -> (Text, Text) {
+  town = @towns[place.0]
+  (town.name, town.hotels[place.1].name)
+}
+
 pub fn Tour.nights(self) -> Int { @stops.sum(stop => stop.nights) }
 
 // Each stop takes its nights and its visits with it.

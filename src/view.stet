@@ -46,7 +46,7 @@ fn general_keys(edit app: App, path: Path) {
 }
 
 fn title_line(edit app: App) {
-  ui.row(gap: 1, padding: (1, 0), () => {
+  ui.row(padding: (1, 0), () => {
     unsaved = if app.has_unsaved_changes() { "* " } else { "" }
     ui.label("{unsaved}{app.trial.tour.name}", style: Style { bold: true }, width: :fill)
     for listed in Page.all {
@@ -64,15 +64,16 @@ fn page(edit app: App) {
     :problems => list_views.problems_page(edit app)
     :request => app.row = list_views.rooms_page("Rooms to request", outlook.request, trial, app.row)
     :give_back => app.row = list_views.give_back_page(trial, app.row)
+    :deadlines => app.row = list_views.deadlines_page(trial, app.row)
   }
 
   if ui.is_pressed(:escape) { app.open_page(:plan) }
 }
 
 table hints(shown: Page) -> Str {
-  :plan                  => "J K move stop  [ ] move night  Tab + - rank hotels  u undo"
-  :problems              => "↑ ↓ choose  Enter show in the plan"
-  :request or :give_back => "↑ ↓ PgUp PgDn scroll"
+  :plan                                => "J K move stop  [ ] move night  Tab + - rank hotels  u undo"
+  :problems                            => "↑ ↓ choose  Enter show in the plan"
+  :request or :give_back or :deadlines => "↑ ↓ PgUp PgDn scroll"
 }
 
 fn totals_line(app: App) {

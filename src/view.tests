@@ -617,10 +617,15 @@ test "the totals, the grid and the panel show what the model says" (
     == note_rows(plan, sheets, turn)
 }
 
-test "a screen of any size can be drawn" (columns: u8, rows: u8) {
-  var screen = Screen.new((Int(columns), Int(rows)))
+test "a screen of any size can be drawn" (columns: u8, rows: u8, has_terms: Bool) {
+  if has_terms {
+    hotels = ["Rome,Aurora", "Rome,Borgo", "Siena,Campo", "Florence,Duomo"]
+    write_terms(hotels.map(hotel => "{hotel},2027-05-01,100,30"))
+  }
+
+  var screen = Screen.on("2027-04-07", (Int(columns), Int(rows)))
   _ = screen.press("jjl")
-  for key in ["2", "3", "4", "?"] { _ = screen.press(key) }
+  for key in ["2", "3", "4", "5", "?"] { _ = screen.press(key) }
 }
 
 test "no keys take the cursor off the grid, or change the tour's length" (choices: List<u8>) {
@@ -839,4 +844,35 @@ test "at 12 rows the grid still shows a stop below the cost" {
   io.save("trip/request.csv", "out of date")
   var screen = Screen.on("2027-03-01", (80, 12))
   expect screen.press("").contains("│Rome 2 1 X 1 │")
+}
+
+test "without terms, the deadlines page says how to add them" {
+  text = screen_after("5")
+  expect text.contains("add terms.csv") and text.contains("│town,hotel,from,price,release_days")
+}
+
+test "the deadlines page lists the rooms to give back and the held ones, soonest first" {
+  write_rome_with_terms()
+  text = screen_on("2027-03-01", "5")
+  expect text.contains("Deadlines · 68 room-nights to give back · 28 held")
+  expect text.contains("""
+    │2027-03-26 Rome A 2027-05-10 1 10 1,200.00 give back │
+    │2027-04-03 Rome A 2027-05-03 1 10 895.00 held │
+    │2027-04-04 Rome A 2027-05-04 2 10 1,790.00 give back │
+    │2027-04-06 Rome A 2027-05-06 2 6 1,074.00 give back │
+    │2027-04-08 Rome A 2027-05-08 2 10 1,790.00 give back │
+    │2027-04-17 Rome B 2027-05-01 3 6 1,080.00 held │
+    │2027-04-20 Rome B 2027-05-04 1 6 360.00 give back │
+    │ │
+    """)
+  expect text.contains("\n0 room-nights are wasted, with a value of 0.00.\n")
+}
+
+test "late rooms leave the deadlines page and the give-back page, and count as wasted" {
+  write_rome_with_terms()
+  text = screen_on("2027-04-07", "5")
+  expect text.contains("Deadlines · 32 room-nights to give back · 18 held")
+  expect text.contains("\n46 room-nights are wasted, with a value of 4,422.00.\n")
+  expect screen_on("2027-04-07", "4").contains("\n18 room-nights are {still_held}")
+  expect screen_on("2027-06-01", "5").contains("There are none.")
 }

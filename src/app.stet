@@ -17,7 +17,7 @@ pub data App {
   sources: Sources,
   // The arrangement that tour.json has, or none if a failed save leaves that in doubt.
   saved_tour: Frozen<Tour>?,
-  // Whether request.csv or give-back.csv was wrong for the other files, when those were last read.
+  // Whether a saved list was wrong for the other files, when those were last read.
   has_stale_lists: Bool = false,
   page: Page = :plan,
   // The selected row, on a page that's a list.

@@ -6,9 +6,9 @@ import time { Date }
 import ./deadlines { deadlines_of }
 import ./fixtures { may, negated }
 import ./folder { DatedTerms }
-import ./model { Block, Deals, Group, Lists, Move, Plan, Sheets }
-import ./rooms { RoomCounts, date_of }
-import ./sheets { write_list }
+import ./model { Block, Deals, Group, Lists, Move, Offer, Plan, Sheets }
+import ./rooms { RoomCounts }
+import ./sheets { write_deadlines, write_list }
 import ./storage
 
 with Fs, Disk, FileInfo, FileControl = FakeDisk.new(),
@@ -70,12 +70,8 @@ fn App.lists(self) -> Lists {
 fn App.cost(self) -> Int? { @trial.report.totals().cost.map(cost => Int(cost.cents)) }
 
 fn App.deadlines(self) -> List<Text>? {
-  tour = @trial.tour
-  deadlines_of(@trial.report.outlook, try @trial.season.terms, tour).map(line => {
-    run = line.run
-    (town, hotel) = tour.names_at(tour.places()[run.hotel])
-    "{line.date},{town},{hotel},{date_of(run.first)},{run.nights},{run.rooms},{line.value},{line.status.words}"
-  })
+  lines = deadlines_of(@trial.report.outlook, try @trial.season.terms, @trial.tour)
+  write_deadlines(lines, @trial.tour, @sources.blocks).lines()[1..].map(line => Text(line))
 }
 
 fn open(sheets: Sheets) -> App {
@@ -216,10 +212,19 @@ type Action =
   | set_deals(Deals?)
 
 // The model of the folder. `edits` counts those that were made to tour.json by hand.
-data Files { plan: Plan = Plan {}, edits: Int = 0, sheets: Sheets, lists: Lists? = none }
+data Files {
+  plan: Plan = Plan {},
+  edits: Int = 0,
+  sheets: Sheets,
+  lists: Lists? = none,
+  deadlines: List<Text>? = none,
+}
 
 // Whether the lists in the folder, if there are any, are the ones that its other files call for.
-fn Files.has_right_lists(self) -> Bool { @lists is none or @lists == @plan.lists(@sheets) }
+fn Files.has_right_lists(self) -> Bool {
+  (@lists is none or @lists == @plan.lists(@sheets))
+    and (@deadlines is none or @deadlines?.sorted() == @plan.deadlines(@sheets)?.sorted())
+}
 
 // The model of the program. `seen` has the files as it last read or saved them.
 data Desk { plan: Plan, past: List<Plan> = [], future: List<Plan> = [], seen: Files }
@@ -240,6 +245,7 @@ fn Desk.act(edit self, action: Action, edit files: Files) {
     :save => if files.edits == @seen.edits and files.sheets.texts() == @seen.sheets.texts() {
       files.plan = @plan
       files.lists = @plan.lists(files.sheets)
+      files.deadlines = @plan.deadlines(files.sheets)
       @seen = files
     }
     :reread(may_discard) => if files.edits == @seen.edits {
@@ -306,6 +312,11 @@ fn saved_lists() -> Lists? {
   Lists.read(io.read_text("trip/request.csv"), io.read_text("trip/give-back.csv"))
 }
 
+fn saved_deadlines() -> List<Text>? {
+  if not Fs.files.has("trip/deadlines.csv") { return none }
+  io.read_text("trip/deadlines.csv").lines()[1..].map(line => Text(line))
+}
+
 fn check_session(sheets: Sheets, actions: [Action]) {
   var files = Files { sheets }
   io.make_folders("trip")
@@ -333,6 +344,7 @@ fn check_session(sheets: Sheets, actions: [Action]) {
 
     on_disk = folder.parse(folder.read_sources("trip")).tour
     expect arrangement_of(on_disk) == files.plan.arrangement() and saved_lists() == files.lists
+    expect saved_deadlines() == files.deadlines
   }
 }
 
@@ -380,4 +392,26 @@ test "saved lists count as unsaved whenever an edit to any file has left them be
   ]
   read = each(Action.reread(false), Action.reread(true), Action.restart)
   check_session(sheets, [:save, each(steps), each(steps), read, :undo, :save])
+}
+
+test "saved deadlines count as unsaved whenever new terms or a new day has left them behind" {
+  offer = Offer { price: 1, release_days: 2 }
+  deals = Deals { today: 1, usual: [offer; 5], others: [] }
+  sheets = Sheets {
+    first: Group { day: 1, rooms: 3 },
+    others: [],
+    usual: [3, 3, 0, 2, 0],
+    blocks: [],
+    deals: each(none, some(deals)),
+  }
+
+  steps: List<Action> = [
+    :set_deals(none),
+    :set_deals(Deals { ..deals, today: 2 }),
+    :set_deals(Deals { ..deals, usual: [Offer { ..offer, price: 2 }; 5] }),
+    :set_deals(Deals { ..deals, today: 2, usual: [Offer { ..offer, release_days: 1 }; 5] }),
+    :move(:hotel(1, 1, :down)),
+  ]
+  read = each(Action.reread(false), Action.restart)
+  check_session(sheets, [:save, each(steps), :save, each(steps), read, :undo, :save])
 }

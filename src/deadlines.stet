@@ -1,4 +1,5 @@
 // By when each room that's to be given back or held has to go back, and what it's worth.
+import csv
 import time { Date }
 import ./money { Money }
 import ./outlook { Outlook }
@@ -10,6 +11,8 @@ pub table Status | words: Str {
   give_back      | "give back"
   held           | "held"
 }
+
+pub Status is csv.Csv { give_back as "give back" }
 
 // A longest run of nights at one hotel with the same rooms, status and rate. `date` is its first
 // night's deadline.

@@ -15,7 +15,7 @@ const keys = [
   ("n", "go to the next problem"),
   ("u U", "undo or redo"),
   ("1 2 3 4 5", "change the page"),
-  ("s", "save the tour and both lists"),
+  ("s", "save the tour and the lists"),
   ("r", "read the files again"),
   ("q", "quit"),
 ]
@@ -77,6 +77,10 @@ fn ask_before_overwriting(edit app: App, path: Path, order: SaveOrder) {
   ui.dialog("overwrite", "Overwrite your notes?", width: :fixed(60), () => {
     for list in order.overwriting {
       ui.text("{list.file_name} has notes, or can't be read as a list.")
+    }
+
+    if order.overwriting.has(:deadlines) and app.trial.season.terms is none {
+      ui.text("There are no terms now, so a save removes the deadlines.")
     }
 
     if ui.is_pressed(:char('y'), help: "overwrite and save") {

@@ -4,10 +4,12 @@ import io
 import system
 import time { Date }
 import zone
+import ./deadlines { Deadline, deadlines_of }
 import ./outlook { Outlook }
 import ./rooms { RoomCounts }
 import ./season { Season }
 import ./sheets
+import ./terms { Terms }
 import ./tour { Tour }
 import ./tour_file
 
@@ -45,6 +47,7 @@ pub fn NoDate.text(self) -> Text { "this computer's time zone is unknown, so giv
 pub table ListFile | file_name: Str {
   request          | "request.csv"
   give_back        | "give-back.csv"
+  deadlines        | "deadlines.csv"
 }
 
 // These lists have notes, and the planner hasn't agreed to lose them all, so nothing was saved.
@@ -105,8 +108,8 @@ pub fn parse_for(take tour: Tour, take sources: Sources) -> Contents {
   Contents { tour, season: Season.new(departures, blocks, terms), sources }
 }
 
-// Whether a list in the folder has other rooms than this tour and season call for. One that's
-// missing can't mislead anyone, but one that can't be read might.
+// Whether a list in the folder has other rooms or deadlines than this tour and season call for. One
+// that's missing can't mislead anyone, but one that can't be read might.
 pub fn has_stale_lists(folder: Path, tour: Tour, season: Season) -> Bool {
   {
     request = read_list("{folder}/request.csv", tour)
@@ -114,6 +117,7 @@ pub fn has_stale_lists(folder: Path, tour: Tour, season: Season) -> Bool {
     outlook = Outlook.new(season.stays(tour), season.blocks, season.terms)
     (request is some(listed) and not listed.has_same_rooms(outlook.request))
       or (give_back is some(listed) and not listed.has_same_rooms(outlook.give_back))
+      or has_stale_deadlines("{folder}/deadlines.csv", tour, outlook, season.terms)
   } catch _ {
     true
   }
@@ -123,10 +127,24 @@ fn read_list(path: Path, tour: Tour) -> RoomCounts? {
   sheets.read_blocks(try read_if_there(path), tour)
 }
 
+// The planner may have sorted the lines. Without terms there should be no such list.
+fn has_stale_deadlines(path: Path, tour: Tour, outlook: Outlook, terms: Terms?) -> Bool {
+  source = read_if_there(path) else return false
+  known = terms else return true
+  by_hotel(sheets.read_deadlines(source, tour)) != by_hotel(deadlines_of(outlook, known, tour))
+}
+
+fn by_hotel(lines: [Deadline]) -> List<Deadline> {
+  lines.sorted_by(line => (line.run.hotel, line.run.first))
+}
+
 // A file that can't be read may have notes, for all that anyone can tell.
-fn has_notes(path: Path, tour: Tour) -> Bool {
-  source = io.read(path) catch e { return e.reason is not :missing }
-  sheets.has_notes(source, tour)
+fn has_notes(folder: Path, list: ListFile, tour: Tour) -> Bool {
+  source = io.read("{folder}/{list.file_name}") catch e { return e.reason is not :missing }
+  match list {
+    :request | :give_back => sheets.has_notes(source, tour)
+    :deadlines => sheets.deadlines_have_notes(source, tour)
+  }
 }
 
 // `agreed` has the lists whose notes the planner has agreed to lose in this save.
@@ -134,6 +152,7 @@ pub fn save(
   folder: Path,
   tour: Tour,
   outlook: Outlook,
+  terms: Terms?,
   edit sources: Sources,
   agreed: [ListFile] = [],
 ) {
@@ -144,15 +163,18 @@ pub fn save(
   }
 
   if now != sources { fail Outdated {} }
-  lists = ListFile.all.filter(list => has_notes("{folder}/{list.file_name}", tour))
+  lists = ListFile.all.filter(list => has_notes(folder, list, tour))
   if lists.any(list => not agreed.has(list)) { fail HasNotes { lists } }
-  replace_files(folder, tour, outlook, edit sources) catch error { fail Unfinished { error } }
+  replace_files(folder, tour, outlook, terms, edit sources) catch error {
+    fail Unfinished { error }
+  }
 }
 
 // The old lists go before the tour is replaced, and the new ones come after. So if a save is cut
 // short, a list may be missing, but none is left over from another arrangement. A list that appears
 // in between hasn't been looked at for notes, so it isn't replaced.
-fn replace_files(folder: Path, tour: Tour, outlook: Outlook, edit sources: Sources) {
+fn replace_files(folder: Path, tour: Tour, outlook: Outlook, terms: Terms?, edit sources: Sources) {
+  io.remove("{folder}/deadlines.csv")
   io.remove("{folder}/give-back.csv")
   io.remove("{folder}/request.csv")
 
@@ -162,4 +184,8 @@ fn replace_files(folder: Path, tour: Tour, outlook: Outlook, edit sources: Sourc
 
   io.save_new("{folder}/request.csv", sheets.write_list(outlook.request, tour, sources.blocks))
   io.save_new("{folder}/give-back.csv", sheets.write_list(outlook.give_back, tour, sources.blocks))
+  if terms is some(known) {
+    deadlines = deadlines_of(outlook, known, tour)
+    io.save_new("{folder}/deadlines.csv", sheets.write_deadlines(deadlines, tour, sources.blocks))
+  }
 }

@@ -11,7 +11,7 @@ fn outlook_of(contents: Contents) -> Outlook {
 
 fn save_contents(edit contents: Contents) {
   outlook = outlook_of(contents)
-  save("trip", contents.tour, outlook, edit contents.sources)
+  save("trip", contents.tour, outlook, contents.season.terms, edit contents.sources)
 }
 
 // Whether each list that's there is the one for the tour that's there.

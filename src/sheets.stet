@@ -1,12 +1,13 @@
 // The files that people open in a spreadsheet: the departures, the blocks, the terms and the lists.
 import csv
 import time { Date }
+import ./deadlines { Deadline, Status }
 import ./list_lines { Line, counts_of, find_hotel, lines_of }
 import ./money { Money }
-import ./rooms { HotelId, RoomCounts }
+import ./rooms { HotelId, RoomCounts, Run, date_of }
 import ./season { Departure }
 import ./terms { Price, Rate, ReleaseDays, Term, Terms }
-import ./tour { Tour }
+import ./tour { Nights, Tour }
 import ./tour_file { Mistake }
 
 const cell_options = csv.RecordOptions { trim_cells: true, unescape_formulas: true }
@@ -131,11 +132,15 @@ fn hotel_on(line: Size, town: Str, hotel: Str, tour: Tour) -> HotelId {
 // That includes a name that isn't the tour's, since a note may have been typed beside it.
 pub fn has_notes(list: [u8], tour: Tour) -> Bool {
   _ = read_blocks(list, tour) catch _ { return true }
+  has_other_text<Line>(list)
+}
 
+// For a list that can be read as T's.
+fn has_other_text<T: csv.Csv>(list: [u8]) -> Bool {
   text = list.utf8() else panic("the list has been read")
-  rows = csv.rows(text, separator_in<Line>(text)) catch e { panic("the list has been read: {e}") }
+  rows = csv.rows(text, separator_in<T>(text)) catch e { panic("the list has been read: {e}") }
   for column, name in rows[0] {
-    is_filled_by_save = column_under<Line>(name, rows[0]) is not none
+    is_filled_by_save = column_under<T>(name, rows[0]) is not none
     if not is_filled_by_save and rows[1..].any(row => not row[column].is_blank()) { return true }
   }
 
@@ -169,6 +174,71 @@ pub fn write_list(counts: RoomCounts, tour: Tour, blocks: [u8]) -> Text {
     writer.write_record(trimmed) catch e { panic("a line fits its own header: {e}") }
   }
 
-  // Excel needs this mark to read accents.
-  "\u{feff}{writer.take_text()}"
+  marked_text(edit writer)
+}
+
+// Excel needs this mark to read accents.
+fn marked_text(edit writer: csv.Writer) -> Text { "\u{feff}{writer.take_text()}" }
+
+data DeadlineLine {
+  deadline: Date,
+  town: Text,
+  hotel: Text,
+  first_night: Date,
+  nights: Nights,
+  rooms: Size,
+  value: Money,
+  status: Status,
+}
+
+DeadlineLine is csv.Csv
+
+// `blocks` is the text of blocks.csv, whose separator the list gets.
+pub fn write_deadlines(deadlines: [Deadline], tour: Tour, blocks: [u8]) -> Text {
+  separator = separator_in<Line>(blocks.utf8() else panic("the blocks have been read"))
+  decimal_mark = if separator == ';' { "," } else { "." }
+  places = tour.places()
+
+  var writer = csv.Writer.for_people(separator, [:general, :words, :words])
+  writer.write_header<DeadlineLine>()
+  var list = marked_text(edit writer)
+  for line in deadlines {
+    (town, hotel) = tour.names_at(places[line.run.hotel])
+    writer.write_row([
+      "{line.date}",
+      town.trim(),
+      hotel.trim(),
+      "{date_of(line.run.first)}",
+      "{line.run.nights}",
+      "{line.run.rooms}",
+      line.value.text(),
+      line.status.words,
+    ])
+
+    // The writer would put a whole row in quotes for a decimal comma, so that goes in afterwards.
+    row = writer.take_text()
+    (start, some(end)) = row.cut_last('.') else panic("the value has the row's last point")
+    list.add("{start}{decimal_mark}{end}")
+  }
+
+  list
+}
+
+pub fn read_deadlines(source: [u8], tour: Tour) -> List<Deadline> {
+  records_in<DeadlineLine>(source).map(((at, line)) => {
+    run = Run {
+      hotel: hotel_on(at, line.town, line.hotel, tour),
+      first: line.first_night.day_number(),
+      nights: line.nights,
+      rooms: line.rooms,
+    }
+
+    Deadline { date: line.deadline, run, value: line.value, status: line.status }
+  })
+}
+
+// As `has_notes`, for a saved list of deadlines.
+pub fn deadlines_have_notes(list: [u8], tour: Tour) -> Bool {
+  _ = read_deadlines(list, tour) catch _ { return true }
+  has_other_text<DeadlineLine>(list)
 }

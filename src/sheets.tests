@@ -190,6 +190,8 @@ fn OddName.text(self) -> Text {
 
 fn reads_back(town: Str, hotel: Str) -> Bool {
   tour = tour_with(town, hotel)
+  run = Run { hotel: 0, first: 0, nights: 1, rooms: 3 }
+  deadline = Deadline { date: may(1), run, value: Money { cents: 26850 }, status: :give_back }
   [
     header,
     "rooms;nights;first_night;hotel;town;",
@@ -197,7 +199,11 @@ fn reads_back(town: Str, hotel: Str) -> Bool {
     header.replace(",", "|"),
   ].all(blocks => {
     list = write_list(blocks_of([[3]]), tour, blocks)
-    read_blocks(list, tour).at(0, 0) == 3 and not has_notes(list, tour)
+    deadlines = write_deadlines([deadline], tour, blocks)
+    read_blocks(list, tour).at(0, 0) == 3
+      and not has_notes(list, tour)
+      and read_deadlines(deadlines, tour) == [deadline]
+      and not deadlines_have_notes(deadlines, tour)
   })
 }
 

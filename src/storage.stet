@@ -17,11 +17,13 @@ fn check_lists(edit app: App, path: Path) {
   app.has_stale_lists = folder.has_stale_lists(path, saved, app.trial.season)
 }
 
-// Returns whether the tour and both lists were saved. If a list has notes that the order doesn't
+// Returns whether the tour and the lists were saved. If a list has notes that the order doesn't
 // cover, it asks about them instead.
 pub fn save(edit app: App, path: Path, order: SaveOrder = SaveOrder {}) -> Bool {
   trial = app.trial
-  folder.save(path, trial.tour, trial.report.outlook, edit app.sources, order.overwriting) catch e {
+  outlook = trial.report.outlook
+  terms = trial.season.terms
+  folder.save(path, trial.tour, outlook, terms, edit app.sources, order.overwriting) catch e {
     match e {
       Outdated(_) => app.refuse("Not saved: a file has been edited. Press r to read it, then s.")
       NewDay(_) => app.refuse("Not saved: the date has changed. Press r, then s.")
@@ -43,7 +45,14 @@ pub fn save(edit app: App, path: Path, order: SaveOrder = SaveOrder {}) -> Bool 
 
   app.saved_tour = Frozen.of(trial.tour)
   app.has_stale_lists = false
-  app.confirm("Saved tour.json, request.csv and give-back.csv.")
+  app.confirm(
+    if terms is none {
+      "Saved tour.json, request.csv and give-back.csv."
+    } else {
+      "Saved tour.json, request.csv, give-back.csv and deadlines.csv."
+    }
+  )
+
   true
 }
 

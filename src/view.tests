@@ -876,3 +876,112 @@ test "late rooms leave the deadlines page and the give-back page, and count as w
   expect screen_on("2027-04-07", "4").contains("\n18 room-nights are {still_held}")
   expect screen_on("2027-06-01", "5").contains("There are none.")
 }
+
+const march_deadlines: List<Text> = [
+  "2027-03-26,Rome,A,2027-05-10,1,10,1200.00,give back",
+  "2027-04-03,Rome,A,2027-05-03,1,10,895.00,held",
+  "2027-04-04,Rome,A,2027-05-04,2,10,1790.00,give back",
+  "2027-04-06,Rome,A,2027-05-06,2,6,1074.00,give back",
+  "2027-04-08,Rome,A,2027-05-08,2,10,1790.00,give back",
+  "2027-04-17,Rome,B,2027-05-01,3,6,1080.00,held",
+  "2027-04-20,Rome,B,2027-05-04,1,6,360.00,give back",
+]
+
+const out_of_date = "The saved lists are out of date"
+
+test "a save writes the deadlines, and the other lists as they are without terms" {
+  write_rome_with_terms()
+  expect screen_on("2027-03-01", "s").contains("give-back.csv and deadlines.csv.")
+  expect io.read_text("trip/deadlines.csv").lines()[0]
+    == "deadline,town,hotel,first_night,nights,rooms,value,status"
+  expect saved_lines("deadlines.csv") == march_deadlines
+  expect saved_lines("request.csv") == ["Rome,B,2027-05-02,2,2"]
+  give_back = saved_lines("give-back.csv")
+  expect give_back.has("Rome,A,2027-05-08,3,10")
+
+  io.remove("trip/terms.csv")
+  expect screen_after("").contains(out_of_date) and screen_after("s").contains("Saved")
+  expect saved_lines("give-back.csv") == give_back and not Fs.files.has("trip/deadlines.csv")
+}
+
+test "the saved lists go out of date on the day after a deadline" {
+  write_rome_with_terms()
+  march = screen_on("2027-03-01", "s5")
+  expect screen_on("2027-03-26", "5") == march.replace("Mon 1 Mar", "Fri 26 Mar")
+
+  var screen = Screen.on("2027-03-27")
+  text = screen.press("5")
+  expect text.contains(out_of_date) and text.contains("give back 58\n")
+  expect text.contains("\n10 room-nights are wasted, with a value of 1,200.00.")
+  _ = screen.press("s")
+  expect saved_lines("deadlines.csv") == march_deadlines[1..]
+  expect saved_lines("give-back.csv").has("Rome,A,2027-05-08,2,10")
+}
+
+test "acting on both lists leaves the cost as it was, and frees the held rooms that are in time" {
+  write_rome_with_terms()
+  var screen = Screen.on("2027-04-07")
+  _ = screen.press("s")
+  expect saved_lines("deadlines.csv")[0] == "2027-04-07,Rome,A,2027-05-07,1,6,537.00,give back"
+  expect saved_lines("deadlines.csv")[1..] == march_deadlines[4..]
+
+  for line in saved_lines("request.csv") { io.append_lines("trip/blocks.csv", line) }
+  for line in saved_lines("give-back.csv") { io.append_lines("trip/blocks.csv", negated(line)) }
+  text = screen.press("rs")
+  expect text.contains("X 0 short") and text.contains("cost 7,888.00\n")
+  expect saved_lines("deadlines.csv") == ["2027-04-17,Rome,B,2027-05-01,1,6,360.00,give back"]
+}
+
+test "a new price puts the deadlines out of date, and their notes go only after y" {
+  write_rome_with_terms()
+  var screen = Screen.on("2027-03-01")
+  _ = screen.press("s")
+  replace_in("terms.csv", ",60,", ",65,")
+  expect screen.press("s").contains("Not saved: a file has been edited.")
+  reread = screen.press("r")
+  expect reread.contains("cost 3,546.00 (+80.00)") and reread.contains(out_of_date)
+
+  replace_in("deadlines.csv", "895.00,held", "895.00,held,phoned")
+  before = copy Fs.files
+  asked = screen.press("s")
+  expect asked.contains("deadlines.csv has notes")
+  expect not asked.contains("request.csv") and not asked.contains("give-back.csv")
+  expect screen.press("n").contains("Not saved") and Fs.files == before
+
+  io.remove("trip/terms.csv")
+  expect screen.press("rs").contains("a save removes the deadlines")
+  saved = screen.press("y")
+  expect saved.contains("Saved") and not saved.contains("cost")
+  expect not Fs.files.has("trip/deadlines.csv")
+}
+
+test "with semicolons, prices and values have a decimal comma" {
+  write_rome_with_terms()
+  for name in ["blocks.csv", "terms.csv"] { replace_in(name, ",", ";") }
+  replace_in("terms.csv", "89.50", "89,5")
+  expect screen_on("2027-03-01", "s").contains("cost 3,466.00\n")
+  expect saved_lines("deadlines.csv")[1] == "2027-04-03;Rome;A;2027-05-03;1;10;895,00;held"
+  expect saved_lines("deadlines.csv")
+    == march_deadlines.map(line => line.replace(",", ";").replace(".", ","))
+  expect not screen_on("2027-03-01", "").contains(out_of_date)
+}
+
+test "the example's cost and deadlines, in March and on its first day" {
+  write_example()
+  towns = storage.open("trip").trial.tour.towns
+  write_terms(towns.flat_map(town => {
+    town.hotels.map(hotel => "{town.name},{hotel.name},2027-05-01,100,30")
+  }))
+
+  expect screen_on("2027-03-01", "s").contains("cost 460,200.00\n")
+  expect saved_lines("deadlines.csv").size == 221
+
+  text = screen_on("2027-05-01", "s5")
+  expect text.contains("X 3 short ! 14 missed request 38 give back 6,566\n")
+  expect text.contains("cost 796,000.00\n")
+  expect text.contains("6,566 room-nights to give back · 176 held")
+  expect text.contains("\n3,358 room-nights are wasted")
+  lines = saved_lines("deadlines.csv")
+  expect lines.size == 144
+  expect lines[0] == "2027-05-01,Rome,Termini Inn,2027-05-31,6,18,10800.00,give back"
+}

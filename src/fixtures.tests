@@ -98,6 +98,12 @@ pub fn write_terms(lines: [Text]) {
   io.save("trip/terms.csv", "town,hotel,from,price,release_days\n{lines.join("\n")}\n")
 }
 
+// Terms for the hotels of `small_tour`.
+pub fn write_small_terms() {
+  hotels = ["Rome,Aurora", "Rome,Borgo", "Siena,Campo", "Florence,Duomo"]
+  write_terms(hotels.map(hotel => "{hotel},2027-05-01,100,30"))
+}
+
 // Two nights in Rome, where the second of three groups is short. Hotel A has two prices.
 pub fn write_rome_with_terms() {
   write_rome(2, 10, [("A", 10), ("B", 6)], [(1, 10), (2, 8), (6, 4)])

@@ -1,9 +1,15 @@
 import tasks
-import ./fixtures { disk_with_trip, may, route_of }
+import ./fixtures { date, disk_with_trip, may, route_of, write_small_terms }
 
 with Fs, Disk, FileInfo, FileControl = disk_with_trip()
 
-fn load() -> Contents { parse(read_sources("trip")) }
+fn load() -> Contents { parse(read_sources("trip", date("2027-04-07"))) }
+
+// The lists that a save has to leave.
+fn lists_due() -> List<Text> {
+  names: List<Text> = ["trip/request.csv", "trip/give-back.csv", "trip/deadlines.csv"]
+  if Fs.files.has("trip/terms.csv") { names } else { copy names[..2] }
+}
 
 fn outlook_of(contents: Contents) -> Outlook {
   Outlook.new(contents.season.stays(contents.tour), contents.season.blocks, contents.season.terms)
@@ -18,6 +24,14 @@ fn save_contents(edit contents: Contents) {
 fn lists_match_tour() -> Bool {
   contents = load()
   outlook = outlook_of(contents)
+  if Fs.files.get("trip/deadlines.csv") is some(list) {
+    terms = contents.season.terms else return false
+    deadlines = deadlines_of(outlook, terms, contents.tour)
+    if list != sheets.write_deadlines(deadlines, contents.tour, contents.sources.blocks).bytes {
+      return false
+    }
+  }
+
   [("trip/request.csv", outlook.request), ("trip/give-back.csv", outlook.give_back)].all(
     ((name, counts)) => {
       list = Fs.files.get(name) else return true
@@ -136,23 +150,53 @@ test "a list is stale if it has other rooms or can't be read, but not if it's mi
   expect not has_stale_lists("trip", contents.tour, contents.season)
 }
 
+test "the deadlines are stale if a line differs, but not for how a spreadsheet saves them" {
+  write_small_terms()
+  var contents = load()
+  save_contents(edit contents)
+  saved = io.read_text("trip/deadlines.csv")
+  lines = saved.lines().map(line => Text(line))
+  expect lines[1] == "2027-04-07,Rome,Aurora,2027-05-07,25,10,25000.00,give back"
+  for (text, is_stale, is_noted) in [
+    (([lines[0]] + lines[1..].reversed()).join("\n"), false, false),
+    (saved.replace(".00,", ","), false, false),
+    (lines.map(line => "{line},note\n").join(""), false, true),
+    (lines[..lines.size - 1].join("\n"), true, false),
+    ((lines + [lines[1]]).join("\n"), true, false),
+    (saved.replace("25000.00", "25000.01"), true, false),
+    (saved.replace("2027-04-07", "2027-04-08"), true, false),
+    (saved.replace("give back", "held"), true, false),
+    (saved.replace("give back", "given back"), true, true),
+    (saved.replace("25000.00", "25000.00?"), true, true),
+  ] {
+    io.save("trip/deadlines.csv", text)
+    expect has_stale_lists("trip", contents.tour, contents.season) == is_stale
+    expect has_notes("trip", :deadlines, contents.tour) == is_noted
+  }
+
+  io.remove("trip/deadlines.csv")
+  expect not has_stale_lists("trip", contents.tour, contents.season)
+}
+
 test "a power cut never leaves one arrangement's list beside another" {
+  if each(false, true) { write_small_terms() }
   var contents = load()
   save_contents(edit contents)
   contents.tour.swap_stops(0, 2)
 
-  Disk.power_loss_after = each(0..24)
+  Disk.power_loss_after = each(0..32)
   var is_saved = true
   save_contents(edit contents) catch _ { is_saved = false }
   Disk.restart(each(0..6))
 
   expect lists_match_tour()
   if is_saved {
-    expect load().tour == contents.tour and Fs.files.has("trip/give-back.csv")
+    expect load().tour == contents.tour and lists_due().all(name => Fs.files.has(name))
   }
 }
 
 test "a failing disk never leaves another arrangement's list, and a later save mends it" {
+  if each(false, true) { write_small_terms() }
   var contents = load()
   save_contents(edit contents)
   old_tour = contents.tour
@@ -164,10 +208,10 @@ test "a failing disk never leaves another arrangement's list, and a later save m
   expect load().tour == contents.tour or (not is_saved and load().tour == old_tour)
 
   // If the failure came once tour.json was replaced, it counts as edited until it's read again.
-  contents.sources = read_sources("trip")
+  contents.sources = load().sources
   save_contents(edit contents)
   expect load().tour == contents.tour and lists_match_tour()
-  expect Fs.files.has("trip/request.csv") and Fs.files.has("trip/give-back.csv")
+  expect lists_due().all(name => Fs.files.has(name))
 }
 
 test "a note that's written while a save waits for its turn is found" {
@@ -191,8 +235,9 @@ test "a note that's written while a save waits for its turn is found" {
 }
 
 test "a list that's written once the old ones have gone isn't replaced" {
+  if each(false, true) { write_small_terms() }
   var contents = load()
-  name = "trip/{each("request.csv", "give-back.csv")}"
+  name = each(lists_due())
   save_contents(edit contents)
   _ = simulate(only: [], () => tasks.map_index(2, task => {
     if task == 0 {
@@ -210,6 +255,7 @@ test "a list that's written once the old ones have gone isn't replaced" {
 }
 
 test "of two planners who save at once, one succeeds and the other is told" {
+  if each(false, true) { write_small_terms() }
   loaded = load()
   saved = simulate(only: [], () => tasks.map_index(2, planner => {
     var contents = copy loaded

@@ -2,16 +2,20 @@ import clock { FakeClock }
 import system { FakeEnv }
 import tasks
 import ./app { Notice }
-import ./fixtures { date, disk_with_trip, replace_in, write_rome_with_terms }
+import ./fixtures { date, disk_with_trip, replace_in, write_rome_with_terms, write_small_terms }
 
 with Fs, Disk, FileInfo, FileControl = disk_with_trip()
 
 fn saved_files() -> List<List<u8>?> {
-  ["tour.json", "request.csv", "give-back.csv"].map(name => copy Fs.files.get("trip/{name}"))
+  ["tour.json", "request.csv", "give-back.csv", "deadlines.csv"].map(
+    name => copy Fs.files.get("trip/{name}")
+  )
 }
 
 test "whatever fails in a save, what the planner is told is true of the files" {
-  var app = open("trip")
+  has_terms = each(false, true)
+  if has_terms { write_small_terms() }
+  var app = open("trip", date("2027-04-07"))
   expect save(edit app, "trip")
   before = saved_files()
   app.move_stop(:down)
@@ -27,9 +31,9 @@ test "whatever fails in a save, what the planner is told is true of the files" {
   (:done(told) | :refused(told)) = app.notice else panic("a save says how it went")
   expect told.starts_with("Saved") == is_saved and app.has_unsaved_changes() != is_saved
   if is_saved {
-    again = open("trip")
+    again = open("trip", date("2027-04-07"))
     expect again.trial.tour == app.trial.tour and not again.has_unsaved_changes()
-    expect not saved_files().has(none)
+    expect saved_files().map(file => file is not none) == [true, true, true, has_terms]
   } else if saved_files() != before {
     expect told.starts_with("The save didn't finish")
 

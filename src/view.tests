@@ -2,11 +2,11 @@
 import io
 import ./fixtures {
   date, disk_with_trip, may, negated, replace_in, route_of, write_example, write_rome,
-  write_rome_with_terms, write_terms,
+  write_rome_with_terms, write_small_terms, write_terms,
 }
-import ./folder
 import ./model { Lodging, Move, Plan, Sheets, rooms_used }
 import ./report { Cell }
+import ./tour_file
 
 with Fs, Disk, FileInfo, FileControl = disk_with_trip()
 
@@ -249,7 +249,7 @@ test "a season with no problems says so" {
   expect screen_after("n").contains("There are no problems.")
 }
 
-fn saved_route() -> Text { route_of(folder.parse(folder.read_sources("trip")).tour) }
+fn saved_route() -> Text { route_of(tour_file.read(io.read("trip/tour.json"))) }
 
 test "s saves the arrangement and its lists, and clears the mark" {
   var screen = Screen.new()
@@ -618,11 +618,7 @@ test "the totals, the grid and the panel show what the model says" (
 }
 
 test "a screen of any size can be drawn" (columns: u8, rows: u8, has_terms: Bool) {
-  if has_terms {
-    hotels = ["Rome,Aurora", "Rome,Borgo", "Siena,Campo", "Florence,Duomo"]
-    write_terms(hotels.map(hotel => "{hotel},2027-05-01,100,30"))
-  }
-
+  if has_terms { write_small_terms() }
   var screen = Screen.on("2027-04-07", (Int(columns), Int(rows)))
   _ = screen.press("jjl")
   for key in ["2", "3", "4", "5", "?"] { _ = screen.press(key) }
@@ -660,6 +656,27 @@ table Draft      | has_notes: Bool | text: Str {
 table SavedList | file: Str {
   request       | "request.csv"
   give_back     | "give-back.csv"
+  deadlines     | "deadlines.csv"
+}
+
+// A list of deadlines has three more columns.
+fn Draft.text_for(self, list: SavedList) -> Text {
+  if list is not :deadlines { return @text }
+  mark = if self is :empty_cells { ";" } else { "," }
+  var lines = List<Text>()
+  for row, line in @text.lines() {
+    more = if row == 0 {
+      "deadline,value,status,"
+    } else if line.contains("Rome") {
+      "2027-05-02,600.00,give back,"
+    } else {
+      ",,,"
+    }
+
+    lines.push(more.replace(",", mark) + line)
+  }
+
+  lines.join("\n")
 }
 
 type Deed =
@@ -730,7 +747,7 @@ fn keys_after_edit(deed: Deed) -> Str {
     :no => return "n"
     :escape => return "\x1b"
     :reread => return "r"
-    :write(list, draft) => io.save("trip/{list.file}", draft.text)
+    :write(list, draft) => io.save("trip/{list.file}", draft.text_for(list))
     :remove(list) => io.remove("trip/{list.file}")
     :edit_blocks => io.append_lines("trip/blocks.csv", "Rome,Aurora,2027-05-01,1,0")
   }
@@ -738,8 +755,9 @@ fn keys_after_edit(deed: Deed) -> Str {
   ""
 }
 
-fn check_saves(deeds: [Deed]) {
-  var screen = Screen.new(), saver = Saver {}
+fn check_saves(has_terms: Bool, deeds: [Deed]) {
+  if has_terms { write_small_terms() }
+  var screen = Screen.on("2027-03-01"), saver = Saver {}
   _ = screen.press("J")
   for deed in deeds {
     is_saved = saver.act(deed, screen.app.has_unsaved_changes())
@@ -750,6 +768,12 @@ fn check_saves(deeds: [Deed]) {
       expect text.contains("Saved") and saved_route() == "Siena 1, Rome 2, Florence 2"
       expect saved_lines("request.csv") == ["Florence,Duomo,2027-05-08,1,10"]
       expect saved_lines("give-back.csv")[0] == "Rome,Aurora,2027-05-01,4,10"
+      if has_terms {
+        expect saved_lines("deadlines.csv")[0]
+          == "2027-04-01,Rome,Aurora,2027-05-01,4,10,4000.00,give back"
+      } else {
+        expect not Fs.files.has("trip/deadlines.csv")
+      }
     } else {
       expect Fs.files == before
     }
@@ -767,29 +791,33 @@ fn check_saves(deeds: [Deed]) {
 test "a save overwrites notes just when the planner has agreed to it, for that list and that save" (
   request: Draft,
   give_back: Draft,
+  deadlines: Draft?,
+  has_terms: Bool,
   deeds: List<Deed>,
 ) {
   set_time_limit(120s)
-  start: List<Deed> = [:write(:request, request), :write(:give_back, give_back)]
-  check_saves(start + deeds + [:escape, :reread, :save, :yes])
+  var start: List<Deed> = [:write(:request, request), :write(:give_back, give_back)]
+  if deadlines is some(draft) { start.push(:write(:deadlines, draft)) }
+  check_saves(has_terms, start + deeds + [:escape, :reread, :save, :yes])
 }
 
 test "each kind of note is asked about at each save, and nothing else is" {
   write = Deed.write(each(SavedList.all), each(Draft.all))
-  check_saves([write, :save, :no, :save, :yes, write, :save, :yes, :save])
+  check_saves(each(false, true), [write, :save, :no, :save, :yes, write, :save, :yes, :save])
 }
 
 // Drawn deeds seldom go this deep.
 test "the files are looked at again when the question is answered" {
   meanwhile = each(
     Deed.write(:give_back, :in_a_column),
+    Deed.write(:deadlines, :in_a_column),
     Deed.write(:request, :no_heading),
     Deed.remove(:request),
     Deed.edit_blocks,
   )
   (first, second) = each((Deed.save, Deed.reread), (Deed.quit, Deed.yes))
   answer = each(Deed.yes, Deed.no, Deed.escape)
-  check_saves([
+  check_saves(each(false, true), [
     :write(:request, :in_a_column),
     first,
     second,

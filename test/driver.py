@@ -2,6 +2,7 @@
 import fcntl
 import os
 import pty
+import re
 import select
 import struct
 import subprocess
@@ -9,13 +10,19 @@ import termios
 
 PATIENCE_SECONDS = 60
 
+# The program may move the cursor over a space instead of drawing it.
+CURSOR_MOVE = re.compile(rb"\x1b\[\d+;\d+H")
+
 
 class Planner:
-    def __init__(self, folder):
+    def __init__(self, folder, *options, zone="UTC"):
         self.keyboard, terminal = pty.openpty()
         fcntl.ioctl(terminal, termios.TIOCSWINSZ, struct.pack("4H", 24, 80, 0, 0))
         self.program = subprocess.Popen(
-            [os.environ["PROGRAM"], folder], stdin=terminal, stdout=terminal
+            [os.environ["PROGRAM"], folder, *options],
+            stdin=terminal,
+            stdout=terminal,
+            env={**os.environ, "TZ": zone},
         )
         os.close(terminal)
 
@@ -37,7 +44,7 @@ class Planner:
         """Types the keys, and waits until the program draws the expected text."""
         os.write(self.keyboard, keys.encode())
         drawn = b""
-        while expected.encode() not in drawn:
+        while expected.encode() not in CURSOR_MOVE.sub(b" ", drawn):
             more = self.read()
             assert more, f"it ended without showing {expected!r}: {drawn!r}"
             drawn += more

@@ -1,6 +1,7 @@
 #!/usr/bin/env python3
 """Rearranges and saves a season far larger than the spec's twenty departures: one every day for a
 year, with 40 stops and 8 hotels in each town. Then it acts on the lists, and reads the blocks again.
+Last, it starts again with terms that change every week.
 """
 import datetime
 import json
@@ -42,6 +43,7 @@ blocks = ["town,hotel,first_night,nights,rooms"] + [
 (folder / "tour.json").write_text(json.dumps(tour))
 (folder / "departures.csv").write_text("\n".join(["date,rooms"] + departures))
 (folder / "blocks.csv").write_text("\n".join(blocks))
+contracted = list(blocks)
 
 
 def timed(planner, keys, expected):
@@ -73,3 +75,30 @@ with Planner("large") as planner:
     timed(planner, "s", "Overwrite")
     timed(planner, "y", "Saved")
     planner.quit()
+
+terms = ["town,hotel,from,price,release_days"] + [
+    f"{town},{hotel},{date(day)},{rng.randint(5000, 20000) / 100:.2f},{rng.randint(0, 60)}"
+    for town in towns
+    for hotel in hotels
+    for day in range(3, DEPARTURES + 4 * STOPS, 7)
+]
+(folder / "terms.csv").write_text("\n".join(terms))
+(folder / "blocks.csv").write_text("\n".join(contracted))
+
+with Planner("large", "--today", "2027-01-01") as planner:
+    timed(planner, "", "cost")
+    timed(planner, "J", "(")
+    timed(planner, "5", "wasted")
+    timed(planner, "\x1b[F", "2028-")
+    timed(planner, "s", "Saved")
+    timed(planner, "r", "and the terms")
+    timed(planner, "s", "Saved")
+    planner.quit()
+
+deadlines = [line.split(",") for line in lines_of("deadlines.csv")]
+print(len(deadlines), "deadlines")
+assert "2027-01-01" <= deadlines[0][0] and deadlines == sorted(deadlines, key=lambda line: line[0])
+give_back = [line.split(",") for line in lines_of("give-back.csv")]
+assert sum(int(line[4]) * int(line[5]) for line in deadlines if line[7] == "give back") == sum(
+    int(line[3]) * int(line[4]) for line in give_back
+)

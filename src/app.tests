@@ -3,7 +3,6 @@ import clock { FakeClock }
 import io
 import system { FakeDisk, FakeEnv }
 import time { Date }
-import ./deadlines { deadlines_of }
 import ./fixtures { may, negated }
 import ./folder { DatedTerms }
 import ./model { Block, Deals, Group, Lists, Move, Offer, Plan, Sheets }
@@ -70,7 +69,7 @@ fn App.lists(self) -> Lists {
 fn App.cost(self) -> Int? { @trial.report.totals().cost.map(cost => Int(cost.cents)) }
 
 fn App.deadlines(self) -> List<Text>? {
-  lines = deadlines_of(@trial.report.outlook, try @trial.season.terms, @trial.tour)
+  lines = try @trial.report.deadlines
   write_deadlines(lines, @trial.tour, @sources.blocks).lines()[1..].map(line => Text(line))
 }
 

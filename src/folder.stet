@@ -4,12 +4,11 @@ import io
 import system
 import time { Date }
 import zone
-import ./deadlines { Deadline, deadlines_of }
-import ./outlook { Outlook }
+import ./deadlines { Deadline }
+import ./report { Report }
 import ./rooms { RoomCounts }
 import ./season { Season }
 import ./sheets
-import ./terms { Terms }
 import ./tour { Tour }
 import ./tour_file
 
@@ -114,10 +113,11 @@ pub fn has_stale_lists(folder: Path, tour: Tour, season: Season) -> Bool {
   {
     request = read_list("{folder}/request.csv", tour)
     give_back = read_list("{folder}/give-back.csv", tour)
-    outlook = Outlook.new(season.stays(tour), season.blocks, season.terms)
+    report = Report.new(tour, season)
+    outlook = report.outlook
     (request is some(listed) and not listed.has_same_rooms(outlook.request))
       or (give_back is some(listed) and not listed.has_same_rooms(outlook.give_back))
-      or has_stale_deadlines("{folder}/deadlines.csv", tour, outlook, season.terms)
+      or has_stale_deadlines("{folder}/deadlines.csv", tour, report)
   } catch _ {
     true
   }
@@ -128,10 +128,10 @@ fn read_list(path: Path, tour: Tour) -> RoomCounts? {
 }
 
 // The planner may have sorted the lines. Without terms there should be no such list.
-fn has_stale_deadlines(path: Path, tour: Tour, outlook: Outlook, terms: Terms?) -> Bool {
+fn has_stale_deadlines(path: Path, tour: Tour, report: Report) -> Bool {
   source = read_if_there(path) else return false
-  known = terms else return true
-  by_hotel(sheets.read_deadlines(source, tour)) != by_hotel(deadlines_of(outlook, known, tour))
+  due = report.deadlines else return true
+  by_hotel(sheets.read_deadlines(source, tour)) != by_hotel(due)
 }
 
 fn by_hotel(lines: [Deadline]) -> List<Deadline> {
@@ -151,8 +151,7 @@ fn has_notes(folder: Path, list: ListFile, tour: Tour) -> Bool {
 pub fn save(
   folder: Path,
   tour: Tour,
-  outlook: Outlook,
-  terms: Terms?,
+  report: Report,
   edit sources: Sources,
   agreed: [ListFile] = [],
 ) {
@@ -165,15 +164,13 @@ pub fn save(
   if now != sources { fail Outdated {} }
   lists = ListFile.all.filter(list => has_notes(folder, list, tour))
   if lists.any(list => not agreed.has(list)) { fail HasNotes { lists } }
-  replace_files(folder, tour, outlook, terms, edit sources) catch error {
-    fail Unfinished { error }
-  }
+  replace_files(folder, tour, report, edit sources) catch error { fail Unfinished { error } }
 }
 
 // The old lists go before the tour is replaced, and the new ones come after. So if a save is cut
 // short, a list may be missing, but none is left over from another arrangement. A list that appears
 // in between hasn't been looked at for notes, so it isn't replaced.
-fn replace_files(folder: Path, tour: Tour, outlook: Outlook, terms: Terms?, edit sources: Sources) {
+fn replace_files(folder: Path, tour: Tour, report: Report, edit sources: Sources) {
   io.remove("{folder}/deadlines.csv")
   io.remove("{folder}/give-back.csv")
   io.remove("{folder}/request.csv")
@@ -182,10 +179,10 @@ fn replace_files(folder: Path, tour: Tour, outlook: Outlook, terms: Terms?, edit
   Snapshot { bytes: copy sources.tour }.replace_if_unchanged("{folder}/tour.json", written)
   sources.tour = written
 
+  outlook = report.outlook
   io.save_new("{folder}/request.csv", sheets.write_list(outlook.request, tour, sources.blocks))
   io.save_new("{folder}/give-back.csv", sheets.write_list(outlook.give_back, tour, sources.blocks))
-  if terms is some(known) {
-    deadlines = deadlines_of(outlook, known, tour)
+  if report.deadlines is some(deadlines) {
     io.save_new("{folder}/deadlines.csv", sheets.write_deadlines(deadlines, tour, sources.blocks))
   }
 }

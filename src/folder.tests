@@ -1,4 +1,5 @@
 import tasks
+import ./outlook { Outlook }
 import ./fixtures { date, disk_with_trip, may, route_of, write_small_terms }
 
 with Fs, Disk, FileInfo, FileControl = disk_with_trip()
@@ -16,8 +17,8 @@ fn outlook_of(contents: Contents) -> Outlook {
 }
 
 fn save_contents(edit contents: Contents) {
-  outlook = outlook_of(contents)
-  save("trip", contents.tour, outlook, contents.season.terms, edit contents.sources)
+  report = Report.new(contents.tour, contents.season)
+  save("trip", contents.tour, report, edit contents.sources)
 }
 
 // Whether each list that's there is the one for the tour that's there.
@@ -25,8 +26,7 @@ fn lists_match_tour() -> Bool {
   contents = load()
   outlook = outlook_of(contents)
   if Fs.files.get("trip/deadlines.csv") is some(list) {
-    terms = contents.season.terms else return false
-    deadlines = deadlines_of(outlook, terms, contents.tour)
+    deadlines = Report.new(contents.tour, contents.season).deadlines else return false
     if list != sheets.write_deadlines(deadlines, contents.tour, contents.sources.blocks).bytes {
       return false
     }

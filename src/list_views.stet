@@ -2,7 +2,7 @@
 import extra/term_ui as ui { TableColumn }
 import extra/tui { Run }
 import ./app { App }
-import ./deadlines { Deadline, deadlines_of }
+import ./deadlines { Deadline }
 import ./list_lines { Line, lines_of }
 import ./look
 import ./report { Problem, visit_outcomes }
@@ -131,7 +131,7 @@ pub fn deadlines_page(trial: Trial, selected: Size) -> Size {
   }
 
   outlook = trial.report.outlook
-  lines = deadlines_of(outlook, terms, trial.tour)
+  lines = trial.report.deadlines else panic("terms give deadlines")
   places = trial.tour.places()
   var next = selected
   to_give_back = outlook.give_back.room_nights().with_noun("room-night", "room-nights")

@@ -1,4 +1,5 @@
 // One arrangement of the tour, tried on every departure of the season.
+import ./deadlines { Deadline, deadlines_of }
 import ./housing { Booking }
 import ./money { Money }
 import ./outlook { Outlook }
@@ -18,6 +19,8 @@ pub type Report {
   pub readonly outlook: Outlook,
   // By departure, and then by stop.
   pub readonly problems: List<Problem> = [],
+  // This is none if there are no terms.
+  pub readonly deadlines: List<Deadline>?,
   stop_count: Size,
 }
 
@@ -50,7 +53,8 @@ pub fn Report.new(tour: Tour, season: Season) -> Report {
 
   outlook = Outlook.new(season.stays(tour), season.blocks, season.terms)
   problems = problems_in(outlook.now.bookings, tour, season)
-  Report { outlook, problems, stop_count: tour.stops.size }
+  deadlines = season.terms.map(terms => deadlines_of(outlook, terms, tour))
+  Report { outlook, problems, deadlines, stop_count: tour.stops.size }
 }
 
 pub spec fn is_in_grid(cell: Cell, tour: Tour, season: Season) -> Bool {

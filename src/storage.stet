@@ -21,9 +21,7 @@ fn check_lists(edit app: App, path: Path) {
 // cover, it asks about them instead.
 pub fn save(edit app: App, path: Path, order: SaveOrder = SaveOrder {}) -> Bool {
   trial = app.trial
-  outlook = trial.report.outlook
-  terms = trial.season.terms
-  folder.save(path, trial.tour, outlook, terms, edit app.sources, order.overwriting) catch e {
+  folder.save(path, trial.tour, trial.report, edit app.sources, order.overwriting) catch e {
     match e {
       Outdated(_) => app.refuse("Not saved: a file has been edited. Press r to read it, then s.")
       NewDay(_) => app.refuse("Not saved: the date has changed. Press r, then s.")
@@ -46,7 +44,7 @@ pub fn save(edit app: App, path: Path, order: SaveOrder = SaveOrder {}) -> Bool 
   app.saved_tour = Frozen.of(trial.tour)
   app.has_stale_lists = false
   app.confirm(
-    if terms is none {
+    if trial.report.deadlines is none {
       "Saved tour.json, request.csv and give-back.csv."
     } else {
       "Saved tour.json, request.csv, give-back.csv and deadlines.csv."

@@ -1,10 +1,11 @@
-// What the planner can count on when the season or the blocks change. Each promise compares two
+// What the planner can count on when the season or the blocks change. Most promises compare two
 // runs of `house`. There's no code here, only proofs.
+import ./deadlines { Deadline, are_deadlines_of, rooms_in }
 import ./housing { Booking, Stay, house, is_in_turn, is_ranked_by_town, only_one_way, taken }
 import ./list_lines { Line, add_up_to, lines_of, listed }
 import ./outlook { Outlook }
 import ./reach { clear_nights_keep_their_groups, the_search_keeps_to_held_nights }
-import ./rooms { Night, RoomCounts }
+import ./rooms { HotelId, Night, RoomCounts }
 import ./season { Season, is_in_a_town }
 import ./terms { Terms }
 import ./tour { Tour }
@@ -168,6 +169,46 @@ pub proof fn the_lines_are_safe_with_any_answer(
 
   towns_share_no_hotel(stays, tour)
   giving_back_is_safe_with_any_answer(stays, season.blocks, season.terms, lists, answered, amended)
+}
+
+// No room is counted twice, and none is overlooked.
+pub proof fn every_room_is_counted_once(tour: Tour, season: Season, lists: Outlook) {
+  require identical(lists, Outlook.new(season.stays(tour), season.blocks, season.terms))
+  claim every hotel: HotelId, night: Night {
+    season.blocks.at(hotel, night)
+      == taken(lists.now.bookings, hotel, night)
+        + lists.give_back.at(hotel, night)
+        + lists.held.at(hotel, night)
+        + lists.wasted.at(hotel, night)
+  }
+
+  stays = season.stays(tour)
+  now = lists.now.bookings
+  towns_share_no_hotel(stays, tour)
+  the_search_keeps_to_held_nights(stays, now, season.blocks, lists.rounds, lists.enlarged)
+  clear_nights_keep_their_groups(
+    stays, now, season.blocks, lists.granted.bookings, lists.enlarged, stays.size,
+  )
+}
+
+// A line's deadline hasn't passed, and on that day the hotel still takes back each of its nights.
+pub proof fn each_deadline_is_in_time(
+  stays: [Stay],
+  blocks: RoomCounts,
+  terms: Terms,
+  lists: Outlook,
+  lines: [Deadline],
+  line: Deadline,
+  night: Night,
+) {
+  require every stay in stays { not stay.ranking.is_empty() }
+  require identical(lists, Outlook.new(stays, blocks, terms))
+  require are_deadlines_of(lines, lists, terms) and lines.has(line)
+  require line.run.first <= night < line.run.first + line.run.nights
+  claim terms.rate_on(line.run.hotel, night) is some(rate)
+    and terms.today.day_number() <= line.date.day_number() <= night - rate.release_days
+
+  prove rooms_in(lines, line.status, line.run.hotel, line.run.first) >= 1
 }
 
 proof fn towns_share_no_hotel(stays: [Stay], tour: Tour) {

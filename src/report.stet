@@ -1,5 +1,5 @@
 // One arrangement of the tour, tried on every departure of the season.
-import ./deadlines { Deadline, deadlines_of }
+import ./deadlines { Deadline, are_deadlines_of, deadlines_of }
 import ./housing { Booking }
 import ./money { Money }
 import ./outlook { Outlook }
@@ -50,6 +50,11 @@ pub fn Report.new(tour: Tour, season: Season) -> Report {
   }
 
   claim is_in_order(result.problems)
+
+  claim (result.deadlines is none) == (season.terms is none)
+  claim if season.terms is some(terms) and result.deadlines is some(lines) {
+    are_deadlines_of(lines, result.outlook, terms)
+  }
 
   outlook = Outlook.new(season.stays(tour), season.blocks, season.terms)
   problems = problems_in(outlook.now.bookings, tour, season)

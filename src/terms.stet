@@ -15,13 +15,34 @@ pub data Term { hotel: HotelId, from: Night, rate: Rate }
 
 // The hotels' terms, and the day on which they're judged.
 pub type Terms { by_hotel_and_date: List<Term>, pub readonly today: Date }
+  claim every later in 0..@by_hotel_and_date.size, earlier in 0..later {
+    (a, b) = (@by_hotel_and_date[earlier], @by_hotel_and_date[later])
+    a.hotel < b.hotel or (a.hotel == b.hotel and a.from <= b.from)
+  }
 
 pub fn Terms.new(terms: [Term], today: Date) -> Terms {
+  claim is_permutation(result.by_hotel_and_date, terms) and result.today == today
+
   Terms { by_hotel_and_date: terms.sorted_by(term => (term.hotel, term.from)), today }
 }
 
-// This is none only for a hotel that has no terms.
+// Whether a term is its hotel's latest by this night, or its earliest if they all come later.
+spec fn Term.applies_on(self, night: Night, terms: [Term]) -> Bool {
+  every other in terms {
+    if other.hotel == @hotel {
+      if @from <= night { not (@from < other.from <= night) } else { @from <= other.from }
+    }
+  }
+}
+
 pub fn Terms.rate_on(self, hotel: HotelId, night: Night) -> Rate? {
+  claim (result is none) == every term in @by_hotel_and_date { term.hotel != hotel }
+  claim if result is some(rate) {
+    any term in @by_hotel_and_date {
+      term.hotel == hotel and term.rate == rate and term.applies_on(night, @by_hotel_and_date)
+    }
+  }
+
   terms = @by_hotel_and_date
   next = terms.partition_point(term => (term.hotel, term.from) <= (hotel, night))
   if next > 0 and terms[next - 1].hotel == hotel { return terms[next - 1].rate }
@@ -45,6 +66,11 @@ pub fn late_rooms(rooms: RoomCounts, terms: Terms?) -> RoomCounts {
   known = terms else return late
   today = known.today.day_number()
   for (hotel, night), count in rooms.counts {
+    invariant every key: (HotelId, Night) {
+      is_found = not _rest.has(key) and is_late(terms, key.0, key.1)
+      late.at(key.0, key.1) == if is_found { rooms.at(key.0, key.1) } else { 0 }
+    }
+
     rate = known.rate_on(hotel, night) else panic("every hotel has terms")
     if night - today < rate.release_days { late.add(hotel, night, night + 1, count) }
   }

@@ -19,6 +19,8 @@ pub data Outlook {
   wasted: RoomCounts,
   // This is none if there are no terms.
   cost: Money?,
+  // The late rooms that no group would have if the whole request were granted.
+  other_late: ProofOnly<RoomCounts>,
   // The blocks that `granted` was worked out with, and the rounds that led to them.
   enlarged: ProofOnly<RoomCounts>,
   rounds: ProofOnly<List<Round>>,
@@ -51,6 +53,17 @@ pub fn Outlook.new(stays: [Stay], blocks: RoomCounts, terms: Terms?) -> Outlook 
       and result.wasted.at(hotel, night) == if is_past { block - needed_now } else { 0 }
   }
 
+  // The cost is that of the rooms that the groups would have, and of the other late ones.
+  claim (result.cost is none) == (terms is none)
+  claim if terms is some(known) and result.cost is some(cost) {
+    cost.cents == known.worth(result.granted.used) + known.worth(result.other_late)
+  }
+
+  claim every hotel: HotelId, night: Night {
+    spare = max(blocks.at(hotel, night) - taken(result.granted.bookings, hotel, night), 0)
+    result.other_late.at(hotel, night) == if is_late(terms, hotel, night) { spare } else { 0 }
+  }
+
   // `granted` follows the usual rules, for blocks that are no smaller than the real ones.
   claim is_in_turn(result.granted.bookings, result.enlarged)
   claim result.enlarged.covers(blocks) and result.enlarged.covers(result.granted.used)
@@ -69,12 +82,14 @@ pub fn Outlook.new(stays: [Stay], blocks: RoomCounts, terms: Terms?) -> Outlook 
   late = late_rooms(blocks, terms)
   in_time = if terms is none { blocks } else { blocks.beyond(late) }
   held = held_rooms(now.bookings, in_time, now.used)
+  other_late = late.beyond(found.housed.used)
   Outlook {
     request: found.housed.used.beyond(blocks),
     give_back: unneeded(in_time, now.used, found.housed.used).beyond(held),
     held,
     wasted: late.beyond(now.used),
-    cost: terms.map(known => cost_of(found.housed.used, late, known)),
+    cost: terms.map(known => cost_of(found.housed.used, other_late, known)),
+    other_late: proof_only(other_late),
     now,
     granted: found.housed,
     enlarged: proof_only(found.blocks),
@@ -84,8 +99,8 @@ pub fn Outlook.new(stays: [Stay], blocks: RoomCounts, terms: Terms?) -> Outlook 
 
 // It counts the rooms that the groups would have with the whole request, so that a shortage never
 // looks like a saving. Any other late room has to be paid for too.
-fn cost_of(if_granted: RoomCounts, late: RoomCounts, terms: Terms) -> Money {
-  Money { cents: terms.value_of(if_granted).cents + terms.value_of(late.beyond(if_granted)).cents }
+fn cost_of(if_granted: RoomCounts, other_late: RoomCounts, terms: Terms) -> Money {
+  Money { cents: terms.value_of(if_granted).cents + terms.value_of(other_late).cents }
 }
 
 // A hotel may turn a request down, so a room stays if it's needed in either case.

@@ -4,10 +4,13 @@ import ./deadlines { Deadline, are_deadlines_of, rooms_in }
 import ./housing { Booking, Stay, house, is_in_turn, is_ranked_by_town, only_one_way, taken }
 import ./list_lines { Line, add_up_to, lines_of, listed }
 import ./outlook { Outlook }
-import ./reach { clear_nights_keep_their_groups, the_search_keeps_to_held_nights }
+import ./reach {
+  clear_nights_keep_their_groups, held_nights_get_the_same_groups, searches_agree_on_held_nights,
+  the_search_keeps_to_held_nights,
+}
 import ./rooms { HotelId, Night, RoomCounts }
 import ./season { Season, is_in_a_town }
-import ./terms { Terms }
+import ./terms { Terms, same_rooms_same_worth }
 import ./tour { Tour }
 
 // A group's hotel doesn't depend on any stay that comes after it.
@@ -209,6 +212,85 @@ pub proof fn each_deadline_is_in_time(
     and terms.today.day_number() <= line.date.day_number() <= night - rate.release_days
 
   prove rooms_in(lines, line.status, line.run.hotel, line.run.first) >= 1
+}
+
+// The planner enters the whole request or none of it, gives back any of the listed rooms, and reads
+// the blocks as `amended` on the same day.
+pub proof fn acting_on_the_lists_keeps_the_cost(
+  tour: Tour,
+  season: Season,
+  lists: Outlook,
+  is_granted: Bool,
+  amended: RoomCounts,
+  again: Outlook,
+) {
+  require identical(lists, Outlook.new(season.stays(tour), season.blocks, season.terms))
+  require identical(again, Outlook.new(season.stays(tour), amended, season.terms))
+  require every hotel: HotelId, night: Night {
+    granted = if is_granted { lists.request.at(hotel, night) } else { 0 }
+    given_back = season.blocks.at(hotel, night) + granted - amended.at(hotel, night)
+    0 <= given_back <= lists.give_back.at(hotel, night)
+  }
+
+  claim again.cost == lists.cost
+
+  stays = season.stays(tour)
+  if is_granted {
+    granting_houses_everyone(stays, season.blocks, season.terms, lists, amended)
+  } else {
+    towns_share_no_hotel(stays, tour)
+    giving_back_leaves_the_search_alone(stays, season.blocks, season.terms, lists, amended, again)
+  }
+
+  if season.terms is some(terms) {
+    same_rooms_same_worth(terms, lists.granted.used, again.granted.used)
+    same_rooms_same_worth(terms, lists.other_late, again.other_late)
+  }
+}
+
+// Once listed rooms have gone back, the whole request would still put the groups in the same rooms.
+proof fn giving_back_leaves_the_search_alone(
+  stays: [Stay],
+  blocks: RoomCounts,
+  terms: Terms?,
+  lists: Outlook,
+  amended: RoomCounts,
+  again: Outlook,
+) {
+  require is_ranked_by_town(stays) and every stay in stays { not stay.ranking.is_empty() }
+  require identical(lists, Outlook.new(stays, blocks, terms))
+  require identical(again, Outlook.new(stays, amended, terms))
+  require every hotel: HotelId, night: Night {
+    0 <= blocks.at(hotel, night) - amended.at(hotel, night) <= lists.give_back.at(hotel, night)
+  }
+
+  claim every hotel: HotelId, night: Night {
+    taken(again.granted.bookings, hotel, night) == taken(lists.granted.bookings, hotel, night)
+  }
+
+  giving_back_moves_nobody(stays, blocks, terms, lists, amended)
+  now = lists.now.bookings
+  a = lists.granted.bookings
+  b = again.granted.bookings
+
+  // On the nights that aren't held, both have the groups where they are now.
+  the_search_keeps_to_held_nights(stays, now, blocks, lists.rounds, lists.enlarged)
+  clear_nights_keep_their_groups(stays, now, blocks, a, lists.enlarged, stays.size)
+  the_search_keeps_to_held_nights(stays, now, amended, again.rounds, again.enlarged)
+  clear_nights_keep_their_groups(stays, now, amended, b, again.enlarged, stays.size)
+
+  // On the held nights, nothing has gone back.
+  if lists.rounds.size <= again.rounds.size {
+    searches_agree_on_held_nights(
+      stays, now, a, lists.rounds, blocks, lists.enlarged, again.rounds, amended, again.enlarged,
+    )
+  } else {
+    searches_agree_on_held_nights(
+      stays, now, b, again.rounds, amended, again.enlarged, lists.rounds, blocks, lists.enlarged,
+    )
+  }
+
+  held_nights_get_the_same_groups(stays, now, a, lists.enlarged, b, again.enlarged, stays.size)
 }
 
 proof fn towns_share_no_hotel(stays: [Stay], tour: Tour) {

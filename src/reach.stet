@@ -158,3 +158,123 @@ pub proof fn the_search_keeps_to_held_nights(
     clear_nights_keep_their_groups(stays, now, blocks, last.bookings, last.before, stays.size)
   }
 }
+
+// Whether two sets of blocks have the same rooms on the held nights.
+pub spec fn agree_if_held(a: RoomCounts, b: RoomCounts, now: [Booking]) -> Bool {
+  every hotel: HotelId, night: Night {
+    if is_held(now, hotel, night) { a.at(hotel, night) == b.at(hotel, night) }
+  }
+}
+
+// Whether every group has a hotel, by the usual rules or by those of a round of the search.
+pub spec fn houses_all(bookings: [Booking], stays: [Stay], blocks: RoomCounts) -> Bool {
+  is_for(bookings, stays) and every turn, booking in bookings {
+    (booking.rank is not none and is_best_left(booking, bookings[..turn], blocks))
+      or lacks_fewest(booking, bookings[..turn], blocks)
+  }
+}
+
+// The held stays only compete with each other too, so the other nights' rooms don't matter to them.
+pub proof fn held_nights_get_the_same_groups(
+  stays: [Stay],
+  now: [Booking],
+  a: [Booking],
+  a_blocks: RoomCounts,
+  b: [Booking],
+  b_blocks: RoomCounts,
+  count: Int,
+) {
+  require is_ranked_by_town(stays) and is_for(now, stays) and 0 <= count <= stays.size
+  require houses_all(a, stays, a_blocks) and houses_all(b, stays, b_blocks)
+  require agree_if_held(a_blocks, b_blocks, now)
+  claim every hotel: HotelId, night: Night {
+    if is_held(now, hotel, night) {
+      taken(a[..count], hotel, night) == taken(b[..count], hotel, night)
+    }
+  }
+
+  if count > 0 {
+    last = count - 1
+    held_nights_get_the_same_groups(stays, now, a, a_blocks, b, b_blocks, last)
+    stays_are_held_whole(stays, now, last)
+    if is_all_held(stays[last], now) and stays[last].rooms > 0 {
+      same_space_same_choice(a[last], a[..last], a_blocks, b[last], b[..last], b_blocks)
+    }
+  }
+}
+
+proof fn same_space_same_choice(
+  a: Booking,
+  before_a: [Booking],
+  a_blocks: RoomCounts,
+  b: Booking,
+  before_b: [Booking],
+  b_blocks: RoomCounts,
+) {
+  require a.stay == b.stay and a.stay.rooms > 0
+  require (a.rank is not none and is_best_left(a, before_a, a_blocks))
+    or lacks_fewest(a, before_a, a_blocks)
+  require (b.rank is not none and is_best_left(b, before_b, b_blocks))
+    or lacks_fewest(b, before_b, b_blocks)
+  require every hotel in a.stay.ranking, night in a.stay.check_in..a.stay.check_out {
+    a_blocks.at(hotel, night) == b_blocks.at(hotel, night)
+      and taken(before_a, hotel, night) == taken(before_b, hotel, night)
+  }
+
+  claim a.rank == b.rank
+
+  if not lacks_fewest(a, before_a, a_blocks) {
+    same_space_same_hotel(a, before_a, a_blocks, b, before_b, b_blocks)
+  } else if not lacks_fewest(b, before_b, b_blocks) {
+    same_space_same_hotel(b, before_b, b_blocks, a, before_a, a_blocks)
+  } else {
+    prove every hotel in a.stay.ranking {
+      lacking(a.stay, hotel, before_a, a_blocks) == lacking(a.stay, hotel, before_b, b_blocks)
+    }
+  }
+}
+
+// Two searches that begin with the same rooms on the held nights end with the same. The first has
+// no more rounds than the second, and if it has fewer, it ends with everyone `housed`.
+pub proof fn searches_agree_on_held_nights(
+  stays: [Stay],
+  now: [Booking],
+  housed: [Booking],
+  a_rounds: [Round],
+  a_start: RoomCounts,
+  a_end: RoomCounts,
+  b_rounds: [Round],
+  b_start: RoomCounts,
+  b_end: RoomCounts,
+) {
+  require is_ranked_by_town(stays) and is_for(now, stays) and agree_if_held(a_start, b_start, now)
+  require is_search(a_rounds, stays, a_start, a_end) and is_search(b_rounds, stays, b_start, b_end)
+  require a_rounds.size <= b_rounds.size
+  require if a_rounds.size < b_rounds.size {
+    houses_all(housed, stays, a_end) and every hotel: HotelId, night: Night {
+      taken(housed, hotel, night) <= a_end.at(hotel, night)
+    }
+  }
+
+  claim agree_if_held(a_end, b_end, now)
+  decreases b_rounds.size
+
+  if b_rounds.last() is some(b) {
+    b_earlier = b_rounds[..b_rounds.size - 1]
+    if a_rounds.size < b_rounds.size {
+      searches_agree_on_held_nights(
+        stays, now, housed, a_rounds, a_start, a_end, b_earlier, b_start, b.before,
+      )
+      held_nights_get_the_same_groups(stays, now, housed, a_end, b.bookings, b.before, stays.size)
+    } else {
+      a = a_rounds[a_rounds.size - 1]
+      a_earlier = a_rounds[..a_rounds.size - 1]
+      searches_agree_on_held_nights(
+        stays, now, housed, a_earlier, a_start, a.before, b_earlier, b_start, b.before,
+      )
+      held_nights_get_the_same_groups(
+        stays, now, a.bookings, a.before, b.bookings, b.before, stays.size,
+      )
+    }
+  }
+}

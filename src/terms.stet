@@ -78,8 +78,19 @@ pub fn late_rooms(rooms: RoomCounts, terms: Terms?) -> RoomCounts {
   late
 }
 
-// What these rooms come to, each at its night's price.
+// In cents, what these rooms come to, each at its night's price.
+pub spec fn Terms.worth(self, rooms: RoomCounts) -> Int {
+  rooms.counts.keys().sum(key => @worth_on(key, rooms))
+}
+
+spec fn Terms.worth_on(self, key: (HotelId, Night), rooms: RoomCounts) -> Int {
+  rate = @rate_on(key.0, key.1) else return 0
+  rate.price * rooms.at(key.0, key.1)
+}
+
 pub fn Terms.value_of(self, rooms: RoomCounts) -> Money {
+  claim result.cents == @worth(rooms)
+
   var cents: i128 = 0
   for (hotel, night), count in rooms.counts {
     rate = @rate_on(hotel, night) else panic("every hotel has terms")
@@ -87,4 +98,35 @@ pub fn Terms.value_of(self, rooms: RoomCounts) -> Money {
   }
 
   Money { cents }
+}
+
+// What rooms are worth doesn't depend on how they were counted up.
+pub proof fn same_rooms_same_worth(terms: Terms, a: RoomCounts, b: RoomCounts) {
+  require every hotel: HotelId, night: Night { a.at(hotel, night) == b.at(hotel, night) }
+  claim terms.worth(a) == terms.worth(b)
+
+  zeros_add_nothing(a.counts.keys(), b.counts.keys(), key => terms.worth_on(key, a))
+  sum_same(b.counts.keys(), key => terms.worth_on(key, a), key => terms.worth_on(key, b))
+}
+
+// Two lists without repeats have the same sum, if they differ only in items that count for nothing.
+proof fn zeros_add_nothing(
+  a: [(HotelId, Night)],
+  b: [(HotelId, Night)],
+  f: fn((HotelId, Night)) -> Int,
+) {
+  require every later in 0..a.size, earlier in 0..later { a[earlier] != a[later] }
+  require every later in 0..b.size, earlier in 0..later { b[earlier] != b[later] }
+  require every item in a { f(item) == 0 or b.has(item) }
+  require every item in b { f(item) == 0 or a.has(item) }
+  claim a.sum(f) == b.sum(f)
+
+  if a.last() is some(last) {
+    if b.find(last) is some(at) {
+      zeros_add_nothing(a[..a.size - 1], b.without(at), f)
+      sum_without(b, at, f)
+    } else {
+      zeros_add_nothing(a[..a.size - 1], b, f)
+    }
+  }
 }

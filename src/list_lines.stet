@@ -162,8 +162,5 @@ proof fn one_more_hotel(
   } by {
     // No other hotel can take these lines for its own.
     names_mean_one_hotel(tour, at, rank, a, i)
-    prove every line in added {
-      line.is_for(town.name, hotel.name) == (a == at and i == rank)
-    }
   }
 }

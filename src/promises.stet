@@ -187,7 +187,6 @@ pub proof fn every_room_is_counted_once(tour: Tour, season: Season, lists: Outlo
 
   stays = season.stays(tour)
   now = lists.now.bookings
-  towns_share_no_hotel(stays, tour)
   the_search_keeps_to_held_nights(stays, now, season.blocks, lists.rounds, lists.enlarged)
   clear_nights_keep_their_groups(
     stays, now, season.blocks, lists.granted.bookings, lists.enlarged, stays.size,

@@ -106,7 +106,6 @@ pub proof fn same_rooms_same_worth(terms: Terms, a: RoomCounts, b: RoomCounts) {
   claim terms.worth(a) == terms.worth(b)
 
   zeros_add_nothing(a.counts.keys(), b.counts.keys(), key => terms.worth_on(key, a))
-  sum_same(b.counts.keys(), key => terms.worth_on(key, a), key => terms.worth_on(key, b))
 }
 
 // Two lists without repeats have the same sum, if they differ only in items that count for nothing.
@@ -124,7 +123,6 @@ proof fn zeros_add_nothing(
   if a.last() is some(last) {
     if b.find(last) is some(at) {
       zeros_add_nothing(a[..a.size - 1], b.without(at), f)
-      sum_without(b, at, f)
     } else {
       zeros_add_nothing(a[..a.size - 1], b, f)
     }

@@ -50,6 +50,8 @@
 - A visit can be as late as the day that the group leaves. If its stop is too short, it's missed.
 - On the screen, nights only move between stops, so the tour gets no longer or shorter. A stop keeps
   at least one night.
+- The panel's nights stay scrolled while the cursor moves along a stop's row, and start again at
+  another stop or after a change.
 - A file that's a link has to lead to another in the same folder, or below it.
 - Names of towns and hotels match if they have the same words, whatever their case and the spaces
   between them. Accents and punctuation count, and Turkish ı and İ don't match I and i.

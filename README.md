@@ -2,14 +2,14 @@
 Tests a bus tour's overnight stops against its blocks of hotel rooms, for every departure of the
 season at once. Reorder the towns, move nights between them and rank the hotels, and see at each key
 who has no hotel and who reaches a museum on its closed day. Then save the lists of rooms to request
-and to give back.
+and to give back. With the hotels' terms, it also says what has to go back when, and what it costs.
 
     stet build
     cp -r example trip
     tmp/main trip
 
 ```
- Classic Italy                   1 Plan   2 Problems   3 Request   4 Give back
+ Classic Italy         1 Plan  2 Problems  3 Request  4 Give back  5 Deadlines
  X 3 short  ! 14 missed  request 38  give back 9,924
 ╭ Stops 1–7 × departures 1–20 ─────────────────────────────────────────────────╮
 │             2027 May                        Jun                        Jul   │
@@ -32,20 +32,23 @@ room-nights. Try `j` `j` `J`, which puts Siena before Florence and leaves one sh
 | Tab, `+` `-` | Pick one of the town's hotels, and rank it higher or lower |
 | `<` `>` | Scroll the panel through the nights of a long stay |
 | `u` `U` | Undo and redo |
-| `1` to `4` | Show the plan, the problems, the rooms to request or the rooms to give back |
+| `1` to `5` | Show the plan, the problems, the rooms to request, the rooms to give back or the deadlines |
 | `s` `r` | Save, and read the files again after you've edited them |
 | `?` `q` | Help and quit |
 
 ## The folder
-You write the first three files, as in example/. A save rewrites the first, and writes the last two.
+You write the first three files, as in example/, and terms.csv if you like. A save rewrites
+tour.json, and writes the lists that follow those.
 
 | File | What it has |
 |-|-|
 | tour.json | The `stops` in order, and the `towns` with their `hotels`, best first. A stop's `visits` each have a `day` (1 is the day of arrival), and may have `closed_on` weekdays and `closed_dates` |
 | departures.csv | `date,rooms`, where the date is the first night |
 | blocks.csv | `town,hotel,first_night,nights,rooms`. Lines for the same night add up |
+| terms.csv | `town,hotel,from,price,release_days`, as below |
 | request.csv | The rooms that would give every group a hotel, in the same columns as your blocks.csv |
-| give-back.csv | The rooms that nobody needs, whichever part of the request is granted |
+| give-back.csv | The rooms that nobody needs, whichever part of the request is granted, and that aren't late |
+| deadlines.csv | The lines of page 5, as `deadline,town,hotel,first_night,nights,rooms,value,status`. Without terms.csv, a save removes it |
 
 When a hotel grants a line, copy it into blocks.csv. When it takes rooms back, copy that line with a
 minus before its rooms. Then press `r` and `s`. The screen says when the saved lists are out of date.
@@ -54,14 +57,43 @@ A hotel's answer can move other groups, so the nights that a shortage can reach 
 town. They're the nights of a stay that has no hotel, then all the nights of any stay in that town
 that includes one of them, and so on, earlier and later. The day that a group leaves isn't one of
 its nights. No room in the town is listed to give back on a held night. The give-back page says how
-many room-nights are held: those in the blocks on held nights that no group has now.
+many room-nights are held: those in the blocks on held nights that no group has now, unless they're
+late.
 
-You can keep notes in a list, in any column other than the five that the program fills. If a list
+You can keep notes in a list, in any column other than those that the program fills. If a list
 has notes, or can't be read as a list, a save names it and asks before it changes any file. `y`
 saves, and the notes are then gone. Empty cells and headings aren't notes. A list that's missing or
 only out of date is replaced without asking. **A date or a number that you changed by hand can't be
 told from that, so it's replaced too.** The lists are looked at as the save begins, so an edit that
 reaches the disk in the moment before they're removed isn't seen.
+
+## Deadlines and cost
+terms.csv needs a line for every hotel. These would do for a tour that only has two in Rome:
+
+    town,hotel,from,price,release_days
+    Rome,Hotel Aurora,2027-05-01,89.50,30
+    Rome,Hotel Aurora,2027-06-15,120,45
+    Rome,Termini Inn,2027-05-01,60,14
+
+A line applies from the night `from` until that hotel's next line by date, and its earliest line
+also covers earlier nights. The price is for one room-night, with up to two decimals after a point
+or a comma. If commas separate the cells, write `"89,50"` in quotes.
+
+A night's **deadline** is its date less its release days. Once today is after that, its rooms are
+**late**. They're neither listed to give back nor held, and those that no group has now are
+**wasted**. Terms don't change who sleeps where, the request or which nights are held. Today is the
+computer's local date when the files were last read, so after midnight, press `r` before you save.
+To use another day, start with `tmp/main trip --today 2027-04-07`.
+
+Page 5 lists the rooms to give back and the held ones, with the soonest deadline first, and gives
+the wasted room-nights and their value. A line is a longest run of nights at one hotel with the same
+rooms, status, price and release days, and has its first night's deadline. In deadlines.csv, a value
+has a decimal comma if blocks.csv has semicolons. To give rooms back, copy the lines of
+give-back.csv, since deadlines.csv has other columns than the blocks.
+
+The **cost** is the price of every room that a group would have if the whole request were granted,
+and of every other late room in the blocks. So a shortage never looks like a saving. Every page
+shows it, with its change at the last move, undo or `r`.
 
 ## What's proved
 These hold for any tour and season, whenever the program comes to an answer. The proofs begin once
@@ -77,20 +109,34 @@ the files' text has been read, and stop before anything is drawn or written as t
   ends.
 - Moving a stop, a night or a hotel loses none and adds none.
 
-**The two lists**
+**The rooms to request and to give back**
 - If no group is short, nothing is requested.
 - Otherwise the request is found in rounds. In each, a group with no space asks the hotel that lacks
   the fewest room-nights, or the higher ranked of two that tie, for just what it lacks. The rounds
   end, though there's no proof of how soon, and the request may not be the smallest possible.
 - A night is held just when overlapping stays in its town lead to it from a stay with no hotel.
-- A room is listed to give back just when its night isn't held and no group has it, either now or
-  with the whole request. It counts as held just when its night is held and no group has it now.
+- A room is listed to give back just when its night is neither held nor late, and no group has it,
+  either now or with the whole request. A room that no group has now is wasted just when it's late,
+  and counts as held just when its night is held and isn't late.
+- Every room in the blocks is exactly one of used now, listed to give back, held or wasted.
 - Giving back the listed rooms, or some of them, changes no group's hotel, whichever part of the
   request is granted, down to single rooms on single nights.
 - If the whole request is granted, every group has a hotel, whether none, some or all of the listed
   rooms have gone back.
 - The lines with a hotel's name add up to just its rooms on each date, in both lists and in the
   blocks. So those two promises hold of lines that are copied into blocks.csv, if they're accepted.
+
+**Deadlines and cost**
+- A night has the price and the release days of its hotel's latest line by that date, or else of its
+  earliest. It's late just when today is after its date less those days.
+- The deadlines' lines add up to just the rooms to give back and the held ones, for each hotel,
+  night and status, and the soonest comes first. That each is as long as it can be, the order of
+  ties and the hotels' names on them are only tested.
+- No line's deadline has passed, and acting on it is in time for all of the line's nights. Its value
+  is its room-nights times their price.
+- The cost is the exact sum, in cents, for the rooms that are named above.
+- On the same day and terms, the cost is the same after the whole request has been added to the
+  blocks, after any listed rooms have been taken out of them, or after both.
 
 **What the screen draws from**
 - The results are those for the current tour and season.
@@ -105,16 +151,18 @@ the files' text has been read, and stop before anything is drawn or written as t
 - Reading and writing the files' text, that the stops and ranks are the ones in tour.json, which
   spellings count as one name, and that good lines are accepted. Lists are read back with generated
   names, and copied into blocks with generated columns and separators.
+- Finding today's date, refusing bad terms, and refusing a save once the terms or the date have
+  changed.
 - The keys, undo, the totals, the panel's notes on other groups and the request, and all that's
   drawn.
-- A plain model is compared with the program on generated seasons: every stay and both lists,
-  through moves, undo, redo, saving, edits to the files, reading them again and restarting. So are
-  the grid and the panel as they're drawn.
+- A plain model is compared with the program on generated seasons: every stay, the three lists and
+  the cost, through moves, undo, redo, saving, edits to the files, new days, reading them again and
+  restarting. So are the grid, the panel and the cost as they're drawn.
 - Saving, with power cuts, a full or failing disk, and two planners at once. So is what the screen
   says of a save, and its warning that the saved lists are out of date.
 - Finding the notes in a list, and asking before they're overwritten. A model of the questions is
   compared with the screen and the files, through generated keys and edits.
 - Speed. A year of daily departures with 40 stops takes about a fifth of a second for each change,
-  and a second to read again.
+  and a second to read again, even with terms that change every week.
 
 Indexes and arithmetic that aren't proved safe are checked as the program runs.

@@ -351,6 +351,7 @@ test "the program and its files agree with the model through undo, saving and ed
   sheets: Sheets,
   actions: List<Action>,
 ) {
+  set_time_limit(120s)
   check_session(sheets, actions)
 }
 

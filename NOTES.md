@@ -1,10 +1,9 @@
 # Notes
 
 ## Open questions about the spec
-- Without terms.csv, should a new day stop a save? No answer depends on the date then, so it doesn't,
-  and the screen shows neither today nor a cost.
-- Is `r` a "move", for the cost's change? It counts as one, as it does for the other totals, so the
-  screen shows what a new price or a new day did. If `r` reads a new tour.json, no change is shown.
+- What should be requested for a group that passes over every hotel in its town? Asking nothing would
+  break rule 5, and make the shortage look like a saving. So as a last resort it asks as if nothing
+  were sold out, which can repeat a line that was turned down, and the request page says so.
 
 ## Rules that must always hold
 1. No hotel is given more rooms on a night than its block has.
@@ -29,6 +28,9 @@
     deadline is in time for all of its nights.
 14. The cost is exact to the cent. On any one day, entering the whole request, or giving back any
     listed rooms, doesn't change it.
+15. Sold-out nights don't change who sleeps where now, or which rooms are listed to give back, held
+    or wasted.
+16. Without sold-out.csv, no night is sold out, so no hotel is passed over.
 
 ## Other rules
 - "Housed first" means that the earlier group chooses first. A later one may keep a hotel while an
@@ -36,7 +38,13 @@
 - Of two departures that share a date, the one that's listed first is housed first.
 - A group without a hotel holds no rooms at that stop, and still goes on to its later stops.
 - A group without a hotel asks the one that lacks the fewest room-nights for it, and the higher
-  ranked one if two tie.
+  ranked one if two tie. It passes over a hotel where it lacks rooms on a sold-out night.
+- A group that passes over every hotel waits until no other has anything left to ask, since their
+  new rooms may free some for it. Only then does it ask for a sold-out night. That line also covers
+  any earlier group that would move into those rooms.
+- The panel calls a hotel sold out by the rooms that are free now, and names the first sold-out night
+  on which the group lacks any. The request may also pass over a hotel that earlier groups would fill
+  once it's granted.
 - The request needn't be the smallest possible. If groups of 10 and 20 rooms share a night, and
   hotels A and B have 9 and 20, it asks B for 10 rooms, though 1 more at A would house both.
 - The request also covers a later group that a short one would push out once it's housed.
@@ -62,6 +70,7 @@
   between its thousands, a price of more than 92,233,720,368,547,758.07, release days that aren't
   whole, an unknown hotel, two lines with the same hotel and date, and a hotel with no line, even if
   it has no block or its town isn't a stop.
+- These are refused in sold-out.csv: an unknown hotel, a bad date, and fewer than one night.
 - If there are terms and no `--today`, a time zone that the computer doesn't know is refused.
 - A line that's in blocks.csv twice counts twice, and isn't questioned.
 - A sheet's cells may be separated by commas, semicolons, tabs or bars. Its header decides which.
@@ -70,8 +79,11 @@
   letters. If a sheet has both `rooms` and `Rooms`, the one in small letters is read.
 - The lists have the separator that blocks.csv had at the save. request.csv and give-back.csv have
   its headings too.
-- A save is refused if tour.json, departures.csv, blocks.csv or terms.csv has changed since it was
-  read, if terms.csv has come or gone, or if there are terms and today has changed.
+- A save is refused if tour.json, departures.csv, blocks.csv, terms.csv or sold-out.csv has changed
+  since it was read, if either of the last two has come or gone, or if there are terms and today has
+  changed. Without terms, a new day doesn't stop a save, and the screen shows neither today nor a cost.
+- `r` counts as a move for the change in the cost and the other totals, unless it reads a new
+  tour.json. Then no change is shown.
 - `r` keeps the arrangement and its undo steps, unless tour.json is what changed. Then unsaved
   changes don't survive, even if the edit only adds a hotel, and `r` asks before it discards them.
 - A save that's refused doesn't ask about notes. The files are looked at again at `y`, which only

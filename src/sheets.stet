@@ -1,4 +1,5 @@
-// The files that people open in a spreadsheet: the departures, the blocks, the terms and the lists.
+// The files that people open in a spreadsheet: the departures, the blocks, the terms, the sold-out
+// nights and the lists.
 import csv
 import time { Date }
 import ./deadlines { Deadline, Status }
@@ -6,6 +7,7 @@ import ./list_lines { Line, counts_of, find_hotel, lines_of }
 import ./money { Money }
 import ./rooms { HotelId, RoomCounts, Run, date_of }
 import ./season { Departure }
+import ./sold_out { SoldOut }
 import ./terms { Price, Rate, ReleaseDays, Term, Terms }
 import ./tour { Nights, Tour }
 import ./tour_file { Mistake }
@@ -121,6 +123,19 @@ pub fn read_terms(source: [u8], tour: Tour, today: Date) -> Terms {
   }
 
   Terms.new(terms, today)
+}
+
+data SoldOutLine { town: Text, hotel: Text, first_night: Date, nights: Nights }
+SoldOutLine is csv.Csv
+
+pub fn read_sold_out(source: [u8], tour: Tour) -> SoldOut {
+  var sold_out = SoldOut.new()
+  for (at, line) in records_in<SoldOutLine>(source) {
+    first = line.first_night.day_number()
+    sold_out.add(hotel_on(at, line.town, line.hotel, tour), first, first + line.nights)
+  }
+
+  sold_out
 }
 
 fn hotel_on(line: Size, town: Str, hotel: Str, tour: Tour) -> HotelId {

@@ -131,6 +131,45 @@ test "bad terms are refused, with the line or the hotel" {
   expect mistake_in_terms("Rome,Borgo,2027-05-01,89,50,14").contains("line 5")
 }
 
+const sold_out_header = "town,hotel,first_night,nights"
+
+// The days of May that are sold out at Aurora, and those at Borgo.
+fn sold_out_days(sheet: Str) -> List<List<Int>> {
+  sold_out = read_sold_out(sheet, small_tour())
+  days = List.filled_by(31, at => at + 1)
+  [0, 1].map(hotel => days.filter(day => sold_out.has(hotel, may(day).day_number())))
+}
+
+test "sold-out lines may overlap, and a header alone is fine" {
+  lines = "Rome,Borgo,2027-05-03,2\nrome,BORGO,2027-05-02,2\nRome,Borgo,2027-05-09,1"
+  expect sold_out_days("{sold_out_header}\n{lines}") == [[], [2, 3, 4, 9]]
+  expect sold_out_days(sold_out_header) == [[], []]
+}
+
+test "the other columns of a sold-out line are ignored" {
+  sheet = "\u{feff}Rooms;Nights;town;hotel;first_night;\r\nnone left;1;Rome;Aurora;2027-05-07;x\r\n"
+  expect sold_out_days(sheet) == [[7], []]
+}
+
+test "a hotel can be sold out for any number of nights" {
+  expect sold_out_days("{sold_out_header}\nRome,Aurora,2027-05-30,72057594037927936")
+    == [[30, 31], []]
+}
+
+test "a bad sold-out line is refused, with its number" {
+  (line, fault) = each(
+    ("Siena,Borgo,2027-05-01,2", "the tour has no hotel Borgo in Siena"),
+    ("Rome,Borgo,2027-02-30,2", "first_night"),
+    ("Rome,Borgo,2027-05-01,0", "nights"),
+    ("Rome,Borgo,2027-05-01,-1", "nights"),
+  )
+  expect sold_out_days("{sold_out_header}\nRome,Aurora,2027-05-01,1\n{line}") fails Mistake {
+    message,
+  }
+    and message.contains("line 3")
+    and message.contains(fault)
+}
+
 test "a list joins nights in a row that have the same count, within one hotel" {
   list = write_list(blocks_of([[4, 4, 0, 4, 5], [0, 0, 0, 0, 0, 5]]), small_tour(), header)
   expect list.starts_with("\u{feff}")

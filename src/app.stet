@@ -66,7 +66,7 @@ pub fn App.has_unsaved_tour(self) -> Bool {
   saved.value != @trial.tour
 }
 
-// `contents` has the arrangement that's on the screen, with other departures, blocks or terms.
+// `contents` has the arrangement that's on the screen, with other sheets.
 pub fn App.change_season(edit self, take contents: Contents) {
   @previous = @trial.report.totals()
   @trial = Frozen.of(Trial.new(contents.tour, Frozen.of(contents.season)))

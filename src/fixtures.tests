@@ -5,6 +5,7 @@ import time { Date }
 import ./housing { Stay }
 import ./rooms { RoomCounts }
 import ./season { Departure, Season }
+import ./sold_out { SoldOut }
 import ./tour { Hotel, Stop, Tour, Town }
 import ./tour_file
 import ./visits { Visit }
@@ -60,7 +61,8 @@ pub fn season_of(days: [Int]) -> Season {
     blocks.add(hotel, may(1).day_number(), may(31).day_number() + 1, 10)
   }
 
-  Season.new(days.map(day => Departure { date: may(day), rooms: 10 }), blocks, none)
+  departures = days.map(day => Departure { date: may(day), rooms: 10 })
+  Season.new(departures, blocks, none, SoldOut.new())
 }
 
 // The folder "trip" has `small_tour`, and the same season as `season_of([4, 5])`.
@@ -109,6 +111,10 @@ pub fn write_rome_with_terms() {
   write_rome(2, 10, [("A", 10), ("B", 6)], [(1, 10), (2, 8), (6, 4)])
   replace_in("blocks.csv", "B,2027-05-01,10", "B,2027-05-01,4")
   write_terms(["Rome,A,2027-05-10,120,45", "Rome,A,2027-05-03,89.50,30", "Rome,B,2027-05-01,60,14"])
+}
+
+pub fn write_sold_out(lines: [Text]) {
+  io.save("trip/sold-out.csv", "town,hotel,first_night,nights\n{lines.join("\n")}\n")
 }
 
 pub fn replace_in(name: Str, before: Str, after: Str) {

@@ -9,6 +9,7 @@ import ./report { Report }
 import ./rooms { RoomCounts }
 import ./season { Season }
 import ./sheets
+import ./sold_out { SoldOut }
 import ./tour { Tour }
 import ./tour_file
 
@@ -18,6 +19,7 @@ pub data Sources {
   departures: List<u8>,
   blocks: List<u8>,
   terms: DatedTerms? = none,
+  sold_out: List<u8>? = none,
   // The date that the planner gave in place of the computer's.
   fixed_today: Date? = none,
 }
@@ -63,6 +65,7 @@ pub fn read_sources(folder: Path, fixed_today: Date? = none) -> Sources {
     departures: io.read("{folder}/departures.csv"),
     blocks: io.read("{folder}/blocks.csv"),
     terms: read_terms(folder, fixed_today),
+    sold_out: read_if_there("{folder}/sold-out.csv"),
     fixed_today,
   }
 }
@@ -90,7 +93,7 @@ pub fn parse(take sources: Sources) -> Contents {
   parse_for(tour, sources)
 }
 
-// Reads the departures, the blocks and the terms for a tour that's already in hand.
+// Reads the sheets for a tour that's already in hand.
 pub fn parse_for(take tour: Tour, take sources: Sources) -> Contents {
   departures = sheets.read_departures(sources.departures, tour) catch e {
     fail BadFile { name: "departures.csv", message: e.message }
@@ -104,7 +107,12 @@ pub fn parse_for(take tour: Tour, take sources: Sources) -> Contents {
     fail BadFile { name: "terms.csv", message: e.message }
   }
 
-  Contents { tour, season: Season.new(departures, blocks, terms), sources }
+  sold_out = sources.sold_out.map(text => sheets.read_sold_out(text, tour)) catch e {
+    fail BadFile { name: "sold-out.csv", message: e.message }
+  }
+
+  season = Season.new(departures, blocks, terms, sold_out else SoldOut.new())
+  Contents { tour, season, sources }
 }
 
 // Whether a list in the folder has other rooms or deadlines than this tour and season call for. One

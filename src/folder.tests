@@ -115,7 +115,7 @@ test "a list's lines add just their rooms to the blocks, however those are writt
 }
 
 test "a mistake names its file" {
-  name = each("tour.json", "departures.csv", "blocks.csv", "terms.csv")
+  name = each("tour.json", "departures.csv", "blocks.csv", "terms.csv", "sold-out.csv")
   io.save("trip/{name}", "oops")
   expect load() fails BadFile { name: bad_file, .. } and bad_file == name
 }

@@ -14,7 +14,7 @@ import ./storage
 import ./view
 
 // Tests a tour against its hotel blocks. FOLDER has tour.json, departures.csv and blocks.csv, and
-// may have terms.csv.
+// may have terms.csv and sold-out.csv.
 data Options {
   folder: cli.File,
   today: Date?,  // judge the deadlines on this day, and not by the computer's date

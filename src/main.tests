@@ -3,7 +3,7 @@ import sockets { FakeSignals }
 import system { FakeEnv, FakeLog, FakeStdin, FakeStdout }
 import tasks
 import unix { FakeTerminal }
-import ./fixtures { disk_with_trip, replace_in, write_rome_with_terms }
+import ./fixtures { disk_with_trip, replace_in, write_rome_with_terms, write_sold_out }
 
 with Env = FakeEnv { vars: Map(), arguments: ["trip"] },
   Fs, Disk, FileInfo, FileControl = disk_with_trip(),
@@ -126,6 +126,13 @@ test "a mistake in the terms is reported with the file's name, and the line or t
   replace_in("terms.csv", before, after)
   expect main() == 1 and Stdout.out.is_empty()
   expect Log.lines[0].starts_with("tourstops: terms.csv: ") and Log.lines[0].contains(fault)
+}
+
+test "a mistake in the sold-out nights is reported with the file's name and the line" {
+  write_rome_with_terms()
+  write_sold_out([each("Rome,D,2027-05-01,2", "Rome,A,2027-02-30,2", "Rome,A,2027-05-01,0")])
+  expect main() == 1 and Stdout.out.is_empty()
+  expect Log.lines[0].starts_with("tourstops: sold-out.csv: ") and Log.lines[0].contains("line 2")
 }
 
 test "--today has to be a date" {

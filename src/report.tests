@@ -1,6 +1,7 @@
 import ./fixtures { may, season_of, small_tour }
 import ./rooms { RoomCounts }
 import ./season { Departure }
+import ./sold_out { SoldOut }
 
 fn problem_at(departure: Size, stop: Size, trouble: Trouble) -> Problem {
   Problem { cell: Cell { departure, stop }, trouble }
@@ -23,7 +24,7 @@ test "the earlier departure is housed first, whatever order they're listed in" {
 
 test "departures on one date keep their order" {
   departures = [30, 10, 20].map(count => Departure { date: may(1), rooms: u32(count) })
-  expect Season.new(departures, RoomCounts.new(), none).departures == departures
+  expect Season.new(departures, RoomCounts.new(), none, SoldOut.new()).departures == departures
 }
 
 test "an earlier departure's last stop comes before a later one's first" {

@@ -1,8 +1,10 @@
-// The season's departures, blocks and terms, and the stays that a tour makes of them.
+// The season's departures, blocks, terms and sold-out nights, and the stays that a tour makes of
+// them.
 import csv
 import time { Date }
 import ./housing { Stay }
 import ./rooms { RoomCounts }
+import ./sold_out { SoldOut }
 import ./terms { Terms }
 import ./tour { Tour }
 
@@ -15,6 +17,7 @@ pub type Season {
   pub readonly departures: List<Departure>,
   pub readonly blocks: RoomCounts,
   pub readonly terms: Terms?,
+  pub readonly sold_out: SoldOut,
 }
   // This is the order in which groups are housed.
   claim every later in 0..@departures.size, earlier in 0..later {
@@ -22,9 +25,14 @@ pub type Season {
   }
 
 // Departures that share a date keep the order that they're given in.
-pub fn Season.new(departures: [Departure], take blocks: RoomCounts, take terms: Terms?) -> Season {
+pub fn Season.new(
+  departures: [Departure],
+  take blocks: RoomCounts,
+  take terms: Terms?,
+  take sold_out: SoldOut,
+) -> Season {
   claim is_permutation(result.departures, departures) and identical(result.blocks, blocks)
-  claim result.terms == terms
+  claim result.terms == terms and identical(result.sold_out, sold_out)
   claim keeps_ties(
     result.departures,
     departures,
@@ -35,6 +43,7 @@ pub fn Season.new(departures: [Departure], take blocks: RoomCounts, take terms: 
     departures: departures.sorted_by(departure => departure.date.day_number()),
     blocks,
     terms,
+    sold_out,
   }
 }
 

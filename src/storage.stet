@@ -3,7 +3,7 @@
 import io
 import time { Date }
 import ./app { App, SaveOrder }
-import ./folder { BadFile, HasNotes, NewDay, NoDate, Outdated, Unfinished }
+import ./folder { BadFile, HasNotes, NewDay, NoDate, Outdated, Sources, Unfinished }
 
 pub fn open(path: Path, fixed_today: Date? = none) -> App {
   var app = App.new(folder.parse(folder.read_sources(path, fixed_today)))
@@ -54,18 +54,12 @@ pub fn save(edit app: App, path: Path, order: SaveOrder = SaveOrder {}) -> Bool 
   true
 }
 
-// Takes in new departures, blocks and terms, and today's date, and keeps the planner's arrangement.
-// If tour.json has been edited too, that replaces the arrangement, but unsaved changes go only if
-// `may_discard`.
+// Takes in new sheets and today's date, and keeps the planner's arrangement. If tour.json has been
+// edited too, that replaces the arrangement, but unsaved changes go only if `may_discard`.
 pub fn reread(edit app: App, path: Path, may_discard: Bool) {
   {
     sources = folder.read_sources(path, app.sources.fixed_today)
-    sheets = if sources.terms is none {
-      "the departures and the blocks"
-    } else {
-      "the departures, the blocks and the terms"
-    }
-
+    sheets = sheets_in(sources)
     if sources.tour == app.sources.tour {
       app.change_season(folder.parse_for(app.trial.tour, sources))
       check_lists(edit app, path)
@@ -83,4 +77,12 @@ pub fn reread(edit app: App, path: Path, may_discard: Bool) {
       BadFile(bad) => app.refuse("Not read: {bad.text()}")
     }
   }
+}
+
+// Such as "the departures and the blocks".
+fn sheets_in(sources: Sources) -> Text {
+  var names: List<Text> = ["the departures", "the blocks"]
+  if sources.terms is not none { names.push("the terms") }
+  if sources.sold_out is not none { names.push("sold-out.csv") }
+  "{names[..names.size - 1].join(", ")} and {names[names.size - 1]}"
 }

@@ -2,7 +2,9 @@ import clock { FakeClock }
 import system { FakeEnv }
 import tasks
 import ./app { Notice }
-import ./fixtures { date, disk_with_trip, replace_in, write_rome_with_terms, write_small_terms }
+import ./fixtures {
+  date, disk_with_trip, replace_in, write_rome_with_terms, write_small_terms, write_sold_out,
+}
 
 with Fs, Disk, FileInfo, FileControl = disk_with_trip()
 
@@ -67,6 +69,33 @@ test "a save is refused until the terms are read, if they've been edited, added 
   expect not save(edit app, "trip") and app.notice == edited and Fs.files == before
   reread(edit app, "trip", may_discard: false)
   expect save(edit app, "trip")
+}
+
+test "a save is refused until sold-out.csv is read, if it's been edited, added or removed" {
+  change = each("edit", "add", "remove")
+  if change != "add" { write_sold_out(["Rome,Borgo,2027-05-01,2"]) }
+  var app = open("trip")
+  if change == "remove" { io.remove("trip/sold-out.csv") } else { write_sold_out([]) }
+
+  before = copy Fs.files
+  expect not save(edit app, "trip") and app.notice == edited and Fs.files == before
+  reread(edit app, "trip", may_discard: false)
+  expect save(edit app, "trip")
+  expect Fs.files.get("trip/sold-out.csv") == before.get("trip/sold-out.csv")
+}
+
+test "reading again names the sheets that were there" {
+  (has_terms, has_sold_out, names) = each(
+    (false, false, "the departures and the blocks"),
+    (true, false, "the departures, the blocks and the terms"),
+    (false, true, "the departures, the blocks and sold-out.csv"),
+    (true, true, "the departures, the blocks, the terms and sold-out.csv"),
+  )
+  var app = open("trip", date("2027-04-07"))
+  if has_terms { write_small_terms() }
+  if has_sold_out { write_sold_out([]) }
+  reread(edit app, "trip", may_discard: false)
+  expect app.notice == :done("Read {names} again.")
 }
 
 fn App.today(self) -> Date? { @trial.season.terms?.today }

@@ -5,7 +5,7 @@ import system { FakeDisk, FakeEnv }
 import time { Date }
 import ./fixtures { may, negated }
 import ./folder { DatedTerms }
-import ./model { Block, Deals, Group, Lists, Move, Offer, Plan, Sheets }
+import ./model { Block, Deals, Group, Lists, Move, Offer, Plan, Refusal, Sheets }
 import ./rooms { RoomCounts }
 import ./sheets { write_deadlines, write_list }
 import ./storage
@@ -81,6 +81,7 @@ fn open(sheets: Sheets) -> App {
     terms: sheets.deals.map(deals => {
       DatedTerms { text: deals.terms_csv().into_bytes(), today: may(deals.today) }
     }),
+    sold_out: sheets.sold_out_csv().map(text => copy text.bytes),
   }))
 }
 
@@ -196,6 +197,20 @@ test "entering the request, or giving back any listed rooms, doesn't change the 
   }
 }
 
+test "sold-out nights change the request as the model says, and nothing about today's rooms" (
+  sheets: Sheets,
+  refusals: List<Refusal>,
+) {
+  refused = Sheets { ..sheets, refusals }
+  (app, without) = (open(refused), open(Sheets { ..sheets, refusals: none }))
+  expect app.lists() == Plan {}.lists(refused)
+  expect app.stays() == without.stays() and app.deadlines() == without.deadlines()
+
+  (a, b) = (app.trial.report.outlook, without.trial.report.outlook)
+  expect a.give_back.has_same_rooms(b.give_back)
+  expect a.held.has_same_rooms(b.held) and a.wasted.has_same_rooms(b.wasted)
+}
+
 // What a planner can do in the program, and to its files while it runs.
 type Action =
   | move(Move)
@@ -209,6 +224,7 @@ type Action =
   | add_group(Group)
   | drop_group
   | set_deals(Deals?)
+  | set_refusals(List<Refusal>?)
 
 // The model of the folder. `edits` counts those that were made to tour.json by hand.
 data Files {
@@ -261,6 +277,7 @@ fn Desk.act(edit self, action: Action, edit files: Files) {
     :add_group(group) => files.sheets.others.push(group)
     :drop_group => _ = files.sheets.others.pop()
     :set_deals(deals) => files.sheets.deals = deals
+    :set_refusals(refusals) => files.sheets.refusals = refusals
   }
 }
 
@@ -272,6 +289,11 @@ fn write_tour(files: Files) {
 fn write_sheets(files: Files) {
   io.save("trip/departures.csv", files.sheets.departures_csv())
   io.save("trip/blocks.csv", files.sheets.blocks_csv())
+  match files.sheets.sold_out_csv() {
+    some(text) => io.save("trip/sold-out.csv", text)
+    none => io.remove("trip/sold-out.csv")
+  }
+
   deals = files.sheets.deals else return io.remove("trip/terms.csv")
   io.save("trip/terms.csv", deals.terms_csv())
   Clock.ms = may(deals.today).start_of_day().ms()
@@ -287,7 +309,8 @@ fn App.act(edit self, action: Action, files: Files) {
     :reread(may_discard) => storage.reread(edit self, "trip", may_discard)
     :restart => self = storage.open("trip")
     :edit_tour(_) => write_tour(files)
-    :add_block(_) | :add_group(_) | :drop_group | :set_deals(_) => write_sheets(files)
+    :add_block(_) | :add_group(_) | :drop_group | :set_deals(_) | :set_refusals(_) =>
+      write_sheets(files)
   }
 }
 

@@ -13,7 +13,8 @@ fn lists_due() -> List<Text> {
 }
 
 fn outlook_of(contents: Contents) -> Outlook {
-  Outlook.new(contents.season.stays(contents.tour), contents.season.blocks, contents.season.terms)
+  season = contents.season
+  Outlook.new(season.stays(contents.tour), season.blocks, season.terms, season.sold_out)
 }
 
 fn save_contents(edit contents: Contents) {

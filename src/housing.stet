@@ -1,5 +1,6 @@
 // Gives each group a hotel at each of its stops, out of the blocks.
 import ./rooms { HotelId, Night, RoomCounts }
+import ./sold_out { SoldOut }
 
 // One group's time at one stop. It needs `rooms` on each night from `check_in` until, but not
 // including, `check_out`. `ranking` has the town's hotels, the best first.
@@ -85,6 +86,19 @@ pub spec fn lacking(stay: Stay, hotel: HotelId, earlier: [Booking], blocks: Room
     .sum(night => lacking_on(night, stay, hotel, earlier, blocks))
 }
 
+// Whether a stay lacks rooms at a hotel on a night that's sold out there.
+pub spec fn is_sold_out(
+  stay: Stay,
+  hotel: HotelId,
+  earlier: [Booking],
+  blocks: RoomCounts,
+  sold_out: SoldOut,
+) -> Bool {
+  any night in stay.check_in..stay.check_out {
+    sold_out.has(hotel, night) and lacking_on(night, stay, hotel, earlier, blocks) > 0
+  }
+}
+
 // The bookings so far, in the order that they were made, and the rooms that they use.
 pub type Housing { pub readonly bookings: List<Booking>, pub readonly used: RoomCounts }
   claim every hotel: HotelId, night: Night {
@@ -154,4 +168,21 @@ pub fn Housing.room_nights_lacking(self, stay: Stay, hotel: HotelId, blocks: Roo
   var total = 0
   for night in stay.check_in..stay.check_out { total += @rooms_lacking(stay, hotel, night, blocks) }
   total
+}
+
+pub fn Housing.finds_sold_out(
+  self,
+  stay: Stay,
+  hotel: HotelId,
+  blocks: RoomCounts,
+  sold_out: SoldOut,
+) -> Bool {
+  proved require blocks.covers(@used)
+  claim result == is_sold_out(stay, hotel, @bookings, blocks, sold_out)
+
+  for night in stay.check_in..stay.check_out {
+    if sold_out.has(hotel, night) and @rooms_lacking(stay, hotel, night, blocks) > 0 { return true }
+  }
+
+  false
 }

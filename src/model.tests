@@ -18,6 +18,7 @@ pub table Inn | town: Str {
 
 pub data Group { day: Day, rooms: Few }
 pub data Block { inn: Inn, day: Day, nights: Day, rooms: Few }
+pub data Refusal { inn: Inn, day: Day, nights: Day }
 
 // A `price` counts steps of 89.55.
 pub data Offer { price: FewOrNone, release_days: FewOrNone }
@@ -33,6 +34,7 @@ pub data Sheets {
   usual: [FewOrNone; 5],
   blocks: List<Block>,
   deals: Deals? = none,
+  refusals: List<Refusal>? = none,
 }
 
 // A second line for the same inn and date is left out.
@@ -83,12 +85,24 @@ pub fn Sheets.blocks_csv(self) -> Text {
   "town,hotel,first_night,nights,rooms\n{usual.join("")}{more.join("")}"
 }
 
+pub fn Sheets.sold_out_csv(self) -> Text? {
+  refusals = try @refusals
+  lines = refusals.map(r => "{r.inn.town},{r.inn.name},{may(r.day)},{r.nights}\n")
+  "town,hotel,first_night,nights\n{lines.join("")}"
+}
+
+pub fn Sheets.is_sold_out(self, inn: Inn, day: Int) -> Bool {
+  @refusals is some(refusals)
+    and refusals.any(r => r.inn == inn and r.day <= day < r.day + r.nights)
+}
+
 // All that the program can see of the sheets and the date.
 pub fn Sheets.texts(self) -> List<Text> {
   [
     @departures_csv(),
     @blocks_csv(),
     @deals.map(deals => "{deals.today} {deals.terms_csv()}") else "",
+    @sold_out_csv() else "",
   ]
 }
 
@@ -203,26 +217,45 @@ fn Plan.lodgings_in(self, rooms: Rooms, sheets: Sheets) -> List<Lodging> {
 }
 
 // Who sleeps where once each group that's short has asked the inn that lacks fewest, again and
-// again until none is short.
+// again until none is short. A sold-out night is only asked for when there's nothing else to ask.
 pub fn Plan.lodgings_if_granted(self, sheets: Sheets) -> List<Lodging> {
   var rooms = sheets.rooms()
   loop {
     lodgings = @lodgings_in(rooms, sheets)
     if lodgings.all(lodging => lodging.inn is not none) { return lodgings }
 
-    var free = copy rooms
-    for lodging in lodgings {
-      needed = lodging.group.rooms
-      by_cost = @ranked[lodging.town].sorted_by(
-        inn => lodging.days.sum(day => max(needed - free[Int(inn)][day], 0))
+    more = @rooms_after_asking(rooms, lodgings, sheets, false)
+    rooms = if more != rooms { more } else { @rooms_after_asking(rooms, lodgings, sheets, true) }
+  }
+}
+
+// A group that passes over every inn asks nothing, unless it `insists`.
+fn Plan.rooms_after_asking(
+  self,
+  before: Rooms,
+  lodgings: [Lodging],
+  sheets: Sheets,
+  insists: Bool,
+) -> Rooms {
+  var rooms = copy before, free = copy before
+  for lodging in lodgings {
+    needed = lodging.group.rooms
+    var inns = @ranked[lodging.town].filter(
+      inn => not lodging.days.any(
+        day => sheets.is_sold_out(inn, day) and free[Int(inn)][day] < needed
       )
-      asked = Int(by_cost[0])
-      for day in lodging.days {
-        rooms[asked][day] += max(needed - free[asked][day], 0)
-        free[asked][day] = max(free[asked][day] - needed, 0)
-      }
+    )
+    if inns.is_empty() and insists { inns = @ranked[lodging.town] }
+
+    by_cost = inns.sorted_by(inn => lodging.days.sum(day => max(needed - free[Int(inn)][day], 0)))
+    asked = Int(by_cost.first() else continue)
+    for day in lodging.days {
+      rooms[asked][day] += max(needed - free[asked][day], 0)
+      free[asked][day] = max(free[asked][day] - needed, 0)
     }
   }
+
+  rooms
 }
 
 pub fn rooms_used(lodgings: [Lodging]) -> Rooms {

@@ -4,6 +4,7 @@ import ./housing { Housing, Stay, house, is_in_turn, taken }
 import ./money { Money }
 import ./rooms { HotelId, Night, RoomCounts }
 import ./search { Round, enlarge_until_housed, is_search }
+import ./sold_out { SoldOut }
 import ./terms { Terms, is_late, late_rooms }
 
 // `now` is who sleeps where with the blocks as they are, and `granted` is who would if the hotels
@@ -26,7 +27,7 @@ pub data Outlook {
   rounds: ProofOnly<List<Round>>,
 }
 
-pub fn Outlook.new(stays: [Stay], blocks: RoomCounts, terms: Terms?) -> Outlook {
+pub fn Outlook.new(stays: [Stay], blocks: RoomCounts, terms: Terms?, sold_out: SoldOut) -> Outlook {
   require every stay in stays { not stay.ranking.is_empty() }
 
   claim terminates
@@ -68,8 +69,9 @@ pub fn Outlook.new(stays: [Stay], blocks: RoomCounts, terms: Terms?) -> Outlook 
   claim is_in_turn(result.granted.bookings, result.enlarged)
   claim result.enlarged.covers(blocks) and result.enlarged.covers(result.granted.used)
 
-  // Those blocks only have the rooms that groups asked for, each at the hotel that lacked fewest.
-  claim is_search(result.rounds, stays, blocks, result.enlarged)
+  // Those blocks only have the rooms that groups asked for, each at the hotel that lacked fewest
+  // of those that it could ask.
+  claim is_search(result.rounds, stays, sold_out, blocks, result.enlarged)
 
   // If no group is short, no hotel is asked for anything, and no group is moved.
   claim if result.now.has_everyone() {
@@ -78,7 +80,7 @@ pub fn Outlook.new(stays: [Stay], blocks: RoomCounts, terms: Terms?) -> Outlook 
   }
 
   now = house(stays, blocks)
-  found = enlarge_until_housed(stays, blocks)
+  found = enlarge_until_housed(stays, blocks, sold_out)
   late = late_rooms(blocks, terms)
   in_time = if terms is none { blocks } else { blocks.beyond(late) }
   held = held_rooms(now.bookings, in_time, now.used)

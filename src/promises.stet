@@ -10,6 +10,7 @@ import ./reach {
 }
 import ./rooms { HotelId, Night, RoomCounts }
 import ./season { Season, is_in_a_town }
+import ./sold_out { SoldOut }
 import ./terms { Terms, same_rooms_same_worth }
 import ./tour { Tour }
 
@@ -27,11 +28,12 @@ pub proof fn giving_back_moves_nobody(
   stays: [Stay],
   blocks: RoomCounts,
   terms: Terms?,
+  sold_out: SoldOut,
   lists: Outlook,
   amended: RoomCounts,
 ) {
   require every stay in stays { not stay.ranking.is_empty() }
-  require identical(lists, Outlook.new(stays, blocks, terms))
+  require identical(lists, Outlook.new(stays, blocks, terms, sold_out))
   require every stay in stays, hotel in stay.ranking, night: Night {
     given_back = blocks.at(hotel, night) - amended.at(hotel, night)
     0 <= given_back <= lists.give_back.at(hotel, night)
@@ -49,11 +51,12 @@ pub proof fn granting_houses_everyone(
   stays: [Stay],
   blocks: RoomCounts,
   terms: Terms?,
+  sold_out: SoldOut,
   lists: Outlook,
   amended: RoomCounts,
 ) {
   require every stay in stays { not stay.ranking.is_empty() }
-  require identical(lists, Outlook.new(stays, blocks, terms))
+  require identical(lists, Outlook.new(stays, blocks, terms, sold_out))
   require every stay in stays, hotel in stay.ranking, night: Night {
     given_back = blocks.at(hotel, night) + lists.request.at(hotel, night) - amended.at(hotel, night)
     0 <= given_back <= lists.give_back.at(hotel, night)
@@ -78,7 +81,10 @@ pub proof fn the_lines_keep_both_promises(
   returned: [Line],
   amended: RoomCounts,
 ) {
-  require identical(lists, Outlook.new(season.stays(tour), season.blocks, season.terms))
+  require identical(
+    lists,
+    Outlook.new(season.stays(tour), season.blocks, season.terms, season.sold_out),
+  )
   require add_up_to(entered, season.blocks, tour)
   require add_up_to(
     entered + (if is_granted { lines_of(lists.request, tour) } else { [] }) + returned,
@@ -101,9 +107,9 @@ pub proof fn the_lines_keep_both_promises(
   }
 
   if is_granted {
-    granting_houses_everyone(stays, season.blocks, season.terms, lists, amended)
+    granting_houses_everyone(stays, season.blocks, season.terms, season.sold_out, lists, amended)
   } else {
-    giving_back_moves_nobody(stays, season.blocks, season.terms, lists, amended)
+    giving_back_moves_nobody(stays, season.blocks, season.terms, season.sold_out, lists, amended)
   }
 }
 
@@ -113,12 +119,13 @@ pub proof fn giving_back_is_safe_with_any_answer(
   stays: [Stay],
   blocks: RoomCounts,
   terms: Terms?,
+  sold_out: SoldOut,
   lists: Outlook,
   answered: RoomCounts,
   amended: RoomCounts,
 ) {
   require is_ranked_by_town(stays) and every stay in stays { not stay.ranking.is_empty() }
-  require identical(lists, Outlook.new(stays, blocks, terms))
+  require identical(lists, Outlook.new(stays, blocks, terms, sold_out))
   require every stay in stays, hotel in stay.ranking, night: Night {
     granted = answered.at(hotel, night) - blocks.at(hotel, night)
     given_back = answered.at(hotel, night) - amended.at(hotel, night)
@@ -130,8 +137,10 @@ pub proof fn giving_back_is_safe_with_any_answer(
 
   now = lists.now.bookings
   bookings = house(stays, answered).bookings
-  the_search_keeps_to_held_nights(stays, now, blocks, lists.rounds, lists.enlarged)
-  clear_nights_keep_their_groups(stays, now, blocks, bookings, answered, stays.size)
+  the_search_keeps_to_held_nights(stays, now, sold_out, blocks, lists.rounds, lists.enlarged)
+  clear_nights_keep_their_groups(
+    stays, now, blocks, bookings, answered, sold_out, false, stays.size,
+  )
   unused_rooms_change_nothing(bookings, answered, amended)
   only_one_way(bookings, house(stays, amended).bookings, amended, stays.size)
 }
@@ -149,7 +158,10 @@ pub proof fn the_lines_are_safe_with_any_answer(
   answered: RoomCounts,
   amended: RoomCounts,
 ) {
-  require identical(lists, Outlook.new(season.stays(tour), season.blocks, season.terms))
+  require identical(
+    lists,
+    Outlook.new(season.stays(tour), season.blocks, season.terms, season.sold_out),
+  )
   require add_up_to(entered, season.blocks, tour)
   require add_up_to(entered + granted, answered, tour)
   require add_up_to(entered + granted + returned, amended, tour)
@@ -171,12 +183,17 @@ pub proof fn the_lines_are_safe_with_any_answer(
   }
 
   towns_share_no_hotel(stays, tour)
-  giving_back_is_safe_with_any_answer(stays, season.blocks, season.terms, lists, answered, amended)
+  giving_back_is_safe_with_any_answer(
+    stays, season.blocks, season.terms, season.sold_out, lists, answered, amended,
+  )
 }
 
 // No room is counted twice, and none is overlooked.
 pub proof fn every_room_is_counted_once(tour: Tour, season: Season, lists: Outlook) {
-  require identical(lists, Outlook.new(season.stays(tour), season.blocks, season.terms))
+  require identical(
+    lists,
+    Outlook.new(season.stays(tour), season.blocks, season.terms, season.sold_out),
+  )
   claim every hotel: HotelId, night: Night {
     season.blocks.at(hotel, night)
       == taken(lists.now.bookings, hotel, night)
@@ -187,9 +204,12 @@ pub proof fn every_room_is_counted_once(tour: Tour, season: Season, lists: Outlo
 
   stays = season.stays(tour)
   now = lists.now.bookings
-  the_search_keeps_to_held_nights(stays, now, season.blocks, lists.rounds, lists.enlarged)
+  the_search_keeps_to_held_nights(
+    stays, now, season.sold_out, season.blocks, lists.rounds, lists.enlarged,
+  )
   clear_nights_keep_their_groups(
-    stays, now, season.blocks, lists.granted.bookings, lists.enlarged, stays.size,
+    stays, now, season.blocks, lists.granted.bookings, lists.enlarged, season.sold_out, false,
+    stays.size,
   )
 }
 
@@ -198,13 +218,14 @@ pub proof fn each_deadline_is_in_time(
   stays: [Stay],
   blocks: RoomCounts,
   terms: Terms,
+  sold_out: SoldOut,
   lists: Outlook,
   lines: [Deadline],
   line: Deadline,
   night: Night,
 ) {
   require every stay in stays { not stay.ranking.is_empty() }
-  require identical(lists, Outlook.new(stays, blocks, terms))
+  require identical(lists, Outlook.new(stays, blocks, terms, sold_out))
   require are_deadlines_of(lines, lists, terms) and lines.has(line)
   require line.run.first <= night < line.run.first + line.run.nights
   claim terms.rate_on(line.run.hotel, night) is some(rate)
@@ -223,8 +244,11 @@ pub proof fn acting_on_the_lists_keeps_the_cost(
   amended: RoomCounts,
   again: Outlook,
 ) {
-  require identical(lists, Outlook.new(season.stays(tour), season.blocks, season.terms))
-  require identical(again, Outlook.new(season.stays(tour), amended, season.terms))
+  require identical(
+    lists,
+    Outlook.new(season.stays(tour), season.blocks, season.terms, season.sold_out),
+  )
+  require identical(again, Outlook.new(season.stays(tour), amended, season.terms, season.sold_out))
   require every hotel: HotelId, night: Night {
     granted = if is_granted { lists.request.at(hotel, night) } else { 0 }
     given_back = season.blocks.at(hotel, night) + granted - amended.at(hotel, night)
@@ -235,10 +259,12 @@ pub proof fn acting_on_the_lists_keeps_the_cost(
 
   stays = season.stays(tour)
   if is_granted {
-    granting_houses_everyone(stays, season.blocks, season.terms, lists, amended)
+    granting_houses_everyone(stays, season.blocks, season.terms, season.sold_out, lists, amended)
   } else {
     towns_share_no_hotel(stays, tour)
-    giving_back_leaves_the_search_alone(stays, season.blocks, season.terms, lists, amended, again)
+    giving_back_leaves_the_search_alone(
+      stays, season.blocks, season.terms, season.sold_out, lists, amended, again,
+    )
   }
 
   if season.terms is some(terms) {
@@ -252,13 +278,14 @@ proof fn giving_back_leaves_the_search_alone(
   stays: [Stay],
   blocks: RoomCounts,
   terms: Terms?,
+  sold_out: SoldOut,
   lists: Outlook,
   amended: RoomCounts,
   again: Outlook,
 ) {
   require is_ranked_by_town(stays) and every stay in stays { not stay.ranking.is_empty() }
-  require identical(lists, Outlook.new(stays, blocks, terms))
-  require identical(again, Outlook.new(stays, amended, terms))
+  require identical(lists, Outlook.new(stays, blocks, terms, sold_out))
+  require identical(again, Outlook.new(stays, amended, terms, sold_out))
   require every hotel: HotelId, night: Night {
     0 <= blocks.at(hotel, night) - amended.at(hotel, night) <= lists.give_back.at(hotel, night)
   }
@@ -267,29 +294,35 @@ proof fn giving_back_leaves_the_search_alone(
     taken(again.granted.bookings, hotel, night) == taken(lists.granted.bookings, hotel, night)
   }
 
-  giving_back_moves_nobody(stays, blocks, terms, lists, amended)
+  giving_back_moves_nobody(stays, blocks, terms, sold_out, lists, amended)
   now = lists.now.bookings
   a = lists.granted.bookings
   b = again.granted.bookings
 
   // On the nights that aren't held, both have the groups where they are now.
-  the_search_keeps_to_held_nights(stays, now, blocks, lists.rounds, lists.enlarged)
-  clear_nights_keep_their_groups(stays, now, blocks, a, lists.enlarged, stays.size)
-  the_search_keeps_to_held_nights(stays, now, amended, again.rounds, again.enlarged)
-  clear_nights_keep_their_groups(stays, now, amended, b, again.enlarged, stays.size)
+  the_search_keeps_to_held_nights(stays, now, sold_out, blocks, lists.rounds, lists.enlarged)
+  clear_nights_keep_their_groups(stays, now, blocks, a, lists.enlarged, sold_out, false, stays.size)
+  the_search_keeps_to_held_nights(stays, now, sold_out, amended, again.rounds, again.enlarged)
+  clear_nights_keep_their_groups(
+    stays, now, amended, b, again.enlarged, sold_out, false, stays.size,
+  )
 
   // On the held nights, nothing has gone back.
   if lists.rounds.size <= again.rounds.size {
     searches_agree_on_held_nights(
-      stays, now, a, lists.rounds, blocks, lists.enlarged, again.rounds, amended, again.enlarged,
+      stays, now, sold_out, a, lists.rounds, blocks, lists.enlarged, again.rounds, amended,
+      again.enlarged,
     )
   } else {
     searches_agree_on_held_nights(
-      stays, now, b, again.rounds, amended, again.enlarged, lists.rounds, blocks, lists.enlarged,
+      stays, now, sold_out, b, again.rounds, amended, again.enlarged, lists.rounds, blocks,
+      lists.enlarged,
     )
   }
 
-  held_nights_get_the_same_groups(stays, now, a, lists.enlarged, b, again.enlarged, stays.size)
+  held_nights_get_the_same_groups(
+    stays, now, a, lists.enlarged, b, again.enlarged, sold_out, false, stays.size,
+  )
 }
 
 proof fn towns_share_no_hotel(stays: [Stay], tour: Tour) {

@@ -8,6 +8,7 @@ import ./housing {
 }
 import ./rooms { HotelId, Night, RoomCounts }
 import ./search { Round, is_search, lacks_fewest }
+import ./sold_out { SoldOut }
 
 pub spec fn is_for(bookings: [Booking], stays: [Stay]) -> Bool {
   bookings.size == stays.size and every turn, stay in stays { bookings[turn].stay == stay }
@@ -71,13 +72,16 @@ pub proof fn clear_nights_keep_their_groups(
   blocks: RoomCounts,
   other: [Booking],
   changed: RoomCounts,
+  sold_out: SoldOut,
+  is_last_resort: Bool,
   count: Int,
 ) {
   require is_ranked_by_town(stays) and is_for(now, stays) and is_for(other, stays)
   require 0 <= count <= stays.size
   require is_in_turn(now, blocks) and differs_only_if_held(changed, blocks, now)
   require every turn, booking in other {
-    is_best_left(booking, other[..turn], changed) or lacks_fewest(booking, other[..turn], changed)
+    is_best_left(booking, other[..turn], changed)
+      or lacks_fewest(booking, other[..turn], changed, sold_out, is_last_resort)
   }
 
   claim every hotel: HotelId, night: Night {
@@ -88,10 +92,21 @@ pub proof fn clear_nights_keep_their_groups(
   if count > 0 {
     last = count - 1
     stay = stays[last]
-    clear_nights_keep_their_groups(stays, now, blocks, other, changed, last)
+    clear_nights_keep_their_groups(
+      stays, now, blocks, other, changed, sold_out, is_last_resort, last,
+    )
     stays_are_held_whole(stays, now, last)
     if not is_all_held(stay, now) and stay.rooms > 0 {
-      same_space_same_hotel(now[last], now[..last], blocks, other[last], other[..last], changed)
+      same_space_same_hotel(
+        now[last],
+        now[..last],
+        blocks,
+        other[last],
+        other[..last],
+        changed,
+        sold_out,
+        is_last_resort,
+      )
     }
   }
 }
@@ -104,10 +119,13 @@ proof fn same_space_same_hotel(
   gets: Booking,
   others: [Booking],
   changed: RoomCounts,
+  sold_out: SoldOut,
+  is_last_resort: Bool,
 ) {
   require had.stay == gets.stay and had.stay.rooms > 0
   require had.rank is not none and is_best_left(had, earlier, blocks)
-  require is_best_left(gets, others, changed) or lacks_fewest(gets, others, changed)
+  require is_best_left(gets, others, changed)
+    or lacks_fewest(gets, others, changed, sold_out, is_last_resort)
   require every hotel in had.stay.ranking, night in had.stay.check_in..had.stay.check_out {
     changed.at(hotel, night) == blocks.at(hotel, night)
       and taken(others, hotel, night) == taken(earlier, hotel, night)
@@ -142,20 +160,37 @@ proof fn fits_if_none_lack(stay: Stay, hotel: HotelId, earlier: [Booking], block
 pub proof fn the_search_keeps_to_held_nights(
   stays: [Stay],
   now: [Booking],
+  sold_out: SoldOut,
   blocks: RoomCounts,
   rounds: [Round],
   enlarged: RoomCounts,
 ) {
   require is_ranked_by_town(stays) and is_for(now, stays) and is_in_turn(now, blocks)
   require every hotel: HotelId, night: Night { taken(now, hotel, night) <= blocks.at(hotel, night) }
-  require is_search(rounds, stays, blocks, enlarged)
+  require is_search(rounds, stays, sold_out, blocks, enlarged)
   claim every hotel: HotelId, night: Night {
     is_held(now, hotel, night) or enlarged.at(hotel, night) == blocks.at(hotel, night)
   }
 
   if rounds.last() is some(last) {
-    the_search_keeps_to_held_nights(stays, now, blocks, rounds[..rounds.size - 1], last.before)
-    clear_nights_keep_their_groups(stays, now, blocks, last.bookings, last.before, stays.size)
+    the_search_keeps_to_held_nights(
+      stays,
+      now,
+      sold_out,
+      blocks,
+      rounds[..rounds.size - 1],
+      last.before,
+    )
+    clear_nights_keep_their_groups(
+      stays,
+      now,
+      blocks,
+      last.bookings,
+      last.before,
+      sold_out,
+      last.is_last_resort(),
+      stays.size,
+    )
   }
 }
 
@@ -166,11 +201,17 @@ pub spec fn agree_if_held(a: RoomCounts, b: RoomCounts, now: [Booking]) -> Bool 
   }
 }
 
-// Whether every group has a hotel, by the usual rules or by those of a round of the search.
-pub spec fn houses_all(bookings: [Booking], stays: [Stay], blocks: RoomCounts) -> Bool {
+// Whether each group has a hotel by the usual rules, or is where a round of the search puts it.
+pub spec fn places_all(
+  bookings: [Booking],
+  stays: [Stay],
+  blocks: RoomCounts,
+  sold_out: SoldOut,
+  is_last_resort: Bool,
+) -> Bool {
   is_for(bookings, stays) and every turn, booking in bookings {
     (booking.rank is not none and is_best_left(booking, bookings[..turn], blocks))
-      or lacks_fewest(booking, bookings[..turn], blocks)
+      or lacks_fewest(booking, bookings[..turn], blocks, sold_out, is_last_resort)
   }
 }
 
@@ -182,10 +223,13 @@ pub proof fn held_nights_get_the_same_groups(
   a_blocks: RoomCounts,
   b: [Booking],
   b_blocks: RoomCounts,
+  sold_out: SoldOut,
+  is_last_resort: Bool,
   count: Int,
 ) {
   require is_ranked_by_town(stays) and is_for(now, stays) and 0 <= count <= stays.size
-  require houses_all(a, stays, a_blocks) and houses_all(b, stays, b_blocks)
+  require places_all(a, stays, a_blocks, sold_out, is_last_resort)
+  require places_all(b, stays, b_blocks, sold_out, is_last_resort)
   require agree_if_held(a_blocks, b_blocks, now)
   claim every hotel: HotelId, night: Night {
     if is_held(now, hotel, night) {
@@ -195,10 +239,21 @@ pub proof fn held_nights_get_the_same_groups(
 
   if count > 0 {
     last = count - 1
-    held_nights_get_the_same_groups(stays, now, a, a_blocks, b, b_blocks, last)
+    held_nights_get_the_same_groups(
+      stays, now, a, a_blocks, b, b_blocks, sold_out, is_last_resort, last,
+    )
     stays_are_held_whole(stays, now, last)
     if is_all_held(stays[last], now) and stays[last].rooms > 0 {
-      same_space_same_choice(a[last], a[..last], a_blocks, b[last], b[..last], b_blocks)
+      same_space_same_choice(
+        a[last],
+        a[..last],
+        a_blocks,
+        b[last],
+        b[..last],
+        b_blocks,
+        sold_out,
+        is_last_resort,
+      )
     }
   }
 }
@@ -210,12 +265,14 @@ proof fn same_space_same_choice(
   b: Booking,
   before_b: [Booking],
   b_blocks: RoomCounts,
+  sold_out: SoldOut,
+  is_last_resort: Bool,
 ) {
   require a.stay == b.stay and a.stay.rooms > 0
   require (a.rank is not none and is_best_left(a, before_a, a_blocks))
-    or lacks_fewest(a, before_a, a_blocks)
+    or lacks_fewest(a, before_a, a_blocks, sold_out, is_last_resort)
   require (b.rank is not none and is_best_left(b, before_b, b_blocks))
-    or lacks_fewest(b, before_b, b_blocks)
+    or lacks_fewest(b, before_b, b_blocks, sold_out, is_last_resort)
   require every hotel in a.stay.ranking, night in a.stay.check_in..a.stay.check_out {
     a_blocks.at(hotel, night) == b_blocks.at(hotel, night)
       and taken(before_a, hotel, night) == taken(before_b, hotel, night)
@@ -223,10 +280,10 @@ proof fn same_space_same_choice(
 
   claim a.rank == b.rank
 
-  if not lacks_fewest(a, before_a, a_blocks) {
-    same_space_same_hotel(a, before_a, a_blocks, b, before_b, b_blocks)
-  } else if not lacks_fewest(b, before_b, b_blocks) {
-    same_space_same_hotel(b, before_b, b_blocks, a, before_a, a_blocks)
+  if not lacks_fewest(a, before_a, a_blocks, sold_out, is_last_resort) {
+    same_space_same_hotel(a, before_a, a_blocks, b, before_b, b_blocks, sold_out, is_last_resort)
+  } else if not lacks_fewest(b, before_b, b_blocks, sold_out, is_last_resort) {
+    same_space_same_hotel(b, before_b, b_blocks, a, before_a, a_blocks, sold_out, is_last_resort)
   } else {
     prove every hotel in a.stay.ranking {
       lacking(a.stay, hotel, before_a, a_blocks) == lacking(a.stay, hotel, before_b, b_blocks)
@@ -239,6 +296,7 @@ proof fn same_space_same_choice(
 pub proof fn searches_agree_on_held_nights(
   stays: [Stay],
   now: [Booking],
+  sold_out: SoldOut,
   housed: [Booking],
   a_rounds: [Round],
   a_start: RoomCounts,
@@ -248,12 +306,16 @@ pub proof fn searches_agree_on_held_nights(
   b_end: RoomCounts,
 ) {
   require is_ranked_by_town(stays) and is_for(now, stays) and agree_if_held(a_start, b_start, now)
-  require is_search(a_rounds, stays, a_start, a_end) and is_search(b_rounds, stays, b_start, b_end)
+  require is_search(a_rounds, stays, sold_out, a_start, a_end)
+    and is_search(b_rounds, stays, sold_out, b_start, b_end)
   require a_rounds.size <= b_rounds.size
   require if a_rounds.size < b_rounds.size {
-    houses_all(housed, stays, a_end) and every hotel: HotelId, night: Night {
-      taken(housed, hotel, night) <= a_end.at(hotel, night)
-    }
+    is_for(housed, stays)
+      and is_in_turn(housed, a_end)
+      and every booking in housed { booking.rank is not none }
+      and every hotel: HotelId, night: Night {
+        taken(housed, hotel, night) <= a_end.at(hotel, night)
+      }
   }
 
   claim agree_if_held(a_end, b_end, now)
@@ -263,17 +325,35 @@ pub proof fn searches_agree_on_held_nights(
     b_earlier = b_rounds[..b_rounds.size - 1]
     if a_rounds.size < b_rounds.size {
       searches_agree_on_held_nights(
-        stays, now, housed, a_rounds, a_start, a_end, b_earlier, b_start, b.before,
+        stays, now, sold_out, housed, a_rounds, a_start, a_end, b_earlier, b_start, b.before,
       )
-      held_nights_get_the_same_groups(stays, now, housed, a_end, b.bookings, b.before, stays.size)
+      held_nights_get_the_same_groups(
+        stays,
+        now,
+        housed,
+        a_end,
+        b.bookings,
+        b.before,
+        sold_out,
+        b.is_last_resort(),
+        stays.size,
+      )
     } else {
       a = a_rounds[a_rounds.size - 1]
       a_earlier = a_rounds[..a_rounds.size - 1]
       searches_agree_on_held_nights(
-        stays, now, housed, a_earlier, a_start, a.before, b_earlier, b_start, b.before,
+        stays, now, sold_out, housed, a_earlier, a_start, a.before, b_earlier, b_start, b.before,
       )
       held_nights_get_the_same_groups(
-        stays, now, a.bookings, a.before, b.bookings, b.before, stays.size,
+        stays,
+        now,
+        a.bookings,
+        a.before,
+        b.bookings,
+        b.before,
+        sold_out,
+        b.is_last_resort(),
+        stays.size,
       )
     }
   }

@@ -25,7 +25,10 @@ pub type Report {
 }
 
 pub fn Report.new(tour: Tour, season: Season) -> Report {
-  claim identical(result.outlook, Outlook.new(season.stays(tour), season.blocks, season.terms))
+  claim identical(
+    result.outlook,
+    Outlook.new(season.stays(tour), season.blocks, season.terms, season.sold_out),
+  )
 
   // A cell of the grid is that departure's stay at that stop.
   claim every cell: Cell {
@@ -56,7 +59,7 @@ pub fn Report.new(tour: Tour, season: Season) -> Report {
     are_deadlines_of(lines, result.outlook, terms)
   }
 
-  outlook = Outlook.new(season.stays(tour), season.blocks, season.terms)
+  outlook = Outlook.new(season.stays(tour), season.blocks, season.terms, season.sold_out)
   problems = problems_in(outlook.now.bookings, tour, season)
   deadlines = season.terms.map(terms => deadlines_of(outlook, terms, tour))
   Report { outlook, problems, deadlines, stop_count: tour.stops.size }

@@ -31,24 +31,26 @@ spec fn night_headroom(night: Int, hotel: HotelId, blocks: RoomCounts, ceiling: 
   max(ceiling - blocks.at(hotel, at), 0)
 }
 
-// `housed` is who sleeps where before the round, and `asked` is where the round puts them.
+// `housed` is who sleeps where before the round.
 proof fn a_round_uses_headroom(
   stays: [Stay],
   housed: [Booking],
-  asked: [Booking],
-  before: RoomCounts,
+  round: Round,
+  sold_out: SoldOut,
   after: RoomCounts,
 ) {
-  require is_round(asked, stays, before, after)
+  require is_round(round, stays, sold_out, after)
   require housed.size == stays.size and every turn, stay in stays { housed[turn].stay == stay }
-  require is_in_turn(housed, before) and any booking in housed { booking.rank is none }
-  claim headroom(stays, after) < headroom(stays, before)
+  require is_in_turn(housed, round.before) and any booking in housed { booking.rank is none }
+  claim headroom(stays, after) < headroom(stays, round.before)
 
+  asked = round.bookings
+  before = round.before
   if headroom(stays, after) >= headroom(stays, before) {
     // Then every group had space without more rooms, so none was short.
     prove every turn in 0..asked.size { is_best_left(asked[turn], asked[..turn], before) } by {
-      had_space(stays, asked, turn, asked[turn].rank else 0, before, after)
-      space_lacks_fewest(asked[turn], asked[..turn], before)
+      if asked[turn].rank is some(rank) { had_space(stays, asked, turn, rank, before, after) }
+      space_lacks_fewest(asked[turn], asked[..turn], before, sold_out, round.is_last_resort())
     }
 
     only_one_way(housed, asked, before, stays.size)
@@ -63,7 +65,8 @@ proof fn had_space(
   before: RoomCounts,
   after: RoomCounts,
 ) {
-  require is_round(asked, stays, before, after) and turn < stays.size
+  require asked.size == stays.size and every at, stay in stays { asked[at].stay == stay }
+  require is_just_enough(after, before, asked) and turn < stays.size
   require asked[turn].rank == rank and rank < stays[turn].ranking.size
   require headroom(stays, after) >= headroom(stays, before)
   claim fits(stays[turn], stays[turn].ranking[rank], asked[..turn], before)
@@ -124,10 +127,18 @@ proof fn sum_is_less<T: Exact>(items: [T], at: Int, less: fn(T) -> Int, more: fn
 }
 
 // If the hotel that lacks fewest has space, it's the one that the usual rules give.
-proof fn space_lacks_fewest(booking: Booking, earlier: [Booking], blocks: RoomCounts) {
-  require lacks_fewest(booking, earlier, blocks)
-  require booking.rank is some(rank)
-    and rank < booking.stay.ranking.size
-    and fits(booking.stay, booking.stay.ranking[rank], earlier, blocks)
+proof fn space_lacks_fewest(
+  booking: Booking,
+  earlier: [Booking],
+  blocks: RoomCounts,
+  sold_out: SoldOut,
+  is_last_resort: Bool,
+) {
+  require lacks_fewest(booking, earlier, blocks, sold_out, is_last_resort)
+  require if booking.rank is some(rank) {
+    rank < booking.stay.ranking.size
+      and fits(booking.stay, booking.stay.ranking[rank], earlier, blocks)
+  }
+
   claim is_best_left(booking, earlier, blocks)
 }

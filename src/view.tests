@@ -586,6 +586,7 @@ test "the totals, the grid and the panel show what the model says" (
   io.save("trip/blocks.csv", sheets.blocks_csv())
 
   if sheets.deals is some(deals) { io.save("trip/terms.csv", deals.terms_csv()) }
+  if sheets.sold_out_csv() is some(text) { io.save("trip/sold-out.csv", text) }
   today = may(sheets.deals?.today else 1)
 
   // This has room for every departure, and for a note on each of their stays.

@@ -1,5 +1,5 @@
 // What each hotel had left when it was a group's turn to choose, for the panel under the grid.
-import ./housing { Booking, fits, is_best_left, taken, taken_by }
+import ./housing { Booking, fits, is_best_left, is_sold_out, taken, taken_by }
 import ./report { Cell }
 import ./rooms { HotelId, Night }
 import ./season { Season }
@@ -65,19 +65,34 @@ spec fn Choice.left(self, rank: Size, night: Night) -> Int {
   @season.blocks.at(hotel, night) - taken(@earlier, hotel, night)
 }
 
-// A hotel that's `short` lacks that many rooms on that night, which is its worst.
-pub type Verdict = stays_here | has_space | short(rooms: Int, night: Night)
+// A hotel that's `short` lacks that many rooms on that night, which is its worst. One that's
+// `sold_out` lacks rooms on that night, which is the first such night that's sold out there.
+pub type Verdict = stays_here | has_space | short(rooms: Int, night: Night) | sold_out(night: Night)
 
 pub fn Choice.verdict_on(self, rank: Size) -> Verdict {
   require rank < @booking.stay.ranking.size
   claim (result is :stays_here) == (@booking.rank == rank)
-  claim (result is :short(_, _))
+  claim (result is :short(_, _) | :sold_out(_))
     == not fits(@booking.stay, @booking.stay.ranking[rank], @earlier, @season.blocks)
   claim if result is :short(rooms, worst) {
     stay = @booking.stay
     stay.check_in <= worst < stay.check_out
       and 1 <= rooms == stay.rooms - @left(rank, worst)
       and every night in stay.check_in..stay.check_out { @left(rank, night) >= @left(rank, worst) }
+  }
+
+  claim (result is :sold_out(_)) == is_sold_out(
+    @booking.stay,
+    @booking.stay.ranking[rank],
+    @earlier,
+    @season.blocks,
+    @season.sold_out,
+  )
+  claim if result is :sold_out(night) {
+    stay = @booking.stay
+    stay.check_in <= night < stay.check_out
+      and @season.sold_out.has(stay.ranking[rank], night)
+      and @left(rank, night) < stay.rooms
   }
 
   // The planner is never told that a hotel has space for a group that it turned away.
@@ -92,6 +107,7 @@ pub fn Choice.verdict_on(self, rank: Size) -> Verdict {
       and every done in stay.check_in..night { stay.rooms - @left(rank, done) <= most_lacking }
 
     lacking = stay.rooms - @free_rooms(rank, night)
+    if lacking > 0 and @season.sold_out.has(stay.ranking[rank], night) { return :sold_out(night) }
     if lacking > most_lacking { (most_lacking, worst_night) = (lacking, night) }
   }
 

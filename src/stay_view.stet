@@ -90,13 +90,12 @@ fn hotel_row(app: App, choice: Choice, rank: Size, nights: [Night]) -> List<Run>
 }
 
 fn verdict_text(choice: Choice, rank: Size) -> (Text, Style) {
+  lacking = if choice.booking.rank is none { look.short } else { look.second_best }
   match choice.verdict_on(rank) {
     :stays_here => ("stays here", look.good)
     :has_space => ("has space", look.muted)
-    :short(rooms, night) => (
-      "{rooms} short {look.day_text(date_of(night))}",
-      if choice.booking.rank is none { look.short } else { look.second_best },
-    )
+    :short(rooms, night) => ("{rooms} short {look.day_text(date_of(night))}", lacking)
+    :sold_out(night) => ("sold out {look.day_text(date_of(night))}", lacking)
   }
 }
 

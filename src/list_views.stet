@@ -86,6 +86,22 @@ fn description(trial: Trial, problem: Problem) -> Run {
 }
 
 // Returns the selected row.
+pub fn request_page(trial: Trial, selected: Size) -> Size {
+  request = trial.report.outlook.request
+  next = rooms_page("Rooms to request", request, trial, selected)
+  refused = trial.season.sold_out.room_nights_in(request)
+  if refused > 0 {
+    subject = refused.with_noun("room-night is", "room-nights are")
+    ui.text(
+      " {subject} on sold-out nights, since a group has nowhere else to ask.",
+      style: look.short,
+    )
+  }
+
+  next
+}
+
+// Returns the selected row.
 pub fn give_back_page(trial: Trial, selected: Size) -> Size {
   outlook = trial.report.outlook
   next = rooms_page("Rooms to give back", outlook.give_back, trial, selected)
@@ -99,7 +115,7 @@ pub fn give_back_page(trial: Trial, selected: Size) -> Size {
 }
 
 // Returns the selected row.
-pub fn rooms_page(title: Str, counts: RoomCounts, trial: Trial, selected: Size) -> Size {
+fn rooms_page(title: Str, counts: RoomCounts, trial: Trial, selected: Size) -> Size {
   lines = lines_of(counts, trial.tour)
   var next = selected
   total = counts.room_nights().with_noun("room-night", "room-nights")

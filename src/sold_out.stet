@@ -1,5 +1,5 @@
 // The nights on which a hotel has no rooms beyond its block.
-import ./rooms { HotelId, Night }
+import ./rooms { HotelId, Night, RoomCounts }
 
 // The nights from `first` until, but not including, `end`.
 data Span { first: Night, end: Night }
@@ -24,4 +24,14 @@ pub fn SoldOut.add(edit self, hotel: HotelId, first: Night, end: Night) {
   }
 
   @by_hotel.get_or_insert(hotel, []).push(Span { first, end })
+}
+
+// How many of these room-nights are on sold-out nights.
+pub fn SoldOut.room_nights_in(self, rooms: RoomCounts) -> Int {
+  var total = 0
+  for (hotel, night), count in rooms.counts {
+    if @has(hotel, night) { total += count }
+  }
+
+  total
 }

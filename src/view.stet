@@ -58,11 +58,10 @@ fn title_line(edit app: App) {
 
 fn page(edit app: App) {
   trial = app.trial
-  outlook = trial.report.outlook
   match app.page {
     :plan => plan_page(edit app)
     :problems => list_views.problems_page(edit app)
-    :request => app.row = list_views.rooms_page("Rooms to request", outlook.request, trial, app.row)
+    :request => app.row = list_views.request_page(trial, app.row)
     :give_back => app.row = list_views.give_back_page(trial, app.row)
     :deadlines => app.row = list_views.deadlines_page(trial, app.row)
   }

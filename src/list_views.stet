@@ -92,10 +92,7 @@ pub fn request_page(trial: Trial, selected: Size) -> Size {
   refused = trial.season.sold_out.room_nights_in(request)
   if refused > 0 {
     subject = refused.with_noun("room-night is", "room-nights are")
-    ui.text(
-      " {subject} on sold-out nights, since a group has nowhere else to ask.",
-      style: look.short,
-    )
+    ui.text(" {subject} sold out, but a group has nowhere else to ask.", style: look.short)
   }
 
   next

@@ -1088,15 +1088,15 @@ test "a sold-out night on which the group lacks nothing doesn't count against th
 test "if every hotel is sold out, the request still houses the group, and its page says so" {
   write_three_hotels()
   write_sold_out(["Rome,A,2027-05-02,1", "Rome,B,2027-05-02,1"])
-  expect not screen_after("3").contains("sold-out")
+  expect not screen_after("3").contains("sold out")
 
   expect answer_with(["A", "B", "C"].map(hotel => "Rome,{hotel},2027-05-02,1"))
     == ([ask_a], ["A", "B", "C"])
   expect screen_after("3")
-    .contains("\n2 room-nights are on sold-out nights, since a group has nowhere else to ask.\n")
+    .contains("\n2 room-nights are sold out, but a group has nowhere else to ask.\n")
 
   io.append_lines("trip/blocks.csv", ask_a)
-  expect screen_after("3").contains("X 0 short") and not screen_after("3").contains("sold-out")
+  expect screen_after("3").contains("X 0 short") and not screen_after("3").contains("sold out")
 }
 
 test "rooms that a sold-out hotel finds after all are used" {

@@ -1,7 +1,7 @@
 #!/usr/bin/env python3
 """Rearranges and saves a season far larger than the spec's twenty departures: one every day for a
 year, with 40 stops and 8 hotels in each town. Then it acts on the lists, and reads the blocks again.
-Last, it starts again with terms that change every week.
+Then it starts again with terms that change every week. Last, the hotels turn each request down.
 """
 import datetime
 import json
@@ -102,3 +102,28 @@ give_back = [line.split(",") for line in lines_of("give-back.csv")]
 assert sum(int(line[4]) * int(line[5]) for line in deadlines if line[7] == "give back") == sum(
     int(line[3]) * int(line[4]) for line in give_back
 )
+
+# Three requests in a row are added to sold-out.csv. Then every hotel gets a line for each night,
+# which leaves the groups to choose as they did at first.
+first_request = lines_of("request.csv")
+refusals = ["town,hotel,first_night,nights,rooms"]
+every_night = [
+    f"{town},{hotel},{date(day)},1,0"
+    for town in towns
+    for hotel in hotels
+    for day in range(DEPARTURES + 4 * STOPS)
+]
+with Planner("large", "--today", "2027-01-01") as planner:
+    planner.press("", "cost")
+    for is_last in [False, False, False, True]:
+        refusals += every_night if is_last else lines_of("request.csv")
+        (folder / "sold-out.csv").write_text("\n".join(refusals))
+        print(len(refusals) - 1, "lines are sold out")
+        timed(planner, "r", "sold-out.csv")
+        timed(planner, "s", "Saved")
+        assert (lines_of("request.csv") == first_request) == is_last
+        assert [line.split(",") for line in lines_of("give-back.csv")] == give_back
+        assert [line.split(",") for line in lines_of("deadlines.csv")] == deadlines
+
+    timed(planner, "J", "*")
+    timed(planner, "3", "nowhere else to ask")

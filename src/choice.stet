@@ -1,5 +1,5 @@
 // What each hotel had left when it was a group's turn to choose, for the panel under the grid.
-import ./housing { Booking, fits, is_best_left, is_sold_out, taken, taken_by }
+import ./housing { Booking, fits, is_best_left, taken, taken_by }
 import ./report { Cell }
 import ./rooms { HotelId, Night }
 import ./season { Season }
@@ -65,6 +65,12 @@ spec fn Choice.left(self, rank: Size, night: Night) -> Int {
   @season.blocks.at(hotel, night) - taken(@earlier, hotel, night)
 }
 
+// Whether the group lacks rooms at the hotel with this rank, on a night that's sold out there.
+spec fn Choice.is_refused(self, rank: Size, night: Night) -> Bool {
+  hotel = @booking.stay.ranking.get(rank) else return false
+  @season.sold_out.has(hotel, night) and @left(rank, night) < @booking.stay.rooms
+}
+
 // A hotel that's `short` lacks that many rooms on that night, which is its worst. One that's
 // `sold_out` lacks rooms on that night, which is the first such night that's sold out there.
 pub type Verdict = stays_here | has_space | short(rooms: Int, night: Night) | sold_out(night: Night)
@@ -81,18 +87,12 @@ pub fn Choice.verdict_on(self, rank: Size) -> Verdict {
       and every night in stay.check_in..stay.check_out { @left(rank, night) >= @left(rank, worst) }
   }
 
-  claim (result is :sold_out(_)) == is_sold_out(
-    @booking.stay,
-    @booking.stay.ranking[rank],
-    @earlier,
-    @season.blocks,
-    @season.sold_out,
-  )
-  claim if result is :sold_out(night) {
-    stay = @booking.stay
-    stay.check_in <= night < stay.check_out
-      and @season.sold_out.has(stay.ranking[rank], night)
-      and @left(rank, night) < stay.rooms
+  claim (result is :sold_out(_))
+    == any night in @booking.stay.check_in..@booking.stay.check_out { @is_refused(rank, night) }
+  claim if result is :sold_out(first) {
+    @booking.stay.check_in <= first < @booking.stay.check_out
+      and @is_refused(rank, first)
+      and every night in @booking.stay.check_in..first { not @is_refused(rank, night) }
   }
 
   // The planner is never told that a hotel has space for a group that it turned away.

@@ -1,6 +1,7 @@
 // What the planner can count on when the season or the blocks change. Most promises compare two
 // runs of `house`. There's no code here, only proofs.
 import ./deadlines { Deadline, are_deadlines_of, rooms_in }
+import ./held { is_in_town }
 import ./housing { Booking, Stay, house, is_in_turn, is_ranked_by_town, only_one_way, taken }
 import ./list_lines { Line, add_up_to, lines_of, listed }
 import ./outlook { Outlook }
@@ -9,6 +10,7 @@ import ./reach {
   the_search_keeps_to_held_nights,
 }
 import ./rooms { HotelId, Night, RoomCounts }
+import ./search { Round, is_pass, is_search }
 import ./season { Season, is_in_a_town }
 import ./sold_out { SoldOut }
 import ./terms { Terms, same_rooms_same_worth }
@@ -211,6 +213,157 @@ pub proof fn every_room_is_counted_once(tour: Tour, season: Season, lists: Outlo
     stays, now, season.blocks, lists.granted.bookings, lists.enlarged, season.sold_out, false,
     stays.size,
   )
+}
+
+// Sold-out nights change nothing but the request, and with it the cost.
+pub proof fn sold_out_nights_leave_the_blocks_alone(
+  tour: Tour,
+  season: Season,
+  lists: Outlook,
+  without: Outlook,
+) {
+  require identical(
+    lists,
+    Outlook.new(season.stays(tour), season.blocks, season.terms, season.sold_out),
+  )
+  require identical(
+    without,
+    Outlook.new(season.stays(tour), season.blocks, season.terms, SoldOut.new()),
+  )
+  claim lists.now.bookings == without.now.bookings
+  claim every hotel: HotelId, night: Night {
+    lists.give_back.at(hotel, night) == without.give_back.at(hotel, night)
+      and lists.held.at(hotel, night) == without.held.at(hotel, night)
+      and lists.wasted.at(hotel, night) == without.wasted.at(hotel, night)
+  }
+
+  stays = season.stays(tour)
+  now = lists.now.bookings
+  towns_share_no_hotel(stays, tour)
+  every_room_is_counted_once(tour, season, lists)
+  the_search_keeps_to_held_nights(
+    stays,
+    now,
+    SoldOut.new(),
+    season.blocks,
+    without.rounds,
+    without.enlarged,
+  )
+  clear_nights_keep_their_groups(
+    stays,
+    now,
+    season.blocks,
+    without.granted.bookings,
+    without.enlarged,
+    SoldOut.new(),
+    false,
+    stays.size,
+  )
+}
+
+// Whether every hotel in a stay's town is sold out on at least one of its nights.
+spec fn is_refused_everywhere(stay: Stay, sold_out: SoldOut) -> Bool {
+  every hotel in stay.ranking {
+    any night in stay.check_in..stay.check_out { sold_out.has(hotel, night) }
+  }
+}
+
+// A hotel that has said no isn't asked again, unless a group that's in its town on that night has
+// had a no from all of the others too.
+pub proof fn no_hotel_is_asked_again_needlessly(
+  stays: [Stay],
+  blocks: RoomCounts,
+  terms: Terms?,
+  sold_out: SoldOut,
+  lists: Outlook,
+  hotel: HotelId,
+  night: Night,
+) {
+  require every stay in stays { not stay.ranking.is_empty() }
+  require identical(lists, Outlook.new(stays, blocks, terms, sold_out))
+  require sold_out.has(hotel, night)
+  claim lists.request.at(hotel, night) == 0 or any stay in stays {
+    is_in_town(stay, hotel, night) and is_refused_everywhere(stay, sold_out)
+  }
+
+  if every stay in stays {
+    not (is_in_town(stay, hotel, night) and is_refused_everywhere(stay, sold_out))
+  } {
+    the_search_adds_nothing_sold_out(
+      stays, sold_out, blocks, lists.rounds, lists.enlarged, hotel, night,
+    )
+  }
+}
+
+proof fn the_search_adds_nothing_sold_out(
+  stays: [Stay],
+  sold_out: SoldOut,
+  blocks: RoomCounts,
+  rounds: [Round],
+  enlarged: RoomCounts,
+  hotel: HotelId,
+  night: Night,
+) {
+  require is_search(rounds, stays, sold_out, blocks, enlarged) and sold_out.has(hotel, night)
+  require every stay in stays {
+    not (is_in_town(stay, hotel, night) and is_refused_everywhere(stay, sold_out))
+  }
+
+  claim enlarged.at(hotel, night) == blocks.at(hotel, night)
+
+  if rounds.last() is some(last) {
+    the_search_adds_nothing_sold_out(
+      stays,
+      sold_out,
+      blocks,
+      rounds[..rounds.size - 1],
+      last.before,
+      hotel,
+      night,
+    )
+    a_pass_takes_nothing_sold_out(
+      stays,
+      sold_out,
+      last.before,
+      last.bookings,
+      last.is_last_resort(),
+      hotel,
+      night,
+      stays.size,
+    )
+  }
+}
+
+proof fn a_pass_takes_nothing_sold_out(
+  stays: [Stay],
+  sold_out: SoldOut,
+  blocks: RoomCounts,
+  asked: [Booking],
+  is_last_resort: Bool,
+  hotel: HotelId,
+  night: Night,
+  count: Int,
+) {
+  require is_pass(asked, stays, blocks, sold_out, is_last_resort) and 0 <= count <= stays.size
+  require sold_out.has(hotel, night)
+  require every stay in stays {
+    not (is_in_town(stay, hotel, night) and is_refused_everywhere(stay, sold_out))
+  }
+
+  claim taken(asked[..count], hotel, night) <= blocks.at(hotel, night)
+
+  if count > 0 {
+    a_pass_takes_nothing_sold_out(
+      stays,
+      sold_out,
+      blocks,
+      asked,
+      is_last_resort,
+      hotel,
+      night,
+      count - 1,
+    )
+  }
 }
 
 // A line's deadline hasn't passed, and on that day the hotel still takes back each of its nights.

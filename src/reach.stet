@@ -3,8 +3,8 @@
 // code here, only proofs.
 import ./held { is_held, is_in_town, is_joined, is_short }
 import ./housing {
-  Booking, Stay, fits, is_best_left, is_in_turn, is_ranked_by_town, lacking, lacking_on, taken,
-  taken_by,
+  Booking, Stay, fits, is_best_left, is_in_turn, is_ranked_by_town, is_sold_out, lacking,
+  lacking_on, taken, taken_by,
 }
 import ./rooms { HotelId, Night, RoomCounts }
 import ./search { Round, is_search, lacks_fewest }
@@ -156,6 +156,12 @@ proof fn fits_if_none_lack(stay: Stay, hotel: HotelId, earlier: [Booking], block
   }
 }
 
+// Whether the bookings follow the usual rules, and so keep within the blocks.
+pub spec fn is_housing(now: [Booking], blocks: RoomCounts) -> Bool {
+  is_in_turn(now, blocks)
+    and every hotel: HotelId, night: Night { taken(now, hotel, night) <= blocks.at(hotel, night) }
+}
+
 // The search only adds rooms on held nights.
 pub proof fn the_search_keeps_to_held_nights(
   stays: [Stay],
@@ -165,8 +171,7 @@ pub proof fn the_search_keeps_to_held_nights(
   rounds: [Round],
   enlarged: RoomCounts,
 ) {
-  require is_ranked_by_town(stays) and is_for(now, stays) and is_in_turn(now, blocks)
-  require every hotel: HotelId, night: Night { taken(now, hotel, night) <= blocks.at(hotel, night) }
+  require is_ranked_by_town(stays) and is_for(now, stays) and is_housing(now, blocks)
   require is_search(rounds, stays, sold_out, blocks, enlarged)
   claim every hotel: HotelId, night: Night {
     is_held(now, hotel, night) or enlarged.at(hotel, night) == blocks.at(hotel, night)
@@ -287,6 +292,8 @@ proof fn same_space_same_choice(
   } else {
     prove every hotel in a.stay.ranking {
       lacking(a.stay, hotel, before_a, a_blocks) == lacking(a.stay, hotel, before_b, b_blocks)
+        and is_sold_out(a.stay, hotel, before_a, a_blocks, sold_out)
+          == is_sold_out(a.stay, hotel, before_b, b_blocks, sold_out)
     }
   }
 }
@@ -308,14 +315,12 @@ pub proof fn searches_agree_on_held_nights(
   require is_ranked_by_town(stays) and is_for(now, stays) and agree_if_held(a_start, b_start, now)
   require is_search(a_rounds, stays, sold_out, a_start, a_end)
     and is_search(b_rounds, stays, sold_out, b_start, b_end)
+  require is_housing(now, a_start) and is_housing(now, b_start)
   require a_rounds.size <= b_rounds.size
   require if a_rounds.size < b_rounds.size {
     is_for(housed, stays)
-      and is_in_turn(housed, a_end)
+      and is_housing(housed, a_end)
       and every booking in housed { booking.rank is not none }
-      and every hotel: HotelId, night: Night {
-        taken(housed, hotel, night) <= a_end.at(hotel, night)
-      }
   }
 
   claim agree_if_held(a_end, b_end, now)
@@ -344,6 +349,21 @@ pub proof fn searches_agree_on_held_nights(
       searches_agree_on_held_nights(
         stays, now, sold_out, housed, a_earlier, a_start, a.before, b_earlier, b_start, b.before,
       )
+
+      // A first try only asks on held nights, so both rounds are the last resort or neither is.
+      held_nights_get_the_same_groups(
+        stays, now, a.first_try, a.before, b.first_try, b.before, sold_out, false, stays.size,
+      )
+      the_search_keeps_to_held_nights(stays, now, sold_out, a_start, a_earlier, a.before)
+      clear_nights_keep_their_groups(
+        stays, now, a_start, a.first_try, a.before, sold_out, false, stays.size,
+      )
+      the_search_keeps_to_held_nights(stays, now, sold_out, b_start, b_earlier, b.before)
+      clear_nights_keep_their_groups(
+        stays, now, b_start, b.first_try, b.before, sold_out, false, stays.size,
+      )
+      prove a.is_last_resort() == b.is_last_resort()
+
       held_nights_get_the_same_groups(
         stays,
         now,

@@ -3,7 +3,7 @@ part search_ends
 
 import ./housing {
   Booking, Housing, Stay, fits, house, is_best_left, is_in_turn, is_sold_out, lacking, only_one_way,
-  taken,
+  taken, taken_by,
 }
 import ./rooms { HotelId, Night, RoomCounts }
 import ./sold_out { SoldOut }
@@ -156,6 +156,8 @@ fn run_round(
   spec first_try = asked.bookings
   if asked.bookings == housed {
     asked = enlarge_in_turn(stays, sold_out, true, edit blocks, proof_only(before))
+  } else {
+    proof asking_nothing_moves_nobody(stays, housed, first_try, before, sold_out, false)
   }
 
   proof_only(Round { before, first_try, bookings: asked.bookings })

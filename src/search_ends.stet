@@ -40,6 +40,7 @@ proof fn a_round_uses_headroom(
   after: RoomCounts,
 ) {
   require is_round(round, stays, sold_out, after)
+  require every stay in stays { not stay.ranking.is_empty() }
   require housed.size == stays.size and every turn, stay in stays { housed[turn].stay == stay }
   require is_in_turn(housed, round.before) and any booking in housed { booking.rank is none }
   claim headroom(stays, after) < headroom(stays, round.before)
@@ -47,38 +48,31 @@ proof fn a_round_uses_headroom(
   asked = round.bookings
   before = round.before
   if headroom(stays, after) >= headroom(stays, before) {
-    // Then every group had space without more rooms, so none was short.
-    prove every turn in 0..asked.size { is_best_left(asked[turn], asked[..turn], before) } by {
-      if asked[turn].rank is some(rank) { had_space(stays, asked, turn, rank, before, after) }
-      space_lacks_fewest(asked[turn], asked[..turn], before, sold_out, round.is_last_resort())
+    // Then no rooms were added, so this was the last resort, in which every group gets a hotel.
+    prove every hotel: HotelId, night: Night {
+      taken(asked, hotel, night) <= before.at(hotel, night)
+    } by {
+      if asked.find_where(booking => taken_by(booking, hotel, night) > 0) is some(turn)
+          and before.at(hotel, night) < taken(asked, hotel, night) {
+        growth_uses_headroom(stays, turn, asked[turn].rank else 0, night, before, after)
+      }
     }
 
-    only_one_way(housed, asked, before, stays.size)
+    prove round.is_last_resort()
+
+    // So every group had space without more rooms, and none was short.
+    asking_nothing_moves_nobody(stays, housed, asked, before, sold_out, true)
   }
 }
 
-proof fn had_space(
-  stays: [Stay],
-  asked: [Booking],
-  turn: Size,
-  rank: Size,
-  before: RoomCounts,
-  after: RoomCounts,
-) {
-  require asked.size == stays.size and every at, stay in stays { asked[at].stay == stay }
-  require is_just_enough(after, before, asked) and turn < stays.size
-  require asked[turn].rank == rank and rank < stays[turn].ranking.size
-  require headroom(stays, after) >= headroom(stays, before)
-  claim fits(stays[turn], stays[turn].ranking[rank], asked[..turn], before)
+proof fn had_space(asked: [Booking], turn: Size, before: RoomCounts) {
+  require turn < asked.size
+  require every hotel: HotelId, night: Night {
+    taken(asked, hotel, night) <= before.at(hotel, night)
+  }
 
-  stay = stays[turn]
-  hotel = stay.ranking[rank]
-  prove every night in stay.check_in..stay.check_out {
-    taken(asked[..turn], hotel, night) + stay.rooms <= before.at(hotel, night)
-  } by {
-    if before.at(hotel, night) < taken(asked, hotel, night) {
-      growth_uses_headroom(stays, turn, rank, night, before, after)
-    }
+  claim if asked[turn].hotel() is some(hotel) {
+    fits(asked[turn].stay, hotel, asked[..turn], before)
   }
 }
 
@@ -141,4 +135,31 @@ proof fn space_lacks_fewest(
   }
 
   claim is_best_left(booking, earlier, blocks)
+}
+
+// A pass that takes no more rooms than the blocks have puts each group where the usual rules do.
+proof fn asking_nothing_moves_nobody(
+  stays: [Stay],
+  housed: [Booking],
+  asked: [Booking],
+  blocks: RoomCounts,
+  sold_out: SoldOut,
+  is_last_resort: Bool,
+) {
+  require housed.size == stays.size and every turn, stay in stays { housed[turn].stay == stay }
+  require is_in_turn(housed, blocks) and is_pass(asked, stays, blocks, sold_out, is_last_resort)
+  claim if every hotel: HotelId, night: Night {
+    taken(asked, hotel, night) <= blocks.at(hotel, night)
+  } {
+    asked == housed
+  }
+
+  if every hotel: HotelId, night: Night { taken(asked, hotel, night) <= blocks.at(hotel, night) } {
+    prove every turn in 0..asked.size { is_best_left(asked[turn], asked[..turn], blocks) } by {
+      had_space(asked, turn, blocks)
+      space_lacks_fewest(asked[turn], asked[..turn], blocks, sold_out, is_last_resort)
+    }
+
+    only_one_way(housed, asked, blocks, stays.size)
+  }
 }

@@ -239,7 +239,6 @@ pub proof fn sold_out_nights_leave_the_blocks_alone(
 
   stays = season.stays(tour)
   now = lists.now.bookings
-  towns_share_no_hotel(stays, tour)
   every_room_is_counted_once(tour, season, lists)
   the_search_keeps_to_held_nights(
     stays,

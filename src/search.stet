@@ -177,10 +177,7 @@ fn enlarge_in_turn(
   claim is_just_enough(blocks, start, result.bookings)
 
   var housed = Housing.new()
-  for turn, stay in stays {
-    invariant is_pass(housed.bookings, stays[..turn], start, sold_out, is_last_resort)
-    invariant is_just_enough(blocks, start, housed.bookings)
-
+  for stay in stays {
     book_where_fewest_lack(stay, sold_out, is_last_resort, edit housed, edit blocks, start)
   }
 

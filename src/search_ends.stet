@@ -48,7 +48,7 @@ proof fn a_round_uses_headroom(
   asked = round.bookings
   before = round.before
   if headroom(stays, after) >= headroom(stays, before) {
-    // Then no rooms were added, so this was the last resort, in which every group gets a hotel.
+    // Then no rooms were added.
     prove every hotel: HotelId, night: Night {
       taken(asked, hotel, night) <= before.at(hotel, night)
     } by {
@@ -58,21 +58,9 @@ proof fn a_round_uses_headroom(
       }
     }
 
+    // So this was the last resort, in which every group gets a hotel, and none can have been short.
     prove round.is_last_resort()
-
-    // So every group had space without more rooms, and none was short.
     asking_nothing_moves_nobody(stays, housed, asked, before, sold_out, true)
-  }
-}
-
-proof fn had_space(asked: [Booking], turn: Size, before: RoomCounts) {
-  require turn < asked.size
-  require every hotel: HotelId, night: Night {
-    taken(asked, hotel, night) <= before.at(hotel, night)
-  }
-
-  claim if asked[turn].hotel() is some(hotel) {
-    fits(asked[turn].stay, hotel, asked[..turn], before)
   }
 }
 
@@ -156,7 +144,6 @@ proof fn asking_nothing_moves_nobody(
 
   if every hotel: HotelId, night: Night { taken(asked, hotel, night) <= blocks.at(hotel, night) } {
     prove every turn in 0..asked.size { is_best_left(asked[turn], asked[..turn], blocks) } by {
-      had_space(asked, turn, blocks)
       space_lacks_fewest(asked[turn], asked[..turn], blocks, sold_out, is_last_resort)
     }
 

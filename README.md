@@ -37,8 +37,8 @@ room-nights. Try `j` `j` `J`, which puts Siena before Florence and leaves one sh
 | `?` `q` | Help and quit |
 
 ## The folder
-You write the first three files, as in example/, and terms.csv if you like. A save rewrites
-tour.json, and writes the lists that follow those.
+You write the first three files, as in example/, and terms.csv and sold-out.csv if you like. A save
+rewrites tour.json, and writes the lists that follow those.
 
 | File | What it has |
 |-|-|
@@ -46,6 +46,7 @@ tour.json, and writes the lists that follow those.
 | departures.csv | `date,rooms`, where the date is the first night |
 | blocks.csv | `town,hotel,first_night,nights,rooms`. Lines for the same night add up |
 | terms.csv | `town,hotel,from,price,release_days`, as below |
+| sold-out.csv | `town,hotel,first_night,nights`, for the nights on which a hotel has no rooms beyond your block |
 | request.csv | The rooms that would give every group a hotel, in the same columns as your blocks.csv |
 | give-back.csv | The rooms that nobody needs, whichever part of the request is granted, and that aren't late |
 | deadlines.csv | The lines of page 5, as `deadline,town,hotel,first_night,nights,rooms,value,status`. Without terms.csv, a save removes it |
@@ -66,6 +67,28 @@ saves, and the notes are then gone. Empty cells and headings aren't notes. A lis
 only out of date is replaced without asking. **A date or a number that you changed by hand can't be
 told from that, so it's replaced too.** The lists are looked at as the save begins, so an edit that
 reaches the disk in the moment before they're removed isn't seen.
+
+## When a hotel turns a line down
+Add the line to sold-out.csv, press `r` and `s`, and send the new request. The first time, you can
+copy request.csv and keep its header and the lines that were turned down, since other columns are
+ignored. After that, add to the file, so that the earlier answers stay. Lines may overlap.
+
+    town,hotel,first_night,nights
+    Florence,Hotel Arno,2027-06-16,2
+
+With this, the example asks Villa Fiesole for 22 rooms on 16 June instead. A group passes over a
+hotel where it lacks rooms on a sold-out night, and the panel says `sold out` beside that hotel. Of
+the others, it asks the one that lacks the fewest room-nights, or the higher ranked of two that tie.
+The cost follows the request. Who sleeps where now, and the rooms to give back, held or wasted,
+don't change.
+
+The rooms in your block are used as ever. So if a hotel finds some or all of the rooms, add them to
+blocks.csv, and leave sold-out.csv as it is. To ask it again, remove its line. A save never writes
+this file.
+
+**If every hotel in the town is sold out for a group, the request asks one of them again,** because
+it always has enough rooms for every group. Page 3 then says how many of its room-nights are sold
+out. Move the stop or its nights, or add a hotel to the town in tour.json, before you send it.
 
 ## Deadlines and cost
 terms.csv needs a line for every hotel. These would do for a tour that only has two in Rome:
@@ -111,9 +134,14 @@ the files' text has been read, and stop before anything is drawn or written as t
 
 **The rooms to request and to give back**
 - If no group is short, nothing is requested.
-- Otherwise the request is found in rounds. In each, a group with no space asks the hotel that lacks
-  the fewest room-nights, or the higher ranked of two that tie, for just what it lacks. The rounds
+- Otherwise the request is found in rounds. In each, a group with no space passes over the hotels
+  where it lacks rooms on a sold-out night. Of the others, it asks the one that lacks the fewest
+  room-nights, or the higher ranked of two that tie, for just what it lacks. If there are no others,
+  it chooses among them all, but only in a round in which nothing else would be asked. The rounds
   end, though there's no proof of how soon, and the request may not be the smallest possible.
+- Nothing is requested on a sold-out night, unless a group is in that town on that night, and every
+  hotel there has a sold-out night during its stay.
+- Sold-out nights don't change who sleeps where now, or the rooms to give back, held or wasted.
 - A night is held just when overlapping stays in its town lead to it from a stay with no hotel.
 - A room is listed to give back just when its night is neither held nor late, and no group has it,
   either now or with the whole request. A room that no group has now is wasted just when it's late,
@@ -135,17 +163,18 @@ the files' text has been read, and stop before anything is drawn or written as t
 - No line's deadline has passed, and acting on it is in time for all of the line's nights. Its value
   is its room-nights times their price.
 - The cost is the exact sum, in cents, for the rooms that are named above.
-- On the same day and terms, the cost is the same after the whole request has been added to the
-  blocks, after any listed rooms have been taken out of them, or after both.
+- With the same day, terms and sold-out nights, the cost is the same after the whole request has
+  been added to the blocks, after any listed rooms have been taken out of them, or after both.
 
 **What the screen draws from**
 - The results are those for the current tour and season.
 - Each cell of the grid is that departure's stay at that stop.
 - The problems are exactly the stays with no hotel and the visits that are missed, because they fall
   on a closed day or after the group has left. Each is listed once.
-- The panel's free rooms are what the earlier groups left. A hotel is short just when they're too
-  few on some night, and the night that's named is its worst. So a hotel that turned a group away is
-  never said to have space.
+- The panel's free rooms are what the earlier groups left. A hotel is sold out just when they're too
+  few on a sold-out night, and the first such night is named. Otherwise it's short just when they're
+  too few on some night, and its worst is named. So a hotel that turned a group away is never said
+  to have space.
 
 ## What's only tested
 - Reading and writing the files' text, that the stops and ranks are the ones in tour.json, which
@@ -153,8 +182,10 @@ the files' text has been read, and stop before anything is drawn or written as t
   names, and copied into blocks with generated columns and separators.
 - Finding today's date, refusing bad terms, and refusing a save once the terms or the date have
   changed.
-- The keys, undo, the totals, the panel's notes on other groups and the request, and all that's
-  drawn.
+- That the sold-out nights are the ones in sold-out.csv, and none without it, and refusing a save
+  once that file has changed.
+- The keys, undo, the totals, the panel's notes on other groups and the request, page 3's count of
+  sold-out room-nights, and all that's drawn.
 - A plain model is compared with the program on generated seasons: every stay, the three lists and
   the cost, through moves, undo, redo, saving, edits to the files, new days, reading them again and
   restarting. So are the grid, the panel and the cost as they're drawn.
@@ -163,6 +194,7 @@ the files' text has been read, and stop before anything is drawn or written as t
 - Finding the notes in a list, and asking before they're overwritten. A model of the questions is
   compared with the screen and the files, through generated keys and edits.
 - Speed. A year of daily departures with 40 stops takes about a fifth of a second for each change,
-  and a second to read again, even with terms that change every week.
+  and a second to read again, even with terms that change every week. With a sold-out line for every
+  hotel and night, those are about half a second and two and a half seconds.
 
 Indexes and arithmetic that aren't proved safe are checked as the program runs.

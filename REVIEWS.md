@@ -1,0 +1,51 @@
+# Reviews
+
+## 8 January 2027, of fd342d5
+**No bug was found.** All of this was tried in the built program, on a terminal:
+- 1,200 random small seasons, each with and without sold-out.csv, against a model written for this
+  review. Every request agreed, and sold-out.csv never changed give-back.csv or deadlines.csv. In 247
+  the request had sold-out nights, and in none of those would its other rooms have housed everyone.
+- 35 forms of sold-out.csv: empty, cut short, with repeated headers, stray quotes, other encodings,
+  and bad or huge numbers. Also a folder or a link in its place.
+- 21 odd hotel names, such as `=SUM(1)`, `'t Zand`, `007` and one with a line break, with each of the
+  four separators, copying each request into sold-out.csv in turn.
+- Turning down the example's requests until no hotel was left, two planners in one folder, and
+  editing or removing sold-out.csv before a save and during the question about notes.
+- The years 0 and 9999, a leap day, the largest group and price, and a block of 999,999 nights.
+- A year of daily departures with up to 40 stops, and 3% to 90% of the nights sold out. A start took
+  at most 2 s, and a move 0.6 s.
+
+### For the owner to decide
+These follow the ticket, README.md or NOTES.md, but could hurt a planner. The first three bear on
+the open question in NOTES.md. Dates are in 2027, and the first two have one stop of two nights in
+Rome, with hotels A and B in that order.
+
+1. **A group with nowhere to ask can cost another group its good line.** Departures of 10 rooms on
+   1 May and 20 on 2 May, the block `Rome,A,2027-05-01,1,10`, and `Rome,A,2027-05-01,3` and
+   `Rome,B,2027-05-03,1` sold out. The first group alone gets the request `Rome,B,2027-05-01,2,10`,
+   which B hasn't refused. With both, that line is gone, and the request is `Rome,A,2027-05-02,1,30`
+   and `Rome,A,2027-05-03,1,20`, all of it sold out. When A says no again, neither group has a hotel,
+   and the program goes on asking A. Should a line that can be granted stay in the request?
+2. **A sold-out night can be requested when another request would need none.** Departures of 10
+   rooms on 1 and 2 May, the block `Rome,A,2027-05-02,2,10`, and `Rome,A,2027-05-02,2` and
+   `Rome,B,2027-05-03,1` sold out. The request is `Rome,A,2027-05-01,2,10`, whose second night is sold
+   out, and page 3 says "a group has nowhere else to ask". Yet `Rome,B,2027-05-01,2,10` houses both.
+   And if A grants just the night that it has, the second group loses the hotel that it has now.
+   Should a group pass over a hotel where it would push out a group that has nowhere else to go?
+3. **Only page 3 warns that the request repeats a refused line.** In the ticket's folder, with A, B
+   and C all sold out on both nights, `s` on the plan says "Saved", and request.csv has
+   `Rome,A,2027-05-01,2,2` again, unmarked. README.md's steps are "press `r` and `s`, and send the new
+   request". The total can also look better for it: the example's falls back to 38 once every hotel
+   has said no. Should the save say so?
+4. **A line that's copied into blocks.csv twice makes rooms that don't exist.** For a group of 10,
+   `Rome,A,2027-05-01,1,6` twice requests nothing, and lists 2 rooms to give back, with no warning.
+5. **A link called sold-out.csv that leads nowhere counts as no file,** so the refused hotel is asked
+   again with no warning. If it leads to request.csv, each save replaces the refusals.
+6. **Two lone `"` ditto marks in a notes column swallow the sold-out line between them,** with no
+   warning. That's how CSV is read, and a spreadsheet wouldn't write it, but a person might.
+7. **A line from request.csv doesn't fit under the header that README.md shows** for sold-out.csv,
+   since it has a fifth cell. It's refused with its line number, so nothing is lost.
+8. **A sold-out hotel can be out of sight in the panel.** In the example with terms, at 80 by 24, the
+   last departure's stay in Rome shows "Hotels 1–2 of 3". That Termini Inn is sold out takes two Tabs.
+9. A number that's changed by hand in request.csv is replaced at the next save without a question,
+   and a request can be larger than it need be. Both happen just as README.md and NOTES.md say.

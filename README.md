@@ -123,8 +123,8 @@ These hold for any tour and season, whenever the program comes to an answer. The
 the files' text has been read, and stop before anything is drawn or written as text.
 
 **Hotels**
-- No hotel is given more rooms on a night than its block has. No two hotels share a block or a town
-  and a name.
+- No hotel is given more rooms on a night than its block has. Each hotel has its own block, and no
+  two in a town have the same name.
 - A group has one hotel for its whole stop: the highest ranked one in which the groups before it
   left space on every night. It has none only if no hotel has that space.
 - Departures are housed in order of date, and then in the order that they're listed. Nothing that's
@@ -134,13 +134,18 @@ the files' text has been read, and stop before anything is drawn or written as t
 
 **The rooms to request and to give back**
 - If no group is short, nothing is requested.
-- Otherwise the request is found in rounds. In each, a group with no space passes over the hotels
+- Otherwise each group with no space asks one hotel for just what it lacks. It passes over those
   where it lacks rooms on a sold-out night. Of the others, it asks the one that lacks the fewest
-  room-nights, or the higher ranked of two that tie, for just what it lacks. If there are no others,
-  it chooses among them all, but only in a round in which nothing else would be asked. The rounds
-  end, though there's no proof of how soon, and the request may not be the smallest possible.
+  room-nights, or the higher ranked of two that tie.
+- A group that passes over every hotel waits until no other group has anything to ask. Then it
+  chooses among them all.
+- New rooms can move other groups, so the asking is repeated until every group has a hotel. It always
+  ends, though there's no proof of how soon. The request has just the new rooms that are used in the
+  end, and may not be the smallest possible.
 - Nothing is requested on a sold-out night, unless a group is in that town on that night, and every
-  hotel there has a sold-out night during its stay.
+  hotel there has a sold-out night during its stay. **That doesn't mean there was no other way.** A
+  different request might need no sold-out night. And the sold-out rooms may also be for an earlier
+  group, in place of its line at a hotel that hasn't said no.
 - Sold-out nights don't change who sleeps where now, or the rooms to give back, held or wasted.
 - A night is held just when overlapping stays in its town lead to it from a stay with no hotel.
 - A room is listed to give back just when its night is neither held nor late, and no group has it,
@@ -151,8 +156,8 @@ the files' text has been read, and stop before anything is drawn or written as t
   request is granted, down to single rooms on single nights.
 - If the whole request is granted, every group has a hotel, whether none, some or all of the listed
   rooms have gone back.
-- The lines with a hotel's name add up to just its rooms on each date, in both lists and in the
-  blocks. So those two promises hold of lines that are copied into blocks.csv, if they're accepted.
+- In both lists and in the blocks, a hotel's lines add up to just its rooms on each date. So the last
+  two promises still hold when you copy lines into blocks.csv, if the program accepts the file.
 
 **Deadlines and cost**
 - A night has the price and the release days of its hotel's latest line by that date, or else of its
@@ -162,7 +167,8 @@ the files' text has been read, and stop before anything is drawn or written as t
   ties and the hotels' names on them are only tested.
 - No line's deadline has passed, and acting on it is in time for all of the line's nights. Its value
   is its room-nights times their price.
-- The cost is the exact sum, in cents, for the rooms that are named above.
+- The cost is the exact price, in cents, of the rooms that the groups would have with the whole
+  request, and of the other late rooms in the blocks.
 - With the same day, terms and sold-out nights, the cost is the same after the whole request has
   been added to the blocks, after any listed rooms have been taken out of them, or after both.
 
@@ -171,10 +177,11 @@ the files' text has been read, and stop before anything is drawn or written as t
 - Each cell of the grid is that departure's stay at that stop.
 - The problems are exactly the stays with no hotel and the visits that are missed, because they fall
   on a closed day or after the group has left. Each is listed once.
-- The panel's free rooms are what the earlier groups left. A hotel is sold out just when they're too
-  few on a sold-out night, and the first such night is named. Otherwise it's short just when they're
-  too few on some night, and its worst is named. So a hotel that turned a group away is never said
-  to have space.
+- The panel's free rooms are what the earlier groups left. It says that a hotel has space only if
+  those are enough for the group on every night.
+- It calls a hotel sold out just when the group lacks rooms there on a sold-out night, and names the
+  first such night. Any other hotel where the group lacks rooms is short, and its worst night is
+  named. So a hotel in sold-out.csv isn't called sold out while it has enough free rooms.
 
 ## What's only tested
 - Reading and writing the files' text, that the stops and ranks are the ones in tour.json, which

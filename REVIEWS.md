@@ -49,3 +49,53 @@ Rome, with hotels A and B in that order.
    last departure's stay in Rome shows "Hotels 1–2 of 3". That Termini Inn is sold out takes two Tabs.
 9. A number that's changed by hand in request.csv is replaced at the next save without a question,
    and a request can be larger than it need be. Both happen just as README.md and NOTES.md say.
+
+## 8 January 2027, second review, of adee816
+**No bug was found.** This one looked where the first didn't, in the built program, on a terminal:
+- 800 random sessions with terms, visits and towns that are a stop twice, against a model written for
+  this review. Each had six rounds of moves, undo, saving, and hotels granting, refusing or taking
+  back some lines. The grid, the three lists, the cost, the wasted rooms, tour.json and the warning
+  that the lists are out of date all agreed.
+- 1,974 generated pairs of odd town and hotel names, copied from request.csv into blocks.csv and
+  terms.csv, then saved and read again. Also names that differ in accents, case or spaces.
+- About 90 forms of blocks.csv, departures.csv, tour.json and a list with notes: blank, repeated or
+  formula-like headings, a spreadsheet's numbers and dates, and repeated JSON keys.
+- The folder replaced or relinked while it's open, links and odd paths, a lock that's held, writes
+  that fail partway through a save, and 16 ways to give the time zone.
+- 143 screen sizes from 0 by 0 to 500 by 200, pasted text, bursts of keys, keys in dialogs, signals
+  and a closed terminal.
+- Regular seasons that were picked to make the search for the request repeat most often. The worst,
+  three departures a day for a year with 40 stops, took 10 s to start and 5 s for a move.
+
+### For the owner to decide
+Nothing in the spec, README.md or NOTES.md rules these out, but they could hurt a planner. Dates are
+in 2027 unless a year is given. The first three have one stop of two nights in Rome, with hotels A
+and B, and 10 rooms at A for the two nights from each of 1, 8 and 15 May.
+
+10. **A departure that drops out of departures.csv has its rooms listed to give back,** with no
+    warning. Take departures of 10 rooms on those three dates, and a `guide` column with `Anna`, `"`
+    and `"`. The ditto marks swallow the third, and give-back.csv has `Rome,A,2027-05-15,2,10`. This is
+    gap 6, but rooms that have gone back are gone for good. A file that's cut off at `2027-05-08,1`
+    gives back 38 room-nights that are needed. Should an ignored cell that spans lines be questioned?
+11. **A departure in the past is planned like any other,** even when terms make today known. With
+    `2026-05-08` typed for the second departure, on 8 January 2027, the request is
+    `Rome,A,2026-05-08,2,10`, and that group's real rooms are listed to give back. And in mid-season a
+    move also moves the groups that have already travelled, so it can request nights that have gone,
+    and add them to the cost. Should a request for a night before today be pointed out?
+12. **A link called terms.csv that leads nowhere counts as no terms,** as gap 5 says of sold-out.csv.
+    With one departure on 1 May, 30 release days at A and `--today 2027-05-01`, nothing can go back.
+    Rename the link's target, and `s` lists 40 late room-nights to give back, and removes deadlines.csv.
+13. **Reordering the columns of blocks.csv doesn't make the saved lists out of date.** Save the request
+    `Rome,A,2027-05-01,2,6`, swap the `nights` and `rooms` columns in blocks.csv, and press `r`. There's
+    no warning, and the line, once it's copied in, is read as 2 rooms for 6 nights. Nights that the
+    hotel never granted are then listed to give back.
+14. **Another planner's save can cost you your arrangement, even if they changed nothing.** Two open a
+    folder whose tour.json was written by hand. One moves a hotel, and the other just presses `s`, which
+    only lays tour.json out anew. The first is refused at `s`, and `r` has to discard the move and its
+    undo steps, though it asks first. Should `r` keep the arrangement if the file has the same tour?
+15. **Long names can make two hotels look the same.** At 80 columns, `Best Western Plus Universo` and
+    `Best Western Plus Spring House` are both `Best Western Plus …` in the panel, where they're ranked,
+    and `Best Western…` on page 5. The saved lists have the whole names.
+16. **The panel can hide why a cell has a `!`.** In the example at 80 by 24, put five open visits before
+    the Vatican Museums, and go to Rome for the departure of 27 June. The panel shows just the open
+    ones, and no key scrolls to the closed one. Page 2 has it.

@@ -4,6 +4,7 @@ import ./fixtures {
   date, disk_with_trip, may, negated, replace_in, route_of, write_example, write_rome,
   write_rome_with_terms, write_small_terms, write_sold_out, write_terms,
 }
+import ./folder
 import ./model { Lodging, Move, Plan, Sheets, rooms_used }
 import ./report { Cell }
 import ./tour_file
@@ -1152,4 +1153,71 @@ test "the example asks Villa Fiesole once Hotel Arno is sold out" {
     == [before[0], "Florence,Villa Fiesole,2027-06-16,1,22", before[2]]
   expect text.contains("X 3 short ! 14 missed request 44 give back 9,924\n")
   expect text.contains("2 Hotel Arno sold out Wed 16 Jun 14/14 14/14 │")
+}
+
+// Groups of 10 on 1, 8 and 15 May, with just their rooms at A.
+fn write_weekly() {
+  write_rome(2, 2, [("A", 10), ("B", 0)], [(1, 10), (8, 10), (15, 10)])
+  replace_in(
+    "blocks.csv",
+    "Rome,B,2027-05-01,2,0",
+    "Rome,A,2027-05-08,2,10\nRome,A,2027-05-15,2,10",
+  )
+}
+
+// Adds a last column to a sheet, with these notes on its lines.
+fn add_notes(name: Str, notes: [Text]) {
+  var text = ""
+  for row, line in io.read_text("trip/{name}").lines() {
+    text.add("{line},{if row == 0 { "guide" } else { notes[row - 1] }}\n")
+  }
+
+  io.save("trip/{name}", text)
+}
+
+fn refusal() -> Text {
+  _ = storage.open("trip", date("2027-01-08")) catch folder.BadFile(bad) { return bad.text() }
+  "none"
+}
+
+test "ditto marks in the departures are refused, and then a save changes no file" {
+  write_weekly()
+  var screen = Screen.new()
+  _ = screen.press("s")
+  io.save(
+    "trip/departures.csv",
+    each(
+      "date,rooms,guide\n2027-05-01,10,Anna\n2027-05-08,10,\"\n2027-05-15,10,\"\n",
+      "guide,date,rooms\nAnna,2027-05-01,10\n\",2027-05-08,10\n\",2027-05-15,10\n",
+    ),
+  )
+  expect refusal().starts_with("departures.csv: line 3: ") and refusal().contains("quote mark")
+
+  before = copy Fs.files
+  expect screen.press("r").contains("Not read: departures.csv: line 3: ")
+  expect screen.press("s").contains("Not saved") and Fs.files == before
+}
+
+test "ditto marks in the blocks, the terms or the sold-out nights are refused" {
+  write_weekly()
+  write_terms(["Rome,A,2027-05-01,90,30", "Rome,B,2027-05-01,90,30", "Rome,B,2027-05-08,80,30"])
+  write_sold_out(["Rome,A,2027-05-01,2", "Rome,A,2027-05-08,2", "Rome,A,2027-05-15,2"])
+  name = each("blocks.csv", "terms.csv", "sold-out.csv")
+  add_notes(name, ["x", "\"", "\""])
+  expect refusal().starts_with("{name}: line 3: ")
+}
+
+test "a note may have a line break, a date or a spreadsheet's ditto mark" {
+  write_weekly()
+  add_notes("departures.csv", ["\"Anna,\nthen Bruno\"", "booked 2027-01-04", `""""`])
+  expect screen_after("s").contains("│Rome 2 1 1 1 │")
+  expect saved_lines("request.csv").is_empty() and saved_lines("give-back.csv").is_empty()
+}
+
+test "a note in a saved list may have both a line break and a date" {
+  _ = screen_after("s")
+  name = each("request.csv", "give-back.csv")
+  add_note(name, "\"asked\n2027-01-08\"")
+  expect not screen_after("").contains(out_of_date)
+  expect screen_after("s").contains("{name} has notes")
 }

@@ -260,3 +260,76 @@ test "a name that begins with a space and an apostrophe reads back" {
 test "tabs in a name aren't taken for the separator" {
   expect reads_back("x", "\u{a0}\t\n\t\n\t007")
 }
+
+table Sheet  | heading: Str                         | lines: List<Text> {
+  departures | "date,rooms"                         | ["2027-05-01,1", "2027-05-02,2", "2027-05-03,3", "2027-05-04,4"]
+  blocks     | header                               | [1, 2, 3, 4].map(day => "Rome,Borgo,{may(day)},1,{day}")
+  terms      | "town,hotel,from,price,release_days" | [1, 2, 3, 4].map(day => "Rome,Borgo,{may(day)},{day},0")
+  sold_out   | sold_out_header                      | [1, 2, 3, 4].map(day => "Rome,Borgo,{may(day)},1")
+}
+
+// How many of the sheet's four lines are read from this text, or none if it's refused.
+fn Sheet.lines_read(self, text: Str) -> Int? {
+  tour = tour_with("Rome", "Borgo")
+  {
+    [1, 2, 3, 4].count(day => {
+      night = may(day).day_number()
+      match self {
+        :departures => read_departures(text, tour).any(departure => departure.date == may(day))
+        :blocks => read_blocks(text, tour).at(0, night) == day
+        :terms => read_terms(text, tour, may(1)).rate_on(0, night)?.price == day * 100
+        :sold_out => read_sold_out(text, tour).has(0, night)
+      }
+    })
+  } catch _ {
+    return none
+  }
+}
+
+// What a planner might type in a column of notes.
+table Note     | has_stray_quote: Bool | text: Str {
+  empty        | false                 | ""
+  ditto        | true                  | `"`
+  dated        | false                 | "booked 2027-01-04"
+  saved_ditto  | false                 | `""""`
+  two_lines    | false                 | "\"Anna,\nthen Bruno\""
+  phone_number | false                 | "\"call\n0039-06-1234567\""
+  opening      | true                  | `"Anna`
+  closing      | true                  | `Anna"`
+}
+
+// `notes` has its heading, and then one for each line. A `place` is taken modulo the row's size.
+data NoteColumn { place: u8, notes: [Note; 5] }
+
+fn Sheet.with_notes(self, column: NoteColumn, separator: Str, ending: Str) -> Text {
+  var text = ""
+  for row, line in [Text(@heading)] + @lines {
+    var cells = line.split(',').map(cell => Text(cell))
+    cells.insert(Int(column.place) % (cells.size + 1), column.notes[row].text)
+    text.add("{cells.join(separator)}{ending}")
+  }
+
+  text
+}
+
+test "whatever its notes, a sheet is read whole or refused, and only for a stray quote mark" (
+  column: NoteColumn,
+  has_semicolons: Bool,
+  has_returns: Bool,
+) {
+  for sheet in Sheet.all {
+    separator = if has_semicolons { ";" } else { "," }
+    read =
+      sheet.lines_read(sheet.with_notes(column, separator, if has_returns { "\r\n" } else { "\n" }))
+    expect read == 4 or (read is none and column.notes.any(note => note.has_stray_quote))
+  }
+}
+
+test "no two ditto marks hide a line, in any sheet, column or rows" {
+  sheet = each(Sheet.all)
+  var notes = [Note.empty; 5]
+  last = each(1..5)
+  (notes[each(0..last)], notes[last]) = (:ditto, :ditto)
+  expect sheet.lines_read(sheet.with_notes(NoteColumn { place: u8(each(0..6)), notes }, ",", "\n"))
+    is none
+}

@@ -4,6 +4,9 @@
 - What should be requested for a group that passes over every hotel in its town? Asking nothing would
   break rule 5, and make the shortage look like a saving. So as a last resort it asks as if nothing
   were sold out, which can repeat a line that was turned down, and the request page says so.
+- Should a note also be refused if it swallows a line whose date is written in another way, such as
+  15/05/2027? Rule 17 suggests so, but other notes have to be read as before, and this can't be told
+  from one. So it's accepted. Outside a note, such a line is refused for its date.
 
 ## Rules that must always hold
 1. No hotel is given more rooms on a night than its block has.
@@ -31,6 +34,8 @@
 15. Sold-out nights don't change who sleeps where now, or which rooms are listed to give back, held
     or wasted.
 16. Without sold-out.csv, no night is sold out, so no hotel is passed over.
+17. No line of the departures, the blocks, the terms or the sold-out nights is lost inside another
+    line's note without a refusal.
 
 ## Other rules
 - "Housed first" means that the earlier group chooses first. A later one may keep a hotel while an
@@ -75,6 +80,8 @@
 - A line that's in blocks.csv twice counts twice, and isn't questioned.
 - A sheet's cells may be separated by commas, semicolons, tabs or bars. Its header decides which.
   Its columns may be in any order, and others are ignored. Two can't have the same name.
+- A date in a note is four digits, two and two, with hyphens between them and no digit on either
+  side, even if there's no such day. A note in a saved list may have both a date and a line break.
 - Capitals don't matter in a heading, or in a weekday in tour.json, which a save writes in small
   letters. If a sheet has both `rooms` and `Rooms`, the one in small letters is read.
 - The lists have the separator that blocks.csv had at the save. request.csv and give-back.csv have

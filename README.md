@@ -51,6 +51,13 @@ rewrites tour.json, and writes the lists that follow those.
 | give-back.csv | The rooms that nobody needs, whichever part of the request is granted, and that aren't late |
 | deadlines.csv | The lines of page 5, as `deadline,town,hotel,first_night,nights,rooms,value,status`. Without terms.csv, a save removes it |
 
+Other columns in the four sheets that you write are ignored, so you can keep notes there. But in CSV,
+a `"` that's typed as a ditto mark begins a note that swallows every line up to the next one. So **a
+note or its heading is refused if it has both a line break and a date written like 2027-05-15.** The
+message names the file, and the line with the quote mark. A ditto mark that a spreadsheet saved is
+fine. **A file that's been cut short can't always be told from a whole one,** and the rooms of a
+departure that's missing are listed to give back.
+
 When a hotel grants a line, copy it into blocks.csv. When it takes rooms back, copy that line with a
 minus before its rooms. Then press `r` and `s`. The screen says when the saved lists are out of date.
 
@@ -187,6 +194,7 @@ the files' text has been read, and stop before anything is drawn or written as t
 - Reading and writing the files' text, that the stops and ranks are the ones in tour.json, which
   spellings count as one name, and that good lines are accepted. Lists are read back with generated
   names, and copied into blocks with generated columns and separators.
+- That no line of a sheet is lost inside a note, with generated notes in any column.
 - Finding today's date, refusing bad terms, and refusing a save once the terms or the date have
   changed.
 - That the sold-out nights are the ones in sold-out.csv, and none without it, and refusing a save

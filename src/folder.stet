@@ -132,7 +132,7 @@ pub fn has_stale_lists(folder: Path, tour: Tour, season: Season) -> Bool {
 }
 
 fn read_list(path: Path, tour: Tour) -> RoomCounts? {
-  sheets.read_blocks(try read_if_there(path), tour)
+  sheets.read_list(try read_if_there(path), tour)
 }
 
 // The planner may have sorted the lines. Without terms there should be no such list.

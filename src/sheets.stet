@@ -14,8 +14,9 @@ import ./tour_file { Mistake }
 
 const cell_options = csv.RecordOptions { trim_cells: true, unescape_formulas: true }
 
-// Returns each record with its line number.
-fn records_in<T: csv.Csv + Owned>(source: [u8]) -> List<(Size, T)> {
+// Returns each record with its line number. A saved list may have any notes, since a line that one
+// hides just leaves the list out of date.
+fn records_in<T: csv.Csv + Owned>(source: [u8], is_saved_list: Bool = false) -> List<(Size, T)> {
   text = source.utf8() else fail Mistake { message: "it isn't UTF-8 text" }
 
   var records = List<(Size, T)>()
@@ -27,8 +28,11 @@ fn records_in<T: csv.Csv + Owned>(source: [u8]) -> List<(Size, T)> {
       fail Mistake { message: "it has no column called {column}" }
     }
 
+    is_ignored = headings.map(heading => column_under<T>(heading, headings) is none)
+    if not is_saved_list { refuse_hidden_lines(headings, reader.line, is_ignored) }
     while reader.next() {
       if reader.row.all(cell => cell.is_blank()) { continue }
+      if not is_saved_list { refuse_hidden_lines(reader.row, reader.line, is_ignored) }
       records.push((reader.line, reader.decode<T>(cell_options)))
     }
   } catch e {
@@ -40,6 +44,34 @@ fn records_in<T: csv.Csv + Owned>(source: [u8]) -> List<(Size, T)> {
   }
 
   records
+}
+
+// Two stray quote marks make one cell of all that's between them, and nothing else looks at it if
+// its column is ignored. Every line of a sheet has a date, so a cell that hides a line has one too.
+fn refuse_hidden_lines(row: [Text], first_line: Size, is_ignored: [Bool]) {
+  for column, cell in row {
+    if is_ignored[column] and (cell.has('\n') or cell.has('\r')) and has_date(cell) {
+      fail mistake_on(
+        first_line + row[..column].sum(earlier => earlier.count("\n")),
+        "the quote mark (\") begins a note with a line break and a date, which may hide other "
+          + "lines. Remove the mark, or keep the note on one line.",
+      )
+    }
+  }
+}
+
+const digits = ascii_set("0123456789")
+
+// This goes by the shape alone, so that a line with a mistyped day is found too.
+fn has_date(text: Str) -> Bool {
+  parts = text.split('-').list()
+  for month in 1..parts.size - 1 {
+    year_digits = parts[month - 1].bytes.reversed().skip(0, digits)
+    is_month = parts[month].size == 2 and parts[month].skip(0, digits) == 2
+    if year_digits == 4 and is_month and parts[month + 1].skip(0, digits) == 2 { return true }
+  }
+
+  false
 }
 
 const separators: [csv.Separator] = [',', ';', '\t', '|']
@@ -89,7 +121,15 @@ pub fn read_departures(source: [u8], tour: Tour) -> List<Departure> {
 }
 
 pub fn read_blocks(source: [u8], tour: Tour) -> RoomCounts {
-  records = records_in<Line>(source)
+  rooms_in(records_in<Line>(source), tour)
+}
+
+// Reads a saved list of rooms to request or to give back.
+pub fn read_list(source: [u8], tour: Tour) -> RoomCounts {
+  rooms_in(records_in<Line>(source, is_saved_list: true), tour)
+}
+
+fn rooms_in(records: [(Size, Line)], tour: Tour) -> RoomCounts {
   counts_of(records.map(((_, line)) => line), tour) catch e {
     fail if e.at is some(at) {
       mistake_on(records[at].0, e.message)
@@ -146,7 +186,7 @@ fn hotel_on(line: Size, town: Str, hotel: Str, tour: Tour) -> HotelId {
 // Whether a saved list has text outside the columns that a save fills, or can't be read as a list.
 // That includes a name that isn't the tour's, since a note may have been typed beside it.
 pub fn has_notes(list: [u8], tour: Tour) -> Bool {
-  _ = read_blocks(list, tour) catch _ { return true }
+  _ = read_list(list, tour) catch _ { return true }
   has_other_text<Line>(list)
 }
 
@@ -240,7 +280,7 @@ pub fn write_deadlines(deadlines: [Deadline], tour: Tour, blocks: [u8]) -> Text 
 }
 
 pub fn read_deadlines(source: [u8], tour: Tour) -> List<Deadline> {
-  records_in<DeadlineLine>(source).map(((at, line)) => {
+  records_in<DeadlineLine>(source, is_saved_list: true).map(((at, line)) => {
     run = Run {
       hotel: hotel_on(at, line.town, line.hotel, tour),
       first: line.first_night.day_number(),

@@ -239,7 +239,8 @@ fn reads_back(town: Str, hotel: Str) -> Bool {
   ].all(blocks => {
     list = write_list(blocks_of([[3]]), tour, blocks)
     deadlines = write_deadlines([deadline], tour, blocks)
-    read_blocks(list, tour).at(0, 0) == 3
+    read_list(list, tour).at(0, 0) == 3
+      and read_blocks(list, tour).at(0, 0) == 3
       and not has_notes(list, tour)
       and read_deadlines(deadlines, tour) == [deadline]
       and not deadlines_have_notes(deadlines, tour)
@@ -332,4 +333,30 @@ test "no two ditto marks hide a line, in any sheet, column or rows" {
   (notes[each(0..last)], notes[last]) = (:ditto, :ditto)
   expect sheet.lines_read(sheet.with_notes(NoteColumn { place: u8(each(0..6)), notes }, ",", "\n"))
     is none
+}
+
+test "a note that may hide a line is refused with the line on which its own cell begins" {
+  for (sheet, line) in [
+    ("a,date,rooms,b\n\"x\ny\r\nz\",2027-05-01,1,\"\n,2027-05-02,1,\"", 4),
+    ("\n\ndate,rooms,\"\n2027-05-01,1,\"\n2027-05-02,1,", 3),
+    ("date,rooms,Rooms\n\n2027-05-01,1,\"\n2027-05-02,1,\"", 3),
+  ] {
+    expect mistake_in_departures(sheet).starts_with("line {line}: the quote mark")
+  }
+}
+
+test "a note's date has four digits, two and two, even if there's no such day" {
+  for (note, is_refused) in [
+    ("2027-05-15\n", true),
+    ("\r2027-02-30", true),
+    ("x\n1-2027-05-15-2027-05-17T10", true),
+    ("2027-05-15", false),
+    ("x\n15/05/2027 2027-5-15 2027-05 12027-05-15 2027-05-150 2027-05x-15", false),
+  ] {
+    expect (mistake_in_departures("date,rooms,\n2027-05-01,1,\"{note}\"") != "none") == is_refused
+  }
+}
+
+test "a name may have a line break and a date, since its column isn't ignored" {
+  expect reads_back("x", "Opens\n2027-05-15")
 }

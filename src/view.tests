@@ -1000,13 +1000,17 @@ test "with semicolons, prices and values have a decimal comma" {
   expect not screen_on("2027-03-01", "").contains(out_of_date)
 }
 
-test "the example's cost and deadlines, in March and on its first day" {
-  write_example()
+// Gives every hotel this price, and 30 release days.
+fn write_terms_at(price: Int) {
   towns = storage.open("trip").trial.tour.towns
   write_terms(towns.flat_map(town => {
-    town.hotels.map(hotel => "{town.name},{hotel.name},2027-05-01,100,30")
+    town.hotels.map(hotel => "{town.name},{hotel.name},2027-05-01,{price},30")
   }))
+}
 
+test "the example's cost and deadlines, in March and on its first day" {
+  write_example()
+  write_terms_at(100)
   expect screen_on("2027-03-01", "s").contains("cost 460,200.00\n")
   expect saved_lines("deadlines.csv").size == 221
 
@@ -1220,4 +1224,56 @@ test "a note in a saved list may have both a line break and a date" {
   add_note(name, "\"asked\n2027-01-08\"")
   expect not screen_after("").contains(out_of_date)
   expect screen_after("s").contains("{name} has notes")
+}
+
+// A group of 10 on 1 May, which lacks 6 rooms at A on both nights.
+fn write_short() { write_rome(2, 2, [("A", 4), ("B", 0)], [(1, 10)]) }
+
+// The lines on the screen that warn about the request.
+fn warnings_in(text: Str) -> List<Text> {
+  text.lines().filter(line => line.contains("of the request")).map(line => Text(line))
+}
+
+fn past(count: Int) -> Text { "{count} room-nights of the request are past." }
+
+test "every page says that a mistyped year puts the request in the past, and the save goes ahead" {
+  write_weekly()
+  write_terms_at(90)
+  replace_in("departures.csv", "2027-05-08", "2026-05-08")
+  var screen = Screen.on("2027-01-08")
+  expect warnings_in(screen.press("{each(Page.all).key}")) == [past(20)]
+  saved = screen.press("s")
+  expect saved.contains("Saved") and warnings_in(saved) == [past(20)]
+  expect saved_lines("request.csv") == ["Rome,A,2026-05-08,2,10"]
+  expect saved_lines("give-back.csv") == ["Rome,A,2027-05-08,2,10"]
+
+  replace_in("departures.csv", "2026-05-08", "2027-05-08")
+  expect warnings_in(screen.press("r")) == []
+}
+
+test "without terms, nothing is called past" {
+  write_weekly()
+  replace_in("departures.csv", "2027-05-08", "2026-05-08")
+  expect warnings_in(screen_on("2027-01-08", "s")) == []
+}
+
+test "last night is past, and tonight isn't" {
+  write_short()
+  write_terms_at(90)
+  expect warnings_in(screen_on("2027-05-01", "")) == []
+  expect warnings_in(screen_on("2027-05-02", "")) == [past(6)]
+  expect warnings_in(screen_on("2027-05-03", "")) == [past(12)]
+
+  replace_in("blocks.csv", "A,2027-05-01,2,4", "A,2027-05-01,2,9")
+  expect warnings_in(screen_on("2027-05-02", "")) == ["1 room-night of the request is past."]
+}
+
+test "a move in mid-season requests more past nights, until it's undone" {
+  write_example()
+  write_terms_at(90)
+  var screen = Screen.on("2027-06-20")
+  for (keys, requested, count) in [("", 38, 16), ("J", 74, 38), ("u", 38, 16)] {
+    text = screen.press(keys)
+    expect text.contains("request {requested} ") and warnings_in(text) == [past(count)]
+  }
 }

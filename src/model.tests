@@ -416,3 +416,17 @@ fn nights_in(list: Str) -> List<Text> {
 
   nights.sorted()
 }
+
+// How many of the request's room-nights are at an inn and on a day that `counts`.
+fn Lists.requested(self, counts: fn(Inn, Int) -> Bool) -> Int {
+  @request.sum(night => {
+    [_, name, date, rooms] = night.split(' ').list() else panic("a night has four words")
+    inn = Inn.from_name(name) else panic("that's an inn")
+    day = date.trim_prefix("2027-05-").to_int() else panic("it's in May")
+    if counts(inn, day) { rooms.to_int() else panic("that's a number") } else { 0 }
+  })
+}
+
+pub fn Lists.past_room_nights(self, sheets: Sheets) -> Int {
+  @requested((_, day) => sheets.deals is some(deals) and day < deals.today)
+}

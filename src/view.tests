@@ -5,7 +5,7 @@ import ./fixtures {
   write_rome_with_terms, write_small_terms, write_sold_out, write_terms,
 }
 import ./folder
-import ./model { Lodging, Move, Plan, Sheets, rooms_used }
+import ./model { Lists, Lodging, Move, Plan, Sheets, rooms_used }
 import ./report { Cell }
 import ./tour_file
 
@@ -575,6 +575,14 @@ fn note_rows(plan: Plan, sheets: Sheets, turn: Size) -> List<Text> {
   notes
 }
 
+fn write_model(sheets: Sheets) {
+  io.save("trip/tour.json", Plan {}.tour_json())
+  io.save("trip/departures.csv", sheets.departures_csv())
+  io.save("trip/blocks.csv", sheets.blocks_csv())
+  if sheets.deals is some(deals) { io.save("trip/terms.csv", deals.terms_csv()) }
+  if sheets.sold_out_csv() is some(text) { io.save("trip/sold-out.csv", text) }
+}
+
 // The screen is drawn after each key, which is slow in a test.
 type FewSheets = Sheets where it.others.size <= 7
 type FewMoves = List<Move> where it.size <= 4
@@ -586,12 +594,7 @@ test "the totals, the grid and the panel show what the model says" (
 ) {
   set_time_limit(120s)
   var plan = Plan {}
-  io.save("trip/tour.json", plan.tour_json())
-  io.save("trip/departures.csv", sheets.departures_csv())
-  io.save("trip/blocks.csv", sheets.blocks_csv())
-
-  if sheets.deals is some(deals) { io.save("trip/terms.csv", deals.terms_csv()) }
-  if sheets.sold_out_csv() is some(text) { io.save("trip/sold-out.csv", text) }
+  write_model(sheets)
   today = may(sheets.deals?.today else 1)
 
   // This has room for every departure, and for a note on each of their stays.
@@ -1234,7 +1237,15 @@ fn warnings_in(text: Str) -> List<Text> {
   text.lines().filter(line => line.contains("of the request")).map(line => Text(line))
 }
 
-fn past(count: Int) -> Text { "{count} room-nights of the request are past." }
+fn share(count: Int) -> Text {
+  if count == 1 {
+    "1 room-night of the request is"
+  } else {
+    "{count} room-nights of the request are"
+  }
+}
+
+fn past(count: Int) -> Text { "{share(count)} past." }
 
 test "every page says that a mistyped year puts the request in the past, and the save goes ahead" {
   write_weekly()
@@ -1275,5 +1286,38 @@ test "a move in mid-season requests more past nights, until it's undone" {
   for (keys, requested, count) in [("", 38, 16), ("J", 74, 38), ("u", 38, 16)] {
     text = screen.press(keys)
     expect text.contains("request {requested} ") and warnings_in(text) == [past(count)]
+  }
+}
+
+fn warnings_for(lists: Lists, sheets: Sheets) -> List<Text> {
+  var warnings = List<Text>()
+  gone = lists.past_room_nights(sheets)
+  if gone > 0 { warnings.push(past(gone)) }
+  warnings
+}
+
+test "at 80 by 24, every page has just the warnings that the request calls for, saved or not" (
+  sheets: FewSheets,
+  moves: FewMoves,
+) {
+  set_time_limit(120s)
+  write_model(sheets)
+  io.save("trip/request.csv", "town,hotel,first_night,nights,rooms\nRome,aurora,2027-06-01,1,1")
+  var screen = Screen.on("{may(sheets.deals?.today else 1)}"), plan = Plan {}
+  for move in moves {
+    _ = screen.press(keys_for(move))
+    _ = plan.apply(move)
+  }
+
+  expected = warnings_for(plan.lists(sheets), sheets)
+  for listed in Page.all {
+    text = screen.press("{listed.key}")
+    expect text.contains(out_of_date) and warnings_in(text) == expected
+  }
+
+  for listed in Page.all {
+    text = screen.press("{listed.key}s")
+    sent = Lists.read(io.read_text("trip/request.csv"), io.read_text("trip/give-back.csv"))
+    expect text.contains("Saved") and warnings_in(text) == warnings_for(sent, sheets)
   }
 }

@@ -36,6 +36,7 @@
 16. Without sold-out.csv, no night is sold out, so no hotel is passed over.
 17. No line of the departures, the blocks, the terms or the sold-out nights is lost inside another
     line's note without a refusal.
+18. At 80 by 24, "Saved" is never shown without the warnings that the request calls for.
 
 ## Other rules
 - "Housed first" means that the earlier group chooses first. A later one may keep a hotel while an

@@ -115,6 +115,12 @@ A night's **deadline** is its date less its release days. Once today is after th
 computer's local date when the files were last read, so after midnight, press `r` before you save.
 To use another day, start with `tmp/main trip --today 2027-04-07`.
 
+If the request has nights before today, every page says how many of its room-nights are **past**.
+Tonight isn't past, and a save still goes ahead. **This warning needs terms.csv,** since without it
+the program doesn't look at the date. Check for a mistyped year in departures.csv before you send
+either list, as that group's real rooms may be listed to give back. In mid-season, **a move also
+moves the groups that have already travelled,** so it can request nights that have gone.
+
 Page 5 lists the rooms to give back and the held ones, with the soonest deadline first, and gives
 the wasted room-nights and their value. A line is a longest run of nights at one hotel with the same
 rooms, status, price and release days, and has its first night's deadline. In deadlines.csv, a value
@@ -204,6 +210,8 @@ the files' text has been read, and stop before anything is drawn or written as t
 - A plain model is compared with the program on generated seasons: every stay, the three lists and
   the cost, through moves, undo, redo, saving, edits to the files, new days, reading them again and
   restarting. So are the grid, the panel and the cost as they're drawn.
+- That every page has the request's warnings at 80 by 24, before and after a save, with the counts
+  that the model gives.
 - Saving, with power cuts, a full or failing disk, and two planners at once. So is what the screen
   says of a save, and its warning that the saved lists are out of date.
 - Finding the notes in a list, and asking before they're overwritten. A model of the questions is

@@ -21,6 +21,8 @@ pub type Report {
   pub readonly problems: List<Problem> = [],
   // This is none if there are no terms.
   pub readonly deadlines: List<Deadline>?,
+  // How many of the request's room-nights are before today. Without terms, none is.
+  pub readonly past_request: Int,
   stop_count: Size,
 }
 
@@ -62,7 +64,13 @@ pub fn Report.new(tour: Tour, season: Season) -> Report {
   outlook = Outlook.new(season.stays(tour), season.blocks, season.terms, season.sold_out)
   problems = problems_in(outlook.now.bookings, tour, season)
   deadlines = season.terms.map(terms => deadlines_of(outlook, terms, tour))
-  Report { outlook, problems, deadlines, stop_count: tour.stops.size }
+  past_request = if season.terms is some(terms) {
+    outlook.request.room_nights_before(terms.today.day_number())
+  } else {
+    0
+  }
+
+  Report { outlook, problems, deadlines, past_request, stop_count: tour.stops.size }
 }
 
 pub spec fn is_in_grid(cell: Cell, tour: Tour, season: Season) -> Bool {

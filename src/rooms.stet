@@ -71,6 +71,15 @@ pub fn RoomCounts.has_same_rooms(self, other: RoomCounts) -> Bool {
 // One room for one night is a room-night.
 pub fn RoomCounts.room_nights(self) -> Int { @counts.values().sum() }
 
+pub fn RoomCounts.room_nights_before(self, end: Night) -> Int {
+  var total = 0
+  for (_, night), rooms in @counts {
+    if night < end { total += rooms }
+  }
+
+  total
+}
+
 // The same number of rooms on several nights in a row.
 pub data Run { hotel: HotelId, first: Night, nights: Size, rooms: Size }
 

@@ -19,6 +19,7 @@ pub fn show(edit app: App, path: Path) {
   totals_line(app)
   cost_line(app)
   page(edit app)
+  request_warning(app.trial.report.past_request, "past")
   if app.has_stale_lists {
     ui.text(" The saved lists are out of date. Press s before you send them.", style: look.short)
   }
@@ -113,6 +114,13 @@ fn change_run(amount: Str, sign: Int) -> Run {
     1 => Run { text: " (+{amount})", style: look.short }
     else => Run { text: " ({amount})", style: look.good }
   }
+}
+
+// This has a line of its own, so that no notice can take its place.
+fn request_warning(room_nights: Int, fault: Str) {
+  if room_nights == 0 { return }
+  subject = room_nights.with_noun("room-night of the request is", "room-nights of the request are")
+  ui.text(" {subject} {fault}.", style: look.short)
 }
 
 // A notice takes the place of the hints until the next key.

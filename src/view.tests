@@ -1321,3 +1321,28 @@ test "at 80 by 24, every page has just the warnings that the request calls for, 
     expect text.contains("Saved") and warnings_in(text) == warnings_for(sent, sheets)
   }
 }
+
+test "the saved lists are out of date once the blocks have rooms before nights" {
+  write_short()
+  var screen = Screen.new()
+  _ = screen.press("s")
+  expect saved_lines("request.csv") == ["Rome,A,2027-05-01,2,6"]
+
+  io.save("trip/blocks.csv", "town,hotel,first_night,rooms,nights\nRome,A,2027-05-01,4,2\n")
+  if each(false, true) { screen = Screen.new() } else { _ = screen.press("r") }
+  expect screen.press("").contains(out_of_date) and screen.press("q").contains("Save your changes")
+  _ = screen.press("\x1b")
+  expect screen.press("s").contains("Saved")
+  expect saved_lines("request.csv") == ["Rome,A,2027-05-01,6,2"]
+
+  io.append_lines("trip/blocks.csv", saved_lines("request.csv")[0])
+  expect screen.press("r").contains("request 0 (-12) give back 0\n")
+}
+
+test "a first column of notes doesn't put a list out of date" {
+  write_short()
+  var screen = Screen.new()
+  _ = screen.press("s")
+  io.save("trip/request.csv", "sent,town,hotel,first_night,nights,rooms\nyes,Rome,A,2027-05-01,2,6")
+  expect not screen.press("r").contains(out_of_date) and not screen_after("").contains(out_of_date)
+}

@@ -1,5 +1,6 @@
 import tasks
 import ./outlook { Outlook }
+import ./storage
 import ./fixtures { date, disk_with_trip, may, route_of, write_small_terms }
 
 with Fs, Disk, FileInfo, FileControl = disk_with_trip()
@@ -113,6 +114,25 @@ test "a list's lines add just their rooms to the blocks, however those are writt
         == 10 + outlook.request.at(hotel, night) + outlook.give_back.at(hotel, night)
     }
   }
+}
+
+// Which of the five columns comes first, which second, and so on.
+fn Habit.order(self) -> List<Int> { [0, 1, 2, 3, 4].sorted_by(at => @places[at]) }
+
+test "a list is up to date just if its columns are in the blocks' order, however both are written" (
+  blocks: Habit,
+  drawn: Habit,
+  keeps_order: Bool,
+) {
+  var contents = load()
+  save_contents(edit contents)
+  (name, other) = each(("request.csv", "give-back.csv"), ("give-back.csv", "request.csv"))
+  list = if keeps_order { Habit { ..drawn, places: blocks.places } } else { drawn }
+  for (file, habit) in [("blocks.csv", blocks), (other, blocks), (name, list)] {
+    io.save("trip/{file}", habit.rewrite(io.read_text("trip/{file}")))
+  }
+
+  expect storage.open("trip").has_stale_lists == (list.order() != blocks.order())
 }
 
 test "a mistake names its file" {

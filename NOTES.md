@@ -103,6 +103,8 @@
 - A save replaces a list's link or permissions without asking, if the list can be read.
 - At the start and after `r`, a saved list that has other rooms than the files call for, or that
   can't be read, counts as an unsaved change, and the screen says so. A missing list doesn't.
+- A list whose columns are in another order than the blocks' is out of date even if it has no lines.
+  Another separator, or other capitals in its headings, don't make it so.
 - deadlines.csv is also out of date if any of its lines differs, though not if they're only in
   another order, and whenever it's there without terms.csv.
 - A save that's cut short may have replaced tour.json, and may leave the lists missing. Saving again

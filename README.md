@@ -60,6 +60,8 @@ departure that's missing are listed to give back.
 
 When a hotel grants a line, copy it into blocks.csv. When it takes rooms back, copy that line with a
 minus before its rooms. Then press `r` and `s`. The screen says when the saved lists are out of date.
+That includes when the five columns of request.csv or give-back.csv are in another order than in
+blocks.csv, since a copied line would be misread. Columns of notes don't count.
 
 A hotel's answer can move other groups, so the nights that a shortage can reach are **held** in its
 town. They're the nights of a stay that has no hotel, then all the nights of any stay in that town

@@ -115,24 +115,24 @@ pub fn parse_for(take tour: Tour, take sources: Sources) -> Contents {
   Contents { tour, season, sources }
 }
 
-// Whether a list in the folder has other rooms or deadlines than this tour and season call for. One
-// that's missing can't mislead anyone, but one that can't be read might.
-pub fn has_stale_lists(folder: Path, tour: Tour, season: Season) -> Bool {
+// Whether a list in the folder has other rooms or deadlines than this tour and season call for, or
+// lines that would mean something else in `blocks`, the text of blocks.csv. One that's missing
+// can't mislead anyone, but one that can't be read might.
+pub fn has_stale_lists(folder: Path, tour: Tour, season: Season, blocks: [u8]) -> Bool {
   {
-    request = read_list("{folder}/request.csv", tour)
-    give_back = read_list("{folder}/give-back.csv", tour)
     report = Report.new(tour, season)
-    outlook = report.outlook
-    (request is some(listed) and not listed.has_same_rooms(outlook.request))
-      or (give_back is some(listed) and not listed.has_same_rooms(outlook.give_back))
+    is_stale("{folder}/request.csv", report.outlook.request, tour, blocks)
+      or is_stale("{folder}/give-back.csv", report.outlook.give_back, tour, blocks)
       or has_stale_deadlines("{folder}/deadlines.csv", tour, report)
   } catch _ {
     true
   }
 }
 
-fn read_list(path: Path, tour: Tour) -> RoomCounts? {
-  sheets.read_list(try read_if_there(path), tour)
+fn is_stale(path: Path, due: RoomCounts, tour: Tour, blocks: [u8]) -> Bool {
+  list = read_if_there(path) else return false
+  not sheets.read_list(list, tour).has_same_rooms(due)
+    or sheets.column_order(list) != sheets.column_order(blocks)
 }
 
 // The planner may have sorted the lines. Without terms there should be no such list.

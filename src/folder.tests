@@ -23,6 +23,10 @@ fn save_contents(edit contents: Contents) {
   save("trip", contents.tour, report, edit contents.sources)
 }
 
+fn are_lists_stale(contents: Contents) -> Bool {
+  has_stale_lists("trip", contents.tour, contents.season, contents.sources.blocks)
+}
+
 // Whether each list that's there is the one for the tour that's there.
 fn lists_match_tour() -> Bool {
   contents = load()
@@ -99,7 +103,7 @@ test "a list's lines add just their rooms to the blocks, however those are writt
   io.save("trip/blocks.csv", habit.rewrite(io.read_text("trip/blocks.csv")))
   var contents = load()
   save_contents(edit contents)
-  expect not has_stale_lists("trip", contents.tour, contents.season)
+  expect not are_lists_stale(contents)
   save_contents(edit contents)  // This fails if it takes the other columns for notes.
 
   for name in ["request.csv", "give-back.csv"] {
@@ -164,11 +168,11 @@ test "a list is stale if it has other rooms or can't be read, but not if it's mi
     (Text("oops"), true),
   ] {
     io.save(path, text)
-    expect has_stale_lists("trip", contents.tour, contents.season) == is_stale
+    expect are_lists_stale(contents) == is_stale
   }
 
   io.remove(path)
-  expect not has_stale_lists("trip", contents.tour, contents.season)
+  expect not are_lists_stale(contents)
 }
 
 test "the deadlines are stale if a line differs, but not for how a spreadsheet saves them" {
@@ -191,12 +195,12 @@ test "the deadlines are stale if a line differs, but not for how a spreadsheet s
     (saved.replace("25000.00", "25000.00?"), true, true),
   ] {
     io.save("trip/deadlines.csv", text)
-    expect has_stale_lists("trip", contents.tour, contents.season) == is_stale
+    expect are_lists_stale(contents) == is_stale
     expect has_notes("trip", :deadlines, contents.tour) == is_noted
   }
 
   io.remove("trip/deadlines.csv")
-  expect not has_stale_lists("trip", contents.tour, contents.season)
+  expect not are_lists_stale(contents)
 }
 
 test "a power cut never leaves one arrangement's list beside another" {

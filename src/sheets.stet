@@ -202,13 +202,23 @@ fn has_other_text<T: csv.Csv>(list: [u8]) -> Bool {
   false
 }
 
+// The separator and the headings of the blocks or of a list, once that has been read.
+fn header_of(sheet: [u8]) -> (csv.Separator, List<Text>) {
+  text = sheet.utf8() else panic("the sheet has been read")
+  separator = separator_in<Line>(text)
+  reader = csv.named_reader(text, separator) catch e { panic("the sheet has been read: {e}") }
+  (separator, reader.names)
+}
+
+// The five columns of the blocks or of a list, from left to right, once that has been read.
+pub fn column_order(sheet: [u8]) -> List<Text> {
+  (_, headings) = header_of(sheet)
+  headings.filter_map(heading => column_under<Line>(heading, headings))
+}
+
 // Returns a writer that has written the same header as `blocks`, and has the same separator.
 fn writer_like(blocks: [u8]) -> csv.Writer {
-  text = blocks.utf8() else panic("the blocks have been read")
-  separator = separator_in<Line>(text)
-  reader = csv.named_reader(text, separator) catch e { panic("the blocks have been read: {e}") }
-  headings = reader.names
-
+  (separator, headings) = header_of(blocks)
   var writer = csv.Writer.for_people(separator)
   writer.write_row(headings.map(heading => {
     if column_under<Line>(heading, headings) is none { heading } else { Text(heading.trim()) }

@@ -44,6 +44,10 @@ test "a list has the capitals of the blocks' headings, and they aren't notes" {
   expect not has_notes(list, small_tour())
 }
 
+test "the order of the columns leaves out capitals, spaces and the headings of notes" {
+  expect column_order("Rooms;sent; TOWN;hotel;First_Night;;nights;rooms") == column_order(header)
+}
+
 test "bad departures are refused" {
   expect mistake_in_departures("") == "it has no column called date"
   expect mistake_in_departures("date;beds\n2027-05-01;1") == "it has no column called rooms"

@@ -14,7 +14,7 @@ pub fn open(path: Path, fixed_today: Date? = none) -> App {
 // If the saved tour is in doubt, everything counts as unsaved already.
 fn check_lists(edit app: App, path: Path) {
   saved = app.saved_tour else return
-  app.has_stale_lists = folder.has_stale_lists(path, saved, app.trial.season)
+  app.has_stale_lists = folder.has_stale_lists(path, saved, app.trial.season, app.sources.blocks)
 }
 
 // Returns whether the tour and the lists were saved. If a list has notes that the order doesn't

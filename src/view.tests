@@ -1247,6 +1247,8 @@ fn share(count: Int) -> Text {
 
 fn past(count: Int) -> Text { "{share(count)} past." }
 
+fn turned_down(count: Int) -> Text { "{share(count)} sold out, with nowhere else to ask." }
+
 test "every page says that a mistyped year puts the request in the past, and the save goes ahead" {
   write_weekly()
   write_terms_at(90)
@@ -1345,4 +1347,27 @@ test "a first column of notes doesn't put a list out of date" {
   _ = screen.press("s")
   io.save("trip/request.csv", "sent,town,hotel,first_night,nights,rooms\nyes,Rome,A,2027-05-01,2,6")
   expect not screen.press("r").contains(out_of_date) and not screen_after("").contains(out_of_date)
+}
+
+test "every page says that the request is sold out, and that it's past too, beside Saved" {
+  write_short()
+  write_sold_out(["Rome,A,2027-05-01,2", "Rome,B,2027-05-01,2"])
+  var expected: List<Text> = [turned_down(12)]
+  if each(false, true) {
+    write_terms_at(90)
+    expected.push(past(6))
+  }
+
+  var screen = Screen.on("2027-05-02")
+  expect warnings_in(screen.press("{each(Page.all).key}")) == expected
+  saved = screen.press("s")
+  expect saved.contains("Saved") and warnings_in(saved) == expected
+  expect saved_lines("request.csv") == ["Rome,A,2027-05-01,2,6"]
+}
+
+test "a request that goes to another hotel isn't called sold out" {
+  write_short()
+  write_sold_out(["Rome,A,2027-05-01,2"])
+  expect warnings_in(screen_after("s")) == []
+  expect saved_lines("request.csv") == ["Rome,B,2027-05-01,2,10"]
 }

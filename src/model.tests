@@ -430,3 +430,7 @@ fn Lists.requested(self, counts: fn(Inn, Int) -> Bool) -> Int {
 pub fn Lists.past_room_nights(self, sheets: Sheets) -> Int {
   @requested((_, day) => sheets.deals is some(deals) and day < deals.today)
 }
+
+pub fn Lists.sold_out_room_nights(self, sheets: Sheets) -> Int {
+  @requested((inn, day) => sheets.is_sold_out(inn, day))
+}

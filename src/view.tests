@@ -5,7 +5,7 @@ import ./fixtures {
   write_rome_with_terms, write_small_terms, write_sold_out, write_terms,
 }
 import ./folder
-import ./model { Lists, Lodging, Move, Plan, Sheets, rooms_used }
+import ./model { Day, Inn, Lists, Lodging, Move, Plan, Refusal, Sheets, rooms_used }
 import ./report { Cell }
 import ./tour_file
 
@@ -1293,16 +1293,26 @@ test "a move in mid-season requests more past nights, until it's undone" {
 
 fn warnings_for(lists: Lists, sheets: Sheets) -> List<Text> {
   var warnings = List<Text>()
+  refused = lists.sold_out_room_nights(sheets)
+  if refused > 0 { warnings.push(turned_down(refused)) }
   gone = lists.past_room_nights(sheets)
   if gone > 0 { warnings.push(past(gone)) }
   warnings
 }
 
 test "at 80 by 24, every page has just the warnings that the request calls for, saved or not" (
-  sheets: FewSheets,
+  drawn: FewSheets,
   moves: FewMoves,
+  full_from: Day?,
 ) {
   set_time_limit(120s)
+
+  // Drawn refusals seldom leave a group with nowhere to ask.
+  var sheets: Sheets = drawn
+  if full_from is some(day) {
+    sheets.refusals = (drawn.refusals else []) + Inn.all.map(inn => Refusal { inn, day, nights: 7 })
+  }
+
   write_model(sheets)
   io.save("trip/request.csv", "town,hotel,first_night,nights,rooms\nRome,aurora,2027-06-01,1,1")
   var screen = Screen.on("{may(sheets.deals?.today else 1)}"), plan = Plan {}

@@ -1,9 +1,6 @@
 # Notes
 
 ## Open questions about the spec
-- What should be requested for a group that passes over every hotel in its town? Asking nothing would
-  break rule 5, and make the shortage look like a saving. So as a last resort it asks as if nothing
-  were sold out, which can repeat a line that was turned down, and the request page says so.
 - Should a note also be refused if it swallows a line whose date is written in another way, such as
   15/05/2027? Rule 17 suggests so, but other notes have to be read as before, and this can't be told
   from one. So it's accepted. Outside a note, such a line is refused for its date.
@@ -46,8 +43,8 @@
 - A group without a hotel asks the one that lacks the fewest room-nights for it, and the higher
   ranked one if two tie. It passes over a hotel where it lacks rooms on a sold-out night.
 - A group that passes over every hotel waits until no other has anything left to ask, since their
-  new rooms may free some for it. Only then does it ask for a sold-out night. That line also covers
-  any earlier group that would move into those rooms.
+  new rooms may free some for it. Only then, as a last resort, does it ask as if nothing were sold
+  out. That line also covers any earlier group that would move into those rooms.
 - The panel calls a hotel sold out by the rooms that are free now, and names the first sold-out night
   on which the group lacks any. The request may also pass over a hotel that earlier groups would fill
   once it's granted.

@@ -96,8 +96,9 @@ blocks.csv, and leave sold-out.csv as it is. To ask it again, remove its line. A
 this file.
 
 **If every hotel in the town is sold out for a group, the request asks one of them again,** because
-it always has enough rooms for every group. Page 3 then says how many of its room-nights are sold
-out. Move the stop or its nights, or add a hotel to the town in tour.json, before you send it.
+it always has enough rooms for every group. Every page then says how many of its room-nights are
+sold out, and a save still goes ahead. Move the stop or its nights, or add a hotel to the town in
+tour.json, before you send it. A room-night that's also past, as below, counts in both warnings.
 
 ## Deadlines and cost
 terms.csv needs a line for every hotel. These would do for a tour that only has two in Rome:
@@ -207,13 +208,13 @@ the files' text has been read, and stop before anything is drawn or written as t
   changed.
 - That the sold-out nights are the ones in sold-out.csv, and none without it, and refusing a save
   once that file has changed.
-- The keys, undo, the totals, the panel's notes on other groups and the request, page 3's count of
-  sold-out room-nights, and all that's drawn.
+- The keys, undo, the totals, the panel's notes on other groups and the request, and all that's
+  drawn.
 - A plain model is compared with the program on generated seasons: every stay, the three lists and
   the cost, through moves, undo, redo, saving, edits to the files, new days, reading them again and
   restarting. So are the grid, the panel and the cost as they're drawn.
-- That every page has the request's warnings at 80 by 24, before and after a save, with the counts
-  that the model gives.
+- The counts of the request's past and sold-out room-nights, and that every page has them at 80 by
+  24, before and after a save. They're compared with the model's.
 - Saving, with power cuts, a full or failing disk, and two planners at once. So is what the screen
   says of a save, and its warning that the saved lists are out of date.
 - Finding the notes in a list, and asking before they're overwritten. A model of the questions is

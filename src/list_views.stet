@@ -87,15 +87,7 @@ fn description(trial: Trial, problem: Problem) -> Run {
 
 // Returns the selected row.
 pub fn request_page(trial: Trial, selected: Size) -> Size {
-  request = trial.report.outlook.request
-  next = rooms_page("Rooms to request", request, trial, selected)
-  refused = trial.season.sold_out.room_nights_in(request)
-  if refused > 0 {
-    subject = refused.with_noun("room-night is", "room-nights are")
-    ui.text(" {subject} sold out, but a group has nowhere else to ask.", style: look.short)
-  }
-
-  next
+  rooms_page("Rooms to request", trial.report.outlook.request, trial, selected)
 }
 
 // Returns the selected row.

@@ -23,6 +23,8 @@ pub type Report {
   pub readonly deadlines: List<Deadline>?,
   // How many of the request's room-nights are before today. Without terms, none is.
   pub readonly past_request: Int,
+  // How many of them are on sold-out nights, whether or not they're past.
+  pub readonly sold_out_request: Int,
   stop_count: Size,
 }
 
@@ -70,7 +72,15 @@ pub fn Report.new(tour: Tour, season: Season) -> Report {
     0
   }
 
-  Report { outlook, problems, deadlines, past_request, stop_count: tour.stops.size }
+  sold_out_request = season.sold_out.room_nights_in(outlook.request)
+  Report {
+    outlook,
+    problems,
+    deadlines,
+    past_request,
+    sold_out_request,
+    stop_count: tour.stops.size,
+  }
 }
 
 pub spec fn is_in_grid(cell: Cell, tour: Tour, season: Season) -> Bool {

@@ -1043,7 +1043,7 @@ fn write_three_hotels() {
 
 // Of the hotels A, B and C.
 fn called_sold_out(text: Str) -> List<Text> {
-  lines = text.lines().filter(line => line.contains("sold out"))
+  lines = text.lines().filter(line => line.starts_with("│") and line.contains("sold out"))
   lines.map(line => Text(line.cut_text(" sold out").0.last_bytes(1)))
 }
 
@@ -1101,7 +1101,7 @@ test "if every hotel is sold out, the request still houses the group, and its pa
   expect answer_with(["A", "B", "C"].map(hotel => "Rome,{hotel},2027-05-02,1"))
     == ([ask_a], ["A", "B", "C"])
   expect screen_after("3")
-    .contains("\n2 room-nights are sold out, but a group has nowhere else to ask.\n")
+    .contains("\n2 room-nights of the request are sold out, with nowhere else to ask.\n")
 
   io.append_lines("trip/blocks.csv", ask_a)
   expect screen_after("3").contains("X 0 short") and not screen_after("3").contains("sold out")

@@ -126,4 +126,9 @@ with Planner("large", "--today", "2027-01-01") as planner:
         assert [line.split(",") for line in lines_of("deadlines.csv")] == deadlines
 
     timed(planner, "J", "*")
-    timed(planner, "3", "nowhere else to ask")
+    timed(planner, "3", "Rooms to request")
+
+# A year later, much of that request is past too. Only a new screen is sure to be drawn whole.
+for warning in ["sold out, with nowhere else to ask", "of the request are past"]:
+    with Planner("large", "--today", "2028-01-01") as planner:
+        timed(planner, "", warning)

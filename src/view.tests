@@ -1381,3 +1381,30 @@ test "a request that goes to another hotel isn't called sold out" {
   expect warnings_in(screen_after("s")) == []
   expect saved_lines("request.csv") == ["Rome,B,2027-05-01,2,10"]
 }
+
+const universo = "Best Western Plus Universo"
+const spring_house = "Best Western Plus Spring House"
+
+// Each hotel has 12 rooms for four nights, and one group needs 10 of them for two.
+fn write_chain() {
+  write_rome(2, 4, [(universo, 12), (spring_house, 12)], [(1, 10)])
+  write_terms_at(90)
+}
+
+test "two hotels of a chain can be told apart in the panel and on pages 4 and 5" {
+  write_chain()
+  var screen = Screen.on("2027-03-01", (each(60, 80), 24))
+  text = screen.press(each("1", "4", "5"))
+  for ending in ["rso ", "use "] {
+    expect text.lines().any(line => line.cut_text(" B").1?.contains(ending) == true)
+  }
+}
+
+test "a wide screen and the saved lists have the whole names" {
+  write_chain()
+  var screen = Screen.on("2027-03-01", (120, 24))
+  text = screen.press(each("s4", "s5"))
+  for shown in [text, io.read_text("trip/give-back.csv"), io.read_text("trip/deadlines.csv")] {
+    expect shown.contains(universo) and shown.contains(spring_house)
+  }
+}

@@ -1408,3 +1408,46 @@ test "a wide screen and the saved lists have the whole names" {
     expect shown.contains(universo) and shown.contains(spring_house)
   }
 }
+
+table Letter | text: Str {
+  narrow     | "a"
+  word       | " Western"
+  space      | " "
+  wide       | "館"
+  accented   | "e\u{301}"
+}
+
+type Columns = Int where 60 <= it <= 130
+
+// Nothing else on the screen has a Q or a Z.
+fn name_with(middle: [Letter]) -> Text { "Q{middle.map(letter => letter.text).join("")}Z" }
+
+// Whether a line has the whole name, or its beginning and its end with an ellipsis between them.
+fn keeps_both_ends(line: Str, name: Str) -> Bool {
+  (some(first), some(last)) = (line.find('Q'), line.find('Z')) else return false
+  (start, after) = line[first..last + 1].cut_text("…")
+  if after is some(rest) { name.starts_with(start) and name.ends_with(rest) } else { start == name }
+}
+
+// The first group has the hotel, and the second asks it for more. So it's on three lines of the
+// panel, one of page 3, one of page 4 and two of page 5.
+fn check_name(name: Str, columns: Int, price: Int) {
+  write_rome(1, 2, [(name, 11)], [(1, 10), (1, 10)])
+  write_terms_at(price)
+  var screen = Screen.on("2027-03-01", (columns, 24))
+  for (keys, count) in [("l", 3), ("3", 1), ("4", 1), ("5", 2)] {
+    expect screen.draw_after(keys).lines().count(line => keeps_both_ends(line, name)) == count
+  }
+}
+
+test "a hotel's name keeps both ends wherever it's shown" (
+  middle: List<Letter>,
+  columns: Columns,
+  price: u32,
+) {
+  check_name(name_with(middle), columns, price)
+}
+
+test "a long name keeps both ends at each width from 60 to 80" {
+  check_name(name_with(List.filled(9, Letter.word)), each(60..=80), each(1, 90, 100_000))
+}

@@ -63,6 +63,7 @@
   at least one night.
 - The panel's nights stay scrolled while the cursor moves along a stop's row, and start again at
   another stop or after a change.
+- Page 5 leaves out the value whenever the largest one would leave a hotel's name less than six columns.
 - A file that's a link has to lead to another in the same folder, or below it.
 - Names of towns and hotels match if they have the same words, whatever their case and the spaces
   between them. Accents and punctuation count, and Turkish ı and İ don't match I and i.

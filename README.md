@@ -24,6 +24,10 @@ A number is the rank of the hotel that the group gets, `X` means that no hotel h
 that it misses a visit. A panel below the grid says why. The totals to request and give back are in
 room-nights. Try `j` `j` `J`, which puts Siena before Florence and leaves one shortage, and then `s`.
 
+A hotel's name that doesn't fit in the panel or on pages 3 to 5 keeps its beginning and its end, so
+**names that differ only in the middle can still look alike.** On a narrow screen, such as one of 60
+columns, page 5 leaves out the value to make room. The saved lists always have the whole names.
+
 | Key | What it does |
 |-|-|
 | arrows, `h` `j` `k` `l` | Choose a departure and a stop. `n` goes to the next problem |
@@ -215,6 +219,7 @@ the files' text has been read, and stop before anything is drawn or written as t
   restarting. So are the grid, the panel and the cost as they're drawn.
 - The counts of the request's past and sold-out room-nights, and that every page has them at 80 by
   24, before and after a save. They're compared with the model's.
+- That a hotel's name keeps both ends, with generated names on screens of 60 columns or more.
 - Saving, with power cuts, a full or failing disk, and two planners at once. So is what the screen
   says of a save, and its warning that the saved lists are out of date.
 - Finding the notes in a list, and asking before they're overwritten. A model of the questions is

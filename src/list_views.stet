@@ -1,6 +1,6 @@
 // The pages that are lists: the problems, the rooms to request and to give back, and the deadlines.
 import extra/term_ui as ui { TableColumn }
-import extra/tui { Run }
+import extra/tui { Run, Style }
 import ./app { App }
 import ./deadlines { Deadline }
 import ./list_lines { Line, lines_of }
@@ -33,6 +33,10 @@ const deadline_columns = [
   TableColumn { title: "Value", width: :fit, align: :right },
   TableColumn { title: "Status", width: :fixed(9) },
 ]
+
+// How wide the deadlines have to be, apart from the value, to leave 4 columns for the town and 6
+// for the hotel.
+const width_without_value = 58
 
 const how_to_add_terms = """
   To see deadlines and costs, add terms.csv to the tour's folder, and press r. Give each hotel a line, and another from each night on which its terms change:
@@ -111,11 +115,19 @@ fn rooms_page(title: Str, counts: RoomCounts, trial: Trial, selected: Size) -> S
   ui.panel("{title} · {total}", height: :fill, () => {
     if lines.is_empty() { return ui.text("There are none.") }
     next = ui.table_list(title, line_columns, lines.size, selected, (row, column) => {
-      ui.label(line_cell(lines[row], column), align: line_columns[column].align)
+      table_cell(line_cell(lines[row], column), line_columns[column])
     })
   })
 
   next
+}
+
+fn table_cell(text: Str, column: TableColumn, style: Style = look.plain) {
+  if column.title != "Hotel" { return ui.label(text, style: style, align: column.align) }
+  ui.with_size(
+    height: :fixed(1),
+    (width, _) => ui.label(look.hotel_text(text, width), style: style),
+  )
 }
 
 fn line_cell(line: Line, column: Size) -> Text {
@@ -143,13 +155,16 @@ pub fn deadlines_page(trial: Trial, selected: Size) -> Size {
   held = outlook.held.room_nights().with_commas()
   ui.panel("Deadlines · {to_give_back} to give back · {held} held", height: :fill, () => {
     if lines.is_empty() { return ui.text("There are none.") }
-    next = ui.table_list("deadlines", deadline_columns, lines.size, selected, (row, column) => {
-      line = lines[row]
-      ui.label(
-        deadline_cell(line, trial.tour.names_at(places[line.run.hotel]), column),
-        style: if line.status is :held { look.second_best } else { look.plain },
-        align: deadline_columns[column].align,
-      )
+    ui.with_size((width, _) => {
+      columns = deadline_columns_in(width, lines)
+      next = ui.table_list("deadlines", columns, lines.size, selected, (row, column) => {
+        line = lines[row]
+        table_cell(
+          deadline_cell(line, trial.tour.names_at(places[line.run.hotel]), columns[column].title),
+          columns[column],
+          if line.status is :held { look.second_best } else { look.plain },
+        )
+      })
     })
   })
 
@@ -158,15 +173,22 @@ pub fn deadlines_page(trial: Trial, selected: Size) -> Size {
   next
 }
 
-fn deadline_cell(line: Deadline, names: (Text, Text), column: Size) -> Text {
-  match column {
-    0 => "{line.date}"
-    1 => names.0
-    2 => names.1
-    3 => "{date_of(line.run.first)}"
-    4 => "{line.run.nights}"
-    5 => "{line.run.rooms}"
-    6 => look.money_text(line.value)
+// The value makes way for the names.
+fn deadline_columns_in(width: Size, lines: [Deadline]) -> List<TableColumn> {
+  dearest = lines.max_by(line => line.value.cents) else panic("there are lines")
+  has_room = width >= width_without_value + look.money_text(dearest.value).size
+  deadline_columns.filter(column => has_room or column.title != "Value")
+}
+
+fn deadline_cell(line: Deadline, names: (Text, Text), title: Str) -> Text {
+  match title {
+    "Deadline" => "{line.date}"
+    "Town" => names.0
+    "Hotel" => names.1
+    "From" => "{date_of(line.run.first)}"
+    "Nights" => "{line.run.nights}"
+    "Rooms" => "{line.run.rooms}"
+    "Value" => look.money_text(line.value)
     else => line.status.words
   }
 }

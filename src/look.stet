@@ -1,5 +1,6 @@
 // Colors, dates and columns, as every part of the screen shows them.
 import time { Date }
+import unicode
 import extra/term_ui as ui
 import extra/tui { Run, Style }
 import ./money { Money }
@@ -39,6 +40,24 @@ pub fn column(text: Str, width: Size, style: Style = plain) -> Run {
 
   shown = tui.truncate(text, width - 1)
   Run { text: shown + " ".repeat(width - tui.display_width(shown)), style }
+}
+
+// Fits a hotel's name into this many columns. It loses its middle, since the hotels of a chain
+// begin alike.
+pub fn hotel_text(name: Str, width: Size) -> Text {
+  // A tab's width would depend on where it's drawn.
+  whole = name.trim().replace("\t", " ")
+  if tui.display_width(whole) <= width { return whole }
+
+  start = tui.truncate(whole, width.ceil_div(2))
+  var end = "", room = width - tui.display_width(start)
+  for letter in reverse unicode.graphemes(whole).list() {
+    room -= tui.display_width(letter)
+    if room < 0 { break }
+    end.insert(0, letter)
+  }
+
+  start + end
 }
 
 pub fn line(take runs: List<Run>) { ui.styled_text(runs, wraps: false) }

@@ -12,12 +12,16 @@ const hotel_width = 23
 const verdict_width = 20
 const night_width = 8
 
+// A letter from each end, and the ellipsis.
+const min_name_width = 3
+
 pub fn show(app: App, width: Size, height: Size) {
   choice = Choice.new(app.trial, app.cursor)
   stay = choice.booking.stay
   town = app.trial.tour.town_at(app.cursor.stop)
   departure = app.trial.season.departures[app.cursor.departure].date
-  notes = request_note(app) + visit_notes(app) + rival_notes(app, choice.rivals)
+  notes =
+    request_note(app, width - 2) + visit_notes(app) + rival_notes(app, choice.rivals, width - 2)
   (top, bottom) = look.window(town.hotels.size, app.hotel, height - 4 - min(notes.size, height / 2))
 
   room = max((width - 2 - hotel_width - verdict_width) / night_width, 1)
@@ -72,9 +76,10 @@ fn heading(hotels: Size, top: Size, bottom: Size, nights: [Night]) -> List<Run> 
 fn hotel_row(app: App, choice: Choice, rank: Size, nights: [Night]) -> List<Run> {
   hotel = app.trial.tour.town_at(app.cursor.stop).hotels[rank]
   (verdict, style) = verdict_text(choice, rank)
-  marker = if rank == app.hotel { "▸" } else { " " }
+  start = "{if rank == app.hotel { "▸" } else { " " }}{rank + 1} "
+  name = look.hotel_text(hotel.name, hotel_width - 1 - start.char_count())
   var runs: List<Run> = [
-    look.column("{marker}{rank + 1} {hotel.name}", hotel_width, Style { bold: rank == app.hotel }),
+    look.column(start + name, hotel_width, Style { bold: rank == app.hotel }),
     look.column(verdict, verdict_width, style),
   ]
   for night in nights {
@@ -99,26 +104,28 @@ fn verdict_text(choice: Choice, rank: Size) -> (Text, Style) {
   }
 }
 
-fn request_note(app: App) -> List<Run> {
+fn request_note(app: App, width: Int) -> List<Run> {
   granted = app.trial.report.outlook.granted.bookings[app.trial.report.turn(app.cursor)]
   if granted.rank == app.trial.report.booking(app.cursor).rank { return [] }
-  [Run { text: "If the request is granted, this group stays at {hotel_name(app, granted)}." }]
+  [Run { text: at_hotel("If the request is granted, this group stays", app, granted, width) }]
 }
 
-fn rival_notes(app: App, rivals: [Rival]) -> List<Run> {
+fn rival_notes(app: App, rivals: [Rival], width: Int) -> List<Run> {
   rivals.map(rival => {
     departure = look.day_text(app.trial.season.departures[rival.departure].date)
     rooms = rival.booking.stay.rooms.with_noun("room", "rooms")
     Run {
-      text: "The departure of {departure} has {rooms} at {hotel_name(app, rival.booking)}.",
+      text: at_hotel("The departure of {departure} has {rooms}", app, rival.booking, width),
       style: look.muted,
     }
   })
 }
 
-// For a booking that has a hotel in the cursor's town.
-fn hotel_name(app: App, booking: Booking) -> Text {
-  app.trial.tour.town_at(app.cursor.stop).hotels[booking.rank else panic("it has a hotel")].name
+// Ends a sentence with the booking's hotel, which is in the cursor's town, and cuts that to fit.
+fn at_hotel(start: Str, app: App, booking: Booking, width: Int) -> Text {
+  hotel = app.trial.tour.town_at(app.cursor.stop).hotels[booking.rank else panic("it has a hotel")]
+  room = max(width - "{start} at .".size, min_name_width)
+  "{start} at {look.hotel_text(hotel.name, room)}."
 }
 
 fn visit_notes(app: App) -> List<Run> {

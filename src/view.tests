@@ -1451,3 +1451,29 @@ test "a hotel's name keeps both ends wherever it's shown" (
 test "a long name keeps both ends at each width from 60 to 80" {
   check_name(name_with(List.filled(9, Letter.word)), each(60..=80), each(1, 90, 100_000))
 }
+
+test "names keep both ends in rows that scroll into sight" {
+  write_chain()
+  for day in 1..=28 {
+    io.append_lines("trip/blocks.csv", "Rome,{spring_house},2027-06-{day.zero_pad(2)},1,{day}")
+  }
+
+  var screen = Screen.on("2027-03-01", (60, 24))
+  _ = screen.press(each("4", "5"))
+  for keys in [end, up.repeat(17), down] {
+    rows =
+      screen.press(keys).lines().filter(line => line.contains("Rome B")).map(line => Text(line))
+    expect rows.size >= 16 and rows.all(row => row.contains("use "))
+  }
+}
+
+test "the deadlines page leaves out the value only to make room for the names" {
+  write_chain()
+  for (columns, row) in [
+    (60, "Bes…rso 2027-05-01 2 2 give back │"),
+    (68, "Be…rso 2027-05-01 2 2 360.00 give back │"),
+  ] {
+    var screen = Screen.on("2027-03-01", (columns, 24))
+    expect screen.press("5").contains("│2027-04-01 Rome {row}")
+  }
+}

@@ -197,6 +197,9 @@ the files' text has been read, and stop before anything is drawn or written as t
 - Each cell of the grid is that departure's stay at that stop.
 - The problems are exactly the stays with no hotel and the visits that are missed, because they fall
   on a closed day or after the group has left. Each is listed once.
+- The count of past room-nights is above zero just when there are terms and a room is requested for
+  a night before today. That of sold-out ones is above zero just when a room is requested on a
+  sold-out night. The numbers themselves are only tested.
 - The panel's free rooms are what the earlier groups left. It says that a hotel has space only if
   those are enough for the group on every night.
 - It calls a hotel sold out just when the group lacks rooms there on a sold-out night, and names the

@@ -3,7 +3,7 @@ import ./deadlines { Deadline, are_deadlines_of, deadlines_of }
 import ./housing { Booking }
 import ./money { Money }
 import ./outlook { Outlook }
-import ./rooms { date_of }
+import ./rooms { HotelId, Night, date_of }
 import ./season { Season, is_stay_of }
 import ./tour { Stop, Tour }
 import ./visits { Outcome }
@@ -61,6 +61,17 @@ pub fn Report.new(tour: Tour, season: Season) -> Report {
   claim (result.deadlines is none) == (season.terms is none)
   claim if season.terms is some(terms) and result.deadlines is some(lines) {
     are_deadlines_of(lines, result.outlook, terms)
+  }
+
+  // There's something to warn of just when a room is requested on a past or a sold-out night.
+  claim (result.past_request > 0) == any hotel: HotelId, night: Night {
+    season.terms is some(terms)
+      and night < terms.today.day_number()
+      and result.outlook.request.at(hotel, night) > 0
+  }
+
+  claim (result.sold_out_request > 0) == any hotel: HotelId, night: Night {
+    season.sold_out.has(hotel, night) and result.outlook.request.at(hotel, night) > 0
   }
 
   outlook = Outlook.new(season.stays(tour), season.blocks, season.terms, season.sold_out)

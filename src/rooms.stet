@@ -72,8 +72,14 @@ pub fn RoomCounts.has_same_rooms(self, other: RoomCounts) -> Bool {
 pub fn RoomCounts.room_nights(self) -> Int { @counts.values().sum() }
 
 pub fn RoomCounts.room_nights_before(self, end: Night) -> Int {
+  claim (result > 0) == any hotel: HotelId, night: Night { night < end and @at(hotel, night) > 0 }
+
   var total = 0
   for (_, night), rooms in @counts {
+    invariant total >= 0
+    invariant (total > 0)
+      == any key: (HotelId, Night) { not _rest.has(key) and key.1 < end and @at(key.0, key.1) > 0 }
+
     if night < end { total += rooms }
   }
 

@@ -28,8 +28,16 @@ pub fn SoldOut.add(edit self, hotel: HotelId, first: Night, end: Night) {
 
 // How many of these room-nights are on sold-out nights.
 pub fn SoldOut.room_nights_in(self, rooms: RoomCounts) -> Int {
+  claim (result > 0)
+    == any hotel: HotelId, night: Night { @has(hotel, night) and rooms.at(hotel, night) > 0 }
+
   var total = 0
   for (hotel, night), count in rooms.counts {
+    invariant total >= 0
+    invariant (total > 0) == any key: (HotelId, Night) {
+      not _rest.has(key) and @has(key.0, key.1) and rooms.at(key.0, key.1) > 0
+    }
+
     if @has(hotel, night) { total += count }
   }
 

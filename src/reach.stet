@@ -32,6 +32,7 @@ pub proof fn stays_are_held_whole(stays: [Stay], now: [Booking], turn: Int) {
     is_all_held(stays[turn], now)
   }
 
+  // Being held spreads from any of the stay's hotels and nights to any other.
   stay = stays[turn]
   prove every a in stay.ranking, b in stay.ranking, from in stay.check_in..stay.check_out, to in stay.check_in..stay.check_out {
     if is_held(now, a, from) { is_held(now, b, to) }

@@ -1,9 +1,12 @@
 # Notes
 
 ## Open questions about the spec
-- Should a note also be refused if it swallows a line whose date is written in another way, such as
-  15/05/2027? Rule 17 suggests so, but other notes have to be read as before, and this can't be told
-  from one. So it's accepted. Outside a note, such a line is refused for its date.
+- Should more notes be refused, for rule 17's sake? Two kinds can still hide a line, and are accepted
+  since they have no date like 2027-05-15, and other notes have to be read as before. In one, the
+  hidden line's date is written in another way, such as 15/05/2027, which is refused outside a note.
+  The other needs many columns of notes, with ditto marks placed so that the cells still add up and
+  the date lands in a note of its own. Under `a,date,rooms,b,c,d,e`, the lines `x,2027-05-01,10,",,,`
+  and `",2027-05-08,10,",,,"` are read as one.
 
 ## Rules that must always hold
 1. No hotel is given more rooms on a night than its block has.
@@ -32,7 +35,7 @@
     or wasted.
 16. Without sold-out.csv, no night is sold out, so no hotel is passed over.
 17. No line of the departures, the blocks, the terms or the sold-out nights is lost inside another
-    line's note without a refusal.
+    line's note without a refusal, apart from the two cases in the open question.
 18. At 80 by 24, "Saved" is never shown without the warnings that the request calls for.
 
 ## Other rules
@@ -63,7 +66,8 @@
   at least one night.
 - The panel's nights stay scrolled while the cursor moves along a stop's row, and start again at
   another stop or after a change.
-- Page 5 leaves out the value whenever the largest one would leave a hotel's name less than six columns.
+- Page 5 leaves out the value whenever the largest would leave a hotel's name less than six columns.
+- The help can cover the warnings about the request while it's open.
 - A file that's a link has to lead to another in the same folder, or below it.
 - Names of towns and hotels match if they have the same words, whatever their case and the spaces
   between them. Accents and punctuation count, and Turkish ı and İ don't match I and i.

@@ -210,7 +210,8 @@ the files' text has been read, and stop before anything is drawn or written as t
 - Reading and writing the files' text, that the stops and ranks are the ones in tour.json, which
   spellings count as one name, and that good lines are accepted. Lists are read back with generated
   names, and copied into blocks with generated columns and separators.
-- That no line of a sheet is lost inside a note, with generated notes in any column.
+- That no line of a sheet is lost inside a note, with one column of generated notes, in any place.
+- That a list is out of date when its columns are in another order, with generated orders and notes.
 - Finding today's date, refusing bad terms, and refusing a save once the terms or the date have
   changed.
 - That the sold-out nights are the ones in sold-out.csv, and none without it, and refusing a save

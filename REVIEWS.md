@@ -1,4 +1,6 @@
 # Reviews
+Gaps 3, 6, 10, 11, 13 and 15 have since been dealt with, as README.md describes, apart from the file
+that's cut short in 10. The first review's open question is settled too. The other gaps stand.
 
 ## 8 January 2027, of fd342d5
 **No bug was found.** All of this was tried in the built program, on a terminal:

@@ -286,17 +286,10 @@ fn write_tour(files: Files) {
   io.save("trip/tour.json", files.plan.tour_json() + " ".repeat(files.edits))
 }
 
-fn write_sheets(files: Files) {
-  io.save("trip/departures.csv", files.sheets.departures_csv())
-  io.save("trip/blocks.csv", files.sheets.blocks_csv())
-  match files.sheets.sold_out_csv() {
-    some(text) => io.save("trip/sold-out.csv", text)
-    none => io.remove("trip/sold-out.csv")
-  }
-
-  deals = files.sheets.deals else return io.remove("trip/terms.csv")
-  io.save("trip/terms.csv", deals.terms_csv())
-  Clock.ms = may(deals.today).start_of_day().ms()
+// Here today comes from the clock.
+fn write_sheets_and_clock(sheets: Sheets) {
+  sheets.write()
+  if sheets.deals is some(deals) { Clock.ms = may(deals.today).start_of_day().ms() }
 }
 
 // `files` has what the planner's edit leaves in them.
@@ -310,7 +303,7 @@ fn App.act(edit self, action: Action, files: Files) {
     :restart => self = storage.open("trip")
     :edit_tour(_) => write_tour(files)
     :add_block(_) | :add_group(_) | :drop_group | :set_deals(_) | :set_refusals(_) =>
-      write_sheets(files)
+      write_sheets_and_clock(files.sheets)
   }
 }
 
@@ -343,7 +336,7 @@ fn check_session(sheets: Sheets, actions: [Action]) {
   var files = Files { sheets }
   io.make_folders("trip")
   write_tour(files)
-  write_sheets(files)
+  write_sheets_and_clock(files.sheets)
 
   var app = storage.open("trip"), desk = Desk.new(files)
   for action in actions {

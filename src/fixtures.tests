@@ -1,4 +1,4 @@
-// Small blocks, stays and tours for the tests to share.
+// Small blocks, stays, tours and folders for the tests to share.
 import io
 import system { FakeDisk }
 import time { Date }
@@ -26,6 +26,8 @@ pub fn stay_of(check_in: Int, check_out: Int, count: Size) -> Stay {
 }
 
 pub fn may(day: Int) -> Date { Date.of(2027, 5, day) else panic("that's a day in May") }
+
+pub fn date(text: Str) -> Date { Date.parse(text) else panic("that's a date") }
 
 // Two nights in Rome, one in Siena and two in Florence, where the Uffizi is closed on Mondays.
 pub fn small_tour() -> Tour {
@@ -79,48 +81,72 @@ pub fn disk_with_trip() -> FakeDisk {
   disk
 }
 
-// Replaces the files in "trip" with a tour that has one stop, in Rome. `blocks` has each hotel's
-// name and its rooms for `block_nights` from 1 May, and `departures` each one's day of May and its
-// rooms.
-pub fn write_rome(nights: Int, block_nights: Int, blocks: [(Str, Int)], departures: [(Int, Int)]) {
+// Replaces tour.json in "trip" with a tour that has one stop, in Rome.
+pub fn write_rome_tour(nights: Int, hotels: [Text]) {
   stop = `{"town": "Rome", "nights": ` + "{nights}}"
-  town = `{"name": "Rome", "hotels": ` + "[{blocks.map(((name, _)) => "\"{name}\"").join(", ")}]}"
+  town = `{"name": "Rome", "hotels": ` + "[{hotels.map(name => "\"{name}\"").join(", ")}]}"
   io.save("trip/tour.json", "\{\"name\": \"Rome\", \"stops\": [{stop}], \"towns\": [{town}]}")
-
-  lines = blocks.map(((name, rooms)) => "Rome,{name},{may(1)},{block_nights},{rooms}\n")
-  io.save("trip/blocks.csv", "town,hotel,first_night,nights,rooms\n{lines.join("")}")
-
-  groups = departures.map(((day, rooms)) => "{may(day)},{rooms}\n")
-  io.save("trip/departures.csv", "date,rooms\n{groups.join("")}")
 }
 
-pub fn date(text: Str) -> Date { Date.parse(text) else panic("that's a date") }
+// Each pair is a day of May and the group's rooms.
+pub fn write_departures(groups: [(Int, Int)]) {
+  write_sheet("departures.csv", "date,rooms", groups.map(((day, rooms)) => "{may(day)},{rooms}"))
+}
+
+pub fn write_blocks(lines: [Text]) {
+  write_sheet("blocks.csv", "town,hotel,first_night,nights,rooms", lines)
+}
 
 pub fn write_terms(lines: [Text]) {
-  io.save("trip/terms.csv", "town,hotel,from,price,release_days\n{lines.join("\n")}\n")
+  write_sheet("terms.csv", "town,hotel,from,price,release_days", lines)
 }
 
-// Terms for the hotels of `small_tour`.
-pub fn write_small_terms() {
-  hotels = ["Rome,Aurora", "Rome,Borgo", "Siena,Campo", "Florence,Duomo"]
-  write_terms(hotels.map(hotel => "{hotel},2027-05-01,100,30"))
+pub fn write_sold_out(lines: [Text]) {
+  write_sheet("sold-out.csv", "town,hotel,first_night,nights", lines)
+}
+
+fn write_sheet(name: Str, header: Str, lines: [Text]) {
+  io.save("trip/{name}", "{header}\n{lines.join("\n")}\n")
+}
+
+// Gives every hotel of the tour in "trip" this price, and 30 release days.
+pub fn write_terms_at(price: Int) {
+  write_terms(tour_file.read(io.read("trip/tour.json")).towns.flat_map(town => {
+    town.hotels.map(hotel => "{town.name},{hotel.name},2027-05-01,{price},30")
+  }))
+}
+
+// A stop in Rome whose blocks are all for `block_nights` from 1 May. `blocks` has each hotel's name
+// and its rooms.
+pub fn write_rome(nights: Int, block_nights: Int, blocks: [(Str, Int)], departures: [(Int, Int)]) {
+  write_rome_tour(nights, blocks.map(((name, _)) => Text(name)))
+  write_blocks(blocks.map(((name, rooms)) => "Rome,{name},{may(1)},{block_nights},{rooms}"))
+  write_departures(departures)
 }
 
 // Two nights in Rome, where the second of three groups is short. Hotel A has two prices.
 pub fn write_rome_with_terms() {
-  write_rome(2, 10, [("A", 10), ("B", 6)], [(1, 10), (2, 8), (6, 4)])
-  replace_in("blocks.csv", "B,2027-05-01,10", "B,2027-05-01,4")
+  write_rome_tour(2, ["A", "B"])
+  write_blocks(["Rome,A,2027-05-01,10,10", "Rome,B,2027-05-01,4,6"])
+  write_departures([(1, 10), (2, 8), (6, 4)])
   write_terms(["Rome,A,2027-05-10,120,45", "Rome,A,2027-05-03,89.50,30", "Rome,B,2027-05-01,60,14"])
-}
-
-pub fn write_sold_out(lines: [Text]) {
-  io.save("trip/sold-out.csv", "town,hotel,first_night,nights\n{lines.join("\n")}\n")
 }
 
 pub fn replace_in(name: Str, before: Str, after: Str) {
   text = io.read_text("trip/{name}")
   if not text.contains(before) { panic("{name} has no {before}") }
   io.save("trip/{name}", text.replace(before, after))
+}
+
+// Adds a last column to a sheet or a list, with these notes on its first lines.
+pub fn add_notes(name: Str, notes: [Text]) {
+  column = [Text("notes")] + notes
+  var text = ""
+  for row, line in io.read_text("trip/{name}").lines() {
+    text.add("{line},{column.get(row) else ""}\n")
+  }
+
+  io.save("trip/{name}", text)
 }
 
 const example_files = embed "../example/"

@@ -1,7 +1,7 @@
 import tasks
 import ./outlook { Outlook }
 import ./storage
-import ./fixtures { date, disk_with_trip, may, route_of, write_small_terms }
+import ./fixtures { date, disk_with_trip, may, route_of, write_terms_at }
 
 with Fs, Disk, FileInfo, FileControl = disk_with_trip()
 
@@ -176,7 +176,7 @@ test "a list is stale if it has other rooms or can't be read, but not if it's mi
 }
 
 test "the deadlines are stale if a line differs, but not for how a spreadsheet saves them" {
-  write_small_terms()
+  write_terms_at(100)
   var contents = load()
   save_contents(edit contents)
   saved = io.read_text("trip/deadlines.csv")
@@ -204,7 +204,7 @@ test "the deadlines are stale if a line differs, but not for how a spreadsheet s
 }
 
 test "a power cut never leaves one arrangement's list beside another" {
-  if each(false, true) { write_small_terms() }
+  if each(false, true) { write_terms_at(100) }
   var contents = load()
   save_contents(edit contents)
   contents.tour.swap_stops(0, 2)
@@ -221,7 +221,7 @@ test "a power cut never leaves one arrangement's list beside another" {
 }
 
 test "a failing disk never leaves another arrangement's list, and a later save mends it" {
-  if each(false, true) { write_small_terms() }
+  if each(false, true) { write_terms_at(100) }
   var contents = load()
   save_contents(edit contents)
   old_tour = contents.tour
@@ -260,7 +260,7 @@ test "a note that's written while a save waits for its turn is found" {
 }
 
 test "a list that's written once the old ones have gone isn't replaced" {
-  if each(false, true) { write_small_terms() }
+  if each(false, true) { write_terms_at(100) }
   var contents = load()
   name = each(lists_due())
   save_contents(edit contents)
@@ -280,7 +280,7 @@ test "a list that's written once the old ones have gone isn't replaced" {
 }
 
 test "of two planners who save at once, one succeeds and the other is told" {
-  if each(false, true) { write_small_terms() }
+  if each(false, true) { write_terms_at(100) }
   loaded = load()
   saved = simulate(only: [], () => tasks.map_index(2, planner => {
     var contents = copy loaded

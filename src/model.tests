@@ -1,5 +1,6 @@
 // A slow model that follows the words of the spec and the notes, and shares none of the program's
 // code. Days count from the end of April 2027, so Mondays are 3, 10, ….
+import io
 import ./app { Direction }
 import ./fixtures { may }
 
@@ -89,6 +90,15 @@ pub fn Sheets.sold_out_csv(self) -> Text? {
   refusals = try @refusals
   lines = refusals.map(r => "{r.inn.town},{r.inn.name},{may(r.day)},{r.nights}\n")
   "town,hotel,first_night,nights\n{lines.join("")}"
+}
+
+// Leaves just these sheets in the folder "trip".
+pub fn Sheets.write(self) {
+  io.save("trip/departures.csv", @departures_csv())
+  io.save("trip/blocks.csv", @blocks_csv())
+  for (name, sheet) in [("terms.csv", @deals?.terms_csv()), ("sold-out.csv", @sold_out_csv())] {
+    if sheet is some(text) { io.save("trip/{name}", text) } else { io.remove("trip/{name}") }
+  }
 }
 
 pub fn Sheets.is_sold_out(self, inn: Inn, day: Int) -> Bool {

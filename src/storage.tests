@@ -3,7 +3,7 @@ import system { FakeEnv }
 import tasks
 import ./app { Notice }
 import ./fixtures {
-  date, disk_with_trip, replace_in, write_rome_with_terms, write_small_terms, write_sold_out,
+  date, disk_with_trip, replace_in, write_rome_with_terms, write_sold_out, write_terms_at,
 }
 
 with Fs, Disk, FileInfo, FileControl = disk_with_trip()
@@ -16,7 +16,7 @@ fn saved_files() -> List<List<u8>?> {
 
 test "whatever fails in a save, what the planner is told is true of the files" {
   has_terms = each(false, true)
-  if has_terms { write_small_terms() }
+  if has_terms { write_terms_at(100) }
   var app = open("trip", date("2027-04-07"))
   expect save(edit app, "trip")
   before = saved_files()
@@ -92,7 +92,7 @@ test "reading again names the sheets that were there" {
     (true, true, "the departures, the blocks, the terms and sold-out.csv"),
   )
   var app = open("trip", date("2027-04-07"))
-  if has_terms { write_small_terms() }
+  if has_terms { write_terms_at(100) }
   if has_sold_out { write_sold_out([]) }
   reread(edit app, "trip", may_discard: false)
   expect app.notice == :done("Read {names} again.")

@@ -1,8 +1,9 @@
 // A Session runs the view with no terminal.
 import io
 import ./fixtures {
-  date, disk_with_trip, may, negated, replace_in, route_of, write_example, write_rome,
-  write_rome_with_terms, write_small_terms, write_sold_out, write_terms,
+  add_notes, date, disk_with_trip, may, negated, replace_in, route_of, write_blocks,
+  write_departures, write_example, write_rome, write_rome_tour, write_rome_with_terms,
+  write_sold_out, write_terms, write_terms_at,
 }
 import ./folder
 import ./model { Day, Inn, Lists, Lodging, Move, Plan, Refusal, Sheets, rooms_used }
@@ -18,13 +19,9 @@ const end = "\x1b[F"
 
 type Screen { app: App, session: ui.Session }
 
-fn Screen.new(size: (Int, Int) = (80, 24)) -> Screen {
-  Screen { app: storage.open("trip"), session: ui.Session.new(size) }
-}
-
-// As with --today.
-fn Screen.on(today: Str, size: (Int, Int) = (80, 24)) -> Screen {
-  Screen { app: storage.open("trip", date(today)), session: ui.Session.new(size) }
+// `today` is as with --today.
+fn Screen.new(today: Str? = none, size: (Int, Int) = (80, 24)) -> Screen {
+  Screen { app: storage.open("trip", today.map(day => date(day))), session: ui.Session.new(size) }
 }
 
 // Returns the text on the screen after these keys, with each run of spaces made into one.
@@ -39,8 +36,8 @@ fn Screen.draw_after(edit self, keys: Str) -> Text {
   frame.text()
 }
 
-fn screen_after(keys: Str) -> Text {
-  var screen = Screen.new()
+fn screen_after(keys: Str, today: Str? = none) -> Text {
+  var screen = Screen.new(today)
   screen.press(keys)
 }
 
@@ -69,12 +66,12 @@ test "a grid that doesn't fit scrolls, and says which part it shows" {
 
 // A stop of seven nights, where the first departure is short on its last night.
 fn write_long_stay() {
-  write_rome(7, 1, [("A", 10)], [])
+  write_rome_tour(7, ["A"])
+  write_blocks(["Rome,A,2027-02-01,6,10"])
   io.save(
     "trip/departures.csv",
     "Date,Rooms\n2027-02-01,10\n2027-05-01,10\n2027-06-01,10\n2028-01-03,10\n",
   )
-  io.save("trip/blocks.csv", "town,hotel,first_night,nights,rooms\nRome,A,2027-02-01,6,10\n")
 }
 
 test "months with one departure each are kept apart, and have their years" {
@@ -110,7 +107,7 @@ test "a departure in each month can be reached, under its month and after its ye
 
 test "at 12 rows the grid shows the cursor's stop, and the panel its hotel" {
   write_long_stay()
-  var screen = Screen.new((80, 12))
+  var screen = Screen.new(size: (80, 12))
   text = screen.press("")
   expect text.contains("│Rome 7 X X X X │") and text.contains("│▸1 A 10 short Sun 7 Feb")
 
@@ -392,32 +389,13 @@ test "the example gives back all but the rooms around its shortages" {
   expect moved.contains("\n92 room-nights are {still_held}")
 }
 
-// Adds a column to a saved list, with this note on its first line.
-fn add_note(name: Str, note: Str) {
-  var text = ""
-  for row, line in io.read_text("trip/{name}").lines() {
-    text.add("{line},{["notes", note].get(row) else ""}\n")
-  }
-
-  io.save("trip/{name}", text)
-}
-
-test "s doesn't wipe out a note in a list" {
-  write_example()
-  var screen = Screen.new()
-  _ = screen.press("s")
-  add_note("request.csv", "asked 8 Jan")
-  _ = screen.press("s")
-  expect io.read_text("trip/request.csv").contains("asked 8 Jan")
-}
-
 const about_notes = "Overwrite your notes?"
 
 test "a save asks about the list that has notes, and goes ahead only after y" {
   write_example()
   var screen = Screen.new()
   _ = screen.press("s")
-  add_note("request.csv", "asked 8 Jan")
+  add_notes("request.csv", ["asked 8 Jan"])
   before = copy Fs.files
 
   asked = screen.press("Js")
@@ -452,7 +430,7 @@ test "saving on the way out asks about notes too, and stays open if that's decli
 }
 
 test "the empty column that the lists get from the blocks' notes isn't asked about" {
-  add_note("blocks.csv", "signed in June")
+  add_notes("blocks.csv", ["signed in June"])
   var screen = Screen.new()
   _ = screen.press("s")
   expect saved_lines("request.csv") == ["Florence,Duomo,2027-05-08,1,10,"]
@@ -575,17 +553,24 @@ fn note_rows(plan: Plan, sheets: Sheets, turn: Size) -> List<Text> {
   notes
 }
 
-fn write_model(sheets: Sheets) {
-  io.save("trip/tour.json", Plan {}.tour_json())
-  io.save("trip/departures.csv", sheets.departures_csv())
-  io.save("trip/blocks.csv", sheets.blocks_csv())
-  if sheets.deals is some(deals) { io.save("trip/terms.csv", deals.terms_csv()) }
-  if sheets.sold_out_csv() is some(text) { io.save("trip/sold-out.csv", text) }
-}
-
 // The screen is drawn after each key, which is slow in a test.
 type FewSheets = Sheets where it.others.size <= 7
 type FewMoves = List<Move> where it.size <= 4
+
+// Opens the model's folder, and makes the moves both on the screen and in the model.
+fn play(sheets: Sheets, moves: [Move], size: (Int, Int) = (80, 24)) -> (Screen, Plan) {
+  var plan = Plan {}
+  io.save("trip/tour.json", plan.tour_json())
+  sheets.write()
+
+  var screen = Screen.new("{may(sheets.deals?.today else 1)}", size)
+  for move in moves {
+    _ = screen.press(keys_for(move))
+    _ = plan.apply(move)
+  }
+
+  (screen, plan)
+}
 
 test "the totals, the grid and the panel show what the model says" (
   sheets: FewSheets,
@@ -593,18 +578,10 @@ test "the totals, the grid and the panel show what the model says" (
   chosen: u8,
 ) {
   set_time_limit(120s)
-  var plan = Plan {}
-  write_model(sheets)
-  today = may(sheets.deals?.today else 1)
 
   // This has room for every departure, and for a note on each of their stays.
   groups = sheets.others.size + 1
-  var screen = Screen.on("{today}", (100 + 3 * groups, 25 + 4 * groups))
-  for move in moves {
-    _ = screen.press(keys_for(move))
-    _ = plan.apply(move)
-  }
-
+  var (screen, plan) = play(sheets, moves, (100 + 3 * groups, 25 + 4 * groups))
   turn = Int(chosen) % (4 * groups)
   var lines =
     screen.press("kkk{"j".repeat(turn % 4)}{"l".repeat(turn / 4)}").lines().map(line => Text(line))
@@ -613,7 +590,8 @@ test "the totals, the grid and the panel show what the model says" (
   expect lines[1].contains("! {lodgings.count(stay => stay.misses)} missed")
   if plan.cost(sheets) is some(cents) {
     cost = "{(cents / 100).with_commas()}.{(cents % 100).zero_pad(2)}"
-    expect lines.remove(2).starts_with("today {day_name(today.day)} 2027 cost {cost}")
+    expect lines.remove(2)
+      .starts_with("today {day_name(sheets.deals?.today else 1)} 2027 cost {cost}")
   }
 
   expect lines[5..9] == grid_rows(plan, lodgings)
@@ -627,8 +605,8 @@ test "the totals, the grid and the panel show what the model says" (
 }
 
 test "a screen of any size can be drawn" (columns: u8, rows: u8, has_terms: Bool) {
-  if has_terms { write_small_terms() }
-  var screen = Screen.on("2027-04-07", (Int(columns), Int(rows)))
+  if has_terms { write_terms_at(100) }
+  var screen = Screen.new("2027-04-07", (Int(columns), Int(rows)))
   _ = screen.press("jjl")
   for key in ["2", "3", "4", "5", "?"] { _ = screen.press(key) }
 }
@@ -765,8 +743,8 @@ fn keys_after_edit(deed: Deed) -> Str {
 }
 
 fn check_saves(has_terms: Bool, deeds: [Deed]) {
-  if has_terms { write_small_terms() }
-  var screen = Screen.on("2027-03-01"), saver = Saver {}
+  if has_terms { write_terms_at(100) }
+  var screen = Screen.new("2027-03-01"), saver = Saver {}
   _ = screen.press("J")
   for deed in deeds {
     is_saved = saver.act(deed, screen.app.has_unsaved_changes())
@@ -838,30 +816,25 @@ test "the files are looked at again when the question is answered" {
   ])
 }
 
-fn screen_on(today: Str, keys: Str) -> Text {
-  var screen = Screen.on(today)
-  screen.press(keys)
-}
-
 test "every page shows today and the cost, if there are terms" {
   key = "{each(Page.all).key}"
   expect not screen_after(key).contains("today") and not screen_after(key).contains("cost ")
 
   write_rome_with_terms()
-  expect screen_on("2027-03-01", key).contains("\ntoday Mon 1 Mar 2027 cost 3,466.00\n")
-  expect screen_on("2027-03-26", key).contains("cost 3,466.00\n")
-  expect screen_on("2027-03-27", key).contains("cost 4,666.00\n")
-  expect screen_on("2027-04-07", key).contains("cost 7,888.00\n")
+  expect screen_after(key, "2027-03-01").contains("\ntoday Mon 1 Mar 2027 cost 3,466.00\n")
+  expect screen_after(key, "2027-03-26").contains("cost 3,466.00\n")
+  expect screen_after(key, "2027-03-27").contains("cost 4,666.00\n")
+  expect screen_after(key, "2027-04-07").contains("cost 7,888.00\n")
 }
 
 test "a move to a cheaper hotel saves money, until it leaves late rooms empty" {
   write_rome(1, 1, [("A", 10), ("B", 10)], [(1, 10)])
   write_terms(["Rome,A,2027-05-01,100,30", "Rome,B,2027-05-01,80,7"])
-  expect screen_on("2027-03-01", "").contains("cost 1,000.00\n")
-  early = screen_on("2027-03-01", "-")
+  expect screen_after("", "2027-03-01").contains("cost 1,000.00\n")
+  early = screen_after("-", "2027-03-01")
   expect early.contains("1 B stays here") and early.contains("cost 800.00 (-200.00)\n")
 
-  var screen = Screen.on("2027-04-10")
+  var screen = Screen.new("2027-04-10")
   expect screen.press("").contains("cost 1,000.00\n")
   late = screen.press("-")
   expect late.contains("1 B stays here") and late.contains("cost 1,800.00 (+800.00)\n")
@@ -872,14 +845,14 @@ test "a move to a cheaper hotel saves money, until it leaves late rooms empty" {
 test "the cost is exact and in sight at the highest price" {
   write_rome(1, 1, [("A", 2_000_000_001), ("B", 2_000_000_001)], [(1, 2_000_000_001)])
   write_terms(["Rome,A,2027-05-01,92233720368547758.07,0", "Rome,B,2027-05-01,0.01,0"])
-  expect screen_on("2027-03-01", "").contains("cost 184,467,440,829,329,236,508,547,758.07\n")
-  expect screen_on("2027-03-01", "-").contains("(-184,467,440,829,329,236,488,547,758.06)")
+  expect screen_after("", "2027-03-01").contains("cost 184,467,440,829,329,236,508,547,758.07\n")
+  expect screen_after("-", "2027-03-01").contains("(-184,467,440,829,329,236,488,547,758.06)")
 }
 
 test "at 12 rows the grid still shows a stop below the cost" {
   write_rome_with_terms()
   io.save("trip/request.csv", "out of date")
-  var screen = Screen.on("2027-03-01", (80, 12))
+  var screen = Screen.new("2027-03-01", (80, 12))
   expect screen.press("").contains("│Rome 2 1 X 1 │")
 }
 
@@ -890,7 +863,7 @@ test "without terms, the deadlines page says how to add them" {
 
 test "the deadlines page lists the rooms to give back and the held ones, soonest first" {
   write_rome_with_terms()
-  text = screen_on("2027-03-01", "5")
+  text = screen_after("5", "2027-03-01")
   expect text.contains("Deadlines · 68 room-nights to give back · 28 held")
   expect text.contains("""
     │2027-03-26 Rome A 2027-05-10 1 10 1,200.00 give back │
@@ -907,11 +880,11 @@ test "the deadlines page lists the rooms to give back and the held ones, soonest
 
 test "late rooms leave the deadlines page and the give-back page, and count as wasted" {
   write_rome_with_terms()
-  text = screen_on("2027-04-07", "5")
+  text = screen_after("5", "2027-04-07")
   expect text.contains("Deadlines · 32 room-nights to give back · 18 held")
   expect text.contains("\n46 room-nights are wasted, with a value of 4,422.00.\n")
-  expect screen_on("2027-04-07", "4").contains("\n18 room-nights are {still_held}")
-  expect screen_on("2027-06-01", "5").contains("There are none.")
+  expect screen_after("4", "2027-04-07").contains("\n18 room-nights are {still_held}")
+  expect screen_after("5", "2027-06-01").contains("There are none.")
 }
 
 const march_deadlines: List<Text> = [
@@ -928,7 +901,7 @@ const out_of_date = "The saved lists are out of date"
 
 test "a save writes the deadlines, and the other lists as they are without terms" {
   write_rome_with_terms()
-  expect screen_on("2027-03-01", "s").contains("give-back.csv and deadlines.csv.")
+  expect screen_after("s", "2027-03-01").contains("give-back.csv and deadlines.csv.")
   expect io.read_text("trip/deadlines.csv").lines()[0]
     == "deadline,town,hotel,first_night,nights,rooms,value,status"
   expect saved_lines("deadlines.csv") == march_deadlines
@@ -943,10 +916,10 @@ test "a save writes the deadlines, and the other lists as they are without terms
 
 test "the saved lists go out of date on the day after a deadline" {
   write_rome_with_terms()
-  march = screen_on("2027-03-01", "s5")
-  expect screen_on("2027-03-26", "5") == march.replace("Mon 1 Mar", "Fri 26 Mar")
+  march = screen_after("s5", "2027-03-01")
+  expect screen_after("5", "2027-03-26") == march.replace("Mon 1 Mar", "Fri 26 Mar")
 
-  var screen = Screen.on("2027-03-27")
+  var screen = Screen.new("2027-03-27")
   text = screen.press("5")
   expect text.contains(out_of_date) and text.contains("give back 58\n")
   expect text.contains("\n10 room-nights are wasted, with a value of 1,200.00.")
@@ -957,7 +930,7 @@ test "the saved lists go out of date on the day after a deadline" {
 
 test "acting on both lists leaves the cost as it was, and frees the held rooms that are in time" {
   write_rome_with_terms()
-  var screen = Screen.on("2027-04-07")
+  var screen = Screen.new("2027-04-07")
   _ = screen.press("s")
   expect saved_lines("deadlines.csv")[0] == "2027-04-07,Rome,A,2027-05-07,1,6,537.00,give back"
   expect saved_lines("deadlines.csv")[1..] == march_deadlines[4..]
@@ -971,7 +944,7 @@ test "acting on both lists leaves the cost as it was, and frees the held rooms t
 
 test "a new price puts the deadlines out of date, and their notes go only after y" {
   write_rome_with_terms()
-  var screen = Screen.on("2027-03-01")
+  var screen = Screen.new("2027-03-01")
   _ = screen.press("s")
   replace_in("terms.csv", ",60,", ",65,")
   expect screen.press("s").contains("Not saved: a file has been edited.")
@@ -996,28 +969,20 @@ test "with semicolons, prices and values have a decimal comma" {
   write_rome_with_terms()
   for name in ["blocks.csv", "terms.csv"] { replace_in(name, ",", ";") }
   replace_in("terms.csv", "89.50", "89,5")
-  expect screen_on("2027-03-01", "s").contains("cost 3,466.00\n")
+  expect screen_after("s", "2027-03-01").contains("cost 3,466.00\n")
   expect saved_lines("deadlines.csv")[1] == "2027-04-03;Rome;A;2027-05-03;1;10;895,00;held"
   expect saved_lines("deadlines.csv")
     == march_deadlines.map(line => line.replace(",", ";").replace(".", ","))
-  expect not screen_on("2027-03-01", "").contains(out_of_date)
-}
-
-// Gives every hotel this price, and 30 release days.
-fn write_terms_at(price: Int) {
-  towns = storage.open("trip").trial.tour.towns
-  write_terms(towns.flat_map(town => {
-    town.hotels.map(hotel => "{town.name},{hotel.name},2027-05-01,{price},30")
-  }))
+  expect not screen_after("", "2027-03-01").contains(out_of_date)
 }
 
 test "the example's cost and deadlines, in March and on its first day" {
   write_example()
   write_terms_at(100)
-  expect screen_on("2027-03-01", "s").contains("cost 460,200.00\n")
+  expect screen_after("s", "2027-03-01").contains("cost 460,200.00\n")
   expect saved_lines("deadlines.csv").size == 221
 
-  text = screen_on("2027-05-01", "s5")
+  text = screen_after("s5", "2027-05-01")
   expect text.contains("X 3 short ! 14 missed request 38 give back 6,566\n")
   expect text.contains("cost 796,000.00\n")
   expect text.contains("6,566 room-nights to give back · 176 held")
@@ -1029,16 +994,9 @@ test "the example's cost and deadlines, in March and on its first day" {
 
 // Two nights in Rome, for a group of 10 on 1 May. A lacks 4 room-nights, B lacks 6 and C lacks 20.
 fn write_three_hotels() {
-  write_rome(2, 2, [("A", 8), ("B", 4), ("C", 0)], [(1, 10)])
-  io.save(
-    "trip/blocks.csv",
-    """
-      town,hotel,first_night,nights,rooms
-      Rome,A,2027-05-01,2,8
-      Rome,B,2027-05-01,1,10
-      Rome,B,2027-05-02,2,4
-      """,
-  )
+  write_rome_tour(2, ["A", "B", "C"])
+  write_blocks(["Rome,A,2027-05-01,2,8", "Rome,B,2027-05-01,1,10", "Rome,B,2027-05-02,2,4"])
+  write_departures([(1, 10)])
 }
 
 // Of the hotels A, B and C.
@@ -1129,11 +1087,11 @@ test "the cost follows the request to another hotel, and the deadlines stay as t
   write_terms(["Rome,A,2027-05-01,100,30", "Rome,B,2027-05-01,80,30", "Rome,C,2027-05-01,60,30"])
   (today, cost, cost_if_sold_out) =
     each(("2027-03-01", "2,000.00", "1,600.00"), ("2027-04-10", "3,440.00", "3,520.00"))
-  expect screen_on(today, "s").contains("cost {cost}\n")
+  expect screen_after("s", today).contains("cost {cost}\n")
   deadlines = io.read("trip/deadlines.csv")
 
   write_sold_out(["Rome,A,2027-05-01,2"])
-  text = screen_on(today, "s")
+  text = screen_after("s", today)
   expect text.contains("cost {cost_if_sold_out}\n") and text.contains("Saved")
   expect io.read("trip/deadlines.csv") == deadlines
 }
@@ -1164,22 +1122,9 @@ test "the example asks Villa Fiesole once Hotel Arno is sold out" {
 
 // Groups of 10 on 1, 8 and 15 May, with just their rooms at A.
 fn write_weekly() {
-  write_rome(2, 2, [("A", 10), ("B", 0)], [(1, 10), (8, 10), (15, 10)])
-  replace_in(
-    "blocks.csv",
-    "Rome,B,2027-05-01,2,0",
-    "Rome,A,2027-05-08,2,10\nRome,A,2027-05-15,2,10",
-  )
-}
-
-// Adds a last column to a sheet, with these notes on its lines.
-fn add_notes(name: Str, notes: [Text]) {
-  var text = ""
-  for row, line in io.read_text("trip/{name}").lines() {
-    text.add("{line},{if row == 0 { "guide" } else { notes[row - 1] }}\n")
-  }
-
-  io.save("trip/{name}", text)
+  write_rome_tour(2, ["A", "B"])
+  write_blocks(["Rome,A,2027-05-01,2,10", "Rome,A,2027-05-08,2,10", "Rome,A,2027-05-15,2,10"])
+  write_departures([(1, 10), (8, 10), (15, 10)])
 }
 
 fn refusal() -> Text {
@@ -1224,13 +1169,17 @@ test "a note may have a line break, a date or a spreadsheet's ditto mark" {
 test "a note in a saved list may have both a line break and a date" {
   _ = screen_after("s")
   name = each("request.csv", "give-back.csv")
-  add_note(name, "\"asked\n2027-01-08\"")
+  add_notes(name, ["\"asked\n2027-01-08\""])
   expect not screen_after("").contains(out_of_date)
   expect screen_after("s").contains("{name} has notes")
 }
 
-// A group of 10 on 1 May, which lacks 6 rooms at A on both nights.
-fn write_short() { write_rome(2, 2, [("A", 4), ("B", 0)], [(1, 10)]) }
+// A group of 10 on 1 May, which lacks 6 rooms at A on both nights. B has no block.
+fn write_short() {
+  write_rome_tour(2, ["A", "B"])
+  write_blocks(["Rome,A,2027-05-01,2,4"])
+  write_departures([(1, 10)])
+}
 
 // The lines on the screen that warn about the request.
 fn warnings_in(text: Str) -> List<Text> {
@@ -1253,7 +1202,7 @@ test "every page says that a mistyped year puts the request in the past, and the
   write_weekly()
   write_terms_at(90)
   replace_in("departures.csv", "2027-05-08", "2026-05-08")
-  var screen = Screen.on("2027-01-08")
+  var screen = Screen.new("2027-01-08")
   expect warnings_in(screen.press("{each(Page.all).key}")) == [past(20)]
   saved = screen.press("s")
   expect saved.contains("Saved") and warnings_in(saved) == [past(20)]
@@ -1267,24 +1216,24 @@ test "every page says that a mistyped year puts the request in the past, and the
 test "without terms, nothing is called past" {
   write_weekly()
   replace_in("departures.csv", "2027-05-08", "2026-05-08")
-  expect warnings_in(screen_on("2027-01-08", "s")) == []
+  expect warnings_in(screen_after("s", "2027-01-08")) == []
 }
 
 test "last night is past, and tonight isn't" {
   write_short()
   write_terms_at(90)
-  expect warnings_in(screen_on("2027-05-01", "")) == []
-  expect warnings_in(screen_on("2027-05-02", "")) == [past(6)]
-  expect warnings_in(screen_on("2027-05-03", "")) == [past(12)]
+  expect warnings_in(screen_after("", "2027-05-01")) == []
+  expect warnings_in(screen_after("", "2027-05-02")) == [past(6)]
+  expect warnings_in(screen_after("", "2027-05-03")) == [past(12)]
 
   replace_in("blocks.csv", "A,2027-05-01,2,4", "A,2027-05-01,2,9")
-  expect warnings_in(screen_on("2027-05-02", "")) == ["1 room-night of the request is past."]
+  expect warnings_in(screen_after("", "2027-05-02")) == ["1 room-night of the request is past."]
 }
 
 test "a move in mid-season requests more past nights, until it's undone" {
   write_example()
   write_terms_at(90)
-  var screen = Screen.on("2027-06-20")
+  var screen = Screen.new("2027-06-20")
   for (keys, requested, count) in [("", 38, 16), ("J", 74, 38), ("u", 38, 16)] {
     text = screen.press(keys)
     expect text.contains("request {requested} ") and warnings_in(text) == [past(count)]
@@ -1313,14 +1262,8 @@ test "at 80 by 24, every page has just the warnings that the request calls for, 
     sheets.refusals = (drawn.refusals else []) + Inn.all.map(inn => Refusal { inn, day, nights: 7 })
   }
 
-  write_model(sheets)
   io.save("trip/request.csv", "town,hotel,first_night,nights,rooms\nRome,aurora,2027-06-01,1,1")
-  var screen = Screen.on("{may(sheets.deals?.today else 1)}"), plan = Plan {}
-  for move in moves {
-    _ = screen.press(keys_for(move))
-    _ = plan.apply(move)
-  }
-
+  var (screen, plan) = play(sheets, moves)
   expected = warnings_for(plan.lists(sheets), sheets)
   for listed in Page.all {
     text = screen.press("{listed.key}")
@@ -1368,7 +1311,7 @@ test "every page says that the request is sold out, and that it's past too, besi
     expected.push(past(6))
   }
 
-  var screen = Screen.on("2027-05-02")
+  var screen = Screen.new("2027-05-02")
   expect warnings_in(screen.press("{each(Page.all).key}")) == expected
   saved = screen.press("s")
   expect saved.contains("Saved") and warnings_in(saved) == expected
@@ -1393,7 +1336,7 @@ fn write_chain() {
 
 test "two hotels of a chain can be told apart in the panel and on pages 4 and 5" {
   write_chain()
-  var screen = Screen.on("2027-03-01", (each(60, 80), 24))
+  var screen = Screen.new("2027-03-01", (each(60, 80), 24))
   text = screen.press(each("1", "4", "5"))
   for ending in ["rso ", "use "] {
     expect text.lines().any(line => line.cut_text(" B").1?.contains(ending) == true)
@@ -1402,7 +1345,7 @@ test "two hotels of a chain can be told apart in the panel and on pages 4 and 5"
 
 test "a wide screen and the saved lists have the whole names" {
   write_chain()
-  var screen = Screen.on("2027-03-01", (120, 24))
+  var screen = Screen.new("2027-03-01", (120, 24))
   text = screen.press(each("s4", "s5"))
   for shown in [text, io.read_text("trip/give-back.csv"), io.read_text("trip/deadlines.csv")] {
     expect shown.contains(universo) and shown.contains(spring_house)
@@ -1434,7 +1377,7 @@ fn keeps_both_ends(line: Str, name: Str) -> Bool {
 fn check_name(name: Str, columns: Int, price: Int) {
   write_rome(1, 2, [(name, 11)], [(1, 10), (1, 10)])
   write_terms_at(price)
-  var screen = Screen.on("2027-03-01", (columns, 24))
+  var screen = Screen.new("2027-03-01", (columns, 24))
   for (keys, count) in [("l", 3), ("3", 1), ("4", 1), ("5", 2)] {
     expect screen.draw_after(keys).lines().count(line => keeps_both_ends(line, name)) == count
   }
@@ -1458,7 +1401,7 @@ test "names keep both ends in rows that scroll into sight" {
     io.append_lines("trip/blocks.csv", "Rome,{spring_house},2027-06-{day.zero_pad(2)},1,{day}")
   }
 
-  var screen = Screen.on("2027-03-01", (60, 24))
+  var screen = Screen.new("2027-03-01", (60, 24))
   _ = screen.press(each("4", "5"))
   for keys in [end, up.repeat(17), down] {
     rows =
@@ -1473,7 +1416,7 @@ test "the deadlines page leaves out the value only to make room for the names" {
     (60, "Bes…rso 2027-05-01 2 2 give back │"),
     (68, "Be…rso 2027-05-01 2 2 360.00 give back │"),
   ] {
-    var screen = Screen.on("2027-03-01", (columns, 24))
+    var screen = Screen.new("2027-03-01", (columns, 24))
     expect screen.press("5").contains("│2027-04-01 Rome {row}")
   }
 }

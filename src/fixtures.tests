@@ -132,6 +132,16 @@ pub fn write_rome_with_terms() {
   write_terms(["Rome,A,2027-05-10,120,45", "Rome,A,2027-05-03,89.50,30", "Rome,B,2027-05-01,60,14"])
 }
 
+// A stop of seven nights, where the first departure is short on its last night.
+pub fn write_long_stay() {
+  write_rome_tour(7, ["A"])
+  write_blocks(["Rome,A,2027-02-01,6,10"])
+  io.save(
+    "trip/departures.csv",
+    "Date,Rooms\n2027-02-01,10\n2027-05-01,10\n2027-06-01,10\n2028-01-03,10\n",
+  )
+}
+
 pub fn replace_in(name: Str, before: Str, after: Str) {
   text = io.read_text("trip/{name}")
   if not text.contains(before) { panic("{name} has no {before}") }

@@ -1,4 +1,3 @@
-// A Session runs the view with no terminal.
 import io
 import ./fixtures {
   add_notes, date, disk_with_trip, may, negated, replace_in, route_of, write_blocks,
@@ -8,44 +7,10 @@ import ./fixtures {
 import ./folder
 import ./model { Day, Inn, Lists, Lodging, Move, Plan, Refusal, Sheets, rooms_used }
 import ./report { Cell }
+import ./screen { Screen, down, end, right, screen_after, up }
 import ./tour_file
 
 with Fs, Disk, FileInfo, FileControl = disk_with_trip()
-
-const up = "\x1b[A"
-const down = "\x1b[B"
-const right = "\x1b[C"
-const end = "\x1b[F"
-
-type Screen { app: App, session: ui.Session }
-
-// `today` is as with --today.
-fn Screen.new(today: Str? = none, size: (Int, Int) = (80, 24)) -> Screen {
-  Screen { app: storage.open("trip", today.map(day => date(day))), session: ui.Session.new(size) }
-}
-
-// Returns the text on the screen after these keys, with each run of spaces made into one.
-fn Screen.press(edit self, keys: Str) -> Text {
-  @draw_after(keys).lines().map(line => line.words().list().join(" ")).join("\n")
-}
-
-fn Screen.draw_after(edit self, keys: Str) -> Text {
-  @session.send_keys(keys)
-  frame =
-    @session.render((edit provider) => with ui.View = edit provider { show(edit @app, "trip") })
-  frame.text()
-}
-
-fn screen_after(keys: Str, today: Str? = none) -> Text {
-  var screen = Screen.new(today)
-  screen.press(keys)
-}
-
-test "the grid shows each group's hotel, the shortages and the closed days" {
-  text = screen_after("")
-  expect text.contains("X 1 short ! 1 missed request 10 give back 1,150")
-  expect text.contains("│Town Nights 4 5 │\n│Rome 2 1 2 │\n│Siena 1 1 1 │\n│Florence 2 1 X! │")
-}
 
 test "the cursor stops at the edges" {
   var screen = Screen.new()
@@ -53,120 +18,6 @@ test "the cursor stops at the edges" {
   expect screen.app.cursor == Cell { departure: 0, stop: 0 }
   _ = screen.press("{down}jj{right}l")
   expect screen.app.cursor == Cell { departure: 1, stop: 2 }
-}
-
-test "a grid that doesn't fit scrolls, and says which part it shows" {
-  var departures = "date,rooms\n"
-  for day in 1..=25 { departures.add("2027-05-{day.zero_pad(2)},1\n") }
-  Fs.files["trip/departures.csv"] = departures.into_bytes()
-
-  expect screen_after("").contains("departures 1–20 of 25")
-  expect screen_after(end).contains("departures 6–25 of 25")
-}
-
-// A stop of seven nights, where the first departure is short on its last night.
-fn write_long_stay() {
-  write_rome_tour(7, ["A"])
-  write_blocks(["Rome,A,2027-02-01,6,10"])
-  io.save(
-    "trip/departures.csv",
-    "Date,Rooms\n2027-02-01,10\n2027-05-01,10\n2027-06-01,10\n2028-01-03,10\n",
-  )
-}
-
-test "months with one departure each are kept apart, and have their years" {
-  write_long_stay()
-  var screen = Screen.new()
-  lines = screen.draw_after("").lines().map(line => Text(line))
-  expect lines[3].starts_with("│             2027 Feb May Jun Jan 2028  ")
-  expect lines[4].starts_with("│Town      Nights   1   1   1   3        ")
-  expect lines[5].starts_with("│Rome           7   X   X   X   X        ")
-}
-
-test "twenty departures still fit if a few have a month to themselves" {
-  write_example()
-  days = io.read_text("trip/departures.csv").lines()[..19].join("\n")
-  io.save("trip/departures.csv", "{days}\n2027-04-30,10\n2027-08-01,10\n")
-  text = screen_after("")
-  expect text.contains("departures 1–20 ─") and text.contains("│ 2027 Apr May Jun Aug │")
-  expect text.contains("│Florence 2 ") and not text.lines()[..12].any(line => line.contains("…"))
-}
-
-test "a departure in each month can be reached, under its month and after its year" {
-  var departures = "date,rooms\n"
-  for month in 0..24 {
-    departures.add("{2027 + month / 12}-{(month % 12 + 1).zero_pad(2)}-09,1\n")
-  }
-
-  io.save("trip/departures.csv", departures)
-  expect screen_after("")
-    .contains("│ 2027 Jan Feb Mar Apr May Jun Jul Aug Sep Oct Nov Dec Jan 2028 Feb Mar │")
-  expect screen_after(end)
-    .contains("│ 2027 Oct Nov Dec Jan 2028 Feb Mar Apr May Jun Jul Aug Sep Oct Nov Dec │")
-}
-
-test "at 12 rows the grid shows the cursor's stop, and the panel its hotel" {
-  write_long_stay()
-  var screen = Screen.new(size: (80, 12))
-  text = screen.press("")
-  expect text.contains("│Rome 7 X X X X │") and text.contains("│▸1 A 10 short Sun 7 Feb")
-
-  write_example()
-  io.save("trip/request.csv", "out of date")
-  expect screen.press("rjjj").contains("│Siena 2 1 1")
-}
-
-test "the stay under the cursor shows what each hotel had left, and who took the rest" {
-  text = screen_after("l")
-  expect text.contains("Rome, Wed 5 May · departure of Wed 5 May 2027 · 10 rooms")
-  expect text.contains("│ free/block │\n│Hotels 1–2 Wed 5 Thu 6 │")
-  expect text.contains("▸1 Aurora 10 short Wed 5 May 0/10 10/10")
-  expect text.contains(" 2 Borgo stays here 10/10 10/10")
-  expect text.contains("The departure of Tue 4 May has 10 rooms at Aurora.")
-}
-
-test "free/block stands over the free rooms" {
-  var screen = Screen.new()
-  lines = screen.draw_after("").lines().map(line => Text(line))
-  expect lines[10].starts_with("│                                           free/block")
-  expect lines[11].starts_with("│Hotels 1–2                                 Tue 4   Wed 5")
-  expect lines[12].starts_with("│▸1 Aurora              stays here          10/10   10/10")
-}
-
-test "< and > reach every night of a long stay at 80 columns" {
-  write_long_stay()
-  expect screen_after("<").contains("< nights 1–4 of 7 > │\n│Hotels 1–1 Mon 1 Tue 2 Wed 3 Thu 4 │")
-  expect screen_after(">>>").contains(
-    "< nights 4–7 of 7 > │\n│Hotels 1–1 Thu 4 Fri 5 Sat 6 Sun 7 │\n"
-      + "│▸1 A 10 short Sun 7 Feb 10/10 10/10 10/10 0/0 │"
-  )
-  expect screen_after("{">".repeat(9)}<").contains("│Hotels 1–1 Sat 6 Sun 7 │")
-}
-
-test "the panel goes back to the first night after a change, and at another stop" {
-  expect screen_after(">l").contains("│Hotels 1–2 Thu 6 │")
-  expect screen_after(">-").contains("│Hotels 1–2 Tue 4 Wed 5 │")
-  expect screen_after(">jj").contains("│Hotels 1–1 Fri 7 Sat 8 │")
-}
-
-test "a hotel that's short only on a later night isn't said to have space" {
-  io.append_lines("trip/blocks.csv", "Rome,Aurora,2027-05-05,1,-3\n")
-  expect screen_after("").contains("▸1 Aurora 3 short Wed 5 May 10/10 7/7")
-}
-
-test "a later departure's rooms count as free for an earlier one" {
-  expect screen_after("").contains("2 Borgo has space 10/10 10/10")
-}
-
-test "a short stay says where the request would put it, and what's closed" {
-  text = screen_after("ljj")
-  expect text.contains("If the request is granted, this group stays at Duomo.")
-  expect text.contains("Uffizi is closed on Mon 10 May.")
-  expect screen_after("jj").contains("Uffizi is open on Sun 9 May.")
-}
-
-test "a stop that's too short for a visit says so" {
-  expect screen_after("jj[j").contains("Uffizi is on day 3, after the group has left.")
 }
 
 test "Tab picks each of the town's hotels in turn" {
@@ -847,13 +698,6 @@ test "the cost is exact and in sight at the highest price" {
   write_terms(["Rome,A,2027-05-01,92233720368547758.07,0", "Rome,B,2027-05-01,0.01,0"])
   expect screen_after("", "2027-03-01").contains("cost 184,467,440,829,329,236,508,547,758.07\n")
   expect screen_after("-", "2027-03-01").contains("(-184,467,440,829,329,236,488,547,758.06)")
-}
-
-test "at 12 rows the grid still shows a stop below the cost" {
-  write_rome_with_terms()
-  io.save("trip/request.csv", "out of date")
-  var screen = Screen.new("2027-03-01", (80, 12))
-  expect screen.press("").contains("│Rome 2 1 X 1 │")
 }
 
 test "without terms, the deadlines page says how to add them" {

@@ -124,6 +124,20 @@ pub fn write_rome(nights: Int, block_nights: Int, blocks: [(Str, Int)], departur
   write_departures(departures)
 }
 
+// A group of 10 on 1 May, which lacks 6 rooms at A on both nights. B has no block.
+pub fn write_short() {
+  write_rome_tour(2, ["A", "B"])
+  write_blocks(["Rome,A,2027-05-01,2,4"])
+  write_departures([(1, 10)])
+}
+
+// Groups of 10 on 1, 8 and 15 May, with just their rooms at A.
+pub fn write_weekly() {
+  write_rome_tour(2, ["A", "B"])
+  write_blocks(["Rome,A,2027-05-01,2,10", "Rome,A,2027-05-08,2,10", "Rome,A,2027-05-15,2,10"])
+  write_departures([(1, 10), (8, 10), (15, 10)])
+}
+
 // Two nights in Rome, where the second of three groups is short. Hotel A has two prices.
 pub fn write_rome_with_terms() {
   write_rome_tour(2, ["A", "B"])
@@ -158,6 +172,12 @@ pub fn add_notes(name: Str, notes: [Text]) {
 
   io.save("trip/{name}", text)
 }
+
+pub fn saved_lines(name: Str) -> List<Text> {
+  io.read_text("trip/{name}").lines()[1..].map(line => Text(line))
+}
+
+pub fn saved_route() -> Text { route_of(tour_file.read(io.read("trip/tour.json"))) }
 
 const example_files = embed "../example/"
 

@@ -6,6 +6,10 @@ import ./storage
 import ./view
 
 pub const up = "\x1b[A"
+
+// What the screen says, in part.
+pub const still_held = "held until the shortages are settled."
+pub const out_of_date = "The saved lists are out of date"
 pub const down = "\x1b[B"
 pub const right = "\x1b[C"
 pub const end = "\x1b[F"

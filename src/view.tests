@@ -1,14 +1,13 @@
 import io
 import ./fixtures {
-  add_notes, date, disk_with_trip, may, negated, replace_in, route_of, write_blocks,
-  write_departures, write_example, write_rome, write_rome_tour, write_rome_with_terms,
-  write_sold_out, write_terms, write_terms_at,
+  add_notes, date, disk_with_trip, may, negated, replace_in, route_of, saved_lines, saved_route,
+  write_blocks, write_departures, write_example, write_rome, write_rome_tour, write_rome_with_terms,
+  write_short, write_sold_out, write_terms, write_terms_at, write_weekly,
 }
 import ./folder
 import ./model { Day, Inn, Lists, Lodging, Move, Plan, Refusal, Sheets, rooms_used }
 import ./report { Cell }
-import ./screen { Screen, down, end, right, screen_after, up }
-import ./tour_file
+import ./screen { Screen, down, out_of_date, right, screen_after, still_held, up }
 
 with Fs, Disk, FileInfo, FileControl = disk_with_trip()
 
@@ -71,34 +70,11 @@ test "undo and redo go through the changes, and a new change ends the redo" {
   expect screen_after("]uJU").contains("There's nothing to redo.")
 }
 
-test "the problems are listed, and Enter shows one in the plan" {
-  text = screen_after("2")
-  expect text.contains("Wed 5 May Florence No hotel for 10 rooms, 2 nights from Sat 8 May.")
-  expect text.contains("Wed 5 May Florence Uffizi is closed on Mon 10 May.")
-  expect screen_after("]2\r").contains("Siena, Thu 6 May · departure of Wed 5 May")
-  expect screen_after("]2{down}\r").contains("Florence, Sat 8 May · departure of Wed 5 May")
-}
-
 test "n goes to each problem in turn, and round again" {
   expect screen_after("]n").contains("╭ Siena, Thu 6 May")
   expect screen_after("]nn").contains("╭ Florence, Sat 8 May")
   expect screen_after("]nnn").contains("╭ Siena, Thu 6 May")
 }
-
-test "both lists can be read before they're saved" {
-  expect screen_after("3").contains("Florence Duomo Sat 8 May 2027 1 10")
-  expect screen_after("4").contains("Rome Aurora Sat 1 May 2027 3 10")
-  expect screen_after("4{end}").contains("Florence Duomo Mon 10 May 2027 22 10")
-}
-
-test "a season with no problems says so" {
-  Fs.files["trip/departures.csv"] = copy "date,rooms\n2027-05-04,10\n".bytes
-  expect screen_after("2\r").contains("Every group has a hotel")
-  expect screen_after("3").contains("There are none.")
-  expect screen_after("n").contains("There are no problems.")
-}
-
-fn saved_route() -> Text { route_of(tour_file.read(io.read("trip/tour.json"))) }
 
 test "s saves the arrangement and its lists, and clears the mark" {
   var screen = Screen.new()
@@ -169,10 +145,6 @@ test "quitting asks first if the saved list gives back a new departure's rooms" 
   expect io.read_text("trip/give-back.csv").contains("Siena,Campo,2027-05-08,14,10")
 }
 
-fn saved_lines(name: Str) -> List<Text> {
-  io.read_text("trip/{name}").lines()[1..].map(line => Text(line))
-}
-
 test "giving back the listed rooms costs no group its hotel if one hotel agrees and one refuses" {
   write_rome(1, 1, [("A", 10), ("B", 5), ("C", 10)], [(1, 15), (1, 10), (1, 20)])
   var screen = Screen.new()
@@ -182,26 +154,6 @@ test "giving back the listed rooms costs no group its hotel if one hotel agrees 
   for line in saved_lines("give-back.csv") { io.append_lines("trip/blocks.csv", negated(line)) }
   io.append_lines("trip/blocks.csv", "Rome,A,2027-05-01,1,5")
   expect screen.press("r").contains("│Rome 1 1 3 X │")
-}
-
-const still_held = "held until the shortages are settled."
-
-test "the give-back page says how many room-nights are held, even if it lists none" {
-  write_rome(1, 1, [("A", 10), ("B", 5), ("C", 10)], [(1, 15), (1, 10), (1, 20)])
-  var screen = Screen.new()
-  expect screen.press("s4").contains("\n15 room-nights are {still_held}")
-  expect saved_lines("give-back.csv").is_empty()
-
-  io.append_lines("trip/blocks.csv", "Rome,A,2027-05-01,1,5")
-  text = screen.press("r")
-  expect text.contains("There are none.") and text.contains("\n5 room-nights are {still_held}")
-}
-
-test "one held room-night is mentioned, and none aren't" {
-  write_rome(1, 1, [("A", 11)], [(1, 10), (1, 10)])
-  expect screen_after("4").contains("\n1 room-night is {still_held}")
-  write_rome(1, 1, [("A", 10)], [(1, 10), (1, 10)])
-  expect not screen_after("4").contains("held")
 }
 
 test "a shortage holds the nights of the stays that lead to it, until it's settled" {
@@ -304,13 +256,6 @@ test "a file that has gone is named, and the season is kept" {
   io.remove("trip/blocks.csv")
   text = screen.press("r")
   expect text.contains("Not read: trip/blocks.csv") and text.contains("X 1 short")
-}
-
-test "the selected problem stays in the list when reading the files shortens it" {
-  var screen = Screen.new()
-  _ = screen.press("2{down}")
-  io.append_lines("trip/blocks.csv", "Florence,Duomo,2027-05-08,1,10\n")
-  expect screen.press("r\r").contains("╭ Florence, Sat 8 May · departure of Wed 5 May")
 }
 
 test "an edited tour replaces unsaved changes only after y" {
@@ -700,37 +645,6 @@ test "the cost is exact and in sight at the highest price" {
   expect screen_after("-", "2027-03-01").contains("(-184,467,440,829,329,236,488,547,758.06)")
 }
 
-test "without terms, the deadlines page says how to add them" {
-  text = screen_after("5")
-  expect text.contains("add terms.csv") and text.contains("│town,hotel,from,price,release_days")
-}
-
-test "the deadlines page lists the rooms to give back and the held ones, soonest first" {
-  write_rome_with_terms()
-  text = screen_after("5", "2027-03-01")
-  expect text.contains("Deadlines · 68 room-nights to give back · 28 held")
-  expect text.contains("""
-    │2027-03-26 Rome A 2027-05-10 1 10 1,200.00 give back │
-    │2027-04-03 Rome A 2027-05-03 1 10 895.00 held │
-    │2027-04-04 Rome A 2027-05-04 2 10 1,790.00 give back │
-    │2027-04-06 Rome A 2027-05-06 2 6 1,074.00 give back │
-    │2027-04-08 Rome A 2027-05-08 2 10 1,790.00 give back │
-    │2027-04-17 Rome B 2027-05-01 3 6 1,080.00 held │
-    │2027-04-20 Rome B 2027-05-04 1 6 360.00 give back │
-    │ │
-    """)
-  expect text.contains("\n0 room-nights are wasted, with a value of 0.00.\n")
-}
-
-test "late rooms leave the deadlines page and the give-back page, and count as wasted" {
-  write_rome_with_terms()
-  text = screen_after("5", "2027-04-07")
-  expect text.contains("Deadlines · 32 room-nights to give back · 18 held")
-  expect text.contains("\n46 room-nights are wasted, with a value of 4,422.00.\n")
-  expect screen_after("4", "2027-04-07").contains("\n18 room-nights are {still_held}")
-  expect screen_after("5", "2027-06-01").contains("There are none.")
-}
-
 const march_deadlines: List<Text> = [
   "2027-03-26,Rome,A,2027-05-10,1,10,1200.00,give back",
   "2027-04-03,Rome,A,2027-05-03,1,10,895.00,held",
@@ -740,8 +654,6 @@ const march_deadlines: List<Text> = [
   "2027-04-17,Rome,B,2027-05-01,3,6,1080.00,held",
   "2027-04-20,Rome,B,2027-05-04,1,6,360.00,give back",
 ]
-
-const out_of_date = "The saved lists are out of date"
 
 test "a save writes the deadlines, and the other lists as they are without terms" {
   write_rome_with_terms()
@@ -964,13 +876,6 @@ test "the example asks Villa Fiesole once Hotel Arno is sold out" {
   expect text.contains("2 Hotel Arno sold out Wed 16 Jun 14/14 14/14 │")
 }
 
-// Groups of 10 on 1, 8 and 15 May, with just their rooms at A.
-fn write_weekly() {
-  write_rome_tour(2, ["A", "B"])
-  write_blocks(["Rome,A,2027-05-01,2,10", "Rome,A,2027-05-08,2,10", "Rome,A,2027-05-15,2,10"])
-  write_departures([(1, 10), (8, 10), (15, 10)])
-}
-
 fn refusal() -> Text {
   _ = storage.open("trip", date("2027-01-08")) catch folder.BadFile(bad) { return bad.text() }
   "none"
@@ -1016,13 +921,6 @@ test "a note in a saved list may have both a line break and a date" {
   add_notes(name, ["\"asked\n2027-01-08\""])
   expect not screen_after("").contains(out_of_date)
   expect screen_after("s").contains("{name} has notes")
-}
-
-// A group of 10 on 1 May, which lacks 6 rooms at A on both nights. B has no block.
-fn write_short() {
-  write_rome_tour(2, ["A", "B"])
-  write_blocks(["Rome,A,2027-05-01,2,4"])
-  write_departures([(1, 10)])
 }
 
 // The lines on the screen that warn about the request.
@@ -1167,100 +1065,4 @@ test "a request that goes to another hotel isn't called sold out" {
   write_sold_out(["Rome,A,2027-05-01,2"])
   expect warnings_in(screen_after("s")) == []
   expect saved_lines("request.csv") == ["Rome,B,2027-05-01,2,10"]
-}
-
-const universo = "Best Western Plus Universo"
-const spring_house = "Best Western Plus Spring House"
-
-// Each hotel has 12 rooms for four nights, and one group needs 10 of them for two.
-fn write_chain() {
-  write_rome(2, 4, [(universo, 12), (spring_house, 12)], [(1, 10)])
-  write_terms_at(90)
-}
-
-test "two hotels of a chain can be told apart in the panel and on pages 4 and 5" {
-  write_chain()
-  var screen = Screen.new("2027-03-01", (each(60, 80), 24))
-  text = screen.press(each("1", "4", "5"))
-  for ending in ["rso ", "use "] {
-    expect text.lines().any(line => line.cut_text(" B").1?.contains(ending) == true)
-  }
-}
-
-test "a wide screen and the saved lists have the whole names" {
-  write_chain()
-  var screen = Screen.new("2027-03-01", (120, 24))
-  text = screen.press(each("s4", "s5"))
-  for shown in [text, io.read_text("trip/give-back.csv"), io.read_text("trip/deadlines.csv")] {
-    expect shown.contains(universo) and shown.contains(spring_house)
-  }
-}
-
-table Letter | text: Str {
-  narrow     | "a"
-  word       | " Western"
-  space      | " "
-  wide       | "館"
-  accented   | "e\u{301}"
-}
-
-type Columns = Int where 60 <= it <= 130
-
-// Nothing else on the screen has a Q or a Z.
-fn name_with(middle: [Letter]) -> Text { "Q{middle.map(letter => letter.text).join("")}Z" }
-
-// Whether a line has the whole name, or its beginning and its end with an ellipsis between them.
-fn keeps_both_ends(line: Str, name: Str) -> Bool {
-  (some(first), some(last)) = (line.find('Q'), line.find('Z')) else return false
-  (start, after) = line[first..last + 1].cut_text("…")
-  if after is some(rest) { name.starts_with(start) and name.ends_with(rest) } else { start == name }
-}
-
-// The first group has the hotel, and the second asks it for more. So it's on three lines of the
-// panel, one of page 3, one of page 4 and two of page 5.
-fn check_name(name: Str, columns: Int, price: Int) {
-  write_rome(1, 2, [(name, 11)], [(1, 10), (1, 10)])
-  write_terms_at(price)
-  var screen = Screen.new("2027-03-01", (columns, 24))
-  for (keys, count) in [("l", 3), ("3", 1), ("4", 1), ("5", 2)] {
-    expect screen.draw_after(keys).lines().count(line => keeps_both_ends(line, name)) == count
-  }
-}
-
-test "a hotel's name keeps both ends wherever it's shown" (
-  middle: List<Letter>,
-  columns: Columns,
-  price: u32,
-) {
-  check_name(name_with(middle), columns, price)
-}
-
-test "a long name keeps both ends at each width from 60 to 80" {
-  check_name(name_with(List.filled(9, Letter.word)), each(60..=80), each(1, 90, 100_000))
-}
-
-test "names keep both ends in rows that scroll into sight" {
-  write_chain()
-  for day in 1..=28 {
-    io.append_lines("trip/blocks.csv", "Rome,{spring_house},2027-06-{day.zero_pad(2)},1,{day}")
-  }
-
-  var screen = Screen.new("2027-03-01", (60, 24))
-  _ = screen.press(each("4", "5"))
-  for keys in [end, up.repeat(17), down] {
-    rows =
-      screen.press(keys).lines().filter(line => line.contains("Rome B")).map(line => Text(line))
-    expect rows.size >= 16 and rows.all(row => row.contains("use "))
-  }
-}
-
-test "the deadlines page leaves out the value only to make room for the names" {
-  write_chain()
-  for (columns, row) in [
-    (60, "Bes…rso 2027-05-01 2 2 give back │"),
-    (68, "Be…rso 2027-05-01 2 2 360.00 give back │"),
-  ] {
-    var screen = Screen.new("2027-03-01", (columns, 24))
-    expect screen.press("5").contains("│2027-04-01 Rome {row}")
-  }
 }

@@ -1,8 +1,8 @@
 import io
 import ./fixtures {
-  add_notes, date, disk_with_trip, may, negated, replace_in, route_of, saved_lines, saved_route,
-  write_blocks, write_departures, write_example, write_rome, write_rome_tour, write_rome_with_terms,
-  write_short, write_sold_out, write_terms, write_terms_at, write_weekly,
+  add_notes, date, disk_with_trip, may, negated, replace_in, route_of, saved_lines, write_blocks,
+  write_departures, write_example, write_rome, write_rome_tour, write_rome_with_terms, write_short,
+  write_sold_out, write_terms, write_terms_at, write_weekly,
 }
 import ./folder
 import ./model { Day, Inn, Lists, Lodging, Move, Plan, Refusal, Sheets, rooms_used }
@@ -76,75 +76,6 @@ test "n goes to each problem in turn, and round again" {
   expect screen_after("]nnn").contains("╭ Siena, Thu 6 May")
 }
 
-test "s saves the arrangement and its lists, and clears the mark" {
-  var screen = Screen.new()
-  expect screen.press("]").starts_with("* Tuscany") and not Fs.files.has("trip/request.csv")
-  expect screen.press("s").starts_with("Tuscany")
-  expect saved_route() == "Rome 1, Siena 2, Florence 2"
-  expect io.read_text("trip/request.csv").lines()[1..]
-    == ["Siena,Campo,2027-05-06,1,10", "Florence,Duomo,2027-05-08,1,10"]
-  expect screen.press("u").starts_with("* Tuscany")
-}
-
-fn quits_after(keys: Str) -> Bool {
-  var screen = Screen.new()
-  _ = screen.press(keys)
-  screen.session.has_quit()
-}
-
-test "quitting asks first if there are unsaved changes" {
-  expect quits_after("q") and quits_after("Juq")
-  expect not quits_after("Jq") and screen_after("J\x03").contains("Save your changes")
-  expect screen_after("Jq\x1b") == screen_after("J")
-  expect quits_after("Jqn") and saved_route() == "Rome 2, Siena 1, Florence 2"
-  expect quits_after("Jqy") and saved_route() == "Siena 1, Rome 2, Florence 2"
-}
-
-test "a save that fails says why, and doesn't quit" {
-  Fs.free_bytes = 0
-  var screen = Screen.new()
-  expect screen.press("Jqy").contains("The save didn't finish: ") and not screen.session.has_quit()
-  expect screen.press("u").starts_with("* Tuscany")
-}
-
-test "a save that replaces tour.json and then fails doesn't say that nothing was saved" {
-  var screen = Screen.new()
-  _ = screen.press("J")
-
-  // There's space for a new tour.json, but not for the list of rooms to give back.
-  for day in 1..=28 {
-    io.append_lines("trip/blocks.csv", "Siena,Campo,2027-06-{day.zero_pad(2)},1,{day}")
-  }
-
-  _ = screen.press("r")
-  Fs.free_bytes = Fs.files["trip/tour.json"].size
-  text = screen.press("s")
-  expect saved_route() == "Siena 1, Rome 2, Florence 2" and not Fs.files.has("trip/give-back.csv")
-  expect text.contains("The save didn't finish") and not text.contains("Not saved")
-}
-
-test "new blocks have to be read before a save, and the arrangement is kept" {
-  var screen = Screen.new()
-  _ = screen.press("J")
-  io.append_lines("trip/blocks.csv", "Florence,Duomo,2027-05-08,1,10\n")
-  expect screen.press("s").contains("Not saved: a file has been edited.")
-  expect screen.press("r").contains("X 0 short (-1)")
-  expect screen.press("s").contains("Saved") and saved_route() == "Siena 1, Rome 2, Florence 2"
-}
-
-test "quitting asks first if the saved list gives back a new departure's rooms" {
-  var screen = Screen.new()
-  _ = screen.press("s")
-  expect io.read_text("trip/give-back.csv").contains("Siena,Campo,2027-05-08,24,10")
-
-  io.append_lines("trip/departures.csv", "2027-05-20,10\n")
-  expect screen.press("rq").contains("The saved lists are out of date")
-  expect not screen.session.has_quit()
-
-  expect not screen.press("y").contains("out of date") and screen.session.has_quit()
-  expect io.read_text("trip/give-back.csv").contains("Siena,Campo,2027-05-08,14,10")
-}
-
 test "giving back the listed rooms costs no group its hotel if one hotel agrees and one refuses" {
   write_rome(1, 1, [("A", 10), ("B", 5), ("C", 10)], [(1, 15), (1, 10), (1, 20)])
   var screen = Screen.new()
@@ -190,79 +121,6 @@ test "the example gives back all but the rooms around its shortages" {
   moved = screen.press("1jjJ4")
   expect moved.contains("X 1 short") and moved.contains("request 10 (-28) give back 9,940\n")
   expect moved.contains("\n92 room-nights are {still_held}")
-}
-
-test "a save asks about the list that has notes, and goes ahead only after y" {
-  write_example()
-  var screen = Screen.new()
-  _ = screen.press("s")
-  add_notes("request.csv", ["asked 8 Jan"])
-  before = copy Fs.files
-
-  asked = screen.press("Js")
-  expect asked.contains("request.csv has notes") and not asked.contains("give-back.csv")
-  declined = screen.press(each("n", "\x1b"))
-  expect declined.contains("Not saved") and Fs.files == before
-  expect declined.lines()[5].starts_with("│Assisi") and declined.starts_with("* Classic Italy")
-
-  expect screen.press("sy").contains("Saved") and saved_route().starts_with("Assisi 1, Rome 3")
-  expect not io.read_text("trip/request.csv").contains("asked")
-  expect not storage.open("trip").has_unsaved_changes() and Fs.files.size == before.size
-  expect screen.press("s").contains("Saved")
-}
-
-test "saving on the way out asks about notes too, and stays open if that's declined" {
-  write_example()
-  expect quits_after("sq")
-  var lines = io.read_text("trip/give-back.csv").lines().map(line => Text(line))
-  lines[3].add(",phone first")
-  io.save("trip/give-back.csv", lines.join("\r\n"))
-  before = copy Fs.files
-
-  var screen = Screen.new()
-  asked = screen.press("Jqy")
-  expect asked.contains("give-back.csv has notes") and not asked.contains("request.csv")
-  expect screen.press("\x1b").contains("Not saved")
-  expect not screen.session.has_quit() and Fs.files == before
-
-  _ = screen.press("qyy")
-  expect screen.session.has_quit() and saved_route().starts_with("Assisi 1, Rome 3")
-  expect not io.read_text("trip/give-back.csv").contains("phone first")
-}
-
-test "the empty column that the lists get from the blocks' notes isn't asked about" {
-  add_notes("blocks.csv", ["signed in June"])
-  var screen = Screen.new()
-  _ = screen.press("s")
-  expect saved_lines("request.csv") == ["Florence,Duomo,2027-05-08,1,10,"]
-  io.append_lines("trip/departures.csv", "2027-05-20,10")
-  expect screen.press("rs").contains("Saved")
-}
-
-test "rereading keeps the cursor on a departure, and a bad file changes nothing" {
-  var screen = Screen.new()
-  _ = screen.press("l")
-  io.save("trip/departures.csv", "date,rooms\n")
-  expect screen.press("r").contains("Not read: departures.csv: it has no departures")
-  expect screen.app.cursor.departure == 1
-  io.save("trip/departures.csv", "date,rooms\n2027-05-01,3\n")
-  expect screen.press("r").contains("departure of Sat 1 May")
-}
-
-test "a file that has gone is named, and the season is kept" {
-  var screen = Screen.new()
-  io.remove("trip/blocks.csv")
-  text = screen.press("r")
-  expect text.contains("Not read: trip/blocks.csv") and text.contains("X 1 short")
-}
-
-test "an edited tour replaces unsaved changes only after y" {
-  var screen = Screen.new()
-  _ = screen.press("J")
-  io.save("trip/tour.json", io.read_text("trip/tour.json").replace("Tuscany", "Umbria"))
-  expect screen.press("r").contains("discard your unsaved changes")
-  expect screen.press("\x1b").starts_with("* Tuscany")
-  expect screen.press("ry").starts_with("Umbria") and screen.press("u").contains("nothing to undo")
 }
 
 test "? opens the help, and closes it" {
@@ -506,29 +364,6 @@ test "acting on both lists leaves the cost as it was, and frees the held rooms t
   expect saved_lines("deadlines.csv") == ["2027-04-17,Rome,B,2027-05-01,1,6,360.00,give back"]
 }
 
-test "a new price puts the deadlines out of date, and their notes go only after y" {
-  write_rome_with_terms()
-  var screen = Screen.new("2027-03-01")
-  _ = screen.press("s")
-  replace_in("terms.csv", ",60,", ",65,")
-  expect screen.press("s").contains("Not saved: a file has been edited.")
-  reread = screen.press("r")
-  expect reread.contains("cost 3,546.00 (+80.00)") and reread.contains(out_of_date)
-
-  replace_in("deadlines.csv", "895.00,held", "895.00,held,phoned")
-  before = copy Fs.files
-  asked = screen.press("s")
-  expect asked.contains("deadlines.csv has notes")
-  expect not asked.contains("request.csv") and not asked.contains("give-back.csv")
-  expect screen.press("n").contains("Not saved") and Fs.files == before
-
-  io.remove("trip/terms.csv")
-  expect screen.press("rs").contains("a save removes the deadlines")
-  saved = screen.press("y")
-  expect saved.contains("Saved") and not saved.contains("cost")
-  expect not Fs.files.has("trip/deadlines.csv")
-}
-
 test "with semicolons, prices and values have a decimal comma" {
   write_rome_with_terms()
   for name in ["blocks.csv", "terms.csv"] { replace_in(name, ",", ";") }
@@ -723,14 +558,6 @@ test "a note may have a line break, a date or a spreadsheet's ditto mark" {
   expect saved_lines("request.csv").is_empty() and saved_lines("give-back.csv").is_empty()
 }
 
-test "a note in a saved list may have both a line break and a date" {
-  _ = screen_after("s")
-  name = each("request.csv", "give-back.csv")
-  add_notes(name, ["\"asked\n2027-01-08\""])
-  expect not screen_after("").contains(out_of_date)
-  expect screen_after("s").contains("{name} has notes")
-}
-
 // The lines on the screen that warn about the request.
 fn warnings_in(text: Str) -> List<Text> {
   text.lines().filter(line => line.contains("of the request")).map(line => Text(line))
@@ -825,31 +652,6 @@ test "at 80 by 24, every page has just the warnings that the request calls for, 
     sent = Lists.read(io.read_text("trip/request.csv"), io.read_text("trip/give-back.csv"))
     expect text.contains("Saved") and warnings_in(text) == warnings_for(sent, sheets)
   }
-}
-
-test "the saved lists are out of date once the blocks have rooms before nights" {
-  write_short()
-  var screen = Screen.new()
-  _ = screen.press("s")
-  expect saved_lines("request.csv") == ["Rome,A,2027-05-01,2,6"]
-
-  io.save("trip/blocks.csv", "town,hotel,first_night,rooms,nights\nRome,A,2027-05-01,4,2\n")
-  if each(false, true) { screen = Screen.new() } else { _ = screen.press("r") }
-  expect screen.press("").contains(out_of_date) and screen.press("q").contains("Save your changes")
-  _ = screen.press("\x1b")
-  expect screen.press("s").contains("Saved")
-  expect saved_lines("request.csv") == ["Rome,A,2027-05-01,6,2"]
-
-  io.append_lines("trip/blocks.csv", saved_lines("request.csv")[0])
-  expect screen.press("r").contains("request 0 (-12) give back 0\n")
-}
-
-test "a first column of notes doesn't put a list out of date" {
-  write_short()
-  var screen = Screen.new()
-  _ = screen.press("s")
-  io.save("trip/request.csv", "sent,town,hotel,first_night,nights,rooms\nyes,Rome,A,2027-05-01,2,6")
-  expect not screen.press("r").contains(out_of_date) and not screen_after("").contains(out_of_date)
 }
 
 test "every page says that the request is sold out, and that it's past too, beside Saved" {

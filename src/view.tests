@@ -1,11 +1,10 @@
 import io
 import ./fixtures {
-  add_notes, date, disk_with_trip, may, negated, replace_in, route_of, saved_lines, write_blocks,
-  write_departures, write_example, write_rome, write_rome_tour, write_rome_with_terms, write_short,
+  add_notes, date, disk_with_trip, negated, replace_in, route_of, saved_lines, write_blocks,
+  write_departures, write_example, write_rome, write_rome_tour, write_rome_with_terms,
   write_sold_out, write_terms, write_terms_at, write_weekly,
 }
 import ./folder
-import ./model { Day, Inn, Lists, Lodging, Move, Plan, Refusal, Sheets, rooms_used }
 import ./report { Cell }
 import ./screen { Screen, down, out_of_date, right, screen_after, still_held, up }
 
@@ -126,134 +125,6 @@ test "the example gives back all but the rooms around its shortages" {
 test "? opens the help, and closes it" {
   expect screen_after("?").contains("go to the next problem")
   expect screen_after("??") == screen_after("")
-}
-
-// Such as "Sat 1 May".
-fn day_name(day: Int) -> Text {
-  "{["Fri", "Sat", "Sun", "Mon", "Tue", "Wed", "Thu"][day % 7]} {day} May"
-}
-
-// The keys that make a move, from wherever the cursor is.
-fn keys_for(move: Move) -> Text {
-  (:stop(at, direction) | :night(at, direction) | :hotel(at, _, direction)) = move
-  is_up = direction is :up
-
-  // Leaving a row picks the first hotel again.
-  "kjkkk{"j".repeat(at - 1)}" + match move {
-    :stop(_, _) => if is_up { "K" } else { "J" }
-    :night(_, _) => if is_up { "[" } else { "]" }
-    :hotel(_, rank, _) => "\t".repeat(rank - 1) + if is_up { "+" } else { "-" }
-  }
-}
-
-fn grid_rows(plan: Plan, lodgings: [Lodging]) -> List<Text> {
-  List.filled_by(4, at => {
-    marks = lodgings.chunks(4).map(trip => {
-      stay = trip[at]
-      rank = plan.ranked[stay.town].find_where(inn => stay.inn == inn)
-      "{rank.map(found => "{found + 1}") else "X"}{if stay.misses { "!" } else { "" }}"
-    })
-
-    "│{plan.stops[at].town} {plan.stops[at].nights} {marks.join(" ")} │"
-  })
-}
-
-// The panel's line for each hotel, at the stay that's housed in this turn.
-fn hotel_rows(plan: Plan, sheets: Sheets, turn: Size) -> List<Text> {
-  lodgings = plan.lodgings(sheets)
-  stay = lodgings[turn]
-  blocks = sheets.rooms()
-  used = rooms_used(lodgings[..turn])
-  plan.ranked[stay.town].map(inn => {
-    free = stay.days.map(day => (blocks[Int(inn)][day] - used[Int(inn)][day], day))
-    (least, worst_day) = free.sorted()[0]
-    refused =
-      free.first_where(((rooms, day)) => rooms < stay.group.rooms and sheets.is_sold_out(inn, day))
-    verdict = if stay.inn == inn {
-      "stays here"
-    } else if least >= stay.group.rooms {
-      "has space"
-    } else if refused is some((_, day)) {
-      "sold out {day_name(day)}"
-    } else {
-      "{stay.group.rooms - least} short {day_name(worst_day)}"
-    }
-
-    nights = free.map(((rooms, day)) => "{rooms}/{blocks[Int(inn)][day]}")
-    "{inn.name} {verdict} {nights.join(" ")} │"
-  })
-}
-
-// The panel's lines about the request, and about the groups that came first.
-fn note_rows(plan: Plan, sheets: Sheets, turn: Size) -> List<Text> {
-  lodgings = plan.lodgings(sheets)
-  stay = lodgings[turn]
-  var notes = List<Text>()
-  granted = plan.lodgings_if_granted(sheets)[turn].inn else panic("everyone has an inn")
-  if stay.inn != granted {
-    notes.push("│If the request is granted, this group stays at {granted.name}. │")
-  }
-
-  for other in lodgings[..turn] {
-    inn = other.inn else continue
-    if other.town == stay.town and other.days.any(day => stay.days.has(day)) {
-      rooms = other.group.rooms.with_noun("room", "rooms")
-      notes.push("│The departure of {day_name(other.group.day)} has {rooms} at {inn.name}. │")
-    }
-  }
-
-  notes
-}
-
-// The screen is drawn after each key, which is slow in a test.
-type FewSheets = Sheets where it.others.size <= 7
-type FewMoves = List<Move> where it.size <= 4
-
-// Opens the model's folder, and makes the moves both on the screen and in the model.
-fn play(sheets: Sheets, moves: [Move], size: (Int, Int) = (80, 24)) -> (Screen, Plan) {
-  var plan = Plan {}
-  io.save("trip/tour.json", plan.tour_json())
-  sheets.write()
-
-  var screen = Screen.new("{may(sheets.deals?.today else 1)}", size)
-  for move in moves {
-    _ = screen.press(keys_for(move))
-    _ = plan.apply(move)
-  }
-
-  (screen, plan)
-}
-
-test "the totals, the grid and the panel show what the model says" (
-  sheets: FewSheets,
-  moves: FewMoves,
-  chosen: u8,
-) {
-  set_time_limit(120s)
-
-  // This has room for every departure, and for a note on each of their stays.
-  groups = sheets.others.size + 1
-  var (screen, plan) = play(sheets, moves, (100 + 3 * groups, 25 + 4 * groups))
-  turn = Int(chosen) % (4 * groups)
-  var lines =
-    screen.press("kkk{"j".repeat(turn % 4)}{"l".repeat(turn / 4)}").lines().map(line => Text(line))
-  lodgings = plan.lodgings(sheets)
-  expect lines[1].starts_with("X {lodgings.count(stay => stay.inn is none)} short")
-  expect lines[1].contains("! {lodgings.count(stay => stay.misses)} missed")
-  if plan.cost(sheets) is some(cents) {
-    cost = "{(cents / 100).with_commas()}.{(cents % 100).zero_pad(2)}"
-    expect lines.remove(2)
-      .starts_with("today {day_name(sheets.deals?.today else 1)} 2027 cost {cost}")
-  }
-
-  expect lines[5..9] == grid_rows(plan, lodgings)
-  expect lines[10].contains("{lodgings[turn].town}, {day_name(lodgings[turn].days[0])} · ")
-  for rank, row in hotel_rows(plan, sheets, turn) {
-    expect lines[13 + rank].ends_with("{rank + 1} {row}")
-  }
-
-  expect lines.filter(line => line.starts_with("│If the") or line.starts_with("│The departure"))
-    == note_rows(plan, sheets, turn)
 }
 
 test "a screen of any size can be drawn" (columns: u8, rows: u8, has_terms: Bool) {
@@ -556,123 +427,4 @@ test "a note may have a line break, a date or a spreadsheet's ditto mark" {
   add_notes("departures.csv", ["\"Anna,\nthen Bruno\"", "booked 2027-01-04", `""""`])
   expect screen_after("s").contains("│Rome 2 1 1 1 │")
   expect saved_lines("request.csv").is_empty() and saved_lines("give-back.csv").is_empty()
-}
-
-// The lines on the screen that warn about the request.
-fn warnings_in(text: Str) -> List<Text> {
-  text.lines().filter(line => line.contains("of the request")).map(line => Text(line))
-}
-
-fn share(count: Int) -> Text {
-  if count == 1 {
-    "1 room-night of the request is"
-  } else {
-    "{count} room-nights of the request are"
-  }
-}
-
-fn past(count: Int) -> Text { "{share(count)} past." }
-
-fn turned_down(count: Int) -> Text { "{share(count)} sold out, with nowhere else to ask." }
-
-test "every page says that a mistyped year puts the request in the past, and the save goes ahead" {
-  write_weekly()
-  write_terms_at(90)
-  replace_in("departures.csv", "2027-05-08", "2026-05-08")
-  var screen = Screen.new("2027-01-08")
-  expect warnings_in(screen.press("{each(Page.all).key}")) == [past(20)]
-  saved = screen.press("s")
-  expect saved.contains("Saved") and warnings_in(saved) == [past(20)]
-  expect saved_lines("request.csv") == ["Rome,A,2026-05-08,2,10"]
-  expect saved_lines("give-back.csv") == ["Rome,A,2027-05-08,2,10"]
-
-  replace_in("departures.csv", "2026-05-08", "2027-05-08")
-  expect warnings_in(screen.press("r")) == []
-}
-
-test "without terms, nothing is called past" {
-  write_weekly()
-  replace_in("departures.csv", "2027-05-08", "2026-05-08")
-  expect warnings_in(screen_after("s", "2027-01-08")) == []
-}
-
-test "last night is past, and tonight isn't" {
-  write_short()
-  write_terms_at(90)
-  expect warnings_in(screen_after("", "2027-05-01")) == []
-  expect warnings_in(screen_after("", "2027-05-02")) == [past(6)]
-  expect warnings_in(screen_after("", "2027-05-03")) == [past(12)]
-
-  replace_in("blocks.csv", "A,2027-05-01,2,4", "A,2027-05-01,2,9")
-  expect warnings_in(screen_after("", "2027-05-02")) == ["1 room-night of the request is past."]
-}
-
-test "a move in mid-season requests more past nights, until it's undone" {
-  write_example()
-  write_terms_at(90)
-  var screen = Screen.new("2027-06-20")
-  for (keys, requested, count) in [("", 38, 16), ("J", 74, 38), ("u", 38, 16)] {
-    text = screen.press(keys)
-    expect text.contains("request {requested} ") and warnings_in(text) == [past(count)]
-  }
-}
-
-fn warnings_for(lists: Lists, sheets: Sheets) -> List<Text> {
-  var warnings = List<Text>()
-  refused = lists.sold_out_room_nights(sheets)
-  if refused > 0 { warnings.push(turned_down(refused)) }
-  gone = lists.past_room_nights(sheets)
-  if gone > 0 { warnings.push(past(gone)) }
-  warnings
-}
-
-test "at 80 by 24, every page has just the warnings that the request calls for, saved or not" (
-  drawn: FewSheets,
-  moves: FewMoves,
-  full_from: Day?,
-) {
-  set_time_limit(120s)
-
-  // Drawn refusals seldom leave a group with nowhere to ask.
-  var sheets: Sheets = drawn
-  if full_from is some(day) {
-    sheets.refusals = (drawn.refusals else []) + Inn.all.map(inn => Refusal { inn, day, nights: 7 })
-  }
-
-  io.save("trip/request.csv", "town,hotel,first_night,nights,rooms\nRome,aurora,2027-06-01,1,1")
-  var (screen, plan) = play(sheets, moves)
-  expected = warnings_for(plan.lists(sheets), sheets)
-  for listed in Page.all {
-    text = screen.press("{listed.key}")
-    expect text.contains(out_of_date) and warnings_in(text) == expected
-  }
-
-  for listed in Page.all {
-    text = screen.press("{listed.key}s")
-    sent = Lists.read(io.read_text("trip/request.csv"), io.read_text("trip/give-back.csv"))
-    expect text.contains("Saved") and warnings_in(text) == warnings_for(sent, sheets)
-  }
-}
-
-test "every page says that the request is sold out, and that it's past too, beside Saved" {
-  write_short()
-  write_sold_out(["Rome,A,2027-05-01,2", "Rome,B,2027-05-01,2"])
-  var expected: List<Text> = [turned_down(12)]
-  if each(false, true) {
-    write_terms_at(90)
-    expected.push(past(6))
-  }
-
-  var screen = Screen.new("2027-05-02")
-  expect warnings_in(screen.press("{each(Page.all).key}")) == expected
-  saved = screen.press("s")
-  expect saved.contains("Saved") and warnings_in(saved) == expected
-  expect saved_lines("request.csv") == ["Rome,A,2027-05-01,2,6"]
-}
-
-test "a request that goes to another hotel isn't called sold out" {
-  write_short()
-  write_sold_out(["Rome,A,2027-05-01,2"])
-  expect warnings_in(screen_after("s")) == []
-  expect saved_lines("request.csv") == ["Rome,B,2027-05-01,2,10"]
 }

@@ -1,6 +1,8 @@
+import io
 import system { FakeDisk }
-import ./fixtures { disk_with_trip, stay_of, write_example }
+import ./fixtures { disk_with_trip, negated, saved_lines, stay_of, write_example, write_rome }
 import ./rooms { date_of }
+import ./screen { Screen, still_held }
 import ./storage
 
 with Fs, Disk, FileInfo, FileControl = disk_with_trip()
@@ -50,4 +52,51 @@ test "the example holds a few nights in three towns, in each of their hotels" {
         == days.map(day => "2027-{day}")
     }
   }
+}
+
+test "giving back the listed rooms costs no group its hotel if one hotel agrees and one refuses" {
+  write_rome(1, 1, [("A", 10), ("B", 5), ("C", 10)], [(1, 15), (1, 10), (1, 20)])
+  var screen = Screen.new()
+  _ = screen.press("s")
+  expect saved_lines("request.csv") == ["Rome,A,2027-05-01,1,5", "Rome,B,2027-05-01,1,25"]
+
+  for line in saved_lines("give-back.csv") { io.append_lines("trip/blocks.csv", negated(line)) }
+  io.append_lines("trip/blocks.csv", "Rome,A,2027-05-01,1,5")
+  expect screen.press("r").contains("│Rome 1 1 3 X │")
+}
+
+test "a shortage holds the nights of the stays that lead to it, until it's settled" {
+  write_rome(2, 10, [("A", 10), ("B", 6)], [(1, 10), (2, 8), (3, 5), (4, 5), (6, 4)])
+  var screen = Screen.new()
+  expect screen.press("s").contains("│Rome 2 1 X 1 1 1 │")
+  text = screen.press("4")
+  expect text.contains("give back 72\n") and text.contains("\n40 room-nights are {still_held}")
+  expect saved_lines("request.csv") == ["Rome,B,2027-05-02,2,2"]
+  expect saved_lines("give-back.csv")
+    == ["Rome,A,2027-05-06,2,6", "Rome,A,2027-05-08,3,10", "Rome,B,2027-05-06,5,6"]
+
+  io.append_lines("trip/blocks.csv", "Rome,B,2027-05-02,2,2")
+  settled = screen.press("rs")
+  expect settled.contains("X 0 short") and settled.contains("give back 100\n")
+  expect not settled.contains("held")
+  expect saved_lines("give-back.csv") == [
+    "Rome,A,2027-05-03,1,5",
+    "Rome,A,2027-05-05,1,5",
+    "Rome,A,2027-05-06,2,6",
+    "Rome,A,2027-05-08,3,10",
+    "Rome,B,2027-05-01,1,6",
+    "Rome,B,2027-05-04,7,6",
+  ]
+}
+
+test "the example gives back all but the rooms around its shortages" {
+  write_example()
+  var screen = Screen.new()
+  text = screen.press("4")
+  expect text.contains("X 3 short ! 14 missed request 38 give back 9,924\n")
+  expect text.contains("\n176 room-nights are {still_held}")
+
+  moved = screen.press("1jjJ4")
+  expect moved.contains("X 1 short") and moved.contains("request 10 (-28) give back 9,940\n")
+  expect moved.contains("\n92 room-nights are {still_held}")
 }

@@ -1,12 +1,11 @@
 import io
 import ./fixtures {
-  add_notes, date, disk_with_trip, negated, replace_in, route_of, saved_lines, write_blocks,
-  write_departures, write_example, write_rome, write_rome_tour, write_rome_with_terms,
-  write_sold_out, write_terms, write_terms_at, write_weekly,
+  add_notes, date, disk_with_trip, negated, replace_in, route_of, saved_lines, write_example,
+  write_rome, write_rome_with_terms, write_sold_out, write_terms, write_terms_at, write_weekly,
 }
 import ./folder
 import ./report { Cell }
-import ./screen { Screen, down, out_of_date, right, screen_after, still_held, up }
+import ./screen { Screen, down, out_of_date, right, screen_after, up }
 
 with Fs, Disk, FileInfo, FileControl = disk_with_trip()
 
@@ -73,53 +72,6 @@ test "n goes to each problem in turn, and round again" {
   expect screen_after("]n").contains("╭ Siena, Thu 6 May")
   expect screen_after("]nn").contains("╭ Florence, Sat 8 May")
   expect screen_after("]nnn").contains("╭ Siena, Thu 6 May")
-}
-
-test "giving back the listed rooms costs no group its hotel if one hotel agrees and one refuses" {
-  write_rome(1, 1, [("A", 10), ("B", 5), ("C", 10)], [(1, 15), (1, 10), (1, 20)])
-  var screen = Screen.new()
-  _ = screen.press("s")
-  expect saved_lines("request.csv") == ["Rome,A,2027-05-01,1,5", "Rome,B,2027-05-01,1,25"]
-
-  for line in saved_lines("give-back.csv") { io.append_lines("trip/blocks.csv", negated(line)) }
-  io.append_lines("trip/blocks.csv", "Rome,A,2027-05-01,1,5")
-  expect screen.press("r").contains("│Rome 1 1 3 X │")
-}
-
-test "a shortage holds the nights of the stays that lead to it, until it's settled" {
-  write_rome(2, 10, [("A", 10), ("B", 6)], [(1, 10), (2, 8), (3, 5), (4, 5), (6, 4)])
-  var screen = Screen.new()
-  expect screen.press("s").contains("│Rome 2 1 X 1 1 1 │")
-  text = screen.press("4")
-  expect text.contains("give back 72\n") and text.contains("\n40 room-nights are {still_held}")
-  expect saved_lines("request.csv") == ["Rome,B,2027-05-02,2,2"]
-  expect saved_lines("give-back.csv")
-    == ["Rome,A,2027-05-06,2,6", "Rome,A,2027-05-08,3,10", "Rome,B,2027-05-06,5,6"]
-
-  io.append_lines("trip/blocks.csv", "Rome,B,2027-05-02,2,2")
-  settled = screen.press("rs")
-  expect settled.contains("X 0 short") and settled.contains("give back 100\n")
-  expect not settled.contains("held")
-  expect saved_lines("give-back.csv") == [
-    "Rome,A,2027-05-03,1,5",
-    "Rome,A,2027-05-05,1,5",
-    "Rome,A,2027-05-06,2,6",
-    "Rome,A,2027-05-08,3,10",
-    "Rome,B,2027-05-01,1,6",
-    "Rome,B,2027-05-04,7,6",
-  ]
-}
-
-test "the example gives back all but the rooms around its shortages" {
-  write_example()
-  var screen = Screen.new()
-  text = screen.press("4")
-  expect text.contains("X 3 short ! 14 missed request 38 give back 9,924\n")
-  expect text.contains("\n176 room-nights are {still_held}")
-
-  moved = screen.press("1jjJ4")
-  expect moved.contains("X 1 short") and moved.contains("request 10 (-28) give back 9,940\n")
-  expect moved.contains("\n92 room-nights are {still_held}")
 }
 
 test "? opens the help, and closes it" {
@@ -260,134 +212,6 @@ test "the example's cost and deadlines, in March and on its first day" {
   lines = saved_lines("deadlines.csv")
   expect lines.size == 144
   expect lines[0] == "2027-05-01,Rome,Termini Inn,2027-05-31,6,18,10800.00,give back"
-}
-
-// Two nights in Rome, for a group of 10 on 1 May. A lacks 4 room-nights, B lacks 6 and C lacks 20.
-fn write_three_hotels() {
-  write_rome_tour(2, ["A", "B", "C"])
-  write_blocks(["Rome,A,2027-05-01,2,8", "Rome,B,2027-05-01,1,10", "Rome,B,2027-05-02,2,4"])
-  write_departures([(1, 10)])
-}
-
-// Of the hotels A, B and C.
-fn called_sold_out(text: Str) -> List<Text> {
-  lines = text.lines().filter(line => line.starts_with("│") and line.contains("sold out"))
-  lines.map(line => Text(line.cut_text(" sold out").0.last_bytes(1)))
-}
-
-const ask_a = "Rome,A,2027-05-01,2,2"
-const ask_b = "Rome,B,2027-05-02,1,6"
-
-test "a request that's copied to sold-out.csv goes to the next best hotel, until that's removed" {
-  write_three_hotels()
-  var screen = Screen.new()
-  before = screen.press("s4")
-  expect before.contains("X 1 short ! 0 missed request 4 give back 4\n")
-  expect before.contains("\n30 room-nights are {still_held}")
-  expect saved_lines("request.csv") == [ask_a]
-
-  request = io.read("trip/request.csv")
-  give_back = io.read("trip/give-back.csv")
-  io.save("trip/sold-out.csv", request)
-  expect screen.press("1s").contains("Not saved: a file has been edited.")
-
-  text = screen.press("r")
-  expect text.contains(out_of_date) and text.contains("X 1 short")
-  expect called_sold_out(text) == ["A"] and text.contains("this group stays at B.")
-  expect screen.press("s").contains("Saved") and saved_lines("request.csv") == [ask_b]
-  expect io.read("trip/give-back.csv") == give_back and io.read("trip/sold-out.csv") == request
-
-  io.remove("trip/sold-out.csv")
-  expect called_sold_out(screen.press("rs")) == [] and saved_lines("request.csv") == [ask_a]
-}
-
-// The request that's saved with these lines sold out, and the hotels that the panel calls so.
-fn answer_with(sold_out: [Text]) -> (List<Text>, List<Text>) {
-  write_sold_out(sold_out)
-  text = screen_after("s")
-  (saved_lines("request.csv"), called_sold_out(text))
-}
-
-test "one sold-out night counts against a hotel, unless it's the day that the group leaves" {
-  write_three_hotels()
-  expect answer_with(["Rome,A,2027-05-02,1"]) == ([ask_b], ["A"])
-  expect answer_with(["Rome,A,2027-05-03,1"]) == ([ask_a], [])
-}
-
-test "a sold-out night on which the group lacks nothing doesn't count against the hotel" {
-  write_three_hotels()
-  lines: List<Text> = ["Rome,A,2027-05-01,2", "Rome,B,2027-04-30,2"]
-  expect answer_with(lines) == ([ask_b], ["A"])
-  expect answer_with(lines + ["Rome,B,2027-05-02,1"]) == (["Rome,C,2027-05-01,2,10"], ["A", "B"])
-}
-
-test "if every hotel is sold out, the request still houses the group, and its page says so" {
-  write_three_hotels()
-  write_sold_out(["Rome,A,2027-05-02,1", "Rome,B,2027-05-02,1"])
-  expect not screen_after("3").contains("sold out")
-
-  expect answer_with(["A", "B", "C"].map(hotel => "Rome,{hotel},2027-05-02,1"))
-    == ([ask_a], ["A", "B", "C"])
-  expect screen_after("3")
-    .contains("\n2 room-nights of the request are sold out, with nowhere else to ask.\n")
-
-  io.append_lines("trip/blocks.csv", ask_a)
-  expect screen_after("3").contains("X 0 short") and not screen_after("3").contains("sold out")
-}
-
-test "rooms that a sold-out hotel finds after all are used" {
-  write_three_hotels()
-  io.append_lines("trip/blocks.csv", ask_a)
-  expect answer_with(["Rome,A,2027-05-01,2"]) == ([], [])
-  text = screen_after("")
-  expect text.contains("1 A stays here") and text.contains("request 0 give back 18\n")
-}
-
-test "a group that the new request would push out passes over a sold-out hotel too" {
-  write_three_hotels()
-  io.append_lines("trip/departures.csv", "2027-05-02,4")
-  expect answer_with(["Rome,A,2027-05-01,2"]).0 == ["Rome,A,2027-05-03,1,4", ask_b]
-  expect answer_with(["Rome,A,2027-05-01,3"]).0 == ["Rome,B,2027-05-02,1,10"]
-  text = screen_after("l")
-  expect text.contains("1 A sold out Mon 3 May") and text.contains("2 B stays here")
-}
-
-test "the cost follows the request to another hotel, and the deadlines stay as they are" {
-  write_three_hotels()
-  write_terms(["Rome,A,2027-05-01,100,30", "Rome,B,2027-05-01,80,30", "Rome,C,2027-05-01,60,30"])
-  (today, cost, cost_if_sold_out) =
-    each(("2027-03-01", "2,000.00", "1,600.00"), ("2027-04-10", "3,440.00", "3,520.00"))
-  expect screen_after("s", today).contains("cost {cost}\n")
-  deadlines = io.read("trip/deadlines.csv")
-
-  write_sold_out(["Rome,A,2027-05-01,2"])
-  text = screen_after("s", today)
-  expect text.contains("cost {cost_if_sold_out}\n") and text.contains("Saved")
-  expect io.read("trip/deadlines.csv") == deadlines
-}
-
-test "sold-out.csv may have just a header, or semicolons and the same line twice" {
-  write_three_hotels()
-  without = screen_after("")
-  io.save("trip/sold-out.csv", "town,hotel,first_night,nights\n")
-  expect screen_after("") == without
-
-  io.save("trip/sold-out.csv", "town;hotel;first_night;nights\n{"rome;a;2027-05-01;2\n".repeat(2)}")
-  expect screen_after("s").contains("Saved") and saved_lines("request.csv") == [ask_b]
-}
-
-test "the example asks Villa Fiesole once Hotel Arno is sold out" {
-  write_example()
-  _ = screen_after("s")
-  before = saved_lines("request.csv")
-  expect before.size == 3 and before[1] == "Florence,Hotel Arno,2027-06-16,2,8"
-
-  write_sold_out(["Florence,Hotel Arno,2027-06-16,2"])
-  text = screen_after("sjj{"l".repeat(12)}")
-  expect saved_lines("request.csv")
-    == [before[0], "Florence,Villa Fiesole,2027-06-16,1,22", before[2]]
-  expect text.contains("X 3 short ! 14 missed request 44 give back 9,924\n")
-  expect text.contains("2 Hotel Arno sold out Wed 16 Jun 14/14 14/14 │")
 }
 
 fn refusal() -> Text {

@@ -2,10 +2,12 @@
 import io
 import system { FakeDisk }
 import time { Date }
+import ./folder
 import ./housing { Stay }
 import ./rooms { RoomCounts }
 import ./season { Departure, Season }
 import ./sold_out { SoldOut }
+import ./storage
 import ./tour { Hotel, Stop, Tour, Town }
 import ./tour_file
 import ./visits { Visit }
@@ -178,6 +180,12 @@ pub fn saved_lines(name: Str) -> List<Text> {
 }
 
 pub fn saved_route() -> Text { route_of(tour_file.read(io.read("trip/tour.json"))) }
+
+// Why the folder can't be opened, or "none".
+pub fn refusal() -> Text {
+  _ = storage.open("trip", date("2027-01-08")) catch folder.BadFile(bad) { return bad.text() }
+  "none"
+}
 
 const example_files = embed "../example/"
 

@@ -1,5 +1,8 @@
 import io
-import ./fixtures { disk_with_trip, write_example, write_long_stay, write_rome_with_terms }
+import ./fixtures {
+  disk_with_trip, write_blocks, write_departures, write_example, write_long_stay, write_rome_tour,
+  write_rome_with_terms,
+}
 import ./screen { Screen, end, screen_after }
 
 with Fs, Disk, FileInfo, FileControl = disk_with_trip()
@@ -8,6 +11,13 @@ test "the grid shows each group's hotel, the shortages and the closed days" {
   text = screen_after("")
   expect text.contains("X 1 short ! 1 missed request 10 give back 1,150")
   expect text.contains("│Town Nights 4 5 │\n│Rome 2 1 2 │\n│Siena 1 1 1 │\n│Florence 2 1 X! │")
+}
+
+test "a rank of more than two digits is shown as ++" {
+  write_rome_tour(2, List.filled_by(100, at => "H{at + 1}"))
+  write_blocks(["Rome,H99,2027-05-01,2,10", "Rome,H100,2027-05-01,2,10"])
+  write_departures([(1, 10), (1, 10), (1, 10)])
+  expect screen_after("").contains("│Rome 2 99 ++ X │")
 }
 
 test "a grid that doesn't fit scrolls, and says which part it shows" {

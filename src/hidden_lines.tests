@@ -1,18 +1,11 @@
 // No line of a sheet is lost inside another line's note.
 import io
 import ./fixtures {
-  add_notes, date, disk_with_trip, saved_lines, write_sold_out, write_terms, write_weekly,
+  add_notes, disk_with_trip, refusal, saved_lines, write_sold_out, write_terms, write_weekly,
 }
-import ./folder
 import ./screen { Screen, screen_after }
-import ./storage
 
 with Fs, Disk, FileInfo, FileControl = disk_with_trip()
-
-fn refusal() -> Text {
-  _ = storage.open("trip", date("2027-01-08")) catch folder.BadFile(bad) { return bad.text() }
-  "none"
-}
 
 test "ditto marks in the departures are refused, and then a save changes no file" {
   write_weekly()

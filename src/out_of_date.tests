@@ -1,6 +1,9 @@
 // When the screen says that the saved lists are out of date.
 import io
-import ./fixtures { disk_with_trip, replace_in, saved_lines, write_rome_with_terms, write_short }
+import ./fixtures {
+  add_notes, disk_with_trip, replace_in, saved_lines, write_blocks, write_rome_with_terms,
+  write_short, write_terms_at,
+}
 import ./screen { Screen, out_of_date, screen_after }
 
 with Fs, Disk, FileInfo, FileControl = disk_with_trip()
@@ -64,4 +67,38 @@ test "a new price puts the deadlines out of date, and their notes go only after 
   saved = screen.press("y")
   expect saved.contains("Saved") and not saved.contains("cost")
   expect not Fs.files.has("trip/deadlines.csv")
+}
+
+// Leaves one line in deadlines.csv, and none in request.csv.
+fn save_spare_rooms() {
+  write_short()
+  write_blocks(["Rome,A,2027-05-01,2,14"])
+  write_terms_at(90)
+  _ = screen_after("s", "2027-03-01")
+  expect saved_lines("deadlines.csv") == ["2027-04-01,Rome,A,2027-05-01,2,4,720.00,give back"]
+}
+
+test "the deadlines aren't out of date with their columns in another order" {
+  save_spare_rooms()
+  lines = io.read_text("trip/deadlines.csv")
+    .lines()
+    .map(line => { line.split(',').list().reversed().join(",") })
+
+  io.save("trip/deadlines.csv", lines.join("\n"))
+  expect not screen_after("", "2027-03-01").contains(out_of_date)
+}
+
+test "the deadlines aren't out of date for a note with a line break and a date, but s asks" {
+  save_spare_rooms()
+  add_notes("deadlines.csv", ["\"phoned\n2027-03-01\""])
+  var screen = Screen.new("2027-03-01")
+  expect not screen.press("").contains(out_of_date)
+  expect screen.press("s").contains("deadlines.csv has notes")
+}
+
+test "a list with no lines is out of date with its columns in another order, and s doesn't ask" {
+  save_spare_rooms()
+  io.save("trip/request.csv", "town,hotel,first_night,rooms,nights")
+  var screen = Screen.new("2027-03-01")
+  expect screen.press("").contains(out_of_date) and screen.press("s").contains("Saved")
 }

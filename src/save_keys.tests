@@ -1,6 +1,10 @@
 // Saving, quitting and reading again, as the planner meets them: s, q, r and their questions.
+import file_details
 import io
-import ./fixtures { add_notes, disk_with_trip, saved_lines, saved_route, write_example }
+import ./fixtures {
+  add_notes, disk_with_trip, replace_in, saved_lines, saved_route, write_example, write_short,
+  write_sold_out, write_terms_at,
+}
 import ./screen { Screen, out_of_date, screen_after }
 import ./storage
 
@@ -141,4 +145,32 @@ test "an edited tour replaces unsaved changes only after y" {
   expect screen.press("r").contains("discard your unsaved changes")
   expect screen.press("\x1b").starts_with("* Tuscany")
   expect screen.press("ry").starts_with("Umbria") and screen.press("u").contains("nothing to undo")
+}
+
+test "an edited tour is read without asking once the changes are undone, and starts afresh" {
+  write_short()
+  write_terms_at(90)
+  write_sold_out([])
+  var screen = Screen.new("2027-03-01")
+  _ = screen.press("-u")
+  replace_in("tour.json", `"nights": 2`, `"nights": 1`)
+
+  text = screen.press("r")
+  expect text.contains(
+    "Read the tour, the departures, the blocks, the terms and sold-out.csv again."
+  )
+  expect screen.app.dialog is none
+  expect text.contains("request 6 give back") and text.contains("cost 900.00\n")
+  expect screen.press("U").contains("There's nothing to redo.")
+}
+
+test "terms.csv and sold-out.csv count as missing if they're links that lead nowhere" {
+  write_short()
+  for name in ["terms.csv", "sold-out.csv"] { file_details.make_symlink("gone.csv", "trip/{name}") }
+
+  var screen = Screen.new("2027-05-03")
+  text = screen.press("")
+  expect not text.contains("cost") and not text.contains("of the request")
+  expect screen.press("s").contains("Saved") and not Fs.files.has("trip/deadlines.csv")
+  expect saved_lines("request.csv") == ["Rome,A,2027-05-01,2,6"]
 }

@@ -12,6 +12,7 @@ pub const still_held = "held until the shortages are settled."
 pub const out_of_date = "The saved lists are out of date"
 pub const down = "\x1b[B"
 pub const right = "\x1b[C"
+pub const home = "\x1b[H"
 pub const end = "\x1b[F"
 
 pub data Screen { app: App, session: ui.Session }

@@ -1,7 +1,7 @@
 import io
 import ./fixtures {
-  disk_with_trip, saved_lines, write_blocks, write_departures, write_example, write_rome_tour,
-  write_sold_out, write_terms,
+  disk_with_trip, refusal, replace_in, saved_lines, write_blocks, write_departures, write_example,
+  write_rome_tour, write_short, write_sold_out, write_terms,
 }
 import ./screen { Screen, out_of_date, screen_after, still_held }
 
@@ -119,6 +119,16 @@ test "sold-out.csv may have just a header, or semicolons and the same line twice
 
   io.save("trip/sold-out.csv", "town;hotel;first_night;nights\n{"rome;a;2027-05-01;2\n".repeat(2)}")
   expect screen_after("s").contains("Saved") and saved_lines("request.csv") == [ask_b]
+}
+
+test "a line of the request only fits a sold-out.csv that has the same columns" {
+  write_short()
+  write_sold_out(["Rome,A,2027-05-01,2,6"])
+  expect refusal().starts_with("sold-out.csv: ") and refusal().contains("line 2")
+
+  replace_in("sold-out.csv", "nights", "nights,rooms")
+  expect screen_after("s").contains("Saved")
+  expect saved_lines("request.csv") == ["Rome,B,2027-05-01,2,10"]
 }
 
 test "the example asks Villa Fiesole once Hotel Arno is sold out" {

@@ -1,6 +1,6 @@
 import io
-import ./fixtures { disk_with_trip, write_long_stay }
-import ./screen { Screen, screen_after }
+import ./fixtures { disk_with_trip, write_example, write_long_stay, write_sold_out, write_terms_at }
+import ./screen { Screen, end, screen_after }
 
 with Fs, Disk, FileInfo, FileControl = disk_with_trip()
 
@@ -55,4 +55,14 @@ test "a short stay says where the request would put it, and what's closed" {
 
 test "a stop that's too short for a visit says so" {
   expect screen_after("jj[j").contains("Uffizi is on day 3, after the group has left.")
+}
+
+test "a full panel leaves out a hotel, until Tab picks it" {
+  write_example()
+  write_terms_at(90)
+  write_sold_out(["Rome,Termini Inn,2027-07-05,3"])
+  var screen = Screen.new("2027-03-01")
+  full = screen.press(end)
+  expect full.contains("│Hotels 1–2 of 3 ") and not full.contains("3 Termini Inn")
+  expect screen.press("\t\t").contains("▸3 Termini Inn sold out Mon 5 Jul")
 }

@@ -1,6 +1,6 @@
-import ./fixtures { disk_with_trip, route_of, write_rome, write_terms_at }
+import ./fixtures { disk_with_trip, route_of, write_example, write_rome, write_terms_at }
 import ./report { Cell }
-import ./screen { Screen, down, right, screen_after, up }
+import ./screen { Screen, down, end, home, right, screen_after, up }
 
 with Fs, Disk, FileInfo, FileControl = disk_with_trip()
 
@@ -10,6 +10,13 @@ test "the cursor stops at the edges" {
   expect screen.app.cursor == Cell { departure: 0, stop: 0 }
   _ = screen.press("{down}jj{right}l")
   expect screen.app.cursor == Cell { departure: 1, stop: 2 }
+}
+
+test "End goes to the last departure, and Home to the first" {
+  write_example()
+  var screen = Screen.new()
+  expect screen.press("Ju{end}").contains("· departure of Mon 5 Jul 2027 ·")
+  expect screen.press(home).contains("· departure of Sat 1 May 2027 ·")
 }
 
 test "Tab picks each of the town's hotels in turn" {
@@ -32,6 +39,17 @@ test "a repeated key carries a stop or a night along" {
 
 test "ranking a hotel higher moves the first group into it" {
   for keys in ["\t+", "-"] { expect screen_after(keys).contains("1 Borgo stays here") }
+}
+
+test "= is the same as +, and Shift with the down arrow is the same as J" {
+  write_example()
+  var screen = Screen.new()
+  ranked = screen.press("\t=")
+  expect ranked.contains("▸1 Casa Trastevere") and ranked == screen_after("\t+")
+
+  moved = screen.press("u\x1b[1;2B")
+  expect moved.lines()[5].starts_with("│Assisi") and moved == screen_after("\t+uJ")
+  expect moved.contains("X 6 short") and moved.contains("request 74 ")
 }
 
 test "the totals show what the last change did" {
@@ -67,6 +85,13 @@ test "n goes to each problem in turn, and round again" {
   expect screen_after("]n").contains("╭ Siena, Thu 6 May")
   expect screen_after("]nn").contains("╭ Florence, Sat 8 May")
   expect screen_after("]nnn").contains("╭ Siena, Thu 6 May")
+}
+
+test "Escape goes back to the plan" {
+  write_example()
+  var screen = Screen.new()
+  expect screen.press("4").contains("Rooms to give back")
+  expect screen.press("\x1b") == screen_after("")
 }
 
 test "? opens the help, and closes it" {

@@ -1,4 +1,5 @@
 // The state of the interface, and what the planner can do to it. It knows nothing of the screen.
+import ./csv_file { Header }
 import ./folder { Contents, ListFile, Sources }
 import ./report { Cell, Problem, Totals }
 import ./tour { Tour }
@@ -15,6 +16,7 @@ pub table Page | key: Char | title: Str {
 pub data App {
   trial: Frozen<Trial>,
   sources: Sources,
+  blocks_header: Header,
   // The arrangement that tour.json has, or none if a failed save leaves that in doubt.
   saved_tour: Frozen<Tour>?,
   // Whether a saved list was wrong for the other files, when those were last read.
@@ -55,6 +57,7 @@ pub fn App.new(take contents: Contents) -> App {
   App {
     trial: Frozen.of(Trial.new(contents.tour, Frozen.of(contents.season))),
     sources: contents.sources,
+    blocks_header: contents.blocks_header,
     saved_tour: Frozen.of(contents.tour),
   }
 }
@@ -71,6 +74,7 @@ pub fn App.change_season(edit self, take contents: Contents) {
   @previous = @trial.report.totals()
   @trial = Frozen.of(Trial.new(contents.tour, Frozen.of(contents.season)))
   @sources = contents.sources
+  @blocks_header = contents.blocks_header
   @cursor.departure = min(@cursor.departure, @trial.season.departures.size - 1)
 }
 

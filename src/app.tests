@@ -57,9 +57,7 @@ fn stays_of(plan: Plan, sheets: Sheets) -> List<Text> {
   })
 }
 
-fn App.list_of(self, counts: RoomCounts) -> Text {
-  write_list(counts, @trial.tour, @sources.blocks)
-}
+fn App.list_of(self, counts: RoomCounts) -> Text { write_list(counts, @trial.tour, @blocks_header) }
 
 fn App.lists(self) -> Lists {
   outlook = @trial.report.outlook
@@ -70,7 +68,7 @@ fn App.cost(self) -> Int? { @trial.report.totals().cost.map(cost => Int(cost.cen
 
 fn App.deadlines(self) -> List<Text>? {
   lines = try @trial.report.deadlines
-  write_deadlines(lines, @trial.tour, @sources.blocks).lines()[1..].map(line => Text(line))
+  write_deadlines(lines, @trial.tour, @blocks_header).lines()[1..].map(line => Text(line))
 }
 
 fn open(sheets: Sheets) -> App {

@@ -4,6 +4,7 @@ import io
 import system
 import time { Date }
 import zone
+import ./csv_file { Header }
 import ./deadlines { Deadline }
 import ./report { Report }
 import ./rooms { RoomCounts }
@@ -27,7 +28,7 @@ pub data Sources {
 // terms.csv, and the day on which it was read. Without that file, nothing depends on the date.
 pub data DatedTerms { text: List<u8>, today: Date }
 
-pub data Contents { tour: Tour, season: Season, sources: Sources }
+pub data Contents { tour: Tour, season: Season, blocks_header: Header, sources: Sources }
 
 // A mistake in one of the files.
 pub data BadFile { name: Text, message: Text }
@@ -111,35 +112,34 @@ pub fn parse_for(take tour: Tour, take sources: Sources) -> Contents {
     fail BadFile { name: "sold-out.csv", message: e.message }
   }
 
-  season = Season.new(departures, blocks, terms, sold_out else SoldOut.new())
-  Contents { tour, season, sources }
+  season = Season.new(departures, blocks.rooms, terms, sold_out else SoldOut.new())
+  Contents { tour, season, blocks_header: blocks.header, sources }
 }
 
 // Whether a list in the folder has other rooms or deadlines than this tour and season call for, or
-// lines that would mean something else in `blocks`, the text of blocks.csv. One that's missing
+// lines that would mean something else in the blocks. One that's missing
 // can't mislead anyone, but one that can't be read might.
-pub fn has_stale_lists(folder: Path, tour: Tour, season: Season, blocks: [u8]) -> Bool {
+pub fn has_stale_lists(folder: Path, tour: Tour, season: Season, blocks_header: Header) -> Bool {
   {
     report = Report.new(tour, season)
-    is_stale("{folder}/request.csv", report.outlook.request, tour, blocks)
-      or is_stale("{folder}/give-back.csv", report.outlook.give_back, tour, blocks)
+    is_stale("{folder}/request.csv", report.outlook.request, tour, blocks_header)
+      or is_stale("{folder}/give-back.csv", report.outlook.give_back, tour, blocks_header)
       or has_stale_deadlines("{folder}/deadlines.csv", tour, report)
   } catch _ {
     true
   }
 }
 
-fn is_stale(path: Path, due: RoomCounts, tour: Tour, blocks: [u8]) -> Bool {
-  list = read_if_there(path) else return false
-  not sheets.read_list(list, tour).has_same_rooms(due)
-    or sheets.column_order(list) != sheets.column_order(blocks)
+fn is_stale(path: Path, due: RoomCounts, tour: Tour, blocks_header: Header) -> Bool {
+  list = sheets.read_list(read_if_there(path) else return false, tour)
+  not list.rooms.has_same_rooms(due) or list.header.column_order() != blocks_header.column_order()
 }
 
 // The planner may have sorted the lines. Without terms there should be no such list.
 fn has_stale_deadlines(path: Path, tour: Tour, report: Report) -> Bool {
   source = read_if_there(path) else return false
   due = report.deadlines else return true
-  by_hotel(sheets.read_deadlines(source, tour)) != by_hotel(due)
+  by_hotel(sheets.read_deadlines(source, tour).lines) != by_hotel(due)
 }
 
 fn by_hotel(lines: [Deadline]) -> List<Deadline> {
@@ -160,6 +160,7 @@ pub fn save(
   folder: Path,
   tour: Tour,
   report: Report,
+  blocks_header: Header,
   edit sources: Sources,
   agreed: [ListFile] = [],
 ) {
@@ -172,13 +173,21 @@ pub fn save(
   if now != sources { fail Outdated {} }
   lists = ListFile.all.filter(list => has_notes(folder, list, tour))
   if lists.any(list => not agreed.has(list)) { fail HasNotes { lists } }
-  replace_files(folder, tour, report, edit sources) catch error { fail Unfinished { error } }
+  replace_files(folder, tour, report, blocks_header, edit sources) catch error {
+    fail Unfinished { error }
+  }
 }
 
 // The old lists go before the tour is replaced, and the new ones come after. So if a save is cut
 // short, a list may be missing, but none is left over from another arrangement. A list that appears
 // in between hasn't been looked at for notes, so it isn't replaced.
-fn replace_files(folder: Path, tour: Tour, report: Report, edit sources: Sources) {
+fn replace_files(
+  folder: Path,
+  tour: Tour,
+  report: Report,
+  blocks_header: Header,
+  edit sources: Sources,
+) {
   io.remove("{folder}/deadlines.csv")
   io.remove("{folder}/give-back.csv")
   io.remove("{folder}/request.csv")
@@ -188,9 +197,9 @@ fn replace_files(folder: Path, tour: Tour, report: Report, edit sources: Sources
   sources.tour = written
 
   outlook = report.outlook
-  io.save_new("{folder}/request.csv", sheets.write_list(outlook.request, tour, sources.blocks))
-  io.save_new("{folder}/give-back.csv", sheets.write_list(outlook.give_back, tour, sources.blocks))
+  io.save_new("{folder}/request.csv", sheets.write_list(outlook.request, tour, blocks_header))
+  io.save_new("{folder}/give-back.csv", sheets.write_list(outlook.give_back, tour, blocks_header))
   if report.deadlines is some(deadlines) {
-    io.save_new("{folder}/deadlines.csv", sheets.write_deadlines(deadlines, tour, sources.blocks))
+    io.save_new("{folder}/deadlines.csv", sheets.write_deadlines(deadlines, tour, blocks_header))
   }
 }

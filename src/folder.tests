@@ -20,11 +20,11 @@ fn outlook_of(contents: Contents) -> Outlook {
 
 fn save_contents(edit contents: Contents) {
   report = Report.new(contents.tour, contents.season)
-  save("trip", contents.tour, report, edit contents.sources)
+  save("trip", contents.tour, report, contents.blocks_header, edit contents.sources)
 }
 
 fn are_lists_stale(contents: Contents) -> Bool {
-  has_stale_lists("trip", contents.tour, contents.season, contents.sources.blocks)
+  has_stale_lists("trip", contents.tour, contents.season, contents.blocks_header)
 }
 
 // Whether each list that's there is the one for the tour that's there.
@@ -33,7 +33,7 @@ fn lists_match_tour() -> Bool {
   outlook = outlook_of(contents)
   if Fs.files.get("trip/deadlines.csv") is some(list) {
     deadlines = Report.new(contents.tour, contents.season).deadlines else return false
-    if list != sheets.write_deadlines(deadlines, contents.tour, contents.sources.blocks).bytes {
+    if list != sheets.write_deadlines(deadlines, contents.tour, contents.blocks_header).bytes {
       return false
     }
   }
@@ -41,7 +41,7 @@ fn lists_match_tour() -> Bool {
   [("trip/request.csv", outlook.request), ("trip/give-back.csv", outlook.give_back)].all(
     ((name, counts)) => {
       list = Fs.files.get(name) else return true
-      list == sheets.write_list(counts, contents.tour, contents.sources.blocks).bytes
+      list == sheets.write_list(counts, contents.tour, contents.blocks_header).bytes
     }
   )
 }

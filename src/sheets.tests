@@ -3,7 +3,9 @@ import ./tour { Hotel, Stop, Town }
 
 const header = "town,hotel,first_night,nights,rooms"
 
-fn blocks_from(lines: Str) -> RoomCounts { read_blocks("{header}\n{lines}", small_tour()) }
+fn header_of(blocks: Str) -> Header { read_blocks(blocks, small_tour()).header }
+
+fn blocks_from(lines: Str) -> RoomCounts { read_blocks("{header}\n{lines}", small_tour()).rooms }
 
 fn mistake_in_blocks(lines: Str) -> Text {
   _ = blocks_from(lines) catch e { return e.message }
@@ -39,13 +41,14 @@ test "of two headings that differ in their capitals, the one without any is read
 
 test "a list has the capitals of the blocks' headings, and they aren't notes" {
   capitals = "Rooms,Town,HOTEL,First_Night,nights,Notes"
-  list = write_list(blocks_of([[4]]), small_tour(), capitals)
+  list = write_list(blocks_of([[4]]), small_tour(), header_of(capitals))
   expect list.lines() == [capitals, "4,Rome,Aurora,1970-01-01,1,"]
   expect not has_notes(list, small_tour())
 }
 
 test "the order of the columns leaves out capitals, spaces and the headings of notes" {
-  expect column_order("Rooms;sent; TOWN;hotel;First_Night;;nights;rooms") == column_order(header)
+  expect header_of("Rooms;sent; TOWN;hotel;First_Night;;nights;rooms").column_order()
+    == header_of(header).column_order()
 }
 
 test "bad departures are refused" {
@@ -74,7 +77,7 @@ fn tour_with(town: Str, hotel: Str) -> Tour {
 
 test "a block is found with two spaces in its hotel's name, or a space that doesn't break" {
   line = "Rome,Hotel{each("  ", "\u{a0}")}Aurora,1970-01-01,1,3"
-  expect read_blocks("{header}\n{line}", tour_with("Rome", "Hotel Aurora")).at(0, 0) == 3
+  expect read_blocks("{header}\n{line}", tour_with("Rome", "Hotel Aurora")).rooms.at(0, 0) == 3
 }
 
 test "bad blocks are refused" {
@@ -175,7 +178,8 @@ test "a bad sold-out line is refused, with its number" {
 }
 
 test "a list joins nights in a row that have the same count, within one hotel" {
-  list = write_list(blocks_of([[4, 4, 0, 4, 5], [0, 0, 0, 0, 0, 5]]), small_tour(), header)
+  list =
+    write_list(blocks_of([[4, 4, 0, 4, 5], [0, 0, 0, 0, 0, 5]]), small_tour(), header_of(header))
   expect list.starts_with("\u{feff}")
   expect list.lines() == [
     header,
@@ -189,15 +193,15 @@ test "a list joins nights in a row that have the same count, within one hotel" {
 test "a hotel's name can't run as a formula, and still reads back" {
   town = Town { name: "Aix, \"old\" town", hotels: [Hotel { id: 0, name: "=1+1" }] }
   tour = Tour.new("Odd", [town], [Stop { town: 0, nights: 1 }])
-  list = write_list(blocks_of([[3]]), tour, header)
-  expect list.contains("'=1+1") and read_blocks(list, tour).at(0, 0) == 3
+  list = write_list(blocks_of([[3]]), tour, header_of(header))
+  expect list.contains("'=1+1") and read_blocks(list, tour).rooms.at(0, 0) == 3
 }
 
 type Few = Size where it <= 2
 
 test "a list reads back as the same rooms" (a: List<Few>, b: List<Few>, c: List<Few>) {
   counts = blocks_of([a.map(n => Size(n)), b.map(n => Size(n)), [], c.map(n => Size(n))])
-  again = read_blocks(write_list(counts, small_tour(), header), small_tour())
+  again = read_blocks(write_list(counts, small_tour(), header_of(header)), small_tour()).rooms
   expect again.beyond(counts).room_nights() == 0 and counts.beyond(again).room_nights() == 0
 }
 
@@ -241,12 +245,12 @@ fn reads_back(town: Str, hotel: Str) -> Bool {
     header.replace(",", "\t"),
     header.replace(",", "|"),
   ].all(blocks => {
-    list = write_list(blocks_of([[3]]), tour, blocks)
-    deadlines = write_deadlines([deadline], tour, blocks)
-    read_list(list, tour).at(0, 0) == 3
-      and read_blocks(list, tour).at(0, 0) == 3
+    list = write_list(blocks_of([[3]]), tour, header_of(blocks))
+    deadlines = write_deadlines([deadline], tour, header_of(blocks))
+    read_list(list, tour).rooms.at(0, 0) == 3
+      and read_blocks(list, tour).rooms.at(0, 0) == 3
       and not has_notes(list, tour)
-      and read_deadlines(deadlines, tour) == [deadline]
+      and read_deadlines(deadlines, tour).lines == [deadline]
       and not deadlines_have_notes(deadlines, tour)
   })
 }
@@ -281,7 +285,7 @@ fn Sheet.lines_read(self, text: Str) -> Int? {
       night = may(day).day_number()
       match self {
         :departures => read_departures(text, tour).any(departure => departure.date == may(day))
-        :blocks => read_blocks(text, tour).at(0, night) == day
+        :blocks => read_blocks(text, tour).rooms.at(0, night) == day
         :terms => read_terms(text, tour, may(1)).rate_on(0, night)?.price == day * 100
         :sold_out => read_sold_out(text, tour).has(0, night)
       }

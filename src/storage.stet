@@ -14,14 +14,21 @@ pub fn open(path: Path, fixed_today: Date? = none) -> App {
 // If the saved tour is in doubt, everything counts as unsaved already.
 fn check_lists(edit app: App, path: Path) {
   saved = app.saved_tour else return
-  app.has_stale_lists = folder.has_stale_lists(path, saved, app.trial.season, app.sources.blocks)
+  app.has_stale_lists = folder.has_stale_lists(path, saved, app.trial.season, app.blocks_header)
 }
 
 // Returns whether the tour and the lists were saved. If a list has notes that the order doesn't
 // cover, it asks about them instead.
 pub fn save(edit app: App, path: Path, order: SaveOrder = SaveOrder {}) -> Bool {
   trial = app.trial
-  folder.save(path, trial.tour, trial.report, edit app.sources, order.overwriting) catch e {
+  folder.save(
+    path,
+    trial.tour,
+    trial.report,
+    app.blocks_header,
+    edit app.sources,
+    order.overwriting,
+  ) catch e {
     match e {
       Outdated(_) => app.refuse("Not saved: a file has been edited. Press r to read it, then s.")
       NewDay(_) => app.refuse("Not saved: the date has changed. Press r, then s.")

@@ -1,5 +1,6 @@
 // Reads and writes tour.json, where stops and hotels go by name.
 import json { Json }
+import ./mistake { Mistake }
 import ./tour {
   Hotel, Name, Nights, Stop, Tour, Town, has_distinct_ids, has_distinct_names, key_of,
 }
@@ -13,9 +14,6 @@ TourEntry is Json { is_saved = true }
 
 // Dates run from the year 0 to 9999.
 const days_in_calendar = 3_652_425
-
-// What's wrong with a file's contents, in words for the planner.
-pub data Mistake { message: Text }
 
 pub fn read(source: [u8]) -> Tour {
   entry = json.decode_strict<TourEntry>(source) catch e { fail Mistake { message: "{e}" } }

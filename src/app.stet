@@ -1,7 +1,8 @@
 // The state of the interface, and what the planner can do to it. It knows nothing of the screen.
 import ./csv_file { Header }
-import ./folder { Contents, ListFile, Sources }
+import ./folder { Contents, Sources }
 import ./report { Cell, Problem, Totals }
+import ./saved_lists { ListFile }
 import ./tour { Tour }
 import ./trial { Trial }
 

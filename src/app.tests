@@ -7,7 +7,7 @@ import ./fixtures { may, negated }
 import ./folder { DatedTerms }
 import ./model { Block, Deals, Group, Lists, Move, Offer, Plan, Refusal, Sheets }
 import ./rooms { RoomCounts }
-import ./sheets { write_deadlines, write_list }
+import ./saved_lists { write_deadlines, write_rooms }
 import ./storage
 
 with Fs, Disk, FileInfo, FileControl = FakeDisk.new(),
@@ -57,7 +57,9 @@ fn stays_of(plan: Plan, sheets: Sheets) -> List<Text> {
   })
 }
 
-fn App.list_of(self, counts: RoomCounts) -> Text { write_list(counts, @trial.tour, @blocks_header) }
+fn App.list_of(self, counts: RoomCounts) -> Text {
+  write_rooms(counts, @trial.tour, @blocks_header)
+}
 
 fn App.lists(self) -> Lists {
   outlook = @trial.report.outlook

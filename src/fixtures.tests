@@ -52,6 +52,11 @@ pub fn small_tour() -> Tour {
   )
 }
 
+pub fn tour_with(town: Str, hotel: Str) -> Tour {
+  hotels: List<Hotel> = [Hotel { id: 0, name: hotel }]
+  Tour.new("Odd", [Town { name: town, hotels }], [Stop { town: 0, nights: 1 }])
+}
+
 // The stops in a few words, such as "Rome 2, Siena 1".
 pub fn route_of(tour: Tour) -> Text {
   tour.stops.map(stop => "{tour.towns[stop.town].name} {stop.nights}").join(", ")

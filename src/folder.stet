@@ -5,9 +5,8 @@ import system
 import time { Date }
 import zone
 import ./csv_file { Header }
-import ./deadlines { Deadline }
 import ./report { Report }
-import ./rooms { RoomCounts }
+import ./saved_lists { ListFile, lists_for }
 import ./season { Season }
 import ./sheets
 import ./sold_out { SoldOut }
@@ -45,12 +44,6 @@ pub data NewDay {}
 pub data NoDate {}
 
 pub fn NoDate.text(self) -> Text { "this computer's time zone is unknown, so give --today DATE" }
-
-pub table ListFile | file_name: Str {
-  request          | "request.csv"
-  give_back        | "give-back.csv"
-  deadlines        | "deadlines.csv"
-}
 
 // These lists have notes, and the planner hasn't agreed to lose them all, so nothing was saved.
 pub data HasNotes { lists: List<ListFile> }
@@ -116,44 +109,23 @@ pub fn parse_for(take tour: Tour, take sources: Sources) -> Contents {
   Contents { tour, season, blocks_header: blocks.header, sources }
 }
 
-// Whether a list in the folder has other rooms or deadlines than this tour and season call for, or
-// lines that would mean something else in the blocks. One that's missing
-// can't mislead anyone, but one that can't be read might.
+// Whether a list in the folder is wrong for this tour and season. One that's missing can't mislead
+// anyone, but one that can't be read might.
 pub fn has_stale_lists(folder: Path, tour: Tour, season: Season, blocks_header: Header) -> Bool {
-  {
-    report = Report.new(tour, season)
-    is_stale("{folder}/request.csv", report.outlook.request, tour, blocks_header)
-      or is_stale("{folder}/give-back.csv", report.outlook.give_back, tour, blocks_header)
-      or has_stale_deadlines("{folder}/deadlines.csv", tour, report)
-  } catch _ {
-    true
-  }
-}
-
-fn is_stale(path: Path, due: RoomCounts, tour: Tour, blocks_header: Header) -> Bool {
-  list = sheets.read_list(read_if_there(path) else return false, tour)
-  not list.rooms.has_same_rooms(due) or list.header.column_order() != blocks_header.column_order()
-}
-
-// The planner may have sorted the lines. Without terms there should be no such list.
-fn has_stale_deadlines(path: Path, tour: Tour, report: Report) -> Bool {
-  source = read_if_there(path) else return false
-  due = report.deadlines else return true
-  by_hotel(sheets.read_deadlines(source, tour).lines) != by_hotel(due)
-}
-
-fn by_hotel(lines: [Deadline]) -> List<Deadline> {
-  lines.sorted_by(line => (line.run.hotel, line.run.first))
+  report = Report.new(tour, season)
+  ListFile.all.any(list => {
+    source = io.read(path_of(list, folder)) catch e { return e.reason is not :missing }
+    list.is_stale(source, tour, report, blocks_header)
+  })
 }
 
 // A file that can't be read may have notes, for all that anyone can tell.
 fn has_notes(folder: Path, list: ListFile, tour: Tour) -> Bool {
-  source = io.read("{folder}/{list.file_name}") catch e { return e.reason is not :missing }
-  match list {
-    :request | :give_back => sheets.has_notes(source, tour)
-    :deadlines => sheets.deadlines_have_notes(source, tour)
-  }
+  source = io.read(path_of(list, folder)) catch e { return e.reason is not :missing }
+  list.has_notes(source, tour)
 }
+
+fn path_of(list: ListFile, folder: Path) -> Path { "{folder}/{list.file_name}" }
 
 // `agreed` has the lists whose notes the planner has agreed to lose in this save.
 pub fn save(
@@ -188,18 +160,13 @@ fn replace_files(
   blocks_header: Header,
   edit sources: Sources,
 ) {
-  io.remove("{folder}/deadlines.csv")
-  io.remove("{folder}/give-back.csv")
-  io.remove("{folder}/request.csv")
+  for list in reverse ListFile.all { io.remove(path_of(list, folder)) }
 
   written = tour_file.write(tour).into_bytes()
   Snapshot { bytes: copy sources.tour }.replace_if_unchanged("{folder}/tour.json", written)
   sources.tour = written
 
-  outlook = report.outlook
-  io.save_new("{folder}/request.csv", sheets.write_list(outlook.request, tour, blocks_header))
-  io.save_new("{folder}/give-back.csv", sheets.write_list(outlook.give_back, tour, blocks_header))
-  if report.deadlines is some(deadlines) {
-    io.save_new("{folder}/deadlines.csv", sheets.write_deadlines(deadlines, tour, blocks_header))
+  for list in lists_for(report) {
+    io.save_new(path_of(list, folder), list.text_for(tour, report, blocks_header))
   }
 }

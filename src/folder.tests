@@ -33,7 +33,7 @@ fn lists_match_tour() -> Bool {
   outlook = outlook_of(contents)
   if Fs.files.get("trip/deadlines.csv") is some(list) {
     deadlines = Report.new(contents.tour, contents.season).deadlines else return false
-    if list != sheets.write_deadlines(deadlines, contents.tour, contents.blocks_header).bytes {
+    if list != saved_lists.write_deadlines(deadlines, contents.tour, contents.blocks_header).bytes {
       return false
     }
   }
@@ -41,7 +41,7 @@ fn lists_match_tour() -> Bool {
   [("trip/request.csv", outlook.request), ("trip/give-back.csv", outlook.give_back)].all(
     ((name, counts)) => {
       list = Fs.files.get(name) else return true
-      list == sheets.write_list(counts, contents.tour, contents.blocks_header).bytes
+      list == saved_lists.write_rooms(counts, contents.tour, contents.blocks_header).bytes
     }
   )
 }

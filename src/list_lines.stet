@@ -1,6 +1,7 @@
 // Rooms as a hotel knows them: in lines, by name and date.
 import csv
 import time { Date }
+import ./mistake { Mistake, mistake_on }
 import ./rooms { HotelId, Night, RoomCounts, Run, date_of }
 import ./tour { Hotel, Name, Nights, Tour, Town, key_of, names_mean_one_hotel }
 
@@ -84,10 +85,10 @@ fn lines_for(town: Town, hotel: Hotel, runs: [Run]) -> List<Line> {
 }
 
 // `at` is the position of the line that's at fault, if one line is.
-pub data BadLines { at: Size?, message: Text }
+data BadLines { at: Size?, message: Text }
 
 // Lines for the same hotel and night add up, and a negative one stands for rooms that went back.
-pub fn counts_of(lines: [Line], tour: Tour) -> RoomCounts {
+fn counts_of(lines: [Line], tour: Tour) -> RoomCounts {
   claim if succeeds { add_up_to(lines, result, tour) }
 
   var added = RoomCounts.new(), removed = RoomCounts.new()
@@ -117,7 +118,18 @@ pub fn counts_of(lines: [Line], tour: Tour) -> RoomCounts {
   added.beyond(removed)
 }
 
-pub fn find_hotel(tour: Tour, town_name: Str, hotel_name: Str) -> HotelId? {
+// As `counts_of`, for the records of a file, which come with their line numbers.
+pub fn counts_in(records: [(Size, Line)], tour: Tour) -> RoomCounts {
+  counts_of(records.map(((_, line)) => line), tour) catch e {
+    fail if e.at is some(at) {
+      mistake_on(records[at].0, e.message)
+    } else {
+      Mistake { message: e.message }
+    }
+  }
+}
+
+fn find_hotel(tour: Tour, town_name: Str, hotel_name: Str) -> HotelId? {
   claim every town in tour.towns, hotel in town.hotels {
     (result == hotel.id)
       == (key_of(town_name) == key_of(town.name) and key_of(hotel_name) == key_of(hotel.name))
@@ -125,6 +137,12 @@ pub fn find_hotel(tour: Tour, town_name: Str, hotel_name: Str) -> HotelId? {
 
   town = try tour.towns.first_where(named => key_of(named.name) == key_of(town_name))
   town.hotels.first_where(hotel => key_of(hotel.name) == key_of(hotel_name))?.id
+}
+
+// The hotel that's named on this line of a file.
+pub fn hotel_on(line: Size, town: Str, hotel: Str, tour: Tour) -> HotelId {
+  find_hotel(tour, town, hotel)
+    else fail mistake_on(line, "the tour has no hotel {hotel} in {town}")
 }
 
 // Whether the lines have the rooms of the hotels before this rank in this town, and no others.

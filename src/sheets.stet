@@ -1,13 +1,11 @@
-// The files that people open in a spreadsheet: the departures, the blocks, the terms, the sold-out
-// nights and the lists.
+// Reads the planner's four sheets: the departures, the blocks, the terms and the sold-out nights.
 import csv
 import time { Date }
 import ./csv_file { CsvFile, Header }
-import ./deadlines { Deadline, Status }
-import ./list_lines { Line, counts_of, find_hotel, lines_of }
+import ./list_lines { Line, counts_in, hotel_on }
 import ./mistake { Mistake, mistake_on }
 import ./money { Money }
-import ./rooms { HotelId, RoomCounts, Run, date_of }
+import ./rooms { HotelId, RoomCounts }
 import ./season { Departure }
 import ./sold_out { SoldOut }
 import ./terms { Price, Rate, ReleaseDays, Term, Terms }
@@ -65,26 +63,7 @@ pub data Blocks { rooms: RoomCounts, header: Header }
 
 pub fn read_blocks(source: [u8], tour: Tour) -> Blocks {
   sheet = read_sheet<Line>(source)
-  Blocks { rooms: rooms_in(sheet.records, tour), header: sheet.header }
-}
-
-pub data SavedRooms { rooms: RoomCounts, header: Header, has_notes: Bool }
-
-// Reads a saved list of rooms to request or to give back. Unlike a sheet, it may have any notes,
-// since a line that one hides just leaves the list out of date.
-pub fn read_list(source: [u8], tour: Tour) -> SavedRooms {
-  list = csv_file.read<Line>(source)
-  SavedRooms { rooms: rooms_in(list.records, tour), header: list.header, has_notes: list.has_notes }
-}
-
-fn rooms_in(records: [(Size, Line)], tour: Tour) -> RoomCounts {
-  counts_of(records.map(((_, line)) => line), tour) catch e {
-    fail if e.at is some(at) {
-      mistake_on(records[at].0, e.message)
-    } else {
-      Mistake { message: e.message }
-    }
-  }
+  Blocks { rooms: counts_in(sheet.records, tour), header: sheet.header }
 }
 
 data TermsLine { town: Text, hotel: Text, from: Date, price: Money, release_days: ReleaseDays }
@@ -124,112 +103,4 @@ pub fn read_sold_out(source: [u8], tour: Tour) -> SoldOut {
   }
 
   sold_out
-}
-
-fn hotel_on(line: Size, town: Str, hotel: Str, tour: Tour) -> HotelId {
-  find_hotel(tour, town, hotel)
-    else fail mistake_on(line, "the tour has no hotel {hotel} in {town}")
-}
-
-// Whether a saved list has text outside the columns that a save fills, or can't be read as a list.
-// That includes a name that isn't the tour's, since a note may have been typed beside it.
-pub fn has_notes(list: [u8], tour: Tour) -> Bool {
-  read_list(list, tour).has_notes catch _ { true }
-}
-
-// Returns a writer that has written this header, and has its separator.
-fn writer_like(header: Header) -> csv.Writer {
-  var written = List<Text>(), names = List<Text>()
-  for at, heading in header.headings {
-    written.push(if header.is_over_notes(at) { heading } else { Text(heading.trim()) })
-    names.push(header.columns[at] else heading)
-  }
-
-  var writer = csv.Writer.for_people(header.separator)
-  writer.write_row(written)
-  writer.use_header(names)
-  writer
-}
-
-// The list gets the blocks' columns, so that a line means the same once it's copied there.
-pub fn write_list(counts: RoomCounts, tour: Tour, blocks_header: Header) -> Text {
-  var writer = writer_like(blocks_header)
-  for line in lines_of(counts, tour) {
-    // Cells are trimmed when they're read, so a ' after a space would be taken for a formula's
-    // mark.
-    trimmed = Line { ..line, town: line.town.trim(), hotel: line.hotel.trim() }
-    writer.write_record(trimmed) catch e { panic("a line fits its own header: {e}") }
-  }
-
-  marked_text(edit writer)
-}
-
-// Excel needs this mark to read accents.
-fn marked_text(edit writer: csv.Writer) -> Text { "\u{feff}{writer.take_text()}" }
-
-data DeadlineLine {
-  deadline: Date,
-  town: Text,
-  hotel: Text,
-  first_night: Date,
-  nights: Nights,
-  rooms: Size,
-  value: Money,
-  status: Status,
-}
-
-DeadlineLine is csv.Csv
-
-// The list gets the blocks' separator.
-pub fn write_deadlines(deadlines: [Deadline], tour: Tour, blocks_header: Header) -> Text {
-  separator = blocks_header.separator
-  decimal_mark = if separator == ';' { "," } else { "." }
-  places = tour.places()
-
-  var writer = csv.Writer.for_people(separator, [:general, :words, :words])
-  writer.write_header<DeadlineLine>()
-  var list = marked_text(edit writer)
-  for line in deadlines {
-    (town, hotel) = tour.names_at(places[line.run.hotel])
-    writer.write_row([
-      "{line.date}",
-      town.trim(),
-      hotel.trim(),
-      "{date_of(line.run.first)}",
-      "{line.run.nights}",
-      "{line.run.rooms}",
-      line.value.text(),
-      line.status.words,
-    ])
-
-    // The writer would put a whole row in quotes for a decimal comma, so that goes in afterwards.
-    row = writer.take_text()
-    (start, some(end)) = row.cut_last('.') else panic("the value has the row's last point")
-    list.add("{start}{decimal_mark}{end}")
-  }
-
-  list
-}
-
-pub data SavedDeadlines { lines: List<Deadline>, has_notes: Bool }
-
-pub fn read_deadlines(source: [u8], tour: Tour) -> SavedDeadlines {
-  list = csv_file.read<DeadlineLine>(source)
-  lines = list.records.map(((at, line)) => {
-    run = Run {
-      hotel: hotel_on(at, line.town, line.hotel, tour),
-      first: line.first_night.day_number(),
-      nights: line.nights,
-      rooms: line.rooms,
-    }
-
-    Deadline { date: line.deadline, run, value: line.value, status: line.status }
-  })
-
-  SavedDeadlines { lines, has_notes: list.has_notes }
-}
-
-// As `has_notes`, for a saved list of deadlines.
-pub fn deadlines_have_notes(list: [u8], tour: Tour) -> Bool {
-  read_deadlines(list, tour).has_notes catch _ { true }
 }

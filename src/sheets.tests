@@ -1,9 +1,6 @@
-import ./fixtures { blocks_of, may, small_tour }
-import ./tour { Hotel, Stop, Town }
+import ./fixtures { may, small_tour, tour_with }
 
 const header = "town,hotel,first_night,nights,rooms"
-
-fn header_of(blocks: Str) -> Header { read_blocks(blocks, small_tour()).header }
 
 fn blocks_from(lines: Str) -> RoomCounts { read_blocks("{header}\n{lines}", small_tour()).rooms }
 
@@ -36,19 +33,6 @@ test "a heading may have capitals" {
 test "of two headings that differ in their capitals, the one without any is read" {
   expect read_departures("Rooms,date,rooms,Note,note\n30,2027-05-08,20,a,b\n", small_tour())
     == [Departure { date: may(8), rooms: 20 }]
-  expect has_notes("{header},Rooms\nRome,Borgo,2027-05-01,1,5,asked", small_tour())
-}
-
-test "a list has the capitals of the blocks' headings, and they aren't notes" {
-  capitals = "Rooms,Town,HOTEL,First_Night,nights,Notes"
-  list = write_list(blocks_of([[4]]), small_tour(), header_of(capitals))
-  expect list.lines() == [capitals, "4,Rome,Aurora,1970-01-01,1,"]
-  expect not has_notes(list, small_tour())
-}
-
-test "the order of the columns leaves out capitals, spaces and the headings of notes" {
-  expect header_of("Rooms;sent; TOWN;hotel;First_Night;;nights;rooms").column_order()
-    == header_of(header).column_order()
 }
 
 test "bad departures are refused" {
@@ -68,11 +52,6 @@ test "block lines add up, and a negative one takes rooms away" {
   blocks =
     blocks_from("Rome,Borgo,2027-05-02,1,-3\nrome,BORGO,2027-05-01,3,10\nRome,Borgo,2027-05-03,2,5")
   expect [1, 2, 3, 4, 5].map(day => blocks.at(1, may(day).day_number())) == [10, 7, 15, 5, 0]
-}
-
-fn tour_with(town: Str, hotel: Str) -> Tour {
-  hotels: List<Hotel> = [Hotel { id: 0, name: hotel }]
-  Tour.new("Odd", [Town { name: town, hotels }], [Stop { town: 0, nights: 1 }])
 }
 
 test "a block is found with two spaces in its hotel's name, or a space that doesn't break" {
@@ -177,99 +156,6 @@ test "a bad sold-out line is refused, with its number" {
     and message.contains(fault)
 }
 
-test "a list joins nights in a row that have the same count, within one hotel" {
-  list =
-    write_list(blocks_of([[4, 4, 0, 4, 5], [0, 0, 0, 0, 0, 5]]), small_tour(), header_of(header))
-  expect list.starts_with("\u{feff}")
-  expect list.lines() == [
-    header,
-    "Rome,Aurora,1970-01-01,2,4",
-    "Rome,Aurora,1970-01-04,1,4",
-    "Rome,Aurora,1970-01-05,1,5",
-    "Rome,Borgo,1970-01-06,1,5",
-  ]
-}
-
-test "a hotel's name can't run as a formula, and still reads back" {
-  town = Town { name: "Aix, \"old\" town", hotels: [Hotel { id: 0, name: "=1+1" }] }
-  tour = Tour.new("Odd", [town], [Stop { town: 0, nights: 1 }])
-  list = write_list(blocks_of([[3]]), tour, header_of(header))
-  expect list.contains("'=1+1") and read_blocks(list, tour).rooms.at(0, 0) == 3
-}
-
-type Few = Size where it <= 2
-
-test "a list reads back as the same rooms" (a: List<Few>, b: List<Few>, c: List<Few>) {
-  counts = blocks_of([a.map(n => Size(n)), b.map(n => Size(n)), [], c.map(n => Size(n))])
-  again = read_blocks(write_list(counts, small_tour(), header_of(header)), small_tour()).rooms
-  expect again.beyond(counts).room_nights() == 0 and counts.beyond(again).room_nights() == 0
-}
-
-// What a spreadsheet, or a reader of CSV, treats specially.
-table Piece       | text: Str {
-  letter          | "é"
-  space           | " "
-  wide_space      | "\u{a0}"
-  tab             | "\t"
-  comma           | ","
-  semicolon       | ";"
-  bar             | "|"
-  quote           | "\""
-  apostrophe      | "'"
-  equals          | "="
-  minus           | "-"
-  line_feed       | "\n"
-  carriage_return | "\r"
-  order_mark      | "\u{feff}"
-}
-
-data OddName { start: List<Piece>, middle: Middle, end: List<Piece> }
-
-table Middle | text: Str {
-  word       | "x"
-  digits     | "007"
-  truth      | "true"
-}
-
-fn OddName.text(self) -> Text {
-  @start.map(piece => piece.text).join("") + @middle.text + @end.map(piece => piece.text).join("")
-}
-
-fn reads_back(town: Str, hotel: Str) -> Bool {
-  tour = tour_with(town, hotel)
-  run = Run { hotel: 0, first: 0, nights: 1, rooms: 3 }
-  deadline = Deadline { date: may(1), run, value: Money { cents: 26850 }, status: :give_back }
-  [
-    header,
-    "rooms;nights;first_night;hotel;town;",
-    header.replace(",", "\t"),
-    header.replace(",", "|"),
-  ].all(blocks => {
-    list = write_list(blocks_of([[3]]), tour, header_of(blocks))
-    deadlines = write_deadlines([deadline], tour, header_of(blocks))
-    read_list(list, tour).rooms.at(0, 0) == 3
-      and read_blocks(list, tour).rooms.at(0, 0) == 3
-      and not has_notes(list, tour)
-      and read_deadlines(deadlines, tour).lines == [deadline]
-      and not deadlines_have_notes(deadlines, tour)
-  })
-}
-
-test "a list reads back, whatever its town and its hotel are called" (
-  town: OddName,
-  hotel: OddName,
-) {
-  expect reads_back(town.text(), hotel.text())
-}
-
-test "a name that begins with a space and an apostrophe reads back" {
-  expect reads_back("x", " '\rx") and reads_back(" '007", " '=x")
-}
-
-test "tabs in a name aren't taken for the separator" {
-  expect reads_back("x", "\u{a0}\t\n\t\n\t007")
-}
-
 table Sheet  | heading: Str                         | lines: List<Text> {
   departures | "date,rooms"                         | ["2027-05-01,1", "2027-05-02,2", "2027-05-03,3", "2027-05-04,4"]
   blocks     | header                               | [1, 2, 3, 4].map(day => "Rome,Borgo,{may(day)},1,{day}")
@@ -363,8 +249,4 @@ test "a note's date has four digits, two and two, even if there's no such day" {
   ] {
     expect (mistake_in_departures("date,rooms,\n2027-05-01,1,\"{note}\"") != "none") == is_refused
   }
-}
-
-test "a name may have a line break and a date, since its column isn't ignored" {
-  expect reads_back("x", "Opens\n2027-05-15")
 }

@@ -4,6 +4,7 @@ import io
 import time { Date }
 import ./app { App, SaveOrder }
 import ./folder { BadFile, HasNotes, NewDay, NoDate, Outdated, Sources, Unfinished }
+import ./saved_lists { lists_for }
 
 pub fn open(path: Path, fixed_today: Date? = none) -> App {
   var app = App.new(folder.parse(folder.read_sources(path, fixed_today)))
@@ -50,14 +51,8 @@ pub fn save(edit app: App, path: Path, order: SaveOrder = SaveOrder {}) -> Bool 
 
   app.saved_tour = Frozen.of(trial.tour)
   app.has_stale_lists = false
-  app.confirm(
-    if trial.report.deadlines is none {
-      "Saved tour.json, request.csv and give-back.csv."
-    } else {
-      "Saved tour.json, request.csv, give-back.csv and deadlines.csv."
-    }
-  )
-
+  names = [Text("tour.json")] + lists_for(trial.report).map(list => Text(list.file_name))
+  app.confirm("Saved {joined_with_and(names)}.")
   true
 }
 
@@ -91,5 +86,9 @@ fn sheets_in(sources: Sources) -> Text {
   var names: List<Text> = ["the departures", "the blocks"]
   if sources.terms is not none { names.push("the terms") }
   if sources.sold_out is not none { names.push("sold-out.csv") }
+  joined_with_and(names)
+}
+
+fn joined_with_and(names: [Text]) -> Text {
   "{names[..names.size - 1].join(", ")} and {names[names.size - 1]}"
 }

@@ -94,6 +94,7 @@ test "the deadlines page leaves out the value only to make room for the names" {
   write_chain()
   for (columns, row) in [
     (60, "Bes…rso 2027-05-01 2 2 give back │"),
+    (67, "Best …verso 2027-05-01 2 2 give back │"),
     (68, "Be…rso 2027-05-01 2 2 360.00 give back │"),
   ] {
     var screen = Screen.new("2027-03-01", (columns, 24))

@@ -80,3 +80,14 @@ test "late rooms leave the deadlines page and the give-back page, and count as w
   expect screen_after("4", "2027-04-07").contains("\n18 room-nights are {still_held}")
   expect screen_after("5", "2027-06-01").contains("There are none.")
 }
+
+test "in the selected row, a problem's color ends with its words, and a held line's goes on" {
+  write_rome_with_terms()
+  (keys, color, colored) = each(
+    ("2", look.short.color, "No hotel for 8 rooms, 2 nights from Sun 2 May."),
+    ("5{down}", look.second_best.color, "held     "),
+  )
+  var screen = Screen.new("2027-03-01")
+  runs = screen.frame_after(keys).runs().flat_map(row => row)
+  expect runs.last_where(run => run.style.reverse and run.style.color == color)?.text == colored
+}

@@ -1,5 +1,6 @@
 // Lets a test press keys and read the screen, with no terminal. The folder is always "trip".
 import extra/term_ui as ui
+import extra/tui { Frame }
 import ./app { App }
 import ./fixtures { date }
 import ./storage
@@ -27,13 +28,11 @@ pub fn Screen.press(edit self, keys: Str) -> Text {
   @draw_after(keys).lines().map(line => line.words().list().join(" ")).join("\n")
 }
 
-pub fn Screen.draw_after(edit self, keys: Str) -> Text {
-  @session.send_keys(keys)
-  frame = @session.render((edit provider) => with ui.View = edit provider {
-    view.show(edit @app, "trip")
-  })
+pub fn Screen.draw_after(edit self, keys: Str) -> Text { @frame_after(keys).text() }
 
-  frame.text()
+pub fn Screen.frame_after(edit self, keys: Str) -> Frame {
+  @session.send_keys(keys)
+  @session.render((edit provider) => with ui.View = edit provider { view.show(edit @app, "trip") })
 }
 
 pub fn screen_after(keys: Str, today: Str? = none) -> Text {

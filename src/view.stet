@@ -59,13 +59,12 @@ fn title_line(edit app: App) {
 }
 
 fn page(edit app: App) {
-  trial = app.trial
   match app.page {
     :plan => plan_page(edit app)
     :problems => list_views.problems_page(edit app)
-    :request => app.row = list_views.request_page(trial, app.row)
-    :give_back => app.row = list_views.give_back_page(trial, app.row)
-    :deadlines => app.row = list_views.deadlines_page(trial, app.row)
+    :request => list_views.request_page(edit app)
+    :give_back => list_views.give_back_page(edit app)
+    :deadlines => list_views.deadlines_page(edit app)
   }
 
   if ui.is_pressed(:escape) { app.open_page(:plan) }

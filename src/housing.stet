@@ -18,6 +18,11 @@ pub data Booking { stay: Stay, rank: Size? }
 
 pub fn Booking.hotel(self) -> HotelId? { @stay.ranking.get(try @rank) }
 
+// Whether there's a booking for each stay, in the same order.
+pub spec fn is_for(bookings: [Booking], stays: [Stay]) -> Bool {
+  bookings.size == stays.size and every turn, stay in stays { bookings[turn].stay == stay }
+}
+
 // The rooms that these bookings take in a hotel on a night.
 pub spec fn taken(bookings: [Booking], hotel: HotelId, night: Night) -> Int {
   bookings.sum(booking => taken_by(booking, hotel, night))
@@ -52,6 +57,12 @@ pub spec fn is_best_left(booking: Booking, earlier: [Booking], blocks: RoomCount
 // Whether each group got the best that the groups before it had left.
 pub spec fn is_in_turn(bookings: [Booking], blocks: RoomCounts) -> Bool {
   every turn in 0..bookings.size { is_best_left(bookings[turn], bookings[..turn], blocks) }
+}
+
+// Whether the bookings follow the usual rules, and so keep within the blocks.
+pub spec fn is_housing(now: [Booking], blocks: RoomCounts) -> Bool {
+  is_in_turn(now, blocks)
+    and every hotel: HotelId, night: Night { taken(now, hotel, night) <= blocks.at(hotel, night) }
 }
 
 // The rules leave no choice, so two lists of bookings that follow them for the same stays agree.
@@ -109,8 +120,7 @@ pub fn Housing.new() -> Housing { Housing { bookings: [], used: RoomCounts.new()
 
 // Houses the stays in the order that they're given.
 pub fn house(stays: [Stay], blocks: RoomCounts) -> Housing {
-  claim result.bookings.size == stays.size
-  claim every turn, stay in stays { result.bookings[turn].stay == stay }
+  claim is_for(result.bookings, stays)
   claim is_in_turn(result.bookings, blocks)
 
   // No hotel is ever overbooked.

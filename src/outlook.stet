@@ -1,6 +1,6 @@
 // What to ask of the hotels: the rooms to request, and the rooms to give back. And what it costs.
 import ./held { held_rooms, is_held }
-import ./housing { Housing, Stay, house, is_in_turn, taken }
+import ./housing { Housing, Stay, house, is_for, is_in_turn, taken }
 import ./money { Money }
 import ./rooms { HotelId, Night, RoomCounts }
 import ./search { Round, enlarge_until_housed, is_search }
@@ -32,10 +32,8 @@ pub fn Outlook.new(stays: [Stay], blocks: RoomCounts, terms: Terms?, sold_out: S
 
   claim terminates
   claim result.now == house(stays, blocks)
-  claim result.granted.bookings.size == stays.size
-  claim every turn, booking in result.granted.bookings {
-    booking.stay == stays[turn] and booking.rank is not none
-  }
+  claim is_for(result.granted.bookings, stays)
+  claim every booking in result.granted.bookings { booking.rank is not none }
 
   // Just the rooms that are missing are requested, and just those that nobody needs go back. On a
   // held night none goes back, and those that no group has now count as held. On a late night they

@@ -3,16 +3,12 @@
 // code here, only proofs.
 import ./held { is_held, is_in_town, is_joined, is_short }
 import ./housing {
-  Booking, Stay, fits, is_best_left, is_in_turn, is_ranked_by_town, is_sold_out, lacking,
-  lacking_on, taken, taken_by,
+  Booking, Stay, fits, is_best_left, is_for, is_housing, is_in_turn, is_ranked_by_town, is_sold_out,
+  lacking, lacking_on, taken, taken_by,
 }
 import ./rooms { HotelId, Night, RoomCounts }
 import ./search { Round, is_search, lacks_fewest }
 import ./sold_out { SoldOut }
-
-pub spec fn is_for(bookings: [Booking], stays: [Stay]) -> Bool {
-  bookings.size == stays.size and every turn, stay in stays { bookings[turn].stay == stay }
-}
 
 // Whether a stay's nights are all held, in every hotel of its town.
 pub spec fn is_all_held(stay: Stay, now: [Booking]) -> Bool {
@@ -155,12 +151,6 @@ proof fn fits_if_none_lack(stay: Stay, hotel: HotelId, earlier: [Booking], block
   } by {
     prove nights[night - stay.check_in] == night
   }
-}
-
-// Whether the bookings follow the usual rules, and so keep within the blocks.
-pub spec fn is_housing(now: [Booking], blocks: RoomCounts) -> Bool {
-  is_in_turn(now, blocks)
-    and every hotel: HotelId, night: Night { taken(now, hotel, night) <= blocks.at(hotel, night) }
 }
 
 // The search only adds rooms on held nights.

@@ -2,8 +2,8 @@
 part search_ends
 
 import ./housing {
-  Booking, Housing, Stay, fits, house, is_best_left, is_in_turn, is_sold_out, lacking, only_one_way,
-  taken, taken_by,
+  Booking, Housing, Stay, fits, house, is_best_left, is_for, is_housing, is_in_turn, is_sold_out,
+  lacking, only_one_way, taken, taken_by,
 }
 import ./rooms { HotelId, Night, RoomCounts }
 import ./sold_out { SoldOut }
@@ -57,9 +57,8 @@ pub spec fn is_pass(
   sold_out: SoldOut,
   is_last_resort: Bool,
 ) -> Bool {
-  bookings.size == stays.size and every turn in 0..stays.size {
-    bookings[turn].stay == stays[turn]
-      and lacks_fewest(bookings[turn], bookings[..turn], blocks, sold_out, is_last_resort)
+  is_for(bookings, stays) and every turn in 0..stays.size {
+    lacks_fewest(bookings[turn], bookings[..turn], blocks, sold_out, is_last_resort)
   }
 }
 
@@ -112,11 +111,8 @@ pub fn enlarge_until_housed(stays: [Stay], blocks: RoomCounts, sold_out: SoldOut
   claim is_search(result.rounds, stays, sold_out, blocks, result.blocks)
   claim result.blocks.covers(blocks) and result.blocks.covers(result.housed.used)
   claim is_in_turn(result.housed.bookings, result.blocks)
-  claim result.housed.bookings.size == stays.size
-  claim every turn, booking in result.housed.bookings {
-    booking.stay == stays[turn] and booking.rank is not none
-  }
-
+  claim is_for(result.housed.bookings, stays)
+  claim every booking in result.housed.bookings { booking.rank is not none }
   claim if house(stays, blocks).has_everyone() { identical(result.housed, house(stays, blocks)) }
 
   var enlarged = blocks, rounds: ProofOnly<List<Round>> = proof_only([])
@@ -142,13 +138,7 @@ fn run_round(
   sold_out: SoldOut,
   edit blocks: RoomCounts,
 ) -> ProofOnly<Round> {
-  proved require housed.size == stays.size
-    and every turn, stay in stays { housed[turn].stay == stay }
-  proved require is_in_turn(housed, blocks)
-  proved require every hotel: HotelId, night: Night {
-    taken(housed, hotel, night) <= blocks.at(hotel, night)
-  }
-
+  proved require is_for(housed, stays) and is_housing(housed, blocks)
   claim identical(result.before, old blocks) and is_round(result, stays, sold_out, blocks)
 
   spec before = blocks

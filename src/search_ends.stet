@@ -41,7 +41,7 @@ proof fn a_round_uses_headroom(
 ) {
   require is_round(round, stays, sold_out, after)
   require every stay in stays { not stay.ranking.is_empty() }
-  require housed.size == stays.size and every turn, stay in stays { housed[turn].stay == stay }
+  require is_for(housed, stays)
   require is_in_turn(housed, round.before) and any booking in housed { booking.rank is none }
   claim headroom(stays, after) < headroom(stays, round.before)
 
@@ -134,7 +134,7 @@ proof fn asking_nothing_moves_nobody(
   sold_out: SoldOut,
   is_last_resort: Bool,
 ) {
-  require housed.size == stays.size and every turn, stay in stays { housed[turn].stay == stay }
+  require is_for(housed, stays)
   require is_in_turn(housed, blocks) and is_pass(asked, stays, blocks, sold_out, is_last_resort)
   claim if every hotel: HotelId, night: Night {
     taken(asked, hotel, night) <= blocks.at(hotel, night)

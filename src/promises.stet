@@ -6,8 +6,8 @@ import ./housing { Booking, Stay, house, is_in_turn, is_ranked_by_town, only_one
 import ./list_lines { Line, add_up_to, lines_of, listed }
 import ./outlook { Outlook }
 import ./reach {
-  clear_nights_keep_their_groups, held_nights_get_the_same_groups, searches_agree_on_held_nights,
-  the_search_keeps_to_held_nights,
+  an_answer_only_changes_held_nights, held_nights_get_the_same_groups,
+  searches_agree_on_held_nights,
 }
 import ./rooms { HotelId, Night, RoomCounts }
 import ./search { Round, is_pass, is_search }
@@ -137,12 +137,8 @@ pub proof fn giving_back_is_safe_with_any_answer(
 
   claim house(stays, amended).bookings == house(stays, answered).bookings
 
-  now = lists.now.bookings
   bookings = house(stays, answered).bookings
-  the_search_keeps_to_held_nights(stays, now, sold_out, blocks, lists.rounds, lists.enlarged)
-  clear_nights_keep_their_groups(
-    stays, now, blocks, bookings, answered, sold_out, false, stays.size,
-  )
+  an_answer_only_changes_held_nights(stays, blocks, terms, sold_out, lists, answered, bookings)
   unused_rooms_change_nothing(bookings, answered, amended)
   only_one_way(bookings, house(stays, amended).bookings, amended, stays.size)
 }
@@ -205,13 +201,9 @@ pub proof fn every_room_is_counted_once(tour: Tour, season: Season, lists: Outlo
   }
 
   stays = season.stays(tour)
-  now = lists.now.bookings
-  the_search_keeps_to_held_nights(
-    stays, now, season.sold_out, season.blocks, lists.rounds, lists.enlarged,
-  )
-  clear_nights_keep_their_groups(
-    stays, now, season.blocks, lists.granted.bookings, lists.enlarged, season.sold_out, false,
-    stays.size,
+  an_answer_only_changes_held_nights(
+    stays, season.blocks, season.terms, season.sold_out, lists, lists.enlarged,
+    lists.granted.bookings,
   )
 }
 
@@ -238,25 +230,15 @@ pub proof fn sold_out_nights_leave_the_blocks_alone(
   }
 
   stays = season.stays(tour)
-  now = lists.now.bookings
   every_room_is_counted_once(tour, season, lists)
-  the_search_keeps_to_held_nights(
+  an_answer_only_changes_held_nights(
     stays,
-    now,
+    season.blocks,
+    season.terms,
     SoldOut.new(),
-    season.blocks,
-    without.rounds,
+    without,
     without.enlarged,
-  )
-  clear_nights_keep_their_groups(
-    stays,
-    now,
-    season.blocks,
     without.granted.bookings,
-    without.enlarged,
-    SoldOut.new(),
-    false,
-    stays.size,
   )
 }
 
@@ -452,12 +434,8 @@ proof fn giving_back_leaves_the_search_alone(
   b = again.granted.bookings
 
   // On the nights that aren't held, both have the groups where they are now.
-  the_search_keeps_to_held_nights(stays, now, sold_out, blocks, lists.rounds, lists.enlarged)
-  clear_nights_keep_their_groups(stays, now, blocks, a, lists.enlarged, sold_out, false, stays.size)
-  the_search_keeps_to_held_nights(stays, now, sold_out, amended, again.rounds, again.enlarged)
-  clear_nights_keep_their_groups(
-    stays, now, amended, b, again.enlarged, sold_out, false, stays.size,
-  )
+  an_answer_only_changes_held_nights(stays, blocks, terms, sold_out, lists, lists.enlarged, a)
+  an_answer_only_changes_held_nights(stays, amended, terms, sold_out, again, again.enlarged, b)
 
   // On the held nights, nothing has gone back.
   if lists.rounds.size <= again.rounds.size {
@@ -473,7 +451,15 @@ proof fn giving_back_leaves_the_search_alone(
   }
 
   held_nights_get_the_same_groups(
-    stays, now, a, lists.enlarged, b, again.enlarged, sold_out, false, stays.size,
+    stays,
+    now,
+    a,
+    lists.enlarged,
+    b,
+    again.enlarged,
+    sold_out,
+    is_last_resort: false,
+    count: stays.size,
   )
 }
 

@@ -6,9 +6,11 @@ import ./housing {
   Booking, Stay, fits, is_best_left, is_for, is_housing, is_in_turn, is_ranked_by_town, is_sold_out,
   lacking, lacking_on, taken, taken_by,
 }
+import ./outlook { Outlook }
 import ./rooms { HotelId, Night, RoomCounts }
 import ./search { Round, is_search, lacks_fewest }
 import ./sold_out { SoldOut }
+import ./terms { Terms }
 
 // Whether a stay's nights are all held, in every hotel of its town.
 pub spec fn is_all_held(stay: Stay, now: [Booking]) -> Bool {
@@ -63,7 +65,7 @@ pub spec fn differs_only_if_held(changed: RoomCounts, blocks: RoomCounts, now: [
 }
 
 // `other` is who sleeps where with the `changed` blocks, or where a round of the search puts them.
-pub proof fn clear_nights_keep_their_groups(
+proof fn clear_nights_keep_their_groups(
   stays: [Stay],
   now: [Booking],
   blocks: RoomCounts,
@@ -154,7 +156,7 @@ proof fn fits_if_none_lack(stay: Stay, hotel: HotelId, earlier: [Booking], block
 }
 
 // The search only adds rooms on held nights.
-pub proof fn the_search_keeps_to_held_nights(
+proof fn the_search_keeps_to_held_nights(
   stays: [Stay],
   now: [Booking],
   sold_out: SoldOut,
@@ -188,6 +190,44 @@ pub proof fn the_search_keeps_to_held_nights(
       stays.size,
     )
   }
+}
+
+// The hotels grant any part of the request, which makes the blocks `answered`, and then the groups
+// have these `bookings`. A night that isn't held has the same rooms and groups as before.
+pub proof fn an_answer_only_changes_held_nights(
+  stays: [Stay],
+  blocks: RoomCounts,
+  terms: Terms?,
+  sold_out: SoldOut,
+  lists: Outlook,
+  answered: RoomCounts,
+  bookings: [Booking],
+) {
+  require is_ranked_by_town(stays) and every stay in stays { not stay.ranking.is_empty() }
+  require identical(lists, Outlook.new(stays, blocks, terms, sold_out))
+  require every stay in stays, hotel in stay.ranking, night: Night {
+    blocks.at(hotel, night) <= answered.at(hotel, night) <= lists.enlarged.at(hotel, night)
+  }
+
+  require is_for(bookings, stays) and is_in_turn(bookings, answered)
+  claim every hotel: HotelId, night: Night {
+    is_held(lists.now.bookings, hotel, night)
+      or (lists.enlarged.at(hotel, night) == blocks.at(hotel, night)
+        and taken(bookings, hotel, night) == taken(lists.now.bookings, hotel, night))
+  }
+
+  now = lists.now.bookings
+  the_search_keeps_to_held_nights(stays, now, sold_out, blocks, lists.rounds, lists.enlarged)
+  clear_nights_keep_their_groups(
+    stays,
+    now,
+    blocks,
+    bookings,
+    answered,
+    sold_out,
+    is_last_resort: false,
+    count: stays.size,
+  )
 }
 
 // Whether two sets of blocks have the same rooms on the held nights.
@@ -343,15 +383,37 @@ pub proof fn searches_agree_on_held_nights(
 
       // A first try only asks on held nights, so both rounds are the last resort or neither is.
       held_nights_get_the_same_groups(
-        stays, now, a.first_try, a.before, b.first_try, b.before, sold_out, false, stays.size,
+        stays,
+        now,
+        a.first_try,
+        a.before,
+        b.first_try,
+        b.before,
+        sold_out,
+        is_last_resort: false,
+        count: stays.size,
       )
       the_search_keeps_to_held_nights(stays, now, sold_out, a_start, a_earlier, a.before)
       clear_nights_keep_their_groups(
-        stays, now, a_start, a.first_try, a.before, sold_out, false, stays.size,
+        stays,
+        now,
+        a_start,
+        a.first_try,
+        a.before,
+        sold_out,
+        is_last_resort: false,
+        count: stays.size,
       )
       the_search_keeps_to_held_nights(stays, now, sold_out, b_start, b_earlier, b.before)
       clear_nights_keep_their_groups(
-        stays, now, b_start, b.first_try, b.before, sold_out, false, stays.size,
+        stays,
+        now,
+        b_start,
+        b.first_try,
+        b.before,
+        sold_out,
+        is_last_resort: false,
+        count: stays.size,
       )
       prove a.is_last_resort() == b.is_last_resort()
 

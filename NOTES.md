@@ -1,6 +1,8 @@
 # Notes
 
 ## Rules that must always hold
+The top of src/promises.stet leads from each rule's number to its claims.
+
 1. No hotel is given more rooms on a night than its block has.
 2. A group sleeps in one hotel for its whole stop: the highest ranked one that has space.
 3. A group never loses a room to a later departure.

@@ -78,6 +78,20 @@ pub proof fn only_one_way(a: [Booking], b: [Booking], blocks: RoomCounts, count:
   }
 }
 
+// Without rooms that nobody took, each chosen hotel still fits and the others still don't.
+pub proof fn unused_rooms_change_nothing(
+  bookings: [Booking],
+  blocks: RoomCounts,
+  fewer: RoomCounts,
+) {
+  require is_in_turn(bookings, blocks)
+  require every booking in bookings, hotel in booking.stay.ranking, night: Night {
+    taken(bookings, hotel, night) <= fewer.at(hotel, night) <= blocks.at(hotel, night)
+  }
+
+  claim is_in_turn(bookings, fewer)
+}
+
 // The rooms that a stay needs on a night, beyond those that the earlier groups left in the block.
 pub spec fn lacking_on(
   night: Int,

@@ -65,7 +65,7 @@ pub spec fn differs_only_if_held(changed: RoomCounts, blocks: RoomCounts, now: [
 }
 
 // `other` is who sleeps where with the `changed` blocks, or where a round of the search puts them.
-proof fn clear_nights_keep_their_groups(
+pub proof fn clear_nights_keep_their_groups(
   stays: [Stay],
   now: [Booking],
   blocks: RoomCounts,
@@ -156,7 +156,7 @@ proof fn fits_if_none_lack(stay: Stay, hotel: HotelId, earlier: [Booking], block
 }
 
 // The search only adds rooms on held nights.
-proof fn the_search_keeps_to_held_nights(
+pub proof fn the_search_keeps_to_held_nights(
   stays: [Stay],
   now: [Booking],
   sold_out: SoldOut,
@@ -430,4 +430,60 @@ pub proof fn searches_agree_on_held_nights(
       )
     }
   }
+}
+
+// Once listed rooms have gone back, the whole request would still put the groups in the same rooms.
+pub proof fn giving_back_leaves_the_search_alone(
+  stays: [Stay],
+  blocks: RoomCounts,
+  terms: Terms?,
+  sold_out: SoldOut,
+  lists: Outlook,
+  amended: RoomCounts,
+  again: Outlook,
+) {
+  require is_ranked_by_town(stays) and every stay in stays { not stay.ranking.is_empty() }
+  require identical(lists, Outlook.new(stays, blocks, terms, sold_out))
+  require identical(again, Outlook.new(stays, amended, terms, sold_out))
+  require every hotel: HotelId, night: Night {
+    0 <= blocks.at(hotel, night) - amended.at(hotel, night) <= lists.give_back.at(hotel, night)
+  }
+
+  require again.now.bookings == lists.now.bookings
+  claim every hotel: HotelId, night: Night {
+    taken(again.granted.bookings, hotel, night) == taken(lists.granted.bookings, hotel, night)
+  }
+
+  now = lists.now.bookings
+  a = lists.granted.bookings
+  b = again.granted.bookings
+
+  // On the nights that aren't held, both have the groups where they are now.
+  an_answer_only_changes_held_nights(stays, blocks, terms, sold_out, lists, lists.enlarged, a)
+  an_answer_only_changes_held_nights(stays, amended, terms, sold_out, again, again.enlarged, b)
+
+  // On the held nights, nothing has gone back.
+  if lists.rounds.size <= again.rounds.size {
+    searches_agree_on_held_nights(
+      stays, now, sold_out, a, lists.rounds, blocks, lists.enlarged, again.rounds, amended,
+      again.enlarged,
+    )
+  } else {
+    searches_agree_on_held_nights(
+      stays, now, sold_out, b, again.rounds, amended, again.enlarged, lists.rounds, blocks,
+      lists.enlarged,
+    )
+  }
+
+  held_nights_get_the_same_groups(
+    stays,
+    now,
+    a,
+    lists.enlarged,
+    b,
+    again.enlarged,
+    sold_out,
+    is_last_resort: false,
+    count: stays.size,
+  )
 }

@@ -2,7 +2,7 @@
 // them.
 import csv
 import time { Date }
-import ./housing { Stay }
+import ./housing { Stay, is_ranked_by_town }
 import ./rooms { RoomCounts }
 import ./sold_out { SoldOut }
 import ./terms { Terms }
@@ -59,6 +59,11 @@ pub spec fn is_stay_of(stay: Stay, departure: Departure, tour: Tour, at: Int) ->
 
 pub spec fn is_in_a_town(stay: Stay, tour: Tour) -> Bool {
   any town in tour.towns { stay.ranking == town.hotels.map(hotel => hotel.id) }
+}
+
+pub proof fn towns_share_no_hotel(stays: [Stay], tour: Tour) {
+  require every stay in stays { is_in_a_town(stay, tour) }
+  claim is_ranked_by_town(stays)
 }
 
 // Every stay of the season, in the order that they're housed: the whole of the first departure's

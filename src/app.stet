@@ -21,7 +21,7 @@ pub data App {
   // The arrangement that tour.json has, or none if a failed save leaves that in doubt.
   saved_tour: Frozen<Tour>?,
   // Whether a saved list was wrong for the other files, when those were last read.
-  has_stale_lists: Bool = false,
+  has_out_of_date_lists: Bool = false,
   page: Page = :plan,
   // The selected row, on a page that's a list.
   row: Size = 0,
@@ -63,7 +63,7 @@ pub fn App.new(take contents: Contents) -> App {
   }
 }
 
-pub fn App.has_unsaved_changes(self) -> Bool { @has_unsaved_tour() or @has_stale_lists }
+pub fn App.has_unsaved_changes(self) -> Bool { @has_unsaved_tour() or @has_out_of_date_lists }
 
 pub fn App.has_unsaved_tour(self) -> Bool {
   saved = @saved_tour else return true

@@ -5,7 +5,7 @@ import system { FakeDisk, FakeEnv }
 import time { Date }
 import ./fixtures { may, negated }
 import ./folder { DatedTerms }
-import ./model { Block, Deals, Group, Lists, Move, Offer, Plan, Refusal, Sheets }
+import ./model { Block, Deals, Group, Lists, Move, Offer, Plan, Sheets, SoldOutNights }
 import ./rooms { RoomCounts }
 import ./saved_lists { write_deadlines, write_rooms }
 import ./storage
@@ -199,11 +199,11 @@ test "entering the request, or giving back any listed rooms, doesn't change the 
 
 test "sold-out nights change the request as the model says, and nothing about today's rooms" (
   sheets: Sheets,
-  refusals: List<Refusal>,
+  sold_out: List<SoldOutNights>,
 ) {
-  refused = Sheets { ..sheets, refusals }
-  (app, without) = (open(refused), open(Sheets { ..sheets, refusals: none }))
-  expect app.lists() == Plan {}.lists(refused)
+  with_sold_out = Sheets { ..sheets, sold_out }
+  (app, without) = (open(with_sold_out), open(Sheets { ..sheets, sold_out: none }))
+  expect app.lists() == Plan {}.lists(with_sold_out)
   expect app.stays() == without.stays() and app.deadlines() == without.deadlines()
 
   (a, b) = (app.trial.report.outlook, without.trial.report.outlook)
@@ -224,7 +224,7 @@ type Action =
   | add_group(Group)
   | drop_group
   | set_deals(Deals?)
-  | set_refusals(List<Refusal>?)
+  | set_sold_out(List<SoldOutNights>?)
 
 // The model of the folder. `edits` counts those that were made to tour.json by hand.
 data Files {
@@ -242,7 +242,7 @@ fn Files.has_right_lists(self) -> Bool {
 }
 
 // The model of the program. `seen` has the files as it last read or saved them.
-data Desk { plan: Plan, past: List<Plan> = [], future: List<Plan> = [], seen: Files }
+data Desk { plan: Plan, to_undo: List<Plan> = [], to_redo: List<Plan> = [], seen: Files }
 
 fn Desk.new(files: Files) -> Desk { Desk { plan: files.plan, seen: files } }
 
@@ -251,12 +251,12 @@ fn Desk.act(edit self, action: Action, edit files: Files) {
     :move(move) => {
       before = @plan
       if @plan.apply(move) {
-        @past.push(before)
-        @future.clear()
+        @to_undo.push(before)
+        @to_redo.clear()
       }
     }
-    :undo => if @past.pop() is some(plan) { @future.push(replace(edit @plan, plan)) }
-    :redo => if @future.pop() is some(plan) { @past.push(replace(edit @plan, plan)) }
+    :undo => if @to_undo.pop() is some(plan) { @to_redo.push(replace(edit @plan, plan)) }
+    :redo => if @to_redo.pop() is some(plan) { @to_undo.push(replace(edit @plan, plan)) }
     :save => if files.edits == @seen.edits and files.sheets.texts() == @seen.sheets.texts() {
       files.plan = @plan
       files.lists = @plan.lists(files.sheets)
@@ -277,7 +277,7 @@ fn Desk.act(edit self, action: Action, edit files: Files) {
     :add_group(group) => files.sheets.others.push(group)
     :drop_group => _ = files.sheets.others.pop()
     :set_deals(deals) => files.sheets.deals = deals
-    :set_refusals(refusals) => files.sheets.refusals = refusals
+    :set_sold_out(sold_out) => files.sheets.sold_out = sold_out
   }
 }
 
@@ -302,7 +302,7 @@ fn App.act(edit self, action: Action, files: Files) {
     :reread(may_discard) => storage.reread(edit self, "trip", may_discard)
     :restart => self = storage.open("trip")
     :edit_tour(_) => write_tour(files)
-    :add_block(_) | :add_group(_) | :drop_group | :set_deals(_) | :set_refusals(_) =>
+    :add_block(_) | :add_group(_) | :drop_group | :set_deals(_) | :set_sold_out(_) =>
       write_sheets_and_clock(files.sheets)
   }
 }
@@ -353,7 +353,7 @@ fn check_session(sheets: Sheets, actions: [Action]) {
     expect app.cost() == desk.plan.cost(desk.seen.sheets)
     expect app.has_unsaved_changes()
       == (desk.plan != desk.seen.plan or not desk.seen.has_right_lists())
-    expect (app.undo_steps.size, app.redo_steps.size) == (desk.past.size, desk.future.size)
+    expect (app.undo_steps.size, app.redo_steps.size) == (desk.to_undo.size, desk.to_redo.size)
     expect app.cursor.departure < app.trial.season.departures.size
     expect app.hotel < app.trial.tour.town_at(app.cursor.stop).hotels.size
 

@@ -66,7 +66,7 @@ spec fn Choice.left(self, rank: Size, night: Night) -> Int {
 }
 
 // Whether the group lacks rooms at the hotel with this rank, on a night that's sold out there.
-spec fn Choice.is_refused(self, rank: Size, night: Night) -> Bool {
+spec fn Choice.is_sold_out_on(self, rank: Size, night: Night) -> Bool {
   hotel = @booking.stay.ranking.get(rank) else return false
   @season.sold_out.has(hotel, night) and @left(rank, night) < @booking.stay.rooms
 }
@@ -88,11 +88,11 @@ pub fn Choice.verdict_on(self, rank: Size) -> Verdict {
   }
 
   claim (result is :sold_out(_))
-    == any night in @booking.stay.check_in..@booking.stay.check_out { @is_refused(rank, night) }
+    == any night in @booking.stay.check_in..@booking.stay.check_out { @is_sold_out_on(rank, night) }
   claim if result is :sold_out(first) {
     @booking.stay.check_in <= first < @booking.stay.check_out
-      and @is_refused(rank, first)
-      and every night in @booking.stay.check_in..first { not @is_refused(rank, night) }
+      and @is_sold_out_on(rank, first)
+      and every night in @booking.stay.check_in..first { not @is_sold_out_on(rank, night) }
   }
 
   // The planner is never told that a hotel has space for a group that it turned away.

@@ -3,7 +3,7 @@ import csv
 import time { Date }
 import ./money { Money }
 import ./outlook { Outlook }
-import ./rooms { HotelId, Night, RoomCounts, Run, date_of }
+import ./rooms { HotelId, Night, NightRun, RoomCounts, date_of }
 import ./terms { Terms }
 import ./tour { Tour }
 
@@ -16,10 +16,10 @@ pub Status is csv.Csv { give_back as "give back" }
 
 // A longest run of nights at one hotel with the same rooms, status and rate. `date` is its first
 // night's deadline.
-pub data Deadline { date: Date, run: Run, value: Money, status: Status }
+pub data Deadline { date: Date, run: NightRun, value: Money, status: Status }
 
 // Whether a run has rooms, and the same rate on all of its nights.
-spec fn has_one_rate(run: Run, terms: Terms) -> Bool {
+spec fn has_one_rate(run: NightRun, terms: Terms) -> Bool {
   run.nights >= 1 and run.rooms >= 1 and every night: Night {
     if run.rooms_on(run.hotel, night) > 0 {
       terms.rate_on(run.hotel, night) == terms.rate_on(run.hotel, run.first)
@@ -95,14 +95,14 @@ fn deadlines_for(rooms: RoomCounts, status: Status, terms: Terms) -> List<Deadli
   lines
 }
 
-fn split_by_rate(run: Run, terms: Terms) -> List<Run> {
+fn split_by_rate(run: NightRun, terms: Terms) -> List<NightRun> {
   proved require run.nights >= 1 and run.rooms >= 1
   claim every part in result { has_one_rate(part, terms) }
   claim every hotel: HotelId, night: Night {
     result.sum(part => part.rooms_on(hotel, night)) == run.rooms_on(hotel, night)
   }
 
-  var parts = List<Run>(), first = run.first
+  var parts = List<NightRun>(), first = run.first
   end = run.first + run.nights
   for next in run.first + 1..end {
     invariant run.first <= first < next and every part in parts { has_one_rate(part, terms) }
@@ -116,17 +116,17 @@ fn split_by_rate(run: Run, terms: Terms) -> List<Run> {
     }
 
     if terms.rate_on(run.hotel, next) != terms.rate_on(run.hotel, first) {
-      parts.push(Run { ..run, first, nights: next - first })
+      parts.push(NightRun { ..run, first, nights: next - first })
       first = next
     }
   }
 
-  parts.push(Run { ..run, first, nights: end - first })
+  parts.push(NightRun { ..run, first, nights: end - first })
   parts
 }
 
 // The run isn't late, so its deadline is between today and its first night, and is in the calendar.
-fn deadline_of(run: Run, status: Status, terms: Terms) -> Deadline {
+fn deadline_of(run: NightRun, status: Status, terms: Terms) -> Deadline {
   proved require has_one_rate(run, terms)
   claim result.follows(terms) and result.run == run and result.status == status
 

@@ -35,7 +35,7 @@ pub data BadFile { name: Text, message: Text }
 pub fn BadFile.text(self) -> Text { "{@name}: {@message}" }
 
 // One of the files has been edited since it was read, so nothing was saved.
-pub data Outdated {}
+pub data FileEdited {}
 
 // The date has changed since the files were read, so nothing was saved.
 pub data NewDay {}
@@ -111,11 +111,16 @@ pub fn parse_for(take tour: Tour, take sources: Sources) -> Contents {
 
 // Whether a list in the folder is wrong for this tour and season. One that's missing can't mislead
 // anyone, but one that can't be read might.
-pub fn has_stale_lists(folder: Path, tour: Tour, season: Season, blocks_header: Header) -> Bool {
+pub fn has_out_of_date_lists(
+  folder: Path,
+  tour: Tour,
+  season: Season,
+  blocks_header: Header,
+) -> Bool {
   report = Report.new(tour, season)
   ListFile.all.any(list => {
     source = io.read(path_of(list, folder)) catch e { return e.reason is not :missing }
-    list.is_stale(source, tour, report, blocks_header)
+    list.is_out_of_date(source, tour, report, blocks_header)
   })
 }
 
@@ -142,7 +147,7 @@ pub fn save(
     fail NewDay {}
   }
 
-  if now != sources { fail Outdated {} }
+  if now != sources { fail FileEdited {} }
   lists = ListFile.all.filter(list => has_notes(folder, list, tour))
   if lists.any(list => not agreed.has(list)) { fail HasNotes { lists } }
   replace_files(folder, tour, report, blocks_header, edit sources) catch error {

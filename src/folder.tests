@@ -23,8 +23,8 @@ fn save_contents(edit contents: Contents) {
   save("trip", contents.tour, report, contents.blocks_header, edit contents.sources)
 }
 
-fn are_lists_stale(contents: Contents) -> Bool {
-  has_stale_lists("trip", contents.tour, contents.season, contents.blocks_header)
+fn are_lists_out_of_date(contents: Contents) -> Bool {
+  has_out_of_date_lists("trip", contents.tour, contents.season, contents.blocks_header)
 }
 
 // Whether each list that's there is the one for the tour that's there.
@@ -103,7 +103,7 @@ test "a list's lines add just their rooms to the blocks, however those are writt
   io.save("trip/blocks.csv", habit.rewrite(io.read_text("trip/blocks.csv")))
   var contents = load()
   save_contents(edit contents)
-  expect not are_lists_stale(contents)
+  expect not are_lists_out_of_date(contents)
   save_contents(edit contents)  // This fails if it takes the other columns for notes.
 
   for name in ["request.csv", "give-back.csv"] {
@@ -136,7 +136,7 @@ test "a list is up to date just if its columns are in the blocks' order, however
     io.save("trip/{file}", habit.rewrite(io.read_text("trip/{file}")))
   }
 
-  expect storage.open("trip").has_stale_lists == (list.order() != blocks.order())
+  expect storage.open("trip").has_out_of_date_lists == (list.order() != blocks.order())
 }
 
 test "a mistake names its file" {
@@ -152,37 +152,37 @@ test "nothing is saved or removed once someone has edited a file" {
   before = copy Fs.files
 
   contents.tour.swap_stops(0, 1)
-  expect save_contents(edit contents) fails Outdated {}
+  expect save_contents(edit contents) fails FileEdited {}
   expect Fs.files == before
 }
 
-test "a list is stale if it has other rooms or can't be read, but not if it's missing or has notes" {
+test "a list is out of date if it has other rooms or can't be read, but not if it's missing or has notes" {
   var contents = load()
   save_contents(edit contents)
   path: Path = "trip/{each("request.csv", "give-back.csv")}"
   lines = io.read_text(path).lines().map(line => Text(line))
-  for (text, is_stale) in [
+  for (text, is_out_of_date) in [
     (lines.map(line => "{line},note\n").join(""), false),
     (lines[..lines.size - 1].join("\n"), true),
     ((lines + [lines[1]]).join("\n"), true),
     (Text("oops"), true),
   ] {
     io.save(path, text)
-    expect are_lists_stale(contents) == is_stale
+    expect are_lists_out_of_date(contents) == is_out_of_date
   }
 
   io.remove(path)
-  expect not are_lists_stale(contents)
+  expect not are_lists_out_of_date(contents)
 }
 
-test "the deadlines are stale if a line differs, but not for how a spreadsheet saves them" {
+test "the deadlines are out of date if a line differs, but not for how a spreadsheet saves them" {
   write_terms_at(100)
   var contents = load()
   save_contents(edit contents)
   saved = io.read_text("trip/deadlines.csv")
   lines = saved.lines().map(line => Text(line))
   expect lines[1] == "2027-04-07,Rome,Aurora,2027-05-07,25,10,25000.00,give back"
-  for (text, is_stale, is_noted) in [
+  for (text, is_out_of_date, is_noted) in [
     (([lines[0]] + lines[1..].reversed()).join("\n"), false, false),
     (saved.replace(".00,", ","), false, false),
     (lines.map(line => "{line},note\n").join(""), false, true),
@@ -195,12 +195,12 @@ test "the deadlines are stale if a line differs, but not for how a spreadsheet s
     (saved.replace("25000.00", "25000.00?"), true, true),
   ] {
     io.save("trip/deadlines.csv", text)
-    expect are_lists_stale(contents) == is_stale
+    expect are_lists_out_of_date(contents) == is_out_of_date
     expect has_notes("trip", :deadlines, contents.tour) == is_noted
   }
 
   io.remove("trip/deadlines.csv")
-  expect not are_lists_stale(contents)
+  expect not are_lists_out_of_date(contents)
 }
 
 test "a power cut never leaves one arrangement's list beside another" {
@@ -285,7 +285,7 @@ test "of two planners who save at once, one succeeds and the other is told" {
   saved = simulate(only: [], () => tasks.map_index(2, planner => {
     var contents = copy loaded
     contents.tour.swap_stops(planner, 2)
-    save_contents(edit contents) catch Outdated {} { return none }
+    save_contents(edit contents) catch FileEdited {} { return none }
     some(contents.tour)
   }))
 

@@ -54,7 +54,7 @@ test "the example holds a few nights in three towns, in each of their hotels" {
   }
 }
 
-test "giving back the listed rooms costs no group its hotel if one hotel agrees and one refuses" {
+test "giving back the listed rooms costs no group its hotel if one hotel agrees and one doesn't" {
   write_rome(1, 1, [("A", 10), ("B", 5), ("C", 10)], [(1, 15), (1, 10), (1, 20)])
   var screen = Screen.new()
   _ = screen.press("s")

@@ -6,7 +6,7 @@ import ./search { Round, is_pass, is_search }
 import ./sold_out { SoldOut }
 
 // Whether every hotel in a stay's town is sold out on at least one of its nights.
-pub spec fn is_refused_everywhere(stay: Stay, sold_out: SoldOut) -> Bool {
+pub spec fn is_sold_out_everywhere(stay: Stay, sold_out: SoldOut) -> Bool {
   every hotel in stay.ranking {
     any night in stay.check_in..stay.check_out { sold_out.has(hotel, night) }
   }
@@ -23,7 +23,7 @@ pub proof fn the_search_adds_nothing_sold_out(
 ) {
   require is_search(rounds, stays, sold_out, blocks, enlarged) and sold_out.has(hotel, night)
   require every stay in stays {
-    not (is_in_town(stay, hotel, night) and is_refused_everywhere(stay, sold_out))
+    not (is_in_town(stay, hotel, night) and is_sold_out_everywhere(stay, sold_out))
   }
 
   claim enlarged.at(hotel, night) == blocks.at(hotel, night)
@@ -64,7 +64,7 @@ proof fn a_pass_takes_nothing_sold_out(
   require is_pass(asked, stays, blocks, sold_out, is_last_resort) and 0 <= count <= stays.size
   require sold_out.has(hotel, night)
   require every stay in stays {
-    not (is_in_town(stay, hotel, night) and is_refused_everywhere(stay, sold_out))
+    not (is_in_town(stay, hotel, night) and is_sold_out_everywhere(stay, sold_out))
   }
 
   claim taken(asked[..count], hotel, night) <= blocks.at(hotel, night)

@@ -2,7 +2,7 @@
 import csv
 import time { Date }
 import ./mistake { Mistake, mistake_on }
-import ./rooms { HotelId, Night, RoomCounts, Run, date_of }
+import ./rooms { HotelId, Night, NightRun, RoomCounts, date_of }
 import ./tour { Hotel, Name, Nights, Tour, Town, key_of, names_mean_one_hotel }
 
 // A line of the blocks, or of a list. They have the same columns, so that a hotel's answer can be
@@ -60,7 +60,7 @@ pub fn lines_of(counts: RoomCounts, tour: Tour) -> List<Line> {
   lines
 }
 
-fn lines_for(town: Town, hotel: Hotel, runs: [Run]) -> List<Line> {
+fn lines_for(town: Town, hotel: Hotel, runs: [NightRun]) -> List<Line> {
   proved require every run in runs { run.hotel == hotel.id and run.rooms >= 1 }
   claim every line in result {
     line.town == town.name and line.hotel == hotel.name and line.rooms >= 1

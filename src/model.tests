@@ -19,7 +19,7 @@ pub table Inn | town: Str {
 
 pub data Group { day: Day, rooms: Few }
 pub data Block { inn: Inn, day: Day, nights: Day, rooms: Few }
-pub data Refusal { inn: Inn, day: Day, nights: Day }
+pub data SoldOutNights { inn: Inn, day: Day, nights: Day }
 
 // A `price` counts steps of 89.55.
 pub data Offer { price: FewOrNone, release_days: FewOrNone }
@@ -35,7 +35,7 @@ pub data Sheets {
   usual: [FewOrNone; 5],
   blocks: List<Block>,
   deals: Deals? = none,
-  refusals: List<Refusal>? = none,
+  sold_out: List<SoldOutNights>? = none,
 }
 
 // A second line for the same inn and date is left out.
@@ -87,8 +87,8 @@ pub fn Sheets.blocks_csv(self) -> Text {
 }
 
 pub fn Sheets.sold_out_csv(self) -> Text? {
-  refusals = try @refusals
-  lines = refusals.map(r => "{r.inn.town},{r.inn.name},{may(r.day)},{r.nights}\n")
+  sold_out = try @sold_out
+  lines = sold_out.map(s => "{s.inn.town},{s.inn.name},{may(s.day)},{s.nights}\n")
   "town,hotel,first_night,nights\n{lines.join("")}"
 }
 
@@ -102,8 +102,8 @@ pub fn Sheets.write(self) {
 }
 
 pub fn Sheets.is_sold_out(self, inn: Inn, day: Int) -> Bool {
-  @refusals is some(refusals)
-    and refusals.any(r => r.inn == inn and r.day <= day < r.day + r.nights)
+  @sold_out is some(sold_out)
+    and sold_out.any(s => s.inn == inn and s.day <= day < s.day + s.nights)
 }
 
 // All that the program can see of the sheets and the date.

@@ -42,14 +42,18 @@ pub fn Outlook.new(stays: [Stay], blocks: RoomCounts, terms: Terms?, sold_out: S
     block = blocks.at(hotel, night)
     needed_now = taken(result.now.bookings, hotel, night)
     needed_if_granted = taken(result.granted.bookings, hotel, night)
-    is_kept = is_held(result.now.bookings, hotel, night)
-    is_past = is_late(terms, hotel, night)
+    is_held_night = is_held(result.now.bookings, hotel, night)
+    is_late_night = is_late(terms, hotel, night)
     result.request.at(hotel, night) == max(needed_if_granted - block, 0)
       and result.give_back.at(hotel, night)
-        == (if is_kept or is_past { 0 } else { max(block - max(needed_now, needed_if_granted), 0) })
+        == (if is_held_night or is_late_night {
+          0
+        } else {
+          max(block - max(needed_now, needed_if_granted), 0)
+        })
       and result.held.at(hotel, night)
-        == (if is_kept and not is_past { block - needed_now } else { 0 })
-      and result.wasted.at(hotel, night) == if is_past { block - needed_now } else { 0 }
+        == (if is_held_night and not is_late_night { block - needed_now } else { 0 })
+      and result.wasted.at(hotel, night) == if is_late_night { block - needed_now } else { 0 }
   }
 
   // The cost is that of the rooms that the groups would have, and of the other late ones.

@@ -25,7 +25,7 @@ import ./held { is_in_town }
 import ./housing {
   Stay, house, is_ranked_by_town, only_one_way, taken, unused_rooms_change_nothing,
 }
-import ./last_resort { is_refused_everywhere, the_search_adds_nothing_sold_out }
+import ./last_resort { is_sold_out_everywhere, the_search_adds_nothing_sold_out }
 import ./list_lines { Line, add_up_to, lines_of, listed }
 import ./outlook { Outlook }
 import ./reach { an_answer_only_changes_held_nights, giving_back_leaves_the_search_alone }
@@ -114,8 +114,8 @@ pub proof fn the_lines_are_safe_with_any_answer(
   )
 }
 
-// Rule 4. If the hotels refuse every request, every group stays where it is, whether they take back
-// all of the listed rooms or only some.
+// Rule 4. If the hotels turn every request down, every group stays where it is, whether they take
+// back all of the listed rooms or only some.
 pub proof fn giving_back_moves_nobody(
   stays: [Stay],
   blocks: RoomCounts,
@@ -323,9 +323,9 @@ pub proof fn sold_out_nights_leave_the_blocks_alone(
   )
 }
 
-// A hotel that has said no isn't asked again, unless a group that's in its town on that night has
-// had a no from all of the others too.
-pub proof fn no_hotel_is_asked_again_needlessly(
+// Nothing is requested on a sold-out night, unless a group is in that town on that night, and every
+// hotel there has a sold-out night during its stay. Another request might still have needed none.
+pub proof fn sold_out_nights_are_only_requested_in_sold_out_towns(
   stays: [Stay],
   blocks: RoomCounts,
   terms: Terms?,
@@ -338,11 +338,11 @@ pub proof fn no_hotel_is_asked_again_needlessly(
   require identical(lists, Outlook.new(stays, blocks, terms, sold_out))
   require sold_out.has(hotel, night)
   claim lists.request.at(hotel, night) == 0 or any stay in stays {
-    is_in_town(stay, hotel, night) and is_refused_everywhere(stay, sold_out)
+    is_in_town(stay, hotel, night) and is_sold_out_everywhere(stay, sold_out)
   }
 
   if every stay in stays {
-    not (is_in_town(stay, hotel, night) and is_refused_everywhere(stay, sold_out))
+    not (is_in_town(stay, hotel, night) and is_sold_out_everywhere(stay, sold_out))
   } {
     the_search_adds_nothing_sold_out(
       stays, sold_out, blocks, lists.rounds, lists.enlarged, hotel, night,

@@ -86,22 +86,22 @@ pub fn RoomCounts.room_nights_before(self, end: Night) -> Int {
   total
 }
 
-// The same number of rooms on several nights in a row.
-pub data Run { hotel: HotelId, first: Night, nights: Size, rooms: Size }
+// A run of nights: the same number of rooms on several nights in a row.
+pub data NightRun { hotel: HotelId, first: Night, nights: Size, rooms: Size }
 
-pub spec fn Run.rooms_on(self, hotel: HotelId, night: Night) -> Int {
+pub spec fn NightRun.rooms_on(self, hotel: HotelId, night: Night) -> Int {
   if @hotel == hotel and @first <= night < @first + @nights { @rooms } else { 0 }
 }
 
 // The nights that have any rooms, by hotel and then by date.
-pub fn RoomCounts.runs(self) -> List<Run> {
+pub fn RoomCounts.runs(self) -> List<NightRun> {
   claim every hotel: HotelId, night: Night {
     result.sum(run => run.rooms_on(hotel, night)) == @at(hotel, night)
   }
 
   claim every run in result { run.nights >= 1 and run.rooms >= 1 }
 
-  var runs = List<Run>()
+  var runs = List<NightRun>()
   keys = @counts.keys().sorted()
   for done, (hotel, night) in keys {
     invariant every key: (HotelId, Night) {
@@ -116,7 +116,7 @@ pub fn RoomCounts.runs(self) -> List<Run> {
         and (last.hotel, last.first + last.nights, last.rooms) == (hotel, night, rooms) {
       runs[runs.size - 1].nights += 1
     } else {
-      runs.push(Run { hotel, first: night, nights: 1, rooms })
+      runs.push(NightRun { hotel, first: night, nights: 1, rooms })
     }
   }
 

@@ -65,14 +65,14 @@ type Question = quitting | overwriting(named: List<SavedList>, leaves: Bool)
 data Saver {
   question: Question? = none,
   noted: Set<SavedList> = Set(),
-  is_outdated: Bool = false,
+  is_edited: Bool = false,
   has_quit: Bool = false,
 }
 
 // Returns whether it saves.
 fn Saver.save(edit self, agreed: [SavedList], leaves: Bool) -> Bool {
   @question = none
-  if @is_outdated { return false }
+  if @is_edited { return false }
   if @noted.any(list => not agreed.has(list)) {
     @question = :overwriting(SavedList.all.filter(list => @noted.has(list)), leaves)
     return false
@@ -92,14 +92,14 @@ fn Saver.act(edit self, deed: Deed, has_unsaved_changes: Bool) -> Bool {
     (:quit, none) => if has_unsaved_changes { @question = :quitting } else { @has_quit = true }
     (:no, some(:quitting)) => @has_quit = true
     (:no, _) | (:escape, _) => @question = none
-    (:reread, none) => @is_outdated = false
+    (:reread, none) => @is_edited = false
     (:write(list, draft), _) => if draft.has_notes {
       _ = @noted.add(list)
     } else {
       _ = @noted.swap_remove(list)
     }
     (:remove(list), _) => _ = @noted.swap_remove(list)
-    (:edit_blocks, _) => @is_outdated = true
+    (:edit_blocks, _) => @is_edited = true
     else => {}
   }
 

@@ -6,7 +6,7 @@ import ./deadlines { Deadline, Status }
 import ./list_lines { Line, counts_in, hotel_on, lines_of }
 import ./money { Money }
 import ./report { Report }
-import ./rooms { RoomCounts, Run, date_of }
+import ./rooms { NightRun, RoomCounts, date_of }
 import ./tour { Nights, Tour }
 
 pub table ListFile | file_name: Str {
@@ -32,7 +32,7 @@ pub fn ListFile.text_for(self, tour: Tour, report: Report, blocks_header: Header
 
 // Whether a saved list has other rooms or deadlines than the report, or lines that would mean
 // something else in the blocks. One that can't be read might.
-pub fn ListFile.is_stale(
+pub fn ListFile.is_out_of_date(
   self,
   source: [u8],
   tour: Tour,
@@ -135,7 +135,7 @@ fn by_hotel(lines: [Deadline]) -> List<Deadline> {
 fn read_deadlines(source: [u8], tour: Tour) -> SavedDeadlines {
   list = csv_file.read<DeadlineLine>(source)
   lines = list.records.map(((at, line)) => {
-    run = Run {
+    run = NightRun {
       hotel: hotel_on(at, line.town, line.hotel, tour),
       first: line.first_night.day_number(),
       nights: line.nights,

@@ -82,7 +82,7 @@ fn OddName.text(self) -> Text {
 
 fn reads_back(town: Str, hotel: Str) -> Bool {
   tour = tour_with(town, hotel)
-  run = Run { hotel: 0, first: 0, nights: 1, rooms: 3 }
+  run = NightRun { hotel: 0, first: 0, nights: 1, rooms: 3 }
   deadline = Deadline { date: may(1), run, value: Money { cents: 26850 }, status: :give_back }
   [
     header,

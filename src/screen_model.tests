@@ -45,13 +45,13 @@ fn hotel_rows(plan: Plan, sheets: Sheets, turn: Size) -> List<Text> {
   plan.ranked[stay.town].map(inn => {
     free = stay.days.map(day => (blocks[Int(inn)][day] - used[Int(inn)][day], day))
     (least, worst_day) = free.sorted()[0]
-    refused =
+    sold_out =
       free.first_where(((rooms, day)) => rooms < stay.group.rooms and sheets.is_sold_out(inn, day))
     verdict = if stay.inn == inn {
       "stays here"
     } else if least >= stay.group.rooms {
       "has space"
-    } else if refused is some((_, day)) {
+    } else if sold_out is some((_, day)) {
       "sold out {day_name(day)}"
     } else {
       "{stay.group.rooms - least} short {day_name(worst_day)}"

@@ -103,7 +103,7 @@ pub spec fn is_search(
 // Blocks that are large enough for every stay, who sleeps where with them, and how they were found.
 pub data Enlargement { blocks: RoomCounts, housed: Housing, rounds: ProofOnly<List<Round>> }
 
-// One round isn't always enough, since rooms that were added for a late group can draw an earlier
+// One round isn't always enough, since rooms that were added for a later group can draw an earlier
 // one away from a hotel that it ranks lower. search_ends.stet shows that the rounds end.
 pub fn enlarge_until_housed(stays: [Stay], blocks: RoomCounts, sold_out: SoldOut) -> Enlargement {
   require every stay in stays { not stay.ranking.is_empty() }

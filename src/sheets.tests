@@ -87,9 +87,9 @@ fn mistake_in_terms(lines: Str) -> Text {
 test "a line of the terms applies until the next by date, and the earliest covers earlier nights" {
   terms = terms_from("Rome,Borgo,2027-05-10,120,45\nrome,BORGO,2027-05-03,\"89,5\",30")
   early = Rate { price: 8950, release_days: 30 }
-  late = Rate { price: 12000, release_days: 45 }
+  later = Rate { price: 12000, release_days: 45 }
   expect [1, 3, 9, 10, 31].map(day => terms.rate_on(1, may(day).day_number()))
-    == [early, early, early, late, late]
+    == [early, early, early, later, later]
   expect terms.rate_on(0, may(31).day_number()) == Rate { price: 6000, release_days: 14 }
   expect terms.rate_on(2, 0) == Rate { price: 0, release_days: 0 }
 }

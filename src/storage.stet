@@ -3,7 +3,7 @@
 import io
 import time { Date }
 import ./app { App, SaveOrder }
-import ./folder { BadFile, HasNotes, NewDay, NoDate, Outdated, Sources, Unfinished }
+import ./folder { BadFile, FileEdited, HasNotes, NewDay, NoDate, Sources, Unfinished }
 import ./saved_lists { lists_for }
 
 pub fn open(path: Path, fixed_today: Date? = none) -> App {
@@ -15,7 +15,8 @@ pub fn open(path: Path, fixed_today: Date? = none) -> App {
 // If the saved tour is in doubt, everything counts as unsaved already.
 fn check_lists(edit app: App, path: Path) {
   saved = app.saved_tour else return
-  app.has_stale_lists = folder.has_stale_lists(path, saved, app.trial.season, app.blocks_header)
+  app.has_out_of_date_lists =
+    folder.has_out_of_date_lists(path, saved, app.trial.season, app.blocks_header)
 }
 
 // Returns whether the tour and the lists were saved. If a list has notes that the order doesn't
@@ -31,7 +32,7 @@ pub fn save(edit app: App, path: Path, order: SaveOrder = SaveOrder {}) -> Bool 
     order.overwriting,
   ) catch e {
     match e {
-      Outdated(_) => app.refuse("Not saved: a file has been edited. Press r to read it, then s.")
+      FileEdited(_) => app.refuse("Not saved: a file has been edited. Press r to read it, then s.")
       NewDay(_) => app.refuse("Not saved: the date has changed. Press r, then s.")
       NoDate(reason) => app.refuse("Not saved: {reason.text()}")
       HasNotes(found) =>
@@ -50,7 +51,7 @@ pub fn save(edit app: App, path: Path, order: SaveOrder = SaveOrder {}) -> Bool 
   }
 
   app.saved_tour = Frozen.of(trial.tour)
-  app.has_stale_lists = false
+  app.has_out_of_date_lists = false
   names = [Text("tour.json")] + lists_for(trial.report).map(list => Text(list.file_name))
   app.confirm("Saved {joined_with_and(names)}.")
   true

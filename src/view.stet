@@ -21,7 +21,7 @@ pub fn show(edit app: App, path: Path) {
   page(edit app)
   request_warning(app.trial.report.sold_out_request, "sold out, with nowhere else to ask")
   request_warning(app.trial.report.past_request, "past")
-  if app.has_stale_lists {
+  if app.has_out_of_date_lists {
     ui.text(" The saved lists are out of date. Press s before you send them.", style: look.short)
   }
 

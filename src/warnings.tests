@@ -5,7 +5,7 @@ import ./fixtures {
   disk_with_trip, replace_in, saved_lines, write_example, write_short, write_sold_out,
   write_terms_at, write_weekly,
 }
-import ./model { Day, Inn, Lists, Refusal, Sheets }
+import ./model { Day, Inn, Lists, Sheets, SoldOutNights }
 import ./screen { Screen, out_of_date, screen_after }
 import ./screen_model { FewMoves, FewSheets, play }
 
@@ -24,18 +24,18 @@ fn share(count: Int) -> Text {
   }
 }
 
-fn past(count: Int) -> Text { "{share(count)} past." }
+fn past_warning(count: Int) -> Text { "{share(count)} past." }
 
-fn turned_down(count: Int) -> Text { "{share(count)} sold out, with nowhere else to ask." }
+fn sold_out_warning(count: Int) -> Text { "{share(count)} sold out, with nowhere else to ask." }
 
 test "every page says that a mistyped year puts the request in the past, and the save goes ahead" {
   write_weekly()
   write_terms_at(90)
   replace_in("departures.csv", "2027-05-08", "2026-05-08")
   var screen = Screen.new("2027-01-08")
-  expect warnings_in(screen.press("{each(Page.all).key}")) == [past(20)]
+  expect warnings_in(screen.press("{each(Page.all).key}")) == [past_warning(20)]
   saved = screen.press("s")
-  expect saved.contains("Saved") and warnings_in(saved) == [past(20)]
+  expect saved.contains("Saved") and warnings_in(saved) == [past_warning(20)]
   expect saved_lines("request.csv") == ["Rome,A,2026-05-08,2,10"]
   expect saved_lines("give-back.csv") == ["Rome,A,2027-05-08,2,10"]
 
@@ -53,8 +53,8 @@ test "last night is past, and tonight isn't" {
   write_short()
   write_terms_at(90)
   expect warnings_in(screen_after("", "2027-05-01")) == []
-  expect warnings_in(screen_after("", "2027-05-02")) == [past(6)]
-  expect warnings_in(screen_after("", "2027-05-03")) == [past(12)]
+  expect warnings_in(screen_after("", "2027-05-02")) == [past_warning(6)]
+  expect warnings_in(screen_after("", "2027-05-03")) == [past_warning(12)]
 
   replace_in("blocks.csv", "A,2027-05-01,2,4", "A,2027-05-01,2,9")
   expect warnings_in(screen_after("", "2027-05-02")) == ["1 room-night of the request is past."]
@@ -66,17 +66,17 @@ test "a move in mid-season requests more past nights, until it's undone" {
   var screen = Screen.new("2027-06-20")
   for (keys, requested, count) in [("", 38, 16), ("J", 74, 38), ("u", 38, 16)] {
     text = screen.press(keys)
-    expect text.contains("request {requested} ") and warnings_in(text) == [past(count)]
+    expect text.contains("request {requested} ") and warnings_in(text) == [past_warning(count)]
   }
 }
 
 test "every page says that the request is sold out, and that it's past too, beside Saved" {
   write_short()
   write_sold_out(["Rome,A,2027-05-01,2", "Rome,B,2027-05-01,2"])
-  var expected: List<Text> = [turned_down(12)]
+  var expected: List<Text> = [sold_out_warning(12)]
   if each(false, true) {
     write_terms_at(90)
-    expected.push(past(6))
+    expected.push(past_warning(6))
   }
 
   var screen = Screen.new("2027-05-02")
@@ -95,10 +95,10 @@ test "a request that goes to another hotel isn't called sold out" {
 
 fn warnings_for(lists: Lists, sheets: Sheets) -> List<Text> {
   var warnings = List<Text>()
-  refused = lists.sold_out_room_nights(sheets)
-  if refused > 0 { warnings.push(turned_down(refused)) }
-  gone = lists.past_room_nights(sheets)
-  if gone > 0 { warnings.push(past(gone)) }
+  sold_out = lists.sold_out_room_nights(sheets)
+  if sold_out > 0 { warnings.push(sold_out_warning(sold_out)) }
+  past = lists.past_room_nights(sheets)
+  if past > 0 { warnings.push(past_warning(past)) }
   warnings
 }
 
@@ -109,10 +109,11 @@ test "at 80 by 24, every page has just the warnings that the request calls for, 
 ) {
   set_time_limit(120s)
 
-  // Drawn refusals seldom leave a group with nowhere to ask.
+  // Drawn sold-out nights seldom leave a group with nowhere to ask.
   var sheets: Sheets = drawn
   if full_from is some(day) {
-    sheets.refusals = (drawn.refusals else []) + Inn.all.map(inn => Refusal { inn, day, nights: 7 })
+    sheets.sold_out =
+      (drawn.sold_out else []) + Inn.all.map(inn => SoldOutNights { inn, day, nights: 7 })
   }
 
   io.save("trip/request.csv", "town,hotel,first_night,nights,rooms\nRome,aurora,2027-06-01,1,1")

@@ -106,7 +106,7 @@ assert sum(int(line[4]) * int(line[5]) for line in deadlines if line[7] == "give
 # Three requests in a row are added to sold-out.csv. Then every hotel gets a line for each night,
 # which leaves the groups to choose as they did at first.
 first_request = lines_of("request.csv")
-refusals = ["town,hotel,first_night,nights,rooms"]
+sold_out = ["town,hotel,first_night,nights,rooms"]
 every_night = [
     f"{town},{hotel},{date(day)},1,0"
     for town in towns
@@ -116,9 +116,9 @@ every_night = [
 with Planner("large", "--today", "2027-01-01") as planner:
     planner.press("", "cost")
     for is_last in [False, False, False, True]:
-        refusals += every_night if is_last else lines_of("request.csv")
-        (folder / "sold-out.csv").write_text("\n".join(refusals))
-        print(len(refusals) - 1, "lines are sold out")
+        sold_out += every_night if is_last else lines_of("request.csv")
+        (folder / "sold-out.csv").write_text("\n".join(sold_out))
+        print(len(sold_out) - 1, "lines are sold out")
         timed(planner, "r", "sold-out.csv")
         timed(planner, "s", "Saved")
         assert (lines_of("request.csv") == first_request) == is_last

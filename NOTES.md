@@ -38,25 +38,41 @@ The top of src/promises.stet leads from each rule's number to its claims.
 ### Housing and visits
 - An earlier departure chooses first, at all of its stops. A later one may still have a hotel where
   an earlier one has none, if it's smaller or needs other nights.
+- Each stop begins on the day that the one before it ends, which isn't one of that one's nights.
 - A town can be a stop more than once, with one ranking.
 - A group without a hotel holds no rooms at that stop, and still goes on to its later stops.
 - A visit stays on its day of the stop, even if another is open. That can be as late as the day
-  that the group leaves.
+  that the group leaves, and if the stop is shorter, it's missed.
+
+### The request and the deadlines
+- A group that passes over every hotel waits until no other has anything left to ask, and only then
+  asks as if nothing were sold out. Its line also covers any earlier group that would move into
+  those rooms, in place of that group's own line at a hotel that hasn't said no.
+- The request has just the new rooms that are used in the end.
+- A warning about the request doesn't stop a save. A room-night that's both past and sold out counts
+  in both warnings.
+- Terms don't change who sleeps where, the request or which nights a shortage reaches.
+- A line of the deadlines is a longest run of nights at one hotel with the same rooms, status, price
+  and release days. It has its first night's deadline.
 
 ### The screen
 - Nights only move between stops, and a stop keeps at least one.
-- The panel goes by the rooms that are free now. So the request may pass over a hotel that the panel
-  doesn't call sold out, if earlier groups would fill it once the request is granted.
+- The totals and the cost show their change at the last move, undo or `r`. Without terms, the screen
+  shows neither today nor a cost.
+- The panel names the first sold-out night on which the group lacks rooms at a hotel, or else its
+  worst night there. It goes by the rooms that are free now, so the request may also pass over a
+  hotel that earlier groups would fill once it's granted.
 - The panel's nights stay scrolled while the cursor moves along a stop's row, and start again at
   another stop or after a change.
-- Page 5 leaves out the value whenever the largest would leave a hotel's name less than six columns.
+- Page 5 also gives the wasted room-nights and their value. It leaves out the lines' values whenever
+  the largest would leave a hotel's name less than six columns.
 - The help can cover the warnings about the request while it's open.
 - `q`, and Ctrl-C on any page or in any other dialog, ask about unsaved changes. Ctrl-C at that
   question, or a signal, discards them. Only `s`, or `y` at that question, starts a save.
 
 ### Reading the files
-- `r` keeps the arrangement and its undo steps, and shows the change in the totals as a move does.
-  But any edit to tour.json makes it start afresh, and it asks first if that discards changes.
+- `r` keeps the arrangement and its undo steps. But after any edit to tour.json it starts afresh,
+  with no change beside the totals, and asks first if that discards unsaved changes.
 - A file that's a link has to lead to another in the same folder, or below it.
 - Names of towns and hotels match if they have the same words, whatever their case and the spaces
   between them. Accents and punctuation count, and Turkish ı and İ don't match I and i.
@@ -64,11 +80,15 @@ The top of src/promises.stet leads from each rule's number to its claims.
   Its columns may be in any order, and two can't have the same name.
 - Capitals don't matter in a heading, or in a weekday in tour.json, which a save writes in small
   letters. If a sheet has both `rooms` and `Rooms`, the one in small letters is read.
+- A price's decimals follow a point or a comma. If commas separate the cells, "89,50" needs quotes.
+- Lines of sold-out.csv may overlap.
 - A date in a note is four digits, two and two, with hyphens between them and no digit on either
-  side, even if there's no such day. A note in a saved list may have both a date and a line break.
+  side, even if there's no such day. The refusal covers a note's heading too, and names the file and
+  the line with the quote mark. A note in a saved list may have both a date and a line break.
 - These are refused:
   - in any sheet, an unknown hotel or a bad date;
-  - in tour.json, no stops, a town with no hotels, or an unknown field;
+  - in tour.json, no stops, a town with no hotels, an unknown field, or two towns, or two hotels in
+    a town, with the same name;
   - in departures.csv, no departures;
   - in blocks.csv, a line with more than 2,147,483,647 rooms, or a night that adds up to less than
     zero;
@@ -81,9 +101,11 @@ The top of src/promises.stet leads from each rule's number to its claims.
 
 ### Saving
 - The lists have the separator that blocks.csv had at the save. request.csv and give-back.csv have
-  its headings too.
+  its headings too. With semicolons, the values in deadlines.csv have a decimal comma.
 - A save is refused, before it asks about notes, if tour.json or one of the four sheets has changed,
   come or gone since it was read, or if there are terms and today has changed.
+- Empty cells and headings in a list aren't notes. The lists are looked at as the save begins, so a
+  note that reaches the disk in the moment before they're removed isn't seen.
 - At the question about notes, `y` only covers the lists that it named, and the files are looked at
   again. `n` or Escape says "Not saved", and doesn't quit.
 - A list can't be read if it couldn't be read as blocks.csv, as when a line has a cell too many or a
@@ -92,8 +114,8 @@ The top of src/promises.stet leads from each rule's number to its claims.
 - A save replaces a list's link or permissions without asking, if the list can be read.
 - A list is out of date if it can't be read or has other rooms than the files call for, but not if
   it's missing. That's checked at the start and after `r`, and counts as an unsaved change.
-  - For request.csv and give-back.csv, the order of the five columns counts even if there are no
-    lines. The separator and the headings' capitals don't.
+  - request.csv or give-back.csv is also out of date if its five columns are in another order than
+    the blocks', even if it has no lines. Notes, the separator and capitals don't count.
   - deadlines.csv is out of date if any line differs, or if there's no terms.csv. The order of its
     lines and its columns doesn't count.
 - A save that's cut short may have replaced tour.json, and may leave the lists missing. Saving again

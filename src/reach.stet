@@ -30,8 +30,9 @@ pub proof fn stays_are_held_whole(stays: [Stay], now: [Booking], turn: Int) {
     is_all_held(stays[turn], now)
   }
 
-  // Being held spreads from any of the stay's hotels and nights to any other.
   stay = stays[turn]
+
+  // Being held spreads from any of the stay's hotels and nights to any other.
   prove every a in stay.ranking, b in stay.ranking, from in stay.check_in..stay.check_out, to in stay.check_in..stay.check_out {
     if is_held(now, a, from) { is_held(now, b, to) }
   } by {
@@ -54,7 +55,6 @@ proof fn spreads_through_a_stay(
 
   // Two hotels of one town have the same stays, and so the same shortages and the same links.
   prove every booking in now { booking.stay.ranking.has(a) == booking.stay.ranking.has(b) }
-  prove every night: Night { is_joined(now, a, night) == is_joined(now, b, night) }
 }
 
 // Whether the blocks of these stays' hotels differ only on held nights.
